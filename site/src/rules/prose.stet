@@ -1,0 +1,76 @@
+// Finds a text's paragraphs and sentences, and tidies what someone has selected in it.
+import unicode
+import ./span { Span }
+import ./words
+
+const abbreviations: List<Text> = [
+  "Mr", "Mrs", "Ms", "Dr", "Prof", "St", "Gov", "Sen", "Rep", "Gen", "Capt", "Lt", "Sgt", "vs",
+  "Jan", "Feb", "Aug", "Sept", "Oct", "Nov", "Dec",
+]
+
+// Each line that isn't blank.
+pub fn paragraphs(text: Str) -> List<Span> {
+  var found = List<Span>(), start = 0
+  for line in text.split('\n') {
+    if trimmed(text, Span { start, end: start + line.size }) is some(span) { found.push(span) }
+    start += line.size + 1
+  }
+
+  found
+}
+
+pub fn sentences(text: Str) -> List<Span> {
+  paragraphs(text).flat_map(paragraph => sentences_in(text, paragraph))
+}
+
+// This is a guess. It only decides how much a click selects, and which passages are suggested.
+pub fn sentences_in(text: Str, stretch: Span) -> List<Span> {
+  part = stretch.of_text(text)
+  var found = List<Span>(), start = 0
+  for at, byte in part.bytes {
+    if byte == ' ' and ends_sentence(part[start..at]) and starts_sentence(part[at..]) {
+      found.push(Span { start, end: at })
+      start = at
+    }
+  }
+
+  found.push(Span { start, end: part.size })
+  found.filter_map(span => trimmed(text, span.shifted(stretch.start)))
+}
+
+fn ends_sentence(text: Str) -> Bool {
+  (bare, _) = unicode.split_suffix_where(text, c => c is '"' | '\'' | '”' | '’' | '»' | ')')
+  if bare.ends_with("?") or bare.ends_with("!") { return true }
+  before_stop = bare.strip_suffix(".") else return false
+  (_, last_word) = unicode.split_suffix_where(before_stop, c => not c.is_space() and c != '.')
+  is_initial = last_word.char_count() <= 1 and last_word.to_int() is none
+  not is_initial and not abbreviations.has(last_word)
+}
+
+fn starts_sentence(text: Str) -> Bool {
+  var rest = text.trim_start()
+  rest.next_char() is some(first) and not unicode.is_lower(first) and first != '.'
+}
+
+// The span without the spaces at its ends, or none if it holds nothing else.
+pub fn trimmed(text: Str, span: Span) -> Span? {
+  (leading, rest) = unicode.split_prefix_where(span.of_text(text), c => c.is_space())
+  (kept, _) = unicode.split_suffix_where(rest, c => c.is_space())
+  if kept.is_empty() { return none }
+  Span { start: 0, end: kept.size }.shifted(span.start + leading.size)
+}
+
+// Widens a selection to whole words, so that "unsafe" can't be cited as "safe".
+pub fn whole_words(text: Str, selected: Span) -> Span? {
+  var span = try trimmed(text, selected)
+  for paragraph in paragraphs(text).filter(it => it.overlaps(selected)) {
+    for word in words.spans(paragraph.of_text(text)).map(it => it.shifted(paragraph.start)) {
+      if word.overlaps(span) { span = span.joined(word) }
+    }
+  }
+
+  if words.spans(span.of_text(text)).is_empty() { none } else { span }
+}
+
+// Pasted text, with one kind of line ending and no space around it.
+pub fn tidied(text: Str) -> Text { unicode.trim(text).replace("\r\n", "\n").replace("\r", "\n") }

@@ -1,0 +1,26 @@
+fn sentence_texts(text: Str) -> List<Text> { sentences(text).map(span => span.of_text(text)) }
+
+fn selected(text: Str, start: Size, end: Size) -> Text? {
+  (try whole_words(text, Span { start, end })).of_text(text)
+}
+
+test "a sentence ends at a stop, or at the end of its line" {
+  expect sentence_texts("It fell. “Why?” Nobody knew\n\n  The end")
+    == ["It fell.", "“Why?”", "Nobody knew", "The end"]
+  expect sentence_texts(" \n") == []
+}
+
+test "titles, initials, figures and ellipses don't end a sentence" {
+  expect sentence_texts("Dr. J. Ames paid $4.5 to the U.S. Navy. “No!” he said . . . I won 3. So")
+    == ["Dr. J. Ames paid $4.5 to the U.S. Navy.", "“No!” he said . . . I won 3.", "So"]
+}
+
+test "a selection grows to whole words, and drops the spaces at its ends" {
+  expect selected("it was unsafe here", 9, 14) == "unsafe"
+  expect selected("it was unsafe here", 2, 8) == "was unsafe"
+  expect selected("a , b", 1, 4) is none
+}
+
+test "sentences leave out no word" (text: Text) {
+  expect sentence_texts(text).flat_map(sentence => words.keys(sentence)) == words.keys(text)
+}

@@ -1,0 +1,26 @@
+test "capitals, punctuation and the style of an apostrophe don't matter" {
+  expect keys("“We’ll see,” she SAID—twice.") == ["we'll", "see", "she", "said", "twice"]
+  expect keys("'Well' the workers' say") == ["well", "the", "workers", "say"]
+  expect keys(" … ") == [] and keys("") == []
+}
+
+test "a figure keeps its point, its sign and its unit" {
+  expect keys("$4.5, 1,200 or -3% of .5") == ["$", "4.5", "1,200", "or", "-3", "%", "of", ".5"]
+  expect keys("pages 3-4 at 9:30.") == ["pages", "3", "4", "at", "9:30"]
+  expect keys("2½") == ["2", "½"]
+}
+
+test "an accent counts, however it was typed" {
+  expect keys("CAFE\u{301}") == keys("café")
+  expect keys("cafe") != keys("café")
+}
+
+test "Chinese is compared a character at a time" {
+  expect keys("我不知道。") == ["我", "不", "知", "道"]
+}
+
+test "words lie in order within their text" (text: Text) {
+  found = spans(text)
+  expect found.all(span => span.fits(text))
+  for i in 1..found.size { expect found[i - 1].end <= found[i].start }
+}
