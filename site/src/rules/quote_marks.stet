@@ -1,0 +1,85 @@
+// Finds the direct quotations in an article, by their marks.
+import unicode
+import ./prose
+import ./span { Span }
+import ./words { Character }
+
+type Style = double | single | low | angled
+
+// What's between each pair of marks. A quotation inside another is just part of the outer one.
+pub fn quoted_spans(text: Str) -> List<Span> {
+  prose.paragraphs(text).flat_map(paragraph => {
+    in_paragraph(paragraph.of_text(text)).map(span => span.shifted(paragraph.start))
+  })
+}
+
+fn in_paragraph(text: Str) -> List<Span> {
+  characters = words.characters(text)
+  var found = List<Span>(), resume_at = 0
+  for at, mark in characters {
+    if at < resume_at { continue }
+    style = style_opened_by(mark) else continue
+    if closing_mark(characters, at, style) is some(closed_at) {
+      found.push(Span { start: mark.span.end, end: characters[closed_at].span.start })
+      resume_at = closed_at + 1
+    } else if style != :single or at == 0 {
+      // A speech of several paragraphs is only closed in its last one.
+      found.push(Span { start: mark.span.end, end: text.size })
+      break
+    }
+  }
+
+  found
+}
+
+fn style_opened_by(mark: Character) -> Style? {
+  match mark.value {
+    '“' => :double
+    '"' | '”' if not mark.before.is_digit() => :double
+    '‘' if starts_word(mark) => :single
+    '\'' if starts_word(mark) and not mark.after.is_digit() => :single
+    '„' => :low
+    '«' | '「' => :angled
+    else => none
+  }
+}
+
+fn closing_mark(characters: [Character], opened_at: Size, style: Style) -> Size? {
+  var doubtful: Size? = none, depth = 0
+  for at in opened_at + 1..characters.size {
+    mark = characters[at]
+    if starts_word(mark) and mark.value != '”' and style_opened_by(mark) == style {
+      if doubtful is not none { break }
+      depth += 1
+    } else if can_close(mark, style) {
+      if depth > 0 {
+        depth -= 1
+      } else if may_be_part_of_word(mark, style) {
+        doubtful = at
+      } else {
+        return at
+      }
+    }
+  }
+
+  doubtful
+}
+
+fn starts_word(mark: Character) -> Bool {
+  if unicode.is_word_char(mark.before) or mark.after.is_space() { return false }
+  mark.before.is_space() or unicode.is_word_char(mark.after)
+}
+
+fn can_close(mark: Character, style: Style) -> Bool {
+  match style {
+    :double => mark.value is '"' | '”'
+    :single => mark.value is '\'' | '’' and not unicode.is_word_char(mark.after)
+    :low => mark.value is '“' | '”' | '"'
+    :angled => mark.value is '»' | '」'
+  }
+}
+
+// The marks in workers' and 12" only close a quotation if no later one does.
+fn may_be_part_of_word(mark: Character, style: Style) -> Bool {
+  mark.before.is_digit() or (style == :single and mark.before is 's' | 'n')
+}
