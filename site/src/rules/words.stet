@@ -2,7 +2,8 @@
 import unicode
 import ./span { Span }
 
-// Two words are the same if their keys are. A key ignores capitals and the style of an apostrophe.
+// Two words are the same if their keys are. A key ignores capitals, the style of an apostrophe,
+// and the brackets in [T]he.
 pub data Word { span: Span, key: Text }
 
 pub data Character { value: Char, span: Span, before: Char, after: Char }
@@ -56,7 +57,7 @@ fn stands_alone(c: Char) -> Bool {
 fn belongs_in_word(character: Character) -> Bool {
   (before, after) = (character.before, character.after)
   match character.value {
-    '\'' | '’' => unicode.is_word_char(before) and unicode.is_word_char(after)
+    '\'' | '’' | '[' | ']' => unicode.is_word_char(before) and unicode.is_word_char(after)
     ',' | ':' | '/' => before.is_digit() and after.is_digit()
     '.' => after.is_digit() and not unicode.is_letter(before) and before != '.'
     '-' => after.is_digit() and not unicode.is_word_char(before) and before != '-'
@@ -65,7 +66,9 @@ fn belongs_in_word(character: Character) -> Bool {
 }
 
 fn key_of(word: Str) -> Text {
+  letters = word.replace("[", "").replace("]", "")
+
   // Most words are plain ASCII, which is much quicker to fold.
-  if word.bytes.all(byte => byte < 128) { return word.lower_ascii() }
-  unicode.name_key(word).replace("’", "'")
+  if letters.bytes.all(byte => byte < 128) { return letters.lower_ascii() }
+  unicode.name_key(letters).replace("’", "'")
 }

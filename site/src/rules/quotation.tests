@@ -1,0 +1,45 @@
+test "a quotation passes whatever its capitals and punctuation" {
+  expect passes("We’ll never know,", "Honestly? we'll never... KNOW. Next.")
+}
+
+test "a word that's changed, added, moved or cut short fails" {
+  said = "the bridge was unsafe that night"
+  for quoted in ["the bridge was safe", "the old bridge", "unsafe was", "that night again"] {
+    expect not passes(quoted, said)
+  }
+}
+
+test "words can only be left out at an ellipsis" {
+  said = "I did not take it"
+  expect not passes("I did take it", said)
+  for ellipsis in ["…", "...", " . . . ", " […] "] { expect passes("I did{ellipsis}take it", said) }
+}
+
+test "an ellipsis neither excuses the order nor lets a word be used twice" {
+  expect not passes("take it … I did", "I did not take it")
+  expect not passes("no … no", "no") and passes("no … no", "no, no")
+}
+
+test "words in brackets have to be there too" {
+  expect passes("[T]he bridge fell", "and the bridge fell")
+  expect not passes("I did [not] take it", "I did take it")
+}
+
+type Token = yes | no | gap
+
+// Tries every way of lining up the words.
+fn matches_from(quoted: [Token], said: [Token], may_skip: Bool) -> Bool {
+  first = quoted.first() else return true
+  if first == :gap { return matches_from(quoted[1..], said, true) }
+  next = said.first() else return false
+  (first == next and matches_from(quoted[1..], said[1..], false))
+    or (may_skip and matches_from(quoted, said[1..], true))
+}
+
+test "it agrees with an exhaustive search" (tokens: List<Token>, heard: List<Token>) {
+  quoted = tokens[..min(tokens.size, 6)]
+  said = heard[..min(heard.size, 20)].filter(token => token != :gap)
+  quotation = quoted.map(token => if token == :gap { "…" } else { token.name }).join(" ")
+  expect passes(quotation, said.map(token => token.name).join(", "))
+    == matches_from(quoted, said, true)
+}
