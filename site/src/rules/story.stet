@@ -1,0 +1,114 @@
+// A story is an article, its sources, and all that the checker has recorded about them.
+import json { Json }
+import unicode
+import ./origins { Repeats, SourceId }
+import ./span { Span }
+
+pub type FactId = distinct Int
+pub type LinkId = distinct Int
+
+pub table SourceKind | label: Str {
+  interview          | "Interview"
+  document           | "Document"
+  news               | "News report"
+  notes              | "Notes"
+}
+
+// How a source knows what it says.
+pub type Provenance = firsthand | repeats(SourceId)
+
+pub data Source {
+  key id: SourceId,
+  name: Text,
+  kind: SourceKind,
+  text: Text,
+  provenance: Provenance = :firsthand,
+}
+
+pub type Stance = supports | contradicts
+
+// Ties a claim to an excerpt. `answer` says why the claim stands despite a contradiction.
+pub data Link { key id: LinkId, source: SourceId, span: Span, stance: Stance, answer: Text = "" }
+
+// An underlined claim. The code calls it a fact, because `claim` is one of Stet's own words.
+pub data Fact {
+  key id: FactId,
+  span: Span,
+  links: List<Link> = [],
+  // A witness to one thing may only have heard about another, so these override the sources' own.
+  provenances: Map<SourceId, Provenance> = Map(),
+  is_one_origin_enough: Bool = false,
+  note: Text = "",
+  // What the claim said when it was checked, if it has been reworded since.
+  earlier_wording: Text? = none,
+}
+
+// The facts are in the article's order, and don't overlap.
+pub data Story { title: Text, text: Text, sources: List<Source>, facts: List<Fact>, next_id: Size }
+pub Story is Json
+
+pub fn Story.new(title: Str, text: Str) -> Story {
+  Story { title, text, sources: [], facts: [], next_id: 1 }
+}
+
+pub fn Link.is_unanswered(self) -> Bool {
+  @stance == :contradicts and unicode.trim(@answer).is_empty()
+}
+
+pub fn Fact.supporting(self) -> List<Link> { @links.filter(link => link.stance == :supports) }
+
+// The sources that support the claim, each named once.
+pub fn Fact.supporters(self) -> List<SourceId> {
+  claim every id: SourceId {
+    result.has(id) == any link in @links { link.stance == :supports and link.source == id }
+  }
+
+  var found = List<SourceId>()
+  for link in @links {
+    if link.stance == :supports and not found.has(link.source) { found.push(link.source) }
+  }
+
+  found
+}
+
+pub fn Fact.origins_needed(self) -> Int {
+  if @is_one_origin_enough { 1 } else { 2 }
+}
+
+pub fn Story.source(self, id: SourceId) -> edit Source? {
+  @sources[try @sources.find_where(source => source.id == id)]
+}
+
+pub fn Story.fact(self, id: FactId) -> edit Fact? {
+  @facts[try @facts.find_where(fact => fact.id == id)]
+}
+
+pub fn Story.name_of(self, id: SourceId) -> Str {
+  (@source(id) else panic("a source that's in use is never removed")).name
+}
+
+pub fn Story.excerpt(self, link: Link) -> Str {
+  source = @source(link.source) else panic("a source that's in use is never removed")
+  link.span.of_text(source.text)
+}
+
+// Who repeats whom, once a claim's overrides are taken into account.
+pub fn Story.repeats(self, overrides: Map<SourceId, Provenance>) -> Repeats {
+  claim every source in @sources {
+    if (overrides.get(source.id) else source.provenance) != :firsthand { result.has(source.id) }
+  }
+
+  claim every id, repeated in result {
+    any source in @sources {
+      source.id == id and (overrides.get(id) else source.provenance) == :repeats(repeated)
+    }
+  }
+
+  var found = Repeats()
+  for source in @sources {
+    provenance = overrides.get(source.id) else source.provenance
+    if provenance is :repeats(other) { found[source.id] = other }
+  }
+
+  found
+}
