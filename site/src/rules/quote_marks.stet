@@ -13,6 +13,29 @@ pub fn quoted_spans(text: Str) -> List<Span> {
   })
 }
 
+// The quoted words under one underline, whether or not it takes in their marks. The halves of
+// “It fell,” she said, “at noon” are joined, so that nothing can be dropped between them.
+pub fn quotations(text: Str, quoted: [Span], underline: Span) -> List<Text> {
+  parts = quoted.filter_map(span => span.shared_with(underline))
+  var found = List<Text>()
+  for i, part in parts {
+    if i > 0 and is_continued(text, parts[i - 1], part) {
+      found[found.size - 1].add(" {part.of_text(text)}")
+    } else {
+      found.push(part.of_text(text))
+    }
+  }
+
+  found.filter(quotation => not words.spans(quotation).is_empty())
+}
+
+fn is_continued(text: Str, first: Span, second: Span) -> Bool {
+  (between, _) = text[first.end..second.start].cut_last(' ')
+  first.of_text(text).ends_with(",")
+    and between.ends_with(",")
+    and second.of_text(text).first_chars(1).char_list().any(c => unicode.is_lower(c))
+}
+
 fn in_paragraph(text: Str) -> List<Span> {
   characters = words.characters(text)
   var found = List<Span>(), resume_at = 0

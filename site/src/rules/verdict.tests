@@ -1,0 +1,68 @@
+import ./markup
+import ./span { Span }
+import ./story { LinkId, Stance }
+
+fn story_claiming(text: Str) -> Story {
+  var story = Story("", text)
+  _ = markup.underline(edit story, Span { start: 0, end: text.size })
+  story
+}
+
+// Adds a source, and links all of it to the first claim.
+fn cite(edit story: Story, text: Str, stance: Stance = :supports) -> (SourceId, LinkId) {
+  source = markup.add_source(edit story, "Source", :document, text)
+  fact = story.facts[0].id
+  link = markup.link(edit story, fact, source, Span { start: 0, end: text.size }, stance)
+  (source, link else panic("it fits"))
+}
+
+fn verdict_of(story: Story) -> Verdict { findings(story)[0].verdict }
+
+test "two sources clear a claim, until one turns out to repeat the other" {
+  var story = story_claiming("It fell.")
+  expect verdict_of(story) == :unconfirmed
+  (log, _) = cite(edit story, "It fell")
+  expect verdict_of(story) == :thin
+  (blog, _) = cite(edit story, "Down it came")
+  expect verdict_of(story) == :cleared
+  markup.set_provenance(edit story, blog, :repeats(log))
+  expect verdict_of(story) == :thin
+  story.facts[0].is_one_origin_enough = true
+  expect verdict_of(story) == :cleared
+  markup.set_provenance(edit story, log, :repeats(blog))
+  expect verdict_of(story) == :unconfirmed
+}
+
+test "a contradiction needs an answer in words, and is never a confirmation" {
+  var story = story_claiming("It fell.")
+  _ = cite(edit story, "It fell")
+  (_, denial) = cite(edit story, "It stands", stance: :contradicts)
+  markup.answer(edit story, denial, " \u{a0}\n")
+  expect verdict_of(story) == :contradicted
+  markup.answer(edit story, denial, "That was written the day before.")
+  expect verdict_of(story) == :thin
+}
+
+test "every quotation has to be in a supporting excerpt" {
+  var story = story_claiming("She said “run” and he said “stay put.”")
+  _ = cite(edit story, "Run!")
+  _ = cite(edit story, "Stay here.")
+  (_, denial) = cite(edit story, "I never said stay put.", stance: :contradicts)
+  markup.answer(edit story, denial, "It's on the tape.")
+  expect verdict_of(story) == :misquoted
+  _ = cite(edit story, "Just stay put.")
+  expect verdict_of(story) == :cleared
+}
+
+test "an underline that leaves out the marks is still a quotation" {
+  var story = Story("", "He said \"it was safe\" twice.")
+  _ = markup.underline(edit story, Span { start: 12, end: 20 })
+  _ = cite(edit story, "it was unsafe")
+  expect findings(story)[0].quotes == [Quote { text: "was safe", passes: false }]
+}
+
+test "a word can't hide behind the attribution in the middle of a quotation" {
+  var story = story_claiming("“I did,” he said, “take it.”")
+  _ = cite(edit story, "I did not take it.")
+  expect findings(story)[0].quotes == [Quote { text: "I did, take it.", passes: false }]
+}
