@@ -20,6 +20,14 @@ pub fn underline(edit story: Story, span: Span) -> FactId? {
 
 pub fn remove_fact(edit story: Story, id: FactId) { story.facts.retain(fact => fact.id != id) }
 
+pub fn set_one_origin_enough(edit story: Story, id: FactId, is_enough: Bool) {
+  if edit story.fact(id) is some(fact) { fact.is_one_origin_enough = is_enough }
+}
+
+pub fn set_note(edit story: Story, id: FactId, note: Str) {
+  if edit story.fact(id) is some(fact) { fact.note = note }
+}
+
 pub fn add_source(edit story: Story, name: Str, kind: SourceKind, text: Str) -> SourceId {
   id = SourceId(new_id(edit story))
   story.sources.push(Source { id, name, kind, text })
