@@ -1,0 +1,49 @@
+section { background: var(--paper); }
+
+article {
+  max-width: 42rem;
+  margin: 0 auto;
+  padding: 1rem clamp(1.1rem, 7%, 2.5rem) 3rem;
+  font: 1.125rem/1.75 var(--font-serif);
+}
+
+h2 { margin: 0.5rem 0 1.1rem; font: 700 1.9rem/1.15 var(--font-serif); }
+
+mark {
+  padding: 0.1em 0;
+  color: inherit;
+  background: none;
+  text-decoration: underline 2px var(--tone);
+  text-underline-offset: 0.25em;
+  text-decoration-skip-ink: none;
+  cursor: pointer;
+}
+
+mark:hover { background: var(--wash); }
+mark.open { background: color-mix(in srgb, var(--tone) 18%, var(--paper)); }
+
+/* The line's shape tells the verdict too, for those who can't go by its color. */
+mark.tone-contradicted { text-decoration-style: wavy; text-decoration-thickness: 1.5px; }
+mark.tone-unconfirmed { text-decoration-style: dotted; }
+mark.tone-thin { text-decoration-style: dashed; }
+mark.tone-misquoted, mark.tone-reworded { text-decoration-style: double; text-decoration-thickness: 1px; }
+
+.claim-number {
+  display: inline-block;
+  width: auto;
+  min-width: 1.15rem;
+  min-height: 0;
+  margin-inline: 0.15em;
+  padding: 0 0.25rem;
+  border-radius: 1rem;
+  color: var(--paper);
+  background: var(--tone);
+  font: 700 0.7rem/1.15rem var(--font-sans);
+  text-align: center;
+  vertical-align: 0.35em;
+  scroll-margin: 5rem;
+}
+
+.claim-number::after { content: attr(data-number); }
+
+#article p { margin-bottom: 0.9em; }

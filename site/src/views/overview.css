@@ -1,0 +1,24 @@
+.overview { display: grid; gap: 0.7rem; padding: 1.35rem 1.25rem 2rem; }
+
+h2 { font: 700 1.5rem/1.2 var(--font-serif); }
+
+.progress { display: flex; height: 0.5rem; overflow: hidden; border-radius: 1rem; }
+.progress span { flex: 1; background: var(--tone); box-shadow: inset -1px 0 var(--desk); }
+
+ul { display: grid; gap: 0.5rem; margin: 0; padding: 0; list-style: none; }
+
+button {
+  display: grid;
+  justify-content: start;
+  gap: 0.1rem;
+  width: 100%;
+  padding: 0.55rem 0.8rem;
+  border: 1px solid var(--border);
+  border-radius: var(--radius);
+  background: var(--paper);
+  text-align: start;
+}
+
+button:hover { border-color: var(--tone); }
+button strong { color: var(--tone); font-size: 0.78rem; }
+button span { font: 1rem/1.35 var(--font-serif); }

@@ -1,0 +1,39 @@
+// How the check is going, which shows while no claim is open.
+import ../rules/verdict { Verdict }
+import ../state/attention
+import ../state/desk
+
+pub view Overview() {
+  live cleared = desk.findings.count(it => it.verdict == :cleared)
+
+  <div class="overview">
+    <p class="eyebrow">"The claims"</p>
+    if desk.findings.is_empty() {
+      <h2>"Nothing is underlined yet"</h2>
+      <p class="muted">
+        "Click a sentence in the article, or drag across some words, and underline it as a claim."
+      </p>
+    } else {
+      <h2>"{@cleared} of {desk.findings.size} cleared"</h2>
+      <div class="progress" aria-hidden="true">
+        for finding in verdict.by_urgency(desk.findings) key finding.number {
+          <span class="tone-{finding.verdict.name}"></span>
+        }
+      </div>
+      <p class="muted">"Open a claim to see what it rests on."</p>
+      <ul>
+        for finding in verdict.by_urgency(desk.findings) key finding.number {
+          <li>
+            <button
+              class="plain tone-{finding.verdict.name}"
+              on.click={attention.open_fact(finding.fact.id)}
+            >
+              <strong>"{finding.number} · {finding.verdict.label}"</strong>
+              <span>{finding.fact.span.of_text(desk.story.text)}</span>
+            </button>
+          </li>
+        }
+      </ul>
+    }
+  </div>
+}
