@@ -60,6 +60,13 @@ pub fn trimmed(text: Str, span: Span) -> Span? {
   Span { start: 0, end: kept.size }.shifted(span.start + leading.size)
 }
 
+// What follows an underline often begins with a comma or a dash.
+pub fn without_leading_punctuation(text: Str, span: Span) -> Span? {
+  (leading, rest) = unicode.split_prefix_where(span.of_text(text), c => c is ',' | ';' | ':' | '—')
+  if not rest.char_list().any(c => unicode.is_word_char(c)) { return none }
+  trimmed(text, Span { ..span, start: span.start + leading.size })
+}
+
 // Widens a selection to whole words, so that "unsafe" can't be cited as "safe".
 pub fn whole_words(text: Str, selected: Span) -> Span? {
   var span = try trimmed(text, selected)

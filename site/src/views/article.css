@@ -1,11 +1,4 @@
-section { background: var(--paper); }
-
-article {
-  max-width: 42rem;
-  margin: 0 auto;
-  padding: 1rem clamp(1.1rem, 7%, 2.5rem) 3rem;
-  font: 1.125rem/1.75 var(--font-serif);
-}
+section { background: var(--paper); --reading-size: 1.125rem; }
 
 h2 { margin: 0.5rem 0 1.1rem; font: 700 1.9rem/1.15 var(--font-serif); }
 
@@ -46,4 +39,6 @@ mark.tone-misquoted, mark.tone-reworded { text-decoration-style: double; text-de
 
 .claim-number::after { content: attr(data-number); }
 
-#article p { margin-bottom: 0.9em; }
+/* A word joiner keeps the number on the same line as the end of its claim. */
+.unbroken { white-space: nowrap; }
+.unbroken::before, .unbroken::after { content: "\2060"; }

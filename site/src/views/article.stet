@@ -1,34 +1,58 @@
 // The article, with an underline in its verdict's color for each claim.
+import icons { Icon }
+import ../rules/markup
 import ../rules/pieces { Piece }
+import ../rules/span { Span }
 import ../rules/verdict { Finding }
 import ../state/attention
 import ../state/desk
+import ./reader { Reader }
 
 pub view ArticlePane() {
-  live paragraphs = pieces.paragraphs(desk.story.text, desk.story.facts.map(fact => fact.span))
-
-  <section class="pane" aria-label="Article">
-    <div class="scrolling">
-      <article>
+  <section class="pane" aria-label="Article" tabindex="-1">
+    <Reader
+      id="article"
+      label="Text of the article"
+      text={desk.story.text}
+      marks={desk.story.facts.map(fact => fact.span)}
+      skips_marks
+    >
+      view heading() {
         <p class="eyebrow">"The article"</p>
         <h2>{desk.story.title}</h2>
-        <div id="article">
-          for paragraph in @paragraphs key paragraph.span.start {
-            <p>
-              for piece in paragraph.pieces key piece.span.start {
-                if desk.findings.first_where(it => it.fact.span.overlaps(piece.span))
-                    is some(finding) {
-                  <Underlined piece={piece} finding={finding}/>
-                } else {
-                  <span>{piece.text}</span>
-                }
-              }
-            </p>
-          }
-        </div>
-      </article>
-    </div>
+      }
+
+      view piece(run) {
+        if finding_at(run.span) is some(finding) {
+          <Underlined piece={run} finding={finding}/>
+        } else {
+          {run.text}
+        }
+      }
+
+      view buttons(span) { <UnderlineButton span={span}/> }
+    </Reader>
   </section>
+}
+
+fn finding_at(span: Span) -> Finding? {
+  desk.findings.first_where(it => it.fact.span.overlaps(span))
+}
+
+view UnderlineButton(span: Span) {
+  if finding_at(span) is some(finding) {
+    <span class="muted">"This runs into claim {finding.number}."</span>
+  } else {
+    <button class="primary" on.click={underline(span)}>
+      <Icon name={icons.underline}/>"Underline as a claim"
+    </button>
+  }
+}
+
+fn underline(span: Span) {
+  if desk.change(story => markup.underline(edit story, span)) is some(id) {
+    attention.open_fact(id)
+  }
 }
 
 view Underlined(piece: Piece, finding: Finding) {
@@ -42,12 +66,14 @@ view Underlined(piece: Piece, finding: Finding) {
 
   // The style sheet draws the number, so that it's no part of a selection's text.
   if piece.span.end == finding.fact.span.end {
-    <button
-      id="claim-{Int(finding.fact.id)}"
-      class="plain claim-number tone-{finding.verdict.name}"
-      data-number="{finding.number}"
-      aria-label="Claim {finding.number}: {finding.verdict.label}"
-      on.click={attention.open_fact(finding.fact.id)}
-    ></button>
+    <span class="unbroken">
+      <button
+        id="claim-{Int(finding.fact.id)}"
+        class="plain claim-number tone-{finding.verdict.name}"
+        data-number="{finding.number}"
+        aria-label="Claim {finding.number}: {finding.verdict.label}"
+        on.click={attention.open_fact(finding.fact.id)}
+      ></button>
+    </span>
   }
 }

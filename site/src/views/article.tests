@@ -1,0 +1,56 @@
+import test_tabs { css, open_tab, wait }
+
+with test_tabs
+
+test "a clicked sentence is underlined, saved, undone and redone" {
+  tab = open_tab("/")
+  tab.click(css("#article span", text: "Then came the oysters."))
+  tab.click("Underline as a claim")
+  expect tab.is_visible("Claim 2: Unconfirmed") and tab.count(css(".pick-bar")) == 0
+  tab.press("ctrl+z")
+  expect tab.is_visible("Claim 2: Cleared") and tab.is_disabled("Undo")
+  tab.click("Redo")
+  tab.reload()
+  expect tab.texts(css(".overview h2")) == ["3 of 8 cleared"]
+}
+
+test "the keys select sentences, and pass over those that are underlined" {
+  tab = open_tab("/")
+  tab.press_in("Text of the article", "down")
+  tab.press("down")
+  expect tab.texts(css(".pick-bar p"))
+    == ["and left behind a seabed that divers compared to black custard."]
+  tab.press("shift+up")
+  expect tab.is_visible("This runs into claim 1.")
+  tab.press("escape")
+  tab.press("down")
+  tab.press("enter")
+  tab.press("enter")
+  expect tab.texts(css("#article mark.open")) == ["Ten years ago, nobody swam in Tern Harbor."]
+}
+
+test "a drag selects whole words, even after curly quotation marks" {
+  tab = open_tab("/")
+  tab.resize(1800, 900)
+  words = css("#article span", text: "he told me.")
+  width = tab.bounding_box(words).width
+  tab.point_at(words, width * 0.45, 10.0)
+  tab.pointer_down()
+  tab.point_at(words, width * 0.82, 10.0)
+  tab.pointer_up()
+  wait(100ms)
+  tab.click("Underline as a claim")
+  expect tab.texts(css("#article mark.open")) == ["told me"]
+}
+
+test "two tabs see each other's work, and neither can undo the other's" {
+  first = open_tab("/")
+  second = open_tab("/")
+  first.click(css("#article span", text: "Then came the oysters."))
+  second.click(css("#article span", text: "The results are hard to argue with."))
+  first.click("Underline as a claim")
+  second.click("Underline as a claim")
+  expect first.count(css(".claim-number")) == 9 and first.is_disabled("Undo")
+  second.click("Undo")
+  expect first.count(css(".claim-number")) == 8
+}

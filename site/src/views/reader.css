@@ -1,0 +1,40 @@
+.page {
+  max-width: 42rem;
+  min-height: 100%;
+  margin: 0 auto;
+  padding: 1.35rem clamp(1.1rem, 6%, 2.5rem) 2rem;
+}
+
+.text { font: var(--reading-size, 1rem)/1.7 var(--font-serif); outline-offset: 0.5rem; }
+.text p { margin-bottom: 0.85em; white-space: pre-wrap; }
+.text span { padding: 0.12em 0; scroll-margin: 9rem; }
+
+.stop:hover { background: color-mix(in srgb, var(--highlighter) 35%, transparent); }
+.text .picked, .text :global(::selection) { background: var(--highlighter); }
+.picked :global(mark) { background: none; }
+
+.pick-bar {
+  position: sticky;
+  bottom: 0.75rem;
+  display: grid;
+  gap: 0.5rem;
+  width: min(100% - 1.5rem, 38rem);
+  margin-inline: auto;
+  padding: 0.7rem 0.8rem;
+  border: 1px solid var(--ring);
+  border-radius: 10px;
+  background: var(--popover);
+  box-shadow: 0 6px 24px #0003;
+  user-select: none;
+  --gap: 0.4rem;
+}
+
+.pick-bar > p {
+  overflow: hidden;
+  font: italic 1rem var(--font-serif);
+  text-overflow: ellipsis;
+  white-space: nowrap;
+}
+
+/* The bar stays out of the way of a drag that's still going on. */
+.page:active + .pick-bar { opacity: 0; pointer-events: none; }

@@ -1,0 +1,123 @@
+// A text in which a passage is picked by a drag, by a click on a sentence, or with the arrow keys.
+import browser
+import icons { Icon }
+import ../rules/pieces { Piece }
+import ../rules/prose
+import ../rules/span { Span }
+import ./selection
+
+// `piece` draws each run of the text, which is cut at the edges of `marks`. `buttons` says what can
+// be done with a picked passage. With `skips_marks`, a click or a key picks only unmarked text.
+pub view Reader(
+  id: HtmlName,
+  label: Str,
+  text: Str,
+  marks: [Span],
+  skips_marks: Bool = false,
+  heading: view(),
+  piece: view(Piece),
+  buttons: view(Span),
+) {
+  var picked: Span? = none
+  var picked_from = ""
+
+  // The browser highlights a dragged passage by itself.
+  var is_dragged = false
+
+  live paragraphs = pieces.paragraphs(text, marks)
+
+  // Undo or another tab may change the text, and then the pick means nothing.
+  live passage = if @picked_from == text { @picked } else { none }
+
+  fn pick(span: Span, by_drag: Bool = false) {
+    @picked = prose.whole_words(text, span)
+    @picked_from = text
+    @is_dragged = by_drag
+  }
+
+  fn put_down() {
+    @picked = none
+    selection.clear()
+  }
+
+  // What a click on this piece picks.
+  fn stop_at(run: Piece) -> Span? {
+    if not skips_marks { return run.sentence }
+    if run.sentence is none or marks.any(mark => mark.overlaps(run.span)) { return none }
+    prose.without_leading_punctuation(text, run.span)
+  }
+
+  fn step(is_forward: Bool, extends: Bool) {
+    stops = @paragraphs.flat_map(paragraph => paragraph.pieces.filter_map(run => stop_at(run)))
+    from = @passage else Span { start: 0, end: 0 }
+    found = if is_forward {
+      stops.first_where(it => it.start >= from.end)
+    } else {
+      stops.last_where(it => it.end <= from.start)
+    }
+
+    next = found else return
+    selection.clear()
+    pick(if extends { next.joined(@passage else next) } else { next })
+    Window.scroll_into_view("{id}-{next.end}")
+  }
+
+  fn follow_selection(container: HTMLElement) {
+    document.on_selectionchange(_ => {
+      if selection.selected_in(container, @paragraphs) is some(span) { pick(span, by_drag: true) }
+    })
+  }
+
+  <div class="scrolling">
+    <div class="page">
+      heading()
+      <div
+        id={id}
+        class="text"
+        role="group"
+        tabindex="0"
+        aria-label={label}
+        aria-description="The arrow keys select a sentence, and Shift adds to it."
+        on.mount={follow_selection(element)}
+        on.keydown={
+          match event.key {
+            "ArrowDown" | "ArrowRight" => step(true, event.shift)
+            "ArrowUp" | "ArrowLeft" => step(false, event.shift)
+            "Escape" => put_down()
+            "Enter" if event.target_is_self => Window.focus_match("#{id}-buttons button", 0)
+            else => return
+          }
+          event.prevent_default()
+        }
+      >
+        for paragraph in @paragraphs key paragraph.span.start {
+          <p dir="auto">
+            for run in paragraph.pieces key run.span.start {
+              <span
+                id="{id}-{run.span.end}"
+                class.stop={stop_at(run) is not none}
+                class.picked={
+                  not @is_dragged and @passage is some(span) and span.overlaps(run.span)
+                }
+                on.click={if not selection.exists() and stop_at(run) is some(span) { pick(span) }}
+              >
+                piece(run)
+              </span>
+            }
+          </p>
+        }
+      </div>
+    </div>
+    if @passage is some(span) {
+      <div class="pick-bar" on.keydown.escape={put_down()}>
+        <p role="status">{span.of_text(text)}</p>
+        <div id="{id}-buttons" class="row" on.click={put_down()}>
+          buttons(span)
+          <button class="ghost icon end" aria-label="Cancel the selection">
+            <Icon name={icons.x}/>
+          </button>
+        </div>
+      </div>
+    }
+  </div>
+}
