@@ -22,6 +22,9 @@
 
 .badge[class*="tone-"] { color: var(--tone); background: var(--wash); }
 
+button.toned { border-color: var(--tone); color: var(--tone); background: var(--paper); }
+button.toned:hover { background: var(--wash); }
+
 .eyebrow {
   color: var(--muted-foreground);
   font: 700 0.72rem/1.4 var(--font-sans);
@@ -29,7 +32,9 @@
   text-transform: uppercase;
 }
 
-.pane { display: flex; flex-direction: column; height: 100%; min-width: 0; }
+.pane { display: flex; flex-direction: column; height: 100%; min-width: 0; outline: none; }
+.pane-bar { display: flex; flex: none; align-items: center; gap: 0.25rem; height: 3rem; padding: 0 1.25rem; }
+.pane-bar > .ghost:first-child { margin-inline-start: -0.6rem; }
 .scrolling { position: relative; flex: 1; min-height: 0; overflow-y: auto; }
 
 body { overflow-wrap: anywhere; }

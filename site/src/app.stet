@@ -1,4 +1,6 @@
+import widgets/dialog
 import widgets/shortcuts { Command }
+import widgets/toasts
 import widgets/tooltips
 import ./state/desk
 import ./views/toolbar { Toolbar }
@@ -26,6 +28,8 @@ view Page() {
       <Toolbar/>
     </header>
     <main><Workbench/></main>
+    <dialog.ConfirmDialog/>
+    <toasts.ToastList/>
     <tooltips.Tooltips/>
   </div>
 }

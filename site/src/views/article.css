@@ -1,6 +1,6 @@
 section { background: var(--paper); --reading-size: 1.125rem; }
 
-h2 { margin: 0.5rem 0 1.1rem; font: 700 1.9rem/1.15 var(--font-serif); }
+h2 { margin-bottom: 1rem; font: 700 1.9rem/1.15 var(--font-serif); }
 
 mark {
   padding: 0.1em 0;

@@ -10,6 +10,7 @@ import ./reader { Reader }
 
 pub view ArticlePane() {
   <section class="pane" aria-label="Article" tabindex="-1">
+    <header class="pane-bar"><p class="eyebrow">"The article"</p></header>
     <Reader
       id="article"
       label="Text of the article"
@@ -18,7 +19,6 @@ pub view ArticlePane() {
       skips_marks
     >
       view heading() {
-        <p class="eyebrow">"The article"</p>
         <h2>{desk.story.title}</h2>
       }
 

@@ -1,4 +1,4 @@
-.overview { display: grid; gap: 0.7rem; padding: 1.35rem 1.25rem 2rem; }
+.overview { display: grid; align-content: start; gap: 0.7rem; padding: 0.25rem 1.25rem 2rem; }
 
 h2 { font: 700 1.5rem/1.2 var(--font-serif); }
 

@@ -6,8 +6,8 @@ import ../state/desk
 pub view Overview() {
   live cleared = desk.findings.count(it => it.verdict == :cleared)
 
-  <div class="overview">
-    <p class="eyebrow">"The claims"</p>
+  <header class="pane-bar"><p class="eyebrow">"The claims"</p></header>
+  <div class="scrolling overview">
     if desk.findings.is_empty() {
       <h2>"Nothing is underlined yet"</h2>
       <p class="muted">
@@ -20,7 +20,9 @@ pub view Overview() {
           <span class="tone-{finding.verdict.name}"></span>
         }
       </div>
-      <p class="muted">"Open a claim to see what it rests on."</p>
+      <p class="muted">
+        "Open a claim to see what it rests on. To add one, click a sentence in the article or drag across some words."
+      </p>
       <ul>
         for finding in verdict.by_urgency(desk.findings) key finding.number {
           <li>

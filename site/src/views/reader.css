@@ -2,7 +2,7 @@
   max-width: 42rem;
   min-height: 100%;
   margin: 0 auto;
-  padding: 1.35rem clamp(1.1rem, 6%, 2.5rem) 2rem;
+  padding: 0.25rem 1.25rem 2rem;
 }
 
 .text { font: var(--reading-size, 1rem)/1.7 var(--font-serif); outline-offset: 0.5rem; }

@@ -2,22 +2,28 @@
 import extra/panes { Pane, Panes }
 import ./article { ArticlePane }
 import ./overview { Overview }
+import ./sources { SourcePane }
 
 const layout = [
   Pane { label: "Article", least: 280 },
   Pane { label: "Claims", size: 440, least: 320 },
+  Pane { label: "Sources", size: 360, least: 280 },
 ]
 
 pub view Workbench() {
   <Panes panes={layout}>
     view pane(index) {
-      if index == 0 { <ArticlePane/> } else { <ClaimPane/> }
+      match index {
+        0 => <ArticlePane/>
+        1 => <ClaimPane/>
+        else => <SourcePane/>
+      }
     }
   </Panes>
 }
 
 view ClaimPane() {
   <section class="pane" aria-label="Claims">
-    <div class="scrolling"><Overview/></div>
+    <Overview/>
   </section>
 }

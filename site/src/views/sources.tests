@@ -1,0 +1,47 @@
+import test_tabs { css, open_tab, role }
+
+with test_tabs
+
+test "a pasted source clears a thin claim, until it's found to repeat the same origin" {
+  tab = open_tab("/")
+  tab.click("Add a source")
+  tab.type("Name", "State lab")
+  tab.paste("Text", "We took samples.\r\nNitrogen fell 40 percent.")
+  tab.click("Save the source")
+  tab.click(css("#source span", text: "Nitrogen fell 40 percent."))
+  expect tab.is_visible("Open the claim that this bears on.")
+  tab.click("Claim 3: Thinly supported")
+  tab.click("Supports claim 3")
+  expect tab.texts(css("#source mark.tone-supports")) == ["Nitrogen fell 40 percent."]
+  expect tab.is_visible("Claim 3: Cleared")
+  tab.type("How this source usually knows", "Repeats Tern Courier")
+  expect tab.is_visible("Claim 3: Thinly supported")
+}
+
+test "a contradiction unclears a claim, and a passage is only linked once" {
+  tab = open_tab("/")
+  tab.click("Claim 2: Cleared")
+  tab.click("Read Paul Lindqvist")
+  tab.click(css("#source span", text: "A: Not myself."))
+  tab.click("Contradicts it")
+  tab.click(css("#source mark"))
+  tab.click("Supports claim 2")
+  expect tab.is_visible("That passage is already linked to claim 2.")
+  expect tab.is_visible("Claim 2: Contradicted")
+}
+
+test "a source needs a name of its own, and Escape doesn't lose a half-filled form" {
+  tab = open_tab("/")
+  tab.click("Add a source")
+  tab.click("Save the source")
+  expect tab.is_visible("Give the source a name.")
+  tab.type("Name", " mayor dunn")
+  tab.click("Save the source")
+  expect tab.has_text(role(:alert), "already a source called Mayor Dunn")
+  tab.press("escape")
+  tab.click("Keep editing")
+  expect tab.value("Name") == " mayor dunn"
+  tab.click("Cancel")
+  tab.click("Discard")
+  expect tab.count(css(".shelf li")) == 8 and tab.count(css("dialog")) == 0
+}
