@@ -32,6 +32,24 @@ button.toned:hover { background: var(--wash); }
   text-transform: uppercase;
 }
 
+.slip {
+  display: grid;
+  grid-template-columns: minmax(0, 1fr);
+  gap: 0.55rem;
+  padding: 0.7rem 0.8rem;
+  border: 1px solid var(--border);
+  border-radius: var(--radius);
+  background: var(--paper);
+}
+
+blockquote {
+  padding: 0 0 0 0.7rem;
+  border-inline-start: 2px solid var(--tone, var(--border));
+  color: inherit;
+  font: 1rem/1.4 var(--font-serif);
+  white-space: pre-line;
+}
+
 .pane { display: flex; flex-direction: column; height: 100%; min-width: 0; outline: none; }
 .pane-bar { display: flex; flex: none; align-items: center; gap: 0.25rem; height: 3rem; padding: 0 1.25rem; }
 .pane-bar > .ghost:first-child { margin-inline-start: -0.6rem; }

@@ -1,16 +1,32 @@
 // What the checker is looking at. None of this is saved.
 import ../rules/origins { SourceId }
-import ../rules/story { FactId }
+import ../rules/story { FactId, LinkId }
+import ../rules/span { Span }
 import ./desk
 
 var chosen_fact: FactId? = none
 var chosen_source: SourceId? = none
 
+// Answers that are still being written, which outlast a look at another claim.
+pub var answer_drafts = Map<LinkId, Text>()
+
 pub live finding = desk.findings.first_where(it => it.fact.id == @chosen_fact)
 pub live source = desk.story.sources.first_where(it => it.id == @chosen_source)
 
-pub fn open_fact(id: FactId) { @chosen_fact = id }
+pub fn open_fact(id: FactId) {
+  @chosen_fact = id
+  Window.scroll_into_view("claim-{Int(id)}")
+}
+
+pub fn close_fact() { @chosen_fact = none }
 
 pub fn open_source(id: SourceId) { @chosen_source = id }
 
 pub fn close_source() { @chosen_source = none }
+
+pub fn show_passage(id: SourceId, span: Span) {
+  open_source(id)
+  Window.scroll_into_view("source-{span.end}")
+}
+
+pub fn draft_answer(id: LinkId, text: Str) { @answer_drafts[id] = text }

@@ -2,14 +2,18 @@
 import storage
 import extra/undo
 import ../rules/example
-import ../rules/story { Story }
+import ../rules/story { FactId, Story }
+import ../rules/markup
 import ../rules/verdict
 
 var history = undo.History<Story>.new(max_steps: 100)
 
+// The claim whose note was the last thing to change.
+var noted: FactId? = none
+
 // Undo would erase what another tab has done, so the history ends when one saves.
 live saved =
-  storage.slot("story", example.harbor_story(), area: :unsent, on.outside_change: @history.clear())
+  storage.slot("story", example.harbor_story(), area: :unsent, on.outside_change: forget_history())
 
 pub live story = @saved.value
 pub live findings = verdict.findings(@story)
@@ -18,18 +22,33 @@ pub live can_redo = @history.can_redo()
 
 // Makes a change as one step for Undo.
 pub fn change<R: Owned>(make: pure fn(edit Story) -> R) -> R {
+  @noted = none
   before = copy @story
   outcome = @saved.change(make)
   if @story != before { @history.record(before) }
   outcome
 }
 
+// A note is saved at every key, but a run of typing is one step for Undo.
+pub fn type_note(id: FactId, note: Str) {
+  if @noted != id { @history.record(@story) }
+  @noted = id
+  @saved.change(it => markup.set_note(edit it, id, note))
+}
+
+fn forget_history() {
+  @noted = none
+  @history.clear()
+}
+
 pub fn undo_change() {
+  @noted = none
   var current = copy @story
   if @history.undo(edit current) { @saved.set(current) }
 }
 
 pub fn redo_change() {
+  @noted = none
   var current = copy @story
   if @history.redo(edit current) { @saved.set(current) }
 }

@@ -1,26 +1,15 @@
 // The buttons that act on the whole story.
 import icons { Icon }
 import ../state/desk
+import ./icon_button { IconButton }
 
 pub view Toolbar() {
   <div class="row end">
-    <button
-      class="ghost icon"
-      aria-label="Undo"
-      data-tip="Undo"
-      disabled={not desk.can_undo}
-      on.click={desk.undo_change()}
-    >
+    <IconButton label="Undo" disabled={not desk.can_undo} on.click={desk.undo_change()}>
       <Icon name={icons.undo_2}/>
-    </button>
-    <button
-      class="ghost icon"
-      aria-label="Redo"
-      data-tip="Redo"
-      disabled={not desk.can_redo}
-      on.click={desk.redo_change()}
-    >
+    </IconButton>
+    <IconButton label="Redo" disabled={not desk.can_redo} on.click={desk.redo_change()}>
       <Icon name={icons.redo_2}/>
-    </button>
+    </IconButton>
   </div>
 }

@@ -1,6 +1,8 @@
 // The main screen, where the article, its claims and its sources are side by side.
 import extra/panes { Pane, Panes }
 import ./article { ArticlePane }
+import ../state/attention
+import ./claim_panel { ClaimPanel }
 import ./overview { Overview }
 import ./sources { SourcePane }
 
@@ -23,7 +25,7 @@ pub view Workbench() {
 }
 
 view ClaimPane() {
-  <section class="pane" aria-label="Claims">
-    <Overview/>
+  <section class="pane" aria-label="Claims" tabindex="-1">
+    if attention.finding is some(finding) { <ClaimPanel finding={finding}/> } else { <Overview/> }
   </section>
 }

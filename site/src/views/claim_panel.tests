@@ -1,0 +1,46 @@
+import test_tabs { css, in_row, open_tab }
+
+with test_tabs
+
+test "a contradiction holds a claim back until its answer is recorded" {
+  tab = open_tab("/")
+  tab.click("Claim 1: Cleared")
+  tab.click("Reopen")
+  expect tab.texts(css(".claim h2")) == ["Claim 1 Contradicted"]
+  tab.type("Answer", "  ")
+  expect tab.is_disabled("Record the answer")
+  tab.type("Answer", "A misprint.")
+  tab.click("Claim 6: Contradicted")
+  expect tab.value("Answer") == ""
+  tab.click("Claim 1: Contradicted")
+  tab.click("Record the answer")
+  expect tab.texts(css(".answer")) == ["Answered: A misprint. Reopen"]
+  expect tab.texts(css(".claim h2")) == ["Claim 1 Cleared"]
+}
+
+test "an excerpt can be read in its source, turned around and unlinked" {
+  tab = open_tab("/")
+  tab.click("Claim 1: Cleared")
+  expect tab.texts(css(".excerpt.tone-contradicts blockquote")) == ["the cannery closed in 2010"]
+  tab.click(css(".excerpt button", text: "County records"))
+  expect tab.texts(css("#source mark")) == ["March 2009: Tern Cannery closed"]
+  tab.click(in_row("March 2009: Tern Cannery closed", "Change to a contradiction"))
+  expect tab.is_visible("Claim 1: Contradicted")
+  tab.click(in_row("March 2009: Tern Cannery closed", "Unlink"))
+  expect tab.is_visible("Claim 1: Thinly supported")
+}
+
+test "a note is one step for Undo, and comes back with its claim" {
+  tab = open_tab("/")
+  tab.click("Claim 1: Cleared")
+  expect tab.is_disabled("Previous claim")
+  tab.click("Next claim")
+  tab.type("Your note to the writer", "Or 4.1?")
+  tab.click("Remove this underline")
+  expect tab.texts(css(".overview h2")) == ["2 of 6 cleared"]
+  tab.click("Undo")
+  expect tab.texts(css(".claim h2")) == ["Claim 2 Cleared"]
+  expect tab.value("Your note to the writer") == "Or 4.1?"
+  tab.click("Undo")
+  expect tab.value("Your note to the writer") == "" and tab.is_disabled("Undo")
+}
