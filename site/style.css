@@ -22,7 +22,7 @@
 
 .badge[class*="tone-"] { color: var(--tone); background: var(--wash); }
 
-button.toned { border-color: var(--tone); color: var(--tone); background: var(--paper); }
+button.toned { border: 1px solid var(--tone); color: var(--tone); background: var(--paper); }
 button.toned:hover { background: var(--wash); }
 
 .eyebrow {

@@ -7,6 +7,7 @@ import ../rules/verdict { Finding }
 import ../state/attention
 import ../state/desk
 import ./icon_button { IconButton }
+import ./claim_origins { ClaimOrigins }
 import ./excerpt_card { ExcerptCard }
 
 pub view ClaimPanel(finding: Finding) {
@@ -20,6 +21,7 @@ pub view ClaimPanel(finding: Finding) {
       <p class="wording">{finding.fact.span.of_text(desk.story.text)}</p>
     </section>
     <Excerpts finding={finding} stance={:contradicts} title="Contradicted by"/>
+    <ClaimOrigins finding={finding}/>
     <Excerpts finding={finding} stance={:supports} title="Supported by"/>
     <label>
       <span class="eyebrow">"Your note to the writer"</span>

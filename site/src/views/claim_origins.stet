@@ -1,0 +1,74 @@
+// Where the open claim's support comes from.
+import ../rules/family
+import ../rules/markup
+import ../rules/origins { SourceId }
+import ../rules/story { FactId, Provenance }
+import ../rules/verdict { Finding }
+import ../rules/wording
+import ../state/desk
+import ./family_tree { FamilyTree }
+
+pub view ClaimOrigins(finding: Finding) {
+  live cited = finding.fact.supporters()
+  live trees = family.families(desk.story.repeats(finding.fact.provenances), @cited)
+
+  <section class="slip origins">
+    <h3>{wording.tally(finding)} <small>" Needs {finding.fact.origins_needed()}"</small></h3>
+    if @trees.is_empty() {
+      <p class="muted">
+        "Nothing supports this yet. Open a source, and select a passage that does."
+      </p>
+    } else {
+      <div class="trees">
+        for tree in @trees key tree.members[0] { <FamilyTree tree={tree} cited={@cited}/> }
+      </div>
+    }
+    <label>
+      <input
+        type="checkbox"
+        checked={finding.fact.is_one_origin_enough}
+        on.change={set_enough(finding.fact.id, checked)}
+      />
+      "One is enough: it’s the speaker or the record itself"
+    </label>
+    if finding.fact.provenances.size > 0 {
+      <details>
+        <summary>"Recorded for this claim only ({finding.fact.provenances.size})"</summary>
+        for source, provenance in finding.fact.provenances {
+          <Override fact={finding.fact.id} source={source} provenance={provenance}/>
+        }
+      </details>
+    }
+  </section>
+}
+
+fn set_enough(id: FactId, is_enough: Bool) {
+  desk.change(story => markup.set_one_origin_enough(edit story, id, is_enough))
+}
+
+view Override(fact: FactId, source: SourceId, provenance: Provenance) {
+  <p class="override" role="group">
+    <span>
+      {desk.story.name_of(source)}
+      if provenance is :repeats(other) {
+        " repeats {desk.story.name_of(other)}."
+      } else {
+        " knows firsthand."
+      }
+    </span>
+    <button class="link" on.click={make_usual(fact, source, provenance)}>"Make it usual"</button>
+    <button class="link" on.click={forget(fact, source)}>"Forget"</button>
+  </p>
+}
+
+fn make_usual(fact: FactId, source: SourceId, provenance: Provenance) {
+  desk.change(story => {
+    markup.set_provenance(edit story, source, provenance)
+    markup.override_provenance(edit story, fact, source, provenance)
+  })
+}
+
+fn forget(fact: FactId, source: SourceId) {
+  usual = desk.story.source(source)?.provenance else return
+  desk.change(story => markup.override_provenance(edit story, fact, source, usual))
+}
