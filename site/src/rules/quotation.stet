@@ -7,9 +7,12 @@ import ./words
 // The keys of a run of words that has no ellipsis in it.
 pub type Phrase = List<Text>
 
-pub fn phrases(quotation: Str) -> List<Phrase> {
+pub fn phrases(quotation: Str) -> List<Phrase> { parts(quotation).map(part => words.keys(part)) }
+
+// What lies between the ellipses.
+pub fn parts(quotation: Str) -> List<Text> {
   plain = quotation.replace("\u{a0}", " ").replace(". . .", "…").replace("...", "…")
-  plain.split_text("…").map(part => words.keys(part))
+  plain.split_text("…").map(part => copy part)
 }
 
 pub fn passes(quotation: Str, excerpt: Str) -> Bool {

@@ -8,6 +8,7 @@ import ../state/attention
 import ../state/desk
 import ./icon_button { IconButton }
 import ./claim_origins { ClaimOrigins }
+import ./quote_check { QuoteCheck }
 import ./excerpt_card { ExcerptCard }
 
 pub view ClaimPanel(finding: Finding) {
@@ -21,6 +22,7 @@ pub view ClaimPanel(finding: Finding) {
       <p class="wording">{finding.fact.span.of_text(desk.story.text)}</p>
     </section>
     <Excerpts finding={finding} stance={:contradicts} title="Contradicted by"/>
+    for i, quote in finding.quotes key i { <QuoteCheck fact={finding.fact} quote={quote}/> }
     <ClaimOrigins finding={finding}/>
     <Excerpts finding={finding} stance={:supports} title="Supported by"/>
     <label>

@@ -1,0 +1,41 @@
+// A quotation, with the source's words under its own.
+import ../rules/comparison { Comparison }
+import ../rules/story { Fact }
+import ../rules/verdict { Quote }
+import ../state/desk
+
+pub view QuoteCheck(fact: Fact, quote: Quote) {
+  <section class="slip quote-check">
+    if quote.passes {
+      <h3 class="tone-cleared">"The quotation matches"</h3>
+    } else {
+      <h3 class="tone-misquoted">"The quotation doesn’t match"</h3>
+    }
+    if comparison.nearest(desk.story, fact, quote.text) is some(compared) {
+      <WordByWord compared={compared}/>
+    } else {
+      <p class="muted">"Link the passage where “{quote.text}” was said."</p>
+    }
+  </section>
+}
+
+view WordByWord(compared: Comparison) {
+  <ol>
+    for i, column in compared.columns key i {
+      <li class="word-{column.kind.name}">
+        <span>
+          if column.kind == :cut { "…" } else { {or_dash(column.quoted)} }
+        </span>
+        <span aria-hidden={column.kind == :same}>{or_dash(column.said)}</span>
+      </li>
+    }
+  </ol>
+  <small class="muted">
+    "The article is above, and {desk.story.name_of(compared.source)} below."
+    if compared.count(:cut) > 0 { " Make sure that the cut leaves the meaning as it was." }
+  </small>
+}
+
+fn or_dash(words: Str) -> Str {
+  if words.is_empty() { "—" } else { words }
+}
