@@ -57,3 +57,20 @@ blockquote {
 
 body { overflow-wrap: anywhere; }
 h1, h2, h3, h4, p, blockquote, figure { margin: 0; }
+
+.sheet > header { display: grid; gap: 0.4rem; margin-bottom: 1.5rem; }
+.sheet h2 { font: 700 1.9rem/1.15 var(--font-serif); }
+
+@media screen {
+  .sheet {
+    max-width: 54rem;
+    margin: min(2rem, 2vw) auto;
+    padding: clamp(1.1rem, 4vw, 3rem);
+    background: var(--paper);
+    box-shadow: 0 0 0 1px var(--border), 0 4px 18px #0001;
+  }
+}
+
+@media print {
+  .screen-only { display: none !important; }
+}

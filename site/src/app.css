@@ -12,7 +12,10 @@ header {
 h1 { font: 700 1.2rem/2.75rem var(--font-serif); white-space: nowrap; }
 h1 span { text-decoration: underline wavy 1.5px var(--destructive); text-underline-offset: 0.25em; }
 
+header :global([role=tablist]) { align-self: stretch; border: 0; box-shadow: none; }
+
 @media screen {
   .app { display: flex; flex-direction: column; height: 100dvh; background: var(--desk); }
   main { flex: 1; min-height: 0; }
+  .screen { height: 100%; margin: 0; padding: 0; overflow-y: auto; }
 }

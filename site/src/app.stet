@@ -1,8 +1,11 @@
 import widgets/dialog
 import widgets/shortcuts { Command }
+import widgets/tabs
 import widgets/toasts
 import widgets/tooltips
+import ./state/attention { Screen }
 import ./state/desk
+import ./views/query_sheet { QuerySheet }
 import ./views/toolbar { Toolbar }
 import ./views/workbench { Workbench }
 
@@ -23,11 +26,27 @@ view Page() {
       :redo => desk.redo_change()
     }}
   >
-    <header>
+    <header class="screen-only">
       <h1>"Fact Checker’s " <span>"Markup"</span></h1>
+      <tabs.Tabs
+        id="screens"
+        aria-label="Screens"
+        items={Screen.all}
+        selected={attention.screen}
+        on.select={attention.go_to(value)}
+      >
+        view label(screen) { {screen.label} }
+      </tabs.Tabs>
       <Toolbar/>
     </header>
-    <main><Workbench/></main>
+    <main>
+      <tabs.Panel id="screens" class="screen" key={attention.screen}>
+        match attention.screen {
+          :markup => <Workbench/>
+          :sheet => <QuerySheet/>
+        }
+      </tabs.Panel>
+    </main>
     <dialog.ConfirmDialog/>
     <toasts.ToastList/>
     <tooltips.Tooltips/>

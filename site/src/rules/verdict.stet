@@ -122,7 +122,7 @@ pub fn by_urgency(all: [Finding]) -> List<Finding> {
   all.sorted_by(finding => Int(finding.verdict))
 }
 
-spec fn urgency(verdict: Verdict) -> Int {
+pub spec fn urgency(verdict: Verdict) -> Int {
   match verdict {
     :contradicted => 3
     :unconfirmed | :thin => 2

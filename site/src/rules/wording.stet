@@ -1,7 +1,44 @@
 // Puts findings into sentences.
+import ./origins { SourceId }
+import ./story { Story }
 import ./verdict { Finding }
+
+// Such as "A, B and C".
+pub fn names(story: Story, sources: [SourceId]) -> Text {
+  all: List<Text> = sources.map(id => story.name_of(id))
+  if all.size <= 1 { return all.join("") }
+  "{all[..all.size - 1].join(", ")} and {all[all.size - 1]}"
+}
 
 pub fn tally(finding: Finding) -> Text {
   sources = finding.fact.supporters().size.with_noun("source", "sources")
   "{sources}, {finding.origins.size.with_noun("independent origin", "independent origins")}"
+}
+
+// Where a claim's support comes from.
+pub fn support(story: Story, finding: Finding) -> Text {
+  cited = finding.fact.supporters()
+  if cited.is_empty() { return "Nothing supports this yet." }
+  repeats = story.repeats(finding.fact.provenances)
+  var sentences = List<Text>()
+  firsthand = cited.filter(source => not repeats.has(source))
+  if not firsthand.is_empty() {
+    sentences.push("It comes firsthand from {names(story, firsthand)}.")
+  }
+
+  var trails = Map<SourceId?, List<SourceId>>()
+  for source in cited.filter(it => repeats.has(it)) {
+    trails.get_or_insert(origins.origin(repeats, source), []).push(source)
+  }
+
+  for end, repeaters in trails {
+    sentences.push("The trail from {names(story, repeaters)} {destination(story, end)}.")
+  }
+
+  sentences.join(" ")
+}
+
+fn destination(story: Story, end: SourceId?) -> Text {
+  source = end else return "goes in a circle, and never reaches anyone who knows"
+  "only leads back to {story.name_of(source)}"
 }

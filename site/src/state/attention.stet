@@ -4,6 +4,13 @@ import ../rules/story { FactId, LinkId }
 import ../rules/span { Span }
 import ./desk
 
+pub table Screen | label: Str {
+  markup         | "Markup"
+  sheet          | "Query sheet"
+}
+
+pub var screen = Screen.markup
+
 var chosen_fact: FactId? = none
 var chosen_source: SourceId? = none
 
@@ -13,7 +20,10 @@ pub var answer_drafts = Map<LinkId, Text>()
 pub live finding = desk.findings.first_where(it => it.fact.id == @chosen_fact)
 pub live source = desk.story.sources.first_where(it => it.id == @chosen_source)
 
+pub fn go_to(next: Screen) { @screen = next }
+
 pub fn open_fact(id: FactId) {
+  @screen = :markup
   @chosen_fact = id
   Window.scroll_into_view("claim-{Int(id)}")
 }

@@ -57,6 +57,7 @@ fn underline(span: Span) {
 
 view Underlined(piece: Piece, finding: Finding) {
   <mark
+    role="presentation"
     class="tone-{finding.verdict.name}"
     class.open={attention.finding?.fact.id == finding.fact.id}
     on.click={attention.open_fact(finding.fact.id)}

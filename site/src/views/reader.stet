@@ -94,6 +94,7 @@ pub view Reader(
           <p dir="auto">
             for run in paragraph.pieces key run.span.start {
               <span
+                role="presentation"
                 id="{id}-{run.span.end}"
                 class.stop={stop_at(run) is not none}
                 class.picked={

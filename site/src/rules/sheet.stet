@@ -1,0 +1,97 @@
+// The query sheet, which tells the writer what each claim still needs.
+import unicode
+import ./comparison { Column }
+import ./story { Link, Story }
+import ./verdict { Finding, Quote, Verdict }
+import ./wording
+
+pub data Entry { key number: Int, verdict: Verdict, wording: Text, remarks: List<Text>, note: Text }
+
+pub fn entries(story: Story) -> List<Entry> {
+  claim result.size == story.facts.size
+  claim every j in 0..result.size {
+    every i in 0..j {
+      verdict.urgency(result[i].verdict) >= verdict.urgency(result[j].verdict)
+    }
+  }
+
+  // The writer is never told that a claim is cleared while a contradiction of it is unanswered.
+  claim every entry in result {
+    entry.verdict != :cleared
+      or not story.facts[entry.number - 1].links.any(link => link.is_unanswered())
+  }
+
+  verdict.by_urgency(verdict.findings(story)).map(finding => Entry {
+    number: finding.number,
+    verdict: finding.verdict,
+    wording: finding.fact.span.of_text(story.text),
+    remarks: remarks(story, finding),
+    note: unicode.trim(finding.fact.note),
+  })
+}
+
+fn remarks(story: Story, finding: Finding) -> List<Text> {
+  against = finding.fact.links.filter(link => link.stance == :contradicts)
+  var found = against.map(link => on_contradiction(story, link))
+  for quote in finding.quotes { found.push(on_quote(story, finding, quote)) }
+  found.push(on_support(story, finding))
+  if finding.fact.earlier_wording is some(earlier) {
+    found.push("This has to be checked again, since it used to read: {earlier}")
+  }
+
+  found
+}
+
+fn on_contradiction(story: Story, link: Link) -> Text {
+  objection = "Against it, from {story.name_of(link.source)}: “{story.excerpt(link)}”"
+  if link.is_unanswered() {
+    "{objection} — can you answer this, or should the wording change?"
+  } else {
+    "{objection} — answered: {link.answer}"
+  }
+}
+
+fn on_support(story: Story, finding: Finding) -> Text {
+  support = wording.support(story, finding)
+  if finding.origins.is_empty() { return "{support} Who knows this firsthand?" }
+  if finding.origins.size >= finding.fact.origins_needed() { return support }
+  "{support} That makes one confirmation. Is there a second, independent one?"
+}
+
+fn on_quote(story: Story, finding: Finding, quote: Quote) -> Text {
+  compared =
+    comparison.nearest(story, finding.fact, quote.text) else return "Where was “{quote.text}” said?"
+  name = story.name_of(compared.source)
+  details = compared.columns.filter(it => it.kind != :same).map(it => on_words(it)).join("; ")
+  if not quote.passes {
+    return "Compared with {name}, the quotation {details}. Can we print the exact words?"
+  }
+
+  if details.is_empty() { return "The quotation matches {name}, word for word." }
+  "The quotation matches {name}. With an ellipsis, it {details}."
+}
+
+fn on_words(column: Column) -> Text {
+  if column.quoted.is_empty() { return "leaves out “{column.said}”" }
+  if column.said.is_empty() { return "adds “{column.quoted}”" }
+  "has “{column.quoted}” for “{column.said}”"
+}
+
+pub fn summary(all: [Entry]) -> Text {
+  if all.is_empty() { return "No claims have been underlined yet." }
+  cleared = all.count(entry => entry.verdict == :cleared)
+  "{all.size.with_noun("claim", "claims")} underlined: {all.size - cleared} still open, {cleared} cleared."
+}
+
+// The sheet as plain text, for an e-mail.
+pub fn as_text(story: Story) -> Text {
+  all = entries(story)
+  var text = "Query sheet: {story.title}\n{summary(all)}\n"
+  for entry in all {
+    text.add("\nClaim {entry.number}: {entry.verdict.label}\n{entry.wording}\n")
+    for remark in entry.remarks { text.add("- {remark}\n") }
+    if not entry.note.is_empty() { text.add("- Checker’s note: {entry.note}\n") }
+  }
+
+  text
+}

@@ -1,0 +1,60 @@
+// The query sheet, to read, print, copy or download.
+import browser
+import icons { Icon }
+import widgets/toasts
+import ../rules/sheet { Entry }
+import ../state/attention
+import ../state/desk
+
+pub view QuerySheet() {
+  live entries = sheet.entries(desk.story)
+
+  <div class="sheet">
+    <header>
+      <p class="eyebrow">"Query sheet"</p>
+      <h2>{desk.story.title}</h2>
+      <p class="muted summary">{sheet.summary(@entries)}</p>
+      if not @entries.is_empty() {
+        <div class="row screen-only">
+          <button class="primary" on.click={copy_sheet()}>
+            <Icon name={icons.clipboard}/>"Copy as text"
+          </button>
+          <button on.click={Window.print()}><Icon name={icons.printer}/>"Print"</button>
+          <button on.click={Files.download(File([sheet.as_text(desk.story)], "query-sheet.txt"))}>
+            <Icon name={icons.download}/>"Download"
+          </button>
+        </div>
+      }
+    </header>
+    for entry in @entries { <Query entry={entry}/> }
+  </div>
+}
+
+action copy_sheet() {
+  skip if running
+
+  if await Clipboard.write(sheet.as_text(desk.story)) {
+    toasts.show("The query sheet is ready to paste.", kind: :success)
+  } else {
+    toasts.show("This browser wouldn’t copy it. Download it instead.", kind: :error)
+  }
+}
+
+view Query(entry: Entry) {
+  <article class="query tone-{entry.verdict.name}">
+    <h3>
+      <button class="link" on.click={attention.open_fact(desk.story.facts[entry.number - 1].id)}>
+        "Claim {entry.number}"
+      </button>
+      <span class="badge tone-{entry.verdict.name}">{entry.verdict.label}</span>
+    </h3>
+    <div>
+      <blockquote>{entry.wording}</blockquote>
+      <ul>
+        for i, remark in entry.remarks key i { <li>{remark}</li> }
+        if not entry.note.is_empty() { <li><strong>"Checker’s note: "</strong>{entry.note}</li> }
+      </ul>
+      if entry.verdict != :cleared { <p class="reply eyebrow">"Writer’s reply"</p> }
+    </div>
+  </article>
+}
