@@ -1,0 +1,144 @@
+// Carries the markup over when the article or a source is edited.
+import diff
+import ./origins { SourceId }
+import ./prose
+import ./span { Span }
+import ./story { Fact, FactId, SourceKind, Story }
+
+// A claim whose sentence changes has to be checked again, and one whose words are gone is dropped.
+pub fn revise_article(edit story: Story, title: Str, text: Str) {
+  changes = edits(story.text, text)
+  (old_sentences, new_sentences) = (prose.sentences(story.text), prose.sentences(text))
+
+  // Claims that can be found word for word get their places first, wherever they've moved to.
+  var kept = List<Fact>()
+  for fact in story.facts.sorted_by(it => only_place(it.span, story.text, text) is none) {
+    guess = only_place(fact.span, story.text, text) else carried(fact.span, changes)
+    span = free_part(guess, text, kept) else continue
+    context = surroundings(fact.span, story.text, old_sentences)
+    is_same = fact.span.of_text(story.text) == span.of_text(text)
+      and context == surroundings(span, text, new_sentences)
+    var moved = Fact { ..fact, span }
+    if not is_same and moved.earlier_wording is none { moved.earlier_wording = context }
+    kept.push(moved)
+  }
+
+  story = Story { ..story, title, text, facts: kept.sorted_by(fact => fact.span.start) }
+}
+
+pub fn accept_wording(edit story: Story, id: FactId) {
+  if edit story.fact(id) is some(fact) { fact.earlier_wording = none }
+}
+
+// Evidence can't be edited away. If the new text lacks a linked excerpt, this changes nothing, and
+// returns that excerpt.
+pub fn revise_source(
+  edit story: Story,
+  id: SourceId,
+  name: Str,
+  kind: SourceKind,
+  text: Str,
+) -> Text? {
+  changes = edits((try story.source(id)).text, text)
+  var facts = copy story.facts
+  for edit fact in facts {
+    for edit link in fact.links {
+      if link.source != id { continue }
+      excerpt = story.excerpt(link)
+      link.span = find_again(excerpt, text, carried(link.span, changes)) else return excerpt
+    }
+  }
+
+  story.facts = facts
+  if edit story.source(id) is some(source) {
+    (source.name, source.kind, source.text) = (name, kind, text)
+  }
+
+  none
+}
+
+fn find_again(excerpt: Str, text: Str, guess: Span) -> Span? {
+  nearest_first = places(excerpt, text).sorted_by(span => (span.start - guess.start).abs())
+  nearest_first.first_where(span => prose.whole_words(text, span) == span)
+}
+
+fn places(part: Str, text: Str) -> List<Span> {
+  var found = List<Span>(), from = 0
+  while from < text.size and text.bytes[from..].find_bytes(part) is some(offset) {
+    found.push(Span { start: 0, end: part.size }.shifted(from + offset))
+    from += offset + 1
+  }
+
+  found
+}
+
+fn only_place(span: Span, before: Str, after: Str) -> Span? {
+  wording = span.of_text(before)
+  found = places(wording, after)
+  if found.size == 1 and places(wording, before).size == 1 { found[0] } else { none }
+}
+
+// Two claims may both be carried into one rewritten passage, and then the first has it.
+fn free_part(wanted: Span, text: Str, placed: [Fact]) -> Span? {
+  var span = wanted
+  for fact in placed {
+    if not fact.span.overlaps(span) { continue }
+    span = if span.start < fact.span.start {
+      Span { ..span, end: fact.span.start }
+    } else {
+      Span { ..span, start: min(fact.span.end, span.end) }
+    }
+  }
+
+  whole = try prose.whole_words(text, span)
+  if placed.any(fact => fact.span.overlaps(whole)) { none } else { whole }
+}
+
+fn surroundings(span: Span, text: Str, sentences: [Span]) -> Text {
+  sentences.filter(it => it.overlaps(span)).map(it => it.of_text(text)).join(" ")
+}
+
+// A stretch of the old text, and what took its place in the new one.
+data Edit { before: Span, after: Span }
+
+fn edits(before: Str, after: Str) -> List<Edit> {
+  var found = List<Edit>(), old_at = 0, new_at = 0, follows_edit = false
+  for segment in diff.words(before, after) {
+    var change = Edit {
+      before: Span { start: old_at, end: old_at },
+      after: Span { start: new_at, end: new_at },
+    }
+
+    if segment.kind != :added { old_at += segment.text.size }
+    if segment.kind != :removed { new_at += segment.text.size }
+    if segment.kind != :same {
+      if follows_edit and found.pop() is some(begun) { change = begun }
+      found.push(Edit {
+        before: Span { ..change.before, end: old_at },
+        after: Span { ..change.after, end: new_at },
+      })
+    }
+
+    follows_edit = segment.kind != :same
+  }
+
+  found
+}
+
+// An end that falls in a rewritten stretch moves outward, to take in the new words.
+fn carried(span: Span, changes: [Edit]) -> Span {
+  var start = span.start, end = span.end
+  if changes.last_where(it => it.before.start <= span.start) is some(change) {
+    start = if start < change.before.end {
+      change.after.start
+    } else {
+      change.after.end + start - change.before.end
+    }
+  }
+
+  if changes.last_where(it => it.before.start < span.end) is some(change) {
+    end = change.after.end + max(0, end - change.before.end)
+  }
+
+  Span { start, end }
+}

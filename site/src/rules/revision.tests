@@ -1,0 +1,65 @@
+import ./example
+import ./markup
+
+// Returns what's underlined afterward, with a star on each claim that has to be checked again.
+fn revised(before: Str, underlined: [Str], after: Str) -> List<Text> {
+  var story = Story("", before)
+  for part in underlined {
+    _ = markup.underline(edit story, example.place_of(part, before))
+  }
+
+  revise_article(edit story, "", after)
+  story.facts.map(
+    it => "{it.span.of_text(after)}{if it.earlier_wording is none { "" } else { "*" }}"
+  )
+}
+
+test "claims follow their sentences when text is added or moved" {
+  expect revised("It fell. We ran.", ["It fell", "We ran"], "Café news. We ran.\nIt fell.")
+    == ["We ran", "It fell"]
+  expect revised("No. Yes. No.", ["No."], "Well. No. Yes. No.") == ["No."]
+}
+
+test "a claim is checked again if any of its sentence changes" {
+  expect revised("It fell 40 feet. We ran.", ["fell 40 feet", "ran"], "It fell 90 yards. We ran.")
+    == ["fell 90 yards*", "ran"]
+  expect revised("It is safe.", ["safe"], "It is not safe.") == ["safe*"]
+  expect revised("It is safe.", ["safe"], "It is unsafe.") == ["unsafe*"]
+}
+
+test "a claim that's cut is dropped" {
+  expect revised("It fell. We ran.", ["It fell.", "We ran."], "We ran.") == ["We ran."]
+}
+
+test "a source can grow, but can't lose an excerpt, even inside a longer word" {
+  var story = Story("", "It is safe.")
+  fact = markup.underline(edit story, Span { start: 0, end: 2 }) else panic("it fits")
+  log = markup.add_source(edit story, "Log", :notes, "safe")
+  _ = markup.link(edit story, fact, log, Span { start: 0, end: 4 }, :supports)
+  before = copy story
+  expect revise_source(edit story, log, "Log", :notes, "unsafe") == "safe" and story == before
+  expect revise_source(edit story, log, "Log", :notes, "unsafe, then safe") is none
+  expect story.facts[0].links[0].span == Span { start: 13, end: 17 }
+}
+
+fn text_of(picks: [u8]) -> Text {
+  parts = ["a", "é", "B", " ", " ", ". ", "\n", "“", "1", "’"]
+  picks.map(pick => parts[Int(pick) % parts.size]).join("")
+}
+
+test "after any edit, underlines are apart, and none changes unnoticed" (
+  first: List<u8>,
+  second: List<u8>,
+  shared: List<u8>,
+) {
+  (before, after) = (text_of(first + shared), text_of(shared + second))
+  var story = Story("", before)
+  for span in prose.sentences(before) { _ = markup.underline(edit story, span) }
+  earlier = copy story
+  revise_article(edit story, "", after)
+  for i, fact in story.facts {
+    expect fact.span.fits(after) and (i == 0 or story.facts[i - 1].span.end <= fact.span.start)
+    was = earlier.fact(fact.id) else panic("no claim is added")
+    expect fact.earlier_wording is not none or fact.span.of_text(after) == was.span.of_text(before)
+  }
+}
