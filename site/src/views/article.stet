@@ -6,11 +6,21 @@ import ../rules/span { Span }
 import ../rules/verdict { Finding }
 import ../state/attention
 import ../state/desk
+import ./article_form { ReviseArticle }
+import ./icon_button { IconButton }
 import ./reader { Reader }
 
 pub view ArticlePane() {
+  var is_editing = false
+
   <section class="pane" aria-label="Article" tabindex="-1">
-    <header class="pane-bar"><p class="eyebrow">"The article"</p></header>
+    <header class="pane-bar">
+      <p class="eyebrow">"The article"</p>
+      <IconButton class="end" label="Edit the article" on.click={@is_editing = true}>
+        <Icon name={icons.pencil}/>
+      </IconButton>
+    </header>
+    if @is_editing { <ReviseArticle on.close={@is_editing = false}/> }
     <Reader
       id="article"
       label="Text of the article"

@@ -2,7 +2,8 @@
 import icons { Icon }
 import widgets/toasts
 import ../rules/markup
-import ../rules/story { Stance }
+import ../rules/revision
+import ../rules/story { FactId, Stance }
 import ../rules/verdict { Finding }
 import ../state/attention
 import ../state/desk
@@ -21,6 +22,9 @@ pub view ClaimPanel(finding: Finding) {
       </h2>
       <p class="wording">{finding.fact.span.of_text(desk.story.text)}</p>
     </section>
+    if finding.fact.earlier_wording is some(earlier) {
+      <Reworded id={finding.fact.id} earlier={earlier}/>
+    }
     <Excerpts finding={finding} stance={:contradicts} title="Contradicted by"/>
     for i, quote in finding.quotes key i { <QuoteCheck fact={finding.fact} quote={quote}/> }
     <ClaimOrigins finding={finding}/>
@@ -80,4 +84,18 @@ view Excerpts(finding: Finding, stance: Stance, title: Str) {
       for link in links { <ExcerptCard fact={finding.fact} link={link}/> }
     </section>
   }
+}
+
+view Reworded(id: FactId, earlier: Str) {
+  <section class="slip reworded tone-reworded">
+    <strong>"When this was checked, it read:"</strong>
+    <blockquote>{earlier}</blockquote>
+    <button class="small toned" on.click={accept_wording(id)}>
+      "I’ve checked the new wording"
+    </button>
+  </section>
+}
+
+fn accept_wording(id: FactId) {
+  desk.change(story => revision.accept_wording(edit story, id))
 }

@@ -5,6 +5,7 @@ pub view FormDialog(
   title: Str,
   accept: Str,
   has_changes: Bool,
+  is_stale: Bool,
   problem: Str,
   children: view(),
   on.save,
@@ -30,6 +31,11 @@ pub view FormDialog(
     <form on.submit={on.save()}>
       <h2>{title}</h2>
       children()
+      if is_stale {
+        <p class="alert warning">
+          "This has been changed in another tab. Saving will replace that version."
+        </p>
+      }
       if not problem.is_empty() { <p class="alert danger" role="alert">{problem}</p> }
       <footer>
         <button type="button" on.click={cancel()}>"Cancel"</button>

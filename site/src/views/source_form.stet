@@ -1,41 +1,48 @@
 import unicode
 import ../rules/markup
+import ../rules/origins { SourceId }
 import ../rules/prose
-import ../rules/story { SourceKind }
+import ../rules/revision
+import ../rules/story { Source, SourceKind }
 import ../state/attention
 import ../state/desk
 import ./form_dialog { FormDialog }
 
-pub view SourceForm(on.close) {
-  var name = ""
-  var kind = SourceKind.interview
-  var text = ""
+data Draft { name: Text = "", kind: SourceKind = :interview, text: Text = "" }
+
+// Edits `source`, or adds one if that's none.
+pub view SourceForm(source: Source? = none, on.close) {
+  var opened_with = draft_of(source)
+  var draft = draft_of(source)
   var problem = ""
 
-  fn save() {
-    (new_name, new_kind, new_text) = (prose.tidied(@name), @kind, prose.tidied(@text))
-    @problem = problem_with(new_name) else ""
-    if not @problem.is_empty() { return }
-    attention.open_source(
-      desk.change(story => markup.add_source(edit story, new_name, new_kind, new_text))
-    )
-    on.close()
+  fn submit() {
+    tidied = Draft {
+      name: prose.tidied(@draft.name),
+      kind: @draft.kind,
+      text: prose.tidied(@draft.text),
+    }
+
+    @problem = save(source?.id, tidied) else ""
+    if @problem.is_empty() { on.close() }
   }
 
   <FormDialog
-    title="Add a source"
+    title={if source is none { "Add a source" } else { "Edit the source" }}
     accept="Save the source"
-    has_changes={@name != "" or @text != ""}
+    has_changes={@draft != @opened_with}
+    is_stale={draft_of(source) != @opened_with}
     problem={@problem}
-    on.save={save()}
+    on.save={submit()}
     on.close={on.close()}
   >
     <label>
-      "Name" <input autofocus placeholder="A person, a report or a publication" value={edit @name}/>
+      "Name"
+      <input autofocus placeholder="A person, a report or a publication" value={edit @draft.name}/>
     </label>
     <label>
       "Kind"
-      <select value={edit @kind}>
+      <select value={edit @draft.kind}>
         for choice in SourceKind.all { <option value={choice.name}>{choice.label}</option> }
       </select>
     </label>
@@ -43,16 +50,35 @@ pub view SourceForm(on.close) {
       "Text"
       <textarea
         placeholder="Paste it here, or leave this empty for a source that you only know through others."
-        value={edit @text}
+        value={edit @draft.text}
       ></textarea>
     </label>
   </FormDialog>
 }
 
+fn draft_of(source: Source?) -> Draft {
+  source.map(it => Draft { name: it.name, kind: it.kind, text: it.text }) else Draft {}
+}
+
+// Returns what's wrong, if the draft can't be saved.
+fn save(existing: SourceId?, draft: Draft) -> Text? {
+  (name, kind, text) = (draft.name, draft.kind, draft.text)
+  if problem_with_name(existing, name) is some(problem) { return problem }
+  id = existing else {
+    attention.open_source(desk.change(story => markup.add_source(edit story, name, kind, text)))
+    return none
+  }
+
+  missing = try desk.change(story => revision.revise_source(edit story, id, name, kind, text))
+  "A claim is linked to “{missing}”. Put those words back, or unlink them first."
+}
+
 // One source that's entered twice would count as two origins.
-fn problem_with(name: Str) -> Text? {
+fn problem_with_name(existing: SourceId?, name: Str) -> Text? {
   if name.is_empty() { return "Give the source a name." }
-  twin =
-    try desk.story.sources.first_where(it => unicode.name_key(it.name) == unicode.name_key(name))
+  wanted = unicode.name_key(name)
+  twin = try desk.story.sources.first_where(
+    it => it.id != existing and unicode.name_key(it.name) == wanted
+  )
   "There’s already a source called {twin.name}. Add this text to that one, so that it counts once."
 }

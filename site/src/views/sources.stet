@@ -1,10 +1,12 @@
 // The list of sources, and the one that's open for reading.
 import icons { Icon }
+import widgets/toasts
 import ../rules/markup
 import ../rules/pieces { Piece }
 import ../rules/story { Link, Provenance, Source }
 import ../state/attention
 import ../state/desk
+import ./icon_button { IconButton }
 import ./reader { Reader }
 import ./source_form { SourceForm }
 import ./source_parts { KindIcon, LinkButtons, ProvenanceSelect }
@@ -55,7 +57,16 @@ view Shelf() {
 }
 
 view OpenSource(source: Source) {
+  var is_editing = false
+
   live links = (attention.finding?.fact.links else []).filter(link => link.source == source.id)
+
+  fn remove() {
+    id = source.id
+    if not desk.change(story => markup.remove_source(edit story, id)) {
+      toasts.show("A source can’t be removed while a claim cites it, or another source repeats it.")
+    }
+  }
 
   fn set_provenance(provenance: Provenance) {
     id = source.id
@@ -66,7 +77,16 @@ view OpenSource(source: Source) {
     <button class="ghost small" on.click={attention.close_source()}>
       <Icon name={icons.arrow_left}/>"All sources"
     </button>
+    <IconButton class="end" label="Edit the source" on.click={@is_editing = true}>
+      <Icon name={icons.pencil}/>
+    </IconButton>
+    <IconButton label="Remove the source" on.click={remove()}>
+      <Icon name={icons.trash}/>
+    </IconButton>
   </header>
+  if @is_editing {
+    <SourceForm source={source} on.close={@is_editing = false}/>
+  }
   <Reader
     id="source"
     label="Text of the source"

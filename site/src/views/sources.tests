@@ -45,3 +45,30 @@ test "a source needs a name of its own, and Escape doesn't lose a half-filled fo
   tab.click("Discard")
   expect tab.count(css(".shelf li")) == 8 and tab.count(css("dialog")) == 0
 }
+
+test "a source can be renamed, but keeps its excerpts and stays while it's in use" {
+  tab = open_tab("/")
+  tab.click("Read Tern Courier")
+  tab.click("Remove the source")
+  expect tab.has_text(css(".toast"), "can’t be removed")
+  tab.click("Edit the source")
+  text = tab.value("Text")
+  tab.type("Text", "New. ")
+  tab.click("Save the source")
+  expect tab.has_text(role(:alert), "A claim is linked to “the cannery closed in 2010”")
+  tab.paste("Text", text)
+  tab.type("Name", "The Courier")
+  tab.click("Save the source")
+  tab.click("Claim 1: Cleared")
+  expect tab.texts(css("#source mark")) == ["the cannery closed in 2010"]
+  expect tab.has_text(css(".excerpt.tone-contradicts header"), "The Courier")
+}
+
+test "a source that nothing uses can be removed" {
+  tab = open_tab("/")
+  tab.click("Add a source")
+  tab.type("Name", "A rumor")
+  tab.click("Save the source")
+  tab.click("Remove the source")
+  expect tab.count(css(".shelf li")) == 8
+}

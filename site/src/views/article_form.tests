@@ -1,0 +1,50 @@
+import test_tabs { BrowserTab, css, open_tab, wait }
+
+with test_tabs
+
+fn reword(tab: BrowserTab, part: Str, replacement: Str) {
+  tab.click("Edit the article")
+  tab.press_in("Text", "ctrl+a")
+  tab.paste("Text", tab.value("Text").replace(part, replacement))
+  tab.click("Save the article")
+}
+
+test "a corrected quotation is cleared once it has been looked at again" {
+  tab = open_tab("/")
+  reword(tab, "completely", "generally")
+  tab.click("Claim 5: Reworded")
+  expect tab.texts(css(".reworded blockquote"))
+    == ["“The harbor is completely safe for swimming,” he told me."]
+  tab.click("I’ve checked the new wording")
+  expect tab.is_visible("Claim 5: Cleared")
+}
+
+test "cutting a claim is asked about first" {
+  tab = open_tab("/")
+  reword(tab, " Nitrogen in the harbor has fallen by 40 percent.", "")
+  expect tab.is_visible("This draft cuts 1 claim")
+  tab.click("Keep editing")
+  expect tab.count(css(".claim-number")) == 7
+  tab.click("Save the article")
+  tab.click("Save anyway")
+  expect tab.count(css(".claim-number")) == 6 and tab.is_visible("Claim 5: Contradicted")
+}
+
+test "an edit drops the selection, and later ones are read from the new text" {
+  tab = open_tab("/")
+  tab.click(css("#article span", text: "Then came the oysters."))
+  reword(tab, "Ten years", "A whole decade")
+  expect tab.count(css(".pick-bar")) == 0
+  sentence = css("#article span", text: "Then came the oysters.")
+  tab.point_at(sentence, 10.0, 10.0)
+  tab.double_click(sentence)
+  wait(100ms)
+  expect tab.texts(css(".pick-bar p")) == ["Then"]
+}
+
+test "a form says so if another tab has edited the same text" {
+  first = open_tab("/")
+  first.click("Edit the article")
+  reword(open_tab("/"), "Ten", "Nine")
+  expect first.has_text(css("dialog .alert"), "changed in another tab")
+}
