@@ -39,6 +39,11 @@ view Page() {
       </tabs.Tabs>
       <Toolbar/>
     </header>
+    if desk.is_unreadable {
+      <p class="alert warning" role="alert">
+        "The work that was saved in this browser couldn’t be read, so this is the example."
+      </p>
+    }
     <main>
       <tabs.Panel id="screens" class="screen" key={attention.screen}>
         match attention.screen {

@@ -40,3 +40,11 @@ pub fn show_passage(id: SourceId, span: Span) {
 }
 
 pub fn draft_answer(id: LinkId, text: Str) { @answer_drafts[id] = text }
+
+// Another story has its own uses for the same ids.
+pub fn start_over() {
+  @screen = :markup
+  @chosen_fact = none
+  @chosen_source = none
+  @answer_drafts = Map()
+}

@@ -4,6 +4,7 @@ import extra/undo
 import ../rules/example
 import ../rules/story { FactId, Story }
 import ../rules/markup
+import ../rules/story_file
 import ../rules/verdict
 
 var history = undo.History<Story>.new(max_steps: 100)
@@ -12,11 +13,17 @@ var history = undo.History<Story>.new(max_steps: 100)
 var noted: FactId? = none
 
 // Undo would erase what another tab has done, so the history ends when one saves.
-live saved =
-  storage.slot("story", example.harbor_story(), area: :unsent, on.outside_change: forget_history())
+live saved = storage.slot(
+  "story",
+  example.harbor_story(),
+  from_text: story_file.decode,
+  area: :unsent,
+  on.outside_change: forget_history(),
+)
 
 pub live story = @saved.value
 pub live findings = verdict.findings(@story)
+pub live is_unreadable = @saved.is_unreadable
 pub live can_undo = @history.can_undo()
 pub live can_redo = @history.can_redo()
 

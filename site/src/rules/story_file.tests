@@ -1,0 +1,70 @@
+import ./example
+import ./origins { SourceId }
+import ./prose
+import ./revision
+import ./sheet
+import ./span { Span }
+import ./story { FactId, LinkId, Stance }
+
+fn is_refused(damage: fn(edit Story)) -> Bool {
+  var story = example.harbor_story()
+  damage(edit story)
+  decode(encode(story)) is none
+}
+
+test "a damaged story is refused" {
+  expect decode("Dear editor") is none
+  expect is_refused(story => story.text = "Too short")
+  expect is_refused(story => story.sources[0].text = "")
+  expect is_refused(story => story.sources[0].provenance = :repeats(SourceId(99)))
+  expect is_refused(story => story.facts[0].provenances[SourceId(99)] = :firsthand)
+  expect is_refused(story => story.facts[1].span = story.facts[0].span)
+  expect is_refused(story => story.facts[1].id = story.facts[0].id)
+  expect is_refused(story => story.next_id = 3)
+}
+
+type Id = Int where 1 <= it <= 36
+type Who = Int where 1 <= it <= 9
+
+// The ids often name nothing, as they would after another tab's change.
+type Step =
+  | underline(u8)
+  | remove_fact(Id)
+  | link(Id, Who, Stance)
+  | unlink(Id)
+  | repeat(Who, Who)
+  | repeat_once(Id, Who, Who)
+  | remove_source(Who)
+  | cut_source(Who, u8)
+  | cut_article(u8)
+
+fn apply(edit story: Story, step: Step) {
+  match step {
+    :underline(at) => if prose.sentences(story.text).get(at % 12) is some(span) {
+      _ = markup.underline(edit story, span)
+    }
+    :remove_fact(id) => markup.remove_fact(edit story, FactId(id))
+    :link(id, who, stance) =>
+      _ = markup.link(edit story, FactId(id), SourceId(who), Span { start: 0, end: 9 }, stance)
+    :unlink(id) => markup.unlink(edit story, LinkId(id))
+    :repeat(who, whom) => markup.set_provenance(edit story, SourceId(who), :repeats(SourceId(whom)))
+    :repeat_once(id, who, whom) =>
+      markup.override_provenance(edit story, FactId(id), SourceId(who), :repeats(SourceId(whom)))
+    :remove_source(who) => _ = markup.remove_source(edit story, SourceId(who))
+    :cut_source(who, size) => {
+      text = "é {(story.source(SourceId(who))?.text else "").first_bytes(size)}"
+      _ = revision.revise_source(edit story, SourceId(who), "Cut", :notes, text)
+    }
+    :cut_article(size) => {
+      text = "{story.text.first_bytes(size)}{story.text.last_bytes(400)}"
+      revision.revise_article(edit story, "Cut", text)
+    }
+  }
+}
+
+test "whatever a checker does, her story reads back and has a sheet" (steps: List<Step>) {
+  var story = example.harbor_story()
+  for step in steps { apply(edit story, step) }
+  expect decode(encode(story)) == story
+  expect sheet.entries(story).size == story.facts.size
+}
