@@ -14,6 +14,11 @@ pub var screen = Screen.markup
 var chosen_fact: FactId? = none
 var chosen_source: SourceId? = none
 
+pub var search = ""
+
+// The passage that the open source was opened for.
+pub var sought: Span? = none
+
 // Answers that are still being written, which outlast a look at another claim.
 pub var answer_drafts = Map<LinkId, Text>()
 
@@ -30,14 +35,20 @@ pub fn open_fact(id: FactId) {
 
 pub fn close_fact() { @chosen_fact = none }
 
-pub fn open_source(id: SourceId) { @chosen_source = id }
+pub fn open_source(id: SourceId) {
+  @chosen_source = id
+  @sought = none
+}
 
 pub fn close_source() { @chosen_source = none }
 
 pub fn show_passage(id: SourceId, span: Span) {
   open_source(id)
+  @sought = span
   Window.scroll_into_view("source-{span.end}")
 }
+
+pub fn search_for(typed: Str) { @search = typed }
 
 pub fn draft_answer(id: LinkId, text: Str) { @answer_drafts[id] = text }
 
@@ -46,5 +57,6 @@ pub fn start_over() {
   @screen = :markup
   @chosen_fact = none
   @chosen_source = none
+  @search = ""
   @answer_drafts = Map()
 }

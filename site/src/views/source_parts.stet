@@ -40,17 +40,19 @@ pub view ProvenanceSelect(
 }
 
 pub view LinkButtons(finding: Finding, source: SourceId, span: Span) {
-  fn link(stance: Stance) {
+  fn link(stance: Stance, click: PointerEvent) {
+    // A linked suggestion leaves its list, so a double click's second half would hit the next one.
+    if click.click_count > 1 { return }
     (fact, cited, excerpt) = (finding.fact.id, source, span)
     if desk.change(story => markup.link(edit story, fact, cited, excerpt, stance)) is none {
       toasts.show("That passage is already linked to claim {finding.number}.")
     }
   }
 
-  <button class="small toned tone-supports" on.click={link(:supports)}>
+  <button class="small toned tone-supports" on.click={link(:supports, event)}>
     "Supports claim {finding.number}"
   </button>
-  <button class="small toned tone-contradicts" on.click={link(:contradicts)}>
+  <button class="small toned tone-contradicts" on.click={link(:contradicts, event)}>
     "Contradicts it"
   </button>
 }

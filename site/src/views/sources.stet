@@ -7,6 +7,7 @@ import ../rules/story { Link, Provenance, Source }
 import ../state/attention
 import ../state/desk
 import ./icon_button { IconButton }
+import ./lead_list { SearchResults, Suggestions }
 import ./reader { Reader }
 import ./source_form { SourceForm }
 import ./source_parts { KindIcon, LinkButtons, ProvenanceSelect }
@@ -33,27 +34,44 @@ view Shelf() {
   <div class="scrolling shelf">
     if desk.story.sources.is_empty() {
       <p class="empty">"Paste in the interviews, notes and documents that the article rests on."</p>
-    }
-    <ul>
-      for source in desk.story.sources {
-        <li>
-          <button
-            class="plain"
-            aria-label="Read {source.name}"
-            on.click={attention.open_source(source.id)}
-          >
-            <KindIcon kind={source.kind}/>
-            <strong>{source.name}</strong>
-            <small class="muted">
-              {source.kind.label}
-              if source.provenance is :repeats(other) { " · repeats {desk.story.name_of(other)}" }
-            </small>
-          </button>
-        </li>
+    } else {
+      <input
+        type="search"
+        aria-label="Search the sources"
+        placeholder="Search the sources"
+        value={attention.search}
+        on.input={attention.search_for(value)}
+      />
+      if attention.search.is_blank() {
+        if attention.finding is some(finding) { <Suggestions fact={finding.fact}/> }
+        <SourceList/>
+      } else {
+        <SearchResults typed={attention.search}/>
       }
-    </ul>
+    }
   </div>
   if @is_adding { <SourceForm on.close={@is_adding = false}/> }
+}
+
+view SourceList() {
+  <ul>
+    for source in desk.story.sources {
+      <li>
+        <button
+          class="plain"
+          aria-label="Read {source.name}"
+          on.click={attention.open_source(source.id)}
+        >
+          <KindIcon kind={source.kind}/>
+          <strong>{source.name}</strong>
+          <small class="muted">
+            {source.kind.label}
+            if source.provenance is :repeats(other) { " · repeats {desk.story.name_of(other)}" }
+          </small>
+        </button>
+      </li>
+    }
+  </ul>
 }
 
 view OpenSource(source: Source) {
@@ -129,7 +147,9 @@ view Highlighted(piece: Piece, links: [Link]) {
   stances = links.filter(link => link.span.overlaps(piece.span)).map(link => link.stance)
 
   if stances.is_empty() {
-    {piece.text}
+    <span class.sought={attention.sought is some(span) and span.overlaps(piece.span)}>
+      {piece.text}
+    </span>
   } else {
     <mark class={if stances.has(:contradicts) { "tone-contradicts" } else { "tone-supports" }}>
       {piece.text}

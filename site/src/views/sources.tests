@@ -8,7 +8,7 @@ test "a pasted source clears a thin claim, until it's found to repeat the same o
   tab.type("Name", "State lab")
   tab.paste("Text", "We took samples.\r\nNitrogen fell 40 percent.")
   tab.click("Save the source")
-  tab.click(css("#source span", text: "Nitrogen fell 40 percent."))
+  tab.click(css("#source .stop", text: "Nitrogen fell 40 percent."))
   expect tab.is_visible("Open the claim that this bears on.")
   tab.click("Claim 3: Thinly supported")
   tab.click("Supports claim 3")
@@ -22,7 +22,7 @@ test "a contradiction unclears a claim, and a passage is only linked once" {
   tab = open_tab("/")
   tab.click("Claim 2: Cleared")
   tab.click("Read Paul Lindqvist")
-  tab.click(css("#source span", text: "A: Not myself."))
+  tab.click(css("#source .stop", text: "A: Not myself."))
   tab.click("Contradicts it")
   tab.click(css("#source mark"))
   tab.click("Supports claim 2")
