@@ -1,4 +1,5 @@
 // Where the open claim's support comes from.
+import ../rules/echoes { Echo }
 import ../rules/family
 import ../rules/markup
 import ../rules/origins { SourceId }
@@ -23,6 +24,9 @@ pub view ClaimOrigins(finding: Finding) {
         for tree in @trees key tree.members[0] { <FamilyTree tree={tree} cited={@cited}/> }
       </div>
     }
+    for echo in echoes.find(desk.story, finding.fact) key (echo.first, echo.second) {
+      <EchoWarning fact={finding.fact.id} echo={echo}/>
+    }
     <label>
       <input
         type="checkbox"
@@ -44,6 +48,26 @@ pub view ClaimOrigins(finding: Finding) {
 
 fn set_enough(id: FactId, is_enough: Bool) {
   desk.change(story => markup.set_one_origin_enough(edit story, id, is_enough))
+}
+
+view EchoWarning(fact: FactId, echo: Echo) {
+  (first, second) = (desk.story.name_of(echo.first), desk.story.name_of(echo.second))
+
+  <div class="echo tone-thin">
+    <p>
+      "{first} and {second} share {echo.shared_words} words in a row. Is one repeating the other?"
+    </p>
+    <button class="link" on.click={override(fact, echo.second, :repeats(echo.first))}>
+      "{second} repeats {first}"
+    </button>
+    <button class="link" on.click={override(fact, echo.first, :repeats(echo.second))}>
+      "{first} repeats {second}"
+    </button>
+  </div>
+}
+
+fn override(fact: FactId, source: SourceId, provenance: Provenance) {
+  desk.change(story => markup.override_provenance(edit story, fact, source, provenance))
 }
 
 view Override(fact: FactId, source: SourceId, provenance: Provenance) {
@@ -70,5 +94,5 @@ fn make_usual(fact: FactId, source: SourceId, provenance: Provenance) {
 
 fn forget(fact: FactId, source: SourceId) {
   usual = desk.story.source(source)?.provenance else return
-  desk.change(story => markup.override_provenance(edit story, fact, source, usual))
+  override(fact, source, usual)
 }

@@ -41,3 +41,12 @@ test "what's recorded for one claim reaches the others once it's made usual" {
   tab.click("Previous claim")
   expect tab.texts(css(".origins h3")) == ["3 sources, 2 independent origins Needs 2"]
 }
+
+test "sources that share their wording are questioned, until one is said to repeat the other" {
+  tab = open_tab("/")
+  tab.click("Claim 2: Cleared")
+  expect tab.has_text(css(".echo p"), "Harbor Trust press release and Coast Radio share 13 words")
+  tab.click("Coast Radio repeats Harbor Trust press release")
+  expect tab.texts(css(".origin .member")) == ["Harbor Trust press release", "County records"]
+  expect tab.count(css(".echo")) == 0
+}
