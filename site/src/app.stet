@@ -5,6 +5,7 @@ import widgets/toasts
 import widgets/tooltips
 import ./state/attention { Screen }
 import ./state/desk
+import ./views/origins_screen { OriginsScreen }
 import ./views/query_sheet { QuerySheet }
 import ./views/toolbar { Toolbar }
 import ./views/workbench { Workbench }
@@ -48,6 +49,7 @@ view Page() {
       <tabs.Panel id="screens" class="screen" key={attention.screen}>
         match attention.screen {
           :markup => <Workbench/>
+          :origins => <OriginsScreen/>
           :sheet => <QuerySheet/>
         }
       </tabs.Panel>

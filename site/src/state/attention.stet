@@ -6,6 +6,7 @@ import ./desk
 
 pub table Screen | label: Str {
   markup         | "Markup"
+  origins        | "Origins"
   sheet          | "Query sheet"
 }
 
@@ -36,6 +37,7 @@ pub fn open_fact(id: FactId) {
 pub fn close_fact() { @chosen_fact = none }
 
 pub fn open_source(id: SourceId) {
+  @screen = :markup
   @chosen_source = id
   @sought = none
 }

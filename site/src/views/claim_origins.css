@@ -1,16 +1,6 @@
 h3 { display: flex; align-items: baseline; justify-content: space-between; font-size: 0.95rem; }
 h3 small { color: var(--muted-foreground); font-weight: 400; }
 
-.trees {
-  display: flex;
-  flex-wrap: wrap;
-  align-items: end;
-  justify-content: safe center;
-  gap: 0.75rem 0.5rem;
-  padding: 0.5rem 0;
-  overflow-x: auto;
-}
-
 label, details, summary { color: var(--muted-foreground); font-size: 0.82rem; font-weight: 400; }
 details, summary { margin: 0; padding: 0; border: 0; }
 

@@ -1,28 +1,22 @@
 // Where the open claim's support comes from.
 import ../rules/echoes { Echo }
-import ../rules/family
 import ../rules/markup
 import ../rules/origins { SourceId }
 import ../rules/story { FactId, Provenance }
 import ../rules/verdict { Finding }
 import ../rules/wording
 import ../state/desk
-import ./family_tree { FamilyTree }
+import ./family_tree { Families }
 
 pub view ClaimOrigins(finding: Finding) {
-  live cited = finding.fact.supporters()
-  live trees = family.families(desk.story.repeats(finding.fact.provenances), @cited)
-
   <section class="slip origins">
     <h3>{wording.tally(finding)} <small>" Needs {finding.fact.origins_needed()}"</small></h3>
-    if @trees.is_empty() {
+    if finding.fact.supporters().is_empty() {
       <p class="muted">
         "Nothing supports this yet. Open a source, and select a passage that does."
       </p>
     } else {
-      <div class="trees">
-        for tree in @trees key tree.members[0] { <FamilyTree tree={tree} cited={@cited}/> }
-      </div>
+      <Families fact={finding.fact}/>
     }
     for echo in echoes.find(desk.story, finding.fact) key (echo.first, echo.second) {
       <EchoWarning fact={finding.fact.id} echo={echo}/>

@@ -1,3 +1,13 @@
+.trees {
+  display: flex;
+  flex-wrap: wrap;
+  align-items: end;
+  justify-content: safe center;
+  gap: 0.75rem 0.5rem;
+  padding: 0.5rem 0;
+  overflow-x: auto;
+}
+
 .family { --line: 1.5px solid var(--input); --drop: 0.8rem; }
 .family, li { display: flex; flex-direction: column-reverse; align-items: center; }
 

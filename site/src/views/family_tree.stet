@@ -2,11 +2,21 @@
 // repeats.
 import ../rules/family { Branch, Family }
 import ../rules/origins { SourceId }
+import ../rules/story { Fact }
 import ../state/attention
 import ../state/desk
 
+pub view Families(fact: Fact) {
+  live cited = fact.supporters()
+  live trees = family.families(desk.story.repeats(fact.provenances), @cited)
+
+  <div class="trees">
+    for tree in @trees key tree.members[0] { <FamilyTree tree={tree} cited={@cited}/> }
+  </div>
+}
+
 // A source that isn't among `cited` is only on another's trail, and has a broken outline.
-pub view FamilyTree(tree: Family, cited: [SourceId]) {
+view FamilyTree(tree: Family, cited: [SourceId]) {
   <div class="family">
     match tree.root {
       :origin(source) => <div class="root origin">
