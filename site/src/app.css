@@ -19,3 +19,9 @@ header :global([role=tablist]) { align-self: stretch; border: 0; box-shadow: non
   main { flex: 1; min-height: 0; }
   .screen { height: 100%; margin: 0; padding: 0; overflow-y: auto; }
 }
+
+@media (max-width: 820px) {
+  header { gap: 0; padding-inline: 1rem 0.5rem; }
+  h1 { flex: 1; font-size: 1rem; line-height: 1.1; white-space: normal; }
+  header :global([role=tablist]) { order: 1; width: 100%; }
+}

@@ -10,7 +10,18 @@ pub table Screen | label: Str {
   sheet          | "Query sheet"
 }
 
+// A narrow window shows one of these at a time.
+pub table Part | label: Str {
+  article      | "Article"
+  claims       | "Claims"
+  sources      | "Sources"
+}
+
+pub type OpenForm = article | new_source | source(SourceId)
+
 pub var screen = Screen.markup
+pub var part = Part.article
+pub var form: OpenForm? = none
 
 var chosen_fact: FactId? = none
 var chosen_source: SourceId? = none
@@ -28,16 +39,30 @@ pub live source = desk.story.sources.first_where(it => it.id == @chosen_source)
 
 pub fn go_to(next: Screen) { @screen = next }
 
-pub fn open_fact(id: FactId) {
+pub fn show_part(next: Part) {
   @screen = :markup
+  @part = next
+  if next == :article { reveal_fact() }
+}
+
+pub fn open_form(next: OpenForm) { @form = next }
+
+pub fn close_form() { @form = none }
+
+pub fn open_fact(id: FactId) {
+  show_part(:claims)
   @chosen_fact = id
-  Window.scroll_into_view("claim-{Int(id)}")
+  reveal_fact()
+}
+
+fn reveal_fact() {
+  if @chosen_fact is some(id) { Window.scroll_into_view("claim-{Int(id)}") }
 }
 
 pub fn close_fact() { @chosen_fact = none }
 
 pub fn open_source(id: SourceId) {
-  @screen = :markup
+  show_part(:sources)
   @chosen_source = id
   @sought = none
 }
@@ -56,7 +81,7 @@ pub fn draft_answer(id: LinkId, text: Str) { @answer_drafts[id] = text }
 
 // Another story has its own uses for the same ids.
 pub fn start_over() {
-  @screen = :markup
+  show_part(:article)
   @chosen_fact = none
   @chosen_source = none
   @search = ""

@@ -11,16 +11,13 @@ import ./icon_button { IconButton }
 import ./reader { Reader }
 
 pub view ArticlePane() {
-  var is_editing = false
-
   <section class="pane" aria-label="Article" tabindex="-1">
     <header class="pane-bar">
       <p class="eyebrow">"The article"</p>
-      <IconButton class="end" label="Edit the article" on.click={@is_editing = true}>
+      <IconButton class="end" label="Edit the article" on.click={attention.open_form(:article)}>
         <Icon name={icons.pencil}/>
       </IconButton>
     </header>
-    if @is_editing { <ReviseArticle on.close={@is_editing = false}/> }
     <Reader
       id="article"
       label="Text of the article"

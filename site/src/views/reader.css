@@ -36,5 +36,7 @@
   white-space: nowrap;
 }
 
-/* The bar stays out of the way of a drag that's still going on. */
-.page:active + .pick-bar { opacity: 0; pointer-events: none; }
+/* The bar stays out of the way of a drag that's still going on. After a touch, :active lingers. */
+@media (pointer: fine) {
+  .page:active + .pick-bar.dragged { opacity: 0; pointer-events: none; }
+}

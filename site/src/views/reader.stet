@@ -110,7 +110,7 @@ pub view Reader(
       </div>
     </div>
     if @passage is some(span) {
-      <div class="pick-bar" on.keydown.escape={put_down()}>
+      <div class="pick-bar" class.dragged={@is_dragged} on.keydown.escape={put_down()}>
         <p role="status">{span.of_text(text)}</p>
         <div id="{id}-buttons" class="row" on.click={put_down()}>
           buttons(span)

@@ -6,6 +6,7 @@ import ../rules/origins { SourceId }
 import ../rules/span { Span }
 import ../rules/story { Provenance, SourceKind, Stance }
 import ../rules/verdict { Finding }
+import ../state/attention
 import ../state/desk
 
 pub view KindIcon(kind: SourceKind) {
@@ -47,6 +48,8 @@ pub view LinkButtons(finding: Finding, source: SourceId, span: Span) {
     if desk.change(story => markup.link(edit story, fact, cited, excerpt, stance)) is none {
       toasts.show("That passage is already linked to claim {finding.number}.")
     }
+
+    attention.show_part(:claims)
   }
 
   <button class="small toned tone-supports" on.click={link(:supports, event)}>

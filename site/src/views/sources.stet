@@ -23,11 +23,9 @@ pub view SourcePane() {
 }
 
 view Shelf() {
-  var is_adding = false
-
   <header class="pane-bar">
     <h2 class="eyebrow">"The sources"</h2>
-    <button class="small end" on.click={@is_adding = true}>
+    <button class="small end" on.click={attention.open_form(:new_source)}>
       <Icon name={icons.plus}/>"Add a source"
     </button>
   </header>
@@ -50,7 +48,6 @@ view Shelf() {
       }
     }
   </div>
-  if @is_adding { <SourceForm on.close={@is_adding = false}/> }
 }
 
 view SourceList() {
@@ -75,8 +72,6 @@ view SourceList() {
 }
 
 view OpenSource(source: Source) {
-  var is_editing = false
-
   live links = (attention.finding?.fact.links else []).filter(link => link.source == source.id)
 
   fn remove() {
@@ -95,16 +90,17 @@ view OpenSource(source: Source) {
     <button class="ghost small" on.click={attention.close_source()}>
       <Icon name={icons.arrow_left}/>"All sources"
     </button>
-    <IconButton class="end" label="Edit the source" on.click={@is_editing = true}>
+    <IconButton
+      class="end"
+      label="Edit the source"
+      on.click={attention.open_form(:source(source.id))}
+    >
       <Icon name={icons.pencil}/>
     </IconButton>
     <IconButton label="Remove the source" on.click={remove()}>
       <Icon name={icons.trash}/>
     </IconButton>
   </header>
-  if @is_editing {
-    <SourceForm source={source} on.close={@is_editing = false}/>
-  }
   <Reader
     id="source"
     label="Text of the source"

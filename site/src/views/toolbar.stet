@@ -43,8 +43,8 @@ pub view Toolbar() {
     <IconButton label="Load the example" on.click={_ = await offer(example.harbor_story())}>
       <Icon name={icons.book_open}/>
     </IconButton>
-    <button class="new" on.click={@is_starting = true}>
-      <Icon name={icons.plus}/>"New article"
+    <button class="new primary" aria-label="New article" on.click={@is_starting = true}>
+      <Icon name={icons.plus}/><span class="wide-only">"New article"</span>
     </button>
   </div>
   if @is_starting {
