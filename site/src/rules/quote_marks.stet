@@ -8,8 +8,8 @@ type Style = double | single | low | angled
 
 // What's between each pair of marks. A quotation inside another is just part of the outer one.
 pub fn quoted_spans(text: Str) -> List<Span> {
-  prose.paragraphs(text).flat_map(paragraph => {
-    in_paragraph(paragraph.of_text(text)).map(span => span.shifted(paragraph.start))
+  blocks(text).flat_map(block => {
+    in_block(block.of_text(text)).map(span => span.shifted(block.start))
   })
 }
 
@@ -36,7 +36,21 @@ fn is_continued(text: Str, first: Span, second: Span) -> Bool {
     and second.of_text(text).first_chars(1).char_list().any(c => unicode.is_lower(c))
 }
 
-fn in_paragraph(text: Str) -> List<Span> {
+// Text from an e-mail or a PDF breaks lines in mid-quotation, so only a blank line ends a block.
+fn blocks(text: Str) -> List<Span> {
+  var found = List<Span>()
+  for line in prose.paragraphs(text) {
+    if found.last() is some(block) and text[block.end..line.start].count("\n") == 1 {
+      found[found.size - 1] = block.joined(line)
+    } else {
+      found.push(line)
+    }
+  }
+
+  found
+}
+
+fn in_block(text: Str) -> List<Span> {
   characters = words.characters(text)
   var found = List<Span>(), resume_at = 0
   for at, mark in characters {
@@ -45,14 +59,20 @@ fn in_paragraph(text: Str) -> List<Span> {
     if closing_mark(characters, at, style) is some(closed_at) {
       found.push(Span { start: mark.span.end, end: characters[closed_at].span.start })
       resume_at = closed_at + 1
-    } else if style != :single or at == 0 {
+    } else if style != :single or at == 0 or mark.before == '\n' {
       // A speech of several paragraphs is only closed in its last one.
-      found.push(Span { start: mark.span.end, end: text.size })
-      break
+      length =
+        characters[at..].find_where(it => precedes_quoted_line(it)) else (characters.size - at)
+      resume_at = at + length
+      found.push(Span { start: mark.span.end, end: characters[resume_at - 1].span.end })
     }
   }
 
   found
+}
+
+fn precedes_quoted_line(character: Character) -> Bool {
+  character.value == '\n' and character.after is '“' | '"' | '‘' | '\'' | '„' | '«'
 }
 
 fn style_opened_by(mark: Character) -> Style? {

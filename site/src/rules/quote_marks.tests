@@ -31,3 +31,8 @@ test "quotations lie in order within their text" (picks: List<u8>) {
   expect found.all(span => span.is_empty() or span.fits(text))
   for i in 1..found.size { expect found[i - 1].end < found[i].start }
 }
+
+test "a quotation can run over wrapped lines, but not past a blank one" {
+  expect quotes("“It fell.\nWe all\nran,” he said.") == ["It fell.\nWe all\nran,"]
+  expect quotes("“It\nfell.\n\nHe left.") == ["It\nfell."]
+}
