@@ -1,4 +1,8 @@
 import test_tabs { css, open_tab }
+import ./rules/markup
+import ./rules/prose
+import ./rules/story { Story }
+import ./rules/story_file
 
 with test_tabs
 
@@ -24,4 +28,51 @@ test "a claim's number opens it" {
   tab.click("Claim 3: Thinly supported")
   expect tab.texts(css("#article mark.open"))
     == ["Nitrogen in the harbor has fallen by 40 percent."]
+}
+
+fn filler(sentences: Size) -> Text {
+  List
+    .filled_by(sentences, i => {
+      "The board’s inspector found “crack number {i} in the wall,” and wrote it down.{if i % 5 == 4 { "\n\n" } else { " " }}"
+    })
+    .join("")
+}
+
+// An article of 7,000 words with 200 claims, and 100,000 words of sources.
+fn long_feature() -> Story {
+  var story = Story("The Dam", filler(500))
+  sentences = prose.sentences(story.text)
+  for i in 0..15 {
+    _ = markup.add_source(edit story, "Source {i}", :notes, filler(500))
+  }
+
+  for i, span in sentences[..200] {
+    fact = markup.underline(edit story, span) else panic("sentences don't overlap")
+    for other in 0..i % 4 {
+      source = story.sources[(i + other) % 15].id
+      _ = markup.link(edit story, fact, source, span, :supports)
+    }
+  }
+
+  story
+}
+
+test "a long feature can be worked on" {
+  set_time_limit(120s)
+  tab = open_tab("/")
+  tab.store(:unsent, "story", story_file.encode(long_feature()))
+  expect tab.texts(css(".overview h2")) == ["100 of 200 cleared"]
+  tab.click("Claim 198: Thinly supported")
+  tab.click(css(".lead:first-of-type .tone-supports"))
+  expect tab.is_visible("Claim 198: Cleared")
+  tab.click(css(".excerpt .link", text: "Source 2"))
+  expect 0.0 < tab.bounding_box(css("#source mark")).y < 800.0
+  tab.type("Your note to the writer", "Which one?")
+}
+
+test "clicking and typing at random breaks nothing" {
+  set_time_limit(120s)
+  tab = open_tab("/")
+  tab.click("Claim 3: Thinly supported")
+  tab.run_random_steps(80)
 }
