@@ -26,6 +26,17 @@ pub fn revise_article(edit story: Story, title: Str, text: Str) {
   story = Story { ..story, title, text, facts: kept.sorted_by(fact => fact.span.start) }
 }
 
+// Moves an underline's ends. It keeps its excerpts, but they were linked to other words.
+pub fn redraw(edit story: Story, id: FactId, span: Span) {
+  touched = story.facts.filter(it => it.span.overlaps(span)).map(it => it.id)
+  if touched != [id] or not span.fits(story.text) { return }
+  for edit fact in story.facts {
+    if fact.id != id or fact.span == span { continue }
+    if fact.earlier_wording is none { fact.earlier_wording = fact.span.of_text(story.text) }
+    fact.span = span
+  }
+}
+
 pub fn accept_wording(edit story: Story, id: FactId) {
   if edit story.fact(id) is some(fact) { fact.earlier_wording = none }
 }

@@ -29,6 +29,7 @@ type Who = Int where 1 <= it <= 9
 // The ids often name nothing, as they would after another tab's change.
 type Step =
   | underline(u8)
+  | redraw(Id, u8, u8)
   | remove_fact(Id)
   | link(Id, Who, Stance)
   | unlink(Id)
@@ -43,6 +44,8 @@ fn apply(edit story: Story, step: Step) {
     :underline(at) => if prose.sentences(story.text).get(at % 12) is some(span) {
       _ = markup.underline(edit story, span)
     }
+    :redraw(id, start, size) =>
+      revision.redraw(edit story, FactId(id), Span { start: 0, end: size }.shifted(start))
     :remove_fact(id) => markup.remove_fact(edit story, FactId(id))
     :link(id, who, stance) =>
       _ = markup.link(edit story, FactId(id), SourceId(who), Span { start: 0, end: 9 }, stance)

@@ -2,6 +2,7 @@
 import icons { Icon }
 import ../rules/markup
 import ../rules/pieces { Piece }
+import ../rules/revision
 import ../rules/span { Span }
 import ../rules/verdict { Finding }
 import ../state/attention
@@ -9,6 +10,7 @@ import ../state/desk
 import ./article_form { ReviseArticle }
 import ./icon_button { IconButton }
 import ./reader { Reader }
+import ../rules/story
 
 pub view ArticlePane() {
   <section class="pane" aria-label="Article" tabindex="-1">
@@ -47,8 +49,13 @@ fn finding_at(span: Span) -> Finding? {
 }
 
 view UnderlineButton(span: Span) {
-  if finding_at(span) is some(finding) {
+  touched = desk.findings.filter(it => it.fact.span.overlaps(span))
+
+  if touched.first() is some(finding) {
     <span class="muted">"This runs into claim {finding.number}."</span>
+    if touched.size == 1 {
+      <button on.click={redraw(finding.fact.id, span)}>"Redraw it here"</button>
+    }
   } else {
     <button class="primary" on.click={underline(span)}>
       <Icon name={icons.underline}/>"Underline as a claim"
@@ -60,6 +67,11 @@ fn underline(span: Span) {
   if desk.change(story => markup.underline(edit story, span)) is some(id) {
     attention.open_fact(id)
   }
+}
+
+fn redraw(id: story.FactId, span: Span) {
+  desk.change(story => revision.redraw(edit story, id, span))
+  attention.open_fact(id)
 }
 
 view Underlined(piece: Piece, finding: Finding) {

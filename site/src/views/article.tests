@@ -54,3 +54,12 @@ test "two tabs see each other's work, and neither can undo the other's" {
   second.click("Undo")
   expect first.count(css(".claim-number")) == 8
 }
+
+test "a cleared underline that's stretched has to be checked again" {
+  tab = open_tab("/")
+  tab.click(css("#article .stop", showing: "black custard"))
+  tab.press("shift+up")
+  tab.click("Redraw it here")
+  expect tab.is_visible("Claim 1: Reworded") and tab.count(css(".excerpt")) == 3
+  expect tab.has_text(css(".claim .wording"), "nobody swam in Tern Harbor. The cannery")
+}
