@@ -9,6 +9,7 @@ with test_tabs
 test "a first visit shows the example, with its worst claims first" {
   tab = open_tab("/")
   expect tab.texts(css(".overview h2")) == ["3 of 7 cleared"]
+  expect tab.count(css(".welcome .member")) == 4 and tab.has_text(css(".welcome p"), "claim 3 is")
   expect tab.texts(css(".overview li strong")) == [
     "6 · Contradicted",
     "7 · Unconfirmed",

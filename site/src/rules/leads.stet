@@ -8,7 +8,7 @@ import ./words
 const common_words = Set.of(words.keys("""
   a about after all an and are as at be been but by can for from had has have he her his i if in is
   it its me much my not of on or our said says she so than that the their them then there they this
-  to told was we were what when which who will with would you
+  since to told was we were what when which who will with would you
   """))
 
 pub data Passage { source: SourceId, span: Span, text: Text, keys: List<Text> }

@@ -23,6 +23,7 @@ live saved = storage.slot(
 
 pub live story = @saved.value
 pub live findings = verdict.findings(@story)
+pub live is_untouched_example = @story == example.harbor_story()
 pub live is_unreadable = @saved.is_unreadable
 pub live can_undo = @history.can_undo()
 pub live can_redo = @history.can_redo()

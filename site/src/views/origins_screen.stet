@@ -13,7 +13,7 @@ pub view OriginsScreen() {
   <div class="sheet">
     <header>
       <p class="eyebrow">"Origins"</p>
-      <h2>"Fewer confirmations than it seems"</h2>
+      <h2>"Fewer confirmations than there seem to be"</h2>
       <p class="muted">
         if @overstated.is_empty() {
           "No claim has more sources than origins, going by what you’ve recorded so far."
@@ -46,7 +46,7 @@ view Overstated(finding: Finding) {
 
 view RelianceTable() {
   live columns = [
-    data_table.column("name", "Source"),
+    data_table.column("name", "Source", width: 220),
     data_table.column("supports", "Claims supported", numeric: true),
     data_table.column("origin_of", "Origin of", numeric: true),
     data_table.column("only_origin_of", "Only origin of", numeric: true),

@@ -7,7 +7,7 @@ h2 { font: 700 1.5rem/1.2 var(--font-serif); }
 
 ul { display: grid; gap: 0.5rem; margin: 0; padding: 0; list-style: none; }
 
-button {
+li button {
   display: grid;
   justify-content: start;
   gap: 0.1rem;
@@ -19,6 +19,9 @@ button {
   text-align: start;
 }
 
-button:hover { border-color: var(--tone); }
-button strong { color: var(--tone); font-size: 0.78rem; }
-button span { font: 1rem/1.35 var(--font-serif); }
+li button:hover { border-color: var(--tone); }
+li button strong { color: var(--tone); font-size: 0.78rem; }
+li button span { font: 1rem/1.35 var(--font-serif); }
+
+.welcome { margin-bottom: 0.6rem; padding: 1rem; }
+.welcome h3 { font: 700 1.1rem/1.25 var(--font-serif); }

@@ -1,13 +1,16 @@
 // How the check is going, which shows while no claim is open.
+import ../rules/reliance
 import ../rules/verdict { Verdict }
 import ../state/attention
 import ../state/desk
+import ./family_tree { Families }
 
 pub view Overview() {
   live cleared = desk.findings.count(it => it.verdict == :cleared)
 
   <header class="pane-bar"><p class="eyebrow">"The claims"</p></header>
   <div class="scrolling overview">
+    if desk.is_untouched_example { <Welcome/> }
     if desk.findings.is_empty() {
       <h2>"Nothing is underlined yet"</h2>
       <p class="muted">
@@ -38,4 +41,16 @@ pub view Overview() {
       </ul>
     }
   </div>
+}
+
+view Welcome() {
+  shown = reliance.overstated(desk.findings).first() else return
+
+  <aside class="slip welcome">
+    <h3>"Four sources agree. How many of them know?"</h3>
+    <Families fact={shown.fact}/>
+    <p>
+      "In this made-up article, claim {shown.number} is one press release, repeated. Look around, or choose New article to check your own."
+    </p>
+  </aside>
 }

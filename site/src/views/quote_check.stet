@@ -8,6 +8,8 @@ pub view QuoteCheck(fact: Fact, quote: Quote) {
   <section class="slip quote-check">
     if quote.passes {
       <h3 class="tone-cleared">"The quotation matches"</h3>
+    } else if fact.supporters().is_empty() {
+      <h3 class="tone-unconfirmed">"The quotation has no source yet"</h3>
     } else {
       <h3 class="tone-misquoted">"The quotation doesn’t match"</h3>
     }

@@ -16,5 +16,5 @@ test "a quotation with an ellipsis passes, for as long as its excerpt is linked"
   expect tab.is_visible("The quotation matches")
   expect tab.texts(css(".word-cut")) == ["… right down there"]
   tab.click("Unlink")
-  expect tab.is_visible("The quotation doesn’t match") and tab.count(css(".word-same")) == 0
+  expect tab.is_visible("The quotation has no source yet") and tab.count(css(".word-same")) == 0
 }

@@ -76,7 +76,7 @@ action open_file(file: File) {
 
 // Puts another story on the desk, after asking if that would push the checker's own work off it.
 fn offer(story: Story) -> Bool {
-  if desk.story != example.harbor_story() {
+  if not desk.is_untouched_example {
     agreed = await dialog.confirm(
       "Replace “{desk.story.title}”?",
       detail: "The page holds one article at a time. To keep this one, save it to a file first.",
