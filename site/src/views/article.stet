@@ -10,7 +10,7 @@ import ../state/desk
 import ./article_form { ReviseArticle }
 import ./icon_button { IconButton }
 import ./reader { Reader }
-import ../rules/story
+import ../rules/story { FactId }
 
 pub view ArticlePane() {
   <section class="pane" aria-label="Article" tabindex="-1">
@@ -69,7 +69,7 @@ fn underline(span: Span) {
   }
 }
 
-fn redraw(id: story.FactId, span: Span) {
+fn redraw(id: FactId, span: Span) {
   desk.change(story => revision.redraw(edit story, id, span))
   attention.open_fact(id)
 }

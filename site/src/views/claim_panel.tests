@@ -44,3 +44,11 @@ test "a note is one step for Undo, and comes back with its claim" {
   tab.click("Undo")
   expect tab.value("Your note to the writer") == "" and tab.is_disabled("Undo")
 }
+
+test "a double click unlinks only one excerpt" {
+  tab = open_tab("/")
+  tab.click("Claim 1: Cleared")
+  tab.click(in_row("March 2009: Tern Cannery closed", "Change to a contradiction"))
+  tab.double_click(in_row("March 2009: Tern Cannery closed", "Unlink"))
+  expect tab.texts(css(".excerpt.tone-contradicts blockquote")) == ["the cannery closed in 2010"]
+}

@@ -24,7 +24,11 @@ pub view ExcerptCard(fact: Fact, link: Link) {
       >
         <Icon name={icons.arrow_left_right}/>
       </IconButton>
-      <IconButton label="Unlink" on.click={unlink(link.id)}><Icon name={icons.x}/></IconButton>
+
+      // A double click's second half would land on the card that moves up.
+      <IconButton label="Unlink" on.click={if event.click_count <= 1 { unlink(link.id) }}>
+        <Icon name={icons.x}/>
+      </IconButton>
     </header>
     <blockquote>{desk.story.excerpt(link)}</blockquote>
     if is_support { <HowItKnows fact={fact} source={source}/> } else { <Answer link={link}/> }
