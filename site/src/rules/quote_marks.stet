@@ -55,6 +55,12 @@ fn in_block(text: Str) -> List<Span> {
   var found = List<Span>(), resume_at = 0
   for at, mark in characters {
     if at < resume_at { continue }
+    if is_stray_closing_mark(mark) {
+      found.push(Span { start: characters[resume_at].span.start, end: mark.span.start })
+      resume_at = at + 1
+      continue
+    }
+
     style = style_opened_by(mark) else continue
     if closing_mark(characters, at, style) is some(closed_at) {
       found.push(Span { start: mark.span.end, end: characters[closed_at].span.start })
@@ -69,6 +75,11 @@ fn in_block(text: Str) -> List<Span> {
   }
 
   found
+}
+
+// The quotation that it closes began in an earlier block, or has lost its opening mark.
+fn is_stray_closing_mark(mark: Character) -> Bool {
+  mark.value is '"' | '”' and mark.before is ',' | '.' | '?' | '!' and mark.after.is_space()
 }
 
 fn precedes_quoted_line(character: Character) -> Bool {

@@ -25,7 +25,7 @@ test "a quotation that's left open runs to the end of its paragraph" {
 }
 
 test "quotations lie in order within their text" (picks: List<u8>) {
-  parts = ["\"", "'", "“", "”", "‘", "’", "„", " ", "s", "1", "\n"]
+  parts = ["\"", "'", "“", "”", "‘", "’", "„", " ", ",", "s", "1", "\n"]
   text = picks.map(pick => parts[Int(pick) % parts.size]).join("")
   found = quoted_spans(text)
   expect found.all(span => span.is_empty() or span.fits(text))
@@ -35,4 +35,8 @@ test "quotations lie in order within their text" (picks: List<u8>) {
 test "a quotation can run over wrapped lines, but not past a blank one" {
   expect quotes("“It fell.\nWe all\nran,” he said.") == ["It fell.\nWe all\nran,"]
   expect quotes("“It\nfell.\n\nHe left.") == ["It\nfell."]
+}
+
+test "words before a closing mark are quoted, even if it has no partner" {
+  expect quotes("“It\n\nfell,” he said.") == ["It", "fell,"]
 }
