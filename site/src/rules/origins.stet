@@ -44,11 +44,23 @@ pub fn independent(repeats: Repeats, sources: [SourceId]) -> List<SourceId> {
     every i in 0..j { result[i] != result[j] }
   }
 
+  // However many sources repeat one origin, they never pass for two.
+  claim every end: SourceId {
+    result.size <= 1 or any source in sources { not traces_to(repeats, source, end) }
+  }
+
   var found = List<SourceId>()
   for source in sources {
+    invariant every counted in found {
+      any cited in sources {
+        every end: SourceId { traces_to(repeats, cited, end) == (end == counted) }
+      }
+    }
+
     if origin(repeats, source) is some(end) and not found.has(end) { found.push(end) }
   }
 
+  prove if found.size > 1 { found[0] != found[1] }
   found
 }
 

@@ -8,7 +8,14 @@ import ./wording
 pub data Entry { key number: Int, verdict: Verdict, wording: Text, remarks: List<Text>, note: Text }
 
 pub fn entries(story: Story) -> List<Entry> {
+  // Each claim is there once, with its own verdict, and the more urgent come first.
   claim result.size == story.facts.size
+  claim every finding in verdict.findings(story) {
+    any entry in result {
+      entry.number == finding.number and entry.verdict == finding.verdict
+    }
+  }
+
   claim every j in 0..result.size {
     every i in 0..j {
       verdict.urgency(result[i].verdict) >= verdict.urgency(result[j].verdict)

@@ -77,6 +77,10 @@ fn judge(story: Story, fact: Fact, number: Int, quotations: [Text]) -> Finding {
       and result.quotes.all(quote => quote.passes)
       and fact.earlier_wording is none)
 
+  claim (result.verdict is :unconfirmed | :thin)
+    == (result.verdict != :contradicted
+      and result.origins.size < (if fact.is_one_origin_enough { 1 } else { 2 }))
+
   ends = origins.independent(story.repeats(fact.provenances), fact.supporters())
   quotes = quotations.map(text => Quote {
     text,
