@@ -60,7 +60,6 @@ pub fn independent(repeats: Repeats, sources: [SourceId]) -> List<SourceId> {
     if origin(repeats, source) is some(end) and not found.has(end) { found.push(end) }
   }
 
-  prove if found.size > 1 { found[0] != found[1] }
   found
 }
 

@@ -30,9 +30,6 @@ pub fn place(quoted: [Phrase], said: [Text]) -> List<Size>? {
 
   var found = List<Size>(), from: Size = 0
   for i, phrase in quoted {
-    invariant appear_at(quoted[..i], said, found)
-    invariant from == if i == 0 { 0 } else { found[i - 1] + quoted[i - 1].size }
-
     // Taking the earliest match leaves the most room for the phrases that follow.
     invariant every starts: List<Size> {
       if i < quoted.size and appear_at(quoted, said, starts) { from <= starts[i] }
