@@ -24,9 +24,7 @@ pub view ExcerptCard(fact: Fact, link: Link) {
       >
         <Icon name={icons.arrow_left_right}/>
       </IconButton>
-
-      // A double click's second half would land on the card that moves up.
-      <IconButton label="Unlink" on.click={if event.click_count <= 1 { unlink(link.id) }}>
+      <IconButton label="Unlink" on.click={unlink(link.id)}>
         <Icon name={icons.x}/>
       </IconButton>
     </header>

@@ -41,9 +41,7 @@ pub view ProvenanceSelect(
 }
 
 pub view LinkButtons(finding: Finding, source: SourceId, span: Span) {
-  fn link(stance: Stance, click: PointerEvent) {
-    // A linked suggestion leaves its list, so a double click's second half would hit the next one.
-    if click.click_count > 1 { return }
+  fn link(stance: Stance) {
     (fact, cited, excerpt) = (finding.fact.id, source, span)
     if desk.change(story => markup.link(edit story, fact, cited, excerpt, stance)) is none {
       toasts.show("That passage is already linked to claim {finding.number}.")
@@ -52,10 +50,10 @@ pub view LinkButtons(finding: Finding, source: SourceId, span: Span) {
     attention.show_part(:claims)
   }
 
-  <button class="small toned tone-supports" on.click={link(:supports, event)}>
+  <button class="small toned tone-supports" on.click={link(:supports)}>
     "Supports claim {finding.number}"
   </button>
-  <button class="small toned tone-contradicts" on.click={link(:contradicts, event)}>
+  <button class="small toned tone-contradicts" on.click={link(:contradicts)}>
     "Contradicts it"
   </button>
 }
