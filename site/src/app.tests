@@ -26,6 +26,7 @@ test "a first visit shows the example, with its worst claims first" {
 
 test "a claim's number opens it" {
   tab = open_tab("/")
+  expect tab.attribute("Claim 3: Thinly supported", "data-number") == "3"
   tab.click("Claim 3: Thinly supported")
   expect tab.texts(css("#article mark.open"))
     == ["Nitrogen in the harbor has fallen by 40 percent."]

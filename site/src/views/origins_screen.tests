@@ -6,6 +6,8 @@ test "the claims whose sources collapse are shown, and each source's share is co
   tab = open_tab("/")
   tab.click("Origins")
   expect tab.texts(css(".gallery .link")) == ["Claim 3", "Claim 7"]
+  expect tab.texts(css(".gallery .badge")) == ["Thinly supported", "Unconfirmed"]
+  expect tab.texts(css(".gallery strong"))[0] == "4 sources, 1 independent origin"
   expect tab.texts(css("tbody tr")) == [
     "Harbor Trust press release 2 2 1 0",
     "Ines Okafor 2 2 2 0",

@@ -16,6 +16,8 @@ test "a pasted source clears a thin claim, until it's found to repeat the same o
   expect tab.is_visible("Claim 3: Cleared")
   tab.type("How this source usually knows", "Repeats Tern Courier")
   expect tab.is_visible("Claim 3: Thinly supported")
+  tab.click("All sources")
+  expect tab.texts(css(".shelf li:last-child small")) == ["Interview · repeats Tern Courier"]
 }
 
 test "a contradiction unclears a claim, and a passage is only linked once" {
@@ -24,7 +26,7 @@ test "a contradiction unclears a claim, and a passage is only linked once" {
   tab.click("Read Paul Lindqvist")
   tab.click(css("#source .stop", text: "A: Not myself."))
   tab.click("Contradicts it")
-  tab.click(css("#source mark"))
+  tab.click(css("#source mark.tone-contradicts"))
   tab.click("Supports claim 2")
   expect tab.is_visible("That passage is already linked to claim 2.")
   expect tab.is_visible("Claim 2: Contradicted")
