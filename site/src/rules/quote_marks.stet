@@ -56,7 +56,11 @@ fn in_block(text: Str) -> List<Span> {
   for at, mark in characters {
     if at < resume_at { continue }
     if is_stray_closing_mark(mark) {
-      found.push(Span { start: characters[resume_at].span.start, end: mark.span.start })
+      add_or_continue(edit found, Span {
+        start: characters[resume_at].span.start,
+        end: mark.span.start,
+      })
+
       resume_at = at + 1
       continue
     }
@@ -75,6 +79,14 @@ fn in_block(text: Str) -> List<Span> {
   }
 
   found
+}
+
+fn add_or_continue(edit found: List<Span>, span: Span) {
+  if found.last() is some(open) and open.end == span.start {
+    found[found.size - 1] = open.joined(span)
+  } else {
+    found.push(span)
+  }
 }
 
 // The quotation that it closes began in an earlier block, or has lost its opening mark.

@@ -40,3 +40,7 @@ test "a quotation can run over wrapped lines, but not past a blank one" {
 test "words before a closing mark are quoted, even if it has no partner" {
   expect quotes("“It\n\nfell,” he said.") == ["It", "fell,"]
 }
+
+test "an open quotation that runs up to a stray closing mark is all one" {
+  expect quotes("'\"\n'1,\"") == ["\"\n'1,"]
+}
