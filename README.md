@@ -33,16 +33,13 @@ These are only tested:
 
 - All that the page draws, including each verdict, diagram and count, and the sentences of the query sheet.
 - Capitals and punctuation don't matter in a quotation. Accents do, and so do a figure's point, sign and unit. Quoted words are checked even if the underline leaves out their marks, but words outside the underline aren't.
+- An editor's words in brackets, as in “[the mayor] lied”, have to be in the excerpt too, or “I did [not] take it” would pass. To clear such a quotation, underline the words on either side of the brackets.
 - Selections grow to whole words, and underlines never overlap.
 - A claim is marked as reworded when its sentence is edited or its underline is redrawn, until the checker accepts the new wording.
 - A source can't be edited so as to lose a linked excerpt, or be removed while it's cited or repeated.
 - Saving, Undo, working in two tabs, and refusing a damaged file.
 
 The page takes the checker's word for who repeats whom, and for whether an excerpt supports a claim. A source counts as firsthand until she says otherwise.
-
-## An open question
-
-Should an editor's insertion, as in “[the mayor] lied”, be let off the comparison? For now its words have to be in the excerpt, or “I did [not] take it” would pass. To clear such a quotation, underline the words on either side of the brackets.
 
 ## The code
 

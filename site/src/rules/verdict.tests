@@ -18,6 +18,14 @@ fn cite(edit story: Story, text: Str, stance: Stance = :supports) -> (SourceId, 
 
 fn verdict_of(story: Story) -> Verdict { findings(story)[0].verdict }
 
+// The whole article is one claim, each excerpt supports it, and one origin is enough.
+fn judged(article: Str, excerpts: [Str]) -> Verdict {
+  var story = story_claiming(article)
+  story.facts[0].is_one_origin_enough = true
+  for excerpt in excerpts { _ = cite(edit story, excerpt) }
+  verdict_of(story)
+}
+
 test "two sources clear a claim, until one turns out to repeat the other" {
   var story = story_claiming("It fell.")
   expect verdict_of(story) == :unconfirmed
@@ -65,4 +73,9 @@ test "a word can't hide behind the attribution in the middle of a quotation" {
   var story = story_claiming("“I did,” he said, “take it.”")
   _ = cite(edit story, "I did not take it.")
   expect findings(story)[0].quotes == [Quote { text: "I did, take it.", passes: false }]
+}
+
+test "an editor's words in brackets have to be in the excerpt" {
+  expect judged("“[The mayor] lied,” he said.", ["He lied."]) == :misquoted
+  expect judged("“[The mayor] lied,” he said.", ["The mayor lied."]) == :cleared
 }
