@@ -79,3 +79,32 @@ test "an editor's words in brackets have to be in the excerpt" {
   expect judged("“[The mayor] lied,” he said.", ["He lied."]) == :misquoted
   expect judged("“[The mayor] lied,” he said.", ["The mayor lied."]) == :cleared
 }
+
+test "an interrupted quotation has to be in one excerpt, in its own order" {
+  article = "“If it rains,” she said, “I will go.”"
+  expect judged(article, ["I will go, but not if it rains."]) == :misquoted
+  expect judged(article, ["If it rains, I stay home.", "On a dry day I will go."]) == :misquoted
+  expect judged(article, ["If it rains I will go."]) == :cleared
+}
+
+test "a quotation can resume with a name or a figure" {
+  expect judged("“If it rains,” she said, “Tom will go.”", ["If it rains, I doubt Tom will go."])
+    == :misquoted
+  for article in ["“We lost,” he said, “40 jobs.”", "'We lost,' he said, '40 jobs.'"] {
+    expect judged(article, ["We lost nowhere near 40 jobs."]) == :misquoted
+    expect judged(article, ["We lost 40 jobs."]) == :cleared
+  }
+}
+
+test "an attribution can be set off by dashes, or outside the marks" {
+  for article in ["“We will”—he paused—“pay.”", "‘We will’, he said, ‘pay.’"] {
+    expect judged(article, ["We will never pay."]) == :misquoted
+    expect judged(article, ["We will pay."]) == :cleared
+  }
+}
+
+test "separate quotations can come in any order, and from different excerpts" {
+  expect judged("She called it “slow,” “costly,” and “ugly.”", ["It is ugly and costly and slow."])
+    == :cleared
+  expect judged("“Yes,” she said. He replied, “No.”", ["Yes.", "No."]) == :cleared
+}
