@@ -108,3 +108,81 @@ test "separate quotations can come in any order, and from different excerpts" {
     == :cleared
   expect judged("“Yes,” she said. He replied, “No.”", ["Yes.", "No."]) == :cleared
 }
+
+table Marks       | open: Str | close: Str {
+  curly           | "“"       | "”"
+  straight        | "\""      | "\""
+  curly_single    | "‘"       | "’"
+  straight_single | "'"       | "'"
+  low             | "„"       | "“"
+  angled          | "«"       | "»"
+}
+
+// How a piece breaks off and how the next one resumes, with a # for the quotation mark.
+table Pause     | breaks_off: Str | resumes: Str {
+  comma_inside  | ",# "           | ", #"
+  comma_outside | "#, "           | ",\u{a0}#"
+  dash_inside   | "—# "           | " #—"
+  dash_outside  | "#—"            | "—#"
+  en_dash       | "# – "          | " – #"
+  two_hyphens   | "#--"           | "--#"
+  spaced_hyphen | "# - "          | " - #"
+}
+
+table Spoken    | words: Str {
+  lowercase     | "we will go"
+  pronoun       | "I doubt it"
+  person        | "Tom left"
+  figure        | "40 jobs"
+  money         | "$5"
+  bracketed     | "[T]hey won"
+  two_sentences | "it fell. We ran away"
+}
+
+table Attribution | words: Str {
+  plain           | "she said"
+  named           | "Ann told me"
+  with_commas     | "said Ames, the mayor"
+  with_initial    | "J. Ames said"
+  with_title      | "Dr. Ames said"
+  with_rank       | "said Lt. Col. Ames"
+  with_aside      | "he said (Mrs. Ames nodded)"
+}
+
+data Interruption { before: Pause, attribution: Attribution, after: Pause, rest: Spoken }
+type Interruptions = List<Interruption> where 1 <= it.size <= 3
+
+// Breaks the line at every space that `breaks` says to.
+fn wrapped(text: Str, breaks: [Bool]) -> Text {
+  var lines = ""
+  for i, word in text.split_text(" ") {
+    if i > 0 {
+      lines.add(if breaks.get(i - 1) == true { "\n" } else { " " })
+    }
+
+    lines.add(word)
+  }
+
+  lines
+}
+
+test "however a quotation is interrupted, it's only cleared by the whole of it in order" (
+  marks: Marks,
+  first: Spoken,
+  interruptions: Interruptions,
+  breaks: List<Bool>,
+) {
+  var text = "{marks.open}{first.words}", said: List<Text> = [first.words]
+  for it in interruptions {
+    text.add("{it.before.breaks_off.replace("#", marks.close)}{it.attribution.words}")
+    text.add("{it.after.resumes.replace("#", marks.open)}{it.rest.words}")
+    said.push(it.rest.words)
+  }
+
+  article = wrapped("{text}.{marks.close}", breaks)
+  expect judged(article, [said.join(" ")]) == :cleared
+  for cut in 1..said.size {
+    (start, end) = (said[..cut].join(" "), said[cut..].join(" "))
+    expect judged(article, ["{start} never {end}", "{end} but {start}", start, end]) == :misquoted
+  }
+}
