@@ -25,7 +25,7 @@ These are proved, for calls that return:
 
 - **Sources that trace back to one origin count as one confirmation.** A claim's confirmations are exactly the origins that its supporting excerpts lead to, each counted once. Sources that repeat each other in a circle lead to none.
 - **A claim with an unanswered contradiction is never judged cleared,** in the markup or on the query sheet. A blank answer is no answer.
-- **A quotation passes only when its words appear in that order in a supporting excerpt,** side by side except at an ellipsis. When they do, it always passes. Finding the quotations in an article, and splitting text into words and at ellipses, are only tested.
+- **A quotation passes only when its words appear in that order in a supporting excerpt,** side by side except at an ellipsis. When they do, it always passes. Finding the quotations in an article, joining their pieces, and splitting text into words and at ellipses, are only tested.
 - **A claim is cleared just when** every contradiction is answered, every quotation passes, it isn't marked as reworded, and it has two origins. One will do if the checker says so, as for a speaker's own words.
 - **The query sheet has every claim,** with the contradicted ones first, then those with too few origins, and the cleared ones last.
 
@@ -33,6 +33,9 @@ These are only tested:
 
 - All that the page draws, including each verdict, diagram and count, and the sentences of the query sheet.
 - Capitals and punctuation don't matter in a quotation. Accents do, and so do a figure's point, sign and unit. Quoted words are checked even if the underline leaves out their marks, but words outside the underline aren't.
+- Two quoted pieces under one underline are one quotation when there are words between them, those words are set off at each end by a comma or a dash (inside or outside the marks), and no sentence ends between the pieces, as in “If it rains,” she said, “I will go.” How the second piece begins doesn't matter, and a third joins by the same rule. The whole is compared with one excerpt, and is shown once.
+  - Pieces also join, even past a sentence's end, if the first ends in a comma inside its marks, and the second follows a comma and begins in lowercase. All others are separate quotations.
+  - The rule has a limit, since punctuation can't always tell one quotation from two. It joins “Yes,” she said, and he replied, “No.” To part those, underline each by itself. It doesn't join “Will I go?” she asked. “Never.” Those can pass in either order, or from two excerpts.
 - An editor's words in brackets, as in “[the mayor] lied”, have to be in the excerpt too, or “I did [not] take it” would pass. To clear such a quotation, underline the words on either side of the brackets.
 - Selections grow to whole words, and underlines never overlap.
 - A claim is marked as reworded when its sentence is edited or its underline is redrawn, until the checker accepts the new wording.

@@ -8,6 +8,12 @@ const abbreviations: List<Text> = [
   "Jan", "Feb", "Aug", "Sept", "Oct", "Nov", "Dec",
 ]
 
+// A click stops at these, but a whole sentence doesn't.
+const rarer_titles: List<Text> = [
+  "Adm.", "Atty.", "Cmdr.", "Col.", "Cpl.", "Det.", "Fr.", "Hon.", "Insp.", "Maj.", "Mt.", "Pres.",
+  "Pvt.", "Rev.", "Supt.",
+]
+
 // Each line that isn't blank.
 pub fn paragraphs(text: Str) -> List<Span> {
   var found = List<Span>(), start = 0
@@ -23,7 +29,44 @@ pub fn sentences(text: Str) -> List<Span> {
   paragraphs(text).flat_map(paragraph => sentences_in(text, paragraph))
 }
 
-// This is a guess. It only decides how much a click selects, and which passages are suggested.
+// The sentences that a verdict goes by. Ending one too soon could clear a claim wrongly, so these
+// run on past a single line break, and past more kinds of title.
+pub fn whole_sentences(text: Str) -> List<Span> {
+  var found = List<Span>()
+  for part in sentences(text) {
+    if found.last() is some(begun) and runs_on(text, begun, part) {
+      found[found.size - 1] = begun.joined(part)
+    } else {
+      found.push(part)
+    }
+  }
+
+  found
+}
+
+pub fn is_one_sentence(text: Str) -> Bool {
+  whole_sentences(text).size == 1 and not text.char_list().any(c => is_certain_stop(c))
+}
+
+fn runs_on(text: Str, begun: Span, next: Span) -> Bool {
+  if text[begun.end..next.start].count("\n") > 1 { return false }
+  (bare, _) = unicode.split_suffix_where(begun.of_text(text), c => c.is_space() or encloses(c))
+  (_, tail) = unicode.split_suffix_where(bare, c => not c.is_space() and not is_dash(c))
+  (_, last_word) = unicode.split_prefix_where(tail, c => encloses(c))
+  if last_word.char_list().last() is some(last) and is_certain_stop(last) { return false }
+  rarer_titles.has(last_word)
+    or not (ends_sentence(last_word) and starts_sentence(next.of_text(text)))
+}
+
+// The closing punctuation of other scripts, which never marks an abbreviation.
+fn is_certain_stop(c: Char) -> Bool { c is '。' | '？' | '！' | '؟' | '।' }
+
+fn encloses(c: Char) -> Bool { "\"'“”‘’„«»「」()[]".char_list().has(c) }
+
+// Hyphens count too, since they're typed for dashes.
+pub fn is_dash(c: Char) -> Bool { unicode.category(c) == :dash_punctuation }
+
+// This is a guess. It decides how much a click selects, and which passages are suggested.
 pub fn sentences_in(text: Str, stretch: Span) -> List<Span> {
   part = stretch.of_text(text)
   var found = List<Span>(), start = 0

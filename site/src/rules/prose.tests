@@ -24,3 +24,16 @@ test "a selection grows to whole words, and drops the spaces at its ends" {
 test "sentences leave out no word" (text: Text) {
   expect sentence_texts(text).flat_map(sentence => words.keys(sentence)) == words.keys(text)
 }
+
+fn whole_texts(text: Str) -> List<Text> { whole_sentences(text).map(span => span.of_text(text)) }
+
+test "a whole sentence ends at closing punctuation or a blank line, but not at a line break" {
+  expect whole_texts("News\n \nThe mill\nclosed.\u{a0}\n„Why?“\nAsk Dr.\nAmes. 好。\nThe end")
+    == ["News", "The mill\nclosed.", "„Why?“", "Ask Dr.\nAmes.", "好。", "The end"]
+  expect whole_texts("It wasn’t. It’s “safe”.\nIt fell (twice). So").size == 4
+}
+
+test "a whole sentence runs past a rarer title, and one that follows a bracket or a dash" {
+  expect whole_texts("We met Rev. Ames (Dr. Lee’s son)—J. Ames. It rained.")
+    == ["We met Rev. Ames (Dr. Lee’s son)—J. Ames.", "It rained."]
+}

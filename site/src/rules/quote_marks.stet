@@ -19,7 +19,7 @@ pub fn quotations(text: Str, quoted: [Span], underline: Span) -> List<Text> {
   parts = quoted.filter_map(span => span.shared_with(underline))
   var found = List<Text>()
   for i, part in parts {
-    if i > 0 and is_continued(text, parts[i - 1], part) {
+    if i > 0 and are_one_quotation(text, parts[i - 1], part) {
       found[found.size - 1].add(" {part.of_text(text)}")
     } else {
       found.push(part.of_text(text))
@@ -29,11 +29,47 @@ pub fn quotations(text: Str, quoted: [Span], underline: Span) -> List<Text> {
   found.filter(quotation => not words.spans(quotation).is_empty())
 }
 
-fn is_continued(text: Str, first: Span, second: Span) -> Bool {
+fn are_one_quotation(text: Str, first: Span, second: Span) -> Bool {
+  is_interrupted(text, first, second) or picks_up_in_lowercase(text, first, second)
+}
+
+// Whether the pieces have words between them, set off at each end by a comma or a dash, and no
+// sentence ends there.
+fn is_interrupted(text: Str, first: Span, second: Span) -> Bool {
+  stretch = first.joined(second).of_text(text)
+  all = words.spans(stretch).map(word => word.shifted(first.start))
+  between = all.filter(word => first.end <= word.start and word.end <= second.start)
+  if between.is_empty() or blocks(stretch).size > 1 { return false }
+
+  // The punctuation may be inside the marks, so this looks as far as the nearest quoted words.
+  last_quoted = all.last_where(word => word.end <= first.end)
+    else Span { ..first, end: first.start }
+  next_quoted = all.first_where(word => second.start <= word.start)?.start else second.end
+  attribution = between[0].joined(between[between.size - 1])
+  has_pause(text[last_quoted.end..attribution.start])
+    and has_pause(text[attribution.end..next_quoted])
+    and prose.is_one_sentence(text[attribution.start..second.start])
+    // The sentence goes on in “Stop!” — he paused — “now.”
+    and (starts_in_lowercase(attribution.of_text(text))
+      or prose.is_one_sentence(text[last_quoted.start..attribution.end]))
+}
+
+// Whether what lies between two words has a comma or a dash. The hyphen in “pro”-war isn't one.
+fn has_pause(gap: Str) -> Bool {
+  is_hyphen = gap.count("-") == 1 and not gap.char_list().any(c => c.is_space())
+  gap.char_list().any(c => c is ',' | '，' | '、' | '،' or (prose.is_dash(c) and not is_hyphen))
+}
+
+// A speaker's sentence can outlast the writer's, as in “I did,” he said. Then he added, “take it.”
+fn picks_up_in_lowercase(text: Str, first: Span, second: Span) -> Bool {
   (between, _) = text[first.end..second.start].cut_last(' ')
   first.of_text(text).ends_with(",")
     and between.ends_with(",")
-    and second.of_text(text).first_chars(1).char_list().any(c => unicode.is_lower(c))
+    and starts_in_lowercase(second.of_text(text))
+}
+
+fn starts_in_lowercase(text: Str) -> Bool {
+  text.first_chars(1).char_list().any(c => unicode.is_lower(c))
 }
 
 // Text from an e-mail or a PDF breaks lines in mid-quotation, so only a blank line ends a block.
@@ -65,8 +101,9 @@ fn in_block(text: Str) -> List<Span> {
       continue
     }
 
-    style = style_opened_by(mark) else continue
-    if closing_mark(characters, at, style) is some(closed_at) {
+    is_single = is_unlikely_opening(text, characters, at, found.last())
+    style: Style = if is_single { :single } else { style_opened_by(mark) else continue }
+    if closing_mark(text, characters, at, style) is some(closed_at) {
       found.push(Span { start: mark.span.end, end: characters[closed_at].span.start })
       resume_at = closed_at + 1
     } else if style != :single or at == 0 or mark.before == '\n' {
@@ -110,10 +147,42 @@ fn style_opened_by(mark: Character) -> Style? {
   }
 }
 
-fn closing_mark(characters: [Character], opened_at: Size, style: Style) -> Size? {
+// The first mark of '40 jobs,' looks like the apostrophe of '09, so the marks around it decide.
+fn is_unlikely_opening(text: Str, characters: [Character], at: Size, previous: Span?) -> Bool {
+  mark = characters[at]
+  if mark.value is not '\'' | '‘' or style_opened_by(mark) is not none { return false }
+  if previous is some(piece) and reopens(text, piece, mark) { return true }
+  is_decade = text[mark.span.end..].first_chars(3).ends_with("0s")
+  starts_word(mark)
+    and not is_decade
+    and closing_mark(text, characters, at, :single) is some(closed_at)
+    and not is_between_words(text, characters[closed_at])
+}
+
+fn is_between_words(text: Str, mark: Character) -> Bool {
+  var rest = text[mark.span.end..].trim_start()
+  unicode.is_word_char(mark.before) and rest.next_char() is some(c) and unicode.is_word_char(c)
+}
+
+// Whether the mark that opened a piece comes again here, to carry on after an interruption.
+fn reopens(text: Str, piece: Span, mark: Character) -> Bool {
+  if unicode.is_word_char(mark.before) { return false }
+  if not text[..piece.start].ends_with(mark.span.of_text(text)) { return false }
+  (next, _) = unicode.split_prefix_where(text[mark.span.end..], c => not c.is_space())
+  not words.spans(next).is_empty()
+    and is_interrupted(text, piece, Span { start: 0, end: next.size }.shifted(mark.span.end))
+}
+
+fn closing_mark(text: Str, characters: [Character], opened_at: Size, style: Style) -> Size? {
+  start = characters[opened_at].span.end
   var doubtful: Size? = none, depth = 0
   for at in opened_at + 1..characters.size {
     mark = characters[at]
+    if doubtful is some(closed_at)
+        and reopens(text, Span { start, end: characters[closed_at].span.start }, mark) {
+      break
+    }
+
     if starts_word(mark) and mark.value != '”' and style_opened_by(mark) == style {
       if doubtful is not none { break }
       depth += 1
