@@ -63,3 +63,16 @@ test "after any edit, underlines are apart, and none changes unnoticed" (
     expect fact.earlier_wording is not none or fact.span.of_text(after) == was.span.of_text(before)
   }
 }
+
+test "a claim is checked again if its sentence changes on another line" {
+  before = "The town’s last paper mill\nclosed in 2009."
+  expect revised(before, ["closed in 2009."], before.replace("mill", "mill never"))
+    == ["closed in 2009.*"]
+  expect revised(before, ["paper mill"], before.replace("closed", "opened")) == ["paper mill*"]
+}
+
+test "an edit to the sentence or the heading above a claim leaves it alone" {
+  mill = "The mill closed in 2009."
+  expect revised("It rained.\n{mill}", [mill], "It snowed.\n{mill}") == [mill]
+  expect revised("Hard times\n\n{mill}", [mill], "Good times\n\n{mill}") == [mill]
+}

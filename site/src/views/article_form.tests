@@ -1,4 +1,8 @@
 import test_tabs { BrowserTab, css, open_tab, wait }
+import ../rules/example { place_of }
+import ../rules/markup
+import ../rules/story { Story }
+import ../rules/story_file
 
 with test_tabs
 
@@ -17,6 +21,27 @@ test "a corrected quotation is cleared once it has been looked at again" {
     == ["“The harbor is completely safe for swimming,” he told me."]
   tab.click("I’ve checked the new wording")
   expect tab.is_visible("Claim 5: Cleared")
+}
+
+fn wrapped_story() -> Story? {
+  var story = Story("The Mill", "The town’s last paper mill\nclosed in 2009.")
+  fact = try markup.underline(edit story, place_of("closed in 2009.", story.text))
+  markup.set_one_origin_enough(edit story, fact, true)
+  record = "It closed in 2009."
+  source = markup.add_source(edit story, "Records", :document, record)
+  _ = try markup.link(edit story, fact, source, place_of(record, record), :supports)
+  story
+}
+
+test "a sentence that's edited on the line above its claim is shown whole, until it's accepted" {
+  tab = open_tab("/")
+  tab.store(:unsent, "story", story_file.encode(wrapped_story() else panic("it fits")))
+  expect tab.is_visible("Claim 1: Cleared")
+  reword(tab, "mill", "mill never")
+  tab.click("Claim 1: Reworded")
+  expect tab.texts(css(".reworded blockquote")) == ["The town’s last paper mill closed in 2009."]
+  tab.click("I’ve checked the new wording")
+  expect tab.is_visible("Claim 1: Cleared")
 }
 
 test "cutting a claim is asked about first" {
