@@ -76,3 +76,78 @@ test "an edit to the sentence or the heading above a claim leaves it alone" {
   expect revised("It rained.\n{mill}", [mill], "It snowed.\n{mill}") == [mill]
   expect revised("Hard times\n\n{mill}", [mill], "Good times\n\n{mill}") == [mill]
 }
+
+table Gap      | text: Str {
+  space        | " "
+  line_break   | "\n"
+  padded_break | " \n  "
+}
+
+table Ending  | stop: Str | gap: Str {
+  full_stop   | "."       | " "
+  at_line_end | "."       | "\n"
+  question    | "?”"      | "\n"
+  paragraph   | "!"       | "\n\n"
+  heading     | ""        | "\n \n"
+}
+
+type Rewrite = adds | replaces | drops
+type Which = Int where 0 <= it <= 2
+type Place = Int where 0 <= it <= 3
+
+// No word comes twice, or is part of another.
+const drawn_sentences: List<List<Text>> = [
+  ["Yesterday", "Dr.", "Ames", "resigned"],
+  ["Every", "mill", "lost", "40"],
+  ["Ask", "why", "Tom", "wasn’t"],
+]
+
+fn laid_out(sentences: [List<Text>], endings: [Ending], gaps: [Gap]) -> Text {
+  var text = ""
+  for i, sentence in sentences {
+    for j, word in sentence {
+      if j > 0 { text.add((gaps.get(4 * i + j - 1) else Gap.line_break).text) }
+      text.add(word)
+    }
+
+    ending = endings.get(i) else Ending.at_line_end
+    text.add("{ending.stop}{ending.gap}")
+  }
+
+  text
+}
+
+test "wherever either draft's lines break, a claim is reworded just when its sentence is" (
+  claimed: Which,
+  underlined: Place,
+  edited: Which,
+  at: Place,
+  rewrite: Rewrite,
+  endings: List<Ending>,
+  old_gaps: List<Gap>,
+  new_gaps: List<Gap>,
+) {
+  var story = Story("", laid_out(drawn_sentences, endings, old_gaps))
+  _ = markup.underline(
+    edit story,
+    example.place_of(drawn_sentences[claimed][underlined], story.text),
+  )
+  var draft = copy drawn_sentences
+  match rewrite {
+    :adds => draft[edited].insert(at + 1, "never")
+    :replaces => draft[edited][at] = "Nobody"
+    :drops => _ = draft[edited].remove(at)
+  }
+
+  // A sentence that has lost its first word still begins with a capital.
+  if rewrite == :drops and at == 0 { draft[edited][0] = draft[edited][0].upper_ascii() }
+  revise_article(edit story, "", laid_out(draft, endings, new_gaps))
+  if story.facts.is_empty() {
+    expect (edited, at) == (claimed, underlined) and rewrite != :adds
+  } else if edited == claimed {
+    stop = (endings.get(claimed) else Ending.at_line_end).stop
+    expect story.facts[0].earlier_wording == "{drawn_sentences[claimed].join(" ")}{stop}"
+  } else {
+    expect story.facts[0].earlier_wording is none
+  }
+}
