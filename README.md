@@ -38,7 +38,8 @@ These are only tested:
   - The rule has a limit, since punctuation can't always tell one quotation from two. It joins “Yes,” she said, and he replied, “No.” To part those, underline each by itself. It doesn't join “Will I go?” she asked. “Never.” Those can pass in either order, or from two excerpts.
 - An editor's words in brackets, as in “[the mayor] lied”, have to be in the excerpt too, or “I did [not] take it” would pass. To clear such a quotation, underline the words on either side of the brackets.
 - Selections grow to whole words, and underlines never overlap.
-- A claim is marked as reworded when its sentence is edited or its underline is redrawn, until the checker accepts the new wording.
+- A claim is marked as reworded when its sentence is edited or its underline is redrawn, until the checker accepts the new wording. After an edit, she's shown the whole earlier sentence. Moving a line break only counts as an edit if it's inside the underline.
+- For rewording, and for joining a quotation, a single line break doesn't by itself end a sentence. Closing punctuation or a blank line does. Where a sentence ends is a guess: it runs on past an initial, a title such as “Dr.”, an ellipsis, or a stop before a lowercase word, but is cut short in “Acme Inc. Chairman Lee”.
 - A source can't be edited so as to lose a linked excerpt, or be removed while it's cited or repeated.
 - Saving, Undo, working in two tabs, and refusing a damaged file.
 

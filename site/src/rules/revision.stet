@@ -8,7 +8,7 @@ import ./story { Fact, FactId, SourceKind, Story }
 // A claim whose sentence changes has to be checked again, and one whose words are gone is dropped.
 pub fn revise_article(edit story: Story, title: Str, text: Str) {
   changes = edits(story.text, text)
-  (old_sentences, new_sentences) = (prose.sentences(story.text), prose.sentences(text))
+  (old_sentences, new_sentences) = (prose.whole_sentences(story.text), prose.whole_sentences(text))
 
   // Claims that can be found word for word get their places first, wherever they've moved to.
   var kept = List<Fact>()
@@ -105,8 +105,10 @@ fn free_part(wanted: Span, text: Str, placed: [Fact]) -> Span? {
   if placed.any(fact => fact.span.overlaps(whole)) { none } else { whole }
 }
 
+// The sentences that a span lies in, on one line, so that moving a break beside it isn't an edit.
 fn surroundings(span: Span, text: Str, sentences: [Span]) -> Text {
-  sentences.filter(it => it.overlaps(span)).map(it => it.of_text(text)).join(" ")
+  wrapped = sentences.filter(it => it.overlaps(span)).map(it => it.of_text(text)).join(" ")
+  prose.paragraphs(wrapped).map(line => line.of_text(wrapped)).join(" ")
 }
 
 // A stretch of the old text, and what took its place in the new one.

@@ -128,10 +128,8 @@ test "wherever either draft's lines break, a claim is reworded just when its sen
   new_gaps: List<Gap>,
 ) {
   var story = Story("", laid_out(drawn_sentences, endings, old_gaps))
-  _ = markup.underline(
-    edit story,
-    example.place_of(drawn_sentences[claimed][underlined], story.text),
-  )
+  word = drawn_sentences[claimed][underlined]
+  _ = markup.underline(edit story, example.place_of(word, story.text))
   var draft = copy drawn_sentences
   match rewrite {
     :adds => draft[edited].insert(at + 1, "never")
@@ -143,7 +141,7 @@ test "wherever either draft's lines break, a claim is reworded just when its sen
   if rewrite == :drops and at == 0 { draft[edited][0] = draft[edited][0].upper_ascii() }
   revise_article(edit story, "", laid_out(draft, endings, new_gaps))
   if story.facts.is_empty() {
-    expect (edited, at) == (claimed, underlined) and rewrite != :adds
+    expect not story.text.contains(word)
   } else if edited == claimed {
     stop = (endings.get(claimed) else Ending.at_line_end).stop
     expect story.facts[0].earlier_wording == "{drawn_sentences[claimed].join(" ")}{stop}"
