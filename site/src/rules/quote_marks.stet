@@ -152,22 +152,28 @@ fn is_unlikely_opening(text: Str, characters: [Character], at: Size, previous: S
   mark = characters[at]
   if mark.value is not '\'' | '‘' or style_opened_by(mark) is not none { return false }
   if previous is some(piece) and reopens(text, piece, mark) { return true }
-  is_decade = text[mark.span.end..].first_chars(3).ends_with("0s")
-  starts_word(mark)
-    and not is_decade
-    and closing_mark(text, characters, at, :single) is some(closed_at)
-    and not is_between_words(text, characters[closed_at])
+  if not starts_word(mark) { return false }
+  var closed: Span? = none
+  for next in characters[at + 1..] {
+    if next.value != mark.value { continue }
+    if closed is some(piece) and reopens(text, piece, next) { return true }
+    if starts_word(next) { return false }
+    if not can_close(next, :single) { continue }
+    if next.before is ',' | '.' | '?' | '!' { return true }
+    closed = Span { start: mark.span.end, end: next.span.start }
+  }
+
+  false
 }
 
-fn is_between_words(text: Str, mark: Character) -> Bool {
-  var rest = text[mark.span.end..].trim_start()
-  unicode.is_word_char(mark.before) and rest.next_char() is some(c) and unicode.is_word_char(c)
-}
-
-// Whether the mark that opened a piece comes again here, to carry on after an interruption.
+// Whether this is the next mark like the one that opened a piece, and it ends an interruption.
 fn reopens(text: Str, piece: Span, mark: Character) -> Bool {
-  if unicode.is_word_char(mark.before) { return false }
-  if not text[..piece.start].ends_with(mark.span.of_text(text)) { return false }
+  opening = mark.span.of_text(text)
+  if unicode.is_word_char(mark.before) or not text[..piece.start].ends_with(opening) {
+    return false
+  }
+
+  if text[piece.end..mark.span.start].contains(" {opening}") { return false }
   (next, _) = unicode.split_prefix_where(text[mark.span.end..], c => not c.is_space())
   not words.spans(next).is_empty()
     and is_interrupted(text, piece, Span { start: 0, end: next.size }.shifted(mark.span.end))

@@ -112,6 +112,11 @@ test "a straight single mark can open a quotation before a figure, but a year's 
   expect quotes("“We won,” he said of the '80s, '90s and the workers' pay") == ["We won,"]
 }
 
+test "class years in a long proof aren't paired with the possessives that follow them" {
+  line = "Ann Lee, '09, knew that the workers' pay was low. She said so at the Smiths'.\n"
+  expect quotes("'Yes,' he said.\n{line.repeat(500)}") == ["Yes,"]
+}
+
 test "joining pieces neither drops a quoted word nor adds one" (picks: List<u8>) {
   parts = ["\"", "'", "“", "”", "‘", "’", " ", ", ", "—", ". ", "s", "É", "1", "\n"]
   text = picks.map(pick => parts[Int(pick) % parts.size]).join("")
