@@ -32,7 +32,7 @@ These are proved, for calls that return:
 These are only tested:
 
 - All that the page draws, including each verdict, diagram and count, and the sentences of the query sheet.
-- Capitals and punctuation don't matter in a quotation. Accents do, and so do a figure's point, sign and unit. Quoted words are checked even if the underline leaves out their marks, but words outside the underline aren't.
+- Capitals and punctuation don't matter in a quotation. Accents do, and so do a figure's point, sign and unit. Quoted words are checked even if the underline leaves out their marks, but words outside the underline aren't. A straight single mark before a figure is taken for an apostrophe, as in '09, unless its quotation is interrupted or has punctuation before its closing mark.
 - Two quoted pieces under one underline are one quotation when there are words between them, those words are set off at each end by a comma or a dash (inside or outside the marks), and no sentence ends between the pieces, as in “If it rains,” she said, “I will go.” How the second piece begins doesn't matter, and a third joins by the same rule. The whole is compared with one excerpt, and is shown once.
   - Pieces also join, even past a sentence's end, if the first ends in a comma inside its marks, and the second follows a comma and begins in lowercase. All others are separate quotations.
   - The rule has a limit, since punctuation can't always tell one quotation from two. It joins “Yes,” she said, and he replied, “No.” To part those, underline each by itself. It doesn't join “Will I go?” she asked. “Never.” Those can pass in either order, or from two excerpts.
