@@ -52,6 +52,8 @@ pub fn Story.new(title: Str, text: Str) -> Story {
 }
 
 pub fn Link.is_unanswered(self) -> Bool {
+  claim result == not (@stance == :supports or unicode.trim(@answer).size > 0)
+
   @stance == :contradicts and unicode.trim(@answer).is_empty()
 }
 
@@ -88,6 +90,10 @@ pub fn Story.name_of(self, id: SourceId) -> Str {
 }
 
 pub fn Story.excerpt(self, link: Link) -> Str {
+  claim any cited in @sources {
+    cited.id == link.source and cited.text.slice(link.span.start, link.span.end) == result
+  }
+
   source = @source(link.source) else panic("a source that's in use is never removed")
   link.span.of_text(source.text)
 }

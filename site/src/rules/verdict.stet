@@ -31,11 +31,29 @@ pub type Finding {
       link.stance == :supports or unicode.trim(link.answer).size > 0
     }
   }
+  claim (@verdict == :contradicted) == @fact.links.any(link => link.is_unanswered())
+  claim (@verdict is :unconfirmed | :thin)
+    == (@verdict != :contradicted
+      and @origins.size < (if @fact.is_one_origin_enough { 1 } else { 2 }))
+  claim (@verdict == :cleared)
+    == (not @fact.links.any(link => link.is_unanswered())
+      and (@origins.size >= 2 or (@origins.size == 1 and @fact.is_one_origin_enough))
+      and @quotes.all(quote => quote.passes)
+      and @fact.earlier_wording is none)
 
 pub fn findings(story: Story) -> List<Finding> {
   claim result.size == story.facts.size
   claim every i, finding in result {
     identical(finding.fact, story.facts[i]) and finding.number == i + 1
+  }
+
+  claim every finding in result { are_origins_of(story, finding.fact, finding.origins) }
+  claim every finding in result { compares_each_quote(story, finding) }
+
+  // A claim's quotations are those of the whole article that lie under its own underline.
+  claim every finding in result {
+    finding.quotes.map(quote => quote.text)
+      == quote_marks.quotations(story.text, quote_marks.quoted_spans(story.text), finding.fact.span)
   }
 
   quoted = quote_marks.quoted_spans(story.text)
@@ -47,41 +65,37 @@ pub fn findings(story: Story) -> List<Finding> {
   found
 }
 
-fn judge(story: Story, fact: Fact, number: Int, quotations: [Text]) -> Finding {
-  spec chains = story.repeats(fact.provenances)
+// The confirmations are the origins of the supporting excerpts, with none counted twice.
+pub spec fn are_origins_of(story: Story, fact: Fact, ends: [SourceId]) -> Bool {
+  opaque
 
-  // The confirmations are the origins of the supporting excerpts, with none counted twice.
-  claim every end: SourceId {
-    result.origins.has(end) == any link in fact.links {
-      link.stance == :supports and traces_to(chains, link.source, end)
+  chains = story.repeats(fact.provenances)
+  (every j in 0..ends.size {
+    every i in 0..j { ends[i] != ends[j] }
+  })
+    and every end: SourceId {
+      ends.has(end) == any link in fact.links {
+        link.stance == :supports and traces_to(chains, link.source, end)
+      }
+    }
+}
+
+// A quotation passes just when a supporting excerpt bears it out.
+pub spec fn compares_each_quote(story: Story, finding: Finding) -> Bool {
+  every quote in finding.quotes {
+    quote.passes == any link in finding.fact.links {
+      link.stance == :supports and quotation.is_borne_out(quote.text, story.excerpt(link))
     }
   }
+}
 
-  claim every j in 0..result.origins.size {
-    every i in 0..j { result.origins[i] != result.origins[j] }
-  }
+fn judge(story: Story, fact: Fact, number: Int, quotations: [Text]) -> Finding {
+  claim identical(result.fact, fact) and result.number == number
+  claim result.quotes.map(quote => quote.text) == quotations
+  claim are_origins_of(story, fact, result.origins)
+  claim compares_each_quote(story, result)
 
-  // Every quotation is checked, and passes just when a supporting excerpt bears it out.
-  claim result.quotes.size == quotations.size
-  claim every i, quote in result.quotes {
-    quote.text == quotations[i]
-      and quote.passes == any link in fact.links {
-        link.stance == :supports and quotation.is_borne_out(quote.text, story.excerpt(link))
-      }
-  }
-
-  claim (result.verdict == :contradicted) == fact.links.any(link => link.is_unanswered())
-  claim (result.verdict == :cleared)
-    == (not fact.links.any(link => link.is_unanswered())
-      and (result.origins.size >= 2 or (result.origins.size == 1 and fact.is_one_origin_enough))
-      and result.quotes.all(quote => quote.passes)
-      and fact.earlier_wording is none)
-
-  claim (result.verdict is :unconfirmed | :thin)
-    == (result.verdict != :contradicted
-      and result.origins.size < (if fact.is_one_origin_enough { 1 } else { 2 }))
-
-  ends = origins.independent(story.repeats(fact.provenances), fact.supporters())
+  ends = origins_of(story, fact)
   quotes = quotations.map(text => Quote {
     text,
     passes: fact.links.any(link => bears_out(story, link, text)),
@@ -95,6 +109,12 @@ fn judge(story: Story, fact: Fact, number: Int, quotations: [Text]) -> Finding {
     fact.earlier_wording is not none,
   )
   Finding { fact, number, origins: ends, quotes, verdict }
+}
+
+fn origins_of(story: Story, fact: Fact) -> List<SourceId> {
+  claim are_origins_of(story, fact, result)
+
+  origins.independent(story.repeats(fact.provenances), fact.supporters())
 }
 
 pub fn bears_out(story: Story, link: Link, quoted: Str) -> Bool {
