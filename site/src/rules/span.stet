@@ -15,6 +15,15 @@ pub fn Span.fits(self, text: Str) -> Bool {
 
 pub fn Span.overlaps(self, other: Span) -> Bool { @start < other.end and other.start < @end }
 
+pub spec fn Span.covers(self, other: Span) -> Bool { @start <= other.start and other.end <= @end }
+
+// Each span is over before the next one begins.
+pub spec fn are_in_order(spans: [Span]) -> Bool {
+  every j in 0..spans.size {
+    every i in 0..j { spans[i].end <= spans[j].start }
+  }
+}
+
 pub fn Span.shared_with(self, other: Span) -> Span? {
   if not @overlaps(other) { return none }
   Span { start: max(@start, other.start), end: min(@end, other.end) }

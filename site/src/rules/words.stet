@@ -1,6 +1,6 @@
 // Splits a text into the words that get compared.
 import unicode
-import ./span { Span }
+import ./span { Span, are_in_order }
 
 // Two words are the same if their keys are. A key ignores capitals, the style of an apostrophe,
 // and the brackets in [T]he.
@@ -10,26 +10,71 @@ pub data Character { value: Char, span: Span, before: Char, after: Char }
 
 // Each character with its place and its neighbors. A space stands in past either end.
 pub fn characters(text: Str) -> List<Character> {
-  var found = List<Character>(), before: Char = ' '
-  for (start, value) in unicode.char_indices(text) {
-    end = start + text[start..].first_chars(1).size
+  claim result.map(it => it.value) == text.chars.remaining()
+  claim lie_end_to_end(result, text.size)
+  claim every it in result { it.span.end - it.span.start == it.value.utf8_size() }
+  claim every i, it in result {
+    it.before == (if i == 0 { ' ' } else { result[i - 1].value })
+      and it.after == (if i == result.size - 1 { ' ' } else { result[i + 1].value })
+  }
+
+  var found = List<Character>(), before: Char = ' ', start = 0
+  for value in text.chars {
+    invariant found.map(it => it.value) + _rest.chars.remaining() == text.chars.remaining()
+    invariant start + _rest.size == text.size and lie_end_to_end(found, start)
+
+    end = start + value.utf8_size()
     if not found.is_empty() { found[found.size - 1].after = value }
     found.push(Character { value, span: Span { start, end }, before, after: ' ' })
-    before = value
+    (before, start) = (value, end)
   }
 
   found
+}
+
+// The characters fill `size` bytes, in order and with no gaps.
+pub spec fn lie_end_to_end(all: [Character], size: Int) -> Bool {
+  size == (if all.size == 0 { 0 } else { all[all.size - 1].span.end })
+    and (every i, it in all {
+      it.span.start == (if i == 0 { 0 } else { all[i - 1].span.end })
+    })
+    and (every it in all { it.span.start < it.span.end <= size })
+    and (every j in 0..all.size {
+      every i in 0..j { all[i].span.end <= all[j].span.start }
+    })
 }
 
 pub fn split(text: Str) -> List<Word> {
   spans(text).map(span => Word { span, key: key_of(span.of_text(text)) })
 }
 
-pub fn keys(text: Str) -> List<Text> { split(text).map(word => word.key) }
+pub fn keys(text: Str) -> List<Text> {
+  claim result.size == spans(text).size
+  claim every i, span in spans(text) { result[i] == key_of(span.of_text(text)) }
+
+  split(text).map(word => word.key)
+}
 
 pub fn spans(text: Str) -> List<Span> {
+  claim are_in_order(result)
+  claim every word in result { word.start < word.end <= text.size }
+
+  claim leaves_nothing_out(result, characters(text))
+  claim every word in result { is_one_whole_word(word, characters(text)) }
+
+  all = characters(text)
   var found = List<Span>(), is_in_word = false
-  for character in characters(text) {
+  for at, character in all {
+    invariant is_in_word == (at > 0 and runs_together(all[at - 1]))
+    invariant if is_in_word {
+      found.size > 0 and found[found.size - 1].end == all[at - 1].span.end
+    }
+
+    invariant every word in found { at > 0 and word.start < word.end <= all[at - 1].span.end }
+    invariant are_in_order(found)
+    invariant leaves_nothing_out(found, all[..at])
+    invariant every word in found { is_one_whole_word(word, all) }
+
     if stands_alone(character.value) {
       found.push(character.span)
       is_in_word = false
@@ -46,6 +91,32 @@ pub fn spans(text: Str) -> List<Span> {
   found
 }
 
+// Every letter, digit and sign is in a word.
+pub spec fn leaves_nothing_out(found: [Span], all: [Character]) -> Bool {
+  every it in all {
+    if unicode.is_word_char(it.value) or stands_alone(it.value) or belongs_in_word(it) {
+      any word in found { word.covers(it.span) }
+    }
+  }
+}
+
+// The word holds no space or loose punctuation, and begins just where a character doesn't run on
+// from the one before it. So "unsafe" never gives "safe", and "a part" never gives "apart".
+pub spec fn is_one_whole_word(word: Span, all: [Character]) -> Bool {
+  every i, it in all {
+    if word.overlaps(it.span) {
+      word.covers(it.span)
+        and (stands_alone(it.value) or belongs_in_word(it))
+        and (word.start < it.span.start)
+          == (i > 0 and runs_together(all[i - 1]) and runs_together(it))
+    }
+  }
+}
+
+pub spec fn runs_together(character: Character) -> Bool {
+  belongs_in_word(character) and not stands_alone(character.value)
+}
+
 // A sign such as $ or % changes what a figure means, so it's a word of its own. So is each
 // character of Chinese or Japanese, which put no spaces between words.
 fn stands_alone(c: Char) -> Bool {
@@ -55,6 +126,9 @@ fn stands_alone(c: Char) -> Bool {
 
 // Punctuation is part of a word where dropping it would make another, as in we'll, 4.5, .5 or -3.
 fn belongs_in_word(character: Character) -> Bool {
+  claim if unicode.is_word_char(character.value) { result }
+  claim if character.value is ' ' | '\n' { not result }
+
   (before, after) = (character.before, character.after)
   match character.value {
     '\'' | '’' | '[' | ']' => unicode.is_word_char(before) and unicode.is_word_char(after)

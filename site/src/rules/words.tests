@@ -24,3 +24,31 @@ test "words lie in order within their text" (text: Text) {
   expect found.all(span => span.fits(text))
   for i in 1..found.size { expect found[i - 1].end <= found[i].start }
 }
+
+table Sample  | typed: Str | compared: Str {
+  plain       | "safe"     | "safe"
+  longer      | "UNSAFE"   | "unsafe"
+  contraction | "We’ll"    | "we'll"
+  accented    | "Résumé"   | "résumé"
+  greek       | "Όχι"      | "όχι"
+  bracketed   | "[T]he"    | "the"
+  figure      | "1,200.5"  | "1,200.5"
+  fraction    | "3/4"      | "3/4"
+  sign        | "€"        | "€"
+  wide        | "𠮷"       | "𠮷"
+}
+
+table Separator  | text: Str {
+  space          | " "
+  unbroken_space | "\u{a0}"
+  line_break     | ",\n"
+  dash           | "—"
+  stop           | ".” “"
+  aside          | " ("
+}
+
+test "a text gives back just the words that it was built from" (picks: List<(Sample, Separator)>) {
+  text = picks.map(((sample, separator)) => "{sample.typed}{separator.text}").join("")
+  expected: List<Text> = picks.map(((sample, _)) => sample.compared)
+  expect keys(text) == expected
+}
