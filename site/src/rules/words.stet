@@ -75,7 +75,7 @@ pub fn spans(text: Str) -> List<Span> {
     invariant leaves_nothing_out(found, all[..at])
     invariant every word in found { is_one_whole_word(word, all) }
 
-    if stands_alone(character.value) {
+    if stands_alone(character) {
       found.push(character.span)
       is_in_word = false
     } else if not belongs_in_word(character) {
@@ -94,7 +94,7 @@ pub fn spans(text: Str) -> List<Span> {
 // Every letter, digit and sign is in a word.
 pub spec fn leaves_nothing_out(found: [Span], all: [Character]) -> Bool {
   every it in all {
-    if unicode.is_word_char(it.value) or stands_alone(it.value) or belongs_in_word(it) {
+    if unicode.is_word_char(it.value) or stands_alone(it) or belongs_in_word(it) {
       any word in found { word.covers(it.span) }
     }
   }
@@ -106,7 +106,7 @@ pub spec fn is_one_whole_word(word: Span, all: [Character]) -> Bool {
   every i, it in all {
     if word.overlaps(it.span) {
       word.covers(it.span)
-        and (stands_alone(it.value) or belongs_in_word(it))
+        and (stands_alone(it) or belongs_in_word(it))
         and (word.start < it.span.start)
           == (i > 0 and runs_together(all[i - 1]) and runs_together(it))
     }
@@ -114,14 +114,17 @@ pub spec fn is_one_whole_word(word: Span, all: [Character]) -> Bool {
 }
 
 pub spec fn runs_together(character: Character) -> Bool {
-  belongs_in_word(character) and not stands_alone(character.value)
+  belongs_in_word(character) and not stands_alone(character)
 }
 
 // A sign such as $ or % changes what a figure means, so it's a word of its own. So is each
 // character of Chinese or Japanese, which put no spaces between words.
-fn stands_alone(c: Char) -> Bool {
+fn stands_alone(character: Character) -> Bool {
+  c = character.value
   if unicode.is_word_char(c) { return unicode.char_width(c) == 2 }
-  c is '%' | '&' | '°' or unicode.category(c) is :currency_symbol | :math_symbol | :other_number
+  if is_minus(character) { return false }
+  c is '%' | '‰' | '&' | '°'
+    or unicode.category(c) is :currency_symbol | :math_symbol | :other_number
 }
 
 // Punctuation is part of a word where dropping it would make another, as in we'll, 4.5, .5 or -3.
@@ -134,9 +137,17 @@ fn belongs_in_word(character: Character) -> Bool {
     '\'' | '’' | '[' | ']' => unicode.is_word_char(before) and unicode.is_word_char(after)
     ',' | ':' | '/' => before.is_digit() and after.is_digit()
     '.' => after.is_digit() and not unicode.is_letter(before) and before != '.'
-    '-' => after.is_digit() and not unicode.is_word_char(before) and before != '-'
-    else => unicode.is_word_char(character.value)
+    else => unicode.is_word_char(character.value) or is_minus(character)
   }
+}
+
+// A magazine may set a minus as an en dash. The ones in 3-4 and so--4 are only dashes.
+fn is_minus(character: Character) -> Bool {
+  (before, after) = (character.before, character.after)
+  character.value is '-' | '–' | '\u{2212}'
+    and (after.is_digit() or after == '.' or unicode.category(after) == :currency_symbol)
+    and not unicode.is_word_char(before)
+    and before != '-'
 }
 
 fn key_of(word: Str) -> Text {
@@ -144,5 +155,5 @@ fn key_of(word: Str) -> Text {
 
   // Most words are plain ASCII, which is much quicker to fold.
   if letters.bytes.all(byte => byte < 128) { return letters.lower_ascii() }
-  unicode.name_key(letters).replace("’", "'")
+  unicode.name_key(letters).replace("’", "'").replace("–", "-").replace("\u{2212}", "-")
 }

@@ -10,6 +10,15 @@ test "a figure keeps its point, its sign and its unit" {
   expect keys("2½") == ["2", "½"]
 }
 
+test "a minus counts however it's typed, and before a point or a currency too" {
+  minus = each("-", "–", "\u{2212}")
+  expect keys("{minus}3 ({minus}.5) {minus}$5") == ["-3", "-.5", "-", "$", "5"]
+}
+
+test "the dash in a range isn't a minus, and per mille is a unit" {
+  expect keys("3–4 $5-$6 so--7 8‰") == ["3", "4", "$", "5", "$", "6", "so", "7", "8", "‰"]
+}
+
 test "an accent counts, however it was typed" {
   expect keys("CAFE\u{301}") == keys("café")
   expect keys("cafe") != keys("café")
