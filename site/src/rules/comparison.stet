@@ -24,7 +24,7 @@ pub fn Comparison.count(self, kind: Kind) -> Int { @columns.count(column => colu
 
 pub fn compare(quoted: Str, excerpt: Str) -> List<Column> {
   phrases = quotation.phrases(quoted)
-  ours = quotation.parts(quoted).flat_map(part => spellings(part))
+  ours = spellings(quoted)
   (theirs, keys) = (spellings(excerpt), words.keys(excerpt))
   match quotation.place(phrases, keys) {
     some(starts) => columns(ours, theirs, placed_pairs(phrases, starts), :cut)

@@ -2,17 +2,56 @@
 //
 // The words have to be there in order, and side by side unless an ellipsis admits to a cut. Order
 // alone would let "I did take it" pass against "I did not take it".
-import ./words
+import ./words { Word }
+
+const ellipses: List<Text> = ["…", "...", ". . .", ".\u{a0}.\u{a0}.", ". .\u{a0}.", ".\u{a0}. ."]
 
 // The keys of a run of words that has no ellipsis in it.
 pub type Phrase = List<Text>
 
-pub fn phrases(quotation: Str) -> List<Phrase> { parts(quotation).map(part => words.keys(part)) }
+// The quotation's words, parted wherever an ellipsis lies between two of them.
+pub fn phrases(quotation: Str) -> List<Phrase> {
+  // No word is lost, added or moved.
+  claim result.flat_map(phrase => phrase) == words.keys(quotation)
 
-// What lies between the ellipses.
-pub fn parts(quotation: Str) -> List<Text> {
-  plain = quotation.replace("\u{a0}", " ").replace(". . .", "…").replace("...", "…")
-  plain.split_text("…").map(part => copy part)
+  // There's a break for each ellipsis, and each break is at one.
+  spec quoted = words.split(quotation)
+  claim result.size
+    == 1 + range_list(0, quoted.size).count(i => follows_ellipsis(quotation, quoted, i))
+  claim every k in 1..result.size {
+    result[k - 1].size > 0
+      and follows_ellipsis(quotation, quoted, result[..k].flat_map(phrase => phrase).size)
+  }
+
+  all = words.split(quotation)
+  var found = List<Phrase>(), current = Phrase()
+  for i, word in all {
+    invariant found.flat_map(phrase => phrase) + current == all[..i].map(it => it.key)
+    invariant found.size == range_list(0, i).count(at => follows_ellipsis(quotation, all, at))
+    invariant i == 0 or current.size > 0
+    invariant every k in 1..=found.size {
+      found[k - 1].size > 0
+        and follows_ellipsis(quotation, all, found[..k].flat_map(phrase => phrase).size)
+    }
+
+    if i > 0 and has_ellipsis(quotation[all[i - 1].span.end..word.span.start]) {
+      found.push(replace(edit current, []))
+    }
+
+    current.push(word.key)
+  }
+
+  found.push(current)
+  found
+}
+
+fn has_ellipsis(gap: Str) -> Bool { ellipses.any(ellipsis => gap.contains(ellipsis)) }
+
+pub spec fn follows_ellipsis(quotation: Str, all: [Word], at: Int) -> Bool {
+  if not (0 < at < all.size) { return false }
+  (from, to) = (all[at - 1].span.end, all[at].span.start)
+  from <= to <= quotation.size
+    and any ellipsis in ellipses { quotation.bytes[from..to].contains(ellipsis) }
 }
 
 pub fn passes(quotation: Str, excerpt: Str) -> Bool {

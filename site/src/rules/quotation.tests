@@ -43,3 +43,20 @@ test "it agrees with an exhaustive search" (tokens: List<Token>, heard: List<Tok
   expect passes(quotation, said.map(token => token.name).join(", "))
     == matches_from(quoted, said, true)
 }
+
+test "a spaced ellipsis may have spaces that don't break, but two points aren't one" {
+  (first, second) = (each(" ", "\u{a0}"), each(" ", "\u{a0}"))
+  expect passes("I did .{first}.{second}. take it", "I did not take it")
+  expect not passes("I did .{first}.{second}take it", "I did not take it")
+}
+
+test "a figure after an ellipsis is read the same way in the quotation and the excerpt" {
+  text = each("We waited....5 came", "We waited . . .5 came")
+  expect passes(text, text)
+}
+
+test "a quotation that's copied exactly always passes" (picks: List<u8>) {
+  parts = ["...", ". . .", "…", ".", " ", "-", "5", "a", "’", "["]
+  text = picks.map(pick => parts[Int(pick) % parts.size]).join("")
+  expect passes(text, text)
+}
