@@ -16,9 +16,27 @@ pub fn quoted_spans(text: Str) -> List<Span> {
 // The quoted words under one underline, whether or not it takes in their marks. The halves of
 // “It fell,” she said, “at noon” are joined, so that nothing can be dropped between them.
 pub fn quotations(text: Str, quoted: [Span], underline: Span) -> List<Text> {
+  // Set end to end, the quotations are just the quoted text under the underline, in its order. Only
+  // one that has no words is left out.
+  spec underlined = quoted.filter_map(span => span.shared_with(underline))
+  claim any all: List<Text> {
+    all.join(" ") == underlined.map(part => part.of_text(text)).join(" ")
+      and result == all.filter(quotation => not words.spans(quotation).is_empty())
+  }
+
   parts = quoted.filter_map(span => span.shared_with(underline))
+  join_interrupted(text, parts).filter(quotation => not words.spans(quotation).is_empty())
+}
+
+fn join_interrupted(text: Str, parts: [Span]) -> List<Text> {
+  spec pieces = parts.map(part => part.of_text(text))
+  claim result.join(" ") == pieces.join(" ")
+
   var found = List<Text>()
   for i, part in parts {
+    invariant found.is_empty() == (i == 0)
+    invariant found.join(" ") == pieces[..i].join(" ")
+
     if i > 0 and are_one_quotation(text, parts[i - 1], part) {
       found[found.size - 1].add(" {part.of_text(text)}")
     } else {
@@ -26,7 +44,7 @@ pub fn quotations(text: Str, quoted: [Span], underline: Span) -> List<Text> {
     }
   }
 
-  found.filter(quotation => not words.spans(quotation).is_empty())
+  found
 }
 
 fn are_one_quotation(text: Str, first: Span, second: Span) -> Bool {

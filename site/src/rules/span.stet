@@ -4,7 +4,11 @@ import json { Json }
 pub data Span { start: Size, end: Size } where start <= end
 pub Span is Json
 
-pub fn Span.of_text(self, text: Str) -> Str { text[@start..@end] }
+pub fn Span.of_text(self, text: Str) -> Str {
+  claim text.slice(@start, @end) == result
+
+  text[@start..@end]
+}
 
 pub fn Span.is_empty(self) -> Bool { @start == @end }
 
@@ -14,6 +18,8 @@ pub fn Span.fits(self, text: Str) -> Bool {
 }
 
 pub fn Span.overlaps(self, other: Span) -> Bool { @start < other.end and other.start < @end }
+
+pub spec fn Span.has(self, at: Int) -> Bool { @start <= at < @end }
 
 pub spec fn Span.covers(self, other: Span) -> Bool { @start <= other.start and other.end <= @end }
 
@@ -25,6 +31,10 @@ pub spec fn are_in_order(spans: [Span]) -> Bool {
 }
 
 pub fn Span.shared_with(self, other: Span) -> Span? {
+  claim every at: Size {
+    (result is some(both) and both.has(at)) == (@has(at) and other.has(at))
+  }
+
   if not @overlaps(other) { return none }
   Span { start: max(@start, other.start), end: min(@end, other.end) }
 }
