@@ -6,6 +6,12 @@ import ./words { Character }
 
 type Style = double | single | low | angled
 
+// What follows the apostrophe in 'em or U.S.'s.
+const elided_words: List<Text> = [
+  "bout", "cause", "cos", "d", "em", "ll", "n", "re", "round", "s", "til", "till", "tis", "twas",
+  "ve",
+]
+
 // What's between each pair of marks. A quotation inside another is just part of the outer one.
 pub fn quoted_spans(text: Str) -> List<Span> {
   blocks(text).flat_map(block => {
@@ -156,7 +162,7 @@ fn precedes_quoted_line(character: Character) -> Bool {
 fn style_opened_by(mark: Character) -> Style? {
   match mark.value {
     '“' => :double
-    '"' | '”' if not mark.before.is_digit() => :double
+    '"' | '”' if not follows_figure(mark) => :double
     '‘' if starts_word(mark) => :single
     '\'' if starts_word(mark) and not mark.after.is_digit() => :single
     '„' => :low
@@ -208,15 +214,16 @@ fn closing_mark(text: Str, characters: [Character], opened_at: Size, style: Styl
     }
 
     if starts_word(mark) and mark.value != '”' and style_opened_by(mark) == style {
+      if style == :single and begins_elision(text, mark) { continue }
       if doubtful is not none { break }
-      depth += 1
+      if style != :single or not mark.after.is_digit() { depth += 1 }
     } else if can_close(mark, style) {
       if depth > 0 {
         depth -= 1
-      } else if may_be_part_of_word(mark, style) {
-        doubtful = at
-      } else {
+      } else if not may_be_part_of_word(mark, style) {
         return at
+      } else if not looks_possessive(mark) or is_usual_in_word(characters[doubtful else at]) {
+        doubtful = at
       }
     }
   }
@@ -238,7 +245,24 @@ fn can_close(mark: Character, style: Style) -> Bool {
   }
 }
 
-// The marks in workers' and 12" only close a quotation if no later one does.
+// The marks in workers', ol' and 12" only close a quotation if no later one does.
 fn may_be_part_of_word(mark: Character, style: Style) -> Bool {
-  mark.before.is_digit() or (style == :single and mark.before is 's' | 'n')
+  follows_figure(mark) or (style == :single and unicode.is_word_char(mark.before))
+}
+
+// Such a mark isn't enough to overrule the one in ‘low’ pay for the workers’ union.
+fn looks_possessive(mark: Character) -> Bool { is_usual_in_word(mark) and mark.after.is_space() }
+
+fn is_usual_in_word(mark: Character) -> Bool {
+  follows_figure(mark) or mark.before.lower_ascii() is 's' | 'n'
+}
+
+fn follows_figure(mark: Character) -> Bool {
+  mark.before.is_digit() or unicode.category(mark.before) == :other_number
+}
+
+// The marks in 'em and ‘90s look as if they opened a quotation.
+fn begins_elision(text: Str, mark: Character) -> Bool {
+  (word, _) = unicode.split_prefix_where(text[mark.span.end..], c => unicode.is_word_char(c))
+  elided_words.has(word.lower_ascii()) or (mark.after.is_digit() and word.ends_with("0s"))
 }

@@ -123,3 +123,13 @@ test "joining pieces neither drops a quoted word nor adds one" (picks: List<u8>)
   expect compared(text).flat_map(it => words.keys(it))
     == quotes(text).flat_map(it => words.keys(it))
 }
+
+test "an apostrophe at either end of a word loses none of the quotation" {
+  expect quotes("He said, 'I never told 'em it was safe.'") == ["I never told 'em it was safe."]
+  expect quotes("‘The ol’ mill never closed,’ he said.") == ["The ol’ mill never closed,"]
+}
+
+test "a possessive or an inch after a quotation isn't taken into it" {
+  expect quotes("‘low’ pay for the workers’ union, and ‘bad’ hours") == ["low", "bad"]
+  expect quotes(`A 6½" pipe, and "no leak" at all`) == ["no leak"]
+}

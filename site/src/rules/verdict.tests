@@ -1,6 +1,7 @@
 import ./markup
 import ./span { Span }
 import ./story { LinkId, Stance }
+import ./words
 
 fn story_claiming(text: Str) -> Story {
   var story = Story("", text)
@@ -184,5 +185,45 @@ test "however a quotation is interrupted, it's only cleared by the whole of it i
   for cut in 1..said.size {
     (start, end) = (said[..cut].join(" "), said[cut..].join(" "))
     expect judged(article, ["{start} never {end}", "{end} but {start}", start, end]) == :misquoted
+  }
+}
+
+// Words with a mark that could be taken to open or close a quotation.
+table Snag       | words: Str {
+  contraction    | "we’ll"
+  elision        | "'em"
+  curled_elision | "‘til"
+  decade         | "‘90s"
+  year           | "‘09"
+  abbreviation   | "U.S.'s"
+  both_ends      | "rock 'n' roll"
+  possessive     | "workers’"
+  in_capitals    | "WORKERS'"
+  clipped        | "ol’"
+  inches         | "12\""
+  fraction       | "6½”"
+}
+
+// How an article leads into a quotation and out of it, with a # for the quotation mark.
+table Frame | lead: Str        | tail: Str {
+  first     | "#"              | ",# he said."
+  last      | "He said, #"     | ".#"
+  run_in    | "He said that #" | "#, and left."
+}
+
+fn is_compared_whole(marks: Marks, frame: Frame, said: Str) -> Bool {
+  article = "{frame.lead.replace("#", marks.open)}{said}{frame.tail.replace("#", marks.close)}"
+  compared = findings(story_claiming(article))[0].quotes.map(quote => words.keys(quote.text))
+  compared == [words.keys(said)]
+}
+
+test "no apostrophe or inch mark keeps a quoted word from being compared" {
+  for marks in Marks.all {
+    for frame in Frame.all {
+      for snag in Snag.all {
+        expect is_compared_whole(marks, frame, "not the {snag.words} thing at all")
+        expect is_compared_whole(marks, frame, "not {snag.words} and {snag.words} things")
+      }
+    }
   }
 }
