@@ -4,7 +4,7 @@ import ./prose
 import ./span { Span }
 import ./words { Character }
 
-type Style = double | single | low | angled
+type Style = double | single | low | angled | inward
 
 // What follows the apostrophe in 'em or U.S.'s.
 const elided_words: List<Text> = [
@@ -130,7 +130,10 @@ fn in_block(text: Str) -> List<Span> {
     if closing_mark(text, characters, at, style) is some(closed_at) {
       found.push(Span { start: mark.span.end, end: characters[closed_at].span.start })
       resume_at = closed_at + 1
-    } else if style != :single or at == 0 or mark.before == '\n' {
+    } else if style != :single
+        or at == 0
+        or mark.before == '\n'
+        or not may_be_apostrophe(text, mark) {
       // A speech of several paragraphs is only closed in its last one.
       length =
         characters[at..].find_where(it => precedes_quoted_line(it)) else (characters.size - at)
@@ -152,7 +155,16 @@ fn add_or_continue(edit found: List<Span>, span: Span) {
 
 // The quotation that it closes began in an earlier block, or has lost its opening mark.
 fn is_stray_closing_mark(mark: Character) -> Bool {
-  mark.value is '"' | '”' and mark.before is ',' | '.' | '?' | '!' and mark.after.is_space()
+  is_double = mark.value is '"' | '”'
+  if unicode.is_letter(mark.before) {
+    return is_double and (mark.after.is_space() or mark.after is ',' | '.' | ';' | ')')
+  }
+
+  // The mark in Warner Bros.’ film is an apostrophe.
+  is_single = mark.value is '\'' | '’' and mark.before != '.'
+  (is_double or is_single)
+    and mark.before is ',' | '.' | '?' | '!'
+    and (mark.after.is_space() or mark.after == ')')
 }
 
 fn precedes_quoted_line(character: Character) -> Bool {
@@ -167,6 +179,7 @@ fn style_opened_by(mark: Character) -> Style? {
     '\'' if starts_word(mark) and not mark.after.is_digit() => :single
     '„' => :low
     '«' | '「' => :angled
+    '»' if starts_word(mark) => :inward
     else => none
   }
 }
@@ -213,7 +226,9 @@ fn closing_mark(text: Str, characters: [Character], opened_at: Size, style: Styl
       break
     }
 
-    if starts_word(mark) and mark.value != '”' and style_opened_by(mark) == style {
+    if style_opened_by(mark) == style
+        and mark.value != '”'
+        and (style == :angled or starts_word(mark)) {
       if style == :single and begins_elision(text, mark) { continue }
       if doubtful is not none { break }
       if style != :single or not mark.after.is_digit() { depth += 1 }
@@ -233,7 +248,12 @@ fn closing_mark(text: Str, characters: [Character], opened_at: Size, style: Styl
 
 fn starts_word(mark: Character) -> Bool {
   if unicode.is_word_char(mark.before) or mark.after.is_space() { return false }
-  mark.before.is_space() or unicode.is_word_char(mark.after)
+  if mark.before.is_space() or mark.before == '(' or unicode.is_word_char(mark.after) {
+    return true
+  }
+
+  prose.is_dash(mark.before)
+    and (mark.after is '[' | '…' or unicode.category(mark.after) == :currency_symbol)
 }
 
 fn can_close(mark: Character, style: Style) -> Bool {
@@ -242,6 +262,7 @@ fn can_close(mark: Character, style: Style) -> Bool {
     :single => mark.value is '\'' | '’' and not unicode.is_word_char(mark.after)
     :low => mark.value is '“' | '”' | '"'
     :angled => mark.value is '»' | '」'
+    :inward => mark.value == '«'
   }
 }
 
@@ -259,6 +280,10 @@ fn is_usual_in_word(mark: Character) -> Bool {
 
 fn follows_figure(mark: Character) -> Bool {
   mark.before.is_digit() or unicode.category(mark.before) == :other_number
+}
+
+fn may_be_apostrophe(text: Str, mark: Character) -> Bool {
+  mark.after.is_digit() or begins_elision(text, mark)
 }
 
 // The marks in 'em and ‘90s look as if they opened a quotation.

@@ -133,3 +133,20 @@ test "a possessive or an inch after a quotation isn't taken into it" {
   expect quotes("‘low’ pay for the workers’ union, and ‘bad’ hours") == ["low", "bad"]
   expect quotes(`A 6½" pipe, and "no leak" at all`) == ["no leak"]
 }
+
+test "a speech in single marks can begin in mid-paragraph, and go on in the next" {
+  expect quotes("He said, ‘It was never safe.\n\n‘We knew,’ he added.")
+    == ["It was never safe.", "We knew,"]
+  expect quotes("The U.S.'s mills shut in ‘09, 'cause nobody came.") == []
+}
+
+test "a closing mark with no partner can be single, or come before punctuation" {
+  expect quotes("‘It\n\nnever fell,’ he said.") == ["It", "never fell,"]
+  expect quotes("“It\n\nnever fell”, he said.") == ["It", "never fell"]
+  expect quotes("(“It\n\nnever fell.”)") == ["It", "never fell."]
+  expect quotes(`He said,"...it never fell."`) == ["...it never fell."]
+}
+
+test "angled marks can lie inside each other" {
+  expect quotes("« Il a dit « non » et jamais oui »") == [" Il a dit « non » et jamais oui "]
+}

@@ -117,6 +117,7 @@ table Marks       | open: Str | close: Str {
   straight_single | "'"       | "'"
   low             | "„"       | "“"
   angled          | "«"       | "»"
+  inward          | "»"       | "«"
 }
 
 // How a piece breaks off and how the next one resumes, with a # for the quotation mark.
@@ -205,10 +206,12 @@ table Snag       | words: Str {
 }
 
 // How an article leads into a quotation and out of it, with a # for the quotation mark.
-table Frame | lead: Str        | tail: Str {
-  first     | "#"              | ",# he said."
-  last      | "He said, #"     | ".#"
-  run_in    | "He said that #" | "#, and left."
+table Frame  | lead: Str            | tail: Str {
+  first      | "#"                  | ",# he said."
+  last       | "He said, #"         | ".#"
+  run_in     | "He said that #"     | "#, and left."
+  aside      | "He had a reason (#" | "#) to leave."
+  after_dash | "He had a reason—#"  | "#—to leave."
 }
 
 fn is_compared_whole(marks: Marks, frame: Frame, said: Str) -> Bool {
@@ -223,6 +226,19 @@ test "no apostrophe or inch mark keeps a quoted word from being compared" {
       for snag in Snag.all {
         expect is_compared_whole(marks, frame, "not the {snag.words} thing at all")
         expect is_compared_whole(marks, frame, "not {snag.words} and {snag.words} things")
+      }
+    }
+  }
+}
+
+test "a quotation is found whatever it begins with, and however it's led into" {
+  for marks in Marks.all {
+    for frame in Frame.all {
+      for spoken in Spoken.all {
+        // As README.md says, '40 jobs' with no punctuation inside its marks is read like '09.
+        is_taken_for_year =
+          marks == :straight_single and spoken == :figure and frame.tail.starts_with("#")
+        expect is_compared_whole(marks, frame, spoken.words) != is_taken_for_year
       }
     }
   }
