@@ -14,9 +14,72 @@ const elided_words: List<Text> = [
 
 // What's between each pair of marks. A quotation inside another is just part of the outer one.
 pub fn quoted_spans(text: Str) -> List<Span> {
-  blocks(text).flat_map(block => {
-    in_block(block.of_text(text)).map(span => span.shifted(block.start))
-  })
+  claim every block in blocks(text) { misses_no_opening(result, block.of_text(text), block.start) }
+  claim every span in result {
+    any block in blocks(text) {
+      may_end_at(
+        words.characters(block.of_text(text)),
+        block.end - block.start,
+        span.end - block.start,
+      )
+    }
+  }
+
+  all = blocks(text)
+  var found = List<Span>()
+  for at, block in all {
+    invariant every done in all[..at] { misses_no_opening(found, done.of_text(text), done.start) }
+    invariant every span in found {
+      any done in all {
+        may_end_at(
+          words.characters(done.of_text(text)),
+          done.end - done.start,
+          span.end - done.start,
+        )
+      }
+    }
+
+    found.append(in_block(block.of_text(text)).map(span => span.shifted(block.start)))
+  }
+
+  found
+}
+
+// What follows each opening mark of a block is quoted. The block begins at `from` in the article.
+pub spec fn misses_no_opening(quoted: [Span], block: Str, from: Int) -> Bool {
+  all = words.characters(block)
+  every i, mark in all {
+    if surely_opens(mark, all[..i]) {
+      any span in quoted { span.start <= from + mark.span.end <= span.end }
+    }
+  }
+}
+
+pub spec fn surely_opens(mark: Character, earlier: [Character]) -> Bool {
+  match mark.value {
+    '„' | '「' => true
+    '«' => every it in earlier { it.value != '»' }
+    '“' => every it in earlier { it.value != '„' }
+    '"' => mark.before is ' ' | '\n'
+      and not mark.after.is_space()
+      and every it in earlier { it.value != '„' }
+    else => false
+  }
+}
+
+// A quotation stops only at a closing mark, before a line that opens another, or with its block.
+pub spec fn may_end_at(block: [Character], size: Int, end: Int) -> Bool {
+  end == size or any it in block {
+    it.span.start == end
+      and (is_closing_mark(it)
+        or (it.value == '\n' and it.after is '“' | '"' | '‘' | '\'' | '„' | '«'))
+  }
+}
+
+pub spec fn is_closing_mark(mark: Character) -> Bool {
+  mark.value is '"' | '”' | '“' | '»' | '«' | '」'
+    or (mark.value is '\'' | '’'
+      and (mark.after.is_space() or not unicode.is_word_char(mark.after)))
 }
 
 // The quoted words under one underline, whether or not it takes in their marks. The halves of
@@ -98,6 +161,10 @@ fn starts_in_lowercase(text: Str) -> Bool {
 
 // Text from an e-mail or a PDF breaks lines in mid-quotation, so only a blank line ends a block.
 fn blocks(text: Str) -> List<Span> {
+  claim every line in prose.paragraphs(text) {
+    any block in result { block.covers(line) }
+  }
+
   var found = List<Span>()
   for line in prose.paragraphs(text) {
     if found.last() is some(block) and text[block.end..line.start].count("\n") == 1 {
@@ -111,9 +178,20 @@ fn blocks(text: Str) -> List<Span> {
 }
 
 fn in_block(text: Str) -> List<Span> {
+  claim misses_no_opening(result, text, 0)
+  claim every span in result { may_end_at(words.characters(text), text.size, span.end) }
+
   characters = words.characters(text)
   var found = List<Span>(), resume_at = 0
   for at, mark in characters {
+    invariant 0 <= resume_at <= characters.size
+    invariant every span in found { may_end_at(characters, text.size, span.end) }
+    invariant every i in 0..max(at, resume_at) {
+      if surely_opens(characters[i], characters[..i]) {
+        any span in found { span.start <= characters[i].span.end <= span.end }
+      }
+    }
+
     if at < resume_at { continue }
     if is_stray_closing_mark(mark) {
       add_or_continue(edit found, Span {
@@ -122,30 +200,51 @@ fn in_block(text: Str) -> List<Span> {
       })
 
       resume_at = at + 1
-      continue
-    }
-
-    is_single = is_unlikely_opening(text, characters, at, found.last())
-    style: Style = if is_single { :single } else { style_opened_by(mark) else continue }
-    if closing_mark(text, characters, at, style) is some(closed_at) {
-      found.push(Span { start: mark.span.end, end: characters[closed_at].span.start })
-      resume_at = closed_at + 1
-    } else if style != :single
-        or at == 0
-        or mark.before == '\n'
-        or not may_be_apostrophe(text, mark) {
-      // A speech of several paragraphs is only closed in its last one.
-      length =
-        characters[at..].find_where(it => precedes_quoted_line(it)) else (characters.size - at)
-      resume_at = at + length
-      found.push(Span { start: mark.span.end, end: characters[resume_at - 1].span.end })
+    } else if opened_by(text, characters, at, found.last()) is some((span, next)) {
+      found.push(span)
+      resume_at = next
     }
   }
 
   found
 }
 
+// The quotation that the character at `at` opens, and the first character that comes after it.
+fn opened_by(text: Str, characters: [Character], at: Size, previous: Span?) -> (Span, Size)? {
+  proved require at < characters.size and words.lie_end_to_end(characters, text.size)
+  claim if surely_opens(characters[at], []) { result is not none }
+  claim if result is some((span, next)) {
+    at < next <= characters.size
+      and may_end_at(characters, text.size, span.end)
+      and every i in at..next {
+        if surely_opens(characters[i], characters[..i]) {
+          span.start <= characters[i].span.end <= span.end
+        }
+      }
+  }
+
+  mark = characters[at]
+  is_single = is_unlikely_opening(text, characters, at, previous)
+  style: Style = if is_single { :single } else { try style_opened_by(mark) }
+  if closing_mark(text, characters, at, style) is some(closed_at) {
+    return (Span { start: mark.span.end, end: characters[closed_at].span.start }, closed_at + 1)
+  }
+
+  starts_line = at == 0 or mark.before == '\n'
+  if style == :single and not starts_line and may_be_apostrophe(text, mark) { return none }
+
+  // A speech of several paragraphs is only closed in its last one.
+  length = characters[at..].find_where(it => precedes_quoted_line(it)) else (characters.size - at)
+  (Span { start: mark.span.end, end: characters[at + length - 1].span.end }, at + length)
+}
+
 fn add_or_continue(edit found: List<Span>, span: Span) {
+  claim every was in old found {
+    any it in found { it.covers(was) }
+  }
+
+  claim every it in found { it.end == span.end or (old found).has(it) }
+
   if found.last() is some(open) and open.end == span.start {
     found[found.size - 1] = open.joined(span)
   } else {
@@ -155,6 +254,8 @@ fn add_or_continue(edit found: List<Span>, span: Span) {
 
 // The quotation that it closes began in an earlier block, or has lost its opening mark.
 fn is_stray_closing_mark(mark: Character) -> Bool {
+  claim if result { is_closing_mark(mark) and not surely_opens(mark, []) }
+
   is_double = mark.value is '"' | '”'
   if unicode.is_letter(mark.before) {
     return is_double and (mark.after.is_space() or mark.after is ',' | '.' | ';' | ')')
@@ -217,6 +318,12 @@ fn reopens(text: Str, piece: Span, mark: Character) -> Bool {
 }
 
 fn closing_mark(text: Str, characters: [Character], opened_at: Size, style: Style) -> Size? {
+  claim if result is some(at) {
+    opened_at < at < characters.size
+      and can_close(characters[at], style)
+      and not (style == :double and surely_opens(characters[at], []))
+  }
+
   start = characters[opened_at].span.end
   var doubtful: Size? = none, depth = 0
   for at in opened_at + 1..characters.size {
