@@ -3,16 +3,36 @@ import diff
 import ./origins { SourceId }
 import ./prose
 import ./span { Span }
-import ./story { Fact, FactId, SourceKind, Story }
+import ./story { Fact, FactId, SourceKind, Story, are_apart }
 
 // A claim whose sentence changes has to be checked again, and one whose words are gone is dropped.
 pub fn revise_article(edit story: Story, title: Str, text: Str) {
+  claim identical(story, Story { ..old story, title, text, facts: story.facts })
+  claim every fact in story.facts {
+    any was in old story.facts { is_carried_over(was, old story.text, fact, text) }
+  }
+
+  // A claim that's found word for word is kept, unless another has taken its place.
+  claim every was in old story.facts { has_place(was, old story.text, story.facts, text) }
+  claim are_apart(story.facts)
+  claim every i in 1..story.facts.size {
+    story.facts[i - 1].span.start <= story.facts[i].span.start
+  }
+
   changes = edits(story.text, text)
   (old_sentences, new_sentences) = (prose.whole_sentences(story.text), prose.whole_sentences(text))
 
   // Claims that can be found word for word get their places first, wherever they've moved to.
   var kept = List<Fact>()
-  for fact in story.facts.sorted_by(it => only_place(it.span, story.text, text) is none) {
+  queue = story.facts.sorted_by(it => only_place(it.span, story.text, text) is none)
+  for at, fact in queue {
+    invariant every it in kept {
+      any was in story.facts { is_carried_over(was, story.text, it, text) }
+    }
+
+    invariant every was in queue[..at] { has_place(was, story.text, kept, text) }
+    invariant are_apart(kept)
+
     guess = only_place(fact.span, story.text, text) else carried(fact.span, changes)
     span = free_part(guess, text, kept) else continue
     context = surroundings(fact.span, story.text, old_sentences)
@@ -24,6 +44,31 @@ pub fn revise_article(edit story: Story, title: Str, text: Str) {
   }
 
   story = Story { ..story, title, text, facts: kept.sorted_by(fact => fact.span.start) }
+}
+
+// The claim keeps its excerpts, contradictions and answers. It's marked as reworded just when it
+// already was, or its words or its sentences have changed.
+pub spec fn is_carried_over(was: Fact, before: Str, fact: Fact, after: Str) -> Bool {
+  sentences = surroundings(was.span, before, prose.whole_sentences(before))
+  has_changed = was.span.of_text(before) != fact.span.of_text(after)
+    or sentences != surroundings(fact.span, after, prose.whole_sentences(after))
+  has_same_record(was, fact)
+    and if was.earlier_wording is none and has_changed {
+      fact.earlier_wording == sentences
+    } else {
+      fact.earlier_wording == was.earlier_wording
+    }
+}
+
+pub spec fn has_same_record(was: Fact, fact: Fact) -> Bool {
+  identical(fact, Fact { ..was, span: fact.span, earlier_wording: fact.earlier_wording })
+}
+
+pub spec fn has_place(was: Fact, before: Str, facts: [Fact], after: Str) -> Bool {
+  place = only_place(was.span, before, after) else return true
+  prose.whole_words(after, place) != place or any fact in facts {
+    (fact.id == was.id and fact.span == place) or fact.span.overlaps(place)
+  }
 }
 
 // Moves an underline's ends. It keeps its excerpts, but they were linked to other words.
@@ -74,8 +119,20 @@ fn find_again(excerpt: Str, text: Str, guess: Span) -> Span? {
 }
 
 fn places(part: Str, text: Str) -> List<Span> {
+  claim every span in result { is_place_of(part, text, span) }
+  claim every span: Span {
+    if is_place_of(part, text, span) { result.has(span) }
+  }
+
+  claim every i in 1..result.size { result[i - 1].start < result[i].start }
+
   var found = List<Span>(), from = 0
   while from < text.size and text.bytes[from..].find_bytes(part) is some(offset) {
+    invariant every span in found { span.start < from and is_place_of(part, text, span) }
+    invariant every span: Span {
+      if span.start < from and is_place_of(part, text, span) { found.has(span) }
+    }
+
     found.push(Span { start: 0, end: part.size }.shifted(from + offset))
     from += offset + 1
   }
@@ -83,7 +140,26 @@ fn places(part: Str, text: Str) -> List<Span> {
   found
 }
 
+pub spec fn is_place_of(part: Str, text: Str, span: Span) -> Bool {
+  span.start < text.size
+    and span.end == span.start + part.size
+    and appears_at(text, part, span.start)
+}
+
+pub spec fn is_only_place_of(part: Str, text: Str, span: Span) -> Bool {
+  is_place_of(part, text, span) and every other: Span {
+    if is_place_of(part, text, other) { other == span }
+  }
+}
+
 fn only_place(span: Span, before: Str, after: Str) -> Span? {
+  claim every place: Span {
+    if is_only_place_of(span.of_text(before), before, span)
+        and is_only_place_of(span.of_text(before), after, place) {
+      result == place
+    }
+  }
+
   wording = span.of_text(before)
   found = places(wording, after)
   if found.size == 1 and places(wording, before).size == 1 { found[0] } else { none }
@@ -91,6 +167,14 @@ fn only_place(span: Span, before: Str, after: Str) -> Span? {
 
 // Two claims may both be carried into one rewritten passage, and then the first has it.
 fn free_part(wanted: Span, text: Str, placed: [Fact]) -> Span? {
+  claim if result is some(free) {
+    every fact in placed { not fact.span.overlaps(free) }
+  }
+
+  claim if prose.whole_words(text, wanted) == wanted {
+    result == wanted or any fact in placed { fact.span.overlaps(wanted) }
+  }
+
   var span = wanted
   for fact in placed {
     if not fact.span.overlaps(span) { continue }

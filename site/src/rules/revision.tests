@@ -1,5 +1,6 @@
 import ./example
 import ./markup
+import ./verdict
 
 // Returns what's underlined afterward, with a star on each claim that has to be checked again.
 fn revised(before: Str, underlined: [Str], after: Str) -> List<Text> {
@@ -148,4 +149,70 @@ test "wherever either draft's lines break, a claim is reworded just when its sen
   } else {
     expect story.facts[0].earlier_wording is none
   }
+}
+
+test "a claim that has moved word for word isn't crowded out by the one whose place it took" {
+  (cut, moved) = ("Dogs bark loudly", "Nobody came")
+  middle = "The river rose all through the long wet night."
+  expect revised("{cut}. {middle} {moved}.", [cut, moved], "{moved}. {middle}") == [moved]
+}
+
+type Fate = stays | moves_to_end | is_edited | is_cut
+
+const disputed: List<Text> = [
+  "Yesterday three trustees quietly resigned.",
+  "Every mill lost forty workers.",
+  "Nobody asked why Tom left.",
+  "Rain flooded both café cellars.",
+]
+
+// Each sentence is a claim with an unanswered contradiction.
+fn disputed_story() -> Story {
+  var story = Story("", disputed.join(" "))
+  denial = markup.add_source(edit story, "Denial", :notes, "Not so")
+  for sentence in disputed {
+    fact =
+      markup.underline(edit story, example.place_of(sentence, story.text)) else panic("it fits")
+    _ = markup.link(edit story, fact, denial, Span { start: 0, end: 6 }, :contradicts)
+  }
+
+  story
+}
+
+test "however sentences are moved, edited or cut, a claim that's kept is still contradicted" {
+  for n in 0..256 {
+    fates = [n % 4, n / 4 % 4, n / 16 % 4, n / 64].map(digit => Fate.all[digit])
+    var story = disputed_story(), body = List<Text>(), ending = List<Text>()
+    ids = story.facts.map(fact => fact.id)
+    for i, sentence in disputed {
+      match fates[i] {
+        :stays => body.push(sentence)
+        :moves_to_end => ending.push(sentence)
+        :is_edited => body.push(sentence.replace(".", " again."))
+        :is_cut => {}
+      }
+    }
+
+    revise_article(edit story, "", (body + ending).join(" "))
+    expect verdict.findings(story).all(finding => finding.verdict == :contradicted)
+    for i, sentence in disputed {
+      fact = story.fact(ids[i])
+      wording = fact.map(it => it.span.of_text(story.text)) else ""
+      if fates[i] is :stays | :moves_to_end {
+        expect wording == sentence and fact?.earlier_wording is none
+      } else if fates.all(fate => fate is :stays | :is_edited) {
+        expect wording == sentence.replace(".", " again.") and fact?.earlier_wording == sentence
+      } else {
+        // Among moves and cuts, the diff may lose an edited sentence, or take another for it.
+        expect fact is none or fact?.earlier_wording == sentence
+      }
+    }
+  }
+}
+
+test "a second draft still shows the wording that was checked" {
+  var story = disputed_story()
+  revise_article(edit story, "", story.text.replace("three", "four"))
+  revise_article(edit story, "", story.text.replace("four", "five"))
+  expect story.facts[0].earlier_wording == disputed[0]
 }

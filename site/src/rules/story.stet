@@ -51,6 +51,13 @@ pub fn Story.new(title: Str, text: Str) -> Story {
   Story { title, text, sources: [], facts: [], next_id: 1 }
 }
 
+// No two underlines share any text.
+pub spec fn are_apart(facts: [Fact]) -> Bool {
+  every j in 0..facts.size {
+    every i in 0..j { not facts[i].span.overlaps(facts[j].span) }
+  }
+}
+
 pub fn Link.is_unanswered(self) -> Bool {
   claim result == not (@stance == :supports or unicode.trim(@answer).size > 0)
 
