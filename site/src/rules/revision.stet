@@ -3,7 +3,7 @@ import diff
 import ./origins { SourceId }
 import ./prose
 import ./span { Span }
-import ./story { Fact, FactId, SourceKind, Story, are_apart }
+import ./story { Fact, FactId, Link, Source, SourceKind, Story, are_apart }
 
 // A claim whose sentence changes has to be checked again, and one whose words are gone is dropped.
 pub fn revise_article(edit story: Story, title: Str, text: Str) {
@@ -73,6 +73,17 @@ pub spec fn has_place(was: Fact, before: Str, facts: [Fact], after: Str) -> Bool
 
 // Moves an underline's ends. It keeps its excerpts, but they were linked to other words.
 pub fn redraw(edit story: Story, id: FactId, span: Span) {
+  claim identical(story, Story { ..old story, facts: story.facts })
+  claim story.facts.size == old story.facts.size
+  claim every i, was in old story.facts {
+    fact = story.facts[i]
+    identical(fact, was)
+      or (fact.id == id
+        and fact.span == span
+        and has_same_record(was, fact)
+        and fact.earlier_wording is not none)
+  }
+
   touched = story.facts.filter(it => it.span.overlaps(span)).map(it => it.id)
   if touched != [id] or not span.fits(story.text) { return }
   for edit fact in story.facts {
@@ -83,6 +94,13 @@ pub fn redraw(edit story: Story, id: FactId, span: Span) {
 }
 
 pub fn accept_wording(edit story: Story, id: FactId) {
+  claim identical(story, Story { ..old story, facts: story.facts })
+  claim story.facts.size == old story.facts.size
+  claim every i, was in old story.facts {
+    identical(story.facts[i], was)
+      or (was.id == id and identical(story.facts[i], Fact { ..was, earlier_wording: none }))
+  }
+
   if edit story.fact(id) is some(fact) { fact.earlier_wording = none }
 }
 
@@ -95,13 +113,50 @@ pub fn revise_source(
   kind: SourceKind,
   text: Str,
 ) -> Text? {
+  claim if result is some(lost) {
+    identical(story, old story) and any fact in story.facts {
+      any link in fact.links { link.source == id and story.excerpt(link) == lost }
+    }
+  }
+
+  claim if result is some(lost) { not has_whole(lost, text) }
+  claim if result is none and (old story).source(id) is some(was) {
+    story.source(id) == Source { ..was, name, kind, text }
+  }
+
+  // Nothing else changes but where the excerpts lie, and each still has its words.
+  claim identical(story, Story { ..old story, sources: story.sources, facts: story.facts })
+  claim story.sources.size == old story.sources.size and story.facts.size == old story.facts.size
+  claim every i, was in old story.sources { was.id == id or story.sources[i] == was }
+  claim every i, was in old story.facts { has_same_links(was, story.facts[i]) }
+  claim every i, was in old story.facts {
+    every j, link in was.links {
+      story.cited_words(story.facts[i].links[j]) == (old story).cited_words(link)
+    }
+  }
+
   changes = edits((try story.source(id)).text, text)
   var facts = copy story.facts
-  for edit fact in facts {
-    for edit link in fact.links {
+  for i, was in story.facts {
+    invariant facts.size == story.facts.size
+    invariant every k in i..facts.size { identical(facts[k], story.facts[k]) }
+    invariant every k in 0..i { has_same_links(story.facts[k], facts[k]) }
+    invariant every k in 0..i {
+      every j, link in story.facts[k].links {
+        is_moved(story, link, facts[k].links[j].span, id, text)
+      }
+    }
+
+    edit fact = facts[i]
+    for j, link in was.links {
+      invariant has_same_links(was, fact)
+      invariant every k in j..was.links.size { fact.links[k] == was.links[k] }
+      invariant every k in 0..j { is_moved(story, was.links[k], fact.links[k].span, id, text) }
+
       if link.source != id { continue }
       excerpt = story.excerpt(link)
-      link.span = find_again(excerpt, text, carried(link.span, changes)) else return excerpt
+      fact.links[j].span =
+        find_again(excerpt, text, carried(link.span, changes)) else return excerpt
     }
   }
 
@@ -110,10 +165,52 @@ pub fn revise_source(
     (source.name, source.kind, source.text) = (name, kind, text)
   }
 
+  prove every cited: SourceId {
+    story.sources.find_where(it => it.id == cited)
+      == (old story).sources.find_where(it => it.id == cited)
+  }
+
+  prove every link: Link {
+    story.cited_words(link)
+      == if link.source == id {
+        text.slice(link.span.start, link.span.end)
+      } else {
+        (old story).cited_words(link)
+      }
+  }
+
   none
 }
 
+// The two differ only in where their excerpts lie.
+pub spec fn has_same_links(was: Fact, fact: Fact) -> Bool {
+  identical(fact, Fact { ..was, links: fact.links })
+    and fact.links.size == was.links.size
+    and every j, link in fact.links { link == Link { ..was.links[j], span: link.span } }
+}
+
+// The excerpt is in the text, and not just inside longer words.
+pub spec fn has_whole(excerpt: Str, text: Str) -> Bool {
+  any span: Span {
+    is_place_of(excerpt, text, span) and prose.whole_words(text, span) == span
+  }
+}
+
+// Whether `span` has the link's words, once the source `id` has been given `text`.
+spec fn is_moved(story: Story, link: Link, span: Span, id: SourceId, text: Str) -> Bool {
+  if link.source == id {
+    story.cited_words(link) == text.slice(span.start, span.end)
+  } else {
+    span == link.span
+  }
+}
+
 fn find_again(excerpt: Str, text: Str, guess: Span) -> Span? {
+  claim (result is not none) == has_whole(excerpt, text)
+  claim if result is some(span) {
+    text.slice(span.start, span.end) == excerpt and prose.whole_words(text, span) == span
+  }
+
   nearest_first = places(excerpt, text).sorted_by(span => (span.start - guess.start).abs())
   nearest_first.first_where(span => prose.whole_words(text, span) == span)
 }

@@ -216,3 +216,23 @@ test "a second draft still shows the wording that was checked" {
   revise_article(edit story, "", story.text.replace("four", "five"))
   expect story.facts[0].earlier_wording == disputed[0]
 }
+
+test "an excerpt that's in its source twice stays with the one that was linked" {
+  var story = disputed_story()
+  (denial, fact) = (story.sources[0].id, story.facts[0].id)
+  expect revise_source(edit story, denial, "Denial", :notes, "Not so. Not so.") is none
+  _ = markup.link(edit story, fact, denial, Span { start: 8, end: 14 }, :contradicts)
+  expect revise_source(edit story, denial, "Denial", :notes, "He wrote: Not so. Not so.") is none
+  expect story.facts[0].links.map(link => link.span.start) == [10, 18]
+}
+
+test "an underline can be redrawn, but not over another, or away from its own words" {
+  var story = disputed_story()
+  id = story.facts[0].id
+  redraw(edit story, id, example.place_of("resigned. Every", story.text))
+  expect story == disputed_story()
+  redraw(edit story, id, example.place_of("three trustees", story.text))
+  redraw(edit story, id, example.place_of("resigned", story.text))
+  expect story.facts[0].span.of_text(story.text) == "three trustees"
+  expect story.facts[0].earlier_wording == disputed[0]
+}

@@ -97,12 +97,15 @@ pub fn Story.name_of(self, id: SourceId) -> Str {
 }
 
 pub fn Story.excerpt(self, link: Link) -> Str {
-  claim any cited in @sources {
-    cited.id == link.source and cited.text.slice(link.span.start, link.span.end) == result
-  }
+  claim @cited_words(link) == result
 
   source = @source(link.source) else panic("a source that's in use is never removed")
   link.span.of_text(source.text)
+}
+
+pub spec fn Story.cited_words(self, link: Link) -> Str? {
+  source = try @sources.first_where(it => it.id == link.source)
+  source.text.slice(link.span.start, link.span.end)
 }
 
 // Who repeats whom, once a claim's overrides are taken into account.
