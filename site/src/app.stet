@@ -45,6 +45,13 @@ view Page() {
         "The work that was saved in this browser couldn’t be read, so this is the example."
       </p>
     }
+    // Stet's own notice can be dismissed, and then says nothing of the saves that fail after it.
+    if desk.is_unsaved {
+      <p class="alert danger screen-only" role="alert">
+        "Your latest changes aren’t saved. This browser’s storage may be full. "
+        "Save to a file before you close the page."
+      </p>
+    }
     <main>
       <tabs.Panel id="screens" class="screen" key={attention.screen}>
         match attention.screen {

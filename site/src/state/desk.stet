@@ -18,6 +18,7 @@ live saved = storage.slot(
   example.harbor_story(),
   from_text: story_file.decode,
   area: :unsent,
+  shows_notice: false,
   on.outside_change: forget_history(),
 )
 
@@ -25,6 +26,7 @@ pub live story = @saved.value
 pub live findings = verdict.findings(@story)
 pub live is_untouched_example = @story == example.harbor_story()
 pub live is_unreadable = @saved.is_unreadable
+pub live is_unsaved = @saved.has_failed
 pub live can_undo = @history.can_undo()
 pub live can_redo = @history.can_redo()
 

@@ -1,0 +1,70 @@
+import test_tabs { BrowserTab, css, open_tab }
+
+with test_tabs
+
+const note_field = "Your note to the writer"
+
+fn warns(tab: BrowserTab) -> Bool {
+  tab.texts(css("[role=alert]")).any(text => text.contains("changes aren’t saved"))
+}
+
+// A note is saved, and then the storage fills up before a contradiction is reopened.
+fn tab_with_unsaved_change() -> BrowserTab {
+  tab = open_tab("/")
+  tab.click("Claim 1: Cleared")
+  tab.type(note_field, "Saved")
+  expect not warns(tab)
+  tab.set_storage_full(true)
+  tab.click("Reopen")
+  tab
+}
+
+test "a save that fails is shown for as long as saves fail, and harms no earlier work" {
+  tab = tab_with_unsaved_change()
+  expect warns(tab) and not tab.is_visible("Dismiss")
+  tab.type(note_field, "Unsaved")
+  expect tab.is_visible("Claim 1: Contradicted") and tab.value(note_field) == "Unsaved"
+  tab.click("Query sheet")
+  expect warns(tab)
+  tab.reload()
+  tab.click("Claim 1: Cleared")
+  expect tab.value(note_field) == "Saved"
+}
+
+test "work that the browser has no room for can be saved to a file" {
+  tab = tab_with_unsaved_change()
+  tab.click("Save to a file")
+  copied = story_file.decode(tab.downloads()[0].body.utf8_lossy()) else panic("it's a story")
+  expect verdict.findings(copied)[0].verdict == :contradicted and copied.facts[0].note == "Saved"
+}
+
+test "once there's room, the next change saves those that failed too" {
+  tab = tab_with_unsaved_change()
+  tab.set_storage_full(false)
+  tab.type(note_field, "Later")
+  expect not warns(tab)
+  tab.reload()
+  tab.click("Claim 1: Contradicted")
+  expect tab.value(note_field) == "Later"
+}
+
+test "Undo and Redo work while nothing can be saved" {
+  tab = tab_with_unsaved_change()
+  tab.click("Undo")
+  expect tab.is_visible("Claim 1: Cleared")
+  tab.click("Redo")
+  expect tab.is_visible("Claim 1: Contradicted") and warns(tab)
+}
+
+test "if another tab saves meanwhile, neither tab's work replaces the other's" {
+  first = tab_with_unsaved_change()
+  first.set_storage_full(false)
+  second = open_tab("/")
+  second.click("Claim 2: Cleared")
+  second.type(note_field, "Theirs")
+  first.type(note_field, "Mine")
+  expect warns(first) and first.is_visible("Claim 1: Contradicted")
+  second.reload()
+  second.click("Claim 2: Cleared")
+  expect second.value(note_field) == "Theirs"
+}
