@@ -2,7 +2,22 @@
 // each of them allows for that.
 import ./origins { SourceId }
 import ./span { Span }
-import ./story { Fact, FactId, Link, LinkId, Provenance, Source, SourceKind, Stance, Story }
+import ./story {
+  Fact, FactId, Link, LinkId, Provenance, Source, SourceKind, Stance, Story, are_apart,
+}
+
+// Each unanswered contradiction still stands against its claim, unless it's the one that's named.
+pub spec fn keeps_contradictions_but(named: LinkId?, before: [Fact], after: [Fact]) -> Bool {
+  after.size == before.size and every i, was in before {
+    after[i].id == was.id and after[i].span == was.span and every it in was.links {
+      if it.is_unanswered() and it.id != named { after[i].links.has(it) }
+    }
+  }
+}
+
+pub spec fn keeps_contradictions(before: [Fact], after: [Fact]) -> Bool {
+  keeps_contradictions_but(none, before, after)
+}
 
 fn new_id(edit story: Story) -> Int {
   story.next_id += 1
@@ -11,6 +26,13 @@ fn new_id(edit story: Story) -> Int {
 
 // Underlines may not overlap, or a cleared one could hide one that's contradicted.
 pub fn underline(edit story: Story, span: Span) -> FactId? {
+  claim if are_apart(old story.facts) { are_apart(story.facts) }
+  claim if result is some(made) {
+    is_permutation(story.facts, old story.facts + [Fact { id: made, span }])
+  } else {
+    identical(story, old story)
+  }
+
   if not span.fits(story.text) or story.facts.any(fact => fact.span.overlaps(span)) { return none }
   id = FactId(new_id(edit story))
   story.facts.push(Fact { id, span })
@@ -18,17 +40,27 @@ pub fn underline(edit story: Story, span: Span) -> FactId? {
   id
 }
 
-pub fn remove_fact(edit story: Story, id: FactId) { story.facts.retain(fact => fact.id != id) }
+pub fn remove_fact(edit story: Story, id: FactId) {
+  claim identical(story.facts, (old story.facts).filter(fact => fact.id != id))
+
+  story.facts.retain(fact => fact.id != id)
+}
 
 pub fn set_one_origin_enough(edit story: Story, id: FactId, is_enough: Bool) {
+  claim keeps_contradictions(old story.facts, story.facts)
+
   if edit story.fact(id) is some(fact) { fact.is_one_origin_enough = is_enough }
 }
 
 pub fn set_note(edit story: Story, id: FactId, note: Str) {
+  claim keeps_contradictions(old story.facts, story.facts)
+
   if edit story.fact(id) is some(fact) { fact.note = note }
 }
 
 pub fn add_source(edit story: Story, name: Str, kind: SourceKind, text: Str) -> SourceId {
+  claim identical(story.facts, old story.facts)
+
   id = SourceId(new_id(edit story))
   story.sources.push(Source { id, name, kind, text })
   id
@@ -43,10 +75,26 @@ pub fn is_in_use(story: Story, id: SourceId) -> Bool {
 // A source that's in use stays. Removing it would make a contradiction vanish, or turn those that
 // repeat it into origins.
 pub fn remove_source(edit story: Story, id: SourceId) -> Bool {
+  claim result == not is_needed(old story, id)
+  claim if result {
+    story.sources == (old story.sources).filter(it => it.id != id)
+  } else {
+    identical(story, old story)
+  }
+
+  claim keeps_contradictions(old story.facts, story.facts)
+
   if is_in_use(story, id) { return false }
   story.sources.retain(source => source.id != id)
   for edit fact in story.facts { fact.provenances.retain((source, _) => source != id) }
   true
+}
+
+pub spec fn is_needed(story: Story, id: SourceId) -> Bool {
+  (any source in story.sources { source.provenance == :repeats(id) }) or any fact in story.facts {
+    (any it in fact.links { it.source == id })
+      or any _, provenance in fact.provenances { provenance == :repeats(id) }
+  }
 }
 
 // Returns none if the claim already has that excerpt.
@@ -57,6 +105,13 @@ pub fn link(
   span: Span,
   stance: Stance,
 ) -> LinkId? {
+  claim keeps_contradictions(old story.facts, story.facts)
+  claim if result is some(made) {
+    any fact in story.facts {
+      fact.id == fact_id and fact.links.has(Link { id: made, source, span, stance })
+    }
+  }
+
   if not span.fits((try story.source(source)).text) { return none }
   at = try story.facts.find_where(fact => fact.id == fact_id)
   if story.facts[at].links.any(it => it.source == source and it.span == span) { return none }
@@ -66,15 +121,21 @@ pub fn link(
 }
 
 pub fn unlink(edit story: Story, id: LinkId) {
+  claim keeps_contradictions_but(id, old story.facts, story.facts)
+
   for edit fact in story.facts { fact.links.retain(it => it.id != id) }
 }
 
 pub fn answer(edit story: Story, id: LinkId, text: Str) {
+  claim keeps_contradictions_but(id, old story.facts, story.facts)
+
   change_link(edit story, id, it => if it.stance == :contradicts { it.answer = text })
 }
 
 // An excerpt that's turned into a contradiction starts out unanswered.
 pub fn set_stance(edit story: Story, id: LinkId, stance: Stance) {
+  claim keeps_contradictions_but(id, old story.facts, story.facts)
+
   change_link(edit story, id, it => if it.stance != stance {
     it = Link { ..it, stance, answer: "" }
   })
@@ -89,6 +150,8 @@ fn change_link(edit story: Story, id: LinkId, change: fn(edit Link)) {
 }
 
 pub fn set_provenance(edit story: Story, id: SourceId, provenance: Provenance) {
+  claim identical(story.facts, old story.facts)
+
   if not is_possible(story, id, provenance) { return }
   if edit story.source(id) is some(source) { source.provenance = provenance }
 }
@@ -100,6 +163,8 @@ pub fn override_provenance(
   id: SourceId,
   provenance: Provenance,
 ) {
+  claim keeps_contradictions(old story.facts, story.facts)
+
   if not is_possible(story, id, provenance) { return }
   is_usual = story.source(id)?.provenance == provenance
   edit fact = story.fact(fact_id) else return

@@ -84,6 +84,12 @@ pub fn redraw(edit story: Story, id: FactId, span: Span) {
         and fact.earlier_wording is not none)
   }
 
+  spec has_unique_ids = every j in 0..old story.facts.size {
+    every i in 0..j { old story.facts[i].id != old story.facts[j].id }
+  }
+
+  claim if has_unique_ids and are_apart(old story.facts) { are_apart(story.facts) }
+
   touched = story.facts.filter(it => it.span.overlaps(span)).map(it => it.id)
   if touched != [id] or not span.fits(story.text) { return }
   for edit fact in story.facts {
