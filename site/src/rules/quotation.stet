@@ -27,7 +27,6 @@ pub fn phrases(quotation: Str) -> List<Phrase> {
   var found = List<Phrase>(), current = Phrase()
   for i, word in all {
     invariant found.flat_map(phrase => phrase) + current == all[..i].map(it => it.key)
-    invariant found.size == range_list(0, i).count(at => follows_ellipsis(quotation, all, at))
     invariant i == 0 or current.size > 0
     invariant every k in 1..=found.size {
       found[k - 1].size > 0

@@ -29,15 +29,6 @@ pub fn quoted_spans(text: Str) -> List<Span> {
   var found = List<Span>()
   for at, block in all {
     invariant every done in all[..at] { misses_no_opening(found, done.of_text(text), done.start) }
-    invariant every span in found {
-      any done in all {
-        may_end_at(
-          words.characters(done.of_text(text)),
-          done.end - done.start,
-          span.end - done.start,
-        )
-      }
-    }
 
     found.append(in_block(block.of_text(text)).map(span => span.shifted(block.start)))
   }
@@ -184,7 +175,6 @@ fn in_block(text: Str) -> List<Span> {
   characters = words.characters(text)
   var found = List<Span>(), resume_at = 0
   for at, mark in characters {
-    invariant 0 <= resume_at <= characters.size
     invariant every span in found { may_end_at(characters, text.size, span.end) }
     invariant every i in 0..max(at, resume_at) {
       if surely_opens(characters[i], characters[..i]) {

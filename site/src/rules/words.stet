@@ -71,7 +71,6 @@ pub fn spans(text: Str) -> List<Span> {
     }
 
     invariant every word in found { at > 0 and word.start < word.end <= all[at - 1].span.end }
-    invariant are_in_order(found)
     invariant leaves_nothing_out(found, all[..at])
     invariant every word in found { is_one_whole_word(word, all) }
 
