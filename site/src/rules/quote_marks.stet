@@ -216,6 +216,7 @@ fn opened_by(text: Str, characters: [Character], at: Size, previous: Span?) -> (
   mark = characters[at]
   is_single = is_unlikely_opening(text, characters, at, previous)
   style: Style = if is_single { :single } else { try style_opened_by(mark) }
+  if style == :single and mark.before == '.' and begins_elision(text, mark) { return none }
   if closing_mark(text, characters, at, style) is some(closed_at) {
     return (Span { start: mark.span.end, end: characters[closed_at].span.start }, closed_at + 1)
   }
@@ -318,9 +319,14 @@ fn closing_mark(text: Str, characters: [Character], opened_at: Size, style: Styl
   var doubtful: Size? = none, depth = 0
   for at in opened_at + 1..characters.size {
     mark = characters[at]
-    if doubtful is some(closed_at)
-        and reopens(text, Span { start, end: characters[closed_at].span.start }, mark) {
-      break
+    if doubtful is some(closed_at) and mark.value == characters[opened_at].value {
+      closing = characters[closed_at]
+      if reopens(text, Span { start, end: closing.span.start }, mark) { break }
+      if not is_usual_in_word(closing)
+          and mark.after.is_digit()
+          and follows_punctuation(characters, at) {
+        break
+      }
     }
 
     if style_opened_by(mark) == style
@@ -341,6 +347,12 @@ fn closing_mark(text: Str, characters: [Character], opened_at: Size, style: Styl
   }
 
   doubtful
+}
+
+// The third mark in 'low' pay. '40 jobs went,' begins a clause, so it's unlikely to be a year's.
+fn follows_punctuation(characters: [Character], at: Size) -> Bool {
+  gap = characters[at - 1]
+  gap.value.is_space() and gap.before is ',' | ':' | '.' | '?' | '!'
 }
 
 fn starts_word(mark: Character) -> Bool {

@@ -150,3 +150,8 @@ test "a closing mark with no partner can be single, or come before punctuation" 
 test "angled marks can lie inside each other" {
   expect quotes("« Il a dit « non » et jamais oui »") == [" Il a dit « non » et jamais oui "]
 }
+
+test "the words between two quotations in single marks stay out of both" {
+  expect quotes("It was 'low' pay. '40 jobs went,' he said.") == ["low", "40 jobs went,"]
+  expect quotes("The U.S.'s view held. He said, 'It fell.'") == ["It fell."]
+}
