@@ -33,7 +33,7 @@ These are proved, for calls that return:
 - **The query sheet has every claim,** with the contradicted ones first, then those with too few origins, and the cleared ones last.
 - **A claim that's carried to a new draft keeps its excerpts, contradictions and answers.** It's marked as reworded just when it already was, or its words or its sentence have changed. Finding the sentence is only tested. If its words come just once in each draft, as whole words, an underline still touches them. That it's this claim's, and where any other claim goes, are only tested.
 - **A redrawn underline keeps its excerpts,** and is marked as reworded.
-- **Editing a source never changes an excerpt's words,** its stance or its answer. An edit is refused only if a linked excerpt isn't in the new text as whole words, and then nothing changes. Widening a passage to whole words is only tested.
+- **Editing a source never changes an excerpt's words,** its stance or its answer. A new text is refused only if a linked excerpt isn't in it as whole words, and then nothing changes. Widening a passage to whole words is only tested.
 - **A source can be removed just when** it's neither cited nor repeated.
 - **An unanswered contradiction goes only** when it's answered, turned around or unlinked, or its claim is removed or cut from a draft. That's proved of each change in rules/markup.stet and rules/revision.stet. Undo, Redo and opening another article replace the whole story.
 - **Underlines never come to overlap** by underlining, a new draft or opening a file. The same goes for redrawing, given that claims have different ids, which is only tested.
