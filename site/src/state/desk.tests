@@ -68,3 +68,23 @@ test "if another tab saves meanwhile, neither tab's work replaces the other's" {
   second.click("Claim 2: Cleared")
   expect second.value(note_field) == "Theirs"
 }
+
+// Saves a note on the second claim, as another tab would.
+fn save_elsewhere(tab: BrowserTab, is_heard: Bool = true) {
+  var theirs = stored_story(tab)
+  theirs.facts[1].note = "Theirs"
+  tab.store(:unsent, "story", story_file.encode(theirs), is_heard: is_heard)
+}
+
+fn stored_story(tab: BrowserTab) -> Story {
+  story_file.decode(tab.stored(:unsent, "story") else "") else panic("a story has been saved")
+}
+
+test "undoing unsaved work doesn't erase what another tab has saved meanwhile" {
+  tab = tab_with_unsaved_change()
+  tab.set_storage_full(false)
+  save_elsewhere(tab)
+  tab.click("Undo")
+  expect stored_story(tab).facts[1].note == "Theirs"
+  expect tab.is_visible("Claim 1: Cleared") and warns(tab)
+}
