@@ -88,3 +88,32 @@ test "undoing unsaved work doesn't erase what another tab has saved meanwhile" {
   expect stored_story(tab).facts[1].note == "Theirs"
   expect tab.is_visible("Claim 1: Cleared") and warns(tab)
 }
+
+type Move = undoes | redoes | changes | types
+
+fn make(tab: BrowserTab, move: Move) {
+  match move {
+    :undoes => tab.press_in("All claims", "ctrl+z")
+    :redoes => tab.press_in("All claims", "ctrl+shift+z")
+    :changes => tab.click(css(".origins input"))
+    :types => tab.type(note_field, "Mine")
+  }
+}
+
+// A tab that's frozen in the background doesn't hear of the other's save.
+test "nothing that's done in one tab erases what another has saved" {
+  set_time_limit(120s)
+  (is_full, is_heard) = (each(false, true), each(false, true))
+  first = each(Move.undoes, Move.redoes, Move.changes, Move.types)
+  tab = open_tab("/")
+  tab.click("Claim 1: Cleared")
+  tab.type(note_field, "Saved")
+  tab.set_storage_full(is_full)
+  for move in [Move.changes, Move.changes, Move.undoes] { make(tab, move) }
+  tab.set_storage_full(false)
+  save_elsewhere(tab, is_heard: is_heard)
+  for move in [first, Move.undoes, Move.undoes, Move.redoes] {
+    make(tab, move)
+    expect stored_story(tab).facts[1].note == "Theirs"
+  }
+}
