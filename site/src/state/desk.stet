@@ -12,7 +12,8 @@ var history = undo.History<Story>.new(max_steps: 100)
 // The claim whose note was the last thing to change.
 var noted: FactId? = none
 
-// Undo would erase what another tab has done, so the history ends when one saves.
+// Undo would erase what another tab has done, so the history ends when one saves. A tab that
+// was frozen may not have heard of that, so each change begins by reading the slot again.
 live saved = storage.slot(
   "story",
   example.harbor_story(),
@@ -32,6 +33,7 @@ pub live can_redo = @history.can_redo()
 
 // Makes a change as one step for Undo.
 pub fn change<R: Owned>(make: pure fn(edit Story) -> R) -> R {
+  @saved.read_again()
   @noted = none
   before = copy @story
   outcome = @saved.change(make)
@@ -41,6 +43,7 @@ pub fn change<R: Owned>(make: pure fn(edit Story) -> R) -> R {
 
 // A note is saved at every key, but a run of typing is one step for Undo.
 pub fn type_note(id: FactId, note: Str) {
+  @saved.read_again()
   if @noted != id { @history.record(@story) }
   @noted = id
   @saved.change(it => markup.set_note(edit it, id, note))
@@ -52,13 +55,19 @@ fn forget_history() {
 }
 
 pub fn undo_change() {
-  @noted = none
+  @saved.read_again()
   var current = copy @story
-  if @history.undo(edit current) { @saved.set(current) }
+  if @history.undo(edit current) { go_back_to(current) }
 }
 
 pub fn redo_change() {
-  @noted = none
+  @saved.read_again()
   var current = copy @story
-  if @history.redo(edit current) { @saved.set(current) }
+  if @history.redo(edit current) { go_back_to(current) }
+}
+
+// The slot's `set` would replace whatever another tab has saved, which `change` never does.
+fn go_back_to(version: Story) {
+  @noted = none
+  @saved.change(it => it = copy version)
 }

@@ -86,7 +86,11 @@ test "undoing unsaved work doesn't erase what another tab has saved meanwhile" {
   save_elsewhere(tab)
   tab.click("Undo")
   expect stored_story(tab).facts[1].note == "Theirs"
-  expect tab.is_visible("Claim 1: Cleared") and warns(tab)
+  expect tab.is_visible("Claim 1: Cleared")
+
+  // With nothing left unsaved, this tab catches up.
+  tab.click("Next claim")
+  expect tab.value(note_field) == "Theirs" and not warns(tab)
 }
 
 type Move = undoes | redoes | changes | types
