@@ -1,4 +1,4 @@
-import test_tabs { css, open_tab }
+import test_tabs { BrowserTab, css, open_tab }
 import ./rules/markup
 import ./rules/prose
 import ./rules/story { Story }
@@ -77,4 +77,16 @@ test "clicking and typing at random breaks nothing" {
   tab = open_tab("/")
   tab.click("Claim 3: Thinly supported")
   tab.run_random_steps(80)
+}
+
+fn is_asked_at_reload(tab: BrowserTab) -> Bool {
+  tab.reload()
+  tab.browser_messages() == ["Leave site?"]
+}
+
+test "an answer that's been reopened isn't lost at a reload without a question" {
+  tab = open_tab("/")
+  tab.click("Claim 1: Cleared")
+  tab.click("Reopen")
+  expect is_asked_at_reload(tab)
 }
