@@ -90,3 +90,51 @@ test "an answer that's been reopened isn't lost at a reload without a question" 
   tab.click("Reopen")
   expect is_asked_at_reload(tab)
 }
+
+type Typing = answer | new_source | edited_source | new_article | edited_article | unsaved_note
+
+// Types something that the browser hasn't saved, and returns the button that ends that.
+fn begin(tab: BrowserTab, typing: Typing) -> Str {
+  tab.click("Claim 6: Contradicted")
+  match typing {
+    :answer => {
+      tab.type("Answer", "That was the north beach.")
+      tab.click("Query sheet")
+      return "Record the answer"
+    }
+    :unsaved_note => {
+      tab.set_storage_full(true)
+      tab.type("Your note to the writer", "Which beach?")
+      tab.set_storage_full(false)
+      return "Remove this underline"
+    }
+    :new_source => tab.click("Add a source")
+    :edited_source => {
+      tab.click("Read Mayor Dunn")
+      tab.click("Edit the source")
+    }
+    :new_article => tab.click("New article")
+    :edited_article => tab.click("Edit the article")
+  }
+
+  tab.type("Text", "An hour’s notes.")
+  "Cancel"
+}
+
+test "the browser asks before the page is left, just when that would lose something" {
+  set_time_limit(120s)
+  typing = each(
+    Typing.answer, Typing.new_source, Typing.edited_source, Typing.new_article,
+    Typing.edited_article, Typing.unsaved_note,
+  )
+  is_ended = each(false, true)
+  tab = open_tab("/")
+  ending = begin(tab, typing)
+  if is_ended {
+    if typing == :answer { tab.click("Claim 6") }
+    tab.click(ending)
+    if ending == "Cancel" { tab.click("Discard") }
+  }
+
+  expect is_asked_at_reload(tab) == not is_ended
+}
