@@ -1,3 +1,4 @@
+import router
 import widgets/dialog
 import widgets/shortcuts { Command }
 import widgets/tabs
@@ -19,6 +20,12 @@ const commands = [
 
 view Page() {
   var listener = shortcuts.Listener()
+
+  task guard_unsaved_work {
+    run while desk.is_unsaved or attention.has_unrecorded_answer
+
+    await router.ask_before_leaving("Leave without saving your latest work?")
+  }
 
   <div
     class="app"

@@ -1,6 +1,6 @@
 // What the checker is looking at. None of this is saved.
 import ../rules/origins { SourceId }
-import ../rules/story { FactId, LinkId }
+import ../rules/story { FactId, Link, LinkId }
 import ../rules/span { Span }
 import ./desk
 
@@ -32,10 +32,13 @@ pub var search = ""
 pub var sought: Span? = none
 
 // Answers that are still being written, which outlast a look at another claim.
-pub var answer_drafts = Map<LinkId, Text>()
+var answer_drafts = Map<LinkId, Text>()
 
 pub live finding = desk.findings.first_where(it => it.fact.id == @chosen_fact)
 pub live source = desk.story.sources.first_where(it => it.id == @chosen_source)
+pub live has_unrecorded_answer = desk.story.facts.any(
+  fact => fact.links.any(link => link.is_unanswered() and not answer_draft(link).is_blank())
+)
 
 pub fn go_to(next: Screen) { @screen = next }
 
@@ -76,6 +79,8 @@ pub fn show_passage(id: SourceId, span: Span) {
 }
 
 pub fn search_for(typed: Str) { @search = typed }
+
+pub fn answer_draft(link: Link) -> Text { @answer_drafts.get(link.id) else "" }
 
 pub fn draft_answer(id: LinkId, text: Str) { @answer_drafts[id] = text }
 

@@ -55,7 +55,7 @@ view HowItKnows(fact: Fact, source: Source) {
 
 // An answer only counts once it's recorded, so that half a sentence can't clear a claim.
 view Answer(link: Link) {
-  live draft = attention.answer_drafts.get(link.id) else ""
+  live draft = attention.answer_draft(link)
 
   fn record(text: Str) {
     id = link.id

@@ -1,3 +1,4 @@
+import router
 import widgets/dialog
 
 // A form that a click outside can't close, and that asks before it throws typing away.
@@ -11,6 +12,12 @@ pub view FormDialog(
   on.save,
   on.close,
 ) {
+  task guard_typing {
+    run while has_changes
+
+    await router.ask_before_leaving("Discard what you’ve typed?")
+  }
+
   action cancel() {
     skip if running
 
