@@ -1,4 +1,4 @@
-import test_tabs { css, in_row, open_tab }
+import test_tabs { BrowserTab, css, in_row, open_tab }
 
 with test_tabs
 
@@ -51,4 +51,20 @@ test "a double click unlinks only one excerpt" {
   tab.click(in_row("March 2009: Tern Cannery closed", "Change to a contradiction"))
   tab.double_click(in_row("March 2009: Tern Cannery closed", "Unlink"))
   expect tab.texts(css(".excerpt.tone-contradicts blockquote")) == ["the cannery closed in 2010"]
+}
+
+fn contradict(tab: BrowserTab, claim_label: Str, sentence: Str) {
+  tab.click(claim_label)
+  tab.click(css("#source .stop", text: sentence))
+  tab.click("Contradicts it")
+}
+
+test "an answer that was begun for an undone contradiction isn't offered for the next" {
+  tab = open_tab("/")
+  tab.click("Read Paul Lindqvist")
+  contradict(tab, "Claim 2: Cleared", "A: Not myself.")
+  tab.type("Answer", "He wasn’t asked about oysters.")
+  tab.click("Undo")
+  contradict(tab, "Claim 4: Cleared", "A: Most days, yes.")
+  expect tab.value("Answer") == ""
 }
