@@ -68,3 +68,16 @@ test "an answer that was begun for an undone contradiction isn't offered for the
   contradict(tab, "Claim 4: Cleared", "A: Most days, yes.")
   expect tab.value("Answer") == ""
 }
+
+test "a half-written answer comes back just for the same claim and the same excerpt" {
+  label = each("Claim 2: Cleared", "Claim 4: Cleared")
+  sentence = each("A: Not myself.", "A: Most days, yes.")
+  tab = open_tab("/")
+  tab.click("Read Paul Lindqvist")
+  contradict(tab, "Claim 2: Cleared", "A: Not myself.")
+  tab.type("Answer", "Begun")
+  tab.click("Undo")
+  contradict(tab, label, sentence)
+  is_same = label == "Claim 2: Cleared" and sentence == "A: Not myself."
+  expect tab.value("Answer") == (if is_same { "Begun" } else { "" })
+}
