@@ -31,13 +31,16 @@ pub var search = ""
 // The passage that the open source was opened for.
 pub var sought: Span? = none
 
+// Undo frees a link's id for the next, so an id isn't enough to tell one from another.
+data Objection { fact: FactId, link: LinkId, excerpt: Text }
+
 // Answers that are still being written, which outlast a look at another claim.
-var answer_drafts = Map<LinkId, Text>()
+var answer_drafts = Map<Objection, Text>()
 
 pub live finding = desk.findings.first_where(it => it.fact.id == @chosen_fact)
 pub live source = desk.story.sources.first_where(it => it.id == @chosen_source)
 pub live has_unrecorded_answer = desk.story.facts.any(
-  fact => fact.links.any(link => link.is_unanswered() and not answer_draft(link).is_blank())
+  fact => fact.links.any(link => link.is_unanswered() and not answer_draft(fact.id, link).is_blank())
 )
 
 pub fn go_to(next: Screen) { @screen = next }
@@ -80,9 +83,17 @@ pub fn show_passage(id: SourceId, span: Span) {
 
 pub fn search_for(typed: Str) { @search = typed }
 
-pub fn answer_draft(link: Link) -> Text { @answer_drafts.get(link.id) else "" }
+pub fn answer_draft(fact: FactId, link: Link) -> Text {
+  @answer_drafts.get(objection(fact, link)) else ""
+}
 
-pub fn draft_answer(id: LinkId, text: Str) { @answer_drafts[id] = text }
+pub fn draft_answer(fact: FactId, link: Link, text: Str) {
+  @answer_drafts[objection(fact, link)] = text
+}
+
+fn objection(fact: FactId, link: Link) -> Objection {
+  Objection { fact, link: link.id, excerpt: desk.story.excerpt(link) }
+}
 
 // Another story has its own uses for the same ids.
 pub fn start_over() {

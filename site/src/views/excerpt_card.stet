@@ -2,7 +2,7 @@
 import icons { Icon }
 import ../rules/markup
 import ../rules/prose
-import ../rules/story { Fact, Link, LinkId, Provenance, Source, Stance }
+import ../rules/story { Fact, FactId, Link, LinkId, Provenance, Source, Stance }
 import ../state/attention
 import ../state/desk
 import ./icon_button { IconButton }
@@ -29,7 +29,7 @@ pub view ExcerptCard(fact: Fact, link: Link) {
       </IconButton>
     </header>
     <blockquote>{desk.story.excerpt(link)}</blockquote>
-    if is_support { <HowItKnows fact={fact} source={source}/> } else { <Answer link={link}/> }
+    if is_support { <HowItKnows fact={fact} source={source}/> } else { <Answer fact={fact.id} link={link}/> }
   </article>
 }
 
@@ -54,8 +54,8 @@ view HowItKnows(fact: Fact, source: Source) {
 }
 
 // An answer only counts once it's recorded, so that half a sentence can't clear a claim.
-view Answer(link: Link) {
-  live draft = attention.answer_draft(link)
+view Answer(fact: FactId, link: Link) {
+  live draft = attention.answer_draft(fact, link)
 
   fn record(text: Str) {
     id = link.id
@@ -63,7 +63,7 @@ view Answer(link: Link) {
   }
 
   fn reopen() {
-    attention.draft_answer(link.id, link.answer)
+    attention.draft_answer(fact, link, link.answer)
     record("")
   }
 
@@ -73,7 +73,7 @@ view Answer(link: Link) {
         aria-label="Answer"
         placeholder="If the claim stands anyway, say why."
         value={@draft}
-        on.input={attention.draft_answer(link.id, value)}
+        on.input={attention.draft_answer(fact, link, value)}
       ></textarea>
       <button class="small" disabled={prose.tidied(@draft).is_empty()}>"Record the answer"</button>
     </form>
