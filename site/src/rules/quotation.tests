@@ -60,3 +60,10 @@ test "a quotation that's copied exactly always passes" (picks: List<u8>) {
   text = picks.map(pick => parts[Int(pick) % parts.size]).join("")
   expect passes(text, text)
 }
+
+test "a word isn't cut in two, nor a sign lost, by the way that it was typed" {
+  expect not passes("I can", "I can‘t") and not passes("I can", "I can\u{b4}t")
+  expect not passes("safe", "it is un\u{ad}safe") and passes("unsafe", "it is un\u{ad}safe")
+  expect not passes("it was 3 degrees", "it was \u{2011}3 degrees")
+  expect not passes("气温3度", "气温-3度") and not passes("涨了5\u{ff05}", "涨了5")
+}
