@@ -61,3 +61,28 @@ test "a text gives back just the words that it was built from" (picks: List<(Sam
   expected: List<Text> = picks.map(((sample, _)) => sample.compared)
   expect keys(text) == expected
 }
+
+table Variant       | plain: Str | typed: Str {
+  curled_apostrophe | "'"        | "’"
+  turned_apostrophe | "'"        | "‘"
+  acute_accent      | "'"        | "\u{b4}"
+  grave_accent      | "'"        | "`"
+  letter_apostrophe | "'"        | "\u{2bc}"
+  prime             | "'"        | "\u{2032}"
+  hyphen            | "-"        | "\u{2010}"
+  unbroken_hyphen   | "-"        | "\u{2011}"
+  figure_dash       | "-"        | "\u{2012}"
+  en_dash           | "-"        | "–"
+  wide_minus        | "-"        | "\u{ff0d}"
+  wide_percent      | "%"        | "\u{ff05}"
+  soft_hyphen       | "un"       | "un\u{ad}"
+  word_joiner       | "un"       | "un\u{2060}"
+}
+
+test "a text has the same words, whichever look-alikes it's typed with" (variants: List<Variant>) {
+  var text = "I can't call -3% or 4-5 unsafe, d'accord? 气温-3度"
+  for variant in variants { text = text.replace(variant.plain, variant.typed) }
+  expect keys(text) == [
+    "i", "can't", "call", "-3", "%", "or", "4", "5", "unsafe", "d'accord", "气", "温", "-3", "度",
+  ]
+}
