@@ -2,8 +2,8 @@
 import unicode
 import ./span { Span, are_in_order }
 
-// Two words are the same if their keys are. A key ignores capitals, the style of an apostrophe,
-// and the brackets in [T]he.
+// Two words are the same if their keys are. A key ignores capitals, the style of an apostrophe or a
+// minus, marks that don't show, and the brackets in [T]he.
 pub data Word { span: Span, key: Text }
 
 pub data Character { value: Char, span: Span, before: Char, after: Char }
@@ -122,7 +122,7 @@ fn stands_alone(character: Character) -> Bool {
   c = character.value
   if unicode.is_word_char(c) { return unicode.char_width(c) == 2 }
   if is_minus(character) { return false }
-  c is '%' | '‰' | '&' | '°'
+  plain(c) is '%' | '‰' | '&' | '°'
     or unicode.category(c) is :currency_symbol | :math_symbol | :other_number
 }
 
@@ -132,27 +132,42 @@ fn belongs_in_word(character: Character) -> Bool {
   claim if character.value is ' ' | '\n' { not result }
 
   (before, after) = (character.before, character.after)
-  match character.value {
-    '\'' | '’' | '[' | ']' => unicode.is_word_char(before) and unicode.is_word_char(after)
+  if unicode.is_word_char(character.value) { return true }
+  match plain(character.value) {
+    '\'' | '[' | ']' => joins_up(before) and joins_up(after)
+    '\u{ad}' => [before, after].all(c => joins_up(c) or plain(c) == '\u{ad}')
     ',' | ':' | '/' => before.is_digit() and after.is_digit()
     '.' => after.is_digit() and not unicode.is_letter(before) and before != '.'
-    else => unicode.is_word_char(character.value) or is_minus(character)
+    else => is_minus(character)
   }
 }
 
 // A magazine may set a minus as an en dash. The ones in 3-4 and so--4 are only dashes.
 fn is_minus(character: Character) -> Bool {
   (before, after) = (character.before, character.after)
-  character.value is '-' | '–' | '\u{2212}'
+  plain(character.value) == '-'
     and (after.is_digit() or after == '.' or unicode.category(after) == :currency_symbol)
-    and not unicode.is_word_char(before)
+    and not joins_up(before)
     and before != '-'
 }
 
-fn key_of(word: Str) -> Text {
-  letters = word.replace("[", "").replace("]", "")
+// Whether it's a letter or a digit that makes one word with its neighbors.
+fn joins_up(c: Char) -> Bool { unicode.is_word_char(c) and unicode.char_width(c) != 2 }
 
-  // Most words are plain ASCII, which is much quicker to fold.
-  if letters.bytes.all(byte => byte < 128) { return letters.lower_ascii() }
-  unicode.name_key(letters).replace("’", "'").replace("–", "-").replace("\u{2212}", "-")
+// What a look-alike stands for. A soft hyphen and a word joiner are alike in that neither shows.
+fn plain(c: Char) -> Char {
+  match c {
+    '’' | '‘' | '`' | '\u{b4}' | '\u{2bc}' | '\u{2032}' => '\''
+    '–' | '\u{2010}' | '\u{2011}' | '\u{2012}' | '\u{2212}' | '\u{ff0d}' => '-'
+    '\u{ff05}' => '%'
+    '\u{2060}' => '\u{ad}'
+    else => c
+  }
+}
+
+fn key_of(word: Str) -> Text {
+  // Most words are plain ASCII letters, which are much quicker to fold.
+  if word.bytes.all(byte => byte is 'a'..='z' | 'A'..='Z') { return word.lower_ascii() }
+  letters = word.char_list().map(c => plain(c)).filter(c => c is not '[' | ']' | '\u{ad}')
+  unicode.name_key(Text.from_chars(letters))
 }
