@@ -236,3 +236,9 @@ test "an underline can be redrawn, but not over another, or away from its own wo
   expect story.facts[0].span.of_text(story.text) == "three trustees"
   expect story.facts[0].earlier_wording == disputed[0]
 }
+
+test "a claim is checked again if its sentence changes on the other side of an abbreviation" {
+  before = "Police charged Acme Inc. Chairman Lee with fraud."
+  expect revised(before, ["Lee with fraud."], before.replace("charged", "never charged"))
+    == ["Lee with fraud.*"]
+}

@@ -243,3 +243,8 @@ test "a quotation is found whatever it begins with, and however it's led into" {
     }
   }
 }
+
+test "an abbreviation in the attribution doesn't let a quotation pass in halves" {
+  article = "“If it rains,” the No. 2 official said, “I will go.”"
+  expect judged(article, ["I will go, but not if it rains."]) == :misquoted
+}
