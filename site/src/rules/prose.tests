@@ -37,3 +37,22 @@ test "a whole sentence runs past a rarer title, and one that follows a bracket o
   expect whole_texts("We met Rev. Ames (Dr. Lee’s son)—J. Ames. It rained.")
     == ["We met Rev. Ames (Dr. Lee’s son)—J. Ames.", "It rained."]
 }
+
+// Names as a news story has them, each with a stop that doesn't end the sentence.
+const abbreviated_names: List<Text> = [
+  "Acme Inc. Chairman Lee", "Ford Motor Co. President Ames", "Sony Corp. Europe", "Tern Ltd. UK",
+  "Warner Bros. Pictures", "King Jr. Boulevard", "Ames Sr. Hall", "the Main Ave. Bridge",
+  "Sunset Blvd. East", "the State Dept. Press Office", "Ft. Worth", "Sens. Lee and Ames",
+  "Asst. Chief Lee", "Brig. Gen. Ames", "the No. 2 official", "Sep. 3", "Mar. 14", "Fig. 4",
+  "pp. 10 and 11", "Rs. 500",
+]
+
+test "a whole sentence isn't ended by an abbreviation, wherever its lines break" {
+  for name in abbreviated_names {
+    for gap in [" ", "\n"] {
+      sentence = "They never named {name} at all.".replace(" ", gap)
+      expect whole_texts("It rained. {sentence} No. It snowed.")
+        == ["It rained.", sentence, "No.", "It snowed."]
+    }
+  }
+}
