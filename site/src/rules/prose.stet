@@ -9,9 +9,11 @@ const abbreviations: List<Text> = [
 ]
 
 // A click stops at these, but a whole sentence doesn't.
-const rarer_titles: List<Text> = [
-  "Adm.", "Atty.", "Cmdr.", "Col.", "Cpl.", "Det.", "Fr.", "Hon.", "Insp.", "Maj.", "Mt.", "Pres.",
-  "Pvt.", "Rev.", "Supt.",
+const rarer_abbreviations: List<Text> = [
+  "Adm.", "Amb.", "Assn.", "Asst.", "Atty.", "Ave.", "Blvd.", "Brig.", "Bros.", "Cmdr.", "Co.",
+  "Col.", "Corp.", "Cpl.", "Dept.", "Det.", "Drs.", "Fr.", "Ft.", "Hon.", "Inc.", "Insp.", "Jr.",
+  "Ltd.", "Maj.", "Messrs.", "Msgr.", "Mt.", "Pres.", "Pvt.", "Rd.", "Reps.", "Rev.", "Sec.",
+  "Sens.", "Sr.", "Supt.", "Univ.",
 ]
 
 // Each line that isn't blank.
@@ -30,7 +32,7 @@ pub fn sentences(text: Str) -> List<Span> {
 }
 
 // The sentences that a verdict goes by. Ending one too soon could clear a claim wrongly, so these
-// run on past a single line break, and past more kinds of title.
+// run on past a single line break, and past more kinds of abbreviation.
 pub fn whole_sentences(text: Str) -> List<Span> {
   var found = List<Span>()
   for part in sentences(text) {
@@ -54,8 +56,14 @@ fn runs_on(text: Str, begun: Span, next: Span) -> Bool {
   (_, tail) = unicode.split_suffix_where(bare, c => not c.is_space() and not is_dash(c))
   (_, last_word) = unicode.split_prefix_where(tail, c => encloses(c))
   if last_word.char_list().last() is some(last) and is_certain_stop(last) { return false }
-  rarer_titles.has(last_word)
+  rarer_abbreviations.has(last_word)
+    or is_reference(last_word, next.of_text(text))
     or not (ends_sentence(last_word) and starts_sentence(next.of_text(text)))
+}
+
+// A short word with a stop is taken for an abbreviation if a figure follows, as in No. 2 or Sep. 3.
+fn is_reference(word: Str, rest: Str) -> Bool {
+  word.ends_with(".") and word.char_count() <= 4 and rest.first_chars(1).to_int() is not none
 }
 
 // The closing punctuation of other scripts, which never marks an abbreviation.
