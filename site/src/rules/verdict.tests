@@ -248,3 +248,13 @@ test "an abbreviation in the attribution doesn't let a quotation pass in halves"
   article = "“If it rains,” the No. 2 official said, “I will go.”"
   expect judged(article, ["I will go, but not if it rains."]) == :misquoted
 }
+
+test "a quotation in single marks isn't cleared by its first words alone" {
+  expect judged("‘Warner Bros.’ film never ran.’", ["Warner Bros.’ film ran."]) == :misquoted
+  expect judged("‘the ol’ mill opens’ he said", ["the ol’ mill closes"]) == :misquoted
+}
+
+test "a quotation in single marks isn't passed over for what it begins with" {
+  expect judged("He said '400 people died', and left.", ["Nobody died."]) == :misquoted
+  expect judged("He said:‘$5 was never paid.’", ["It was paid."]) == :misquoted
+}
