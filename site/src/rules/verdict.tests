@@ -136,6 +136,9 @@ table Spoken    | words: Str {
   pronoun       | "I doubt it"
   person        | "Tom left"
   figure        | "40 jobs"
+  other_figure  | "400 jobs"
+  thousands     | "40,000 jobs"
+  year_and_verb | "40 people died"
   money         | "$5"
   bracketed     | "[T]hey won"
   two_sentences | "it fell. We ran away"
@@ -203,15 +206,20 @@ table Snag       | words: Str {
   clipped        | "ol’"
   inches         | "12\""
   fraction       | "6½”"
+  firm           | "Bros.’"
+  country        | "U.S.'"
 }
 
 // How an article leads into a quotation and out of it, with a # for the quotation mark.
-table Frame  | lead: Str            | tail: Str {
-  first      | "#"                  | ",# he said."
-  last       | "He said, #"         | ".#"
-  run_in     | "He said that #"     | "#, and left."
-  aside      | "He had a reason (#" | "#) to leave."
-  after_dash | "He had a reason—#"  | "#—to leave."
+table Frame    | lead: Str            | tail: Str {
+  first        | "#"                  | ",# he said."
+  last         | "He said, #"         | ".#"
+  run_in       | "He said that #"     | "#, and left."
+  aside        | "He had a reason (#" | "#) to leave."
+  after_dash   | "He had a reason—#"  | "#—to leave."
+  after_colon  | "He said:#"          | ".#"
+  bracketed    | "He had a reason [#" | "#] to leave."
+  unpunctuated | "#"                  | "# he said."
 }
 
 fn is_compared_whole(marks: Marks, frame: Frame, said: Str) -> Bool {
