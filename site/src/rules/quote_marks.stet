@@ -12,6 +12,9 @@ const elided_words: List<Text> = [
   "ve",
 ]
 
+// These end in an apostrophe, as plurals do in the possessive.
+const clipped_words: List<Text> = ["bros.", "lil", "mo", "o", "ol", "po", "th", "u.s.", "wi", "yo"]
+
 // What's between each pair of marks. A quotation inside another is just part of the outer one.
 pub fn quoted_spans(text: Str) -> List<Span> {
   claim every block in blocks(text) { misses_no_opening(result, block.of_text(text), block.start) }
@@ -288,11 +291,18 @@ fn is_unlikely_opening(text: Str, characters: [Character], at: Size, previous: S
     if closed is some(piece) and reopens(text, piece, next) { return true }
     if starts_word(next) { return false }
     if not can_close(next, :single) { continue }
-    if next.before is ',' | '.' | '?' | '!' { return true }
+    if not looks_like_year(text, mark) or not is_usual_in_word(text, next) { return true }
     closed = Span { start: mark.span.end, end: next.span.start }
   }
 
   false
+}
+
+fn looks_like_year(text: Str, mark: Character) -> Bool {
+  (rest, _) = unicode.split_prefix_where(text[mark.span.end..], c => not c.is_space())
+  word = words.keys(rest).first() else return false
+  digits = word.strip_suffix("'s") else word.strip_suffix("s") else word
+  digits.size == 2 and digits.parse_digits(10) is not none
 }
 
 // Whether this is the next mark like the one that opened a piece, and it ends an interruption.
@@ -322,7 +332,7 @@ fn closing_mark(text: Str, characters: [Character], opened_at: Size, style: Styl
     if doubtful is some(closed_at) and mark.value == characters[opened_at].value {
       closing = characters[closed_at]
       if reopens(text, Span { start, end: closing.span.start }, mark) { break }
-      if not is_usual_in_word(closing)
+      if not is_usual_in_word(text, closing)
           and mark.after.is_digit()
           and follows_punctuation(characters, at) {
         break
@@ -338,9 +348,10 @@ fn closing_mark(text: Str, characters: [Character], opened_at: Size, style: Styl
     } else if can_close(mark, style) {
       if depth > 0 {
         depth -= 1
-      } else if not may_be_part_of_word(mark, style) {
+      } else if not may_be_part_of_word(text, mark, style) {
         return at
-      } else if not looks_possessive(mark) or is_usual_in_word(characters[doubtful else at]) {
+      } else if not looks_possessive(text, mark)
+          or is_usual_in_word(text, characters[doubtful else at]) {
         doubtful = at
       }
     }
@@ -361,8 +372,8 @@ fn starts_word(mark: Character) -> Bool {
     return true
   }
 
-  prose.is_dash(mark.before)
-    and (mark.after is '[' | '…' or unicode.category(mark.after) == :currency_symbol)
+  (prose.is_dash(mark.before) or mark.before is ':' | '[')
+    and (mark.after is '[' | '…' | '“' or unicode.category(mark.after) == :currency_symbol)
 }
 
 fn can_close(mark: Character, style: Style) -> Bool {
@@ -376,15 +387,24 @@ fn can_close(mark: Character, style: Style) -> Bool {
 }
 
 // The marks in workers', ol' and 12" only close a quotation if no later one does.
-fn may_be_part_of_word(mark: Character, style: Style) -> Bool {
-  follows_figure(mark) or (style == :single and unicode.is_word_char(mark.before))
+fn may_be_part_of_word(text: Str, mark: Character, style: Style) -> Bool {
+  follows_figure(mark)
+    or (style == :single and (unicode.is_word_char(mark.before) or ends_clipped_word(text, mark)))
 }
 
 // Such a mark isn't enough to overrule the one in ‘low’ pay for the workers’ union.
-fn looks_possessive(mark: Character) -> Bool { is_usual_in_word(mark) and mark.after.is_space() }
+fn looks_possessive(text: Str, mark: Character) -> Bool {
+  is_usual_in_word(text, mark) and mark.after.is_space()
+}
 
-fn is_usual_in_word(mark: Character) -> Bool {
-  follows_figure(mark) or mark.before.lower_ascii() is 's' | 'n'
+fn is_usual_in_word(text: Str, mark: Character) -> Bool {
+  follows_figure(mark) or mark.before.lower_ascii() is 's' | 'n' or ends_clipped_word(text, mark)
+}
+
+fn ends_clipped_word(text: Str, mark: Character) -> Bool {
+  (_, word) =
+    unicode.split_suffix_where(text[..mark.span.start], c => unicode.is_word_char(c) or c == '.')
+  clipped_words.has(word.lower_ascii())
 }
 
 fn follows_figure(mark: Character) -> Bool {
