@@ -266,3 +266,9 @@ test "a quotation in single marks isn't passed over for what it begins with" {
   expect judged("He said '400 people died', and left.", ["Nobody died."]) == :misquoted
   expect judged("He said:‘$5 was never paid.’", ["It was paid."]) == :misquoted
 }
+
+test "a blank line in a quotation hides none of its words" {
+  expect judged("“I did\n\nnot ever\n\ntake it,” he said.", ["I did take it."]) == :misquoted
+  expect judged("“I did\n\ntake it,” he said.", ["I did not take it."]) == :misquoted
+  expect judged("‘It\n\nnever fell.’", ["It fell."]) == :misquoted
+}
