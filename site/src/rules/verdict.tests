@@ -272,3 +272,37 @@ test "a blank line in a quotation hides none of its words" {
   expect judged("“I did\n\ntake it,” he said.", ["I did not take it."]) == :misquoted
   expect judged("‘It\n\nnever fell.’", ["It fell."]) == :misquoted
 }
+
+// The bits of `breaks` say which of the gaps between words are blank lines.
+fn spaced_out(text: Str, breaks: Int) -> Text {
+  var lines = ""
+  for i, word in text.split_text(" ") {
+    if i > 0 {
+      lines.add(if (breaks >> (i - 1)) & 1 == 1 { "\n\n" } else { " " })
+    }
+
+    lines.add(word)
+  }
+
+  lines
+}
+
+test "wherever blank lines fall in a quotation, the whole of it is compared as one" {
+  said = each("it fell. We never", "the workers’ pay never", "it fell in 2009", "it rose 5 %")
+  for marks in Marks.all {
+    for frame in Frame.all {
+      for breaks in 0..8 {
+        expect is_compared_whole(marks, frame, spaced_out(said, breaks))
+      }
+    }
+  }
+}
+
+test "blank lines don't part an interrupted quotation, but a speech's paragraphs are separate" {
+  expect judged("“If it\n\nrains,” she said, “I will go.”", ["I will go, but not if it rains."])
+    == :misquoted
+  for marks in Marks.all {
+    speech = "{marks.open}It fell.\n\n{marks.open}We ran,{marks.close} the workers’ leader said."
+    expect judged(speech, ["It fell.", "We ran."]) == :cleared
+  }
+}
