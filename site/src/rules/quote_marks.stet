@@ -17,9 +17,12 @@ const clipped_words: List<Text> = ["bros.", "lil", "mo", "o", "ol", "po", "th", 
 
 // What's between each pair of marks. A quotation inside another is just part of the outer one.
 pub fn quoted_spans(text: Str) -> List<Span> {
-  claim every block in blocks(text) { misses_no_opening(result, block.of_text(text), block.start) }
+  claim every block in passages(text) {
+    misses_no_opening(result, block.of_text(text), block.start)
+  }
+
   claim every span in result {
-    any block in blocks(text) {
+    any block in passages(text) {
       may_end_at(
         words.characters(block.of_text(text)),
         block.end - block.start,
@@ -28,7 +31,7 @@ pub fn quoted_spans(text: Str) -> List<Span> {
     }
   }
 
-  all = blocks(text)
+  all = passages(text)
   var found = List<Span>()
   for at, block in all {
     invariant every done in all[..at] { misses_no_opening(found, done.of_text(text), done.start) }
@@ -120,7 +123,7 @@ fn is_interrupted(text: Str, first: Span, second: Span) -> Bool {
   stretch = first.joined(second).of_text(text)
   all = words.spans(stretch).map(word => word.shifted(first.start))
   between = all.filter(word => first.end <= word.start and word.end <= second.start)
-  if between.is_empty() or blocks(stretch).size > 1 { return false }
+  if between.is_empty() or blocks(text[first.end..second.start]).size > 1 { return false }
 
   // The punctuation may be inside the marks, so this looks as far as the nearest quoted words.
   last_quoted = all.last_where(word => word.end <= first.end)
@@ -169,6 +172,57 @@ fn blocks(text: Str) -> List<Span> {
   }
 
   found
+}
+
+// A page break can put a blank line in mid-quotation, so the blocks that one runs over are joined.
+fn passages(text: Str) -> List<Span> {
+  claim every block in blocks(text) {
+    any passage in result { passage.covers(block) }
+  }
+
+  characters = words.characters(text)
+  var found = List<Span>(), quoted_until: Size = 0
+  for block in blocks(text) {
+    if found.last() is some(begun) and block.start < quoted_until {
+      found[found.size - 1] = begun.joined(block)
+    } else {
+      found.push(block)
+    }
+
+    if quoted_until < block.end {
+      rest = Span { ..block, start: max(block.start, quoted_until) }
+      if late_closing_mark(text, characters, rest) is some(mark) { quoted_until = mark.span.end }
+    }
+  }
+
+  found
+}
+
+// The mark in a later block that closes this one's last quotation, before another like it opens.
+fn late_closing_mark(text: Str, characters: [Character], block: Span) -> Character? {
+  last = (try in_block(block.of_text(text)).last()).shifted(block.start)
+  opened_at = characters.partition_point(it => it.span.end < last.start)
+  opening = characters[opened_at]
+  style: Style = if opening.value is '\'' | '‘' { :single } else { try style_opened_by(opening) }
+  later = characters.partition_point(it => it.span.start < block.end)
+  reach = characters[later..].find_where(it => opens_another(text, it, opening, style))
+    else (characters.size - later)
+  closed_at = try closing_mark(text, characters[..later + reach], opened_at, style)
+
+  // The mark in workers’ is too weak a sign, unless the quotation was plainly left open.
+  is_left_open =
+    last.end == block.end and not (style == :single and may_be_apostrophe(text, opening))
+  mark = characters[closed_at]
+  if closed_at >= later and (is_left_open or not is_usual_in_word(text, mark)) {
+    mark
+  } else {
+    none
+  }
+}
+
+fn opens_another(text: Str, mark: Character, first: Character, style: Style) -> Bool {
+  if style == :single and begins_elision(text, mark) { return false }
+  looks_like_opening(mark, style) or (mark.before == '\n' and mark.value == first.value)
 }
 
 fn in_block(text: Str) -> List<Span> {
@@ -339,9 +393,7 @@ fn closing_mark(text: Str, characters: [Character], opened_at: Size, style: Styl
       }
     }
 
-    if style_opened_by(mark) == style
-        and mark.value != '”'
-        and (style == :angled or starts_word(mark)) {
+    if looks_like_opening(mark, style) {
       if style == :single and begins_elision(text, mark) { continue }
       if doubtful is not none { break }
       if style != :single or not mark.after.is_digit() { depth += 1 }
@@ -358,6 +410,10 @@ fn closing_mark(text: Str, characters: [Character], opened_at: Size, style: Styl
   }
 
   doubtful
+}
+
+fn looks_like_opening(mark: Character, style: Style) -> Bool {
+  style_opened_by(mark) == style and mark.value != '”' and (style == :angled or starts_word(mark))
 }
 
 // The third mark in 'low' pay. '40 jobs went,' begins a clause, so it's unlikely to be a year's.

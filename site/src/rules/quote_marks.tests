@@ -32,13 +32,13 @@ test "quotations lie in order within their text" (picks: List<u8>) {
   for i in 1..found.size { expect found[i - 1].end < found[i].start }
 }
 
-test "a quotation can run over wrapped lines, but not past a blank one" {
+test "a quotation can run over wrapped lines, but stops at a blank one if it's never closed" {
   expect quotes("“It fell.\nWe all\nran,” he said.") == ["It fell.\nWe all\nran,"]
   expect quotes("“It\nfell.\n\nHe left.") == ["It\nfell."]
 }
 
 test "words before a closing mark are quoted, even if it has no partner" {
-  expect quotes("“It\n\nfell,” he said.") == ["It", "fell,"]
+  expect quotes("He left.\n\nIt fell,” he said.") == ["It fell,"]
 }
 
 test "an open quotation that runs up to a stray closing mark is all one" {
@@ -141,9 +141,9 @@ test "a speech in single marks can begin in mid-paragraph, and go on in the next
 }
 
 test "a closing mark with no partner can be single, or come before punctuation" {
-  expect quotes("‘It\n\nnever fell,’ he said.") == ["It", "never fell,"]
-  expect quotes("“It\n\nnever fell”, he said.") == ["It", "never fell"]
-  expect quotes("(“It\n\nnever fell.”)") == ["It", "never fell."]
+  expect quotes("It\n\nnever fell,’ he said.") == ["never fell,"]
+  expect quotes("It\n\nnever fell”, he said.") == ["never fell"]
+  expect quotes("(It\n\nnever fell.”)") == ["never fell."]
   expect quotes(`He said,"...it never fell."`) == ["...it never fell."]
 }
 
@@ -154,4 +154,15 @@ test "angled marks can lie inside each other" {
 test "the words between two quotations in single marks stay out of both" {
   expect quotes("It was 'low' pay. '40 jobs went,' he said.") == ["low", "40 jobs went,"]
   expect quotes("The U.S.'s view held. He said, 'It fell.'") == ["It fell."]
+}
+
+test "an apostrophe or an inch in a later paragraph doesn't draw it into a quotation" {
+  expect quotes("It was ‘low’ pay.\n\nAsk the Smiths’.") == ["low"]
+  expect quotes("‘90s music is back.\n\nThe workers’ union sang.") == ["90s music is back."]
+  expect quotes("He took “room 12”\n\nand a 6” pipe.") == ["room 12"]
+}
+
+test "a paragraph can close one quotation and open the next" {
+  expect quotes("“It\n\nfell,” he said. “We\n\nall\n\nran.” So\n\nit was.")
+    == ["It\n\nfell,", "We\n\nall\n\nran."]
 }
