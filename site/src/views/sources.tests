@@ -74,3 +74,19 @@ test "a source that nothing uses can be removed" {
   tab.click("Remove the source")
   expect tab.count(css(".shelf li")) == 8
 }
+
+test "an edit that turns an excerpt's sentence around is asked about first" {
+  tab = open_tab("/")
+  tab.click("Read County records")
+  tab.click("Edit the source")
+  tab.press_in("Text", "ctrl+a")
+  tab.paste("Text", tab.value("Text").replace("Cannery closed,", "Cannery closed for one day,"))
+  tab.click("Save the source")
+  expect tab.is_visible("This edit changes the words around 1 excerpt")
+  expect tab.screen().contains("Claim 1: March 2009: Tern Cannery closed for one day, and its")
+  tab.click("Keep editing")
+  expect tab.is_disabled("Undo") and tab.value("Text").contains("one day")
+  tab.click("Save the source")
+  tab.click("Save anyway")
+  expect tab.has_text(css("#source"), "for one day") and tab.count(css("dialog")) == 0
+}
