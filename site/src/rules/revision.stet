@@ -188,6 +188,12 @@ pub fn revise_source(
   none
 }
 
+// An excerpt that has other words around it than it had, with the sentences that it's now in.
+pub data Reframed { claim_number: Int, sentences: Text }
+
+// The excerpts that keep their words in a source's new text, but may no longer mean the same.
+pub fn reframed(story: Story, id: SourceId, text: Str) -> List<Reframed> { [] }
+
 // The two differ only in where their excerpts lie.
 pub spec fn has_same_links(was: Fact, fact: Fact) -> Bool {
   identical(fact, Fact { ..was, links: fact.links })

@@ -242,3 +242,23 @@ test "a claim is checked again if its sentence changes on the other side of an a
   expect revised(before, ["Lee with fraud."], before.replace("charged", "never charged"))
     == ["Lee with fraud.*"]
 }
+
+const transcript: List<Text> = [
+  "We met at noon.", "Is it safe?", "Yes sir.", "Is it cold?", "Yes sir.", "We left at two.",
+]
+
+test "an edit to a source is noticed just when it's in an excerpt's sentence or the one before" {
+  (linked, edited) = (each(0..6), each(0..6))
+  (gap, is_added) = (each(" ", "\n", "\n\n"), each(false, true))
+  var story = Story("", "It is safe.")
+  fact = markup.underline(edit story, Span { start: 0, end: 2 }) else panic("it fits")
+  text = transcript.join(" ")
+  source = markup.add_source(edit story, "Tape", :interview, text)
+  start = prose.sentences(text)[linked].start
+  excerpt = prose.whole_words(text, Span { start, end: start + 1 }) else panic("it's a word")
+  _ = markup.link(edit story, fact, source, excerpt, :supports)
+  var draft = copy transcript
+  draft[edited] = if is_added { "Never {draft[edited]}" } else { "No." }
+  expect reframed(story, source, draft.join(gap)).size
+    == (if linked - edited is 0 | 1 { 1 } else { 0 })
+}
