@@ -192,7 +192,33 @@ pub fn revise_source(
 pub data Reframed { claim_number: Int, sentences: Text }
 
 // The excerpts that keep their words in a source's new text, but may no longer mean the same.
-pub fn reframed(story: Story, id: SourceId, text: Str) -> List<Reframed> { [] }
+pub fn reframed(story: Story, id: SourceId, text: Str) -> List<Reframed> {
+  source = story.source(id) else return []
+  var trial = copy story
+  if revise_source(edit trial, id, source.name, source.kind, text) is not none { return [] }
+  (old_sentences, new_sentences) = (prose.whole_sentences(source.text), prose.whole_sentences(text))
+  var found = List<Reframed>()
+  for i, fact in story.facts {
+    for j, link in fact.links {
+      if link.source != id { continue }
+      span = trial.facts[i].links[j].span
+      if setting(link.span, source.text, old_sentences) != setting(span, text, new_sentences) {
+        found.push(Reframed {
+          claim_number: i + 1,
+          sentences: surroundings(span, text, new_sentences),
+        })
+      }
+    }
+  }
+
+  found
+}
+
+// An excerpt's sentences and the one before them, which may be the question that it answers.
+fn setting(span: Span, text: Str, sentences: [Span]) -> Text {
+  previous = sentences.last_where(it => it.end <= span.start) else span
+  surroundings(previous.joined(span), text, sentences)
+}
 
 // The two differ only in where their excerpts lie.
 pub spec fn has_same_links(was: Fact, fact: Fact) -> Bool {

@@ -1,4 +1,5 @@
 import unicode
+import widgets/dialog
 import ../rules/markup
 import ../rules/origins { SourceId }
 import ../rules/prose
@@ -16,15 +17,19 @@ pub view SourceForm(source: Source? = none, on.close) {
   var draft = draft_of(source)
   var problem = ""
 
-  fn submit() {
+  action submit() {
+    skip if running
+
     tidied = Draft {
       name: prose.tidied(@draft.name),
       kind: @draft.kind,
       text: prose.tidied(@draft.text),
     }
 
-    @problem = save(source?.id, tidied) else ""
-    if @problem.is_empty() { on.close() }
+    existing = source?.id
+    if existing is some(id) and not await accepts_reframing(id, tidied.text) { return }
+    @problem = save(existing, tidied) else ""
+    if @problem.is_empty() { await on.close() }
   }
 
   <FormDialog
@@ -58,6 +63,18 @@ pub view SourceForm(source: Source? = none, on.close) {
 
 fn draft_of(source: Source?) -> Draft {
   source.map(it => Draft { name: it.name, kind: it.kind, text: it.text }) else Draft {}
+}
+
+// An excerpt can keep its words and lose its meaning, as when "not" is put in front of it.
+fn accepts_reframing(id: SourceId, text: Str) -> Bool {
+  changed = revision.reframed(desk.story, id, text)
+  if changed.is_empty() { return true }
+  await dialog.confirm(
+    "This edit changes the words around {changed.size.with_noun("excerpt", "excerpts")}",
+    detail: changed.map(it => "Claim {it.claim_number}: {it.sentences}").join(" · "),
+    accept: "Save anyway",
+    decline: "Keep editing",
+  )
 }
 
 // Returns what's wrong, if the draft can't be saved.

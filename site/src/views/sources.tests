@@ -61,6 +61,7 @@ test "a source can be renamed, but keeps its excerpts and stays while it's in us
   tab.paste("Text", text)
   tab.type("Name", "The Courier")
   tab.click("Save the source")
+  tab.click("Save anyway")
   tab.click("Claim 1: Cleared")
   expect tab.texts(css("#source mark")) == ["the cannery closed in 2010"]
   expect tab.has_text(css(".excerpt.tone-contradicts header"), "The Courier")
@@ -82,8 +83,9 @@ test "an edit that turns an excerpt's sentence around is asked about first" {
   tab.press_in("Text", "ctrl+a")
   tab.paste("Text", tab.value("Text").replace("Cannery closed,", "Cannery closed for one day,"))
   tab.click("Save the source")
-  expect tab.is_visible("This edit changes the words around 1 excerpt")
+  expect tab.is_visible("This edit changes the words around 2 excerpts")
   expect tab.screen().contains("Claim 1: March 2009: Tern Cannery closed for one day, and its")
+  expect tab.screen().contains("Claim 6: August 14 to 16")
   tab.click("Keep editing")
   expect tab.is_disabled("Undo") and tab.value("Text").contains("one day")
   tab.click("Save the source")
