@@ -63,3 +63,14 @@ test "a cleared underline that's stretched has to be checked again" {
   expect tab.is_visible("Claim 1: Reworded") and tab.count(css(".excerpt")) == 3
   expect tab.has_text(css(".claim .wording"), "nobody swam in Tern Harbor. The cannery")
 }
+
+test "the keys can underline part of a sentence" {
+  tab = open_tab("/")
+  tab.press_in("Text of the article", "down")
+  for key in ["right", "right", "right", "right", "shift+right"] { tab.press(key) }
+  expect tab.texts(css(".pick-bar p")) == ["nobody swam"]
+  expect tab.texts(css("#article .picked")) == ["nobody swam"]
+  tab.press("enter")
+  tab.press("enter")
+  expect tab.texts(css("#article mark.open")) == ["nobody swam"]
+}
