@@ -1,4 +1,5 @@
 import test_tabs { css, open_tab, role }
+import ../rules/words
 
 with test_tabs
 
@@ -91,4 +92,26 @@ test "an edit that turns an excerpt's sentence around is asked about first" {
   tab.click("Save the source")
   tab.click("Save anyway")
   expect tab.has_text(css("#source"), "for one day") and tab.count(css("dialog")) == 0
+}
+
+test "the keys can pick any run of words that a drag can, from either end" {
+  set_time_limit(120s)
+  tab = open_tab("/")
+  tab.click("Claim 7: Unconfirmed")
+  tab.click("Add a source")
+  tab.type("Name", "Diver")
+  tab.paste("Text", "We’ll see. None\n\ncame")
+  tab.click("Save the source")
+  all = ["We’ll", "see", "None", "came"]
+  for first in 0..all.size {
+    for last in first..all.size {
+      for (start, extend) in [(first, "shift+right"), (last, "shift+left")] {
+        tab.press_in("Text of the source", "escape")
+        for _ in 0..=start { tab.press("right") }
+        for _ in first..last { tab.press(extend) }
+        picked = words.keys(tab.texts(css(".pick-bar p")).join(""))
+        expect picked == words.keys(all[first..=last].join(" "))
+      }
+    }
+  }
 }
