@@ -30,3 +30,16 @@ fn cut(text: Str, paragraph: Span, marks: [Span]) -> List<Piece> {
 
   found
 }
+
+// Whether `picked` has some of the run, but not all.
+pub fn is_cut(run: Piece, picked: Span) -> Bool {
+  run.span.shared_with(picked) is some(shared) and shared != run.span
+}
+
+// A run, cut where `picked` begins and ends.
+pub fn around(text: Str, run: Piece, picked: Span) -> List<Piece> {
+  middle = run.span.shared_with(picked) else return [run]
+  [Span { ..run.span, end: middle.start }, middle, Span { ..run.span, start: middle.end }]
+    .filter(span => not span.is_empty())
+    .map(span => Piece { ..run, span, text: span.of_text(text) })
+}

@@ -122,12 +122,34 @@ pub fn without_leading_punctuation(text: Str, span: Span) -> Span? {
 pub fn whole_words(text: Str, selected: Span) -> Span? {
   var span = try trimmed(text, selected)
   for paragraph in paragraphs(text).filter(it => it.overlaps(selected)) {
-    for word in words.spans(paragraph.of_text(text)).map(it => it.shifted(paragraph.start)) {
+    for word in words_in(text, paragraph) {
       if word.overlaps(span) { span = span.joined(word) }
     }
   }
 
   if words.spans(span.of_text(text)).is_empty() { none } else { span }
+}
+
+// The first word that begins at `at` or later.
+pub fn word_after(text: Str, at: Size) -> Span? {
+  for paragraph in paragraphs(text).filter(it => it.end > at) {
+    if words_in(text, paragraph).first_where(it => it.start >= at) is some(word) { return word }
+  }
+
+  none
+}
+
+// The last word that's over by `at`.
+pub fn word_before(text: Str, at: Size) -> Span? {
+  for paragraph in paragraphs(text).filter(it => it.start < at).reversed() {
+    if words_in(text, paragraph).last_where(it => it.end <= at) is some(word) { return word }
+  }
+
+  none
+}
+
+fn words_in(text: Str, paragraph: Span) -> List<Span> {
+  words.spans(paragraph.of_text(text)).map(it => it.shifted(paragraph.start))
 }
 
 // Pasted text, with one kind of line ending and no space around it.

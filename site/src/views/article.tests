@@ -74,3 +74,23 @@ test "the keys can underline part of a sentence" {
   tab.press("enter")
   expect tab.texts(css("#article mark.open")) == ["nobody swam"]
 }
+
+test "a drag can begin in a sentence where the keys have picked a word" {
+  tab = open_tab("/")
+  tab.resize(1800, 900)
+  tab.click(css("#article span", text: "he told me."))
+  tab.press("right")
+  expect tab.texts(css("#article .picked")) == ["he"]
+  words = css("#article .stop", showing: "told me.")
+  width = tab.bounding_box(words).width
+  tab.point_at(words, width * 0.45, 10.0)
+  tab.pointer_down()
+  for along in [0.55, 0.7, 0.82] {
+    tab.point_at(words, width * along, 10.0)
+    wait(100ms)
+  }
+
+  tab.pointer_up()
+  wait(100ms)
+  expect tab.texts(css(".pick-bar p")) == ["told me"]
+}

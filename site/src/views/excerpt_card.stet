@@ -29,7 +29,11 @@ pub view ExcerptCard(fact: Fact, link: Link) {
       </IconButton>
     </header>
     <blockquote>{desk.story.excerpt(link)}</blockquote>
-    if is_support { <HowItKnows fact={fact} source={source}/> } else { <Answer fact={fact.id} link={link}/> }
+    if is_support {
+      <HowItKnows fact={fact} source={source}/>
+    } else {
+      <Answer fact={fact.id} link={link}/>
+    }
   </article>
 }
 

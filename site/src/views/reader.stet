@@ -4,10 +4,11 @@ import icons { Icon }
 import ../rules/pieces { Piece }
 import ../rules/prose
 import ../rules/span { Span }
+import ../rules/words
 import ./selection
 
 // `piece` draws each run of the text, which is cut at the edges of `marks`. `buttons` says what can
-// be done with a picked passage. With `skips_marks`, a click or a key picks only unmarked text.
+// be done with a picked passage. With `skips_marks`, a sentence is picked without its marked text.
 pub view Reader(
   id: HtmlName,
   label: Str,
@@ -24,6 +25,9 @@ pub view Reader(
   // The browser highlights a dragged passage by itself.
   var is_dragged = false
 
+  // Where the runs are cut to highlight a pick. Redrawing them during a drag would move its start.
+  var cut: Span? = none
+
   live paragraphs = pieces.paragraphs(text, marks)
 
   // Undo or another tab may change the text, and then the pick means nothing.
@@ -31,13 +35,19 @@ pub view Reader(
 
   fn pick(span: Span, by_drag: Bool = false) {
     @picked = prose.whole_words(text, span)
+    if not by_drag { @cut = @picked } else if @picked_from != text { @cut = none }
     @picked_from = text
     @is_dragged = by_drag
   }
 
   fn put_down() {
     @picked = none
+    @cut = none
     selection.clear()
+  }
+
+  fn is_highlighted(run: Piece) -> Bool {
+    not @is_dragged and @passage is some(span) and span.shared_with(run.span) == run.span
   }
 
   // What a click on this piece picks.
@@ -56,10 +66,30 @@ pub view Reader(
       stops.last_where(it => it.end <= from.start)
     }
 
-    next = found else return
+    if found is some(next) { move_to(next, extends) }
+  }
+
+  fn step_by_word(is_forward: Bool, extends: Bool) {
+    from = @passage else Span { start: 0, end: 0 }
+
+    // From a sentence, a step goes to its own first or last word.
+    goes_inside = not extends and words.spans(from.of_text(text)).size > 1
+    found = if is_forward {
+      prose.word_after(text, if goes_inside { from.start } else { from.end })
+    } else {
+      prose.word_before(text, if goes_inside { from.end } else { from.start })
+    }
+
+    if found is some(next) { move_to(next, extends) }
+  }
+
+  fn move_to(next: Span, extends: Bool) {
     selection.clear()
     pick(if extends { next.joined(@passage else next) } else { next })
-    Window.scroll_into_view("{id}-{next.end}")
+    runs = @paragraphs.flat_map(paragraph => paragraph.pieces.map(run => run.span))
+    if runs.last_where(it => it.overlaps(next)) is some(run) {
+      Window.scroll_into_view("{id}-{run.end}")
+    }
   }
 
   fn follow_selection(container: HTMLElement) {
@@ -77,12 +107,14 @@ pub view Reader(
         role="group"
         tabindex="0"
         aria-label={label}
-        aria-description="The arrow keys select a sentence, and Shift adds to it."
+        aria-description="Up and Down select a sentence, Left and Right select a word, and Shift adds to it."
         on.mount={follow_selection(element)}
         on.keydown={
           match event.key {
-            "ArrowDown" | "ArrowRight" => step(true, event.shift)
-            "ArrowUp" | "ArrowLeft" => step(false, event.shift)
+            "ArrowDown" => step(true, event.shift)
+            "ArrowUp" => step(false, event.shift)
+            "ArrowRight" => step_by_word(true, event.shift)
+            "ArrowLeft" => step_by_word(false, event.shift)
             "Escape" => put_down()
             "Enter" if event.target_is_self => Window.focus_match("#{id}-buttons button", 0)
             else => return
@@ -97,12 +129,16 @@ pub view Reader(
                 role="presentation"
                 id="{id}-{run.span.end}"
                 class.stop={stop_at(run) is not none}
-                class.picked={
-                  not @is_dragged and @passage is some(span) and span.overlaps(run.span)
-                }
+                class.picked={is_highlighted(run)}
                 on.click={if not selection.exists() and stop_at(run) is some(span) { pick(span) }}
               >
-                piece(run)
+                if @cut is some(span) and pieces.is_cut(run, span) and @picked_from == text {
+                  for part in pieces.around(text, run, span) key part.span.start {
+                    <span class.picked={is_highlighted(part)}>piece(part)</span>
+                  }
+                } else {
+                  piece(run)
+                }
               </span>
             }
           </p>
