@@ -19,6 +19,22 @@ pub spec fn keeps_contradictions(before: [Fact], after: [Fact]) -> Bool {
   keeps_contradictions_but(none, before, after)
 }
 
+// Each claim keeps what's recorded of who repeats whom, and stays marked if it was reworded.
+pub spec fn keeps_cautions(before: [Fact], after: [Fact]) -> Bool {
+  after.size == before.size and every i, was in before {
+    after[i].provenances == was.provenances and after[i].earlier_wording == was.earlier_wording
+  }
+}
+
+// The same, except for how the source that's named knows.
+pub spec fn keeps_overrides_but(named: SourceId, before: [Fact], after: [Fact]) -> Bool {
+  after.size == before.size and every i, was in before {
+    after[i].earlier_wording == was.earlier_wording and every id: SourceId {
+      id == named or after[i].provenances.get(id) == was.provenances.get(id)
+    }
+  }
+}
+
 fn new_id(edit story: Story) -> Int {
   story.next_id += 1
   story.next_id - 1
@@ -48,12 +64,14 @@ pub fn remove_fact(edit story: Story, id: FactId) {
 
 pub fn set_one_origin_enough(edit story: Story, id: FactId, is_enough: Bool) {
   claim keeps_contradictions(old story.facts, story.facts)
+  claim keeps_cautions(old story.facts, story.facts) and story.sources == old story.sources
 
   if edit story.fact(id) is some(fact) { fact.is_one_origin_enough = is_enough }
 }
 
 pub fn set_note(edit story: Story, id: FactId, note: Str) {
   claim keeps_contradictions(old story.facts, story.facts)
+  claim keeps_cautions(old story.facts, story.facts) and story.sources == old story.sources
 
   if edit story.fact(id) is some(fact) { fact.note = note }
 }
@@ -83,6 +101,7 @@ pub fn remove_source(edit story: Story, id: SourceId) -> Bool {
   }
 
   claim keeps_contradictions(old story.facts, story.facts)
+  claim keeps_overrides_but(id, old story.facts, story.facts)
 
   if is_in_use(story, id) { return false }
   story.sources.retain(source => source.id != id)
@@ -106,6 +125,7 @@ pub fn link(
   stance: Stance,
 ) -> LinkId? {
   claim keeps_contradictions(old story.facts, story.facts)
+  claim keeps_cautions(old story.facts, story.facts) and story.sources == old story.sources
   claim if result is some(made) {
     any fact in story.facts {
       fact.id == fact_id and fact.links.has(Link { id: made, source, span, stance })
@@ -122,12 +142,14 @@ pub fn link(
 
 pub fn unlink(edit story: Story, id: LinkId) {
   claim keeps_contradictions_but(id, old story.facts, story.facts)
+  claim keeps_cautions(old story.facts, story.facts) and story.sources == old story.sources
 
   for edit fact in story.facts { fact.links.retain(it => it.id != id) }
 }
 
 pub fn answer(edit story: Story, id: LinkId, text: Str) {
   claim keeps_contradictions_but(id, old story.facts, story.facts)
+  claim keeps_cautions(old story.facts, story.facts) and story.sources == old story.sources
 
   change_link(edit story, id, it => if it.stance == :contradicts { it.answer = text })
 }
@@ -135,6 +157,7 @@ pub fn answer(edit story: Story, id: LinkId, text: Str) {
 // An excerpt that's turned into a contradiction starts out unanswered.
 pub fn set_stance(edit story: Story, id: LinkId, stance: Stance) {
   claim keeps_contradictions_but(id, old story.facts, story.facts)
+  claim keeps_cautions(old story.facts, story.facts) and story.sources == old story.sources
 
   change_link(edit story, id, it => if it.stance != stance {
     it = Link { ..it, stance, answer: "" }
@@ -151,6 +174,9 @@ fn change_link(edit story: Story, id: LinkId, change: fn(edit Link)) {
 
 pub fn set_provenance(edit story: Story, id: SourceId, provenance: Provenance) {
   claim identical(story.facts, old story.facts)
+  claim if is_possible(old story, id, provenance) { story.source(id)?.provenance == provenance }
+  claim story.sources.size == old story.sources.size
+  claim every i, was in old story.sources { was.id == id or story.sources[i] == was }
 
   if not is_possible(story, id, provenance) { return }
   if edit story.source(id) is some(source) { source.provenance = provenance }
@@ -164,6 +190,12 @@ pub fn override_provenance(
   provenance: Provenance,
 ) {
   claim keeps_contradictions(old story.facts, story.facts)
+  claim if is_possible(old story, id, provenance) and story.fact(fact_id) is some(changed) {
+    story.source(id) is some(named)
+      and (changed.provenances.get(id) else named.provenance) == provenance
+  }
+
+  claim story.sources == old story.sources and keeps_overrides_but(id, old story.facts, story.facts)
 
   if not is_possible(story, id, provenance) { return }
   is_usual = story.source(id)?.provenance == provenance

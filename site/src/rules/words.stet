@@ -119,6 +119,10 @@ pub spec fn runs_together(character: Character) -> Bool {
 // A sign such as $ or % changes what a figure means, so it's a word of its own. So is each
 // character of Chinese or Japanese, which put no spaces between words.
 fn stands_alone(character: Character) -> Bool {
+  claim if unicode.is_word_char(character.value) {
+    result == (unicode.char_width(character.value) == 2)
+  }
+
   c = character.value
   if unicode.is_word_char(c) { return unicode.char_width(c) == 2 }
   if is_minus(character) { return false }

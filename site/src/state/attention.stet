@@ -39,8 +39,11 @@ var answer_drafts = Map<Objection, Text>()
 
 pub live finding = desk.findings.first_where(it => it.fact.id == @chosen_fact)
 pub live source = desk.story.sources.first_where(it => it.id == @chosen_source)
+
 pub live has_unrecorded_answer = desk.story.facts.any(
-  fact => fact.links.any(link => link.is_unanswered() and not answer_draft(fact.id, link).is_blank())
+  fact => fact.links.any(
+    link => link.is_unanswered() and not answer_draft(fact.id, link).is_blank()
+  )
 )
 
 pub fn go_to(next: Screen) { @screen = next }
