@@ -7,17 +7,28 @@ A web page that ties each claim in an article to passages in its sources, and sh
     stet prove
     stet release        # writes the site to site/dist
 
+## Open questions for the owner
+
+The spec doesn't settle these. The first four can clear a claim wrongly, so they need an answer before a release.
+
+1. **Should an underline on part of a quotation be judged on all of it?** Today only the underlined words are compared. So “I did take it”, underlined in two halves, clears against “I did not take it”, and in wrapped text a click takes just one line. Comparing all of it would end the way round an editor's brackets that's given below.
+2. **Should the checker be able to say what is or isn't a quotation?** Today the marks decide. Nothing is compared for a block quotation with no marks, one in 『 』, ‹ › or ‚ ‘, or '40 jobs'. Nor can she overrule the page when it takes in too much.
+3. **Should a hyphen, or a mark for feet or inches, count in a quotation?** Today “toxic” passes against “non-toxic”, and 6' against 6". If they counted, “well known” would fail against “well-known”.
+4. **Should an edit to a nearby sentence make a claim Reworded?** Today only its own sentence counts, so the middle of a long quotation stays cleared when its speaker is changed.
+5. **Should a draft ask before it moves a claim to another sentence?** Today it only asks before a cut. If a sentence is replaced, or its words turn up elsewhere, the underline goes there as Reworded, with its contradictions. One that's both moved and edited may be taken for cut.
+6. **Does any text answer a contradiction?** Today anything but spaces does, even “?” or a character that doesn't show.
+
 ## Using it
 
 It opens on a made-up article that's half checked. Choose **New article** to paste your own.
 
 1. **Add the sources,** and say which of them only repeat another. You can override that for one claim, since a witness to one thing may only have read about the next.
-2. **Underline a claim.** Click a sentence, drag across some words, or use the arrow keys and Enter.
+2. **Underline a claim.** Click a sentence, drag across some words, or use the keys: Up and Down for a sentence, Left and Right for a word, Shift for more, and then Enter.
 3. **Link excerpts** that support or contradict it. Select them in a source, search for them, or take a suggestion. The page draws each chain to its origin, and sets a quotation over its source's words. If two origins share eight words in a row, it asks whether one repeats the other.
 4. **Send the query sheet,** on paper or as text. **Origins** shows how much rests on each source.
 5. **Paste the next draft** over the article. The underlines follow their words.
 
-Work is saved as you go, and can be undone. The page holds one article at a time, in the browser's 5 MB or so, and can save it to a file and open it again. If the browser refuses a save, a warning stays up until a later one succeeds, and the work stays on the page, where it can be saved to a file.
+Work is saved as you go, and can be undone. The page holds one article at a time, in the browser's 5 MB or so, and can save it to a file and open it again. If the browser refuses a save, a warning stays up until a later one succeeds, and the work stays on the page, where it can be saved to a file. That work, a form's typing and an answer that isn't recorded are only in memory, so the browser asks before the page is left. A phone may not.
 
 ## The rules that it keeps
 
@@ -26,7 +37,7 @@ These are proved, for calls that return:
 - **Sources that trace back to one origin count as one confirmation.** A claim's confirmations are exactly the origins that its supporting excerpts lead to, each counted once. Sources that repeat each other in a circle lead to none.
 - **A claim with an unanswered contradiction is never judged cleared,** in the markup or on the query sheet. A blank answer is no answer.
 - **A quotation passes only when its words appear in that order in a supporting excerpt,** side by side except at an ellipsis. When they do, it always passes. Each claim is judged on the quotations that were found under its own underline. These steps lead there:
-  - **Finding.** Within a paragraph, an opening “, „, « or 「 is never passed over, and nor is a " with a space before it and none after. That leaves out “ and " after a „, and « after a », which may be closing marks. A quotation stops only at a mark that could close one, before a line that begins with a mark, or with its paragraph. Finding the paragraphs, opening at any other mark, and choosing among closing marks are only tested.
+  - **Finding.** Within a paragraph, an opening “, „, « or 「 is never passed over, and nor is a " with a space before it and none after. That leaves out “ and " after a „, and « after a », which may be closing marks. A quotation stops only at a mark that could close one, before a line that begins with a mark, or with its paragraph. Paragraphs that one quotation runs over count as one. Finding the paragraphs, opening at any other mark, and choosing among closing marks are only tested.
   - **Joining.** All the quoted text under the underline is kept, in order, unless it has no words. Which pieces make one quotation is only tested.
   - **Splitting.** Every letter and digit is in a word, and a run of them is never cut in two, except that each wide character, as in Chinese, is a word. A quotation is parted just at its ellipses, and loses no word there. Which punctuation and signs count, and which spellings are the same word, are only tested.
 - **A claim is cleared just when** every contradiction is answered, every quotation passes, it isn't marked as reworded, and it has two origins. One will do if the checker says so, as for a speaker's own words.
@@ -34,6 +45,7 @@ These are proved, for calls that return:
 - **A claim that's carried to a new draft keeps its excerpts, contradictions and answers.** It's marked as reworded just when it already was, or its words or its sentence have changed. Finding the sentence is only tested. If its words come just once in each draft, as whole words, an underline still touches them. That it's this claim's, and where any other claim goes, are only tested.
 - **A redrawn underline keeps its excerpts,** and is marked as reworded.
 - **Editing a source never changes an excerpt's words,** its stance or its answer. A new text is refused only if a linked excerpt isn't in it as whole words, and then nothing changes. Widening a passage to whole words is only tested.
+- **Who repeats whom is recorded as the checker gives it,** for a source or for one claim, if both sources exist and differ. Linking, answering, writing a note or removing a source changes it for no other source, and takes away no claim's mark as reworded.
 - **A source can be removed just when** it's neither cited nor repeated.
 - **An unanswered contradiction goes only** when it's answered, turned around or unlinked, or its claim is removed or cut from a draft. That's proved of each change in rules/markup.stet and rules/revision.stet. Undo, Redo and opening another article replace the whole story.
 - **Underlines never come to overlap** by underlining, a new draft or opening a file. The same goes for redrawing, given that claims have different ids, which is only tested.
@@ -43,10 +55,11 @@ These are checked at run time: a story that's read from storage or a file has id
 These are only tested:
 
 - All that the page draws, including each verdict, diagram and count, and the sentences of the query sheet.
-- Capitals and punctuation don't matter in a quotation. Accents do, and so do a figure's point, sign and unit, though not the marks for feet and inches. A minus can be a hyphen or an en dash. A sign such as $ or % is a word, so a quotation can begin after one or end before one.
-- The marks that are known are “ ”, " ", ‘ ’, ' ', „ “, « », » « and 「 」. Quoted words are checked even if the underline leaves out their marks, but words outside the underline aren't. A straight single mark before a figure is taken for an apostrophe, as in '09, unless its quotation is interrupted or has punctuation before its closing mark.
-  - The marks in 'em, ‘90s, ol’, workers’ and 6½” don't cut a quotation short. In doubt, the page mostly takes in too many words, which holds a claim back, as in ‘low’ pay at the Smiths’.
-  - It can still take too few, so read the words that it shows as compared. In single marks, it stops early in ‘Warner Bros.’ film never ran.’ and in ‘the ol’ mill opens’ he said. If blank lines break up a quotation, its parts are compared separately, and one with no mark at all is missed.
+- Capitals and punctuation don't matter in a quotation. Accents do, and so do a figure's point, sign and unit, though not the marks for feet and inches. A minus can be a hyphen or an en dash, an apostrophe can be a look-alike such as ‘, and a soft hyphen is ignored. A sign such as $ or % is a word, so a quotation can begin after one or end before one.
+- The marks that are known are “ ”, " ", ‘ ’, ' ', „ “, « », » « and 「 」. Quoted words are checked even if the underline leaves out their marks, but words outside the underline aren't. A straight single mark before two digits is taken for an apostrophe, as in '09, unless its quotation is interrupted or its closing mark doesn't look like one too, as it does in '40 jobs'.
+  - The marks in 'em, ‘90s, ol’, Bros.’, workers’ and 6½” don't cut a quotation short. In doubt, the page mostly takes in too many words, which holds a claim back, as in ‘low’ pay at the Smiths’.
+  - A quotation runs on past blank lines, as at a page break, if its closing mark comes before another like it opens. The paragraphs of a speech, which each begin with a mark, are compared separately.
+  - It can still take too few, so read the words that it shows as compared. In single marks, it stops early at an apostrophe that it doesn't know, as in ‘The (workers)’ pay never came.’, or at a possessive before an inner quotation in the same marks. If the opening mark could be an apostrophe, as in ‘Cause or ‘40, and the closing one is in a later paragraph, the first part may be missed.
 - Two quoted pieces under one underline are one quotation when there are words between them, those words are set off at each end by a comma or a dash (inside or outside the marks), and no sentence ends between the pieces, as in “If it rains,” she said, “I will go.” How the second piece begins doesn't matter, and a third joins by the same rule. The whole is compared with one excerpt, and is shown once.
   - Pieces also join, even past a sentence's end, if the first ends in a comma inside its marks, and the second follows a comma and begins in lowercase. All others are separate quotations.
   - The rule has a limit, since punctuation can't always tell one quotation from two. It joins “Yes,” she said, and he replied, “No.” To part those, underline each by itself. It doesn't join “Will I go?” she asked. “Never.” Those can pass in either order, or from two excerpts.
@@ -54,9 +67,9 @@ These are only tested:
 - Selections grow to whole words.
 - An edited claim follows its sentence to a new draft. If the sentences around it have also moved or been cut, it may be taken for cut, or land on other words as reworded. The checker is asked before any claim is cut.
 - A claim stays reworded until the checker accepts the new wording. After an edit, she's shown the whole earlier sentence. Moving a line break only counts as an edit if it's inside the underline.
-- For rewording, and for joining a quotation, a single line break doesn't by itself end a sentence. Closing punctuation or a blank line does. Where a sentence ends is a guess: it runs on past an initial, a title such as “Dr.”, an ellipsis, or a stop before a lowercase word, but is cut short in “Acme Inc. Chairman Lee”.
-- When a source is edited, an excerpt goes to the nearest place that has its words. A change to the words around it isn't noticed.
-- Saving, a full storage, Undo, working in two tabs, and refusing a damaged file. If another tab saves while this one has unsaved work, neither replaces the other, and this one goes on warning.
+- For rewording, and for joining a quotation, a single line break doesn't by itself end a sentence. Closing punctuation or a blank line does. Where a sentence ends is a guess: it runs on past an initial, a listed abbreviation such as “Dr.” or “Inc.”, a short word before a figure as in “No. 2”, an ellipsis, or a stop before a lowercase word. It's cut short at other abbreviations, as in “the Calif. Senate”, and then an edit on the far side isn't noticed.
+- When a source is edited, an excerpt goes to the nearest place that has its words. The checker is asked first if its sentence or the one before has changed. If she agrees, the claim keeps its verdict.
+- Saving, a full storage, the question before leaving, Undo, working in two tabs, and refusing a damaged file. If another tab saves while this one has unsaved work, neither replaces the other, even by Undo, and this one goes on warning while it has any.
 
 The page takes the checker's word for who repeats whom, and for whether an excerpt supports a claim. A source counts as firsthand until she says otherwise.
 
