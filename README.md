@@ -11,7 +11,7 @@ A web page that ties each claim in an article to passages in its sources, and sh
 
 The spec doesn't settle these. The first four can clear a claim wrongly, so they need an answer before a release.
 
-1. **Should an underline on part of a quotation be judged on all of it?** Today only the underlined words are compared. So “I did take it”, underlined in two halves, clears against “I did not take it”, and in wrapped text a click takes just one line. Comparing all of it would end the way round an editor's brackets that's given below.
+1. **Should an underline on part of a quotation be judged on all of it?** Today only the underlined words are compared. So “I did take it”, underlined in two halves, clears against “I did not take it”, and in wrapped text a click takes just one line. If all of it were compared, a quotation with an editor's brackets could no longer be cleared by underlining around them.
 2. **Should the checker be able to say what is or isn't a quotation?** Today the marks decide. Nothing is compared for a block quotation with no marks, one in 『 』, ‹ › or ‚ ‘, or '40 jobs'. Nor can she overrule the page when it takes in too much.
 3. **Should a hyphen, or a mark for feet or inches, count in a quotation?** Today “toxic” passes against “non-toxic”, and 6' against 6". If they counted, “well known” would fail against “well-known”.
 4. **Should an edit to a nearby sentence make a claim Reworded?** Today only its own sentence counts, so the middle of a long quotation stays cleared when its speaker is changed.
