@@ -1,4 +1,6 @@
+import ./helpers { story_of }
 import ./markup
+import ./sheet
 import ./span { Span }
 import ./story { LinkId, Stance }
 import ./words
@@ -305,4 +307,24 @@ test "blank lines don't part an interrupted quotation, but a speech's paragraphs
     speech = "{marks.open}It fell.\n\n{marks.open}We ran,{marks.close} the workers’ leader said."
     expect judged(speech, ["It fell.", "We ran."]) == :cleared
   }
+}
+
+fn verdicts(story: Story) -> List<Verdict> { findings(story).map(finding => finding.verdict) }
+
+test "each sentence of a quotation is judged on all of it" {
+  (article, halves) =
+    ("“I signed it. I regret it,” he said.", ["“I signed it.", "I regret it,” he said."])
+  altered = story_of(article, halves, "I signed it. They say I regret it.")
+  expect verdicts(altered) == [:misquoted, :misquoted]
+  expect sheet.entries(altered).map(entry => entry.remarks[0]) == List.filled(
+    2,
+    "Compared with Ann, the quotation leaves out “They say”. Can we print the exact words?",
+  )
+  expect verdicts(story_of(article, halves, "I signed it. I regret it.")) == [:cleared, :cleared]
+}
+
+test "a piece of an interrupted quotation is judged on all of it, and its attribution on none" {
+  found = findings(story_of("“We will,” he said, “pay.”", ["he said", "pay"], "We will never pay."))
+  expect found[0].verdict == :cleared and found[0].quotes == []
+  expect found[1].verdict == :misquoted
 }

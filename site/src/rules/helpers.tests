@@ -1,0 +1,23 @@
+// Stories for the tests of several modules.
+import ./example { place_of }
+import ./markup
+import ./span { Span }
+import ./story { Story }
+
+// Each underline is a claim that one origin is enough for, and one excerpt of `said` supports.
+pub fn story_at(article: Str, underlines: [Span], said: Str, excerpt: Span) -> Story {
+  var story = Story("Story", article)
+  source = markup.add_source(edit story, "Ann", :interview, said)
+  for span in underlines {
+    fact = markup.underline(edit story, span) else panic("it fits")
+    markup.set_one_origin_enough(edit story, fact, true)
+    _ = markup.link(edit story, fact, source, excerpt, :supports) else panic("it fits")
+  }
+
+  story
+}
+
+// The same, with each underline given by its words, and all of `said` as the excerpt.
+pub fn story_of(article: Str, underlined: [Str], said: Str) -> Story {
+  story_at(article, underlined.map(part => place_of(part, article)), said, place_of(said, said))
+}
