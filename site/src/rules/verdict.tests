@@ -1,4 +1,4 @@
-import ./helpers { story_of }
+import ./helpers { story_at, story_of }
 import ./markup
 import ./sheet
 import ./span { Span }
@@ -327,4 +327,52 @@ test "a piece of an interrupted quotation is judged on all of it, and its attrib
   found = findings(story_of("“We will,” he said, “pay.”", ["he said", "pay"], "We will never pay."))
   expect found[0].verdict == :cleared and found[0].quotes == []
   expect found[1].verdict == :misquoted
+}
+
+// An article that has one quotation, with where each of its pieces lies.
+data Quoting { article: Text, pieces: List<Span> }
+
+fn quoting(marks: Marks, first: Spoken, interruptions: [Interruption]) -> Quoting {
+  var article = "It rained. {marks.open}"
+  var pieces: List<Span> = [Span { start: 0, end: first.words.size }.shifted(article.size)]
+  article.add(first.words)
+  for it in interruptions {
+    article.add("{it.before.breaks_off.replace("#", marks.close)}{it.attribution.words}")
+    article.add(it.after.resumes.replace("#", marks.open))
+    pieces.push(Span { start: 0, end: it.rest.words.size }.shifted(article.size))
+    article.add(it.rest.words)
+  }
+
+  Quoting { article: "{article}.{marks.close} The mill closed.", pieces }
+}
+
+// Every run of whole words.
+fn possible_underlines(article: Str) -> List<Span> {
+  all = words.spans(article)
+  all.flat_map(
+    first => all.filter(last => last.start >= first.start).map(last => first.joined(last))
+  )
+}
+
+fn finding_for(article: Str, underline: Span, said: [Text]) -> Finding {
+  excerpt = said.join(" ")
+  findings(story_at(article, [underline], excerpt, Span { start: 0, end: excerpt.size }))[0]
+}
+
+test "however little of a quotation is underlined, only the whole of it clears the claim" (
+  marks: Marks,
+  first: Spoken,
+  interruptions: Interruptions,
+  gap: u8,
+) {
+  Quoting { article, pieces } = quoting(marks, first, interruptions)
+  said = pieces.flat_map(piece => words.keys(piece.of_text(article)))
+  var altered = copy said
+  altered.insert(1 + Int(gap) % (said.size - 1), "never")
+  for underline in possible_underlines(article) {
+    is_quoted = pieces.any(piece => piece.overlaps(underline))
+    expect finding_for(article, underline, said).verdict == :cleared
+    expect finding_for(article, underline, altered).verdict
+      == (if is_quoted { :misquoted } else { :cleared })
+  }
 }
