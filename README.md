@@ -11,7 +11,6 @@ A web page that ties each claim in an article to passages in its sources, and sh
 
 The spec doesn't settle these. The first four can clear a claim wrongly, so they need an answer before a release.
 
-1. **Should an underline on part of a quotation be judged on all of it?** Today only the underlined words are compared. So “I did take it”, underlined in two halves, clears against “I did not take it”, and in wrapped text a click takes just one line. If all of it were compared, a quotation with an editor's brackets could no longer be cleared by underlining around them.
 2. **Should the checker be able to say what is or isn't a quotation?** Today the marks decide. Nothing is compared for a block quotation with no marks, one in 『 』, ‹ › or ‚ ‘, or '40 jobs'. Nor can she overrule the page when it takes in too much.
 3. **Should a hyphen, or a mark for feet or inches, count in a quotation?** Today “toxic” passes against “non-toxic”, and 6' against 6". If they counted, “well known” would fail against “well-known”.
 4. **Should an edit to a nearby sentence make a claim Reworded?** Today only its own sentence counts, so the middle of a long quotation stays cleared when its speaker is changed.
@@ -36,9 +35,9 @@ These are proved, for calls that return:
 
 - **Sources that trace back to one origin count as one confirmation.** A claim's confirmations are exactly the origins that its supporting excerpts lead to, each counted once. Sources that repeat each other in a circle lead to none.
 - **A claim with an unanswered contradiction is never judged cleared,** in the markup or on the query sheet. A blank answer is no answer.
-- **A quotation passes only when its words appear in that order in a supporting excerpt,** side by side except at an ellipsis. When they do, it always passes. Each claim is judged on the quotations that were found under its own underline. These steps lead there:
+- **A quotation passes only when its words appear in that order in a supporting excerpt,** side by side except at an ellipsis. When they do, it always passes. An underline that takes in any word of a quotation is judged on all of it, against one excerpt. These steps lead there:
   - **Finding.** Within a paragraph, an opening “, „, « or 「 is never passed over, and nor is a " with a space before it and none after. That leaves out “ and " after a „, and « after a », which may be closing marks. A quotation stops only at a mark that could close one, before a line that begins with a mark, or with its paragraph. Paragraphs that one quotation runs over count as one. Finding the paragraphs, opening at any other mark, and choosing among closing marks are only tested.
-  - **Joining.** All the quoted text under the underline is kept, in order, unless it has no words. Which pieces make one quotation is only tested.
+  - **Joining.** All the quoted text is kept, in order. Which pieces make one quotation is only tested.
   - **Splitting.** Every letter and digit is in a word, and a run of them is never cut in two, except that each wide character, as in Chinese, is a word. A quotation is parted just at its ellipses, and loses no word there. Which punctuation and signs count, and which spellings are the same word, are only tested.
 - **A claim is cleared just when** every contradiction is answered, every quotation passes, it isn't marked as reworded, and it has two origins. One will do if the checker says so, as for a speaker's own words.
 - **The query sheet has every claim,** with the contradicted ones first, then those with too few origins, and the cleared ones last.
@@ -56,11 +55,11 @@ These are only tested:
 
 - All that the page draws, including each verdict, diagram and count, and the sentences of the query sheet.
 - Capitals and punctuation don't matter in a quotation. Accents do, and so do a figure's point, sign and unit, though not the marks for feet and inches. A minus can be a hyphen or an en dash, an apostrophe can be a look-alike such as ‘, and a soft hyphen is ignored. A sign such as $ or % is a word, so a quotation can begin after one or end before one.
-- The marks that are known are “ ”, " ", ‘ ’, ' ', „ “, « », » « and 「 」. Quoted words are checked even if the underline leaves out their marks, but words outside the underline aren't. A straight single mark before two digits is taken for an apostrophe, as in '09, unless its quotation is interrupted or its closing mark doesn't look like one too, as it does in '40 jobs'.
+- The marks that are known are “ ”, " ", ‘ ’, ' ', „ “, « », » « and 「 」. A straight single mark before two digits is taken for an apostrophe, as in '09, unless its quotation is interrupted or its closing mark doesn't look like one too, as it does in '40 jobs'.
   - The marks in 'em, ‘90s, ol’, Bros.’, workers’ and 6½” don't cut a quotation short. In doubt, the page mostly takes in too many words, which holds a claim back, as in ‘low’ pay at the Smiths’.
   - A quotation runs on past blank lines, as at a page break, if its closing mark comes before another like it opens. The paragraphs of a speech, which each begin with a mark, are compared separately.
   - It can still take too few, so read the words that it shows as compared. In single marks, it stops early at an apostrophe that it doesn't know, as in ‘The (workers)’ pay never came.’, or at a possessive before an inner quotation in the same marks. If the opening mark could be an apostrophe, as in ‘Cause or ‘40, and the closing one is in a later paragraph, the first part may be missed.
-- Two quoted pieces under one underline are one quotation when there are words between them, those words are set off at each end by a comma or a dash (inside or outside the marks), and no sentence ends between the pieces, as in “If it rains,” she said, “I will go.” How the second piece begins doesn't matter, and a third joins by the same rule. The whole is compared with one excerpt, and is shown once.
+- Two quoted pieces are one quotation when there are words between them, those words are set off at each end by a comma or a dash (inside or outside the marks), and no sentence ends between the pieces, as in “If it rains,” she said, “I will go.” How the second piece begins doesn't matter, and a third joins by the same rule. The whole is compared with one excerpt, and is shown once.
   - Pieces also join, even past a sentence's end, if the first ends in a comma inside its marks, and the second follows a comma and begins in lowercase. All others are separate quotations.
   - The rule has a limit, since punctuation can't always tell one quotation from two. It joins “Yes,” she said, and he replied, “No.” To part those, underline each by itself. It doesn't join “Will I go?” she asked. “Never.” Those can pass in either order, or from two excerpts.
 - An editor's words in brackets, as in “[the mayor] lied”, have to be in the excerpt too, or “I did [not] take it” would pass. To clear such a quotation, underline the words on either side of the brackets.

@@ -79,34 +79,58 @@ pub spec fn is_closing_mark(mark: Character) -> Bool {
       and (mark.after.is_space() or not unicode.is_word_char(mark.after)))
 }
 
-// The quoted words under one underline, whether or not it takes in their marks. The halves of
-// “It fell,” she said, “at noon” are joined, so that nothing can be dropped between them.
+// The halves of “It fell,” she said, “at noon” are the pieces of one quotation, so that nothing can
+// be dropped between them.
+pub data Quotation { pieces: List<Span> }
+
+pub fn Quotation.wording(self, text: Str) -> Text {
+  @pieces.map(piece => piece.of_text(text)).join(" ")
+}
+
+fn Quotation.word_spans(self, text: Str) -> List<Span> {
+  @pieces.flat_map(piece => words.spans(piece.of_text(text)).map(it => it.shifted(piece.start)))
+}
+
+pub fn Quotation.has_word_under(self, text: Str, underline: Span) -> Bool {
+  claim result == any word in @word_spans(text) { word.overlaps(underline) }
+
+  // Most quotations are nowhere near, and needn't be split into words.
+  @pieces.any(piece => piece.overlaps(underline))
+    and @word_spans(text).any(word => word.overlaps(underline))
+}
+
+pub fn whole_quotations(text: Str) -> List<Quotation> {
+  claim result.flat_map(it => it.pieces) == quoted_spans(text)
+
+  join_interrupted(text, quoted_spans(text))
+}
+
+// The quoted words under one underline, whether or not it takes in their marks.
 pub fn quotations(text: Str, quoted: [Span], underline: Span) -> List<Text> {
   // Set end to end, the quotations are just the quoted text under the underline, in its order. Only
   // one that has no words is left out.
   spec underlined = quoted.filter_map(span => span.shared_with(underline))
-  claim any all: List<Text> {
-    all.join(" ") == underlined.map(part => part.of_text(text)).join(" ")
-      and result == all.filter(quotation => not words.spans(quotation).is_empty())
+  claim any all: List<Quotation> {
+    all.flat_map(it => it.pieces) == underlined
+      and result == all.map(it => it.wording(text)).filter(it => not words.spans(it).is_empty())
   }
 
-  parts = quoted.filter_map(span => span.shared_with(underline))
-  join_interrupted(text, parts).filter(quotation => not words.spans(quotation).is_empty())
+  all = join_interrupted(text, quoted.filter_map(span => span.shared_with(underline)))
+  all.map(it => it.wording(text)).filter(it => not words.spans(it).is_empty())
 }
 
-fn join_interrupted(text: Str, parts: [Span]) -> List<Text> {
-  spec pieces = parts.map(part => part.of_text(text))
-  claim result.join(" ") == pieces.join(" ")
+fn join_interrupted(text: Str, parts: [Span]) -> List<Quotation> {
+  claim result.flat_map(it => it.pieces) == parts
 
-  var found = List<Text>()
+  var found = List<Quotation>()
   for i, part in parts {
     invariant found.is_empty() == (i == 0)
-    invariant found.join(" ") == pieces[..i].join(" ")
+    invariant found.flat_map(it => it.pieces) == parts[..i]
 
     if i > 0 and are_one_quotation(text, parts[i - 1], part) {
-      found[found.size - 1].add(" {part.of_text(text)}")
+      found[found.size - 1].pieces.push(part)
     } else {
-      found.push(part.of_text(text))
+      found.push(Quotation { pieces: [part] })
     }
   }
 
@@ -120,10 +144,11 @@ fn are_one_quotation(text: Str, first: Span, second: Span) -> Bool {
 // Whether the pieces have words between them, set off at each end by a comma or a dash, and no
 // sentence ends there.
 fn is_interrupted(text: Str, first: Span, second: Span) -> Bool {
+  if blocks(text[first.end..second.start]).size > 1 { return false }
   stretch = first.joined(second).of_text(text)
   all = words.spans(stretch).map(word => word.shifted(first.start))
   between = all.filter(word => first.end <= word.start and word.end <= second.start)
-  if between.is_empty() or blocks(text[first.end..second.start]).size > 1 { return false }
+  if between.is_empty() { return false }
 
   // The punctuation may be inside the marks, so this looks as far as the nearest quoted words.
   last_quoted = all.last_where(word => word.end <= first.end)

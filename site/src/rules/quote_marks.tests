@@ -166,3 +166,11 @@ test "a paragraph can close one quotation and open the next" {
   expect quotes("“It\n\nfell,” he said. “We\n\nall\n\nran.” So\n\nit was.")
     == ["It\n\nfell,", "We\n\nall\n\nran."]
 }
+
+test "an article's whole quotations are those that underlining all of it gives" (picks: List<u8>) {
+  parts = ["\"", "'", "“", "”", "‘", "’", " ", ", ", "—", ". ", "s", "É", "1", "\n", "\n\n"]
+  text = picks.map(pick => parts[Int(pick) % parts.size]).join("")
+  whole =
+    whole_quotations(text).filter(it => it.has_word_under(text, Span { start: 0, end: text.size }))
+  expect whole.map(it => words.keys(it.wording(text))) == compared(text).map(it => words.keys(it))
+}

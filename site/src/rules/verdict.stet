@@ -50,16 +50,29 @@ pub fn findings(story: Story) -> List<Finding> {
   claim every finding in result { are_origins_of(story, finding.fact, finding.origins) }
   claim every finding in result { compares_each_quote(story, finding) }
 
-  // A claim's quotations are those of the whole article that lie under its own underline.
+  // A claim's quotations are those of the whole article that its own underline has a word of.
+  spec all = quote_marks.whole_quotations(story.text)
   claim every finding in result {
     finding.quotes.map(quote => quote.text)
-      == quote_marks.quotations(story.text, quote_marks.quoted_spans(story.text), finding.fact.span)
+      == all
+        .filter(it => it.has_word_under(story.text, finding.fact.span))
+        .map(it => it.wording(story.text))
   }
 
-  quoted = quote_marks.quoted_spans(story.text)
+  // Underlining less of a quotation never makes it pass.
+  claim every finding in result {
+    every it in all {
+      if finding.verdict == :cleared and it.has_word_under(story.text, finding.fact.span) {
+        is_supported(story, finding.fact, it.wording(story.text))
+      }
+    }
+  }
+
+  quoted = quote_marks.whole_quotations(story.text)
   var found = List<Finding>()
   for i, fact in story.facts {
-    found.push(judge(story, fact, i + 1, quote_marks.quotations(story.text, quoted, fact.span)))
+    touched = quoted.filter(it => it.has_word_under(story.text, fact.span))
+    found.push(judge(story, fact, i + 1, touched.map(it => it.wording(story.text))))
   }
 
   found
@@ -83,9 +96,13 @@ pub spec fn are_origins_of(story: Story, fact: Fact, ends: [SourceId]) -> Bool {
 // A quotation passes just when a supporting excerpt bears it out.
 pub spec fn compares_each_quote(story: Story, finding: Finding) -> Bool {
   every quote in finding.quotes {
-    quote.passes == any link in finding.fact.links {
-      link.stance == :supports and quotation.is_borne_out(quote.text, story.excerpt(link))
-    }
+    quote.passes == is_supported(story, finding.fact, quote.text)
+  }
+}
+
+pub spec fn is_supported(story: Story, fact: Fact, quoted: Str) -> Bool {
+  any link in fact.links {
+    link.stance == :supports and quotation.is_borne_out(quoted, story.excerpt(link))
   }
 }
 

@@ -69,7 +69,7 @@ test "an underline that leaves out the marks is still a quotation" {
   var story = Story("", "He said \"it was safe\" twice.")
   _ = markup.underline(edit story, Span { start: 12, end: 20 })
   _ = cite(edit story, "it was unsafe")
-  expect findings(story)[0].quotes == [Quote { text: "was safe", passes: false }]
+  expect findings(story)[0].quotes == [Quote { text: "it was safe", passes: false }]
 }
 
 test "a word can't hide behind the attribution in the middle of a quotation" {
@@ -375,4 +375,15 @@ test "however little of a quotation is underlined, only the whole of it clears t
     expect finding_for(article, underline, altered).verdict
       == (if is_quoted { :misquoted } else { :cleared })
   }
+}
+
+test "an underline that has only a quotation's punctuation has no quotation" {
+  story = story_of("“We will,” he said, “…pay.”", [",” he said, “…"], "We will never pay.")
+  expect findings(story)[0].quotes == []
+}
+
+test "a quotation can't be shared out between two excerpts" {
+  var story = story_of("“I signed it. I regret it.”", ["I signed it."], "I signed it.")
+  _ = cite(edit story, "I regret it.")
+  expect verdicts(story) == [:misquoted]
 }

@@ -1,4 +1,6 @@
 import test_tabs { css, open_tab }
+import ../rules/helpers { story_of }
+import ../rules/story_file
 
 with test_tabs
 
@@ -44,4 +46,14 @@ test "an interrupted quotation in a saved story is compared and remarked on once
   tab.click("Query sheet")
   expect tab.texts(css(".query li"))
     == ["The quotation matches Ann, word for word.", "It comes firsthand from Ann."]
+}
+
+test "the panel shows all of a quotation that's only partly underlined" {
+  article = "“I signed it. I regret it,” he said."
+  story = story_of(article, ["I signed it."], "I signed it. They say I regret it.")
+  tab = open_tab("/")
+  tab.store(:unsent, "story", story_file.encode(story))
+  tab.click("Claim 1: Quotation differs")
+  expect tab.texts(css(".quote-check li span:first-child")).join(" ") == "I signed it — I regret it"
+  expect tab.texts(css(".word-different")) == ["— They say"]
 }
