@@ -3,7 +3,7 @@
 import ./origins { SourceId }
 import ./span { Span }
 import ./story {
-  Fact, FactId, Link, LinkId, Provenance, Source, SourceKind, Stance, Story, are_apart,
+  Fact, FactId, Link, LinkId, Provenance, Scope, Source, SourceKind, Stance, Story, are_apart,
 }
 
 // Each unanswered contradiction still stands against its claim, unless it's the one that's named.
@@ -19,19 +19,24 @@ pub spec fn keeps_contradictions(before: [Fact], after: [Fact]) -> Bool {
   keeps_contradictions_but(none, before, after)
 }
 
-// Each claim keeps what's recorded of who repeats whom, and stays marked if it was reworded.
+// Each claim keeps its scope and what's recorded of who repeats whom, and stays marked if it was
+// reworded.
 pub spec fn keeps_cautions(before: [Fact], after: [Fact]) -> Bool {
   after.size == before.size and every i, was in before {
-    after[i].provenances == was.provenances and after[i].earlier_wording == was.earlier_wording
+    after[i].scope == was.scope
+      and after[i].provenances == was.provenances
+      and after[i].earlier_wording == was.earlier_wording
   }
 }
 
 // The same, except for how the source that's named knows.
 pub spec fn keeps_overrides_but(named: SourceId, before: [Fact], after: [Fact]) -> Bool {
   after.size == before.size and every i, was in before {
-    after[i].earlier_wording == was.earlier_wording and every id: SourceId {
-      id == named or after[i].provenances.get(id) == was.provenances.get(id)
-    }
+    after[i].scope == was.scope
+      and after[i].earlier_wording == was.earlier_wording
+      and every id: SourceId {
+        id == named or after[i].provenances.get(id) == was.provenances.get(id)
+      }
   }
 }
 
@@ -67,6 +72,19 @@ pub fn set_one_origin_enough(edit story: Story, id: FactId, is_enough: Bool) {
   claim keeps_cautions(old story.facts, story.facts) and story.sources == old story.sources
 
   if edit story.fact(id) is some(fact) { fact.is_one_origin_enough = is_enough }
+}
+
+pub fn set_scope(edit story: Story, id: FactId, scope: Scope) {
+  claim identical(story, Story { ..old story, facts: story.facts })
+  claim story.facts.size == old story.facts.size
+  claim every i, was in old story.facts {
+    identical(story.facts[i], was)
+      or (was.id == id and identical(story.facts[i], Fact { ..was, scope }))
+  }
+
+  claim if story.fact(id) is some(changed) { changed.scope == scope }
+
+  if edit story.fact(id) is some(fact) { fact.scope = scope }
 }
 
 pub fn set_note(edit story: Story, id: FactId, note: Str) {

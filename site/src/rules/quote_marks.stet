@@ -87,7 +87,7 @@ pub fn Quotation.wording(self, text: Str) -> Text {
   @pieces.map(piece => piece.of_text(text)).join(" ")
 }
 
-fn Quotation.word_spans(self, text: Str) -> List<Span> {
+pub fn Quotation.word_spans(self, text: Str) -> List<Span> {
   @pieces.flat_map(piece => words.spans(piece.of_text(text)).map(it => it.shifted(piece.start)))
 }
 
@@ -97,6 +97,11 @@ pub fn Quotation.has_word_under(self, text: Str, underline: Span) -> Bool {
   // Most quotations are nowhere near, and needn't be split into words.
   @pieces.any(piece => piece.overlaps(underline))
     and @word_spans(text).any(word => word.overlaps(underline))
+}
+
+// Whether it has words both under the underline and outside it.
+pub fn Quotation.runs_past(self, text: Str, underline: Span) -> Bool {
+  @has_word_under(text, underline) and @word_spans(text).any(word => not underline.covers(word))
 }
 
 pub fn whole_quotations(text: Str) -> List<Quotation> {

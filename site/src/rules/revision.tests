@@ -262,3 +262,14 @@ test "an edit to a source is noticed just when it's in an excerpt's sentence or 
   expect reframed(story, source, draft.join(gap)).size
     == (if linked - edited is 0 | 1 { 1 } else { 0 })
 }
+
+test "the choice of what to compare stays through a new draft and a redrawn underline" {
+  var story = disputed_story()
+  id = story.facts[0].id
+  markup.set_scope(edit story, id, :all_words)
+  revise_article(edit story, "", "It rained.\n\n{story.text.replace("three", "four")}")
+  redraw(edit story, id, example.place_of("four trustees", story.text))
+  expect story.facts[0].span.of_text(story.text) == "four trustees"
+  expect story.facts.map(fact => fact.scope)
+    == [:all_words, :whole_quotation, :whole_quotation, :whole_quotation]
+}

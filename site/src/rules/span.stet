@@ -21,7 +21,7 @@ pub fn Span.overlaps(self, other: Span) -> Bool { @start < other.end and other.s
 
 pub spec fn Span.has(self, at: Int) -> Bool { @start <= at < @end }
 
-pub spec fn Span.covers(self, other: Span) -> Bool { @start <= other.start and other.end <= @end }
+pub fn Span.covers(self, other: Span) -> Bool { @start <= other.start and other.end <= @end }
 
 // Each span is over before the next one begins.
 pub spec fn are_in_order(spans: [Span]) -> Bool {

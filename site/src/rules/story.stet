@@ -30,6 +30,14 @@ pub type Stance = supports | contradicts
 // Ties a claim to an excerpt. `answer` says why the claim stands despite a contradiction.
 pub data Link { key id: LinkId, source: SourceId, span: Span, stance: Stance, answer: Text = "" }
 
+// Which words of a claim are compared as a quotation. The marks are only a guess, so the checker
+// has a choice, but can't turn the comparison off.
+pub table Scope   | label: Str {
+  whole_quotation | "The whole quotation"
+  quoted_words    | "Only the underlined quoted words"
+  all_words       | "All the underlined words"
+}
+
 // An underlined claim. The code calls it a fact, because `claim` is one of Stet's own words.
 pub data Fact {
   key id: FactId,
@@ -38,6 +46,7 @@ pub data Fact {
   // A witness to one thing may only have heard about another, so these override the sources' own.
   provenances: Map<SourceId, Provenance> = Map(),
   is_one_origin_enough: Bool = false,
+  scope: Scope = :whole_quotation,
   note: Text = "",
   // What the claim said when it was checked, if it has been reworded since.
   earlier_wording: Text? = none,

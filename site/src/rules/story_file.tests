@@ -4,7 +4,7 @@ import ./prose
 import ./revision
 import ./sheet
 import ./span { Span }
-import ./story { FactId, LinkId, Stance }
+import ./story { FactId, LinkId, Scope, Stance }
 
 fn is_refused(damage: fn(edit Story)) -> Bool {
   var story = example.harbor_story()
@@ -31,6 +31,7 @@ type Step =
   | underline(u8)
   | redraw(Id, u8, u8)
   | remove_fact(Id)
+  | set_scope(Id, Scope)
   | link(Id, Who, Stance)
   | unlink(Id)
   | repeat(Who, Who)
@@ -47,6 +48,7 @@ fn apply(edit story: Story, step: Step) {
     :redraw(id, start, size) =>
       revision.redraw(edit story, FactId(id), Span { start: 0, end: size }.shifted(start))
     :remove_fact(id) => markup.remove_fact(edit story, FactId(id))
+    :set_scope(id, scope) => markup.set_scope(edit story, FactId(id), scope)
     :link(id, who, stance) =>
       _ = markup.link(edit story, FactId(id), SourceId(who), Span { start: 0, end: 9 }, stance)
     :unlink(id) => markup.unlink(edit story, LinkId(id))

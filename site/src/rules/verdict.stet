@@ -2,7 +2,7 @@
 import unicode
 import ./origins { SourceId, traces_to }
 import ./quotation
-import ./quote_marks
+import ./quote_marks { Quotation }
 import ./story { Fact, FactId, Link, Story }
 
 // These are in the order of the query sheet.
@@ -23,6 +23,8 @@ pub type Finding {
   pub readonly number: Int,
   pub readonly origins: List<SourceId>,
   pub readonly quotes: List<Quote>,
+  // Whether the checker's choice left some of a quotation's words out of the comparison.
+  pub readonly is_partial: Bool,
   pub readonly verdict: Verdict,
 }
   // A claim with an unanswered contradiction is never cleared.
@@ -50,19 +52,15 @@ pub fn findings(story: Story) -> List<Finding> {
   claim every finding in result { are_origins_of(story, finding.fact, finding.origins) }
   claim every finding in result { compares_each_quote(story, finding) }
 
-  // A claim's quotations are those of the whole article that its own underline has a word of.
   spec all = quote_marks.whole_quotations(story.text)
-  claim every finding in result {
-    finding.quotes.map(quote => quote.text)
-      == all
-        .filter(it => it.has_word_under(story.text, finding.fact.span))
-        .map(it => it.wording(story.text))
-  }
+  claim every finding in result { follows_scope(story.text, all, finding) }
 
-  // Underlining less of a quotation never makes it pass.
+  // Unless the checker chooses otherwise, underlining less of a quotation never makes it pass.
   claim every finding in result {
     every it in all {
-      if finding.verdict == :cleared and it.has_word_under(story.text, finding.fact.span) {
+      if finding.verdict == :cleared
+          and finding.fact.scope == :whole_quotation
+          and it.has_word_under(story.text, finding.fact.span) {
         is_supported(story, finding.fact, it.wording(story.text))
       }
     }
@@ -70,12 +68,30 @@ pub fn findings(story: Story) -> List<Finding> {
 
   quoted = quote_marks.whole_quotations(story.text)
   var found = List<Finding>()
-  for i, fact in story.facts {
-    touched = quoted.filter(it => it.has_word_under(story.text, fact.span))
-    found.push(judge(story, fact, i + 1, touched.map(it => it.wording(story.text))))
+  for i, fact in story.facts { found.push(judge(story, fact, i + 1, quoted)) }
+  found
+}
+
+// What's compared is what the checker chose. It's called partial just when that leaves out a word
+// of a quotation that the underline has a word of.
+pub spec fn follows_scope(text: Str, all: [Quotation], finding: Finding) -> Bool {
+  underline = finding.fact.span
+  compared = finding.quotes.map(quote => quote.text)
+  runs_on = any it in all {
+    (any word in it.word_spans(text) { word.overlaps(underline) })
+      and any word in it.word_spans(text) { not underline.covers(word) }
   }
 
-  found
+  match finding.fact.scope {
+    :whole_quotation => not finding.is_partial
+      and compared
+        == all.filter(it => it.has_word_under(text, underline)).map(it => it.wording(text))
+    :quoted_words => finding.is_partial == runs_on
+      and compared == quote_marks.quotations(text, all.flat_map(it => it.pieces), underline)
+    :all_words => finding.is_partial == runs_on
+      and compared.size == 1
+      and compared[0] == underline.of_text(text)
+  }
 }
 
 // The confirmations are the origins of the supporting excerpts, with none counted twice.
@@ -106,17 +122,15 @@ pub spec fn is_supported(story: Story, fact: Fact, quoted: Str) -> Bool {
   }
 }
 
-fn judge(story: Story, fact: Fact, number: Int, quotations: [Text]) -> Finding {
+fn judge(story: Story, fact: Fact, number: Int, quoted: [Quotation]) -> Finding {
   claim identical(result.fact, fact) and result.number == number
-  claim result.quotes.map(quote => quote.text) == quotations
+  claim follows_scope(story.text, quoted, result)
   claim are_origins_of(story, fact, result.origins)
   claim compares_each_quote(story, result)
 
   ends = origins_of(story, fact)
-  quotes = quotations.map(text => Quote {
-    text,
-    passes: fact.links.any(link => bears_out(story, link, text)),
-  })
+  quotes = to_compare(story.text, quoted, fact)
+    .map(text => Quote { text, passes: fact.links.any(link => bears_out(story, link, text)) })
 
   verdict = verdict_for(
     fact.links.any(link => link.is_unanswered()),
@@ -125,7 +139,18 @@ fn judge(story: Story, fact: Fact, number: Int, quotations: [Text]) -> Finding {
     quotes.all(quote => quote.passes),
     fact.earlier_wording is not none,
   )
-  Finding { fact, number, origins: ends, quotes, verdict }
+  is_partial =
+    fact.scope != :whole_quotation and quoted.any(it => it.runs_past(story.text, fact.span))
+  Finding { fact, number, origins: ends, quotes, is_partial, verdict }
+}
+
+fn to_compare(text: Str, quoted: [Quotation], fact: Fact) -> List<Text> {
+  match fact.scope {
+    :whole_quotation =>
+      quoted.filter(it => it.has_word_under(text, fact.span)).map(it => it.wording(text))
+    :quoted_words => quote_marks.quotations(text, quoted.flat_map(it => it.pieces), fact.span)
+    :all_words => [fact.span.of_text(text)]
+  }
 }
 
 fn origins_of(story: Story, fact: Fact) -> List<SourceId> {

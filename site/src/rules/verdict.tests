@@ -2,7 +2,7 @@ import ./helpers { story_at, story_of }
 import ./markup
 import ./sheet
 import ./span { Span }
-import ./story { LinkId, Stance }
+import ./story { LinkId, Scope, Stance }
 import ./words
 
 fn story_claiming(text: Str) -> Story {
@@ -17,6 +17,13 @@ fn cite(edit story: Story, text: Str, stance: Stance = :supports) -> (SourceId, 
   fact = story.facts[0].id
   link = markup.link(edit story, fact, source, Span { start: 0, end: text.size }, stance)
   (source, link else panic("it fits"))
+}
+
+// The first claim's finding, once the checker has chosen what to compare.
+fn chosen(take story: Story, scope: Scope) -> Finding {
+  id = story.facts[0].id
+  markup.set_scope(edit story, id, scope)
+  findings(story)[0]
 }
 
 fn verdict_of(story: Story) -> Verdict { findings(story)[0].verdict }
@@ -70,6 +77,7 @@ test "an underline that leaves out the marks is still a quotation" {
   _ = markup.underline(edit story, Span { start: 12, end: 20 })
   _ = cite(edit story, "it was unsafe")
   expect findings(story)[0].quotes == [Quote { text: "it was safe", passes: false }]
+  expect chosen(story, :quoted_words).quotes == [Quote { text: "was safe", passes: false }]
 }
 
 test "a word can't hide behind the attribution in the middle of a quotation" {
@@ -386,4 +394,46 @@ test "a quotation can't be shared out between two excerpts" {
   var story = story_of("“I signed it. I regret it.”", ["I signed it."], "I signed it.")
   _ = cite(edit story, "I regret it.")
   expect verdicts(story) == [:misquoted]
+}
+
+test "the checker can compare just the words beside an editor's brackets" {
+  story = story_of("“They was [sic] late,” he said.", ["They was"], "They was late.")
+  expect verdict_of(story) == :misquoted and not findings(story)[0].is_partial
+  finding = chosen(story, :quoted_words)
+  expect finding.verdict == :cleared and finding.is_partial
+}
+
+test "the checker can compare words that have no marks" {
+  article = "We never dumped waste."
+  story = story_of(article, [article], "We dumped waste.")
+  expect verdict_of(story) == :cleared and chosen(story, :quoted_words).quotes == []
+  finding = chosen(story, :all_words)
+  expect finding.verdict == :misquoted and not finding.is_partial
+  expect finding.quotes == [Quote { text: article, passes: false }]
+}
+
+test "each choice compares its own words, and is partial just when quoted ones are left out" (
+  marks: Marks,
+  first: Spoken,
+  interruptions: Interruptions,
+  ends: (u8, u8),
+  scope: Scope,
+) {
+  Quoting { article, pieces } = quoting(marks, first, interruptions)
+  all = words.split(article)
+  (one, other) = (all[Int(ends.0) % all.size], all[Int(ends.1) % all.size])
+  underline = one.span.joined(other.span)
+  quoted = all.filter(word => pieces.any(piece => piece.overlaps(word.span)))
+  both = quoted.filter(word => word.span.overlaps(underline))
+  expected = match scope {
+    :whole_quotation => if both.is_empty() { both } else { quoted }
+    :quoted_words => both
+    :all_words => all.filter(word => word.span.overlaps(underline))
+  }
+
+  finding = chosen(story_at(article, [underline], "No", Span { start: 0, end: 2 }), scope)
+  expect finding.quotes.flat_map(quote => words.keys(quote.text)) == expected.map(word => word.key)
+  expect finding.quotes.size == min(expected.size, 1)
+  expect (finding.verdict == :cleared) == expected.is_empty()
+  expect finding.is_partial == (scope != :whole_quotation and 0 < both.size < quoted.size)
 }
