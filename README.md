@@ -11,7 +11,6 @@ A web page that ties each claim in an article to passages in its sources, and sh
 
 The spec doesn't settle these. The first four can clear a claim wrongly, so they need an answer before a release.
 
-2. **Should the checker be able to say what is or isn't a quotation?** Today the marks decide. Nothing is compared for a block quotation with no marks, one in 『 』, ‹ › or ‚ ‘, or '40 jobs'. Nor can she overrule the page when it takes in too much.
 3. **Should a hyphen, or a mark for feet or inches, count in a quotation?** Today “toxic” passes against “non-toxic”, and 6' against 6". If they counted, “well known” would fail against “well-known”.
 4. **Should an edit to a nearby sentence make a claim Reworded?** Today only its own sentence counts, so the middle of a long quotation stays cleared when its speaker is changed.
 5. **Should a draft ask before it moves a claim to another sentence?** Today it only asks before a cut. If a sentence is replaced, or its words turn up elsewhere, the underline goes there as Reworded, with its contradictions. One that's both moved and edited may be taken for cut.
@@ -24,8 +23,12 @@ It opens on a made-up article that's half checked. Choose **New article** to pas
 1. **Add the sources,** and say which of them only repeat another. You can override that for one claim, since a witness to one thing may only have read about the next.
 2. **Underline a claim.** Click a sentence, drag across some words, or use the keys: Up and Down for a sentence, Left and Right for a word, Shift for more, and then Enter.
 3. **Link excerpts** that support or contradict it. Select them in a source, search for them, or take a suggestion. The page draws each chain to its origin, and sets a quotation over its source's words. If two origins share eight words in a row, it asks whether one repeats the other.
-4. **Send the query sheet,** on paper or as text. **Origins** shows how much rests on each source.
-5. **Paste the next draft** over the article. The underlines follow their words.
+4. **Choose what's compared,** if the marks mislead. Each claim has one of these, and none turns the comparison off. With the last two, the panel and the query sheet say so if a quotation's words were left out.
+   - **The whole quotation,** however little of it is underlined. One excerpt has to bear all of it out. Every claim starts here.
+   - **Only the underlined quoted words,** for an editor's brackets, or when the page takes in too much.
+   - **All the underlined words,** as one quotation, for a block quotation or marks that the page doesn't know.
+5. **Send the query sheet,** on paper or as text. **Origins** shows how much rests on each source.
+6. **Paste the next draft** over the article. The underlines follow their words.
 
 Work is saved as you go, and can be undone. The page holds one article at a time, in the browser's 5 MB or so, and can save it to a file and open it again. If the browser refuses a save, a warning stays up until a later one succeeds, and the work stays on the page, where it can be saved to a file. That work, a form's typing and an answer that isn't recorded are only in memory, so the browser asks before the page is left. A phone may not.
 
@@ -61,8 +64,8 @@ These are only tested:
   - It can still take too few, so read the words that it shows as compared. In single marks, it stops early at an apostrophe that it doesn't know, as in ‘The (workers)’ pay never came.’, or at a possessive before an inner quotation in the same marks. If the opening mark could be an apostrophe, as in ‘Cause or ‘40, and the closing one is in a later paragraph, the first part may be missed.
 - Two quoted pieces are one quotation when there are words between them, those words are set off at each end by a comma or a dash (inside or outside the marks), and no sentence ends between the pieces, as in “If it rains,” she said, “I will go.” How the second piece begins doesn't matter, and a third joins by the same rule. The whole is compared with one excerpt, and is shown once.
   - Pieces also join, even past a sentence's end, if the first ends in a comma inside its marks, and the second follows a comma and begins in lowercase. All others are separate quotations.
-  - The rule has a limit, since punctuation can't always tell one quotation from two. It joins “Yes,” she said, and he replied, “No.” To part those, underline each by itself. It doesn't join “Will I go?” she asked. “Never.” Those can pass in either order, or from two excerpts.
-- An editor's words in brackets, as in “[the mayor] lied”, have to be in the excerpt too, or “I did [not] take it” would pass. To clear such a quotation, underline the words on either side of the brackets.
+  - The rule has a limit, since punctuation can't always tell one quotation from two. It joins “Yes,” she said, and he replied, “No.” To part those, underline each by itself, and compare only the underlined quoted words. It doesn't join “Will I go?” she asked. “Never.” Those can pass in either order, or from two excerpts.
+- An editor's words in brackets, as in “[the mayor] lied”, have to be in the excerpt too, or “I did [not] take it” would pass. To clear such a quotation, underline the words on either side of the brackets, and compare only the underlined quoted words.
 - Selections grow to whole words.
 - An edited claim follows its sentence to a new draft. If the sentences around it have also moved or been cut, it may be taken for cut, or land on other words as reworded. The checker is asked before any claim is cut.
 - A claim stays reworded until the checker accepts the new wording. After an edit, she's shown the whole earlier sentence. Moving a line break only counts as an edit if it's inside the underline.

@@ -41,6 +41,7 @@ fn remarks(story: Story, finding: Finding) -> List<Text> {
   against = finding.fact.links.filter(link => link.stance == :contradicts)
   var found = against.map(link => on_contradiction(story, link))
   for quote in finding.quotes { found.push(on_quote(story, finding, quote)) }
+  if finding.is_partial { found.push(wording.partly_compared) }
   found.push(on_support(story, finding))
   if finding.fact.earlier_wording is some(earlier) {
     found.push("This has to be checked again, since it used to read: {earlier}")

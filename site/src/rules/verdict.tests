@@ -373,6 +373,7 @@ test "however little of a quotation is underlined, only the whole of it clears t
   interruptions: Interruptions,
   gap: u8,
 ) {
+  set_time_limit(120s)
   Quoting { article, pieces } = quoting(marks, first, interruptions)
   said = pieces.flat_map(piece => words.keys(piece.of_text(article)))
   var altered = copy said

@@ -3,6 +3,9 @@ import ./origins { SourceId }
 import ./story { Story }
 import ./verdict { Finding }
 
+pub const partly_compared =
+  "Only part of the quotation was compared. Its words outside the underline weren’t."
+
 // Such as "A, B and C".
 pub fn names(story: Story, sources: [SourceId]) -> Text {
   all: List<Text> = sources.map(id => story.name_of(id))

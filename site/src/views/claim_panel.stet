@@ -9,7 +9,7 @@ import ../state/attention
 import ../state/desk
 import ./icon_button { IconButton }
 import ./claim_origins { ClaimOrigins }
-import ./quote_check { QuoteCheck }
+import ./quote_check { QuoteChecks }
 import ./excerpt_card { ExcerptCard }
 
 pub view ClaimPanel(finding: Finding) {
@@ -26,7 +26,7 @@ pub view ClaimPanel(finding: Finding) {
       <Reworded id={finding.fact.id} earlier={earlier}/>
     }
     <Excerpts finding={finding} stance={:contradicts} title="Contradicted by"/>
-    for i, quote in finding.quotes key i { <QuoteCheck fact={finding.fact} quote={quote}/> }
+    <QuoteChecks finding={finding}/>
     <ClaimOrigins finding={finding}/>
     <Excerpts finding={finding} stance={:supports} title="Supported by"/>
     <label>

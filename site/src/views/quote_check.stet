@@ -1,10 +1,35 @@
-// A quotation, with the source's words under its own.
+// A claim's quotations, with the source's words under their own.
 import ../rules/comparison { Comparison }
-import ../rules/story { Fact }
-import ../rules/verdict { Quote }
+import ../rules/markup
+import ../rules/story { Fact, Scope }
+import ../rules/verdict { Finding, Quote }
+import ../rules/wording
 import ../state/desk
 
-pub view QuoteCheck(fact: Fact, quote: Quote) {
+pub view QuoteChecks(finding: Finding) {
+  fn choose(scope: Scope) {
+    id = finding.fact.id
+    desk.change(story => markup.set_scope(edit story, id, scope))
+  }
+
+  <section>
+    <label>
+      <span class="eyebrow">"Compare word by word"</span>
+      <select value={finding.fact.scope} on.change={choose(value)}>
+        for scope in Scope.all { <option value={scope.name}>{scope.label}</option> }
+      </select>
+    </label>
+    if finding.quotes.is_empty() {
+      <small class="muted">"No quoted words are underlined, so nothing is compared."</small>
+    }
+    if finding.is_partial {
+      <p class="alert warning">{wording.partly_compared}</p>
+    }
+    for i, quote in finding.quotes key i { <QuoteCheck fact={finding.fact} quote={quote}/> }
+  </section>
+}
+
+view QuoteCheck(fact: Fact, quote: Quote) {
   <section class="slip quote-check">
     if quote.passes {
       <h3 class="tone-cleared">"The quotation matches"</h3>

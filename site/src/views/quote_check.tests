@@ -1,4 +1,4 @@
-import test_tabs { css, open_tab }
+import test_tabs { BrowserTab, css, open_tab }
 import ../rules/helpers { story_of }
 import ../rules/story_file
 
@@ -56,4 +56,90 @@ test "the panel shows all of a quotation that's only partly underlined" {
   tab.click("Claim 1: Quotation differs")
   expect tab.texts(css(".quote-check li span:first-child")).join(" ") == "I signed it — I regret it"
   expect tab.texts(css(".word-different")) == ["— They say"]
+}
+
+const choice = "Compare word by word"
+const partial = "Only part of the quotation was compared. Its words outside the underline weren’t."
+
+// Opens a story's only claim, which has the verdict that's named.
+fn open_claim(article: Str, underlined: Str, said: Str, verdict: Str) -> BrowserTab {
+  tab = open_tab("/")
+  tab.store(:unsent, "story", story_file.encode(story_of(article, [underlined], said)))
+  tab.click("Claim 1: {verdict}")
+  tab
+}
+
+fn open_sic() -> BrowserTab {
+  open_claim("“They was [sic] late,” he said.", "They was", "They was late.", "Quotation differs")
+}
+
+type Afterward = nothing | reload | reopened_file | new_draft
+
+test "a claim that's cleared on part of a quotation says so, in its panel and on the sheet" {
+  set_time_limit(120s)
+  tab = open_sic()
+  expect not tab.is_visible(partial)
+  tab.type(choice, "Only the underlined quoted words")
+  match each(Afterward.nothing, Afterward.reload, Afterward.reopened_file, Afterward.new_draft) {
+    :nothing => {}
+    :reload => tab.reload()
+    :reopened_file => {
+      tab.click("Save to a file")
+      tab.type(choice, "The whole quotation")
+      file = tab.downloads()[0]
+      tab.add_file(file.name, "application/json", file.body)
+      tab.type(css("input[type=file]"), file.name)
+      tab.click("Replace it")
+    }
+    :new_draft => {
+      tab.click("Edit the article")
+      tab.press_in("Text", "ctrl+a")
+      tab.paste("Text", "It rained.\n\n{tab.value("Text")}")
+      tab.click("Save the article")
+    }
+  }
+
+  tab.click("Claim 1: Cleared")
+  expect tab.value(choice) == "quoted_words" and tab.is_visible(partial)
+  expect tab.texts(css(".quote-check li span:first-child")) == ["They", "was"]
+  tab.click("Query sheet")
+  tab.click("Copy as text")
+  expect tab.copied() is some(text) and text.contains("\n- {partial}\n")
+  tab.set_printing(true)
+  expect tab.is_visible(partial)
+}
+
+test "the choice of what to compare can be undone" {
+  tab = open_sic()
+  tab.type(choice, "Only the underlined quoted words")
+  expect tab.is_visible("Claim 1: Cleared")
+  tab.click("Undo")
+  expect tab.is_visible("Claim 1: Quotation differs") and tab.value(choice) == "whole_quotation"
+  expect not tab.is_visible(partial)
+}
+
+test "a block quotation is compared once the checker chooses all its words" {
+  article = "We never dumped waste."
+  tab = open_claim(article, article, "We dumped waste.", "Cleared")
+  expect tab.count(css(".quote-check")) == 0
+  expect tab.is_visible("No quoted words are underlined, so nothing is compared.")
+  tab.type(choice, "All the underlined words")
+  expect tab.is_visible("Claim 1: Quotation differs") and not tab.is_visible(partial)
+  tab.click("Query sheet")
+  expect tab.has_text(css(".query li"), "the quotation adds “never”.")
+}
+
+test "comparing all the underlined words is partial if their quotation runs on" {
+  tab = open_sic()
+  tab.type(choice, "All the underlined words")
+  expect tab.is_visible("Claim 1: Cleared") and tab.is_visible(partial)
+  tab.click("Query sheet")
+  expect tab.is_visible(partial)
+}
+
+test "a story that was saved before there was a choice starts at the whole quotation" {
+  tab = open_tab("/")
+  tab.store(:unsent, "story", saved_story("If it rains I will go."))
+  tab.click("Claim 1: Cleared")
+  expect tab.value(choice) == "whole_quotation"
 }
