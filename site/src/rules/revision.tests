@@ -1,4 +1,5 @@
 import ./example
+import ./helpers { story_of }
 import ./markup
 import ./verdict
 
@@ -272,4 +273,19 @@ test "the choice of what to compare stays through a new draft and a redrawn unde
   expect story.facts[0].span.of_text(story.text) == "four trustees"
   expect story.facts.map(fact => fact.scope)
     == [:all_words, :whole_quotation, :whole_quotation, :whole_quotation]
+}
+
+test "the middle of a quotation is checked again if its speaker changes" {
+  spoken = "“We tested it. It was safe. We swam,” Bell said."
+  article = "It rained. {spoken} The mill closed."
+  (part, replacement, expected) = each(
+    ("Bell", "Cole", verdict.Verdict.reworded),
+    ("rained", "snowed", verdict.Verdict.cleared),
+    ("closed", "opened", verdict.Verdict.cleared),
+  )
+  var story = story_of(article, ["It was safe."], "We tested it. It was safe. We swam.")
+  expect verdict.findings(story)[0].verdict == :cleared
+  revise_article(edit story, "", article.replace(part, replacement))
+  expect verdict.findings(story)[0].verdict == expected
+  if expected == :reworded { expect story.facts[0].earlier_wording == spoken }
 }
