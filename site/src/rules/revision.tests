@@ -1,7 +1,9 @@
 import ./example
 import ./helpers { story_of }
 import ./markup
+import ./story { Scope }
 import ./verdict
+import ./words
 
 // Returns what's underlined afterward, with a star on each claim that has to be checked again.
 fn revised(before: Str, underlined: [Str], after: Str) -> List<Text> {
@@ -288,4 +290,36 @@ test "the middle of a quotation is checked again if its speaker changes" {
   revise_article(edit story, "", article.replace(part, replacement))
   expect verdict.findings(story)[0].verdict == expected
   if expected == :reworded { expect story.facts[0].earlier_wording == spoken }
+}
+
+// The sentences that one quotation runs over, in which just the quoted words end in capitals.
+const long_quotations: List<List<Text>> = [
+  ["Bell said, “WE TESTED.", "THAT HELD.", "KIDS SWAM,” and left."],
+  ["‘WE TESTED.", "THAT HELD,’ Bell said, ‘FOR NOW.", "KIDS SWAM.’"],
+  ["\"WE TESTED.", "\n\nTHAT HELD.", "KIDS SWAM,\" Bell said."],
+  ["“WE TESTED,” Bell said.", "Then he added, “anD SWAM.”"],
+  ["« WE TESTED.", "KIDS SWAM.", "» Bell said."],
+]
+
+test "an edit counts just in a claim's own sentence, or in those of a quotation that it's part of" {
+  set_time_limit(120s)
+  scope = each(Scope.whole_quotation, Scope.quoted_words, Scope.all_words)
+  sentences =
+    ["Rain fell."] + long_quotations[each(0..long_quotations.size)] + ["Mills “shut” later."]
+  article = sentences.join(" ")
+  all = List
+    .filled_by(sentences.size, i => i)
+    .flat_map(i => words.spans(sentences[i]).map(word => (i, word.of_text(sentences[i]))))
+  spans = words.spans(article)
+  for u, (claimed, underlined) in all {
+    is_quoted = underlined.bytes[underlined.size - 1] is 'A'..='Z'
+    for e, (edited, _) in all {
+      var story = Story("", article)
+      id = markup.underline(edit story, spans[u]) else panic("it fits")
+      markup.set_scope(edit story, id, scope)
+      revise_article(edit story, "", "{article[..spans[e].end]} too{article[spans[e].end..]}")
+      counts = edited == claimed or (is_quoted and 0 < edited < sentences.size - 1)
+      expect (story.facts[0].earlier_wording is not none) == counts
+    }
+  }
 }
