@@ -12,7 +12,6 @@ A web page that ties each claim in an article to passages in its sources, and sh
 The spec doesn't settle these. The first four can clear a claim wrongly, so they need an answer before a release.
 
 3. **Should a hyphen, or a mark for feet or inches, count in a quotation?** Today “toxic” passes against “non-toxic”, and 6' against 6". If they counted, “well known” would fail against “well-known”.
-4. **Should an edit to a nearby sentence make a claim Reworded?** Today only its own sentence counts, so the middle of a long quotation stays cleared when its speaker is changed.
 5. **Should a draft ask before it moves a claim to another sentence?** Today it only asks before a cut. If a sentence is replaced, or its words turn up elsewhere, the underline goes there as Reworded, with its contradictions. One that's both moved and edited may be taken for cut.
 6. **Does any text answer a contradiction?** Today anything but spaces does, even “?” or a character that doesn't show.
 
@@ -44,7 +43,7 @@ These are proved, for calls that return:
   - **Splitting.** Every letter and digit is in a word, and a run of them is never cut in two, except that each wide character, as in Chinese, is a word. A quotation is parted just at its ellipses, and loses no word there. Which punctuation and signs count, and which spellings are the same word, are only tested.
 - **A claim is cleared just when** every contradiction is answered, every quotation passes, it isn't marked as reworded, and it has two origins. One will do if the checker says so, as for a speaker's own words.
 - **The query sheet has every claim,** with the contradicted ones first, then those with too few origins, and the cleared ones last.
-- **A claim that's carried to a new draft keeps its excerpts, contradictions and answers.** It's marked as reworded just when it already was, or its words or its sentence have changed. Finding the sentence is only tested. If its words come just once in each draft, as whole words, an underline still touches them. That it's this claim's, and where any other claim goes, are only tested.
+- **A claim that's carried to a new draft keeps its excerpts, contradictions and answers.** It's marked as reworded just when it already was, or its words or its sentence have changed. If it takes in any word of a quotation in marks, whatever its choice, its sentence reaches from the start of the one where that opens to the end of the one where it closes. Finding the sentences is only tested. If its words come just once in each draft, as whole words, an underline still touches them. That it's this claim's, and where any other claim goes, are only tested.
 - **A redrawn underline keeps its excerpts,** and is marked as reworded.
 - **Editing a source never changes an excerpt's words,** its stance or its answer. A new text is refused only if a linked excerpt isn't in it as whole words, and then nothing changes. Widening a passage to whole words is only tested.
 - **Who repeats whom is recorded as the checker gives it,** for a source or for one claim, if both sources exist and differ. Linking, answering, writing a note or removing a source changes it for no other source, and takes away no claim's mark as reworded.

@@ -2,6 +2,7 @@
 import diff
 import ./origins { SourceId }
 import ./prose
+import ./quote_marks { Quotation }
 import ./span { Span }
 import ./story { Fact, FactId, Link, Source, SourceKind, Story, are_apart }
 
@@ -21,6 +22,8 @@ pub fn revise_article(edit story: Story, title: Str, text: Str) {
 
   changes = edits(story.text, text)
   (old_sentences, new_sentences) = (prose.whole_sentences(story.text), prose.whole_sentences(text))
+  (old_quoted, new_quoted) =
+    (quote_marks.whole_quotations(story.text), quote_marks.whole_quotations(text))
 
   // Claims that can be found word for word get their places first, wherever they've moved to.
   var kept = List<Fact>()
@@ -35,9 +38,9 @@ pub fn revise_article(edit story: Story, title: Str, text: Str) {
 
     guess = only_place(fact.span, story.text, text) else carried(fact.span, changes)
     span = free_part(guess, text, kept) else continue
-    context = surroundings(fact.span, story.text, old_sentences)
+    context = surroundings(reach(fact.span, story.text, old_quoted), story.text, old_sentences)
     is_same = fact.span.of_text(story.text) == span.of_text(text)
-      and context == surroundings(span, text, new_sentences)
+      and context == surroundings(reach(span, text, new_quoted), text, new_sentences)
     var moved = Fact { ..fact, span }
     if not is_same and moved.earlier_wording is none { moved.earlier_wording = context }
     kept.push(moved)
@@ -49,9 +52,9 @@ pub fn revise_article(edit story: Story, title: Str, text: Str) {
 // The claim keeps its excerpts, contradictions and answers. It's marked as reworded just when it
 // already was, or its words or its sentences have changed.
 pub spec fn is_carried_over(was: Fact, before: Str, fact: Fact, after: Str) -> Bool {
-  sentences = surroundings(was.span, before, prose.whole_sentences(before))
-  has_changed = was.span.of_text(before) != fact.span.of_text(after)
-    or sentences != surroundings(fact.span, after, prose.whole_sentences(after))
+  sentences = sentences_of(was, before)
+  has_changed =
+    was.span.of_text(before) != fact.span.of_text(after) or sentences != sentences_of(fact, after)
   has_same_record(was, fact)
     and if was.earlier_wording is none and has_changed {
       fact.earlier_wording == sentences
@@ -59,6 +62,36 @@ pub spec fn is_carried_over(was: Fact, before: Str, fact: Fact, after: Str) -> B
       fact.earlier_wording == was.earlier_wording
     }
 }
+
+pub spec fn sentences_of(fact: Fact, text: Str) -> Text {
+  surroundings(
+    reach(fact.span, text, quote_marks.whole_quotations(text)),
+    text,
+    prose.whole_sentences(text),
+  )
+}
+
+// An underline, widened to the marks of each quotation that it has a word of, since the speaker may
+// be named at either end.
+fn reach(underline: Span, text: Str, quoted: [Quotation]) -> Span {
+  spec marked = quoted
+    .filter(it => it.has_word_under(text, underline))
+    .flat_map(it => it.pieces)
+    .map(piece => with_marks(piece))
+  claim result.covers(underline) and every piece in marked { result.covers(piece) }
+  claim result.start == underline.start or any piece in marked { piece.start == result.start }
+  claim result.end == underline.end or any piece in marked { piece.end == result.end }
+
+  var span = underline
+  for piece in quoted.filter(it => it.has_word_under(text, underline)).flat_map(it => it.pieces) {
+    span = span.joined(with_marks(piece))
+  }
+
+  span
+}
+
+// A byte of each mark is enough to overlap the sentence that it's in.
+fn with_marks(piece: Span) -> Span { Span { start: max(piece.start - 1, 0), end: piece.end + 1 } }
 
 pub spec fn has_same_record(was: Fact, fact: Fact) -> Bool {
   identical(fact, Fact { ..was, span: fact.span, earlier_wording: fact.earlier_wording })

@@ -87,12 +87,12 @@ table Gap      | text: Str {
   padded_break | " \n  "
 }
 
-table Ending  | stop: Str | gap: Str {
-  full_stop   | "."       | " "
-  at_line_end | "."       | "\n"
-  question    | "?”"      | "\n"
-  paragraph   | "!"       | "\n\n"
-  heading     | ""        | "\n \n"
+table Ending  | mark: Str | stop: Str | gap: Str {
+  full_stop   | ""        | "."       | " "
+  at_line_end | ""        | "."       | "\n"
+  question    | "“"       | "?”"      | "\n"
+  paragraph   | ""        | "!"       | "\n\n"
+  heading     | ""        | ""        | "\n \n"
 }
 
 type Rewrite = adds | replaces | drops
@@ -109,12 +109,13 @@ const drawn_sentences: List<List<Text>> = [
 fn laid_out(sentences: [List<Text>], endings: [Ending], gaps: [Gap]) -> Text {
   var text = ""
   for i, sentence in sentences {
+    ending = endings.get(i) else Ending.at_line_end
+    text.add(ending.mark)
     for j, word in sentence {
       if j > 0 { text.add((gaps.get(4 * i + j - 1) else Gap.line_break).text) }
       text.add(word)
     }
 
-    ending = endings.get(i) else Ending.at_line_end
     text.add("{ending.stop}{ending.gap}")
   }
 
@@ -147,8 +148,9 @@ test "wherever either draft's lines break, a claim is reworded just when its sen
   if story.facts.is_empty() {
     expect not story.text.contains(word)
   } else if edited == claimed {
-    stop = (endings.get(claimed) else Ending.at_line_end).stop
-    expect story.facts[0].earlier_wording == "{drawn_sentences[claimed].join(" ")}{stop}"
+    ending = endings.get(claimed) else Ending.at_line_end
+    expect story.facts[0].earlier_wording
+      == "{ending.mark}{drawn_sentences[claimed].join(" ")}{ending.stop}"
   } else {
     expect story.facts[0].earlier_wording is none
   }
@@ -298,6 +300,7 @@ const long_quotations: List<List<Text>> = [
   ["‘WE TESTED.", "THAT HELD,’ Bell said, ‘FOR NOW.", "KIDS SWAM.’"],
   ["\"WE TESTED.", "\n\nTHAT HELD.", "KIDS SWAM,\" Bell said."],
   ["“WE TESTED,” Bell said.", "Then he added, “anD SWAM.”"],
+  ["\n\nTHAT HELD.", "KIDS SWAM,” Bell said."],
   ["« WE TESTED.", "KIDS SWAM.", "» Bell said."],
 ]
 
