@@ -1,3 +1,4 @@
+import ./example { place_of }
 import ./helpers { story_at, story_of }
 import ./markup
 import ./sheet
@@ -437,4 +438,25 @@ test "each choice compares its own words, and is partial just when quoted ones a
   expect finding.quotes.size == min(expected.size, 1)
   expect (finding.verdict == :cleared) == expected.is_empty()
   expect finding.is_partial == (scope != :whole_quotation and 0 < both.size < quoted.size)
+}
+
+test "half of a hyphenated word doesn't bear a quotation out" {
+  expect judged("“toxic”", ["It is non-toxic."]) == :misquoted
+  expect judged("“sugar”", ["sugar-free"]) == :misquoted
+  expect judged("“It is … toxic”", ["It is non-toxic."]) == :misquoted
+  expect judged("“toxic”", ["One is non-toxic and one is toxic."]) == :cleared
+}
+
+test "half of a hyphenated word doesn't pass for being all that was selected" {
+  (article, said) = ("“toxic”", "It is non-toxic.")
+  story = story_at(article, [place_of(article, article)], said, place_of("toxic", said))
+  expect verdict_of(story) == :misquoted
+}
+
+test "elsewhere a hyphen doesn't matter, and a dash joins nothing" {
+  expect judged("“well known”", ["well-known"]) == :cleared
+  expect judged("“well-known”", ["well known"]) == :cleared
+  for dash in ["--", "—", " - "] {
+    expect judged("“safe”", ["It is safe{dash}I tested it."]) == :cleared
+  }
 }
