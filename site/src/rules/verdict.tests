@@ -460,3 +460,48 @@ test "elsewhere a hyphen doesn't matter, and a dash joins nothing" {
     expect judged("“safe”", ["It is safe{dash}I tested it."]) == :cleared
   }
 }
+
+// What can lie between two words of a source, and whether it makes one word of them.
+table Gap          | text: Str   | joins: Bool {
+  space            | " "         | false
+  hyphen           | "-"         | true
+  true_hyphen      | "\u{2010}"  | true
+  unbroken_hyphen  | "\u{2011}"  | true
+  wide_hyphen      | "\u{ff0d}"  | true
+  with_word_joiner | "-\u{2060}" | true
+  with_soft_hyphen | "\u{ad}-"   | true
+  two_hyphens      | "--"        | false
+  spaced_hyphen    | " - "       | false
+  hanging_hyphen   | "- "        | false
+  en_dash          | "–"         | false
+  em_dash          | "—"         | false
+}
+
+// Four different words, with three gaps between them.
+const hyphenable: List<Text> = ["19", "cafe\u{301}", "όχι", "我"]
+
+test "a quotation fails just when it begins, ends or meets an ellipsis at a joining hyphen" (
+  gaps: (Gap, Gap, Gap),
+  is_narrowly_selected: Bool,
+) {
+  between = [gaps.0, gaps.1, gaps.2]
+  var said = copy hyphenable[0]
+  for i, gap in between { said.add("{gap.text}{hyphenable[i + 1]}") }
+
+  // Each bit says whether one of the words is quoted.
+  for bits in 1..16 {
+    is_quoted = List.filled_by(4, i => (bits >> i) & 1 == 1)
+    shown: List<Text> = List.filled_by(4, i => if is_quoted[i] { hyphenable[i] } else { "…" })
+    article = "“{shown.join(" ")}”"
+    places = shown.filter(word => word != "…").map(word => place_of(word, said))
+    excerpt = if is_narrowly_selected {
+      places[0].joined(places[places.size - 1])
+    } else {
+      place_of(said, said)
+    }
+
+    story = story_at(article, [place_of(article, article)], said, excerpt)
+    splits_word = [0, 1, 2].any(i => between[i].joins and is_quoted[i] != is_quoted[i + 1])
+    expect verdict_of(story) == (if splits_word { :misquoted } else { :cleared })
+  }
+}
