@@ -11,7 +11,6 @@ A web page that ties each claim in an article to passages in its sources, and sh
 
 The spec doesn't settle these. The first four can clear a claim wrongly, so they need an answer before a release.
 
-3. **Should a hyphen, or a mark for feet or inches, count in a quotation?** Today “toxic” passes against “non-toxic”, and 6' against 6". If they counted, “well known” would fail against “well-known”.
 5. **Should a draft ask before it moves a claim to another sentence?** Today it only asks before a cut. If a sentence is replaced, or its words turn up elsewhere, the underline goes there as Reworded, with its contradictions. One that's both moved and edited may be taken for cut.
 6. **Does any text answer a contradiction?** Today anything but spaces does, even “?” or a character that doesn't show.
 
@@ -37,7 +36,7 @@ These are proved, for calls that return:
 
 - **Sources that trace back to one origin count as one confirmation.** A claim's confirmations are exactly the origins that its supporting excerpts lead to, each counted once. Sources that repeat each other in a circle lead to none.
 - **A claim with an unanswered contradiction is never judged cleared,** in the markup or on the query sheet. A blank answer is no answer.
-- **A quotation passes only when its words appear in that order in a supporting excerpt,** side by side except at an ellipsis. When they do, it always passes. An underline that takes in any word of a quotation is judged on all of it, against one excerpt. These steps lead there:
+- **A quotation passes only when its words appear in that order in a supporting excerpt,** side by side except at an ellipsis. It can't begin, end or meet an ellipsis inside a hyphenated word of the source, even if the excerpt has only that half. Otherwise it always passes. Which hyphens join two words is only tested. An underline that takes in any word of a quotation is judged on all of it, against one excerpt. These steps lead there:
   - **Finding.** Within a paragraph, an opening “, „, « or 「 is never passed over, and nor is a " with a space before it and none after. That leaves out “ and " after a „, and « after a », which may be closing marks. A quotation stops only at a mark that could close one, before a line that begins with a mark, or with its paragraph. Paragraphs that one quotation runs over count as one. Finding the paragraphs, opening at any other mark, and choosing among closing marks are only tested.
   - **Joining.** All the quoted text is kept, in order. Which pieces make one quotation is only tested.
   - **Splitting.** Every letter and digit is in a word, and a run of them is never cut in two, except that each wide character, as in Chinese, is a word. A quotation is parted just at its ellipses, and loses no word there. Which punctuation and signs count, and which spellings are the same word, are only tested.
@@ -57,6 +56,7 @@ These are only tested:
 
 - All that the page draws, including each verdict, diagram and count, and the sentences of the query sheet.
 - Capitals and punctuation don't matter in a quotation. Accents do, and so do a figure's point, sign and unit, though not the marks for feet and inches. A minus can be a hyphen or an en dash, an apostrophe can be a look-alike such as ‘, and a soft hyphen is ignored. A sign such as $ or % is a word, so a quotation can begin after one or end before one.
+- A hyphen joins two words of a source if it's single, with a letter or digit on each side. So “toxic” fails against “non-toxic”, but “well known” passes against “well-known”. A dash or a minus joins nothing, and nor does a hyphen at the end of a line.
 - The marks that are known are “ ”, " ", ‘ ’, ' ', „ “, « », » « and 「 」. A straight single mark before two digits is taken for an apostrophe, as in '09, unless its quotation is interrupted or its closing mark doesn't look like one too, as it does in '40 jobs'.
   - The marks in 'em, ‘90s, ol’, Bros.’, workers’ and 6½” don't cut a quotation short. In doubt, the page mostly takes in too many words, which holds a claim back, as in ‘low’ pay at the Smiths’.
   - A quotation runs on past blank lines, as at a page break, if its closing mark comes before another like it opens. The paragraphs of a speech, which each begin with a mark, are compared separately.

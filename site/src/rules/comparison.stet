@@ -2,7 +2,9 @@
 // quotation.stet.
 import diff
 import ./origins { SourceId }
+import ./prose
 import ./quotation { Phrase }
+import ./span { Span }
 import ./story { Fact, Story }
 import ./words { Word }
 
@@ -15,21 +17,52 @@ pub data Comparison { source: SourceId, columns: List<Column> }
 
 // Compares a quotation with the supporting excerpt that bears it out, or else comes nearest.
 pub fn nearest(story: Story, fact: Fact, quoted: Str) -> Comparison? {
-  all = fact.supporting()
-    .map(link => Comparison { source: link.source, columns: compare(quoted, story.excerpt(link)) })
+  all = fact.supporting().map(link => Comparison {
+    source: link.source,
+    columns: compare(quoted, story.text_of(link.source), link.span),
+  })
+
   all.max_by(it => (it.count(:different) == 0, it.count(:same)))
 }
 
 pub fn Comparison.count(self, kind: Kind) -> Int { @columns.count(column => column.kind == kind) }
 
-pub fn compare(quoted: Str, excerpt: Str) -> List<Column> {
-  phrases = quotation.phrases(quoted)
-  ours = spellings(quoted)
-  (theirs, keys) = (spellings(excerpt), words.keys(excerpt))
-  match quotation.place(phrases, keys) {
-    some(starts) => columns(ours, theirs, placed_pairs(phrases, starts), :cut)
-    none => columns(ours, theirs, likely_pairs(phrases.flat_map(it => it), keys), :different)
+pub fn compare(quoted: Str, source: Str, excerpt: Span) -> List<Column> {
+  (phrases, said) = (quotation.phrases(quoted), excerpt.of_text(source))
+  (ours, theirs, keys) = (spellings(quoted), spellings(said), words.keys(said))
+
+  // If only a hyphen keeps the quotation from passing, its words can still be lined up.
+  joints = quotation.joints(source, excerpt)
+  placed = quotation.place(phrases, keys, joints) else quotation.place(phrases, keys, [])
+  if placed is some(starts) {
+    wholes = halved(phrases, starts, source, excerpt)
+    return columns(ours, theirs, placed_pairs(phrases, starts), :cut, wholes)
   }
+
+  columns(ours, theirs, likely_pairs(phrases.flat_map(it => it), keys), :different, Map())
+}
+
+// Where a phrase takes only half of a hyphenated word, the whole word, by its place in the excerpt.
+fn halved(phrases: [Phrase], starts: [Size], source: Str, excerpt: Span) -> Map<Size, Text> {
+  said = words.spans(excerpt.of_text(source)).map(word => word.shifted(excerpt.start))
+  var found = Map<Size, Text>()
+  for i, phrase in phrases {
+    (first, last) = (starts[i], starts[i] + phrase.size - 1)
+    for at in first..=last {
+      var word = said[at]
+      if at == first {
+        word = Span { ..word, start: prose.hyphenated(source, word).start }
+      }
+
+      if at == last {
+        word = Span { ..word, end: prose.hyphenated(source, word).end }
+      }
+
+      if word != said[at] { found[at] = word.of_text(source) }
+    }
+  }
+
+  found
 }
 
 fn spellings(text: Str) -> List<Text> { words.spans(text).map(span => span.of_text(text)) }
@@ -65,14 +98,24 @@ fn pairs_from(ours: [Text], theirs: [Text], start: Size) -> List<(Size, Size)> {
   pairs
 }
 
-fn columns(ours: [Text], theirs: [Text], pairs: [(Size, Size)], between: Kind) -> List<Column> {
+fn columns(
+  ours: [Text],
+  theirs: [Text],
+  pairs: [(Size, Size)],
+  between: Kind,
+  wholes: Map<Size, Text>,
+) -> List<Column> {
   var found = List<Column>(), our_from = 0
 
   // Words that differ at either end are set against as many of the excerpt's.
   var their_from = if pairs.first() is some(first) { max(0, first.1 - first.0) } else { 0 }
   for (our_at, their_at) in pairs {
     found.push(column(between, ours[our_from..our_at], theirs[their_from..their_at]))
-    found.push(Column { kind: :same, quoted: ours[our_at], said: theirs[their_at] })
+    found.push(match wholes.get(their_at) {
+      some(whole) => Column { kind: :different, quoted: ours[our_at], said: whole }
+      none => Column { kind: :same, quoted: ours[our_at], said: theirs[their_at] }
+    })
+
     (our_from, their_from) = (our_at + 1, their_at + 1)
   }
 

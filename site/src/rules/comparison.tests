@@ -1,5 +1,5 @@
 fn lined_up(quoted: Str, excerpt: Str) -> Text {
-  compare(quoted, excerpt)
+  compare(quoted, excerpt, Span { start: 0, end: excerpt.size })
     .map(it => match it.kind {
       :same => "{it.quoted}"
       :different => "[{it.quoted}/{it.said}]"
@@ -36,7 +36,29 @@ test "every quoted word is shown, with a difference just when it fails" (
   theirs: List<Token>,
 ) {
   (quoted, excerpt) = (spoken(ours), spoken(theirs))
-  found = compare(quoted, excerpt)
+  all = Span { start: 0, end: excerpt.size }
+  found = compare(quoted, excerpt, all)
   expect found.flat_map(it => words.keys(it.quoted)) == words.keys(quoted)
-  expect found.all(it => it.kind != :different) == quotation.passes(quoted, excerpt)
+  expect found.all(it => it.kind != :different) == quotation.passes_in(quoted, excerpt, all)
+}
+
+test "half of a hyphenated word is set against the whole of it" {
+  expect lined_up("is sugar", "It is sugar-free") == "is [sugar/sugar-free]"
+  expect lined_up("It is … toxic", "It is non-toxic") == "It is (non) [toxic/non-toxic]"
+  expect lined_up("the art", "a state-of-the-art mill") == "[the/state-of-the] art"
+  expect lined_up("toxic", "non-toxic or toxic") == "toxic"
+}
+
+test "with hyphens in and around the excerpt, a difference is still shown just when it fails" (
+  ours: List<Token>,
+  theirs: List<(Token, Bool)>,
+  ends: (u8, u8),
+) {
+  quoted = "{spoken(ours[..min(ours.size, 2)])} red"
+  source = "red-{theirs.map(((token, joins)) => "{spoken([token])}{if joins { "-" } else { " " }}").join("")}blue"
+  all = words.spans(source)
+  excerpt = all[Int(ends.0) % all.size].joined(all[Int(ends.1) % all.size])
+  found = compare(quoted, source, excerpt)
+  expect found.flat_map(it => words.keys(it.quoted)) == words.keys(quoted)
+  expect found.all(it => it.kind != :different) == quotation.passes_in(quoted, source, excerpt)
 }

@@ -1,7 +1,9 @@
 // Decides whether an excerpt bears out a direct quotation.
 //
 // The words have to be there in order, and side by side unless an ellipsis admits to a cut. Order
-// alone would let "I did take it" pass against "I did not take it".
+// alone would let "I did take it" pass against "I did not take it". Nor can they stop in the
+// middle of a hyphenated word, or "toxic" would pass against "non-toxic".
+import ./span { Span }
 import ./words { Word }
 
 const ellipses: List<Text> = ["…", "...", ". . .", ".\u{a0}.\u{a0}.", ". .\u{a0}.", ".\u{a0}. ."]
@@ -53,27 +55,48 @@ pub spec fn follows_ellipsis(quotation: Str, all: [Word], at: Int) -> Bool {
     and any ellipsis in ellipses { quotation.bytes[from..to].contains(ellipsis) }
 }
 
-pub fn passes(quotation: Str, excerpt: Str) -> Bool {
-  claim result == is_borne_out(quotation, excerpt)
+// This needs the whole source, since the excerpt may itself be half of a hyphenated word.
+pub fn passes_in(quotation: Str, source: Str, excerpt: Span) -> Bool {
+  claim result == is_borne_out(quotation, source, excerpt)
 
-  place(phrases(quotation), words.keys(excerpt)) is not none
+  place(phrases(quotation), words.keys(excerpt.of_text(source)), joints(source, excerpt))
+    is not none
+}
+
+// The gaps that are inside a hyphenated word. Gap 0 is before the excerpt's first word, and the
+// last is after its last.
+pub fn joints(source: Str, excerpt: Span) -> List<Size> {
+  spec said = words.spans(excerpt.of_text(source))
+  claim every gap: Size {
+    result.has(gap)
+      == ((gap < said.size and words.is_at_hyphen(source, excerpt.start + said[gap].start))
+        or (0 < gap <= said.size and words.is_at_hyphen(source, excerpt.start + said[gap - 1].end)))
+  }
+
+  var found = List<Size>()
+  for i, word in words.spans(excerpt.of_text(source)) {
+    if words.is_at_hyphen(source, excerpt.start + word.start) { found.push(i) }
+    if words.is_at_hyphen(source, excerpt.start + word.end) { found.push(i + 1) }
+  }
+
+  found
 }
 
 // Where each phrase starts among the words that were said, if they can all be found in order.
-pub fn place(quoted: [Phrase], said: [Text]) -> List<Size>? {
-  claim if result is some(starts) { appear_at(quoted, said, starts) }
+pub fn place(quoted: [Phrase], said: [Text], joined: [Size]) -> List<Size>? {
+  claim if result is some(starts) { appear_at(quoted, said, joined, starts) }
   claim if result is none {
-    every starts: List<Size> { not appear_at(quoted, said, starts) }
+    every starts: List<Size> { not appear_at(quoted, said, joined, starts) }
   }
 
   var found = List<Size>(), from: Size = 0
   for i, phrase in quoted {
     // Taking the earliest match leaves the most room for the phrases that follow.
     invariant every starts: List<Size> {
-      if i < quoted.size and appear_at(quoted, said, starts) { from <= starts[i] }
+      if i < quoted.size and appear_at(quoted, said, joined, starts) { from <= starts[i] }
     }
 
-    start = find_phrase(phrase, said, from) else return none
+    start = find_phrase(phrase, said, joined, from) else return none
     found.push(start)
     from = start + phrase.size
   }
@@ -81,30 +104,47 @@ pub fn place(quoted: [Phrase], said: [Text]) -> List<Size>? {
   found
 }
 
-fn find_phrase(phrase: [Text], said: [Text], from: Size) -> Size? {
-  claim if result is some(start) { from <= start and is_at(phrase, said, start) }
+fn find_phrase(phrase: [Text], said: [Text], joined: [Size], from: Size) -> Size? {
+  claim if result is some(start) { from <= start and is_at(phrase, said, joined, start) }
   claim every other: Size {
-    if from <= other and is_at(phrase, said, other) { result is some(start) and start <= other }
+    if from <= other and is_at(phrase, said, joined, other) {
+      result is some(start) and start <= other
+    }
   }
 
   for start in from..=said.size - phrase.size {
-    if said[start..start + phrase.size] == phrase { return start }
+    if said[start..start + phrase.size] == phrase
+        and not joined.has(start)
+        and not joined.has(start + phrase.size) {
+      return start
+    }
   }
 
   none
 }
 
-pub spec fn is_borne_out(quotation: Str, excerpt: Str) -> Bool {
-  any starts: List<Size> { appear_at(phrases(quotation), words.keys(excerpt), starts) }
+pub spec fn is_borne_out(quotation: Str, source: Str, excerpt: Span) -> Bool {
+  any starts: List<Size> {
+    appear_at(
+      phrases(quotation),
+      words.keys(excerpt.of_text(source)),
+      joints(source, excerpt),
+      starts,
+    )
+  }
 }
 
-// Each phrase is at its start, word for word, and is over before the next one begins.
-pub spec fn appear_at(quoted: [Phrase], said: [Text], starts: [Size]) -> Bool {
+// Each phrase is at its start, word for word, and is over before the next one begins. None begins
+// or ends inside a hyphenated word.
+pub spec fn appear_at(quoted: [Phrase], said: [Text], joined: [Size], starts: [Size]) -> Bool {
   starts.size == quoted.size
-    and (every i in 0..quoted.size { is_at(quoted[i], said, starts[i]) })
+    and (every i in 0..quoted.size { is_at(quoted[i], said, joined, starts[i]) })
     and (every i in 1..quoted.size { starts[i - 1] + quoted[i - 1].size <= starts[i] })
 }
 
-pub spec fn is_at(phrase: [Text], said: [Text], start: Size) -> Bool {
-  start + phrase.size <= said.size and said[start..start + phrase.size] == phrase
+pub spec fn is_at(phrase: [Text], said: [Text], joined: [Size], start: Size) -> Bool {
+  start + phrase.size <= said.size
+    and said[start..start + phrase.size] == phrase
+    and not joined.has(start)
+    and not joined.has(start + phrase.size)
 }

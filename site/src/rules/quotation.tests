@@ -1,3 +1,8 @@
+// All of the source is the excerpt.
+fn passes(quotation: Str, source: Str) -> Bool {
+  passes_in(quotation, source, Span { start: 0, end: source.size })
+}
+
 test "a quotation passes whatever its capitals and punctuation" {
   expect passes("We’ll never know,", "Honestly? we'll never... KNOW. Next.")
 }
@@ -66,4 +71,10 @@ test "a word isn't cut in two, nor a sign lost, by the way that it was typed" {
   expect not passes("safe", "it is un\u{ad}safe") and passes("unsafe", "it is un\u{ad}safe")
   expect not passes("it was 3 degrees", "it was \u{2011}3 degrees")
   expect not passes("气温3度", "气温-3度") and not passes("涨了5\u{ff05}", "涨了5")
+}
+
+test "a hyphen joins a figure too, but a minus joins nothing" {
+  expect not passes("COVID", "COVID-19") and not passes("4 days", "3-4 days")
+  expect not passes_in("-4", "3-4", Span { start: 1, end: 3 })
+  expect passes("-3度", "气温-3度") and passes("$5", "$5-$6")
 }

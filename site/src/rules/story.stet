@@ -105,11 +105,14 @@ pub fn Story.name_of(self, id: SourceId) -> Str {
   (@source(id) else panic("a source that's in use is never removed")).name
 }
 
+pub fn Story.text_of(self, id: SourceId) -> Str {
+  (@source(id) else panic("a source that's in use is never removed")).text
+}
+
 pub fn Story.excerpt(self, link: Link) -> Str {
   claim @cited_words(link) == result
 
-  source = @source(link.source) else panic("a source that's in use is never removed")
-  link.span.of_text(source.text)
+  link.span.of_text(@text_of(link.source))
 }
 
 pub spec fn Story.cited_words(self, link: Link) -> Str? {

@@ -118,7 +118,8 @@ pub spec fn compares_each_quote(story: Story, finding: Finding) -> Bool {
 
 pub spec fn is_supported(story: Story, fact: Fact, quoted: Str) -> Bool {
   any link in fact.links {
-    link.stance == :supports and quotation.is_borne_out(quoted, story.excerpt(link))
+    link.stance == :supports
+      and quotation.is_borne_out(quoted, story.text_of(link.source), link.span)
   }
 }
 
@@ -160,7 +161,7 @@ fn origins_of(story: Story, fact: Fact) -> List<SourceId> {
 }
 
 pub fn bears_out(story: Story, link: Link, quoted: Str) -> Bool {
-  link.stance == :supports and quotation.passes(quoted, story.excerpt(link))
+  link.stance == :supports and quotation.passes_in(quoted, story.text_of(link.source), link.span)
 }
 
 table verdict_for(

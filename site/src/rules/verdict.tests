@@ -451,6 +451,8 @@ test "half of a hyphenated word doesn't pass for being all that was selected" {
   (article, said) = ("“toxic”", "It is non-toxic.")
   story = story_at(article, [place_of(article, article)], said, place_of("toxic", said))
   expect verdict_of(story) == :misquoted
+  expect sheet.entries(story)[0].remarks[0]
+    == "Compared with Ann, the quotation has “toxic” for “non-toxic”. Can we print the exact words?"
 }
 
 test "elsewhere a hyphen doesn't matter, and a dash joins nothing" {

@@ -155,6 +155,24 @@ fn is_minus(character: Character) -> Bool {
     and before != '-'
 }
 
+// Whether `at` is beside a single hyphen that has a letter or a digit on each side, as in
+// non-toxic.
+pub fn is_at_hyphen(text: Str, at: Size) -> Bool {
+  (left, lead) = unicode.split_suffix_where(text[..at], c => is_hyphen_or_unseen(c))
+  (trail, right) = unicode.split_prefix_where(text[at..], c => is_hyphen_or_unseen(c))
+  if lead.is_empty() and trail.is_empty() { return false }
+  var earlier = left, later = right
+  (before, after) = (earlier.next_back() else ' ', later.next_char() else ' ')
+  "{lead}{trail}".char_list().count(c => not unicode.is_default_ignorable(c)) == 1
+    and unicode.is_word_char(before)
+    and unicode.is_word_char(after)
+    and not is_minus(Character { value: '-', span: Span { start: at, end: at }, before, after })
+}
+
+fn is_hyphen_or_unseen(c: Char) -> Bool {
+  c is '-' | '\u{2010}' | '\u{2011}' | '\u{fe63}' | '\u{ff0d}' or unicode.is_default_ignorable(c)
+}
+
 // Whether it's a letter or a digit that makes one word with its neighbors.
 fn joins_up(c: Char) -> Bool { unicode.is_word_char(c) and unicode.char_width(c) != 2 }
 
