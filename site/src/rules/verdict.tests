@@ -507,3 +507,16 @@ test "a quotation fails just when it begins, ends or meets an ellipsis at a join
     expect verdict_of(story) == (if splits_word { :misquoted } else { :cleared })
   }
 }
+
+// The verdict on a claim that has all it needs, once its contradiction is given this answer.
+fn answered(answer: Str) -> Verdict {
+  var story = story_of("It fell.", ["It fell."], "It fell.")
+  (_, denial) = cite(edit story, "It stands", stance: :contradicts)
+  markup.answer(edit story, denial, answer)
+  verdict_of(story)
+}
+
+test "an answer needs a letter or a digit, in any script" {
+  for answer in ["?", "…", "\u{200b}"] { expect answered(answer) == :contradicted }
+  for answer in ["No.", "2010", "否"] { expect answered(answer) == :cleared }
+}
