@@ -27,10 +27,13 @@ pub type Finding {
   pub readonly is_partial: Bool,
   pub readonly verdict: Verdict,
 }
-  // A claim with an unanswered contradiction is never cleared.
+  // A claim is never cleared while a contradiction has no letter or digit for an answer.
   claim if @verdict == :cleared {
     every link in @fact.links {
-      link.stance == :supports or unicode.trim(link.answer).size > 0
+      link.stance == :supports or any c in link.answer.char_list() {
+        (unicode.is_letter(c) or unicode.is_digit(c) or unicode.category(c) == :letter_number)
+          and not unicode.is_default_ignorable(c)
+      }
     }
   }
   claim (@verdict == :contradicted) == @fact.links.any(link => link.is_unanswered())

@@ -520,3 +520,17 @@ test "an answer needs a letter or a digit, in any script" {
   for answer in ["?", "…", "\u{200b}"] { expect answered(answer) == :contradicted }
   for answer in ["No.", "2010", "否"] { expect answered(answer) == :cleared }
 }
+
+// Marks, signs, pictures, a stray accent, and characters that don't show. Unicode calls the last
+// two letters.
+const empty_answers =
+  "?!.…—✓👍❤\u{fe0f}$_ \n\u{301}\u{ad}\u{200b}\u{2060}\u{feff}\u{2800}\u{3164}\u{ffa0}"
+
+test "no mix of other characters is an answer, and one letter or digit among them is" (
+  picks: List<u8>,
+) {
+  others = empty_answers.char_list()
+  padding = Text.from_chars(picks.map(pick => others[Int(pick) % others.size]))
+  expect answered(padding) == :contradicted
+  for c in "aÉя否لא한7٣७〇".char_list() { expect answered("{padding}{c}{padding}") == :cleared }
+}
