@@ -12,7 +12,6 @@ A web page that ties each claim in an article to passages in its sources, and sh
 The spec doesn't settle these. The first four can clear a claim wrongly, so they need an answer before a release.
 
 5. **Should a draft ask before it moves a claim to another sentence?** Today it only asks before a cut. If a sentence is replaced, or its words turn up elsewhere, the underline goes there as Reworded, with its contradictions. One that's both moved and edited may be taken for cut.
-6. **Does any text answer a contradiction?** Today anything but spaces does, even “?” or a character that doesn't show.
 
 ## Using it
 
@@ -35,7 +34,7 @@ Work is saved as you go, and can be undone. The page holds one article at a time
 These are proved, for calls that return:
 
 - **Sources that trace back to one origin count as one confirmation.** A claim's confirmations are exactly the origins that its supporting excerpts lead to, each counted once. Sources that repeat each other in a circle lead to none.
-- **A claim with an unanswered contradiction is never judged cleared,** in the markup or on the query sheet. A blank answer is no answer.
+- **A claim with an unanswered contradiction is never judged cleared,** in the markup or on the query sheet. An answer needs at least one letter or digit that shows, in any script, and a saved one that has none counts as unanswered.
 - **A quotation passes only when its words appear in that order in a supporting excerpt,** side by side except at an ellipsis. It can't begin, end or meet an ellipsis inside a hyphenated word of the source, even if the excerpt has only that half. Otherwise it always passes. Which hyphens join two words is only tested. An underline that takes in any word of a quotation is judged on all of it, against one excerpt. These steps lead there:
   - **Finding.** Within a paragraph, an opening “, „, « or 「 is never passed over, and nor is a " with a space before it and none after. That leaves out “ and " after a „, and « after a », which may be closing marks. A quotation stops only at a mark that could close one, before a line that begins with a mark, or with its paragraph. Paragraphs that one quotation runs over count as one. Finding the paragraphs, opening at any other mark, and choosing among closing marks are only tested.
   - **Joining.** All the quoted text is kept, in order. Which pieces make one quotation is only tested.

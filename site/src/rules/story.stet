@@ -68,9 +68,17 @@ pub spec fn are_apart(facts: [Fact]) -> Bool {
 }
 
 pub fn Link.is_unanswered(self) -> Bool {
-  claim result == not (@stance == :supports or unicode.trim(@answer).size > 0)
+  claim result == not (@stance == :supports or is_answer(@answer))
 
-  @stance == :contradicts and unicode.trim(@answer).is_empty()
+  @stance == :contradicts and not is_answer(@answer)
+}
+
+// An answer needs a letter or a digit, such as 否 or 〇. Unicode has a few letters that don't show.
+pub fn is_answer(text: Str) -> Bool {
+  text.char_list().any(
+    c => (unicode.is_letter(c) or unicode.is_digit(c) or unicode.category(c) == :letter_number)
+      and not unicode.is_default_ignorable(c)
+  )
 }
 
 pub fn Fact.supporting(self) -> List<Link> { @links.filter(link => link.stance == :supports) }

@@ -73,3 +73,19 @@ test "whatever a checker does, her story reads back and has a sheet" (steps: Lis
   expect decode(encode(story)) == story
   expect sheet.entries(story).size == story.facts.size
 }
+
+// This is written out as it was saved before a claim had a choice of what to compare.
+const older_story = [
+  `{"title":"Rain","text":"It fell.","sources":[{"id":1,"name":"Ann","kind":"interview",`,
+  `"text":"It fell.","provenance":"firsthand"},{"id":2,"name":"Bo","kind":"news",`,
+  `"text":"It stands.","provenance":{"repeats":1}}],"facts":[{"id":3,"span":{"start":0,"end":8},`,
+  `"links":[{"id":4,"source":2,"span":{"start":0,"end":10},"stance":"contradicts","answer":"?"}],`,
+  `"provenances":[[2,"firsthand"]],"is_one_origin_enough":true,"note":"When?",`,
+  `"earlier_wording":"It sank."}],"next_id":5}`,
+].join("")
+
+test "an older story opens with nothing lost" {
+  story = decode(older_story) else panic("it's sound")
+  expect encode(story).replace(`"scope":"whole_quotation",`, "") == older_story
+  expect sheet.entries(story)[0].verdict == :contradicted
+}

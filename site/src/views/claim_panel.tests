@@ -1,4 +1,6 @@
 import test_tabs { BrowserTab, css, in_row, open_tab }
+import ../rules/example
+import ../rules/story_file
 
 with test_tabs
 
@@ -80,4 +82,32 @@ test "a half-written answer comes back just for the same claim and the same exce
   contradict(tab, label, sentence)
   is_same = label == "Claim 2: Cleared" and sentence == "A: Not myself."
   expect tab.value("Answer") == (if is_same { "Begun" } else { "" })
+}
+
+const too_little = "An answer needs at least one letter or digit."
+
+test "an answer with no letter or digit can't be recorded, and the page says why" {
+  tab = open_tab("/")
+  tab.click("Claim 6: Contradicted")
+  expect not tab.is_visible(too_little)
+  for answer in ["?", "…", "\u{200b}", " "] {
+    tab.type("Answer", answer)
+    expect tab.is_visible(too_little) and tab.is_disabled("Record the answer")
+  }
+
+  tab.type("Answer", "否")
+  expect not tab.is_visible(too_little)
+  tab.click("Record the answer")
+  expect tab.is_visible("Claim 6: Thinly supported")
+}
+
+test "a saved answer with no letter or digit is still shown, but counts as none" {
+  var story = example.harbor_story()
+  story.facts[0].links[2].answer = "?"
+  tab = open_tab("/")
+  tab.store(:unsent, "story", story_file.encode(story))
+  tab.click("Claim 1: Contradicted")
+  expect tab.texts(css(".answer")) == ["Saved earlier: “?”"] and tab.is_visible(too_little)
+  tab.click("Query sheet")
+  expect tab.texts(css(".tone-contradicted li"))[0].ends_with("or should the wording change?")
 }

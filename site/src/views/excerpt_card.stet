@@ -2,7 +2,7 @@
 import icons { Icon }
 import ../rules/markup
 import ../rules/prose
-import ../rules/story { Fact, FactId, Link, LinkId, Provenance, Source, Stance }
+import ../rules/story { Fact, FactId, Link, LinkId, Provenance, Source, Stance, is_answer }
 import ../state/attention
 import ../state/desk
 import ./icon_button { IconButton }
@@ -73,13 +73,17 @@ view Answer(fact: FactId, link: Link) {
 
   if link.is_unanswered() {
     <form on.submit={record(prose.tidied(@draft))}>
+      if not link.answer.is_empty() { <p class="answer muted">"Saved earlier: “{link.answer}”"</p> }
       <textarea
         aria-label="Answer"
         placeholder="If the claim stands anyway, say why."
         value={@draft}
         on.input={attention.draft_answer(fact, link, value)}
       ></textarea>
-      <button class="small" disabled={prose.tidied(@draft).is_empty()}>"Record the answer"</button>
+      if not is_answer(@draft) and not (@draft.is_empty() and link.answer.is_empty()) {
+        <p class="alert warning" role="alert">"An answer needs at least one letter or digit."</p>
+      }
+      <button class="small" disabled={not is_answer(@draft)}>"Record the answer"</button>
     </form>
   } else {
     <p class="answer">
