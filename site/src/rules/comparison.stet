@@ -83,9 +83,12 @@ fn likely_pairs(ours: [Text], theirs: [Text]) -> List<(Size, Size)> {
   wanted = Set.of(ours)
   starts = List.filled_by(theirs.size, at => at).filter(at => wanted.has(theirs[at]))
   densest = starts.sorted_by(
-    at => -theirs[at..min(at + ours.size, theirs.size)].count(key => wanted.has(key))
+    at => starts.partition_point(it => it < at) - starts.partition_point(it => it < at + ours.size)
   )
-  tries = densest[..min(densest.size, 20)].map(start => pairs_from(ours, theirs, start))
+
+  // Each try is a diff, which is slow for a quotation of hundreds of words.
+  most_tries = if ours.size <= 200 { 20 } else { 1 }
+  tries = densest[..min(densest.size, most_tries)].map(start => pairs_from(ours, theirs, start))
   tries.max_by(pairs => (pairs.size, pairs[0].1 - pairs[pairs.size - 1].1)) else []
 }
 

@@ -39,7 +39,8 @@ test "every quoted word is shown, with a difference just when it fails" (
   all = Span { start: 0, end: excerpt.size }
   found = compare(quoted, excerpt, all)
   expect found.flat_map(it => words.keys(it.quoted)) == words.keys(quoted)
-  expect found.all(it => it.kind != :different) == quotation.passes_in(quoted, excerpt, all)
+  expect found.all(it => it.kind != :different)
+    == quotation.passes_in(quotation.phrases(quoted), excerpt, all)
 }
 
 test "half of a hyphenated word is set against the whole of it" {
@@ -60,5 +61,6 @@ test "with hyphens in and around the excerpt, a difference is still shown just w
   excerpt = all[Int(ends.0) % all.size].joined(all[Int(ends.1) % all.size])
   found = compare(quoted, source, excerpt)
   expect found.flat_map(it => words.keys(it.quoted)) == words.keys(quoted)
-  expect found.all(it => it.kind != :different) == quotation.passes_in(quoted, source, excerpt)
+  expect found.all(it => it.kind != :different)
+    == quotation.passes_in(quotation.phrases(quoted), source, excerpt)
 }

@@ -46,6 +46,21 @@ pub fn phrases(quotation: Str) -> List<Phrase> {
   found
 }
 
+// Many claims can share one long quotation, so this only splits each of them once.
+pub type Phrasebook { known: Map<Text, List<Phrase>> }
+  claim every quotation, found in @known { found == phrases(quotation) }
+
+pub fn Phrasebook.new() -> Phrasebook { Phrasebook { known: Map() } }
+
+pub fn Phrasebook.look_up(edit self, quotation: Str) -> List<Phrase> {
+  claim result == phrases(quotation)
+
+  if @known.get(quotation) is some(found) { return found }
+  found = phrases(quotation)
+  @known[quotation] = found
+  found
+}
+
 fn has_ellipsis(gap: Str) -> Bool { ellipses.any(ellipsis => gap.contains(ellipsis)) }
 
 pub spec fn follows_ellipsis(quotation: Str, all: [Word], at: Int) -> Bool {
@@ -56,11 +71,10 @@ pub spec fn follows_ellipsis(quotation: Str, all: [Word], at: Int) -> Bool {
 }
 
 // This needs the whole source, since the excerpt may itself be half of a hyphenated word.
-pub fn passes_in(quotation: Str, source: Str, excerpt: Span) -> Bool {
-  claim result == is_borne_out(quotation, source, excerpt)
+pub fn passes_in(quoted: [Phrase], source: Str, excerpt: Span) -> Bool {
+  claim result == is_borne_out(quoted, source, excerpt)
 
-  place(phrases(quotation), words.keys(excerpt.of_text(source)), joints(source, excerpt))
-    is not none
+  place(quoted, words.keys(excerpt.of_text(source)), joints(source, excerpt)) is not none
 }
 
 // The gaps that are inside a hyphenated word. Gap 0 is before the excerpt's first word, and the
@@ -123,14 +137,9 @@ fn find_phrase(phrase: [Text], said: [Text], joined: [Size], from: Size) -> Size
   none
 }
 
-pub spec fn is_borne_out(quotation: Str, source: Str, excerpt: Span) -> Bool {
+pub spec fn is_borne_out(quoted: [Phrase], source: Str, excerpt: Span) -> Bool {
   any starts: List<Size> {
-    appear_at(
-      phrases(quotation),
-      words.keys(excerpt.of_text(source)),
-      joints(source, excerpt),
-      starts,
-    )
+    appear_at(quoted, words.keys(excerpt.of_text(source)), joints(source, excerpt), starts)
   }
 }
 

@@ -1,6 +1,6 @@
 // All of the source is the excerpt.
 fn passes(quotation: Str, source: Str) -> Bool {
-  passes_in(quotation, source, Span { start: 0, end: source.size })
+  passes_in(phrases(quotation), source, Span { start: 0, end: source.size })
 }
 
 test "a quotation passes whatever its capitals and punctuation" {
@@ -75,6 +75,6 @@ test "a word isn't cut in two, nor a sign lost, by the way that it was typed" {
 
 test "a hyphen joins a figure too, but a minus joins nothing" {
   expect not passes("COVID", "COVID-19") and not passes("4 days", "3-4 days")
-  expect not passes_in("-4", "3-4", Span { start: 1, end: 3 })
+  expect not passes_in(phrases("-4"), "3-4", Span { start: 1, end: 3 })
   expect passes("-3度", "气温-3度") and passes("$5", "$5-$6")
 }

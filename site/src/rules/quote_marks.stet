@@ -80,34 +80,48 @@ pub spec fn is_closing_mark(mark: Character) -> Bool {
 }
 
 // The halves of “It fell,” she said, “at noon” are the pieces of one quotation, so that nothing can
-// be dropped between them.
-pub data Quotation { pieces: List<Span> }
-
-pub fn Quotation.wording(self, text: Str) -> Text {
-  @pieces.map(piece => piece.of_text(text)).join(" ")
+// be dropped between them. The spans are in the article.
+pub type Quotation {
+  pub readonly pieces: List<Span>,
+  pub readonly wording: Text,
+  pub readonly word_spans: List<Span>,
 }
+  claim every word in @word_spans {
+    any piece in @pieces { piece.covers(word) }
+  }
 
-pub fn Quotation.word_spans(self, text: Str) -> List<Span> {
-  @pieces.flat_map(piece => words.spans(piece.of_text(text)).map(it => it.shifted(piece.start)))
-}
+pub fn Quotation.has_word_under(self, underline: Span) -> Bool {
+  claim result == any word in @word_spans { word.overlaps(underline) }
 
-pub fn Quotation.has_word_under(self, text: Str, underline: Span) -> Bool {
-  claim result == any word in @word_spans(text) { word.overlaps(underline) }
-
-  // Most quotations are nowhere near, and needn't be split into words.
+  // Most quotations are nowhere near.
   @pieces.any(piece => piece.overlaps(underline))
-    and @word_spans(text).any(word => word.overlaps(underline))
+    and @word_spans.any(word => word.overlaps(underline))
 }
 
 // Whether it has words both under the underline and outside it.
-pub fn Quotation.runs_past(self, text: Str, underline: Span) -> Bool {
-  @has_word_under(text, underline) and @word_spans(text).any(word => not underline.covers(word))
+pub fn Quotation.runs_past(self, underline: Span) -> Bool {
+  @has_word_under(underline) and @word_spans.any(word => not underline.covers(word))
 }
 
 pub fn whole_quotations(text: Str) -> List<Quotation> {
   claim result.flat_map(it => it.pieces) == quoted_spans(text)
+  claim every it in result {
+    it.wording == wording_of(text, it.pieces) and it.word_spans == words_in(text, it.pieces)
+  }
 
-  join_interrupted(text, quoted_spans(text))
+  join_interrupted(text, quoted_spans(text)).map(pieces => Quotation {
+    pieces,
+    wording: wording_of(text, pieces),
+    word_spans: words_in(text, pieces),
+  })
+}
+
+pub fn wording_of(text: Str, pieces: [Span]) -> Text {
+  pieces.map(piece => piece.of_text(text)).join(" ")
+}
+
+pub fn words_in(text: Str, pieces: [Span]) -> List<Span> {
+  pieces.flat_map(piece => words.spans(piece.of_text(text)).map(it => it.shifted(piece.start)))
 }
 
 // The quoted words under one underline, whether or not it takes in their marks.
@@ -115,27 +129,28 @@ pub fn quotations(text: Str, quoted: [Span], underline: Span) -> List<Text> {
   // Set end to end, the quotations are just the quoted text under the underline, in its order. Only
   // one that has no words is left out.
   spec underlined = quoted.filter_map(span => span.shared_with(underline))
-  claim any all: List<Quotation> {
-    all.flat_map(it => it.pieces) == underlined
-      and result == all.map(it => it.wording(text)).filter(it => not words.spans(it).is_empty())
+  claim any all: List<List<Span>> {
+    all.flat_map(pieces => pieces) == underlined
+      and result
+        == all.map(pieces => wording_of(text, pieces)).filter(it => not words.spans(it).is_empty())
   }
 
   all = join_interrupted(text, quoted.filter_map(span => span.shared_with(underline)))
-  all.map(it => it.wording(text)).filter(it => not words.spans(it).is_empty())
+  all.map(pieces => wording_of(text, pieces)).filter(it => not words.spans(it).is_empty())
 }
 
-fn join_interrupted(text: Str, parts: [Span]) -> List<Quotation> {
-  claim result.flat_map(it => it.pieces) == parts
+fn join_interrupted(text: Str, parts: [Span]) -> List<List<Span>> {
+  claim result.flat_map(pieces => pieces) == parts
 
-  var found = List<Quotation>()
+  var found = List<List<Span>>()
   for i, part in parts {
     invariant found.is_empty() == (i == 0)
-    invariant found.flat_map(it => it.pieces) == parts[..i]
+    invariant found.flat_map(pieces => pieces) == parts[..i]
 
     if i > 0 and are_one_quotation(text, parts[i - 1], part) {
-      found[found.size - 1].pieces.push(part)
+      found[found.size - 1].push(part)
     } else {
-      found.push(Quotation { pieces: [part] })
+      found.push([part])
     }
   }
 

@@ -170,7 +170,6 @@ test "a paragraph can close one quotation and open the next" {
 test "an article's whole quotations are those that underlining all of it gives" (picks: List<u8>) {
   parts = ["\"", "'", "“", "”", "‘", "’", " ", ", ", "—", ". ", "s", "É", "1", "\n", "\n\n"]
   text = picks.map(pick => parts[Int(pick) % parts.size]).join("")
-  whole =
-    whole_quotations(text).filter(it => it.has_word_under(text, Span { start: 0, end: text.size }))
-  expect whole.map(it => words.keys(it.wording(text))) == compared(text).map(it => words.keys(it))
+  whole = whole_quotations(text).filter(it => it.has_word_under(Span { start: 0, end: text.size }))
+  expect whole.map(it => words.keys(it.wording)) == compared(text).map(it => words.keys(it))
 }

@@ -38,9 +38,9 @@ pub fn revise_article(edit story: Story, title: Str, text: Str) {
 
     guess = only_place(fact.span, story.text, text) else carried(fact.span, changes)
     span = free_part(guess, text, kept) else continue
-    context = surroundings(reach(fact.span, story.text, old_quoted), story.text, old_sentences)
+    context = surroundings(reach(fact.span, old_quoted), story.text, old_sentences)
     is_same = fact.span.of_text(story.text) == span.of_text(text)
-      and context == surroundings(reach(span, text, new_quoted), text, new_sentences)
+      and context == surroundings(reach(span, new_quoted), text, new_sentences)
     var moved = Fact { ..fact, span }
     if not is_same and moved.earlier_wording is none { moved.earlier_wording = context }
     kept.push(moved)
@@ -65,7 +65,7 @@ pub spec fn is_carried_over(was: Fact, before: Str, fact: Fact, after: Str) -> B
 
 pub spec fn sentences_of(fact: Fact, text: Str) -> Text {
   surroundings(
-    reach(fact.span, text, quote_marks.whole_quotations(text)),
+    reach(fact.span, quote_marks.whole_quotations(text)),
     text,
     prose.whole_sentences(text),
   )
@@ -73,9 +73,9 @@ pub spec fn sentences_of(fact: Fact, text: Str) -> Text {
 
 // An underline, widened to the marks of each quotation that it has a word of, since the speaker may
 // be named at either end.
-fn reach(underline: Span, text: Str, quoted: [Quotation]) -> Span {
+fn reach(underline: Span, quoted: [Quotation]) -> Span {
   spec marked = quoted
-    .filter(it => it.has_word_under(text, underline))
+    .filter(it => it.has_word_under(underline))
     .flat_map(it => it.pieces)
     .map(piece => with_marks(piece))
   claim result.covers(underline) and every piece in marked { result.covers(piece) }
@@ -83,7 +83,7 @@ fn reach(underline: Span, text: Str, quoted: [Quotation]) -> Span {
   claim result.end == underline.end or any piece in marked { piece.end == result.end }
 
   var span = underline
-  for piece in quoted.filter(it => it.has_word_under(text, underline)).flat_map(it => it.pieces) {
+  for piece in quoted.filter(it => it.has_word_under(underline)).flat_map(it => it.pieces) {
     span = span.joined(with_marks(piece))
   }
 

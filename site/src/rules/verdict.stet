@@ -1,7 +1,7 @@
 // Judges each claim. Whatever the page shows about a claim's standing comes from its Finding.
 import unicode
 import ./origins { SourceId, traces_to }
-import ./quotation
+import ./quotation { Phrase, Phrasebook }
 import ./quote_marks { Quotation }
 import ./story { Fact, FactId, Link, Story }
 
@@ -63,15 +63,15 @@ pub fn findings(story: Story) -> List<Finding> {
     every it in all {
       if finding.verdict == :cleared
           and finding.fact.scope == :whole_quotation
-          and it.has_word_under(story.text, finding.fact.span) {
-        is_supported(story, finding.fact, it.wording(story.text))
+          and it.has_word_under(finding.fact.span) {
+        is_supported(story, finding.fact, it.wording)
       }
     }
   }
 
   quoted = quote_marks.whole_quotations(story.text)
-  var found = List<Finding>()
-  for i, fact in story.facts { found.push(judge(story, fact, i + 1, quoted)) }
+  var found = List<Finding>(), book = Phrasebook()
+  for i, fact in story.facts { found.push(judge(story, fact, i + 1, quoted, edit book)) }
   found
 }
 
@@ -81,14 +81,13 @@ pub spec fn follows_scope(text: Str, all: [Quotation], finding: Finding) -> Bool
   underline = finding.fact.span
   compared = finding.quotes.map(quote => quote.text)
   runs_on = any it in all {
-    (any word in it.word_spans(text) { word.overlaps(underline) })
-      and any word in it.word_spans(text) { not underline.covers(word) }
+    (any word in it.word_spans { word.overlaps(underline) })
+      and any word in it.word_spans { not underline.covers(word) }
   }
 
   match finding.fact.scope {
     :whole_quotation => not finding.is_partial
-      and compared
-        == all.filter(it => it.has_word_under(text, underline)).map(it => it.wording(text))
+      and compared == all.filter(it => it.has_word_under(underline)).map(it => it.wording)
     :quoted_words => finding.is_partial == runs_on
       and compared == quote_marks.quotations(text, all.flat_map(it => it.pieces), underline)
     :all_words => finding.is_partial == runs_on
@@ -122,19 +121,28 @@ pub spec fn compares_each_quote(story: Story, finding: Finding) -> Bool {
 pub spec fn is_supported(story: Story, fact: Fact, quoted: Str) -> Bool {
   any link in fact.links {
     link.stance == :supports
-      and quotation.is_borne_out(quoted, story.text_of(link.source), link.span)
+      and quotation.is_borne_out(quotation.phrases(quoted), story.text_of(link.source), link.span)
   }
 }
 
-fn judge(story: Story, fact: Fact, number: Int, quoted: [Quotation]) -> Finding {
+fn judge(
+  story: Story,
+  fact: Fact,
+  number: Int,
+  quoted: [Quotation],
+  edit book: Phrasebook,
+) -> Finding {
   claim identical(result.fact, fact) and result.number == number
   claim follows_scope(story.text, quoted, result)
   claim are_origins_of(story, fact, result.origins)
   claim compares_each_quote(story, result)
 
   ends = origins_of(story, fact)
-  quotes = to_compare(story.text, quoted, fact)
-    .map(text => Quote { text, passes: fact.links.any(link => bears_out(story, link, text)) })
+  var quotes = List<Quote>()
+  for text in to_compare(story.text, quoted, fact) {
+    phrases = book.look_up(text)
+    quotes.push(Quote { text, passes: fact.links.any(link => bears_out(story, link, phrases)) })
+  }
 
   verdict = verdict_for(
     fact.links.any(link => link.is_unanswered()),
@@ -143,15 +151,13 @@ fn judge(story: Story, fact: Fact, number: Int, quoted: [Quotation]) -> Finding 
     quotes.all(quote => quote.passes),
     fact.earlier_wording is not none,
   )
-  is_partial =
-    fact.scope != :whole_quotation and quoted.any(it => it.runs_past(story.text, fact.span))
+  is_partial = fact.scope != :whole_quotation and quoted.any(it => it.runs_past(fact.span))
   Finding { fact, number, origins: ends, quotes, is_partial, verdict }
 }
 
 fn to_compare(text: Str, quoted: [Quotation], fact: Fact) -> List<Text> {
   match fact.scope {
-    :whole_quotation =>
-      quoted.filter(it => it.has_word_under(text, fact.span)).map(it => it.wording(text))
+    :whole_quotation => quoted.filter(it => it.has_word_under(fact.span)).map(it => it.wording)
     :quoted_words => quote_marks.quotations(text, quoted.flat_map(it => it.pieces), fact.span)
     :all_words => [fact.span.of_text(text)]
   }
@@ -163,7 +169,7 @@ fn origins_of(story: Story, fact: Fact) -> List<SourceId> {
   origins.independent(story.repeats(fact.provenances), fact.supporters())
 }
 
-pub fn bears_out(story: Story, link: Link, quoted: Str) -> Bool {
+pub fn bears_out(story: Story, link: Link, quoted: [Phrase]) -> Bool {
   link.stance == :supports and quotation.passes_in(quoted, story.text_of(link.source), link.span)
 }
 

@@ -1,6 +1,7 @@
 import ./example { place_of }
 import ./helpers { story_at, story_of }
 import ./markup
+import ./prose
 import ./sheet
 import ./span { Span }
 import ./story { LinkId, Scope, Stance }
@@ -533,4 +534,13 @@ test "no mix of other characters is an answer, and one letter or digit among the
   padding = Text.from_chars(picks.map(pick => others[Int(pick) % others.size]))
   expect answered(padding) == :contradicted
   for c in "aÉя否لא한7٣७〇".char_list() { expect answered("{padding}{c}{padding}") == :cleared }
+}
+
+test "a mark that's never closed can take in a long article, and its sheet is still made" {
+  said =
+    List.filled_by(230, i => "We found crack number {i} in the wall, and wrote it down.").join(" ")
+  article = "“{said}"
+  underlines = prose.sentences(article)[..100]
+  story = story_at(article, underlines, said, place_of("We found crack number 7 in the wall", said))
+  expect sheet.entries(story).count(entry => entry.verdict == :misquoted) == 100
 }
