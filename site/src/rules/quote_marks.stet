@@ -109,11 +109,19 @@ pub fn whole_quotations(text: Str) -> List<Quotation> {
     it.wording == wording_of(text, it.pieces) and it.word_spans == words_in(text, it.pieces)
   }
 
-  join_interrupted(text, quoted_spans(text)).map(pieces => Quotation {
-    pieces,
-    wording: wording_of(text, pieces),
-    word_spans: words_in(text, pieces),
-  })
+  groups = join_interrupted(text, quoted_spans(text))
+  var found = List<Quotation>()
+  for at, pieces in groups {
+    invariant found.flat_map(it => it.pieces) == groups[..at].flat_map(it => it)
+
+    found.push(Quotation {
+      pieces,
+      wording: wording_of(text, pieces),
+      word_spans: words_in(text, pieces),
+    })
+  }
+
+  found
 }
 
 pub fn wording_of(text: Str, pieces: [Span]) -> Text {

@@ -57,22 +57,21 @@ pub fn findings(story: Story) -> List<Finding> {
 
   spec all = quote_marks.whole_quotations(story.text)
   claim every finding in result { follows_scope(story.text, all, finding) }
-
-  // Unless the checker chooses otherwise, underlining less of a quotation never makes it pass.
-  claim every finding in result {
-    every it in all {
-      if finding.verdict == :cleared
-          and finding.fact.scope == :whole_quotation
-          and it.has_word_under(finding.fact.span) {
-        is_supported(story, finding.fact, it.wording)
-      }
-    }
-  }
+  claim every finding in result { clears_no_part_alone(story, all, finding) }
 
   quoted = quote_marks.whole_quotations(story.text)
   var found = List<Finding>(), book = Phrasebook()
   for i, fact in story.facts { found.push(judge(story, fact, i + 1, quoted, edit book)) }
   found
+}
+
+// Unless the checker chooses otherwise, underlining less of a quotation never makes it pass.
+pub spec fn clears_no_part_alone(story: Story, all: [Quotation], finding: Finding) -> Bool {
+  finding.verdict != :cleared or finding.fact.scope != :whole_quotation or every it in all {
+    if any word in it.word_spans { word.overlaps(finding.fact.span) } {
+      is_supported(story, finding.fact, it.wording)
+    }
+  }
 }
 
 // What's compared is what the checker chose. It's called partial just when that leaves out a word
@@ -134,6 +133,7 @@ fn judge(
 ) -> Finding {
   claim identical(result.fact, fact) and result.number == number
   claim follows_scope(story.text, quoted, result)
+  claim clears_no_part_alone(story, quoted, result)
   claim are_origins_of(story, fact, result.origins)
   claim compares_each_quote(story, result)
 
