@@ -7,11 +7,13 @@ A web page that ties each claim in an article to passages in its sources, and sh
     stet prove
     stet release        # writes the site to site/dist
 
-## Open questions for the owner
+## Where it can still be misled
 
-The spec doesn't settle these. The first four can clear a claim wrongly, so they need an answer before a release.
-
-5. **Should a draft ask before it moves a claim to another sentence?** Today it only asks before a cut. If a sentence is replaced, or its words turn up elsewhere, the underline goes there as Reworded, with its contradictions. One that's both moved and edited may be taken for cut.
+- **The marks are a guess,** above all where single ones close. Read the words that a claim's panel shows as compared, and change its choice if they're wrong. Nothing is compared for a block quotation with no marks, one in 『 』, ‹ › or ‚ ‘, or '40 jobs', until you choose all the underlined words.
+- **Where a sentence ends is a guess,** and an edit to a nearby sentence doesn't make a claim Reworded. So a new speaker isn't noticed if the name is outside the quotation's own sentences: in “We swam!” Bell said, in another paragraph of a long speech, or in the line that leads into a block quotation.
+- **Marks for feet and inches don't count,** so 6' passes against 6".
+- **A hyphen at the end of a line joins nothing,** so “toxic” passes if the source breaks its line after “non-”.
+- **A draft asks before it cuts a claim, but not before it moves one.** If a sentence is replaced, or its words turn up elsewhere, the underline goes there with its contradictions, and Reworded holds it back.
 
 ## Using it
 
@@ -21,7 +23,7 @@ It opens on a made-up article that's half checked. Choose **New article** to pas
 2. **Underline a claim.** Click a sentence, drag across some words, or use the keys: Up and Down for a sentence, Left and Right for a word, Shift for more, and then Enter.
 3. **Link excerpts** that support or contradict it. Select them in a source, search for them, or take a suggestion. The page draws each chain to its origin, and sets a quotation over its source's words. If two origins share eight words in a row, it asks whether one repeats the other.
 4. **Choose what's compared,** if the marks mislead. Each claim has one of these, and none turns the comparison off. With the last two, the panel and the query sheet say so if a quotation's words were left out.
-   - **The whole quotation,** however little of it is underlined. One excerpt has to bear all of it out. Every claim starts here.
+   - **The whole quotation,** however little of it is underlined. One excerpt has to bear all of it out. New claims start here, and so do those in a story that was saved before there was a choice.
    - **Only the underlined quoted words,** for an editor's brackets, or when the page takes in too much.
    - **All the underlined words,** as one quotation, for a block quotation or marks that the page doesn't know.
 5. **Send the query sheet,** on paper or as text. **Origins** shows how much rests on each source.
@@ -35,14 +37,16 @@ These are proved, for calls that return:
 
 - **Sources that trace back to one origin count as one confirmation.** A claim's confirmations are exactly the origins that its supporting excerpts lead to, each counted once. Sources that repeat each other in a circle lead to none.
 - **A claim with an unanswered contradiction is never judged cleared,** in the markup or on the query sheet. An answer needs at least one letter or digit that shows, in any script, and a saved one that has none counts as unanswered.
-- **A quotation passes only when its words appear in that order in a supporting excerpt,** side by side except at an ellipsis. It can't begin, end or meet an ellipsis inside a hyphenated word of the source, even if the excerpt has only that half. Otherwise it always passes. Which hyphens join two words is only tested. An underline that takes in any word of a quotation is judged on all of it, against one excerpt. These steps lead there:
+- **A quotation passes only when its words appear in that order in a supporting excerpt,** side by side except at an ellipsis. It can't begin, end or meet an ellipsis inside a hyphenated word of the source, even if the excerpt has only that half. When all that holds, it always passes. Which hyphens join two words is only tested. These steps lead there:
   - **Finding.** Within a paragraph, an opening “, „, « or 「 is never passed over, and nor is a " with a space before it and none after. That leaves out “ and " after a „, and « after a », which may be closing marks. A quotation stops only at a mark that could close one, before a line that begins with a mark, or with its paragraph. Paragraphs that one quotation runs over count as one. Finding the paragraphs, opening at any other mark, and choosing among closing marks are only tested.
   - **Joining.** All the quoted text is kept, in order. Which pieces make one quotation is only tested.
   - **Splitting.** Every letter and digit is in a word, and a run of them is never cut in two, except that each wide character, as in Chinese, is a word. A quotation is parted just at its ellipses, and loses no word there. Which punctuation and signs count, and which spellings are the same word, are only tested.
+- **Unless the checker chooses otherwise, underlining less of a quotation never makes it pass.** A claim that takes in any word of one that was found is cleared only if a single supporting excerpt bears all of it out. An underline on “he said” alone has no quotation.
+- **What's compared is what she chose.** With either of the other choices, it's marked as partial just when a quotation has words both under the underline and outside it. That the panel and the sheet say so is only tested.
 - **A claim is cleared just when** every contradiction is answered, every quotation passes, it isn't marked as reworded, and it has two origins. One will do if the checker says so, as for a speaker's own words.
 - **The query sheet has every claim,** with the contradicted ones first, then those with too few origins, and the cleared ones last.
-- **A claim that's carried to a new draft keeps its excerpts, contradictions and answers.** It's marked as reworded just when it already was, or its words or its sentence have changed. If it takes in any word of a quotation in marks, whatever its choice, its sentence reaches from the start of the one where that opens to the end of the one where it closes. Finding the sentences is only tested. If its words come just once in each draft, as whole words, an underline still touches them. That it's this claim's, and where any other claim goes, are only tested.
-- **A redrawn underline keeps its excerpts,** and is marked as reworded.
+- **A claim that's carried to a new draft keeps its excerpts, contradictions, answers and choice of what to compare.** It's marked as reworded just when it already was, or its words or its sentence have changed. If it takes in any word of a quotation in marks, whatever its choice, its sentence reaches from the start of the one where that opens to the end of the one where it closes. Finding those sentences is only tested. If its words come just once in each draft, as whole words, an underline still touches them. That it's this claim's, and where any other claim goes, are only tested.
+- **A redrawn underline keeps its excerpts and its choice,** and is marked as reworded.
 - **Editing a source never changes an excerpt's words,** its stance or its answer. A new text is refused only if a linked excerpt isn't in it as whole words, and then nothing changes. Widening a passage to whole words is only tested.
 - **Who repeats whom is recorded as the checker gives it,** for a source or for one claim, if both sources exist and differ. Linking, answering, writing a note or removing a source changes it for no other source, and takes away no claim's mark as reworded.
 - **A source can be removed just when** it's neither cited nor repeated.
@@ -55,10 +59,10 @@ These are only tested:
 
 - All that the page draws, including each verdict, diagram and count, and the sentences of the query sheet.
 - Capitals and punctuation don't matter in a quotation. Accents do, and so do a figure's point, sign and unit, though not the marks for feet and inches. A minus can be a hyphen or an en dash, an apostrophe can be a look-alike such as ‘, and a soft hyphen is ignored. A sign such as $ or % is a word, so a quotation can begin after one or end before one.
-- A hyphen joins two words of a source if it's single, with a letter or digit on each side. So “toxic” fails against “non-toxic”, but “well known” passes against “well-known”. A dash or a minus joins nothing, and nor does a hyphen at the end of a line.
+- A hyphen joins two words of a source if it's single, with a letter or digit on each side. So “toxic” fails against “non-toxic”, but “well known” passes against “well-known”. A dash joins nothing, and nor does a minus, as in 气温-3度.
 - The marks that are known are “ ”, " ", ‘ ’, ' ', „ “, « », » « and 「 」. A straight single mark before two digits is taken for an apostrophe, as in '09, unless its quotation is interrupted or its closing mark doesn't look like one too, as it does in '40 jobs'.
   - The marks in 'em, ‘90s, ol’, Bros.’, workers’ and 6½” don't cut a quotation short. In doubt, the page mostly takes in too many words, which holds a claim back, as in ‘low’ pay at the Smiths’.
-  - A quotation runs on past blank lines, as at a page break, if its closing mark comes before another like it opens. The paragraphs of a speech, which each begin with a mark, are compared separately.
+  - A quotation runs on past blank lines, as at a page break, if its closing mark comes before another like it opens. The paragraphs of a speech, which each begin with a mark, are separate quotations.
   - It can still take too few, so read the words that it shows as compared. In single marks, it stops early at an apostrophe that it doesn't know, as in ‘The (workers)’ pay never came.’, or at a possessive before an inner quotation in the same marks. If the opening mark could be an apostrophe, as in ‘Cause or ‘40, and the closing one is in a later paragraph, the first part may be missed.
 - Two quoted pieces are one quotation when there are words between them, those words are set off at each end by a comma or a dash (inside or outside the marks), and no sentence ends between the pieces, as in “If it rains,” she said, “I will go.” How the second piece begins doesn't matter, and a third joins by the same rule. The whole is compared with one excerpt, and is shown once.
   - Pieces also join, even past a sentence's end, if the first ends in a comma inside its marks, and the second follows a comma and begins in lowercase. All others are separate quotations.
@@ -66,10 +70,10 @@ These are only tested:
 - An editor's words in brackets, as in “[the mayor] lied”, have to be in the excerpt too, or “I did [not] take it” would pass. To clear such a quotation, underline the words on either side of the brackets, and compare only the underlined quoted words.
 - Selections grow to whole words.
 - An edited claim follows its sentence to a new draft. If the sentences around it have also moved or been cut, it may be taken for cut, or land on other words as reworded. The checker is asked before any claim is cut.
-- A claim stays reworded until the checker accepts the new wording. After an edit, she's shown the whole earlier sentence. Moving a line break only counts as an edit if it's inside the underline.
+- A claim stays reworded until the checker accepts the new wording. After an edit, she's shown the whole earlier sentence, or all those of its quotation. Moving a line break only counts as an edit if it's inside the underline.
 - For rewording, and for joining a quotation, a single line break doesn't by itself end a sentence. Closing punctuation or a blank line does. Where a sentence ends is a guess: it runs on past an initial, a listed abbreviation such as “Dr.” or “Inc.”, a short word before a figure as in “No. 2”, an ellipsis, or a stop before a lowercase word. It's cut short at other abbreviations, as in “the Calif. Senate”, and then an edit on the far side isn't noticed.
 - When a source is edited, an excerpt goes to the nearest place that has its words. The checker is asked first if its sentence or the one before has changed. If she agrees, the claim keeps its verdict.
-- Saving, a full storage, the question before leaving, Undo, working in two tabs, and refusing a damaged file. If another tab saves while this one has unsaved work, neither replaces the other, even by Undo, and this one goes on warning while it has any.
+- Saving, a full storage, the question before leaving, Undo, working in two tabs, opening an older story with nothing lost, and refusing a damaged file. If another tab saves while this one has unsaved work, neither replaces the other, even by Undo, and this one goes on warning while it has any.
 
 The page takes the checker's word for who repeats whom, and for whether an excerpt supports a claim. A source counts as firsthand until she says otherwise.
 
