@@ -71,6 +71,8 @@ pub fn spans(text: Str) -> List<Span> {
     }
 
     invariant every word in found { at > 0 and word.start < word.end <= all[at - 1].span.end }
+
+    // Each letter that's been passed is already in a word.
     invariant leaves_nothing_out(found, all[..at])
     invariant every word in found { is_one_whole_word(word, all) }
 
