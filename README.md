@@ -10,7 +10,7 @@ A web page that ties each claim in an article to passages in its sources, and sh
 ## Where it can still be misled
 
 - **The marks are a guess,** above all where single ones close. Read the words that a claim's panel shows as compared, and change its choice if they're wrong. Nothing is compared for a block quotation with no marks, one in 『 』, ‹ › or ‚ ‘, or '40 jobs', until you choose all the underlined words.
-- **Where a sentence ends is a guess,** and an edit to a nearby sentence doesn't make a claim Reworded. So a new speaker isn't noticed if the name is outside the quotation's own sentences: in “We swam!” Bell said, in another paragraph of a long speech, or in the line that leads into a block quotation.
+- **Where a sentence ends is a guess,** and an edit to a nearby sentence doesn't make a claim Reworded. So a new speaker isn't noticed if the name is outside the quotation's own sentences. That happens in another paragraph of a long speech, in the line that leads into a block quotation, and when a name follows ?” or !”, which is taken to end the sentence.
 - **Marks for feet and inches don't count,** so 6' passes against 6".
 - **A hyphen at the end of a line joins nothing,** so “toxic” passes if the source breaks its line after “non-”.
 - **A draft asks before it cuts a claim, but not before it moves one.** If a sentence is replaced, or its words turn up elsewhere, the underline goes there with its contradictions, and Reworded holds it back.
