@@ -14,6 +14,8 @@ A web page that ties each claim in an article to passages in its sources, and sh
 - **Marks for feet and inches don't count,** so 6' passes against 6".
 - **A hyphen at the end of a line joins nothing,** so “toxic” passes if the source breaks its line after “non-”.
 - **A draft asks before it cuts a claim, but not before it moves one.** If a sentence is replaced, or its words turn up elsewhere, the underline goes there with its contradictions, and Reworded holds it back.
+- **Only digits and quotation marks make a word risky.** Spelled-out numbers aren't, so “four million” can be set aside with no reason. Nor are ½ and Ⅷ, which have no digit.
+- **The title isn't counted,** so an article can be Fully checked under a headline that nobody has checked.
 
 ## Using it
 
@@ -26,10 +28,20 @@ It opens on a made-up article that's half checked. Choose **New article** to pas
    - **The whole quotation,** however little of it is underlined. One excerpt has to bear all of it out. New claims start here, and so do those in a story that was saved before there was a choice.
    - **Only the underlined quoted words,** for an editor's brackets, or when the page takes in too much.
    - **All the underlined words,** as one quotation, for a block quotation or marks that the page doesn't know.
-5. **Send the query sheet,** on paper or as text. **Origins** shows how much rests on each source.
-6. **Paste the next draft** over the article. The underlines follow their words.
+5. **Account for the rest.** Select any stretch and choose **Nothing to check**, or take that back with **Make unchecked**. The overview lists what's left, and **Next unchecked** goes through it.
+6. **Send the query sheet,** on paper or as text. **Origins** shows how much rests on each source.
+7. **Paste the next draft** over the article. The underlines follow their words.
 
 Work is saved as you go, and can be undone. The page holds one article at a time, in the browser's 5 MB or so, and can save it to a file and open it again. If the browser refuses a save, a warning stays up until a later one succeeds, and the work stays on the page, where it can be saved to a file. That work, a form's typing and an answer that isn't recorded are only in memory, so the browser asks before the page is left. A phone may not.
+
+## Accounting for every word
+
+- Each word of the article that has a letter or digit is **underlined**, **set aside** or **unchecked**. A **passage** is a longest run of unchecked words within one sentence. A word is **risky** if it has a digit, or is in a quotation that the page finds.
+- **Nothing to check** sets aside a selection's unchecked words. If any of them is risky, it takes a reason with a letter or digit, and all of them get that reason. Words that were already set aside keep their own. A risky word with no reason is unchecked, however that came about.
+- Words that are set aside can be underlined. Words that lose an underline are unchecked.
+- In a new draft, a word stays set aside, with its reason, just when its sentence is unchanged apart from spacing and line breaks, and no underline lands on it. Copies of a sentence are paired in order if both drafts have equally many, and otherwise none keeps anything. A space that makes other words, as in “a part” for “apart”, is a change. No draft sets aside a word that was unchecked, even by taking away the marks that made it risky.
+- The article is **Fully checked** just when every claim is cleared and no word is unchecked.
+- After its claims, the query sheet quotes each passage that has a risky word, counts the others, and lists what was set aside with a reason.
 
 ## The rules that it keeps
 
