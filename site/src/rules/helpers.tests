@@ -1,6 +1,8 @@
 // Stories for the tests of several modules.
+import ./coverage
 import ./example { place_of }
 import ./markup
+import ./outline { Outline }
 import ./span { Span }
 import ./story { Story }
 
@@ -20,4 +22,16 @@ pub fn story_at(article: Str, underlines: [Span], said: Str, excerpt: Span) -> S
 // The same, with each underline given by its words, and all of `said` as the excerpt.
 pub fn story_of(article: Str, underlined: [Str], said: Str) -> Story {
   story_at(article, underlined.map(part => place_of(part, article)), said, place_of(said, said))
+}
+
+pub const mill = "The mill closed in 2009, and it was a pity. What a town. It employed 40 people."
+
+// Its one claim is cleared.
+pub fn mill_story() -> Story { story_of(mill, ["The mill closed in 2009"], "It shut in 2009.") }
+
+// The passages as the overview lists them, with a star on each that's risky.
+pub fn passages_of(story: Story) -> List<Text> {
+  coverage
+    .passages(coverage.stretches(story, Outline(story.text)))
+    .map(it => "{it.span.of_text(story.text)}{if it.is_risky { "*" } else { "" }}")
 }

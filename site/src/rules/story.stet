@@ -52,8 +52,19 @@ pub data Fact {
   earlier_wording: Text? = none,
 }
 
+// A stretch of the article that has nothing to check. An underline outranks it, and so does an
+// earlier aside, so only coverage.stet can say which words it sets aside.
+pub data Aside { span: Span, reason: Text = "" }
+
 // The facts are in the article's order, and don't overlap.
-pub data Story { title: Text, text: Text, sources: List<Source>, facts: List<Fact>, next_id: Size }
+pub data Story {
+  title: Text,
+  text: Text,
+  sources: List<Source>,
+  facts: List<Fact>,
+  asides: List<Aside> = [],
+  next_id: Size,
+}
 pub Story is Json
 
 pub fn Story.new(title: Str, text: Str) -> Story {
@@ -73,8 +84,10 @@ pub fn Link.is_unanswered(self) -> Bool {
   @stance == :contradicts and not is_answer(@answer)
 }
 
-// An answer needs a letter or a digit, such as 否 or 〇. Unicode has a few letters that don't show.
-pub fn is_answer(text: Str) -> Bool {
+pub fn is_answer(text: Str) -> Bool { has_letter_or_digit(text) }
+
+// That takes in 否 and 〇. Unicode has a few letters that don't show.
+pub fn has_letter_or_digit(text: Str) -> Bool {
   text.char_list().any(
     c => (unicode.is_letter(c) or unicode.is_digit(c) or unicode.category(c) == :letter_number)
       and not unicode.is_default_ignorable(c)

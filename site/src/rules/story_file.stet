@@ -39,6 +39,7 @@ fn is_sound(story: Story) -> Bool {
   has_unique_ids(story)
     and story.sources.all(source => markup.is_possible(story, source.id, source.provenance))
     and story.facts.all(fact => is_sound_fact(story, fact))
+    and story.asides.all(aside => aside.span.fits(story.text))
 }
 
 fn has_unique_ids(story: Story) -> Bool {

@@ -4,7 +4,7 @@ import ./prose
 import ./revision
 import ./sheet
 import ./span { Span }
-import ./story { FactId, LinkId, Scope, Stance }
+import ./story { Aside, FactId, LinkId, Scope, Stance }
 
 fn is_refused(damage: fn(edit Story)) -> Bool {
   var story = example.harbor_story()
@@ -21,6 +21,7 @@ test "a damaged story is refused" {
   expect is_refused(story => story.facts[1].span = story.facts[0].span)
   expect is_refused(story => story.facts[1].id = story.facts[0].id)
   expect is_refused(story => story.next_id = 3)
+  expect is_refused(story => story.asides.push(Aside { span: Span { start: 0, end: 9999 } }))
 }
 
 type Id = Int where 1 <= it <= 36
@@ -86,6 +87,8 @@ const older_story = [
 
 test "an older story opens with nothing lost" {
   story = decode(older_story) else panic("it's sound")
-  expect encode(story).replace(`"scope":"whole_quotation",`, "") == older_story
+  expect encode(story).replace(`"scope":"whole_quotation",`, "").replace(`"asides":[],`, "")
+    == older_story
+  expect story.asides.is_empty()
   expect sheet.entries(story)[0].verdict == :contradicted
 }

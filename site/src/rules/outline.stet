@@ -1,0 +1,60 @@
+// The words of an article that have to be accounted for. They depend on its text alone, so they
+// needn't be found again as the markup changes.
+import unicode
+import ./prose
+import ./quote_marks
+import ./span { Span }
+import ./story { has_letter_or_digit }
+import ./words
+
+// `sentence` counts the sentences before the word's own.
+pub data Word { span: Span, sentence: Int, is_risky: Bool }
+
+pub type Outline {
+  pub readonly text: Text,
+  pub readonly words: List<Word>,
+  // The words that have no letter or digit, such as $ and %.
+  pub readonly signs: List<Span>,
+}
+  claim are_words_of(@text, @words)
+
+pub fn Outline.new(text: Str) -> Outline {
+  claim result.text == text
+
+  (sentences, quoted) = (prose.whole_sentences(text), quote_marks.quoted_spans(text))
+  var found = List<Word>(), signs = List<Span>()
+  for span in words.spans(text) {
+    spelling = span.of_text(text)
+    if has_letter_or_digit(spelling) {
+      found.push(Word {
+        span,
+        sentence: sentences.partition_point(it => it.end <= span.start),
+        is_risky: spelling.char_list().any(c => unicode.is_digit(c))
+          or quoted.any(it => it.overlaps(span)),
+      })
+    } else {
+      signs.push(span)
+    }
+  }
+
+  Outline { text, words: found, signs }
+}
+
+// These are just the words that have a letter or digit, and each is risky or not as it should be.
+pub spec fn are_words_of(text: Str, found: [Word]) -> Bool {
+  (every span in words.spans(text) {
+    if has_letter_or_digit(span.of_text(text)) {
+      any word in found { word.span == span }
+    }
+  })
+    and every word in found {
+      words.spans(text).has(word.span)
+        and has_letter_or_digit(word.span.of_text(text))
+        and word.is_risky == is_risky(text, word.span)
+    }
+}
+
+pub spec fn is_risky(text: Str, word: Span) -> Bool {
+  (any c in word.of_text(text).char_list() { unicode.is_digit(c) })
+    or any piece in quote_marks.quoted_spans(text) { piece.overlaps(word) }
+}
