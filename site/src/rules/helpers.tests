@@ -1,4 +1,5 @@
 // Stories for the tests of several modules.
+import ./asides
 import ./coverage
 import ./example { place_of }
 import ./markup
@@ -27,11 +28,33 @@ pub fn story_of(article: Str, underlined: [Str], said: Str) -> Story {
 pub const mill = "The mill closed in 2009, and it was a pity. What a town. It employed 40 people."
 
 // Its one claim is cleared.
-pub fn mill_story() -> Story { story_of(mill, ["The mill closed in 2009"], "It shut in 2009.") }
+pub fn mill_story() -> Story {
+  story_of(mill, ["The mill closed in 2009"], "It shut in 2009.")
+}
+
+pub fn put_aside(edit story: Story, part: Str, reason: Str = "") {
+  outcome = asides.set_aside(edit story, Outline(story.text), place_of(part, story.text), reason)
+  if outcome != :done { panic("it needs a reason") }
+}
+
+// The mill story with two cleared claims, and all else set aside.
+pub fn finished_story() -> Story {
+  claims = ["The mill closed in 2009", "It employed 40 people."]
+  var story = story_of(mill, claims, "It shut in 2009.")
+  put_aside(edit story, "The mill closed in 2009, and it was a pity. What a town.")
+  story
+}
+
+// Each stretch that's set aside, with its reason.
+pub fn asides_of(story: Story) -> List<Text> {
+  coverage.stretches(story, Outline(story.text)).filter_map(it => match it.state {
+    :set_aside(reason) => "{it.span.of_text(story.text)} ({reason})"
+    else => none
+  })
+}
 
 // The passages as the overview lists them, with a star on each that's risky.
 pub fn passages_of(story: Story) -> List<Text> {
-  coverage
-    .passages(coverage.stretches(story, Outline(story.text)))
+  coverage.passages(coverage.stretches(story, Outline(story.text)))
     .map(it => "{it.span.of_text(story.text)}{if it.is_risky { "*" } else { "" }}")
 }

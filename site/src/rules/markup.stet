@@ -1,5 +1,6 @@
 // The changes that a checker makes to a story. Another tab may have removed what an id names, so
 // each of them allows for that.
+import ./asides
 import ./origins { SourceId }
 import ./span { Span }
 import ./story {
@@ -61,9 +62,14 @@ pub fn underline(edit story: Story, span: Span) -> FactId? {
   id
 }
 
+// Its words become unchecked, even if they were set aside before they were underlined.
 pub fn remove_fact(edit story: Story, id: FactId) {
   claim identical(story.facts, (old story.facts).filter(fact => fact.id != id))
+  claim if (old story).fact(id) is some(was) {
+    asides.is_cut_from(was.span, old story.asides, story.asides)
+  }
 
+  if story.fact(id)?.span is some(span) { story.asides = asides.without(story.asides, span) }
   story.facts.retain(fact => fact.id != id)
 }
 

@@ -1,5 +1,6 @@
 // Carries the markup over when the article or a source is edited.
 import diff
+import ./asides
 import ./origins { SourceId }
 import ./prose
 import ./quote_marks { Quotation }
@@ -104,9 +105,19 @@ pub spec fn has_place(was: Fact, before: Str, facts: [Fact], after: Str) -> Bool
   }
 }
 
-// Moves an underline's ends. It keeps its excerpts, but they were linked to other words.
+// Moves an underline's ends. It keeps its excerpts, but they were linked to other words. The words
+// that it leaves become unchecked.
 pub fn redraw(edit story: Story, id: FactId, span: Span) {
-  claim identical(story, Story { ..old story, facts: story.facts })
+  claim identical(story, Story { ..old story, facts: story.facts, asides: story.asides })
+  claim every i, was in old story.facts {
+    story.facts[i].span == was.span
+      or every aside in story.asides { not aside.span.overlaps(was.span) }
+  }
+
+  claim every aside in story.asides {
+    any was in old story.asides { was.span.covers(aside.span) and was.reason == aside.reason }
+  }
+
   claim story.facts.size == old story.facts.size
   claim every i, was in old story.facts {
     fact = story.facts[i]
@@ -128,6 +139,7 @@ pub fn redraw(edit story: Story, id: FactId, span: Span) {
   for edit fact in story.facts {
     if fact.id != id or fact.span == span { continue }
     if fact.earlier_wording is none { fact.earlier_wording = fact.span.of_text(story.text) }
+    story.asides = asides.without(story.asides, fact.span)
     fact.span = span
   }
 }

@@ -65,6 +65,7 @@ pub data Story {
   asides: List<Aside> = [],
   next_id: Size,
 }
+
 pub Story is Json
 
 pub fn Story.new(title: Str, text: Str) -> Story {
