@@ -1,6 +1,7 @@
 // Carries the markup over when the article or a source is edited.
 import diff
 import ./asides
+import ./carrying
 import ./origins { SourceId }
 import ./prose
 import ./quote_marks { Quotation }
@@ -9,9 +10,21 @@ import ./story { Fact, FactId, Link, Source, SourceKind, Story, are_apart }
 
 // A claim whose sentence changes has to be checked again, and one whose words are gone is dropped.
 pub fn revise_article(edit story: Story, title: Str, text: Str) {
-  claim identical(story, Story { ..old story, title, text, facts: story.facts })
+  claim identical(story, Story {
+    ..old story,
+    title,
+    text,
+    facts: story.facts,
+    asides: story.asides,
+  })
+
   claim every fact in story.facts {
     any was in old story.facts { is_carried_over(was, old story.text, fact, text) }
+  }
+
+  // A new or changed sentence never comes with words already set aside.
+  claim every aside in story.asides {
+    carrying.is_in_unchanged_sentence(aside.span, text, old story.text)
   }
 
   // A claim that's found word for word is kept, unless another has taken its place.
@@ -47,6 +60,7 @@ pub fn revise_article(edit story: Story, title: Str, text: Str) {
     kept.push(moved)
   }
 
+  story.asides = carrying.asides_in(text, story)
   story = Story { ..story, title, text, facts: kept.sorted_by(fact => fact.span.start) }
 }
 

@@ -66,7 +66,7 @@ pub view ReviseArticle(on.close) {
   <ArticleForm
     heading="Edit the article"
     accept="Save the article"
-    hint="Make a correction, or paste the next draft. Underlines follow their words, and a claim whose sentence changes has to be checked again."
+    hint="Make a correction, or paste the next draft. Underlines follow their words. If a sentence changes, its claims have to be checked again, and none of it stays set aside."
     current={Draft { title: desk.story.title, text: desk.story.text }}
     on.save={revise(value)}
     on.close={on.close()}
