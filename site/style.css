@@ -9,6 +9,7 @@
   --paper: light-dark(#fffdf8, #1d1b19);
   --desk: light-dark(#f4f0e8, #141312);
   --highlighter: light-dark(#cfe0fb, #2c4570);
+  --unchecked: light-dark(#fdf3cf, #38311b);
 }
 
 /* Whatever stands for a verdict or a stance takes its colors from these. */

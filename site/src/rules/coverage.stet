@@ -80,3 +80,35 @@ pub fn passages(all: [Stretch]) -> List<Stretch> {
   unchecked = all.filter(it => it.state == :unchecked)
   unchecked.filter(it => it.is_risky) + unchecked.filter(it => not it.is_risky)
 }
+
+pub fn touching(all: [Stretch], span: Span) -> [Stretch] {
+  from = all.partition_point(it => it.span.end <= span.start)
+  all[from..from + all[from..].partition_point(it => it.span.start < span.end)]
+}
+
+// Cuts a run of the text where its state changes. Spaces and punctuation go with the words before
+// them, or else with the first. A run that has no words has no state.
+pub fn cut(all: [Stretch], run: Span) -> List<Stretch> {
+  var parts = List<Stretch>()
+  for it in touching(all, run) {
+    start = if parts.is_empty() { run.start } else { it.span.start }
+    if not parts.is_empty() { parts[parts.size - 1].span.end = start }
+    parts.push(Stretch { ..it, span: Span { start, end: run.end } })
+  }
+
+  parts
+}
+
+// Why the words of a selection were set aside, with no reason given twice.
+pub fn reasons_in(all: [Stretch], selection: Span) -> List<Text> {
+  var found = List<Text>()
+  for it in touching(all, selection) {
+    if it.reason() is some(reason) and not found.has(reason) { found.push(reason) }
+  }
+
+  found
+}
+
+pub fn Stretch.reason(self) -> Text? {
+  if @state is :set_aside(reason) and has_letter_or_digit(reason) { reason } else { none }
+}

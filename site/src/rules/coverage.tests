@@ -5,6 +5,7 @@ import ./markup
 import ./revision
 import ./story { Aside }
 import ./story_file
+import ./words
 
 fn passages_in(article: Str, underlined: [Str] = []) -> List<Text> {
   passages_of(story_of(article, underlined, "Yes."))
@@ -46,6 +47,19 @@ test "a risky word that was saved with no reason is unchecked" {
   reason = each("", "?", "\u{3164}", "Opinion")
   story.asides = [Aside { span: place_of(story.text, story.text), reason }]
   expect passages_of(story).join("|") == if reason == "Opinion" { "" } else { "40*" }
+}
+
+// Reading a selection depends on this, since it counts the bytes that are drawn before it.
+test "the parts of a run add up to it" (text: Text, from: u8, size: u8) {
+  var story = Story("Story", "{text} a+b $1. {text}")
+  if words.spans(story.text).get(from % 4) is some(word) { story.asides = [Aside { span: word }] }
+  run = Span { start: 0, end: size }.shifted(from % 8)
+  parts = cut(stretches(story, Outline(story.text)), run)
+  for i, part in parts {
+    expect part.span.start == (if i == 0 { run.start } else { parts[i - 1].span.end })
+  }
+
+  expect parts.is_empty() or parts[parts.size - 1].span.end == run.end
 }
 
 // The rest of this file is a slow model, written from the rules in README.md. It builds each draft

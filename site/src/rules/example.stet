@@ -1,6 +1,8 @@
 // The half-checked story that a first visit opens on. Its town and its people are made up.
+import ./asides
 import ./markup
 import ./origins { SourceId }
+import ./outline { Outline }
 import ./span { Span }
 import ./story { FactId, LinkId, Stance, Story }
 
@@ -142,6 +144,16 @@ pub fn harbor_story() -> Story {
   cite(edit story, seahorses, blog, blog_text)
   markup.override_provenance(edit story, seahorses, radio, :repeats(blog))
   markup.set_note(edit story, seahorses, "Has anyone actually seen one?")
+
+  outline = Outline(article)
+  for wording in [
+    "Then came the oysters.",
+    "The results are hard to argue with.",
+    "goes further.",
+  ] {
+    _ = asides.set_aside(edit story, outline, place_of(wording, article), "")
+  }
+
   story
 }
 

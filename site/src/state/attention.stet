@@ -17,7 +17,10 @@ pub table Part | label: Str {
   sources      | "Sources"
 }
 
-pub type OpenForm = article | new_source | source(SourceId)
+// A stretch of the article, with the text that it was selected in.
+pub data Selection { text: Text, span: Span }
+
+pub type OpenForm = article | new_source | source(SourceId) | reason(Selection)
 
 pub var screen = Screen.markup
 pub var part = Part.article

@@ -1,9 +1,11 @@
 // The story that's being checked, which is saved in the browser as it changes.
 import storage
 import extra/undo
+import ../rules/coverage
 import ../rules/example
 import ../rules/story { FactId, Story }
 import ../rules/markup
+import ../rules/outline { Outline }
 import ../rules/story_file
 import ../rules/verdict
 
@@ -25,6 +27,9 @@ live saved = storage.slot(
 
 pub live story = @saved.value
 pub live findings = verdict.findings(@story)
+live text = @story.text
+pub live outline = Outline(@text)
+pub live stretches = coverage.stretches(@story, @outline)
 pub live is_untouched_example = @story == example.harbor_story()
 pub live is_unreadable = @saved.is_unreadable
 pub live is_unsaved = @saved.has_failed

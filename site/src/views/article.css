@@ -1,6 +1,6 @@
 section { background: var(--paper); --reading-size: 1.125rem; }
 
-h2 { margin-bottom: 1rem; font: 700 1.9rem/1.15 var(--font-serif); }
+h2 { margin-bottom: 0.5rem; font: 700 1.9rem/1.15 var(--font-serif); }
 
 mark {
   padding: 0.1em 0;
@@ -20,6 +20,15 @@ mark.tone-contradicted { text-decoration-style: wavy; text-decoration-thickness:
 mark.tone-unconfirmed { text-decoration-style: dotted; }
 mark.tone-thin { text-decoration-style: dashed; }
 mark.tone-misquoted, mark.tone-reworded { text-decoration-style: double; text-decoration-thickness: 1px; }
+
+/* A word's state shows in its shape as well as its color: lined, slanted, or upright on a band. */
+.aside { color: var(--muted-foreground); }
+.unchecked { padding: 0.1em 0; background: var(--unchecked); font-weight: inherit; }
+
+.key { display: flex; flex-wrap: wrap; align-items: baseline; gap: 0 1rem; margin-bottom: 1rem; font: 0.9rem var(--font-serif); }
+.key u { text-underline-offset: 0.25em; }
+
+.reasons { width: 100%; max-height: 5lh; overflow-y: auto; }
 
 .claim-number {
   display: inline-block;

@@ -1,11 +1,14 @@
-// The article, with an underline in its verdict's color for each claim.
+// The article, with an underline in its verdict's color for each claim, and the state of its other
+// words.
 import icons { Icon }
+import ../rules/asides
+import ../rules/coverage
 import ../rules/markup
 import ../rules/pieces { Piece }
 import ../rules/revision
 import ../rules/span { Span }
 import ../rules/verdict { Finding }
-import ../state/attention
+import ../state/attention { Selection }
 import ../state/desk
 import ./article_form { ReviseArticle }
 import ./icon_button { IconButton }
@@ -29,17 +32,22 @@ pub view ArticlePane() {
     >
       view heading() {
         <h2>{desk.story.title}</h2>
+        <Key/>
       }
 
       view piece(run) {
         if finding_at(run.span) is some(finding) {
           <Underlined piece={run} finding={finding}/>
         } else {
-          {run.text}
+          <NotUnderlined piece={run}/>
         }
       }
 
-      view buttons(span) { <UnderlineButton span={span}/> }
+      view buttons(span) {
+        <Reasons span={span}/>
+        <UnderlineButton span={span}/>
+        <AsideButtons span={span}/>
+      }
     </Reader>
   </section>
 }
@@ -72,6 +80,58 @@ fn underline(span: Span) {
 fn redraw(id: FactId, span: Span) {
   desk.change(story => revision.redraw(edit story, id, span))
   attention.open_fact(id)
+}
+
+view AsideButtons(span: Span) {
+  touched = coverage.touching(desk.stretches, span)
+
+  if touched.any(it => it.state == :unchecked) {
+    <button on.click={set_aside(span)}>"Nothing to check"</button>
+  }
+  if touched.any(it => it.state is :set_aside(_)) {
+    <button on.click={take_back(span)}>"Make unchecked"</button>
+  }
+}
+
+fn set_aside(span: Span) {
+  outline = desk.outline
+  if desk.change(story => asides.set_aside(edit story, outline, span, "")) == :needs_reason {
+    attention.open_form(:reason(Selection { text: outline.text, span }))
+  }
+}
+
+fn take_back(span: Span) {
+  seen = desk.story.text
+  desk.change(story => asides.take_back(edit story, seen, span))
+}
+
+view Reasons(span: Span) {
+  reasons = coverage.reasons_in(desk.stretches, span)
+
+  if not reasons.is_empty() {
+    <small class="reasons" role="status">"Set aside because: {reasons.join(" · ")}"</small>
+  }
+}
+
+view NotUnderlined(piece: Piece) {
+  parts = coverage.cut(desk.stretches, piece.span)
+
+  if parts.is_empty() { {piece.text} }
+  for part in parts key part.span.start {
+    if part.state == :unchecked {
+      <b class="unchecked">{part.span.of_text(desk.story.text)}</b>
+    } else {
+      <i class="aside" title={part.reason()}>{part.span.of_text(desk.story.text)}</i>
+    }
+  }
+}
+
+view Key() {
+  <p class="key">
+    <u>"Underlined"</u>
+    <i class="aside">"Set aside"</i>
+    <b class="unchecked">"Unchecked"</b>
+  </p>
 }
 
 view Underlined(piece: Piece, finding: Finding) {

@@ -1,4 +1,7 @@
 import test_tabs { css, open_tab, wait }
+import ../rules/helpers { finished_story, mill, mill_story, story_of }
+import ../rules/story_file
+import ./steps { article, open_story, aside, unchecked }
 
 with test_tabs
 
@@ -93,4 +96,59 @@ test "a drag can begin in a sentence where the keys have picked a word" {
   tab.pointer_up()
   wait(100ms)
   expect tab.texts(css(".pick-bar p")) == ["told me"]
+}
+
+test "the example shows all three states" {
+  tab = open_tab("/")
+  expect aside(tab)
+    == ["Then came the oysters.", "The results are hard to argue with.", "goes further."]
+  expect unchecked(tab)[0] == "Ten years ago, nobody swam in Tern Harbor."
+  expect tab.count(css("#article mark")) == 7
+}
+
+test "the keys set a stretch aside with no reason if its risky words are underlined" {
+  tab = open_story(mill_story())
+  tab.press_in(article, "right")
+  for key in ["shift+down", "shift+down", "enter", "tab"] { tab.press(key) }
+  expect tab.texts(css(".pick-bar p"))
+    == ["The mill closed in 2009, and it was a pity. What a town."]
+  expect tab.is_focused("Nothing to check")
+  tab.press("enter")
+  expect aside(tab) == [", and it was a pity.", "What a town."]
+  expect unchecked(tab) == ["It employed 40 people."] and tab.is_visible("Claim 1: Cleared")
+  tab.press("ctrl+z")
+  expect aside(tab) == []
+}
+
+test "set-aside words can be underlined, and are unchecked once that's removed" {
+  tab = open_story(finished_story())
+  tab.click(css("#article .stop", showing: "a pity"))
+  for key in ["left", "shift+left"] { tab.press(key) }
+  expect not tab.is_visible("Nothing to check") and tab.is_visible("Make unchecked")
+  tab.click("Underline as a claim")
+  tab.click("Remove this underline")
+  expect unchecked(tab) == ["a pity."] and aside(tab) == [", and it was", "What a town."]
+}
+
+test "taking everything back leaves the claims cleared" {
+  tab = open_story(finished_story())
+  tab.press_in(article, "ctrl+a")
+  tab.click("Make unchecked")
+  expect unchecked(tab) == [", and it was a pity.", "What a town."]
+  expect tab.texts(css(".overview h2")) == ["2 of 2 cleared"]
+}
+
+test "two tabs can each set words aside, and a frozen one can't touch a newer draft" {
+  first = open_story(mill_story())
+  second = open_tab("/")
+  first.click(css("#article .stop", showing: "a pity"))
+  second.click(css("#article .stop", showing: "a town"))
+  first.click("Nothing to check")
+  second.click("Nothing to check")
+  expect unchecked(first) == ["It employed 40 people."]
+  first.press_in(article, "ctrl+a")
+  theirs = story_of(mill.replace("40", "no"), ["The mill closed in 2009"], "Yes.")
+  first.store(:unsent, "story", story_file.encode(theirs), is_heard: false)
+  first.click("Nothing to check")
+  expect aside(first) == [] and unchecked(first).size == 3
 }

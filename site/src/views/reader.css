@@ -11,7 +11,7 @@
 
 .stop:hover { background: color-mix(in srgb, var(--highlighter) 35%, transparent); }
 .text .picked, .text :global(::selection) { background: var(--highlighter); }
-.picked :global(mark) { background: none; }
+.picked :global(:is(mark, b)), .stop:hover :global(b) { background: none; }
 
 .pick-bar {
   position: sticky;

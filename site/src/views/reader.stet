@@ -40,6 +40,12 @@ pub view Reader(
     @is_dragged = by_drag
   }
 
+  // The browser selects it too, so that it can be copied.
+  fn pick_all() {
+    selection.take_in(id)
+    pick(Span { start: 0, end: text.size }, by_drag: true)
+  }
+
   fn put_down() {
     @picked = none
     @cut = none
@@ -107,7 +113,7 @@ pub view Reader(
         role="group"
         tabindex="0"
         aria-label={label}
-        aria-description="Up and Down select a sentence, Left and Right select a word, and Shift adds to it."
+        aria-description="Up and Down select a sentence, Left and Right select a word, Shift adds to it, and Control+A selects everything."
         on.mount={follow_selection(element)}
         on.keydown={
           match event.key {
@@ -115,6 +121,7 @@ pub view Reader(
             "ArrowUp" => step(false, event.shift)
             "ArrowRight" => step_by_word(true, event.shift)
             "ArrowLeft" => step_by_word(false, event.shift)
+            "a" if event.ctrl or event.meta => pick_all()
             "Escape" => put_down()
             "Enter" if event.target_is_self => Window.focus_match("#{id}-buttons button", 0)
             else => return

@@ -38,3 +38,10 @@ pub fn exists() -> Bool { document.get_selection()?.is_collapsed == false }
 pub fn clear() {
   if document.get_selection() is some(selection) { selection.remove_all_ranges() }
 }
+
+pub fn take_in(id: Str) {
+  if document.get_selection() is some(selection)
+      and document.get_element_by_id(id) is some(element) {
+    selection.select_all_children(element)
+  }
+}

@@ -7,6 +7,7 @@ import ./article { ArticlePane }
 import ./article_form { ReviseArticle }
 import ./claim_panel { ClaimPanel }
 import ./overview { Overview }
+import ./reason_form { ReasonForm }
 import ./source_form { SourceForm }
 import ./sources { SourcePane }
 
@@ -52,6 +53,7 @@ pub view Workbench() {
   if attention.form is some(form) {
     match form {
       :article => <ReviseArticle on.close={attention.close_form()}/>
+      :reason(selection) => <ReasonForm selection={selection} on.close={attention.close_form()}/>
       :new_source => <SourceForm on.close={attention.close_form()}/>
       :source(id) => <SourceForm
         key={id}

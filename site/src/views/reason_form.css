@@ -1,0 +1,1 @@
+.risky { max-height: 6lh; overflow-y: auto; }
