@@ -81,6 +81,12 @@ pub fn passages(all: [Stretch]) -> List<Stretch> {
   unchecked.filter(it => it.is_risky) + unchecked.filter(it => not it.is_risky)
 }
 
+// The first passage that begins at `at` or later, or else the article's first.
+pub fn next_passage(all: [Stretch], at: Size) -> Span? {
+  unchecked = all.filter(it => it.state == :unchecked).map(it => it.span)
+  unchecked.first_where(it => it.start >= at) else unchecked.first()
+}
+
 pub fn touching(all: [Stretch], span: Span) -> [Stretch] {
   from = all.partition_point(it => it.span.end <= span.start)
   all[from..from + all[from..].partition_point(it => it.span.start < span.end)]

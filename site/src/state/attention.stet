@@ -1,4 +1,5 @@
 // What the checker is looking at. None of this is saved.
+import ../rules/coverage
 import ../rules/origins { SourceId }
 import ../rules/story { FactId, Link, LinkId }
 import ../rules/span { Span }
@@ -33,6 +34,12 @@ pub var search = ""
 
 // The passage that the open source was opened for.
 pub var sought: Span? = none
+
+// The passage that the article is about to select.
+pub var wanted: Span? = none
+
+// Next unchecked goes on from here, even once these words have been dealt with.
+var last_selected: Selection? = none
 
 // Undo frees a link's id for the next, so an id isn't enough to tell one from another.
 data Objection { fact: FactId, link: LinkId, excerpt: Text }
@@ -73,6 +80,26 @@ fn reveal_fact() {
 
 pub fn close_fact() { @chosen_fact = none }
 
+pub fn select_passage(span: Span) {
+  @part = :article
+  @wanted = span
+}
+
+pub fn select_next_unchecked() {
+  at = if @last_selected is some(last) and last.text == desk.story.text { last.span.end } else { 0 }
+  if coverage.next_passage(desk.stretches, at) is some(span) { select_passage(span) }
+}
+
+// The button that had the focus goes with the selection.
+pub fn focus_on_next_step() {
+  Window.focus(if desk.status.passages == 0 { "article" } else { "next-unchecked" })
+}
+
+pub fn note_selection(span: Span) {
+  @wanted = none
+  @last_selected = Selection { text: desk.story.text, span }
+}
+
 pub fn open_source(id: SourceId) {
   show_part(:sources)
   @chosen_source = id
@@ -106,6 +133,7 @@ pub fn start_over() {
   show_part(:article)
   @chosen_fact = none
   @chosen_source = none
+  @last_selected = none
   @search = ""
   @answer_drafts = Map()
 }

@@ -6,6 +6,7 @@ import ../rules/example
 import ../rules/story { FactId, Story }
 import ../rules/markup
 import ../rules/outline { Outline }
+import ../rules/status { Status }
 import ../rules/story_file
 import ../rules/verdict
 
@@ -30,6 +31,7 @@ pub live findings = verdict.findings(@story)
 live text = @story.text
 pub live outline = Outline(@text)
 pub live stretches = coverage.stretches(@story, @outline)
+pub live status = Status(@findings, @stretches)
 pub live is_untouched_example = @story == example.harbor_story()
 pub live is_unreadable = @saved.is_unreadable
 pub live is_unsaved = @saved.has_failed

@@ -22,6 +22,14 @@ pub view ArticlePane() {
       <IconButton class="end" label="Edit the article" on.click={attention.open_form(:article)}>
         <Icon name={icons.pencil}/>
       </IconButton>
+      <button
+        id="next-unchecked"
+        class="small"
+        disabled={desk.status.passages == 0}
+        on.click={attention.select_next_unchecked()}
+      >
+        <Icon name={icons.arrow_down}/>"Next unchecked"
+      </button>
     </header>
     <Reader
       id="article"
@@ -29,6 +37,8 @@ pub view ArticlePane() {
       text={desk.story.text}
       marks={desk.story.facts.map(fact => fact.span)}
       skips_marks
+      wanted={attention.wanted}
+      on.pick={attention.note_selection(value)}
     >
       view heading() {
         <h2>{desk.story.title}</h2>
@@ -97,12 +107,15 @@ fn set_aside(span: Span) {
   outline = desk.outline
   if desk.change(story => asides.set_aside(edit story, outline, span, "")) == :needs_reason {
     attention.open_form(:reason(Selection { text: outline.text, span }))
+  } else {
+    attention.focus_on_next_step()
   }
 }
 
 fn take_back(span: Span) {
   seen = desk.story.text
   desk.change(story => asides.take_back(edit story, seen, span))
+  attention.focus_on_next_step()
 }
 
 view Reasons(span: Span) {

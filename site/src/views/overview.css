@@ -19,9 +19,11 @@ li button {
   text-align: start;
 }
 
-li button:hover { border-color: var(--tone); }
-li button strong { color: var(--tone); font-size: 0.78rem; }
+li button:hover { border-color: var(--tone, var(--ring)); }
+li button :is(strong, small) { color: var(--tone); font-size: 0.78rem; font-weight: 700; }
 li button span { font: 1rem/1.35 var(--font-serif); }
+
+.unchecked { margin-top: 0.8rem; font: 700 1.2rem/1.2 var(--font-serif); }
 
 .welcome { margin-bottom: 0.6rem; padding: 1rem; }
 .welcome h3 { font: 700 1.1rem/1.25 var(--font-serif); }

@@ -1,9 +1,12 @@
 // How the check is going, which shows while no claim is open.
+import ../rules/coverage
 import ../rules/reliance
+import ../rules/span { Span }
 import ../rules/verdict { Verdict }
 import ../state/attention
 import ../state/desk
 import ./family_tree { Families }
+import ./status_line { StatusLine }
 
 pub view Overview() {
   live cleared = desk.findings.count(it => it.verdict == :cleared)
@@ -11,6 +14,7 @@ pub view Overview() {
   <header class="pane-bar"><p class="eyebrow">"The claims"</p></header>
   <div class="scrolling overview">
     if desk.is_untouched_example { <Welcome/> }
+    <StatusLine/>
     if desk.findings.is_empty() {
       <h2>"Nothing is underlined yet"</h2>
       <p class="muted">
@@ -40,7 +44,31 @@ pub view Overview() {
         }
       </ul>
     }
+    <Passages/>
   </div>
+}
+
+view Passages() {
+  live passages = coverage.passages(desk.stretches)
+
+  fn choose(span: Span) {
+    attention.select_passage(span)
+    Window.focus("article")
+  }
+
+  if not @passages.is_empty() {
+    <h3 class="unchecked">"Unchecked passages"</h3>
+    <ul class="passages">
+      for passage in @passages key passage.span.start {
+        <li>
+          <button class="plain" class.tone-thin={passage.is_risky} on.click={choose(passage.span)}>
+            if passage.is_risky { <small>"Has a digit or quoted words"</small> }
+            <span>{passage.span.of_text(desk.story.text)}</span>
+          </button>
+        </li>
+      }
+    </ul>
+  }
 }
 
 view Welcome() {

@@ -9,15 +9,18 @@ import ./selection
 
 // `piece` draws each run of the text, which is cut at the edges of `marks`. `buttons` says what can
 // be done with a picked passage. With `skips_marks`, a sentence is picked without its marked text.
+// It picks `wanted` whenever there is one.
 pub view Reader(
   id: HtmlName,
   label: Str,
   text: Str,
   marks: [Span],
   skips_marks: Bool = false,
+  wanted: Span? = none,
   heading: view(),
   piece: view(Piece),
   buttons: view(Span),
+  on.pick: Span,
 ) {
   var picked: Span? = none
   var picked_from = ""
@@ -38,6 +41,13 @@ pub view Reader(
     if not by_drag { @cut = @picked } else if @picked_from != text { @cut = none }
     @picked_from = text
     @is_dragged = by_drag
+    if @picked is some(made) { on.pick(made) }
+  }
+
+  task pick_wanted {
+    restart on wanted
+
+    if wanted is some(span) { move_to(span, false) }
   }
 
   // The browser selects it too, so that it can be copied.

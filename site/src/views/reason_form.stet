@@ -18,7 +18,10 @@ pub view ReasonForm(selection: Selection, on.close) {
   fn save() {
     (seen, span, given) = (@outline, selection.span, prose.tidied(@reason))
     match desk.change(story => asides.set_aside(edit story, seen, span, given)) {
-      :done => on.close()
+      :done => {
+        on.close()
+        attention.focus_on_next_step()
+      }
       :needs_reason => @problem = "A reason needs at least one letter or digit."
       :outdated => @problem = "The article has been changed in another tab. Select the words again."
     }

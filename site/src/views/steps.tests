@@ -24,3 +24,16 @@ pub fn give_reason(tab: BrowserTab, reason: Str) {
 pub fn unchecked(tab: BrowserTab) -> List<Text> { tab.texts(css("#article .unchecked")) }
 
 pub fn aside(tab: BrowserTab) -> List<Text> { tab.texts(css("#article .aside")) }
+
+pub fn status(tab: BrowserTab) -> Text { tab.texts(css(".standing")).join("|") }
+
+pub fn passages(tab: BrowserTab) -> List<Text> { tab.texts(css(".passages span")) }
+
+pub fn selected(tab: BrowserTab) -> Text { tab.texts(css(".pick-bar p")).join("|") }
+
+pub fn paste_draft(tab: BrowserTab, text: Str) {
+  tab.click("Edit the article")
+  tab.press_in("Text", "ctrl+a")
+  tab.paste("Text", text)
+  tab.click("Save the article")
+}

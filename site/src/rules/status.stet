@@ -1,0 +1,44 @@
+// Whether the article is fully checked.
+import ./coverage { Stretch }
+import ./outline { Outline }
+import ./story { Story, has_letter_or_digit }
+import ./verdict { Finding }
+import ./words
+
+pub type Status { pub readonly open_claims: Size, pub readonly passages: Size }
+
+pub fn Status.new(findings: [Finding], all: [Stretch]) -> Status {
+  Status {
+    open_claims: findings.count(it => it.verdict != :cleared),
+    passages: all.count(it => it.state == :unchecked),
+  }
+}
+
+// The desk makes the same calls, but keeps each answer until what it depends on changes.
+pub fn of_story(story: Story) -> Status {
+  spec is_cleared = every finding in verdict.findings(story) { finding.verdict == :cleared }
+  spec has_no_unchecked_word = every word in words.spans(story.text) {
+    if has_letter_or_digit(word.of_text(story.text)) {
+      coverage.is_accounted_for(story, word, outline.is_risky(story.text, word))
+    }
+  }
+
+  claim result.is_fully_checked() == (is_cleared and has_no_unchecked_word)
+
+  // Setting everything aside can't bury a contradiction.
+  claim if result.is_fully_checked() {
+    every fact in story.facts { not fact.links.any(link => link.is_unanswered()) }
+  }
+
+  Status(verdict.findings(story), coverage.stretches(story, Outline(story.text)))
+}
+
+pub fn Status.is_fully_checked(self) -> Bool { @open_claims == 0 and @passages == 0 }
+
+pub fn Status.label(self) -> Text {
+  claim (result == "Fully checked") == @is_fully_checked()
+
+  if @is_fully_checked() { return "Fully checked" }
+  claims = @open_claims.with_noun("open claim", "open claims")
+  "Not fully checked: {claims}, {@passages.with_noun("unchecked passage", "unchecked passages")}"
+}
