@@ -1,6 +1,10 @@
 // The query sheet, which tells the writer what each claim still needs.
 import unicode
 import ./comparison { Column }
+import ./coverage { Stretch }
+import ./outline { Outline }
+import ./span { Span }
+import ./status
 import ./story { Link, Story }
 import ./verdict { Finding, Quote, Verdict }
 import ./wording
@@ -91,14 +95,57 @@ pub fn summary(all: [Entry]) -> Text {
   "{all.size.with_noun("claim", "claims")} underlined: {all.size - cleared} still open, {cleared} cleared."
 }
 
+// What the sheet says after its claims.
+pub data Section { key heading: Text, lines: List<Text> }
+
+pub fn sections(text: Str, all: [Stretch]) -> List<Section> {
+  [
+    Section { heading: "Unchecked passages", lines: on_passages(text, all) },
+    Section { heading: "Set aside with a reason", lines: on_reasons(text, all) },
+  ].filter(it => not it.lines.is_empty())
+}
+
+fn on_passages(text: Str, all: [Stretch]) -> List<Text> {
+  passages = coverage.passages(all)
+  var lines = passages.filter(it => it.is_risky).map(it => "“{it.span.of_text(text)}”")
+  others = passages.size - lines.size
+  if others > 0 {
+    noun = if lines.is_empty() { "passage" } else { "more passage" }
+    lines.push("{others.with_noun(noun, "{noun}s")}, with no digit or quoted word.")
+  }
+
+  lines
+}
+
+// Sentences that follow each other with one reason share a line.
+fn on_reasons(text: Str, all: [Stretch]) -> List<Text> {
+  var found = List<(Span, Text)>()
+  for i, stretch in all {
+    reason = stretch.reason() else continue
+    var span = stretch.span
+    if i > 0 and all[i - 1].state == stretch.state and found.pop() is some((begun, _)) {
+      span = begun.joined(span)
+    }
+
+    found.push((span, reason))
+  }
+
+  found.map(((span, reason)) => "“{span.of_text(text)}” — {reason}")
+}
+
 // The sheet as plain text, for an e-mail.
 pub fn as_text(story: Story) -> Text {
   all = entries(story)
-  var text = "Query sheet: {story.title}\n{summary(all)}\n"
+  var text = "Query sheet: {story.title}\n{status.of_story(story).label()}\n{summary(all)}\n"
   for entry in all {
     text.add("\nClaim {entry.number}: {entry.verdict.label}\n{entry.wording}\n")
     for remark in entry.remarks { text.add("- {remark}\n") }
     if not entry.note.is_empty() { text.add("- Checker’s note: {entry.note}\n") }
+  }
+
+  for section in sections(story.text, coverage.stretches(story, Outline(story.text))) {
+    text.add("\n{section.heading}\n")
+    for line in section.lines { text.add("- {line}\n") }
   }
 
   text

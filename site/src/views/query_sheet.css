@@ -14,6 +14,9 @@ ul { margin: 0.6rem 0 0; padding-inline-start: 1.1rem; }
 li { margin-top: 0.3rem; white-space: pre-line; }
 .row { margin-top: 0.5rem; }
 
+.remainder { padding: 1.2rem 0; border-top: 1px solid var(--border); }
+.remainder h3 { break-after: avoid; }
+
 .reply { display: none; margin-top: 0.8rem; padding-bottom: 1.8rem; }
 
 @media (max-width: 560px) {

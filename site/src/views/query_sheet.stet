@@ -5,6 +5,7 @@ import widgets/toasts
 import ../rules/sheet { Entry }
 import ../state/attention
 import ../state/desk
+import ./status_line { StatusLine }
 
 pub view QuerySheet() {
   live entries = sheet.entries(desk.story)
@@ -13,20 +14,27 @@ pub view QuerySheet() {
     <header>
       <p class="eyebrow">"Query sheet"</p>
       <h2>{desk.story.title}</h2>
+      <StatusLine/>
       <p class="muted summary">{sheet.summary(@entries)}</p>
-      if not @entries.is_empty() {
-        <div class="row screen-only">
-          <button class="primary" on.click={copy_sheet()}>
-            <Icon name={icons.clipboard}/>"Copy as text"
-          </button>
-          <button on.click={Window.print()}><Icon name={icons.printer}/>"Print"</button>
-          <button on.click={Files.download(File([sheet.as_text(desk.story)], "query-sheet.txt"))}>
-            <Icon name={icons.download}/>"Download"
-          </button>
-        </div>
-      }
+      <div class="row screen-only">
+        <button class="primary" on.click={copy_sheet()}>
+          <Icon name={icons.clipboard}/>"Copy as text"
+        </button>
+        <button on.click={Window.print()}><Icon name={icons.printer}/>"Print"</button>
+        <button on.click={Files.download(File([sheet.as_text(desk.story)], "query-sheet.txt"))}>
+          <Icon name={icons.download}/>"Download"
+        </button>
+      </div>
     </header>
     for entry in @entries { <Query entry={entry}/> }
+    for section in sheet.sections(desk.story.text, desk.stretches) {
+      <section class="remainder">
+        <h3>{section.heading}</h3>
+        <ul>
+          for i, line in section.lines key i { <li>{line}</li> }
+        </ul>
+      </section>
+    }
   </div>
 }
 

@@ -1,4 +1,8 @@
-import test_tabs { css, open_tab }
+import test_tabs { BrowserTab, css, open_tab, role }
+import ../rules/example { place_of }
+import ../rules/helpers { mill_story, put_aside, story_of }
+import ../rules/markup
+import ./steps { give_reason, open_story, paste_draft, set_all_aside, status }
 
 with test_tabs
 
@@ -40,7 +44,7 @@ test "the copy and the download say all that the page does, in the same order" {
   text = tab.downloads()[0].text()
   expect tab.copied() == text
   expect text.lines().filter_map(line => line.strip_prefix("- ")).join("|")
-    == tab.texts(css(".query li")).join("|")
+    == tab.texts(css(".query li, .remainder li")).join("|")
   expect text.contains("Claim 6: Contradicted\nThe town beach was not closed once last summer.\n")
 }
 
@@ -58,4 +62,70 @@ test "on paper, each open claim has room for a reply, and the buttons are gone" 
   tab.set_printing(true)
   expect tab.texts(css(".reply")).size == 4 and tab.is_visible("Claim 6")
   expect not tab.is_visible("Print")
+}
+
+// The status and all that follows the claims, which have to be the same on paper and as text.
+fn ending(tab: BrowserTab) -> List<Text> {
+  tab.click("Query sheet")
+  tab.click("Copy as text")
+  copied = (tab.copied() else "").lines().filter(line => not line.is_empty())
+  tab.set_printing(true)
+  (printed, standing) = (tab.texts(css(".remainder :is(h3, li)")), status(tab))
+  tab.set_printing(false)
+  expect copied[1] == standing
+  expect copied[copied.size - printed.size..]
+      .map(line => line.strip_prefix("- ") else line)
+      .join("|")
+    == printed.join("|")
+  [standing] + printed
+}
+
+test "after its claims, the sheet quotes the risky passages and counts the others" {
+  expect ending(open_story(mill_story())) == [
+    "Not fully checked: 0 open claims, 3 unchecked passages",
+    "Unchecked passages",
+    "“It employed 40 people”",
+    "2 more passages, with no digit or quoted word.",
+  ]
+}
+
+test "a contradiction stays first on the sheet when all else is set aside" {
+  var story = mill_story()
+  source = markup.add_source(edit story, "Bo", :notes, "Never")
+  _ = markup.link(edit story, story.facts[0].id, source, place_of("Never", "Never"), :contradicts)
+  tab = open_story(story)
+  set_all_aside(tab)
+  give_reason(tab, "Opinion")
+  expect ending(tab) == [
+    "Not fully checked: 1 open claim, 0 unchecked passages",
+    "Set aside with a reason",
+    "“and it was a pity. What a town. It employed 40 people” — Opinion",
+  ]
+  expect tab.texts(css(".sheet h3"))[0] == "Claim 1 Contradicted"
+}
+
+test "an article with no claims has a sheet, which ends with the reasons" {
+  text = "She read “Moby-Dick” twice."
+  tab = open_story(story_of(text, [], "Yes."))
+  set_all_aside(tab)
+  give_reason(tab, "A title")
+  reasons: List<Text> = ["Set aside with a reason", "“She read “Moby-Dick” twice” — A title"]
+  expect ending(tab) == ["Fully checked"] + reasons
+  tab.click(role(:tab, "Markup"))
+  paste_draft(tab, "It rained.\n\n{text}")
+  expect ending(tab)
+    == [
+      "Not fully checked: 0 open claims, 1 unchecked passage",
+      "Unchecked passages",
+      "1 passage, with no digit or quoted word.",
+    ] + reasons
+}
+
+test "a reason's line has no word that lacks that reason" {
+  var story = story_of("In 1 we ran. In 2 we hid. So. In 3 we left. In 4 too.", ["ran"], "Yes.")
+  put_aside(edit story, "So")
+  put_aside(edit story, "In 4 too", reason: "Late")
+  put_aside(edit story, story.text, reason: "Dates")
+  expect ending(open_story(story))[2..]
+    == ["“In 1 we” — Dates", "“In 2 we hid” — Dates", "“In 3 we left” — Dates", "“In 4 too” — Late"]
 }
