@@ -3,6 +3,7 @@ import unicode
 import ./comparison { Column }
 import ./coverage { Stretch }
 import ./outline { Outline }
+import ./quote_marks { Quotation }
 import ./span { Span }
 import ./status
 import ./story { Link, Story }
@@ -32,20 +33,27 @@ pub fn entries(story: Story) -> List<Entry> {
       or not story.facts[entry.number - 1].links.any(link => link.is_unanswered())
   }
 
+  quoted = quote_marks.whole_quotations(story.text)
   verdict.by_urgency(verdict.findings(story)).map(finding => Entry {
     number: finding.number,
     verdict: finding.verdict,
     wording: finding.fact.span.of_text(story.text),
-    remarks: remarks(story, finding),
+    remarks: remarks(story, finding, quoted),
     note: unicode.trim(finding.fact.note),
   })
 }
 
-fn remarks(story: Story, finding: Finding) -> List<Text> {
+fn remarks(story: Story, finding: Finding, quoted: [Quotation]) -> List<Text> {
   against = finding.fact.links.filter(link => link.stance == :contradicts)
   var found = against.map(link => on_contradiction(story, link))
   for quote in finding.quotes { found.push(on_quote(story, finding, quote)) }
-  if finding.is_partial { found.push(wording.partly_compared) }
+  if finding.is_partial {
+    underlined = quoted.filter(it => it.has_word_under(finding.fact.span))
+    for it in underlined.filter(it => it.runs_past(finding.fact.span)) {
+      found.push(wording.partly_compared(which: mention(it.wording, underlined.size)))
+    }
+  }
+
   found.push(on_support(story, finding))
   if finding.fact.earlier_wording is some(earlier) {
     found.push("This has to be checked again, since it used to read: {earlier}")
@@ -70,17 +78,23 @@ fn on_support(story: Story, finding: Finding) -> Text {
   "{support} That makes one confirmation. Is there a second, independent one?"
 }
 
+// Where a claim has several quotations, a remark has to say which it means.
+fn mention(quoted: Str, among: Int) -> Text {
+  if among > 1 { "quotation “{quoted}”" } else { "quotation" }
+}
+
 fn on_quote(story: Story, finding: Finding, quote: Quote) -> Text {
   compared =
     comparison.nearest(story, finding.fact, quote.text) else return "Where was “{quote.text}” said?"
   name = story.name_of(compared.source)
   details = compared.columns.filter(it => it.kind != :same).map(it => on_words(it)).join("; ")
+  which = mention(quote.text, finding.quotes.size)
   if not quote.passes {
-    return "Compared with {name}, the quotation {details}. Can we print the exact words?"
+    return "Compared with {name}, the {which} {details}. Can we print the exact words?"
   }
 
-  if details.is_empty() { return "The quotation matches {name}, word for word." }
-  "The quotation matches {name}. With an ellipsis, it {details}."
+  if details.is_empty() { return "The {which} matches {name}, word for word." }
+  "The {which} matches {name}. With an ellipsis, it {details}."
 }
 
 fn on_words(column: Column) -> Text {

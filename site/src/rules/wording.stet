@@ -3,8 +3,9 @@ import ./origins { SourceId }
 import ./story { Story }
 import ./verdict { Finding }
 
-pub const partly_compared =
-  "Only part of the quotation was compared. Its words outside the underline weren’t."
+pub fn partly_compared(which: Str = "quotation") -> Text {
+  "Only part of the {which} was compared. Its words outside the underline weren’t."
+}
 
 // Such as "A, B and C".
 pub fn names(story: Story, sources: [SourceId]) -> Text {

@@ -23,7 +23,7 @@ pub view QuoteChecks(finding: Finding) {
       <small class="muted">"No quoted words are underlined, so nothing is compared."</small>
     }
     if finding.is_partial {
-      <p class="alert warning">{wording.partly_compared}</p>
+      <p class="alert warning">{wording.partly_compared()}</p>
     }
     for i, quote in finding.quotes key i { <QuoteCheck fact={finding.fact} quote={quote}/> }
   </section>
