@@ -46,7 +46,7 @@ view Overstated(finding: Finding) {
 
 view RelianceTable() {
   live columns = [
-    data_table.column("name", "Source", width: 220),
+    data_table.column("name", "Source", cell_class: "wrap"),
     data_table.column("supports", "Claims supported", numeric: true),
     data_table.column("origin_of", "Origin of", numeric: true),
     data_table.column("only_origin_of", "Only origin of", numeric: true),

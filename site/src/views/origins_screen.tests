@@ -1,4 +1,6 @@
 import test_tabs { css, open_tab }
+import ../rules/example
+import ./steps { open_story }
 
 with test_tabs
 
@@ -20,4 +22,18 @@ test "the claims whose sources collapse are shown, and each source's share is co
   ]
   tab.click(css(".member", text: "Mayor Dunn"))
   expect tab.has_text(css("#source"), "I worked the last shift myself.")
+}
+
+test "no heading of the table is cut short, whichever it's sorted by" {
+  var story = example.harbor_story()
+  story.sources[0].name = "The Harbor Trust’s press release on its oyster reefs, ".repeat(3)
+  tab = open_story(story)
+  tab.click("Origins")
+  for width in [1400, 800] {
+    tab.resize(width, 900)
+    for heading in ["Claims supported", "Only origin of", "Contradicts", "Origin of"] {
+      tab.click(heading)
+      expect not tab.overflows_horizontally(css("th button, th button *, html, .screen"))
+    }
+  }
 }
