@@ -9,7 +9,7 @@ import ../state/attention
 import ../state/desk
 import ./icon_button { IconButton }
 import ./claim_origins { ClaimOrigins }
-import ./quote_check { QuoteChecks }
+import ./quote_check { NothingCompared, QuoteChecks }
 import ./excerpt_card { ExcerptCard }
 
 pub view ClaimPanel(finding: Finding) {
@@ -26,9 +26,10 @@ pub view ClaimPanel(finding: Finding) {
       <Reworded id={finding.fact.id} earlier={earlier}/>
     }
     <Excerpts finding={finding} stance={:contradicts} title="Contradicted by"/>
-    <QuoteChecks finding={finding}/>
+    if not finding.quotes.is_empty() { <QuoteChecks finding={finding}/> }
     <ClaimOrigins finding={finding}/>
     <Excerpts finding={finding} stance={:supports} title="Supported by"/>
+    if finding.quotes.is_empty() { <NothingCompared finding={finding}/> }
     <label>
       <span class="eyebrow">"Your note to the writer"</span>
       <textarea

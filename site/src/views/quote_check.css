@@ -8,3 +8,7 @@ span + span { border-top: 1px solid var(--border); color: var(--muted-foreground
 .word-different span { color: var(--destructive); background: var(--destructive-soft); font-weight: 700; }
 .word-different span + span { color: var(--success); background: var(--success-soft); }
 .word-cut span { color: var(--warning); background: var(--warning-soft); font-style: italic; }
+
+details, summary { margin: 0; padding: 0; border: 0; }
+summary { color: var(--muted-foreground); font-size: 0.82rem; font-weight: 400; }
+details label { margin-top: 0.5rem; }

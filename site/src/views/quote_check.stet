@@ -4,29 +4,42 @@ import ../rules/markup
 import ../rules/story { Fact, Scope }
 import ../rules/verdict { Finding, Quote }
 import ../rules/wording
+import ../state/attention
 import ../state/desk
 
 pub view QuoteChecks(finding: Finding) {
-  fn choose(scope: Scope) {
-    id = finding.fact.id
-    desk.change(story => markup.set_scope(edit story, id, scope))
-  }
-
   <section>
-    <label>
-      <span class="eyebrow">"Compare word by word"</span>
-      <select value={finding.fact.scope} on.change={choose(value)}>
-        for scope in Scope.all { <option value={scope.name}>{scope.label}</option> }
-      </select>
-    </label>
-    if finding.quotes.is_empty() {
-      <small class="muted">"No quoted words are underlined, so nothing is compared."</small>
-    }
+    <ScopeChoice finding={finding} id="compare"/>
     if finding.is_partial {
       <p class="alert warning">{wording.partly_compared()}</p>
     }
     for i, quote in finding.quotes key i { <QuoteCheck fact={finding.fact} quote={quote}/> }
   </section>
+}
+
+// Most claims have no quotation, so there the choice is folded away.
+pub view NothingCompared(finding: Finding) {
+  <details>
+    <summary id="compare">"No quoted words are underlined, so nothing is compared."</summary>
+    <ScopeChoice finding={finding}/>
+  </details>
+}
+
+view ScopeChoice(finding: Finding, ...select) {
+  fn choose(scope: Scope) {
+    (id, was_quiet) = (finding.fact.id, finding.quotes.is_empty())
+    desk.change(story => markup.set_scope(edit story, id, scope))
+
+    // The choice may have moved to the panel's other end, and the focus goes with it.
+    if attention.finding?.quotes.is_empty() != was_quiet { Window.focus("compare") }
+  }
+
+  <label>
+    <span class="eyebrow">"Compare word by word"</span>
+    <select value={finding.fact.scope} on.change={choose(value)} ...>
+      for scope in Scope.all { <option value={scope.name}>{scope.label}</option> }
+    </select>
+  </label>
 }
 
 view QuoteCheck(fact: Fact, quote: Quote) {

@@ -59,6 +59,7 @@ test "the panel shows all of a quotation that's only partly underlined" {
 }
 
 const choice = "Compare word by word"
+const nothing_compared = "No quoted words are underlined, so nothing is compared."
 const partial = "Only part of the quotation was compared. Its words outside the underline weren’t."
 
 // Opens a story's only claim, which has the verdict that's named.
@@ -122,7 +123,7 @@ test "a block quotation is compared once the checker chooses all its words" {
   article = "We never dumped waste."
   tab = open_claim(article, article, "We dumped waste.", "Cleared")
   expect tab.count(css(".quote-check")) == 0
-  expect tab.is_visible("No quoted words are underlined, so nothing is compared.")
+  tab.click(nothing_compared)
   tab.type(choice, "All the underlined words")
   expect tab.is_visible("Claim 1: Quotation differs") and not tab.is_visible(partial)
   tab.click("Query sheet")
@@ -142,4 +143,17 @@ test "a story that was saved before there was a choice starts at the whole quota
   tab.store(:unsent, "story", saved_story("If it rains I will go."))
   tab.click("Claim 1: Cleared")
   expect tab.value(choice) == "whole_quotation"
+}
+
+test "with no quotation, the choice is folded away below the origins, and keeps the focus" {
+  tab = open_claim("It fell.", "It fell.", "It fell.", "Cleared")
+  expect not tab.is_visible(choice)
+  expect tab.bounding_box(nothing_compared).y > tab.bounding_box(css(".origins")).y
+  tab.press_in(nothing_compared, "enter")
+  tab.type(choice, "Only the underlined quoted words")
+  expect tab.is_focused(choice)
+  tab.type(choice, "All the underlined words")
+  expect tab.is_focused(choice) and tab.is_visible("The quotation matches")
+  tab.type(choice, "The whole quotation")
+  expect tab.is_focused(nothing_compared)
 }
