@@ -28,7 +28,7 @@ pub view ArticlePane() {
         disabled={desk.status.passages == 0}
         on.click={attention.select_next_unchecked()}
       >
-        <Icon name={icons.arrow_down}/>"Next unchecked"
+        "Next unchecked"
       </button>
     </header>
     <Reader
