@@ -1,5 +1,5 @@
 // Sets words aside as having nothing to check, and takes that back.
-import ./coverage { state_of }
+import ./coverage { marks_of, state_of }
 import ./outline { Outline, Word }
 import ./span { Span }
 import ./story { Aside, Story, has_letter_or_digit }
@@ -8,7 +8,8 @@ pub type Outcome = done | needs_reason | outdated
 
 // The words that setting a selection aside would change.
 pub fn unchecked_in(story: Story, outline: Outline, selection: Span) -> List<Word> {
-  outline.words.filter(word => selection.covers(word.span) and state_of(story, word) == :unchecked)
+  marks = marks_of(story)
+  outline.words.filter(word => selection.covers(word.span) and state_of(marks, word) == :unchecked)
 }
 
 // `outline` is of the text that the selection was made in, which another tab may have replaced.
@@ -18,17 +19,19 @@ pub fn set_aside(edit story: Story, outline: Outline, selection: Span, reason: S
   claim (result == :outdated) == (outline.text != story.text or not selection.fits(story.text))
 
   spec has_risk = any word in outline.words {
-    word.is_risky and selection.covers(word.span) and state_of(old story, word) == :unchecked
+    word.is_risky
+      and selection.covers(word.span)
+      and state_of(marks_of(old story), word) == :unchecked
   }
 
   claim (result == :needs_reason)
     == (result != :outdated and has_risk and not has_letter_or_digit(reason))
   claim result != :done or every word in outline.words {
-    was = state_of(old story, word)
+    was = state_of(marks_of(old story), word)
     if selection.covers(word.span) and was == :unchecked {
-      state_of(story, word) is :set_aside(given) and given == reason
+      state_of(marks_of(story), word) is :set_aside(given) and given == reason
     } else {
-      state_of(story, word) == was
+      state_of(marks_of(story), word) == was
     }
   }
 

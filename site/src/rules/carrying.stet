@@ -1,5 +1,5 @@
 // Carries what's set aside over to a new draft, a sentence at a time.
-import ./coverage
+import ./coverage { Marks, Stretch }
 import ./outline { Outline, Word }
 import ./prose
 import ./span { Span }
@@ -8,8 +8,6 @@ import ./words
 
 // All of a sentence but its spacing. The words tell "a part" from "apart".
 pub data Wording { characters: List<Char>, words: List<Text> }
-
-data Sentence { span: Span, wording: Wording }
 
 pub fn wording_of(sentence: Str) -> Wording {
   claim result.characters == sentence.char_list().filter(c => not c.is_space())
@@ -25,12 +23,18 @@ pub fn asides_in(text: Str, before: Story) -> List<Aside> {
   claim every aside in result { is_in_unchanged_sentence(aside.span, text, before.text) }
 
   if before.asides.is_empty() { return [] }
-  (earlier, later) = (sentences(before.text), sentences(text))
+  (earlier, later) = (copies_in(before.text), copies_in(text))
   (old_words, new_words) = (Outline(before.text).words, Outline(text).words)
+  marks = coverage.marks_of(before)
   var kept = List<Aside>()
-  for at, sentence in later {
-    was = partner(earlier, later, at) else continue
-    kept.append(in_sentence(before, within(was.span, old_words), within(sentence.span, new_words)))
+  for wording, copies in later {
+    originals = earlier.get(wording) else continue
+
+    // If a copy has come or gone, there's no telling which.
+    if originals.size != copies.size { continue }
+    for i, sentence in copies {
+      kept.append(in_sentence(marks, within(originals[i], old_words), within(sentence, new_words)))
+    }
   }
 
   kept
@@ -45,27 +49,32 @@ pub spec fn is_in_unchanged_sentence(stretch: Span, after: Str, before: Str) -> 
   }
 }
 
-fn sentences(text: Str) -> List<Sentence> {
-  prose.whole_sentences(text)
-    .map(span => Sentence { span, wording: wording_of(span.of_text(text)) })
+// Where each sentence occurs, in order.
+fn copies_in(text: Str) -> Map<Wording, List<Span>> {
+  claim every wording, copies in result {
+    every it in copies {
+      prose.whole_sentences(text).has(it) and wording_of(it.of_text(text)) == wording
+    }
+  }
+
+  var found = Map<Wording, List<Span>>()
+  for sentence in prose.whole_sentences(text) {
+    found.get_or_insert(wording_of(sentence.of_text(text)), []).push(sentence)
+  }
+
+  found
 }
 
-// Copies are paired in order. If one has come or gone, there's no telling which.
-fn partner(earlier: [Sentence], later: [Sentence], at: Size) -> Sentence? {
-  wording = later[at].wording
-  copies = earlier.filter(it => it.wording == wording)
-  if copies.size != later.count(it => it.wording == wording) { return none }
-  copies[later[..at].count(it => it.wording == wording)]
-}
-
-fn within(sentence: Span, all: [Word]) -> List<Word> {
-  all.filter(word => sentence.covers(word.span))
+fn within(sentence: Span, all: [Word]) -> [Word] {
+  from = all.partition_point(word => word.span.start < sentence.start)
+  count = all[from..].find_where(word => not sentence.covers(word.span)) else (all.size - from)
+  all[from..from + count]
 }
 
 // This goes by each word's state, so that a word that was underlined, or was risky and had no
 // reason, isn't set aside by what lay under it.
-fn in_sentence(before: Story, old_words: [Word], new_words: [Word]) -> List<Aside> {
-  var parts = List<coverage.Stretch>()
+fn in_sentence(before: Marks, old_words: [Word], new_words: [Word]) -> List<Aside> {
+  var parts = List<Stretch>()
   for i, word in new_words {
     parts.push(coverage.stretch_of(word, coverage.state_of(before, old_words[i])))
   }

@@ -1,38 +1,35 @@
 // Says which of the article's words are underlined, set aside or unchecked.
 import ./outline { Outline, Word }
 import ./span { Span }
-import ./story { Story, has_letter_or_digit }
+import ./story { Aside, Story, has_letter_or_digit }
 
 pub type State = underlined | set_aside(reason: Text) | unchecked
 
 // Words that follow each other in one sentence, and are in one state. It's risky if any of them is.
 pub data Stretch { span: Span, sentence: Int, is_risky: Bool, state: State }
 
-pub fn state_of(story: Story, word: Word) -> State {
-  claim (result == :underlined) == any fact in story.facts { fact.span.overlaps(word.span) }
-  claim (result == :unchecked) == not is_accounted_for(story, word.span, word.is_risky)
+// All of the markup that the states depend on, so that typing a note doesn't work them out again.
+pub data Marks { underlines: List<Span>, asides: List<Aside> }
 
-  if story.facts.any(fact => fact.span.overlaps(word.span)) { return :underlined }
-  aside = story.asides.first_where(
+pub fn marks_of(story: Story) -> Marks {
+  Marks { underlines: story.facts.map(fact => fact.span), asides: story.asides }
+}
+
+pub fn state_of(marks: Marks, word: Word) -> State {
+  if marks.underlines.any(it => it.overlaps(word.span)) { return :underlined }
+  aside = marks.asides.first_where(
     it => it.span.covers(word.span) and (not word.is_risky or has_letter_or_digit(it.reason))
   ) else return :unchecked
   :set_aside(aside.reason)
 }
 
-// The word is underlined or set aside, and if it's set aside and risky, there's a reason.
-pub spec fn is_accounted_for(story: Story, word: Span, is_risky: Bool) -> Bool {
-  (any fact in story.facts { fact.span.overlaps(word) }) or any aside in story.asides {
-    aside.span.covers(word) and if is_risky { has_letter_or_digit(aside.reason) }
-  }
-}
-
 // The longest stretches, in the article's order. Those that are unchecked are its passages.
-pub fn stretches(story: Story, outline: Outline) -> List<Stretch> {
+pub fn stretches(marks: Marks, outline: Outline) -> List<Stretch> {
   claim result.any(it => it.state == :unchecked)
-    == any word in outline.words { state_of(story, word) == :unchecked }
+    == any word in outline.words { state_of(marks, word) == :unchecked }
 
-  signs = outline.signs.filter(sign => not story.facts.any(fact => fact.span.overlaps(sign)))
-  merged(outline.words.map(word => stretch_of(word, state_of(story, word))))
+  signs = outline.signs.filter(sign => not marks.underlines.any(it => it.overlaps(sign)))
+  merged(outline.words.map(word => stretch_of(word, state_of(marks, word))))
     .map(it => Stretch { ..it, span: with_signs(it.span, signs) })
 }
 

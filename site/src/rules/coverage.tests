@@ -54,7 +54,7 @@ test "the parts of a run add up to it" (text: Text, from: u8, size: u8) {
   var story = Story("Story", "{text} a+b $1. {text}")
   if words.spans(story.text).get(from % 4) is some(word) { story.asides = [Aside { span: word }] }
   run = Span { start: 0, end: size }.shifted(from % 8)
-  parts = cut(stretches(story, Outline(story.text)), run)
+  parts = cut(stretches(marks_of(story), Outline(story.text)), run)
   for i, part in parts {
     expect part.span.start == (if i == 0 { run.start } else { parts[i - 1].span.end })
   }
@@ -242,7 +242,7 @@ test "whatever a checker does, each word is in the model's state" (
   var story = Story("Story", model.text)
   for step in [Step.set_aside(0, 12, first)] + steps {
     take_step(edit story, edit model, edit draft, step)
-    expect Outline(story.text).words.map(word => reason_in(state_of(story, word)))
+    expect Outline(story.text).words.map(word => reason_in(state_of(marks_of(story), word)))
       == model.words.map(word => word.reason)
     expect passages_of(story) == model_passages(story, model)
     expect story_file.decode(story_file.encode(story)) == story

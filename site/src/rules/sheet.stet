@@ -157,7 +157,10 @@ pub fn as_text(story: Story) -> Text {
     if not entry.note.is_empty() { text.add("- Checker’s note: {entry.note}\n") }
   }
 
-  for section in sections(story.text, coverage.stretches(story, Outline(story.text))) {
+  for section in sections(
+    story.text,
+    coverage.stretches(coverage.marks_of(story), Outline(story.text)),
+  ) {
     text.add("\n{section.heading}\n")
     for line in section.lines { text.add("- {line}\n") }
   }

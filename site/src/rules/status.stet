@@ -4,6 +4,7 @@ import ./outline { Outline }
 import ./story { Story, has_letter_or_digit }
 import ./verdict { Finding }
 import ./words
+import ./span { Span }
 
 pub type Status { pub readonly open_claims: Size, pub readonly passages: Size }
 
@@ -19,7 +20,7 @@ pub fn of_story(story: Story) -> Status {
   spec is_cleared = every finding in verdict.findings(story) { finding.verdict == :cleared }
   spec has_no_unchecked_word = every word in words.spans(story.text) {
     if has_letter_or_digit(word.of_text(story.text)) {
-      coverage.is_accounted_for(story, word, outline.is_risky(story.text, word))
+      is_accounted_for(story, word, outline.is_risky(story.text, word))
     }
   }
 
@@ -30,7 +31,14 @@ pub fn of_story(story: Story) -> Status {
     every fact in story.facts { not fact.links.any(link => link.is_unanswered()) }
   }
 
-  Status(verdict.findings(story), coverage.stretches(story, Outline(story.text)))
+  Status(verdict.findings(story), coverage.stretches(coverage.marks_of(story), Outline(story.text)))
+}
+
+// The word is underlined or set aside, and if it's set aside and risky, there's a reason.
+pub spec fn is_accounted_for(story: Story, word: Span, is_risky: Bool) -> Bool {
+  (any fact in story.facts { fact.span.overlaps(word) }) or any aside in story.asides {
+    aside.span.covers(word) and if is_risky { has_letter_or_digit(aside.reason) }
+  }
 }
 
 pub fn Status.is_fully_checked(self) -> Bool { @open_claims == 0 and @passages == 0 }

@@ -30,7 +30,8 @@ pub live story = @saved.value
 pub live findings = verdict.findings(@story)
 live text = @story.text
 pub live outline = Outline(@text)
-pub live stretches = coverage.stretches(@story, @outline)
+live marks = coverage.marks_of(@story)
+pub live stretches = coverage.stretches(@marks, @outline)
 pub live status = Status(@findings, @stretches)
 pub live is_untouched_example = @story == example.harbor_story()
 pub live is_unreadable = @saved.is_unreadable
