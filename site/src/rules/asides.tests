@@ -69,3 +69,19 @@ test "taking back leaves the claims, and the words outside the selection" {
   expect passages_of(story) == ["and it was a pity", "What a town"]
   expect verdicts(story) == [:cleared, :cleared]
 }
+
+test "no setting aside or taking back changes a finding" (steps: List<(Bool, u8, u8)>) {
+  var story = example.harbor_story()
+  (before, outline) = (verdict.findings(story), Outline(story.text))
+  for (is_taken_back, first, last) in steps {
+    all = outline.words
+    selection = all[Int(first) % all.size].span.joined(all[Int(last) % all.size].span)
+    if is_taken_back {
+      take_back(edit story, outline.text, selection)
+    } else {
+      expect set_aside(edit story, outline, selection, "Opinion") == :done
+    }
+  }
+
+  expect verdict.findings(story) == before
+}

@@ -28,11 +28,15 @@ pub fn asides_in(text: Str, before: Story) -> List<Aside> {
   marks = coverage.marks_of(before)
   var kept = List<Aside>()
   for wording, copies in later {
+    invariant every aside in kept { is_in_unchanged_sentence(aside.span, text, before.text) }
+
     originals = earlier.get(wording) else continue
 
     // If a copy has come or gone, there's no telling which.
     if originals.size != copies.size { continue }
     for i, sentence in copies {
+      invariant every aside in kept { is_in_unchanged_sentence(aside.span, text, before.text) }
+
       kept.append(in_sentence(marks, within(originals[i], old_words), within(sentence, new_words)))
     }
   }
@@ -66,6 +70,8 @@ fn copies_in(text: Str) -> Map<Wording, List<Span>> {
 }
 
 fn within(sentence: Span, all: [Word]) -> [Word] {
+  claim every word in result { sentence.covers(word.span) }
+
   from = all.partition_point(word => word.span.start < sentence.start)
   count = all[from..].find_where(word => not sentence.covers(word.span)) else (all.size - from)
   all[from..from + count]
@@ -74,6 +80,11 @@ fn within(sentence: Span, all: [Word]) -> [Word] {
 // This goes by each word's state, so that a word that was underlined, or was risky and had no
 // reason, isn't set aside by what lay under it.
 fn in_sentence(before: Marks, old_words: [Word], new_words: [Word]) -> List<Aside> {
+  claim every aside in result {
+    (any word in new_words { word.span.start == aside.span.start })
+      and any word in new_words { word.span.end == aside.span.end }
+  }
+
   var parts = List<Stretch>()
   for i, word in new_words {
     parts.push(coverage.stretch_of(word, coverage.state_of(before, old_words[i])))

@@ -38,6 +38,12 @@ pub fn stretch_of(word: Word, state: State) -> Stretch {
 }
 
 pub fn merged(parts: [Stretch]) -> List<Stretch> {
+  claim result.any(it => it.state == :unchecked) == parts.any(it => it.state == :unchecked)
+  claim every it in result {
+    (any part in parts { part.span.start == it.span.start })
+      and any part in parts { part.span.end == it.span.end }
+  }
+
   var found = List<Stretch>()
   for part in parts {
     if found.last() is some(begun)

@@ -16,14 +16,17 @@ pub type Outline {
   // The words that have no letter or digit, such as $ and %.
   pub readonly signs: List<Span>,
 }
-  claim are_words_of(@text, @words)
+  claim are_words_among(words.spans(@text), @text, @words)
 
 pub fn Outline.new(text: Str) -> Outline {
   claim result.text == text
 
   (sentences, quoted) = (prose.whole_sentences(text), quote_marks.quoted_spans(text))
   var found = List<Word>(), signs = List<Span>()
-  for span in words.spans(text) {
+  all = words.spans(text)
+  for at, span in all {
+    invariant are_words_among(all[..at], text, found)
+
     spelling = span.of_text(text)
     if has_letter_or_digit(spelling) {
       found.push(Word {
@@ -41,14 +44,14 @@ pub fn Outline.new(text: Str) -> Outline {
 }
 
 // These are just the words that have a letter or digit, and each is risky or not as it should be.
-pub spec fn are_words_of(text: Str, found: [Word]) -> Bool {
-  (every span in words.spans(text) {
+pub spec fn are_words_among(all: [Span], text: Str, found: [Word]) -> Bool {
+  (every span in all {
     if has_letter_or_digit(span.of_text(text)) {
       any word in found { word.span == span }
     }
   })
     and every word in found {
-      words.spans(text).has(word.span)
+      all.has(word.span)
         and has_letter_or_digit(word.span.of_text(text))
         and word.is_risky == is_risky(text, word.span)
     }
