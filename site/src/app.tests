@@ -3,6 +3,7 @@ import ./rules/markup
 import ./rules/prose
 import ./rules/story { Story }
 import ./rules/story_file
+import ./views/steps
 
 with test_tabs
 
@@ -70,6 +71,17 @@ test "a long feature can be worked on" {
   tab.click(css(".excerpt .link", text: "Source 2"))
   expect 0.0 < tab.bounding_box(css("#source mark")).y < 800.0
   tab.type("Your note to the writer", "Which one?")
+}
+
+test "a long feature can be set aside, and its next draft shows just what's new" {
+  set_time_limit(120s)
+  story = long_feature()
+  tab = steps.open_story(story)
+  expect steps.status(tab) == "Not fully checked: 100 open claims, 300 unchecked passages"
+  steps.set_all_aside(tab)
+  steps.give_reason(tab, "Checked last year")
+  steps.paste_draft(tab, "{story.text}Its owner stole $2 million.")
+  expect steps.passages(tab) == ["Its owner stole $2 million"]
 }
 
 test "clicking and typing at random breaks nothing" {
