@@ -22,13 +22,13 @@ A web page that ties each claim in an article to passages in its sources, and sh
 It opens on a made-up article that's half checked. Choose **New article** to paste your own.
 
 1. **Add the sources,** and say which of them only repeat another. You can override that for one claim, since a witness to one thing may only have read about the next.
-2. **Underline a claim.** Click a sentence, drag across some words, or use the keys: Up and Down for a sentence, Left and Right for a word, Shift for more, and then Enter.
+2. **Underline a claim.** Click a sentence, drag across some words, or use the keys: Up and Down for a sentence, Left and Right for a word, Shift for more, Ctrl+A for everything, and then Enter.
 3. **Link excerpts** that support or contradict it. Select them in a source, search for them, or take a suggestion. The page draws each chain to its origin, and sets a quotation over its source's words. If two origins share eight words in a row, it asks whether one repeats the other.
-4. **Choose what's compared,** if the marks mislead. Each claim has one of these, and none turns the comparison off. With the last two, the panel and the query sheet say so if a quotation's words were left out.
+4. **Choose what's compared,** if the marks mislead. Each claim has one of these, and none turns the comparison off. On a claim with no quotation, the choice is folded away below the excerpts. With the last two, the panel and the query sheet say so if a quotation's words were left out.
    - **The whole quotation,** however little of it is underlined. One excerpt has to bear all of it out. New claims start here, and so do those in a story that was saved before there was a choice.
    - **Only the underlined quoted words,** for an editor's brackets, or when the page takes in too much.
    - **All the underlined words,** as one quotation, for a block quotation or marks that the page doesn't know.
-5. **Account for the rest.** Select any stretch and choose **Nothing to check**, or take that back with **Make unchecked**. The overview lists what's left, and **Next unchecked** goes through it.
+5. **Account for the rest.** Select any stretch and choose **Nothing to check**, or take that back with **Make unchecked**. The overview lists what's left, and **Next unchecked** goes through it, on from your last selection. Set-aside words are gray and slanted, and unchecked ones are upright on a yellow band. To see a reason, select its words.
 6. **Send the query sheet,** on paper or as text. **Origins** shows how much rests on each source.
 7. **Paste the next draft** over the article. The underlines follow their words.
 
@@ -36,7 +36,7 @@ Work is saved as you go, and can be undone. The page holds one article at a time
 
 ## Accounting for every word
 
-- Each word of the article that has a letter or digit is **underlined**, **set aside** or **unchecked**. A **passage** is a longest run of unchecked words within one sentence. A word is **risky** if it has a digit, or is in a quotation that the page finds.
+- Each word of the article that has a letter or digit is **underlined**, **set aside** or **unchecked**. A **passage** is a longest run of unchecked words within one sentence. A word is **risky** if it has a digit, or is in a quotation that the page finds. A passage is quoted with the signs that touch it, such as $ and %.
 - **Nothing to check** sets aside a selection's unchecked words. If any of them is risky, it takes a reason with a letter or digit, and all of them get that reason. Words that were already set aside keep their own. A risky word with no reason is unchecked, however that came about.
 - Words that are set aside can be underlined. Words that lose an underline are unchecked.
 - In a new draft, a word stays set aside, with its reason, just when its sentence is unchanged apart from spacing and line breaks, and no underline lands on it. Copies of a sentence are paired in order if both drafts have equally many, and otherwise none keeps anything. A space that makes other words, as in “a part” for “apart”, is a change. No draft sets aside a word that was unchecked, even by taking away the marks that made it risky.
@@ -63,9 +63,14 @@ These are proved, for calls that return:
 - **Who repeats whom is recorded as the checker gives it,** for a source or for one claim, if both sources exist and differ. Linking, answering, writing a note or removing a source changes it for no other source, and takes away no claim's mark as reworded.
 - **A source can be removed just when** it's neither cited nor repeated.
 - **An unanswered contradiction goes only** when it's answered, turned around or unlinked, or its claim is removed or cut from a draft. That's proved of each change in rules/markup.stet and rules/revision.stet. Undo, Redo and opening another article replace the whole story.
+- **The article is judged Fully checked just when** every claim is cleared, and each word that has a letter or digit is underlined or set aside, with a reason if it's risky. So it never is while a contradiction is unanswered. That the overview and the sheet show this judgment, and where the passages begin and end, are only tested.
+- **A draft never brings in a new or changed sentence with words set aside.** All that's set aside afterward is in a sentence that the earlier draft had too, with the same characters apart from spacing. Finding the sentences, pairing their copies, and which of their words stay set aside are only tested.
+- **Setting words aside, or taking that back, changes nothing else in the story,** so it changes no claim, excerpt or source. That no verdict looks at what's set aside is only tested.
+- **Nothing to check sets aside just the selection's unchecked words.** It asks for a reason just when one of them is risky and none with a letter or digit was given, and then nothing changes. Nor does anything if the text has been replaced since the selection was made.
+- **Nothing stays set aside** in a selection that's made unchecked, or where an underline was before it was removed or redrawn.
 - **Underlines never come to overlap** by underlining, a new draft or opening a file. The same goes for redrawing, given that claims have different ids, which is only tested.
 
-These are checked at run time: a story that's read from storage or a file has ids that differ, underlines that fit its text, and no mention of a missing source.
+These are checked at run time: a story that's read from storage or a file has ids that differ, underlines and set-aside stretches that fit its text, and no mention of a missing source.
 
 These are only tested:
 
@@ -81,6 +86,8 @@ These are only tested:
   - The rule has a limit, since punctuation can't always tell one quotation from two. It joins “Yes,” she said, and he replied, “No.” To part those, underline each by itself, and compare only the underlined quoted words. It doesn't join “Will I go?” she asked. “Never.” Those can pass in either order, or from two excerpts.
 - An editor's words in brackets, as in “[the mayor] lied”, have to be in the excerpt too, or “I did [not] take it” would pass. To clear such a quotation, underline the words on either side of the brackets, and compare only the underlined quoted words.
 - Selections grow to whole words.
+- The rest of "Accounting for every word". A slow model checks each word's state, each reason and the list of passages, through random runs of changes and drafts.
+- If a claim has several quotations, each remark on the sheet names the one that it means.
 - An edited claim follows its sentence to a new draft. If the sentences around it have also moved or been cut, it may be taken for cut, or land on other words as reworded. The checker is asked before any claim is cut.
 - A claim stays reworded until the checker accepts the new wording. After an edit, she's shown the whole earlier sentence, or all those of its quotation. Moving a line break only counts as an edit if it's inside the underline.
 - For rewording, and for joining a quotation, a single line break doesn't by itself end a sentence. Closing punctuation or a blank line does. Where a sentence ends is a guess: it runs on past an initial, a listed abbreviation such as “Dr.” or “Inc.”, a short word before a figure as in “No. 2”, an ellipsis, or a stop before a lowercase word. It's cut short at other abbreviations, as in “the Calif. Senate”, and then an edit on the far side isn't noticed.
@@ -91,7 +98,7 @@ The page takes the checker's word for who repeats whom, and for whether an excer
 
 ## The code
 
-In site/src, rules/ has the plain functions and their claims, state/ has what's saved and what's open, and views/ draws it. Start with rules/verdict.stet. The code calls an article's claim a `Fact`, since `claim` is one of Stet's own words.
+In site/src, rules/ has the plain functions and their claims, state/ has what's saved and what's open, and views/ draws it. Start with rules/verdict.stet for the claims, and rules/coverage.stet for the other words. The code calls an article's claim a `Fact`, since `claim` is one of Stet's own words.
 
 It uses Stet's look, panes, data table, tabs, dialogs, toasts, tooltips, shortcuts, file button, icons, undo and diff. These parts might have fitted, and were left:
 
