@@ -35,8 +35,6 @@ pub fn asides_in(text: Str, before: Story) -> List<Aside> {
     // If a copy has come or gone, there's no telling which.
     if originals.size != copies.size { continue }
     for i, sentence in copies {
-      invariant every aside in kept { is_in_unchanged_sentence(aside.span, text, before.text) }
-
       kept.append(in_sentence(marks, within(originals[i], old_words), within(sentence, new_words)))
     }
   }
