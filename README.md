@@ -23,7 +23,7 @@ It opens on a made-up article that's half checked. Choose **New article** to pas
 
 1. **Add the sources,** and say which of them only repeat another. You can override that for one claim, since a witness to one thing may only have read about the next.
 2. **Underline a claim.** Click a sentence, drag across some words, or use the keys: Up and Down for a sentence, Left and Right for a word, Shift for more, Ctrl+A for everything, and then Enter.
-3. **Link excerpts** that support or contradict it. Select them in a source, search for them, or take a suggestion. The page draws each chain to its origin, and sets a quotation over its source's words. If two origins share eight words in a row, it asks whether one repeats the other.
+3. **Link excerpts** that support or contradict it. Select them in a source, search for them, or take a suggestion. For a fact that comes twice, choose **Copy excerpts from…** in its panel. The page draws each chain to its origin, and sets a quotation over its source's words. If two origins share eight words in a row, it asks whether one repeats the other.
 4. **Choose what's compared,** if the marks mislead. Each claim has one of these, and none turns the comparison off. On a claim with no quotation, the choice is folded away below the excerpts. With the last two, the panel and the query sheet say so if a quotation's words were left out.
    - **The whole quotation,** however little of it is underlined. One excerpt has to bear all of it out. New claims start here, and so do those in a story that was saved before there was a choice.
    - **Only the underlined quoted words,** for an editor's brackets, or when the page takes in too much.
@@ -36,12 +36,22 @@ Work is saved as you go, and can be undone. The page holds one article at a time
 
 ## Accounting for every word
 
-- Each word of the article that has a letter or digit is **underlined**, **set aside** or **unchecked**. A **passage** is a longest run of unchecked words within one sentence. A word is **risky** if it has a digit, or is in a quotation that the page finds. A passage is quoted with the signs that touch it, such as $ and %.
-- **Nothing to check** sets aside a selection's unchecked words. If any of them is risky, it takes a reason with a letter or digit, and all of them get that reason. Words that were already set aside keep their own. A risky word with no reason is unchecked, however that came about.
+- Each word of the article that has a letter or digit is **underlined**, **set aside** or **unchecked**. A **passage** is a longest run of unchecked words within one sentence. A word is **risky** if it has a digit, or is in a quotation that the page finds. A passage is quoted with the signs that touch it, such as $ and %, and with both marks of a quotation that's wholly in it.
+- **Nothing to check** sets aside a selection's unchecked words. If any of them is risky, it takes a reason with a letter or digit, and all of them get that reason. Words that were already set aside keep their own. A risky word with no reason is unchecked, however that came about. The box that asks for a reason lists each stretch of risky words by itself. One ends at any other word, and with its sentence or its quotation.
 - Words that are set aside can be underlined. Words that lose an underline are unchecked.
 - In a new draft, a word stays set aside, with its reason, just when its sentence is unchanged apart from spacing and line breaks, and no underline lands on it. Copies of a sentence are paired in order if both drafts have equally many, and otherwise none keeps anything. A space that makes other words, as in “a part” for “apart”, is a change. No draft sets aside a word that was unchecked, even by taking away the marks that made it risky.
 - The article is **Fully checked** just when every claim is cleared and no word is unchecked.
 - After its claims, the query sheet quotes each passage that has a risky word, counts the others, and lists what was set aside with a reason.
+
+## Copying excerpts
+
+- **Copy excerpts from…** offers the other claims that have excerpts, in the article's order. The chosen one's excerpts go after the open claim's own, each with its stance and its recorded answer. It's a copy, made once, and one step for Undo.
+- The open claim already has an excerpt if it has the same stretch of the same source. It keeps that one as it is, even if the other claim has answered it or has it the other way around. The page says so if it's the other way around.
+- The open claim keeps its note, its choice of what to compare, its One is enough and any Reworded mark, and takes none of those from the other.
+- **Who repeats whom comes with the excerpts,** and the page says so. The ticket doesn't ask for that, but without it the example's claim 3, which is one press release repeated, would be copied as three confirmations. It goes for each source on the chains behind the other claim's excerpts.
+  - A source that repeats another for either claim does so for the open one afterward, even if the open claim had been counting it as firsthand. A source that's firsthand for the other claim only becomes so if the open claim neither rests on it nor has a record of it.
+  - The copy is refused if the two claims have a source repeating different ones, or if it repeats one for the other claim and is recorded as firsthand for the open claim only. The page names the source, so that the checker can make them agree.
+- If no excerpt is new, or either claim has been removed in another tab, the page says so and nothing changes.
 
 ## The rules that it keeps
 
