@@ -4,6 +4,7 @@ import ./coverage
 import ./example { place_of }
 import ./markup
 import ./outline { Outline }
+import ./revision
 import ./span { Span }
 import ./story { Story }
 
@@ -58,4 +59,21 @@ pub fn asides_of(story: Story) -> List<Text> {
 pub fn passages_of(story: Story) -> List<Text> {
   coverage.passages(coverage.stretches(coverage.marks_of(story), Outline(story.text)))
     .map(it => "{it.span.of_text(story.text)}{if it.is_risky { "*" } else { "" }}")
+}
+
+// The example with a last paragraph, whose sentences are claims 8, 9 and 10.
+pub fn caption_story(seen: Str = "anchor") -> Story {
+  var story = example.harbor_story()
+  sentences: List<Text> = [
+    "The cannery shut in 2009.",
+    "The beach stayed open.",
+    "“I can see my own {seen},” says Okafor.",
+  ]
+  (title, text) = (copy story.title, "{story.text}\n\n{sentences.join(" ")}")
+  revision.revise_article(edit story, title, text)
+  for sentence in sentences {
+    _ = markup.underline(edit story, place_of(sentence, text)) else panic("it fits")
+  }
+
+  story
 }

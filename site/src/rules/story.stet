@@ -85,6 +85,10 @@ pub fn Link.is_unanswered(self) -> Bool {
   @stance == :contradicts and not is_answer(@answer)
 }
 
+pub fn Link.has_same_excerpt(self, other: Link) -> Bool {
+  @source == other.source and @span == other.span
+}
+
 pub fn is_answer(text: Str) -> Bool { has_letter_or_digit(text) }
 
 // That takes in 否 and 〇. Unicode has a few letters that don't show.
