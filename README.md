@@ -110,8 +110,8 @@ The page takes the checker's word for who repeats whom, and for whether an excer
 
 In site/src, rules/ has the plain functions and their claims, state/ has what's saved and what's open, and views/ draws it. Start with rules/verdict.stet for the claims, and rules/coverage.stet for the other words. The code calls an article's claim a `Fact`, since `claim` is one of Stet's own words.
 
-It uses Stet's look, panes, data table, tabs, dialogs, toasts, tooltips, shortcuts, file button, icons, undo and diff. These parts might have fitted, and were left:
+It uses Stet's look, panes, data table, tabs, dialogs, menus, toasts, tooltips, shortcuts, file button, icons, undo and diff. These parts might have fitted, and were left:
 
 - **diff_view** makes its own comparison of whole paragraphs, which could disagree with the rule about punctuation and ellipses.
 - **tree_view** draws an outline that folds. The chains have to be seen whole, running together, and some are circles.
-- **combobox** picks one option and closes, but a search result here is a passage to read, with buttons of its own.
+- **combobox** picks one option and closes, but a search result here is a passage to read, with buttons of its own. The claims to copy from are in a menu, which finds one by its number, and brings up no keyboard on a phone.

@@ -72,6 +72,11 @@ h1, h2, h3, h4, p, blockquote, figure { margin: 0; }
   }
 }
 
+/* A narrow window has the panes' tabs along its bottom. */
+@media (width < 1080px) {
+  .toasts { --toasts-inset: auto 1rem 3.75rem auto; }
+}
+
 @media print {
   .screen-only { display: none !important; }
 }

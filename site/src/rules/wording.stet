@@ -1,6 +1,7 @@
 // Puts findings into sentences.
+import ./copying { Outcome }
 import ./origins { SourceId }
-import ./story { Story }
+import ./story { Provenance, Story }
 import ./verdict { Finding }
 
 pub fn partly_compared(which: Str = "quotation") -> Text {
@@ -45,4 +46,31 @@ pub fn support(story: Story, finding: Finding) -> Text {
 fn destination(story: Story, end: SourceId?) -> Text {
   source = end else return "goes in a circle, and never reaches anyone who knows"
   "only leads back to {story.name_of(source)}"
+}
+
+// Such as "Coast Radio repeats Tern Courier."
+pub fn knowing(story: Story, source: SourceId, provenance: Provenance) -> Text {
+  :repeats(other) = provenance else return "{story.name_of(source)} knows firsthand."
+  "{story.name_of(source)} repeats {story.name_of(other)}."
+}
+
+// What came of copying the excerpts of the claim that has this number.
+pub fn on_copy(story: Story, outcome: Outcome, number: Int) -> Text {
+  match outcome {
+    :copied(added, opposed, brought) => {
+      records = brought.map((source, provenance) => knowing(story, source, provenance))
+      also = if records.is_empty() { "" } else { " Now recorded for this claim too: {records.join(" ")}" }
+      "Added {added.with_noun("excerpt", "excerpts")} from claim {number}.{also}{on_opposed(opposed)}"
+    }
+    :nothing_new(opposed) =>
+      "Nothing is new. This claim already has every excerpt of claim {number}.{on_opposed(opposed)}"
+    :disputed(source) =>
+      "Nothing was copied, since this claim and claim {number} disagree on how {story.name_of(source)} knows. Make them agree, and copy again."
+    :gone => "Nothing was copied, since one of the two claims has been removed in another tab."
+  }
+}
+
+fn on_opposed(count: Size) -> Text {
+  if count == 0 { return "" }
+  " Left as {if count == 1 { "it was" } else { "they were" }}: {count.with_noun("excerpt", "excerpts")} that one claim has as support and the other as a contradiction."
 }

@@ -66,14 +66,7 @@ fn override(fact: FactId, source: SourceId, provenance: Provenance) {
 
 view Override(fact: FactId, source: SourceId, provenance: Provenance) {
   <p class="override" role="group">
-    <span>
-      {desk.story.name_of(source)}
-      if provenance is :repeats(other) {
-        " repeats {desk.story.name_of(other)}."
-      } else {
-        " knows firsthand."
-      }
-    </span>
+    <span>{wording.knowing(desk.story, source, provenance)}</span>
     <button class="link" on.click={make_usual(fact, source, provenance)}>"Make it usual"</button>
     <button class="link" on.click={forget(fact, source)}>"Forget"</button>
   </p>

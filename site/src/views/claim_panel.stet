@@ -9,6 +9,7 @@ import ../state/attention
 import ../state/desk
 import ./icon_button { IconButton }
 import ./claim_origins { ClaimOrigins }
+import ./copy_menu { CopyMenu }
 import ./quote_check { NothingCompared, QuoteChecks }
 import ./excerpt_card { ExcerptCard }
 
@@ -21,6 +22,7 @@ pub view ClaimPanel(finding: Finding) {
         <span class="badge tone-{finding.verdict.name}" role="status">{finding.verdict.label}</span>
       </h2>
       <p class="wording">{finding.fact.span.of_text(desk.story.text)}</p>
+      <CopyMenu finding={finding}/>
     </section>
     if finding.fact.earlier_wording is some(earlier) {
       <Reworded id={finding.fact.id} earlier={earlier}/>
