@@ -1,5 +1,5 @@
 // Says which of the article's words are underlined, set aside or unchecked.
-import ./outline { Outline, Word }
+import ./outline { Outline, Quoted, Word }
 import ./span { Span }
 import ./story { Aside, Story, has_letter_or_digit }
 
@@ -29,8 +29,10 @@ pub fn stretches(marks: Marks, outline: Outline) -> List<Stretch> {
     == any word in outline.words { state_of(marks, word) == :unchecked }
 
   signs = outline.signs.filter(sign => not marks.underlines.any(it => it.overlaps(sign)))
-  merged(outline.words.map(word => stretch_of(word, state_of(marks, word))))
-    .map(it => Stretch { ..it, span: with_signs(it.span, signs) })
+  merged(outline.words.map(word => stretch_of(word, state_of(marks, word)))).map(it => Stretch {
+    ..it,
+    span: with_marks(with_signs(it.span, signs), outline.quotations, marks.underlines),
+  })
 }
 
 pub fn stretch_of(word: Word, state: State) -> Stretch {
@@ -71,6 +73,19 @@ fn with_signs(span: Span, signs: [Span]) -> Span {
 
   for sign in reverse signs {
     if sign.end == wide.start { wide = wide.joined(sign) }
+  }
+
+  wide
+}
+
+// Takes in both marks of each quotation whose words are all in the span, unless one is underlined.
+fn with_marks(span: Span, quotations: [Quoted], underlines: [Span]) -> Span {
+  var wide = span
+  for quoted in quotations[quotations.partition_point(it => it.words.start < span.start)..] {
+    if quoted.words.start >= span.end { break }
+    if span.covers(quoted.words) and not underlines.any(it => it.overlaps(quoted.marks)) {
+      wide = wide.joined(quoted.marks)
+    }
   }
 
   wide

@@ -13,7 +13,7 @@ fn passages_in(article: Str, underlined: [Str] = []) -> List<Text> {
 
 test "the risky passages come first, and each group is in the article's order" {
   expect passages_of(mill_story()) == ["It employed 40 people*", "and it was a pity", "What a town"]
-  expect passages_in("One. Then 2. Three. “Four.”") == ["Then 2*", "Four*", "One", "Three"]
+  expect passages_in("One. Then 2. Three. “Four.”") == ["Then 2*", "“Four.”*", "One", "Three"]
 }
 
 test "a passage ends at an underline or with its sentence, but not at one line break" {
@@ -40,6 +40,50 @@ test "the title doesn't count, and nor does a word with no letter or digit" {
 test "a passage keeps the signs that touch it, unless they're underlined" {
   expect passages_in("-$2 million is 6½%.") == ["-$2 million is 6½%*"]
   expect passages_in("It cost $2 million.", underlined: ["It cost $"]) == ["2 million*"]
+}
+
+test "a passage has both marks of a quotation that's wholly in it" {
+  (opening, closing) = each(
+    ("“", "”"),
+    ("\"", "\""),
+    ("‘", "’"),
+    ("'", "'"),
+    ("„", "“"),
+    ("« ", " »"),
+    ("»", "«"),
+    ("「", "」"),
+  )
+  first = "{opening}We swam,{closing} Bell said"
+  last = "Bell said, {opening}It cost $2!{closing}"
+  expect passages_in("{first}.") == ["{first}*"] and passages_in(last) == ["{last}*"]
+}
+
+test "so it does of a quotation inside another, and of half of one that's interrupted" {
+  expect passages_in("“I left. ‘Go,’ he said. I went.”") == ["I left*", "‘Go,’ he said*", "I went*"]
+  expect passages_in("“If it rains,” she said, “I go.”", underlined: ["I go"])
+    == ["“If it rains,” she said*"]
+}
+
+test "a passage takes no mark that's underlined, or that belongs to other words" {
+  expect passages_in("He said “we swam” twice.", underlined: ["He said “"]) == ["we swam” twice*"]
+  expect passages_in("“We swam far,” he said.", underlined: ["far"]) == ["We swam*", "he said"]
+  expect passages_in("“Go.” We swam,” he said.") == ["“Go.”*", "We swam,” he said*"]
+  expect passages_in("“We swam.\n“It was cold.”") == ["We swam*", "“It was cold.”*"]
+}
+
+type Bit = Int where 0 <= it <= 13
+
+const bits: List<Text> = [
+  "“", "”", "‘", "’", "\"", "'", "«", "»", " ", "We", "40", "$", ". ", "\n\n",
+]
+
+// Drawing the article depends on this.
+test "whatever the marks, the stretches are in order and share nothing" (chosen: List<Bit>) {
+  story = Story("Story", chosen.map(bit => bits[bit]).join(""))
+  all = stretches(marks_of(story), Outline(story.text))
+  for i, stretch in all {
+    expect stretch.span.fits(story.text) and (i == 0 or all[i - 1].span.end <= stretch.span.start)
+  }
 }
 
 test "a risky word that was saved with no reason is unchecked" {
@@ -224,7 +268,13 @@ fn model_passages(story: Story, model: Model) -> List<Text> {
 
   runs.sorted_by(run => not run.any(it => it.is_risky)).map(run => {
     star = if run.any(it => it.is_risky) { "*" } else { "" }
-    "{model.text[run[0].span.start..run[run.size - 1].span.end]}{star}"
+    (start, end) = (run[0].span.start, run[run.size - 1].span.end)
+    is_whole_quotation = model.text[..start].ends_with("“") and model.text[end..].starts_with(".”")
+    if is_whole_quotation {
+      "“{model.text[start..end]}.”{star}"
+    } else {
+      "{model.text[start..end]}{star}"
+    }
   })
 }
 

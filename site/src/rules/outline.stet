@@ -10,11 +10,16 @@ import ./words
 // `sentence` counts the sentences before the word's own.
 pub data Word { span: Span, sentence: Int, is_risky: Bool }
 
+// A quotation from its first word to its last, and from its opening mark to its closing one.
+pub data Quoted { words: Span, marks: Span }
+
 pub type Outline {
   pub readonly text: Text,
   pub readonly words: List<Word>,
   // The words that have no letter or digit, such as $ and %.
   pub readonly signs: List<Span>,
+  // In the order that they open.
+  pub readonly quotations: List<Quoted>,
 }
   claim are_words_among(words.spans(@text), @text, @words)
 
@@ -40,7 +45,14 @@ pub fn Outline.new(text: Str) -> Outline {
     }
   }
 
-  Outline { text, words: found, signs }
+  quotations = quote_marks.with_marks(text, quoted).filter_map(marks => quoted_in(marks, found))
+  Outline { text, words: found, signs, quotations }
+}
+
+fn quoted_in(marks: Span, all: [Word]) -> Quoted? {
+  rest = all[all.partition_point(it => it.span.start < marks.start)..]
+  inside = rest[..rest.partition_point(it => it.span.end <= marks.end)]
+  Quoted { words: (try inside.first()).span.joined((try inside.last()).span), marks }
 }
 
 // These are just the words that have a letter or digit, and each is risky or not as it should be.

@@ -79,6 +79,34 @@ pub spec fn is_closing_mark(mark: Character) -> Bool {
       and (mark.after.is_space() or not unicode.is_word_char(mark.after)))
 }
 
+// Those of the quoted pieces that have a mark at each end, with their marks. So are any just inside
+// them, and all are in the order that they open.
+pub fn with_marks(text: Str, quoted: [Span]) -> List<Span> {
+  inner = quoted.flat_map(piece => {
+    part = piece.of_text(text)
+    marked_pairs(part, quoted_spans(part)).map(it => it.shifted(piece.start))
+  })
+  (marked_pairs(text, quoted) + inner).sorted_by(it => it.start)
+}
+
+fn marked_pairs(text: Str, quoted: [Span]) -> List<Span> {
+  var found = List<Span>()
+  for i, piece in quoted {
+    var before = text[..piece.start], after = text[piece.end..]
+    (opening, closing) = (before.next_back() else ' ', after.next_char() else ' ')
+    start = piece.start - opening.utf8_size()
+
+    // A piece that has lost its opening mark begins at the closing mark of the one before.
+    if is_mark(opening) and is_mark(closing) and (i == 0 or quoted[i - 1].end != start) {
+      found.push(Span { start, end: piece.end + closing.utf8_size() })
+    }
+  }
+
+  found
+}
+
+fn is_mark(c: Char) -> Bool { c is '"' | '\'' | '“' | '”' | '‘' | '’' | '„' | '«' | '»' | '「' | '」' }
+
 // The halves of “It fell,” she said, “at noon” are the pieces of one quotation, so that nothing can
 // be dropped between them. The spans are in the article.
 pub type Quotation {

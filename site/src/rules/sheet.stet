@@ -121,7 +121,7 @@ pub fn sections(text: Str, all: [Stretch]) -> List<Section> {
 
 fn on_passages(text: Str, all: [Stretch]) -> List<Text> {
   passages = coverage.passages(all)
-  var lines = passages.filter(it => it.is_risky).map(it => "“{it.span.of_text(text)}”")
+  var lines = passages.filter(it => it.is_risky).map(it => in_marks(it.span.of_text(text)))
   others = passages.size - lines.size
   if others > 0 {
     noun = if lines.is_empty() { "passage" } else { "more passage" }
@@ -144,7 +144,12 @@ fn on_reasons(text: Str, all: [Stretch]) -> List<Text> {
     found.push((span, reason))
   }
 
-  found.map(((span, reason)) => "“{span.of_text(text)}” — {reason}")
+  found.map(((span, reason)) => "{in_marks(span.of_text(text))} — {reason}")
+}
+
+// A passage that has a mark of its own at either end doesn't get a second.
+fn in_marks(passage: Str) -> Text {
+  if passage.starts_with("“") or passage.ends_with("”") { passage } else { "“{passage}”" }
 }
 
 // The sheet as plain text, for an e-mail.

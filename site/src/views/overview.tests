@@ -96,3 +96,13 @@ test "a draft's new words are unchecked, and Undo makes it fully checked again" 
   paste_draft(tab, "What\na town. {mill.replace(" What a town.", "")}")
   expect status(tab) == "Fully checked" and tab.texts(css("#article p"))[0] == "What"
 }
+
+test "a passage shows both marks of its quotation, when it's chosen and on the sheet too" {
+  passage = "“We swam,” said Bell, 54"
+  tab = open_story(story_of("{passage}.", [], "Yes."))
+  expect passages(tab) == [passage]
+  tab.click("Next unchecked")
+  expect selected(tab) == passage
+  tab.click("Query sheet")
+  expect tab.texts(css(".remainder li")) == [passage]
+}
