@@ -7,7 +7,7 @@ import ./story { Aside, Story, has_letter_or_digit }
 pub type Outcome = done | needs_reason | outdated
 
 // The words that setting a selection aside would change.
-pub fn unchecked_in(story: Story, outline: Outline, selection: Span) -> List<Word> {
+fn unchecked_in(story: Story, outline: Outline, selection: Span) -> List<Word> {
   marks = marks_of(story)
   outline.words.filter(word => selection.covers(word.span) and state_of(marks, word) == :unchecked)
 }

@@ -91,6 +91,28 @@ fn with_marks(span: Span, quotations: [Quoted], underlines: [Span]) -> Span {
   wide
 }
 
+// The words of a selection that can't be set aside without a reason. Those that follow each other
+// in one sentence, and in one quotation or none, make one stretch.
+pub fn needing_reason(marks: Marks, outline: Outline, selection: Span) -> List<Span> {
+  var found = List<Span>(), previous: Word? = none
+  for word in outline.words {
+    if not (word.is_risky and selection.covers(word.span) and state_of(marks, word) == :unchecked) {
+      previous = none
+      continue
+    }
+
+    if previous is some(last) and last.sentence == word.sentence and last.piece == word.piece {
+      found[found.size - 1].end = word.span.end
+    } else {
+      found.push(word.span)
+    }
+
+    previous = word
+  }
+
+  found.map(span => with_signs(span, outline.signs))
+}
+
 // Those with a risky word come first, and each group is in the article's order.
 pub fn passages(all: [Stretch]) -> List<Stretch> {
   claim result.is_empty() == not all.any(it => it.state == :unchecked)

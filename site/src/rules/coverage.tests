@@ -93,6 +93,21 @@ test "a risky word that was saved with no reason is unchecked" {
   expect passages_of(story).join("|") == if reason == "Opinion" { "" } else { "40*" }
 }
 
+fn risky_in(article: Str, selected: Str, underlined: [Str] = []) -> List<Text> {
+  marks = marks_of(story_of(article, underlined, "Yes."))
+  needing_reason(marks, Outline(article), place_of(selected, article))
+    .map(it => it.of_text(article))
+}
+
+test "a risky stretch ends at any other word, and with its sentence or its quotation" {
+  article = "“We were lied to,” said Bell, 54. “All of us.” 12 left, “sad” “and poor” 3 times."
+  expect risky_in(article, article)
+    == ["We were lied to", "54", "All of us", "12", "sad", "and poor", "3"]
+  expect risky_in(article, "were lied to,” said", underlined: ["lied"]) == ["were", "to"]
+  expect risky_in("It was 2009. 40% got $1.2, 3 or 4.", "2009. 40% got $1.2, 3")
+    == ["2009", "40%", "$1.2, 3"]
+}
+
 // Reading a selection depends on this, since it counts the bytes that are drawn before it.
 test "the parts of a run add up to it" (text: Text, from: u8, size: u8) {
   var story = Story("Story", "{text} a+b $1. {text}")

@@ -7,8 +7,8 @@ import ./span { Span }
 import ./story { has_letter_or_digit }
 import ./words
 
-// `sentence` counts the sentences before the word's own.
-pub data Word { span: Span, sentence: Int, is_risky: Bool }
+// `sentence` counts the sentences before the word's own, and `piece` the quoted pieces, if it's in one.
+pub data Word { span: Span, sentence: Int, piece: Size?, is_risky: Bool }
 
 // A quotation from its first word to its last, and from its opening mark to its closing one.
 pub data Quoted { words: Span, marks: Span }
@@ -34,11 +34,12 @@ pub fn Outline.new(text: Str) -> Outline {
 
     spelling = span.of_text(text)
     if has_letter_or_digit(spelling) {
+      piece = quoted.find_where(it => it.overlaps(span))
       found.push(Word {
         span,
         sentence: sentences.partition_point(it => it.end <= span.start),
-        is_risky: spelling.char_list().any(c => unicode.is_digit(c))
-          or quoted.any(it => it.overlaps(span)),
+        piece,
+        is_risky: spelling.char_list().any(c => unicode.is_digit(c)) or piece is not none,
       })
     } else {
       signs.push(span)

@@ -1,5 +1,6 @@
 // Asks why risky words have nothing to check.
 import ../rules/asides
+import ../rules/coverage
 import ../rules/outline { Outline }
 import ../rules/prose
 import ../state/attention { Selection }
@@ -11,9 +12,7 @@ pub view ReasonForm(selection: Selection, on.close) {
   var problem = ""
 
   live outline = Outline(selection.text)
-  live risky = asides.unchecked_in(desk.story, @outline, selection.span)
-    .filter(word => word.is_risky)
-    .map(word => word.span.of_text(selection.text))
+  live risky = coverage.needing_reason(coverage.marks_of(desk.story), @outline, selection.span)
 
   fn save() {
     (seen, span, given) = (@outline, selection.span, prose.tidied(@reason))
@@ -37,7 +36,9 @@ pub view ReasonForm(selection: Selection, on.close) {
     on.close={on.close()}
   >
     <p>"These words have a digit or are in a quotation, so they need a reason."</p>
-    <blockquote class="risky">{@risky.join(" ")}</blockquote>
+    <ul class="risky">
+      for span in @risky key span.start { <li>{span.of_text(selection.text)}</li> }
+    </ul>
     <label>"Reason" <input autofocus value={edit @reason}/></label>
     <small class="muted">"The query sheet will show it."</small>
   </FormDialog>

@@ -19,6 +19,13 @@ test "a risky word isn't set aside until there's a reason" {
   expect tab.texts(css(".reasons")) == ["Set aside because: Opinion"]
 }
 
+test "separate stretches of risky words are shown apart" {
+  tab = open_story(story_of("“We swam,” said Bell, 54.", [], "Yes."))
+  tab.click("Next unchecked")
+  tab.click("Nothing to check")
+  expect tab.texts(css(".risky li")) == ["We swam", "54"]
+}
+
 test "giving up on a reason changes nothing" {
   tab = open_story(mill_story())
   set_all_aside(tab)
