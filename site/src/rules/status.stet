@@ -54,7 +54,15 @@ pub fn Status.is_fully_checked(self) -> Bool { @open_claims == 0 and @passages =
 pub fn Status.label(self) -> Text {
   claim (result == "Fully checked") == @is_fully_checked()
 
-  if @is_fully_checked() { return "Fully checked" }
-  claims = @open_claims.with_noun("open claim", "open claims")
-  "Not fully checked: {claims}, {@passages.with_noun("unchecked passage", "unchecked passages")}"
+  @phrases().join(" ")
+}
+
+// The label, in the parts that a line may break between.
+pub fn Status.phrases(self) -> List<Text> {
+  if @is_fully_checked() { return ["Fully checked"] }
+  [
+    "Not fully checked:",
+    "{@open_claims.with_noun("open claim", "open claims")},",
+    @passages.with_noun("unchecked passage", "unchecked passages"),
+  ]
 }

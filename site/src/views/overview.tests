@@ -1,4 +1,4 @@
-import test_tabs { css, role }
+import test_tabs { css, open_tab, role }
 import ../rules/helpers { finished_story, mill, mill_story, put_aside, story_of }
 import ./steps { article, give_reason, open_story, passages, paste_draft, selected, status }
 
@@ -105,4 +105,18 @@ test "a passage shows both marks of its quotation, when it's chosen and on the s
   expect selected(tab) == passage
   tab.click("Query sheet")
   expect tab.texts(css(".remainder li")) == [passage]
+}
+
+test "the status never breaks its line between a count and its words" {
+  tab = open_tab("/")
+  tab.resize(360, 740)
+  tab.tap(role(:tab, "Claims"))
+  for width in [1400, 430, 390, 360, 320] {
+    tab.resize(width, 740)
+    first = tab.bounding_box(css(".phrase", text: "Not fully checked:"))
+    for count in ["4 open claims,", "7 unchecked passages"] {
+      box = tab.bounding_box(css(".phrase", text: count))
+      expect box.height == first.height and box.x + box.width <= F64(width)
+    }
+  }
 }

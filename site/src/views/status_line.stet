@@ -6,6 +6,11 @@ pub view StatusLine() {
 
   <p class="standing {if is_done { "tone-cleared" } else { "tone-thin" }}" role="status">
     <Icon name={if is_done { icons.circle_check } else { icons.circle_dashed }}/>
-    <span>{desk.status.label()}</span>
+    <span>
+      for i, phrase in desk.status.phrases() key i {
+        if i > 0 { " " }
+        <span class="phrase">{phrase}</span>
+      }
+    </span>
   </p>
 }
