@@ -1,4 +1,4 @@
-import test_tabs { css, open_tab, wait }
+import test_tabs { css, open_blank_tab, open_tab, wait }
 import ../rules/helpers { finished_story, mill, mill_story, story_of }
 import ../rules/story_file
 import ./steps { article, open_story, aside, unchecked }
@@ -151,4 +151,17 @@ test "two tabs can each set words aside, and a frozen one can't touch a newer dr
   first.store(:unsent, "story", story_file.encode(theirs), is_heard: false)
   first.click("Nothing to check")
   expect aside(first) == [] and unchecked(first).size == 3
+}
+
+test "on a phone, the selection's × is beside its words, and covers nothing" {
+  tab = open_blank_tab()
+  tab.add_touch_screen()
+  tab.resize(each(320, 390), 740)
+  tab.visit("/")
+  tab.tap(css("#article .stop", showing: "black custard"))
+  (cross, words) = (tab.bounding_box("Cancel the selection"), tab.bounding_box(css(".pick-bar p")))
+  expect cross.y <= words.y and cross.x >= words.x + words.width
+  expect cross.y + cross.height <= tab.bounding_box("Underline as a claim").y
+  tab.tap("Cancel the selection")
+  expect tab.count(css(".pick-bar")) == 0
 }

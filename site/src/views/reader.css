@@ -29,11 +29,20 @@
   --gap: 0.4rem;
 }
 
+/* It's last for the keys, but sits beside the selected words, where it never needs a row. */
+.cancel { position: absolute; inset-block-start: 0.15rem; inset-inline-end: 0.15rem; }
+
 .pick-bar > p {
+  margin-inline-end: 2.25rem;
   overflow: hidden;
   font: italic 1rem var(--font-serif);
   text-overflow: ellipsis;
   white-space: nowrap;
+}
+
+/* A finger gets a larger ×. */
+@media (pointer: coarse) {
+  .pick-bar > p { padding-block: 0.2rem 0.45rem; }
 }
 
 /* The bar stays out of the way of a drag that's still going on. After a touch, :active lingers. */

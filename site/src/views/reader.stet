@@ -167,7 +167,7 @@ pub view Reader(
         <p role="status">{span.of_text(text)}</p>
         <div id="{id}-buttons" class="row" on.click={put_down()}>
           buttons(span)
-          <button class="ghost icon end" aria-label="Cancel the selection">
+          <button class="ghost icon cancel" aria-label="Cancel the selection">
             <Icon name={icons.x}/>
           </button>
         </div>
