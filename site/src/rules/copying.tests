@@ -1,4 +1,5 @@
 import ./helpers { caption_story }
+import ./markup
 import ./span { Span }
 import ./story { Stance }
 import ./story_file

@@ -41,7 +41,7 @@ pub spec fn keeps_overrides_but(named: SourceId, before: [Fact], after: [Fact]) 
   }
 }
 
-pub fn new_id(edit story: Story) -> Int {
+fn new_id(edit story: Story) -> Int {
   story.next_id += 1
   story.next_id - 1
 }

@@ -82,3 +82,67 @@ proof fn stays_among(repeats: Repeats, source: SourceId, group: [SourceId], step
 
   if steps > 0 { stays_among(repeats, source, group, steps - 1) }
 }
+
+pub spec fn is_closed(repeats: Repeats, group: [SourceId]) -> Bool {
+  every member in group { group.has(repeats.get(member) else member) }
+}
+
+// If the source has an origin afterward, it had one before, which now leads to the same place.
+pub spec fn leads_on(before: Repeats, after: Repeats, source: SourceId) -> Bool {
+  every last: SourceId {
+    if traces_to(after, source, last) {
+      any end: SourceId {
+        traces_to(before, source, end) and traces_to(after, end, last)
+      }
+    }
+  }
+}
+
+// Each member that repeated another still repeats that one.
+pub spec fn keeps_chains(before: Repeats, after: Repeats, group: [SourceId]) -> Bool {
+  every member in group {
+    if before.has(member) { after.get(member) == before.get(member) }
+  }
+}
+
+pub proof fn longer_chains_lead_on(
+  before: Repeats,
+  after: Repeats,
+  group: [SourceId],
+  source: SourceId,
+) {
+  require group.has(source) and is_closed(before, group) and keeps_chains(before, after, group)
+  claim leads_on(before, after, source)
+
+  prove every steps: Size { follows(before, after, group, source, steps) } by {
+    follows_at(before, after, group, source, steps)
+  }
+}
+
+// After so many steps, the new chain is still on the old one, or has gone on from its origin.
+spec fn follows(
+  before: Repeats,
+  after: Repeats,
+  group: [SourceId],
+  source: SourceId,
+  steps: Size,
+) -> Bool {
+  reached = steps_back(after, source, steps)
+  (reached == steps_back(before, source, steps) and group.has(reached)) or any taken in 0..steps {
+    end = steps_back(before, source, taken)
+    not before.has(end) and steps_back(after, end, steps - taken) == reached
+  }
+}
+
+proof fn follows_at(
+  before: Repeats,
+  after: Repeats,
+  group: [SourceId],
+  source: SourceId,
+  steps: Size,
+) {
+  require group.has(source) and is_closed(before, group) and keeps_chains(before, after, group)
+  claim follows(before, after, group, source, steps)
+
+  if steps > 0 { follows_at(before, after, group, source, steps - 1) }
+}

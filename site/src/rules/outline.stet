@@ -7,7 +7,8 @@ import ./span { Span }
 import ./story { has_letter_or_digit }
 import ./words
 
-// `sentence` counts the sentences before the word's own, and `piece` the quoted pieces, if it's in one.
+// `sentence` counts the sentences before the word's own, and `piece` the quoted pieces, if it's in
+// one.
 pub data Word { span: Span, sentence: Int, piece: Size?, is_risky: Bool }
 
 // A quotation from its first word to its last, and from its opening mark to its closing one.

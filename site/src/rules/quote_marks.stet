@@ -86,6 +86,7 @@ pub fn with_marks(text: Str, quoted: [Span]) -> List<Span> {
     part = piece.of_text(text)
     marked_pairs(part, quoted_spans(part)).map(it => it.shifted(piece.start))
   })
+
   (marked_pairs(text, quoted) + inner).sorted_by(it => it.start)
 }
 
@@ -105,7 +106,9 @@ fn marked_pairs(text: Str, quoted: [Span]) -> List<Span> {
   found
 }
 
-fn is_mark(c: Char) -> Bool { c is '"' | '\'' | '“' | '”' | '‘' | '’' | '„' | '«' | '»' | '「' | '」' }
+fn is_mark(c: Char) -> Bool {
+  c is '"' | '\'' | '“' | '”' | '‘' | '’' | '„' | '«' | '»' | '「' | '」'
+}
 
 // The halves of “It fell,” she said, “at noon” are the pieces of one quotation, so that nothing can
 // be dropped between them. The spans are in the article.

@@ -59,13 +59,17 @@ pub fn on_copy(story: Story, outcome: Outcome, number: Int) -> Text {
   match outcome {
     :copied(added, opposed, brought) => {
       records = brought.map((source, provenance) => knowing(story, source, provenance))
-      also = if records.is_empty() { "" } else { " Now recorded for this claim too: {records.join(" ")}" }
+      also = if records.is_empty() {
+        ""
+      } else {
+        " Now recorded for this claim too: {records.join(" ")}"
+      }
+
       "Added {added.with_noun("excerpt", "excerpts")} from claim {number}.{also}{on_opposed(opposed)}"
     }
     :nothing_new(opposed) =>
       "Nothing is new. This claim already has every excerpt of claim {number}.{on_opposed(opposed)}"
-    :disputed(source) =>
-      "Nothing was copied, since this claim and claim {number} disagree on how {story.name_of(source)} knows. Make them agree, and copy again."
+    :disputed(source) => "Nothing was copied, since this claim and claim {number} disagree on how {story.name_of(source)} knows. Make them agree, and copy again."
     :gone => "Nothing was copied, since one of the two claims has been removed in another tab."
   }
 }
