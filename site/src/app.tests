@@ -84,6 +84,20 @@ test "a long feature can be set aside, and its next draft shows just what's new"
   expect steps.passages(tab) == ["Its owner stole $2 million"]
 }
 
+test "in a long feature, the claim to copy from is found by its number" {
+  set_time_limit(120s)
+  tab = steps.open_story(long_feature())
+  tab.click("Claim 1: Unconfirmed")
+  tab.click("Copy excerpts from…")
+  expect tab.count(css("[role=menuitem]")) == 150
+  for key in ["1", "9", "6"] { tab.press(key) }
+  item = tab.bounding_box(css("[role=menuitem]:focus"))
+  expect item.y > 0.0 and item.y + item.height < 800.0
+  tab.press("enter")
+  expect tab.has_text(css(".toast"), "Added 3 excerpts from claim 196.")
+  expect tab.is_visible("Claim 1: Quotation differs")
+}
+
 test "clicking and typing at random breaks nothing" {
   set_time_limit(120s)
   tab = open_tab("/")
