@@ -15,6 +15,7 @@ A web page that ties each claim in an article to passages in its sources, and sh
 - **A hyphen at the end of a line joins nothing,** so “toxic” passes if the source breaks its line after “non-”.
 - **A draft asks before it cuts a claim, but not before it moves one.** If a sentence is replaced, or its words turn up elsewhere, the underline goes there with its contradictions, and Reworded holds it back.
 - **Only digits and quotation marks make a word risky.** Spelled-out numbers aren't, so “four million” can be set aside with no reason. Nor are ½ and Ⅷ, which have no digit.
+- **A copy takes the checker's word that two claims state one fact.** Only quotations are compared, so a caption with the wrong year is cleared by the excerpts for the right one.
 - **The title isn't counted,** so an article can be Fully checked under a headline that nobody has checked.
 
 ## Using it
@@ -36,7 +37,7 @@ Work is saved as you go, and can be undone. The page holds one article at a time
 
 ## Accounting for every word
 
-- Each word of the article that has a letter or digit is **underlined**, **set aside** or **unchecked**. A **passage** is a longest run of unchecked words within one sentence. A word is **risky** if it has a digit, or is in a quotation that the page finds. A passage is quoted with the signs that touch it, such as $ and %, and with both marks of a quotation that's wholly in it.
+- Each word of the article that has a letter or digit is **underlined**, **set aside** or **unchecked**. A **passage** is a longest run of unchecked words within one sentence. A word is **risky** if it has a digit, or is in a quotation that the page finds. A passage is quoted with the signs that touch it, such as $ and %, and with both marks of a quotation that's wholly in it. So a quotation that runs over two sentences may show one mark or none. The query sheet adds no marks of its own to a passage that begins with “ or ends with ”.
 - **Nothing to check** sets aside a selection's unchecked words. If any of them is risky, it takes a reason with a letter or digit, and all of them get that reason. Words that were already set aside keep their own. A risky word with no reason is unchecked, however that came about. The box that asks for a reason lists each stretch of risky words by itself. One ends at any other word, and with its sentence or its quotation.
 - Words that are set aside can be underlined. Words that lose an underline are unchecked.
 - In a new draft, a word stays set aside, with its reason, just when its sentence is unchanged apart from spacing and line breaks, and no underline lands on it. Copies of a sentence are paired in order if both drafts have equally many, and otherwise none keeps anything. A space that makes other words, as in “a part” for “apart”, is a change. No draft sets aside a word that was unchecked, even by taking away the marks that made it risky.
@@ -70,9 +71,12 @@ These are proved, for calls that return:
 - **A claim that's carried to a new draft keeps its excerpts, contradictions, answers and choice of what to compare.** It's marked as reworded just when it already was, or its words or its sentence have changed. If it takes in any word of a quotation in marks, whatever its choice, its sentence reaches from the start of the one where that opens to the end of the one where it closes. Finding those sentences is only tested. If its words come just once in each draft, as whole words, an underline still touches them. That it's this claim's, and where any other claim goes, are only tested.
 - **A redrawn underline keeps its excerpts and its choice,** and is marked as reworded.
 - **Editing a source never changes an excerpt's words,** its stance or its answer. A new text is refused only if a linked excerpt isn't in it as whole words, and then nothing changes. Widening a passage to whole words is only tested.
+- **Copying changes no claim but the open one, and never takes an excerpt away.** The open claim keeps its excerpts, in order and with their stances and answers, and its note, its choice, its One is enough, any Reworded mark and its own records of who repeats whom. No source changes, and if nothing is added, nothing does.
+- **A copy that's made adds just the excerpts that the open claim lacked,** after its own, each with its stance, its answer and a new id. It reports how many, and only says that nothing is new if that's so. It's refused only if a claim is gone, or the two claims' records of a source differ. Which differences refuse it is only tested.
+- **A copy never turns one origin into two.** Excerpts that led to one origin for either claim lead to at most one for the open claim afterward, and those that led to a circle lead to none. That's given that sources have different ids, which is only tested.
 - **Who repeats whom is recorded as the checker gives it,** for a source or for one claim, if both sources exist and differ. Linking, answering, writing a note or removing a source changes it for no other source, and takes away no claim's mark as reworded.
 - **A source can be removed just when** it's neither cited nor repeated.
-- **An unanswered contradiction goes only** when it's answered, turned around or unlinked, or its claim is removed or cut from a draft. That's proved of each change in rules/markup.stet and rules/revision.stet. Undo, Redo and opening another article replace the whole story.
+- **An unanswered contradiction goes only** when it's answered, turned around or unlinked, or its claim is removed or cut from a draft. That's proved of each change in rules/markup.stet, rules/copying.stet and rules/revision.stet. Undo, Redo and opening another article replace the whole story.
 - **The article is judged Fully checked just when** every claim is cleared, and each word that has a letter or digit is underlined or set aside, with a reason if it's risky. So it never is while a contradiction is unanswered. That the overview and the sheet show this judgment, and where the passages begin and end, are only tested.
 - **A draft never brings in a new or changed sentence with words set aside.** All that's set aside afterward is in a sentence that the earlier draft had too, with the same characters apart from spacing. Finding the sentences, pairing their copies, and which of their words stay set aside are only tested.
 - **Setting words aside, or taking that back, changes nothing else in the story,** so it changes no claim, excerpt or source. That no verdict looks at what's set aside is only tested.
@@ -97,6 +101,7 @@ These are only tested:
 - An editor's words in brackets, as in “[the mayor] lied”, have to be in the excerpt too, or “I did [not] take it” would pass. To clear such a quotation, underline the words on either side of the brackets, and compare only the underlined quoted words.
 - Selections grow to whole words.
 - The rest of "Accounting for every word". A slow model checks each word's state, each reason and the list of passages, through random runs of changes and drafts.
+- The rest of "Copying excerpts", including which claims are offered, and that a later change to a copy leaves its original alone.
 - If a claim has several quotations, each remark on the sheet names the one that it means.
 - An edited claim follows its sentence to a new draft. If the sentences around it have also moved or been cut, it may be taken for cut, or land on other words as reworded. The checker is asked before any claim is cut.
 - A claim stays reworded until the checker accepts the new wording. After an edit, she's shown the whole earlier sentence, or all those of its quotation. Moving a line break only counts as an edit if it's inside the underline.
