@@ -56,33 +56,51 @@ Work is saved as you go, and can be undone. The page holds one article at a time
 
 ## The rules that it keeps
 
-These are proved, for calls that return:
+The rules in the next four lists are proved, except where they say "only tested". Three gaps run through them:
 
-- **Sources that trace back to one origin count as one confirmation.** A claim's confirmations are exactly the origins that its supporting excerpts lead to, each counted once. Sources that repeat each other in a circle lead to none.
-- **A claim with an unanswered contradiction is never judged cleared,** in the markup or on the query sheet. An answer needs at least one letter or digit that shows, in any script, and a saved one that has none counts as unanswered.
-- **A quotation passes only when its words appear in that order in a supporting excerpt,** side by side except at an ellipsis. It can't begin, end or meet an ellipsis inside a hyphenated word of the source, even if the excerpt has only that half. When all that holds, it always passes. Which hyphens join two words is only tested. These steps lead there:
-  - **Finding.** Within a paragraph, an opening “, „, « or 「 is never passed over, and nor is a " with a space before it and none after. That leaves out “ and " after a „, and « after a », which may be closing marks. A quotation stops only at a mark that could close one, before a line that begins with a mark, or with its paragraph. Paragraphs that one quotation runs over count as one. Finding the paragraphs, opening at any other mark, and choosing among closing marks are only tested.
-  - **Joining.** All the quoted text is kept, in order. Which pieces make one quotation is only tested.
-  - **Splitting.** Every letter and digit is in a word, and a run of them is never cut in two, except that each wide character, as in Chinese, is a word. A quotation is parted just at its ellipses, and loses no word there. Which punctuation and signs count, and which spellings are the same word, are only tested.
-- **Unless the checker chooses otherwise, underlining less of a quotation never makes it pass.** A claim that takes in any word of one that was found is cleared only if a single supporting excerpt bears all of it out. An underline on “he said” alone has no quotation.
-- **What's compared is what she chose.** With either of the other choices, it's marked as partial just when a quotation has words both under the underline and outside it. That the panel and the sheet say so is only tested.
-- **A claim is cleared just when** every contradiction is answered, every quotation passes, it isn't marked as reworded, and it has two origins. One will do if the checker says so, as for a speaker's own words.
+- The proofs cover what the page decides, unless it stops with an error. What it draws, and which change each button makes, are only tested.
+- Where a paragraph or a sentence begins and ends is a guess, which is only tested.
+- Some proofs assume that no two claims or sources share an id. That's checked when a story is opened, and otherwise only tested.
+
+Verdicts:
+
+- **Sources that trace back to one origin count as one confirmation.** A claim's confirmations are exactly the origins that its supporting excerpts lead to. Sources that repeat each other in a circle lead to none.
+- **A claim with an unanswered contradiction is never judged cleared,** in the markup or on the query sheet. An answer needs at least one visible letter or digit, in any script.
+- **A claim is cleared just when** every contradiction is answered, every quotation passes, it isn't Reworded, and it has at least two origins. One will do if the checker ticks One is enough.
+- **The article is judged Fully checked just when** every claim is cleared, and each word that has a letter or digit is underlined or set aside, with a reason if it's risky.
 - **The query sheet has every claim,** with the contradicted ones first, then those with too few origins, and the cleared ones last.
-- **A claim that's carried to a new draft keeps its excerpts, contradictions, answers and choice of what to compare.** It's marked as reworded just when it already was, or its words or its sentence have changed. If it takes in any word of a quotation in marks, whatever its choice, its sentence reaches from the start of the one where that opens to the end of the one where it closes. Finding those sentences is only tested. If its words come just once in each draft, as whole words, an underline still touches them. That it's this claim's, and where any other claim goes, are only tested.
-- **A redrawn underline keeps its excerpts and its choice,** and is marked as reworded.
-- **Editing a source never changes an excerpt's words,** its stance or its answer. A new text is refused only if a linked excerpt isn't in it as whole words, and then nothing changes. Widening a passage to whole words is only tested.
-- **Copying changes no claim but the open one, and never takes an excerpt away.** The open claim keeps its excerpts, in order and with their stances and answers, and its note, its choice, its One is enough, any Reworded mark and its own records of who repeats whom. No source changes, and if nothing is added, nothing does.
-- **A copy that's made adds just the excerpts that the open claim lacked,** after its own, each with its stance, its answer and a new id. It reports how many, and only says that nothing is new if that's so. It's refused only if a claim is gone, or the two claims' records of a source differ. Which differences refuse it is only tested.
-- **A copy never turns one origin into two.** Excerpts that led to one origin for either claim lead to at most one for the open claim afterward, and those that led to a circle lead to none. That's given that sources have different ids, which is only tested.
-- **Who repeats whom is recorded as the checker gives it,** for a source or for one claim, if both sources exist and differ. Linking, answering, writing a note or removing a source changes it for no other source, and takes away no claim's mark as reworded.
+
+Quotations:
+
+- **A quotation passes just when its words appear in that order in one supporting excerpt,** side by side except at an ellipsis, and it takes no hyphenated word of the source by halves. Which hyphens join words, which signs count, and which spellings are the same word are only tested.
+- **The comparison loses no letter or digit, and doesn't cut a run of them in two,** so “safe” fails against “unsafe”. The exception is that each wide character counts as a word. So in Chinese, Japanese, Korean or full-width digits, part of a word or a number can pass.
+- **Unless the checker chooses otherwise, underlining less of a quotation never makes it pass.** If the underline has any word of it, one excerpt has to bear out all of it. An underline on “he said” alone has no quotation.
+- **What's compared is what the checker chose.** It's marked as partial just when her choice leaves out some words of a quotation that the underline runs into.
+- **Those rules apply to the quotations that the page finds, and finding them is only partly proved.**
+  - It never misses an opening “, „, « or 「, or a " with a space before it and none after. The exceptions are marks that may be closing ones: “ or " after a „ in the same paragraph, and « after a ».
+  - A quotation stops only at a mark that could close one, before a line that begins with a mark, or at a paragraph's end. Joining the pieces of an interrupted quotation loses no quoted text.
+  - Other opening marks, including all single ones, are only tested. So are which mark closes a quotation, and which pieces are joined.
+
+New drafts:
+
+- **A claim that's carried to a new draft keeps its excerpts, answers and choice of what to compare.** It's Reworded just when it already was, or its words or its sentence have changed. For a claim in a quotation, that includes every sentence that the quotation runs over.
+- **Whether a claim is carried, and to the right place, is only tested.** All that's proved is that if its words come just once in each draft, even counting inside longer words, and are still whole words, some underline still touches them. Words that come twice can lose their claim, or get another's without being Reworded. REVIEWS.md has examples.
+- **A draft never brings in a new or changed sentence with words set aside.** A change of spacing alone doesn't count. Which words of an unchanged sentence stay set aside is only tested.
+
+Other changes:
+
+- **An unanswered contradiction goes only** when it's answered, turned into support or unlinked, or its claim is removed or isn't carried to a new draft. That leaves out Undo, Redo and opening another article, which replace the whole story.
+- **Copying changes no claim but the open one, and never takes an excerpt away.** The open claim keeps all that the checker recorded for it, and no source changes. It may gain records of who repeats whom, and those can lower its count of origins.
+- **A copy adds just the excerpts that the open claim lacked,** after its own, each with its stance and answer, and reports how many. If none is new, nothing changes. It's refused only if a claim is gone, or the two claims' records of a source differ. Which differences refuse it is only tested.
+- **A copy that adds excerpts never turns one origin into two.** Excerpts that shared an origin for either claim count as at most one afterward, and those that led to a circle count as none.
+- **Who repeats whom is recorded as the checker gives it,** for a source or for one claim. Linking, answering, writing a note or removing another source doesn't change it, and doesn't take away a Reworded mark.
+- **Editing a source never changes an excerpt's words,** its stance or its answer. A new text is refused only if a linked excerpt isn't in it as whole words, and then nothing changes. What counts as whole words, and which place an excerpt takes if its words come twice, are only tested.
 - **A source can be removed just when** it's neither cited nor repeated.
-- **An unanswered contradiction goes only** when it's answered, turned around or unlinked, or its claim is removed or cut from a draft. That's proved of each change in rules/markup.stet, rules/copying.stet and rules/revision.stet. Undo, Redo and opening another article replace the whole story.
-- **The article is judged Fully checked just when** every claim is cleared, and each word that has a letter or digit is underlined or set aside, with a reason if it's risky. So it never is while a contradiction is unanswered. That the overview and the sheet show this judgment, and where the passages begin and end, are only tested.
-- **A draft never brings in a new or changed sentence with words set aside.** All that's set aside afterward is in a sentence that the earlier draft had too, with the same characters apart from spacing. Finding the sentences, pairing their copies, and which of their words stay set aside are only tested.
-- **Setting words aside, or taking that back, changes nothing else in the story,** so it changes no claim, excerpt or source. That no verdict looks at what's set aside is only tested.
-- **Nothing to check sets aside just the selection's unchecked words.** It asks for a reason just when one of them is risky and none with a letter or digit was given, and then nothing changes. Nor does anything if the text has been replaced since the selection was made.
+- **A redrawn underline keeps its excerpts and its choice of what to compare,** and is Reworded.
+- **Underlines never come to overlap** by underlining, redrawing, a new draft or opening a file.
+- **Nothing to check sets aside just the selection's unchecked words.** If one is risky and no reason with a letter or digit was given, it asks for one and changes nothing. Nor does it change anything if the text was replaced after the selection was made.
+- **Setting words aside, or taking that back, changes no claim, excerpt or source.** That no claim's verdict looks at what's set aside is only tested.
 - **Nothing stays set aside** in a selection that's made unchecked, or where an underline was before it was removed or redrawn.
-- **Underlines never come to overlap** by underlining, a new draft or opening a file. The same goes for redrawing, given that claims have different ids, which is only tested.
 
 These are checked at run time: a story that's read from storage or a file has ids that differ, underlines and set-aside stretches that fit its text, and no mention of a missing source.
 
@@ -100,7 +118,7 @@ These are only tested:
   - The rule has a limit, since punctuation can't always tell one quotation from two. It joins “Yes,” she said, and he replied, “No.” To part those, underline each by itself, and compare only the underlined quoted words. It doesn't join “Will I go?” she asked. “Never.” Those can pass in either order, or from two excerpts.
 - An editor's words in brackets, as in “[the mayor] lied”, have to be in the excerpt too, or “I did [not] take it” would pass. To clear such a quotation, underline the words on either side of the brackets, and compare only the underlined quoted words.
 - Selections grow to whole words.
-- The rest of "Accounting for every word". A slow model checks each word's state, each reason and the list of passages, through random runs of changes and drafts.
+- The rest of "Accounting for every word", including where passages begin and end. A slow model checks each word's state, each reason and the list of passages, through random runs of changes and drafts.
 - The rest of "Copying excerpts", including which claims are offered, and that a later change to a copy leaves its original alone.
 - If a claim has several quotations, each remark on the sheet names the one that it means.
 - An edited claim follows its sentence to a new draft. If the sentences around it have also moved or been cut, it may be taken for cut, or land on other words as reworded. The checker is asked before any claim is cut.
