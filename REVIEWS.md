@@ -67,3 +67,66 @@ README.md or a claim allows each of these, but they could hurt.
 - **"Four million people died." can be set aside with no reason,** and the article is then Fully checked, under the headline "Mayor stole $9 million".
 - **Whole documents as excerpts make typing slow.** With three sources linked whole to one claim, each key in its note takes about 0.8 s at 5,000 words each, and 13 s at 20,000.
 - **A copy's notice covers Supports and Contradicts it,** in a wide window, until it times out or is closed.
+
+## 2027-01-08, a second review, of 1b675bc
+
+The code is the same as above, so I looked where that review didn't, on the built page in Chromium. I tried search, the question about shared words, the keys in a source, what the query sheet tells the writer, printing, double clicks, Undo under a dialog, damaged files and storage, a second tab during a question, a touch screen, control characters, right-to-left text, and 22 more quotations. A 9,000-word article with 200 claims and a 15,000-word source took under 3 s at each step, even with either in one paragraph. About 9,800 random clicks, drags, keys and drafts on odd text gave no panic. The 169 tests that can run as JavaScript pass that way too. No proved claim was false.
+
+### Bugs, worst first
+
+**1. One report under two names counts as two origins, and nothing is asked.** The article is "The plant closed in 2009." Add two sources, Courier and Gazette, each with this text:
+
+> TERN HARBOR (Wire) — The county said on Monday that it would not reopen the inquiry into the cannery. The plant closed in 2009. Forty people lost their jobs, and the town has never got over it.
+
+Underline the article's sentence. Click the same sentence in each source, and link it as support.
+
+- **Right:** the page asks whether one repeats the other. README.md says that it does "if two origins share eight words in a row", and these share every word. Finding this is the first aim in SPEC.md.
+- **Seen:** "2 sources, 2 independent origins", with no question. The claim is Cleared, and the article Fully checked. If only the linked excerpts were meant to be compared, README.md doesn't say so.
+
+**2. Search finds nothing if the words lie on both sides of a line break,** as they often do in text from a PDF or an e-mail. Start a new article, add this source, and search for "beach was closed", or "beach closed":
+
+    The town beach was
+    closed for three days in August.
+
+- **Right:** the sentence is found, since the source has those very words. A checker who is told that it doesn't will miss a contradiction.
+- **Seen:** "0 passages". A search for "beach" offers only the half sentence "The town beach was".
+- Likewise, "2009" finds nothing in "The permit ended on 3/4/2009."
+
+**3. The arrow keys go back to the top at a divider, or at a negative sum of money.** A source has the three paragraphs "First.", "-----" and "Last." Press Down in it again and again.
+
+- **Right:** it reaches "Last." README.md gives Up and Down for a sentence, and Left and Right for a word.
+- **Seen:** "First.", then no selection, then "First." again, without end. The same happens at `* * *`, `___`, "…" or an emoji on a line of its own.
+- Right does the same in the article "It lost -$5 million last year." It selects "It", "lost", nothing, and "It" again.
+
+**4. A draft can cut a claim that its question didn't name.** In the example, edit the article, delete its last paragraph and save. Leave "This draft cuts 2 claims" open. In a second tab, underline "And the whole effort has cost…", and link a contradiction to it. Choose Save anyway in the first.
+
+- **Right:** she's asked about the new claim too. README.md says that the checker is asked before any claim is cut.
+- **Seen:** the question still names two claims, and three are cut, with the new one's unanswered contradiction. The second tab can't undo that. The first can, if she notices before she reloads.
+
+**5. A Hebrew quotation is shown backward in its comparison.** Underline this quotation, and link any supporting excerpt in Hebrew:
+
+> “אני לא לקחתי את הכסף”
+
+- **Right:** its words run from right to left, as they do in the article and at the top of the panel.
+- **Seen:** under "Compare word by word", both rows begin at the left, so they read last word first. The verdict is right.
+
+### For the owner to decide
+
+- **A repeater's misquotation outranks the speaker's own words.** In the example, add a source, Town Gazette, that repeats Paul Lindqvist and has “The harbor is completely safe for swimming,” Lindqvist said. Link that to claim 5, and it's Cleared. His interview is still linked, and says "generally safe", but neither the comparison nor the sheet shows the difference any longer. The sheet says that it "comes firsthand from Paul Lindqvist".
+- **The question about shared words is only in the claim's panel, and holds nothing back.** Unlink County records from claim 2. Its last two sources share 13 words in a row, but it's Cleared. Origins leaves it out, and the sheet says that it comes firsthand from both.
+- **A sentence that's moved to another person's paragraph stays Cleared.** A draft moves "He pleaded guilty.", which comes only once, from after "Bell was arrested in May." to after "Cole was arrested in June." Nothing is asked or Reworded, and the article is still Fully checked. The proved rule allows that, but README.md's first section says that Reworded holds a moved claim back.
+- **Changing the speaker in a transcript asks nothing,** if the name is two sentences back. In "BELL: I was there. It was dark. I took the money.", change BELL to COLE. “I took the money,” Bell said stays Cleared.
+- **Contradicts it, on a passage that's already linked as support, leaves the claim Cleared.** Try claim 4. A passing notice says that it's "already linked", but not that it's the other way around.
+- **These are Cleared too:**
+
+  | The article | The excerpt |
+  |-|-|
+  | “$5 million,” | -$5 million |
+  | “5 million died,” | 3–5 million died |
+  | “It cost 51,” | It cost 5[1], with a footnote's number |
+  | “Toxic,” | non–toxic, with an en dash |
+  | “I did take it,” | I did … take it |
+  | “I took … the money,” | "A: I took the bus." and then "Q: Where is the money?" (the sheet does show the cut) |
+
+- **Remove the source, beside Edit the source, asks nothing and says nothing.** After a reload, the notes in it are gone for good.
+- **Save to a file gave no file under a very long headline,** of 233 letters or 59 Chinese characters, and the page said nothing. That was in headless Chromium. One with a window may ask for a shorter name, so I don't count it as a bug.
