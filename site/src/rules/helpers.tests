@@ -4,6 +4,7 @@ import ./coverage
 import ./example { place_of }
 import ./markup
 import ./outline { Outline }
+import ./prose
 import ./revision
 import ./span { Span }
 import ./story { Story }
@@ -75,5 +76,19 @@ pub fn caption_story(seen: Str = "anchor") -> Story {
     _ = markup.underline(edit story, place_of(sentence, text)) else panic("it fits")
   }
 
+  story
+}
+
+pub const plea = "He pleaded guilty."
+
+// The article's first plea is Bell's, which is cleared. Its last is Cole's, which is contradicted.
+pub fn plea_story(article: Str) -> Story {
+  record = "Bell pleaded guilty. Cole pleaded not guilty."
+  var story =
+    story_at(article, [place_of(plea, article)], record, place_of("Bell pleaded guilty.", record))
+  last = prose.sentences(article).last_where(it => it.of_text(article) == plea) else panic("no plea")
+  fact = markup.underline(edit story, last) else panic("there are two pleas")
+  (source, denial) = (story.sources[0].id, place_of("Cole pleaded not guilty.", record))
+  _ = markup.link(edit story, fact, source, denial, :contradicts) else panic("it fits")
   story
 }

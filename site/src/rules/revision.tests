@@ -1,8 +1,9 @@
+import ./copying
 import ./example
-import ./helpers { story_of }
+import ./helpers { plea, plea_story, story_of }
 import ./markup
 import ./story { Scope }
-import ./verdict
+import ./verdict { Verdict }
 import ./words
 
 // Returns what's underlined afterward, with a star on each claim that has to be checked again.
@@ -283,9 +284,9 @@ test "the middle of a quotation is checked again if its speaker changes" {
   spoken = "“We tested it. It was safe. We swam,” Bell said."
   article = "It rained. {spoken} The mill closed."
   (part, replacement, expected) = each(
-    ("Bell", "Cole", verdict.Verdict.reworded),
-    ("rained", "snowed", verdict.Verdict.cleared),
-    ("closed", "opened", verdict.Verdict.cleared),
+    ("Bell", "Cole", Verdict.reworded),
+    ("rained", "snowed", Verdict.cleared),
+    ("closed", "opened", Verdict.cleared),
   )
   var story = story_of(article, ["It was safe."], "We tested it. It was safe. We swam.")
   expect verdict.findings(story)[0].verdict == :cleared
@@ -325,4 +326,48 @@ test "an edit counts just in a claim's own sentence, or in those of a quotation 
       expect (story.facts[0].earlier_wording is not none) == counts
     }
   }
+}
+
+fn verdicts_in(take story: Story, draft: Str) -> List<Verdict> {
+  revise_article(edit story, "", draft)
+  verdict.findings(story).map(it => it.verdict)
+}
+
+test "Cole's plea isn't cleared by Bell's, if their paragraphs are edited as they're swapped" {
+  story = plea_story("Bell was arrested in May. {plea}\n\nCole was arrested in June. {plea}")
+  expect verdicts_in(
+    story,
+    "Cole was arrested in July. {plea}\n\nBell was arrested in April. {plea}",
+  ) == [:reworded, :contradicted]
+}
+
+test "Cole's plea isn't cleared by Bell's, if each sentence is a paragraph" {
+  (bell, cole) = ("Bell was arrested in May.\n\n{plea}", "Cole was arrested in June.\n\n{plea}")
+  expect verdicts_in(plea_story("{bell}\n\n{cole}"), "{cole}\n\n{bell}")
+    == [:contradicted, :reworded]
+}
+
+test "a caption that repeats a sentence keeps its claim when it moves" {
+  caption = "Photo: The town beach was not closed once last summer."
+  var story = example.harbor_story()
+  article = copy story.text
+  revise_article(edit story, "", "{article}\n\n{caption}")
+  span = Span { start: story.text.size - caption.size + "Photo: ".size, end: story.text.size }
+  id = markup.underline(edit story, span) else panic("it fits")
+  beach = story.facts[5].id
+  _ = copying.copy_excerpts(edit story, beach, id)
+  denial = story.facts[7].links[1].id
+  markup.answer(edit story, denial, "That was the north beach.")
+  expect verdicts_in(story, "{caption}\n\n{article}")
+    == [:thin, :cleared, :cleared, :thin, :cleared, :misquoted, :contradicted, :unconfirmed]
+  expect verdicts_in(story, article.replace("The town beach", "{caption}\n\nThe town beach"))
+    == [:cleared, :cleared, :thin, :cleared, :misquoted, :thin, :contradicted, :unconfirmed]
+}
+
+test "a claim moves with its paragraph, though its figure is part of another" {
+  rest = "Forty people lost their jobs, and the town never got over it.\n\nIt opened in 1954."
+  var story = story_of("Bell is 54.\n\n{rest}", ["54"], "He is 54.")
+  revise_article(edit story, "", "{rest}\n\nBell is 54.")
+  expect story.facts.map(it => story.text[it.span.start - 8..it.span.end]) == ["Bell is 54"]
+  expect verdict.findings(story)[0].verdict == :cleared
 }

@@ -1,8 +1,10 @@
 import test_tabs { BrowserTab, css, open_tab, wait }
 import ../rules/example { place_of }
+import ../rules/helpers { plea_story }
 import ../rules/markup
 import ../rules/story { Story }
 import ../rules/story_file
+import ./steps { open_story, paste_draft }
 
 with test_tabs
 
@@ -72,4 +74,17 @@ test "a form says so if another tab has edited the same text" {
   first.click("Edit the article")
   reword(open_tab("/"), "Ten", "Nine")
   expect first.has_text(css("dialog .alert"), "changed in another tab")
+}
+
+const bell = "Bell was arrested in May. He pleaded guilty."
+const cole = "Cole was arrested in June. He pleaded guilty."
+
+test "swapped paragraphs take their claims with them, though both have the same words" {
+  tab = open_story(plea_story("{bell}\n\n{cole}"))
+  expect tab.is_visible("Claim 1: Cleared") and tab.is_visible("Claim 2: Contradicted")
+  paste_draft(tab, "{cole}\n\n{bell}")
+  expect tab.count(css("dialog")) == 0
+  expect tab.is_visible("Claim 1: Contradicted") and tab.is_visible("Claim 2: Cleared")
+  tab.click("Query sheet")
+  expect tab.texts(css(".query h3")) == ["Claim 1 Contradicted", "Claim 2 Cleared"]
 }
