@@ -371,3 +371,131 @@ test "a claim moves with its paragraph, though its figure is part of another" {
   expect story.facts.map(it => story.text[it.span.start - 8..it.span.end]) == ["Bell is 54"]
   expect verdict.findings(story)[0].verdict == :cleared
 }
+
+// These repeat each other's words, and one has no stop, as a heading doesn't.
+table Stock | text: Str {
+  plea      | "He pleaded guilty."
+  caption   | "Photo: He pleaded guilty."
+  age       | "Bell is 54."
+  year      | "It opened in 1954."
+  heading   | "He is 54"
+}
+
+// What lies between two paragraphs, and between two sentences of one.
+table Layout | outer: Str | inner: Str {
+  spaced     | "\n\n"     | " "
+  close      | "\n"       | " "
+  wrapped    | "\n \n"    | "\n"
+}
+
+// `rank` orders the next draft, and `ends` picks the first and last word of the underline.
+data Drawn { first: Stock, second: Stock?, ends: (Place, Place), rank: u8, is_edited: Bool }
+type Drawing = List<Drawn> where it.size <= 7
+
+fn Drawn.text(self, layout: Layout) -> Text {
+  second = @second else return @first.text
+  "{@first.text}{layout.inner}{second.text}"
+}
+
+fn start_of(at: Int, paragraphs: [Text], layout: Layout) -> Int {
+  paragraphs[..at].sum(it => it.size + layout.outer.size)
+}
+
+test "wherever a paragraph goes, its claims stay on their words" (drawn: Drawing, layout: Layout) {
+  before = drawn.map(it => it.text(layout))
+  var story = Story("", before.join(layout.outer)), underlines = List<Span>()
+  for i, paragraph in before {
+    all = words.spans(paragraph)
+    underlines.push(
+      all[drawn[i].ends.0 % all.size].joined(all[(all.size + 3 - drawn[i].ends.1) % all.size])
+    )
+    _ = markup.underline(edit story, underlines[i].shifted(start_of(i, before, layout)))
+  }
+
+  for has_edits in [false, true] {
+    after: List<Text> = drawn
+      .sorted_by(it => it.rank)
+      .map(it => "{if has_edits and it.is_edited { "So. " } else { "" }}{it.text(layout)}")
+    var draft = copy story
+    revise_article(edit draft, "", after.join(layout.outer))
+    for i, paragraph in before {
+      places = List
+        .filled_by(after.size, at => at)
+        .filter(at => after[at] == paragraph)
+        .map(at => underlines[i].shifted(start_of(at, after, layout)))
+      is_single = places.size == 1 and before.count(it => it == paragraph) == 1
+      if has_edits and not is_single { continue }
+      fact = draft.fact(story.facts[i].id)
+      expect places.any(place => fact?.span == place)
+
+      // With no stop or blank line after it, a heading is part of whichever sentence comes next.
+      runs_on = layout == :close and before.any(it => it.ends_with("54"))
+      if is_single and not runs_on { expect fact?.earlier_wording is none }
+    }
+  }
+}
+
+// What one person's part of the article has in common with the others'.
+type Telling = name_first | name_far_ahead | name_last
+type Turn = stays | is_edited | is_rewrapped | goes
+data Person { rank: u8, turn: Turn }
+
+fn told(name: Str, telling: Telling, gap: Str, turn: Turn) -> Text {
+  arrest = "{name} was arrested in {if turn == :is_edited { "July" } else { "May" }}."
+  parts: List<Text> = match telling {
+    :name_first => [arrest, plea]
+    :name_far_ahead => [arrest, "He was charged.", plea, "He was fined."]
+    :name_last => [plea, arrest]
+  }
+
+  text = parts.join(gap)
+  if turn == :is_rewrapped { text.replace(" pleaded", " \npleaded") } else { text }
+}
+
+test "a plea's claim is on the same person's plea, or else it's held back" (
+  people: (Person, Person, Person),
+  telling: Telling,
+  is_reversed: Bool,
+) {
+  (names, all) = (["Bell", "Cole", "Dunn"], [people.0, people.1, people.2])
+  order = [0, 1, 2].filter(i => all[i].turn != :goes).sorted_by(i => all[i].rank)
+  for gap in [" ", "\n", "\n\n"] {
+    var drafts = [
+      [0, 1, 2].map(i => (i, told(names[i], telling, gap, :stays))),
+      order.map(i => (i, told(names[i], telling, gap, all[i].turn))),
+    ]
+    if is_reversed { drafts.reverse() }
+    var story = Story("", article_of(drafts[0]))
+    for (_, span) in pleas_in(drafts[0]) { _ = markup.underline(edit story, span) }
+    earlier = copy story.facts
+    revise_article(edit story, "", article_of(drafts[1]))
+    for i, (person, _) in drafts[0] {
+      fact = story.fact(earlier[i].id)
+      if fact is some(kept) and kept.earlier_wording is none {
+        expect pleas_in(drafts[1]).has((person, kept.span))
+      }
+
+      if drafts[0] == drafts[1] { expect fact == earlier[i] }
+      if drafts[0].size <= drafts[1].size and all.all(it => it.turn != :is_rewrapped) {
+        expect fact is not none
+      }
+    }
+  }
+}
+
+const opening = "It began in spring.\n\n"
+
+fn article_of(parts: [(Int, Text)]) -> Text {
+  "{opening}{parts.map(((_, text)) => "{text}\n\n").join("")}That was all."
+}
+
+// Where each person's "guilty" is.
+fn pleas_in(parts: [(Int, Text)]) -> List<(Int, Span)> {
+  var found = List<(Int, Span)>(), start = opening.size
+  for (person, text) in parts {
+    found.push((person, example.place_of("guilty", text).shifted(start)))
+    start += text.size + 2
+  }
+
+  found
+}
