@@ -13,7 +13,8 @@ A web page that ties each claim in an article to passages in its sources, and sh
 - **Where a sentence ends is a guess,** and an edit to a nearby sentence doesn't make a claim Reworded. So a new speaker isn't noticed if the name is outside the quotation's own sentences. That happens in another paragraph of a long speech, in the line that leads into a block quotation, and when a name follows ?” or !”, which is taken to end the sentence.
 - **Marks for feet and inches don't count,** so 6' passes against 6".
 - **A hyphen at the end of a line joins nothing,** so “toxic” passes if the source breaks its line after “non-”.
-- **A draft asks before it cuts a claim, but not before it moves one.** If a sentence is replaced, or its words turn up elsewhere, the underline goes there with its contradictions, and Reworded holds it back.
+- **A draft asks before it cuts a claim, but not before it moves one.** If a sentence is replaced, or the claim's words turn up in another, the underline goes there with its contradictions, and Reworded holds it back.
+- **A sentence that comes once and moves unchanged keeps its verdict, even in another person's paragraph.** So “He pleaded guilty.” stays Cleared if it moves from Bell's paragraph to Cole's.
 - **Only digits and quotation marks make a word risky.** Spelled-out numbers aren't, so “four million” can be set aside with no reason. Nor are ½ and Ⅷ, which have no digit.
 - **A copy takes the checker's word that two claims state one fact.** Only quotations are compared, so a caption with the wrong year is cleared by the excerpts for the right one.
 - **The title isn't counted,** so an article can be Fully checked under a headline that nobody has checked.
@@ -34,6 +35,14 @@ It opens on a made-up article that's half checked. Choose **New article** to pas
 7. **Paste the next draft** over the article. The underlines follow their words.
 
 Work is saved as you go, and can be undone. The page holds one article at a time, in the browser's 5 MB or so, and can save it to a file and open it again. If the browser refuses a save, a warning stays up until a later one succeeds, and the work stays on the page, where it can be saved to a file. That work, a form's typing and an answer that isn't recorded are only in memory, so the browser asks before the page is left. A phone may not.
+
+## Moved paragraphs and repeated sentences
+
+- **A claim within an unchanged paragraph stays on its words,** wherever the paragraph goes. A draft that only reorders paragraphs keeps every claim that lies within one. Each line counts as a paragraph, and so does each run of lines between blank ones.
+- The move alone doesn't make it Reworded, unless it changes a sentence or a quotation that runs on past the paragraph, as a heading with no stop or blank line after it does.
+- **Copies are told apart by what's around them.** A paragraph that comes once in each draft settles all that's in it, and so does a sentence that comes once in what's left. If there are still several copies, their claims are Reworded, unless both drafts have equally many, and each copy is still between the same sentences. Those are the nearest that come just once, and text that's added at either end of the article doesn't count.
+- A claim that's Reworded for that reason goes to the likeliest copy, and is shown with the sentence that it followed. If the draft has fewer copies, it may be cut, and the checker is asked first.
+- The rule has a limit, since it only reads the text. It marks claims that didn't move, if a copy is added or a sentence next to one is edited. It marks nothing if the copies and their neighbors stay, and only a name farther off changes. Nor does it if one copy is cut and another is written in a different paragraph, which reads as a move.
 
 ## Accounting for every word
 
@@ -83,8 +92,8 @@ Quotations:
 
 New drafts:
 
-- **A claim that's carried to a new draft keeps its excerpts, answers and choice of what to compare.** It's Reworded just when it already was, or its words or its sentence have changed. For a claim in a quotation, that includes every sentence that the quotation runs over.
-- **Whether a claim is carried, and to the right place, is only tested.** All that's proved is that if its words come just once in each draft, even counting inside longer words, and are still whole words, some underline still touches them. Words that come twice can lose their claim, or get another's without being Reworded. REVIEWS.md has examples.
+- **A claim that's carried to a new draft keeps its excerpts, answers and choice of what to compare.** It's Reworded just when it already was, or its words or its sentence have changed, or that sentence comes twice in either draft and the page can't tell which copy is the claim's. For a claim in a quotation, that includes every sentence that the quotation runs over. Telling copies apart is only tested.
+- **Whether a claim is carried, and to the right place, is only tested.** All that's proved is that if its words come just once in each draft, even counting inside longer words, and are still whole words, some underline still touches them.
 - **A draft never brings in a new or changed sentence with words set aside.** A change of spacing alone doesn't count. Which words of an unchanged sentence stay set aside is only tested.
 
 Other changes:
@@ -118,6 +127,7 @@ These are only tested:
   - The rule has a limit, since punctuation can't always tell one quotation from two. It joins “Yes,” she said, and he replied, “No.” To part those, underline each by itself, and compare only the underlined quoted words. It doesn't join “Will I go?” she asked. “Never.” Those can pass in either order, or from two excerpts.
 - An editor's words in brackets, as in “[the mayor] lied”, have to be in the excerpt too, or “I did [not] take it” would pass. To clear such a quotation, underline the words on either side of the brackets, and compare only the underlined quoted words.
 - Selections grow to whole words.
+- "Moved paragraphs and repeated sentences", on drawn articles whose paragraphs repeat each other, and are reordered and edited.
 - The rest of "Accounting for every word", including where passages begin and end. A slow model checks each word's state, each reason and the list of passages, through random runs of changes and drafts.
 - The rest of "Copying excerpts", including which claims are offered, and that a later change to a copy leaves its original alone.
 - If a claim has several quotations, each remark on the sheet names the one that it means.

@@ -27,6 +27,8 @@ pub fn paragraphs(text: Str) -> List<Span> {
   found
 }
 
+pub fn on_one_line(text: Str) -> Text { paragraphs(text).map(line => line.of_text(text)).join(" ") }
+
 pub fn sentences(text: Str) -> List<Span> {
   paragraphs(text).flat_map(paragraph => sentences_in(text, paragraph))
 }

@@ -241,7 +241,7 @@ fn starts_in_lowercase(text: Str) -> Bool {
 }
 
 // Text from an e-mail or a PDF breaks lines in mid-quotation, so only a blank line ends a block.
-fn blocks(text: Str) -> List<Span> {
+pub fn blocks(text: Str) -> List<Span> {
   claim every line in prose.paragraphs(text) {
     any block in result { block.covers(line) }
   }

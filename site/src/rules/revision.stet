@@ -3,12 +3,14 @@ import diff
 import ./asides
 import ./carrying
 import ./origins { SourceId }
+import ./pairing { Pair }
 import ./prose
 import ./quote_marks { Quotation }
 import ./span { Span }
 import ./story { Fact, FactId, Link, Source, SourceKind, Story, are_apart }
 
-// A claim whose sentence changes has to be checked again, and one whose words are gone is dropped.
+// A claim has to be checked again if its sentence changes, or can't be told from a copy. One whose
+// words are gone is dropped.
 pub fn revise_article(edit story: Story, title: Str, text: Str) {
   claim identical(story, Story {
     ..old story,
@@ -34,14 +36,21 @@ pub fn revise_article(edit story: Story, title: Str, text: Str) {
     story.facts[i - 1].span.start <= story.facts[i].span.start
   }
 
-  changes = edits(story.text, text)
+  (changes, pairs) = (edits(story.text, text), pairing.pairs(story.text, text))
   (old_sentences, new_sentences) = (prose.whole_sentences(story.text), prose.whole_sentences(text))
   (old_quoted, new_quoted) =
     (quote_marks.whole_quotations(story.text), quote_marks.whole_quotations(text))
+  (old_line, new_line) = (as_one_line(story.text), as_one_line(text))
 
-  // Claims that can be found word for word get their places first, wherever they've moved to.
+  // Claims in an unchanged paragraph or sentence get their places first, wherever it has moved to,
+  // and then those that can be found word for word.
   var kept = List<Fact>()
-  queue = story.facts.sorted_by(it => only_place(it.span, story.text, text) is none)
+  queue = story.facts.sorted_by(
+    it => (
+      pairs.find_where(pair => pair.holds(it.span)) else pairs.size,
+      only_place(it.span, story.text, text) is none,
+    )
+  )
   for at, fact in queue {
     invariant every it in kept {
       any was in story.facts { is_carried_over(was, story.text, it, text) }
@@ -50,13 +59,21 @@ pub fn revise_article(edit story: Story, title: Str, text: Str) {
     invariant every was in queue[..at] { has_place(was, story.text, kept, text) }
     invariant are_apart(kept)
 
-    guess = only_place(fact.span, story.text, text) else carried(fact.span, changes)
+    guess = only_place(fact.span, story.text, text) else followed(fact.span, pairs, changes)
     span = free_part(guess, text, kept) else continue
     context = surroundings(reach(fact.span, old_quoted), story.text, old_sentences)
     is_same = fact.span.of_text(story.text) == span.of_text(text)
       and context == surroundings(reach(span, new_quoted), text, new_sentences)
     var moved = Fact { ..fact, span }
-    if not is_same and moved.earlier_wording is none { moved.earlier_wording = context }
+    if moved.earlier_wording is none {
+      if not is_same {
+        moved.earlier_wording = context
+      } else if not pairing.is_settled(pairs, fact.span, span)
+          and (is_repeated(context, old_line) or is_repeated(context, new_line)) {
+        moved.earlier_wording = setting(fact.span, story.text, old_sentences)
+      }
+    }
+
     kept.push(moved)
   }
 
@@ -65,7 +82,8 @@ pub fn revise_article(edit story: Story, title: Str, text: Str) {
 }
 
 // The claim keeps its excerpts, contradictions and answers. It's marked as reworded just when it
-// already was, or its words or its sentences have changed.
+// already was, or its words or its sentences have changed, or it may be on another copy of them.
+// Then the sentence before is recorded too, to show which copy was checked.
 pub spec fn is_carried_over(was: Fact, before: Str, fact: Fact, after: Str) -> Bool {
   sentences = sentences_of(was, before)
   has_changed =
@@ -73,9 +91,24 @@ pub spec fn is_carried_over(was: Fact, before: Str, fact: Fact, after: Str) -> B
   has_same_record(was, fact)
     and if was.earlier_wording is none and has_changed {
       fact.earlier_wording == sentences
+    } else if was.earlier_wording is none and may_be_on_a_copy(was, before, fact, after) {
+      fact.earlier_wording == setting(was.span, before, prose.whole_sentences(before))
     } else {
       fact.earlier_wording == was.earlier_wording
     }
+}
+
+// That's never so of a sentence that comes once in each draft.
+pub spec fn may_be_on_a_copy(was: Fact, before: Str, fact: Fact, after: Str) -> Bool {
+  sentences = sentences_of(was, before)
+  (is_repeated(sentences, as_one_line(before)) or is_repeated(sentences, as_one_line(after)))
+    and not pairing.is_settled(pairing.pairs(before, after), was.span, fact.span)
+}
+
+fn is_repeated(part: Str, text: Str) -> Bool { places(part, text).size > 1 }
+
+fn as_one_line(text: Str) -> Text {
+  surroundings(Span { start: 0, end: text.size }, text, prose.whole_sentences(text))
 }
 
 pub spec fn sentences_of(fact: Fact, text: Str) -> Text {
@@ -273,7 +306,8 @@ pub fn reframed(story: Story, id: SourceId, text: Str) -> List<Reframed> {
   found
 }
 
-// An excerpt's sentences and the one before them, which may be the question that it answers.
+// A span's sentences and the one before them, which may say who's meant, or be the question that
+// they answer.
 fn setting(span: Span, text: Str, sentences: [Span]) -> Text {
   previous = sentences.last_where(it => it.end <= span.start) else span
   surroundings(previous.joined(span), text, sentences)
@@ -359,6 +393,11 @@ fn only_place(span: Span, before: Str, after: Str) -> Span? {
   if found.size == 1 and places(wording, before).size == 1 { found[0] } else { none }
 }
 
+fn followed(span: Span, pairs: [Pair], changes: [Edit]) -> Span {
+  pair = pairs.first_where(it => it.holds(span)) else return carried(span, changes)
+  pair.carry(span)
+}
+
 // Two claims may both be carried into one rewritten passage, and then the first has it.
 fn free_part(wanted: Span, text: Str, placed: [Fact]) -> Span? {
   claim if result is some(free) {
@@ -385,8 +424,7 @@ fn free_part(wanted: Span, text: Str, placed: [Fact]) -> Span? {
 
 // The sentences that a span lies in, on one line, so that moving a break beside it isn't an edit.
 fn surroundings(span: Span, text: Str, sentences: [Span]) -> Text {
-  wrapped = sentences.filter(it => it.overlaps(span)).map(it => it.of_text(text)).join(" ")
-  prose.paragraphs(wrapped).map(line => line.of_text(wrapped)).join(" ")
+  prose.on_one_line(sentences.filter(it => it.overlaps(span)).map(it => it.of_text(text)).join(" "))
 }
 
 // A stretch of the old text, and what took its place in the new one.

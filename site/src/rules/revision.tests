@@ -499,3 +499,31 @@ fn pleas_in(parts: [(Int, Text)]) -> List<(Int, Span)> {
 
   found
 }
+
+test "copies of a sentence keep their verdicts while each is between the same sentences" {
+  article = "Bell was arrested.\n\n{plea}\n\nIt rained. It snowed. Cole was arrested.\n\n{plea}"
+  story = plea_story(article)
+  for draft in [article.replace("snowed", "hailed"), "News.\n\n{article}\n\nThe end."] {
+    expect verdicts_in(story, draft) == [:cleared, :contradicted]
+  }
+
+  expect verdicts_in(story, article.replace("rained", "hailed")) == [:reworded, :contradicted]
+}
+
+test "a copy in an edited paragraph is settled if the other's paragraph is unchanged" {
+  story = plea_story("Bell was arrested in May. {plea}\n\nCole was arrested. {plea}")
+  expect verdicts_in(story, "Cole was arrested. {plea}\n\nBell was arrested in April. {plea}")
+    == [:contradicted, :cleared]
+}
+
+test "a claim whose paragraph gains a copy is held back, with the sentence that it followed" {
+  var story = story_of("Bell was arrested.\n\n{plea}", [plea], "Bell pleaded guilty.")
+  revise_article(edit story, "", "{plea}\n\n{story.text}")
+  expect story.facts[0].span.end == story.text.size
+  expect story.facts[0].earlier_wording == "Bell was arrested. {plea}"
+}
+
+test "a sentence that comes once keeps its verdict, even in another person's paragraph" {
+  story = story_of("Bell was arrested. {plea}\n\nCole was arrested.", [plea], "Bell pleaded.")
+  expect verdicts_in(story, "Bell was arrested.\n\nCole was arrested. {plea}") == [:cleared]
+}
