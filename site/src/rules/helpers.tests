@@ -93,3 +93,15 @@ pub fn plea_story(article: Str) -> Story {
   _ = markup.link(edit story, fact, source, denial, :contradicts) else panic("it fits")
   story
 }
+
+// Its one claim is supported by an excerpt of the Courier's text, and by one of the Gazette's.
+pub fn two_source_story(courier: Str, ours: Str, gazette: Str, theirs: Str) -> Story {
+  var story = Story("Story", "The plant closed in 2009.")
+  fact = markup.underline(edit story, place_of(story.text, story.text)) else panic("it fits")
+  for (name, text, excerpt) in [("Courier", courier, ours), ("Gazette", gazette, theirs)] {
+    source = markup.add_source(edit story, name, :news, text)
+    _ = markup.link(edit story, fact, source, place_of(excerpt, text), :supports)
+  }
+
+  story
+}

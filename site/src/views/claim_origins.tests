@@ -1,4 +1,6 @@
 import test_tabs { css, in_row, open_tab }
+import ../rules/helpers { two_source_story }
+import ./steps { open_story }
 
 with test_tabs
 
@@ -51,5 +53,26 @@ test "sources that share their wording are questioned, until one is said to repe
   expect tab.has_text(css(".echo p"), "Harbor Trust press release and Coast Radio share 13 words")
   tab.click("Coast Radio repeats Harbor Trust press release")
   expect tab.texts(css(".origin .member")) == ["Harbor Trust press release", "County records"]
+  expect tab.count(css(".echo")) == 0
+}
+
+const closure = "The plant closed in 2009."
+const report = "The county will not reopen the inquiry. {closure} Forty people lost their jobs."
+
+test "one report under two names is questioned, however little of it is linked" {
+  tab = open_story(two_source_story(report, closure, report, closure))
+  tab.click("Claim 1: Cleared")
+  expect tab.texts(css(".echo p"))
+    == ["Courier and Gazette share 17 words in a row. Is one repeating the other?"]
+  tab.click("Gazette repeats Courier")
+  expect tab.is_visible("Claim 1: Thinly supported") and tab.count(css(".echo")) == 0
+}
+
+test "two interviews aren't questioned for beginning with the same question" {
+  asked = "Q: What do you remember about the last days of the cannery?"
+  (first, second) = ("{asked}\nA: Not much. {closure}", "{asked}\nA: Plenty. It shut in 2009.")
+  tab = open_story(two_source_story(first, closure, second, "It shut in 2009."))
+  tab.click("Claim 1: Cleared")
+  expect tab.texts(css(".origins h3")) == ["2 sources, 2 independent origins Needs 2"]
   expect tab.count(css(".echo")) == 0
 }
