@@ -25,7 +25,7 @@ It opens on a made-up article that's half checked. Choose **New article** to pas
 
 1. **Add the sources,** and say which of them only repeat another. You can override that for one claim, since a witness to one thing may only have read about the next.
 2. **Underline a claim.** Click a sentence, drag across some words, or use the keys: Up and Down for a sentence, Left and Right for a word, Shift for more, Ctrl+A for everything, and then Enter.
-3. **Link excerpts** that support or contradict it. Select them in a source, search for them, or take a suggestion. For a fact that comes twice, choose **Copy excerpts from…** in its panel. The page draws each chain to its origin, and sets a quotation over its source's words. If two origins share eight words in a row, it asks whether one repeats the other.
+3. **Link excerpts** that support or contradict it. Select them in a source, search for them, or take a suggestion. For a fact that comes twice, choose **Copy excerpts from…** in its panel. The page draws each chain to its origin, and sets a quotation over its source's words. If two supporting sources have different origins and share eight words in a row, it asks whether one repeats the other. The words may run outside the excerpts, so long as one of them is in a supporting excerpt of this claim, from either source. The question changes no verdict by itself.
 4. **Choose what's compared,** if the marks mislead. Each claim has one of these, and none turns the comparison off. On a claim with no quotation, the choice is folded away below the excerpts. With the last two, the panel and the query sheet say so if a quotation's words were left out.
    - **The whole quotation,** however little of it is underlined. One excerpt has to bear all of it out. New claims start here, and so do those in a story that was saved before there was a choice.
    - **Only the underlined quoted words,** for an editor's brackets, or when the page takes in too much.
@@ -127,6 +127,7 @@ These are only tested:
   - The rule has a limit, since punctuation can't always tell one quotation from two. It joins “Yes,” she said, and he replied, “No.” To part those, underline each by itself, and compare only the underlined quoted words. It doesn't join “Will I go?” she asked. “Never.” Those can pass in either order, or from two excerpts.
 - An editor's words in brackets, as in “[the mayor] lied”, have to be in the excerpt too, or “I did [not] take it” would pass. To clear such a quotation, underline the words on either side of the brackets, and compare only the underlined quoted words.
 - Selections grow to whole words.
+- The question about shared words. A slow model tries every run of two drawn sources.
 - "Moved paragraphs and repeated sentences", on drawn articles whose paragraphs repeat each other, and are reordered and edited.
 - The rest of "Accounting for every word", including where passages begin and end. A slow model checks each word's state, each reason and the list of passages, through random runs of changes and drafts.
 - The rest of "Copying excerpts", including which claims are offered, and that a later change to a copy leaves its original alone.

@@ -1,4 +1,5 @@
 import test_tabs { BrowserTab, css, open_tab }
+import ./rules/helpers { two_source_story }
 import ./rules/markup
 import ./rules/prose
 import ./rules/story { Story }
@@ -163,4 +164,14 @@ test "the browser asks before the page is left, just when that would lose someth
   }
 
   expect is_asked_at_reload(tab) == not is_ended
+}
+
+test "one long report under two names is questioned, and a note can be typed beside that" {
+  set_time_limit(120s)
+  closure = "The plant closed in 2009."
+  report = "{filler(1430)}{closure}"
+  tab = steps.open_story(two_source_story(report, closure, report, closure))
+  tab.click("Claim 1: Cleared")
+  tab.type("Your note to the writer", "Is this the wire’s report?")
+  expect tab.has_text(css(".echo p"), "Courier and Gazette share 20025 words in a row.")
 }

@@ -1,6 +1,7 @@
 // Notices sources that are counted as independent, but use the very same words.
-import ./origins { SourceId }
-import ./story { Fact, Story }
+import ./origins { Repeats, SourceId }
+import ./span { Span }
+import ./story { Link, Source }
 import ./words
 
 // People who describe one thing often share a shorter run by chance.
@@ -8,14 +9,34 @@ const suspicious_run = 8
 
 pub data Echo { first: SourceId, second: SourceId, shared_words: Int }
 
-pub fn find(story: Story, fact: Fact) -> List<Echo> {
-  repeats = story.repeats(fact.provenances)
-  sources = fact.supporters()
+// A source's words in order, and the positions at which each key comes.
+pub type Concordance { spans: List<Span>, keys: List<Text>, positions: Map<Text, List<Size>> }
+
+// These are slow to make, and only depend on the sources.
+pub fn concordances(sources: [Source]) -> Map<SourceId, Concordance> {
+  Map.of(sources, source => (source.id, Concordance(source.text)))
+}
+
+fn Concordance.new(text: Str) -> Concordance {
+  all = words.split(text)
+  var positions = Map<Text, List<Size>>()
+  for at, word in all { positions.get_or_insert(word.key, []).push(at) }
+  Concordance { spans: all.map(word => word.span), keys: all.map(word => word.key), positions }
+}
+
+// `supporting` has one claim's supporting excerpts, and `repeats` says who repeats whom about it.
+pub fn find(all: Map<SourceId, Concordance>, repeats: Repeats, supporting: [Link]) -> List<Echo> {
+  var excerpts = Map<SourceId, List<Span>>()
+  for link in supporting { excerpts.get_or_insert(link.source, []).push(link.span) }
+  sources = excerpts.keys()
   var found = List<Echo>()
   for i, first in sources {
     for second in sources[i + 1..] {
       if origins.independent(repeats, [first, second]).size < 2 { continue }
-      shared_words = most_shared(story, fact, first, second)
+      shared_words = max(
+        longest_run(all[first], excerpts[first], all[second]),
+        longest_run(all[second], excerpts[second], all[first]),
+      )
       if shared_words >= suspicious_run { found.push(Echo { first, second, shared_words }) }
     }
   }
@@ -23,33 +44,21 @@ pub fn find(story: Story, fact: Fact) -> List<Echo> {
   found
 }
 
-fn most_shared(story: Story, fact: Fact, first: SourceId, second: SourceId) -> Int {
-  var most = 0
-  for ours in excerpt_keys(story, fact, first) {
-    for theirs in excerpt_keys(story, fact, second) { most = max(most, longest_run(ours, theirs)) }
-  }
-
-  most
-}
-
-fn excerpt_keys(story: Story, fact: Fact, source: SourceId) -> List<List<Text>> {
-  fact.supporting()
-    .filter(link => link.source == source)
-    .map(link => words.keys(story.excerpt(link)))
-}
-
-fn longest_run(ours: [Text], theirs: [Text]) -> Int {
-  // runs[i] is the length of the shared run that ends at our latest word and just before their word
-  // i.
-  var runs = List.filled(theirs.size + 1, 0), longest = 0
-  for word in ours {
-    for i in reverse 0..theirs.size {
-      runs[i + 1] = if theirs[i] == word { runs[i] + 1 } else { 0 }
-      longest = max(longest, runs[i + 1])
+// The most words in a row that both have, of which at least one is in an excerpt of ours.
+fn longest_run(ours: Concordance, excerpts: [Span], theirs: Concordance) -> Int {
+  var longest = 0
+  for excerpt in excerpts {
+    from = ours.spans.partition_point(word => word.end <= excerpt.start)
+    for i in from..ours.spans.partition_point(word => word.start < excerpt.end) {
+      positions = theirs.positions.get(ours.keys[i]) else continue
+      for j in positions {
+        // A run is measured once, at its first word in the excerpt.
+        if i > from and j > 0 and ours.keys[i - 1] == theirs.keys[j - 1] { continue }
+        behind = ours.keys[..i].common_suffix(theirs.keys[..j]).size
+        longest = max(longest, behind + ours.keys[i..].common_prefix(theirs.keys[j..]).size)
+      }
     }
   }
 
   longest
 }
-
-expect longest_run(["a", "b", "c", "d", "e"], ["a", "x", "b", "c", "d", "x", "e"]) == 3

@@ -1,6 +1,13 @@
 import ./markup
 import ./span { Span }
-import ./story { Stance }
+import ./story { Stance, Story }
+
+// How many words each question about the first claim names.
+fn shared_in(story: Story) -> List<Int> {
+  fact = story.facts[0]
+  find(concordances(story.sources), story.repeats(fact.provenances), fact.supporting())
+    .map(echo => echo.shared_words)
+}
 
 // A source is built from these, so that two often share a run of about eight words.
 table Chunk | text: Str {
@@ -67,7 +74,13 @@ test "the question is asked just when eight shared words touch either one's supp
   }
 
   most = slowly_shared(words.keys(texts[0]), words.keys(texts[1]), linked[0], linked[1])
-  expect find(story, story.facts[0]).map(echo => echo.shared_words) == [most].filter(it => it >= 8)
+  expect shared_in(story) == [most].filter(it => it >= 8)
   markup.set_provenance(edit story, ids[1], :repeats(ids[0]))
-  expect find(story, story.facts[0]) == []
+  expect shared_in(story) == []
 }
+
+expect longest_run(
+  Concordance("a b c d e"),
+  [Span { start: 0, end: 9 }],
+  Concordance("a x b c d x e"),
+) == 3

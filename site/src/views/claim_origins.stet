@@ -8,7 +8,16 @@ import ../rules/wording
 import ../state/desk
 import ./family_tree { Families }
 
+// These are separate so that the sources are only read again when one of them changes.
+live sources = desk.story.sources
+live concordances = echoes.concordances(@sources)
+
 pub view ClaimOrigins(finding: Finding) {
+  // Likewise, they aren't compared again at each key of the claim's note.
+  live supporting = finding.fact.supporting()
+  live repeats = desk.story.repeats(finding.fact.provenances)
+  live found = echoes.find(@concordances, @repeats, @supporting)
+
   <section class="slip origins">
     <h3>{wording.tally(finding)} <small>" Needs {finding.fact.origins_needed()}"</small></h3>
     if finding.fact.supporters().is_empty() {
@@ -18,7 +27,7 @@ pub view ClaimOrigins(finding: Finding) {
     } else {
       <Families fact={finding.fact}/>
     }
-    for echo in echoes.find(desk.story, finding.fact) key (echo.first, echo.second) {
+    for echo in @found key (echo.first, echo.second) {
       <EchoWarning fact={finding.fact.id} echo={echo}/>
     }
     <label>
