@@ -1,4 +1,7 @@
-import test_tabs { css, in_row, open_tab }
+import test_tabs { BrowserTab, css, in_row, open_tab }
+import ../rules/helpers { story_of }
+import ../rules/markup
+import ./steps { open_story }
 
 with test_tabs
 
@@ -35,4 +38,41 @@ test "a search finds passages in every source, and opens them in place" {
   expect tab.texts(css("#source .sought")) == ["A: The cannery closed in 2009."]
   tab.click("All sources")
   expect tab.value("Search the sources") == "CLOSED cann"
+}
+
+// The claim about the beach is open, and nothing of the source is linked to it yet.
+fn open_with(source: Str) -> BrowserTab {
+  var story = story_of("The beach was never closed.", ["The beach was never closed."], "Never.")
+  _ = markup.add_source(edit story, "Records", :document, source)
+  tab = open_story(story)
+  tab.click("Claim 1: Cleared")
+  tab
+}
+
+fn results(tab: BrowserTab, typed: Str) -> List<Text> {
+  tab.type("Search the sources", typed)
+  tab.texts(css(".lead blockquote"))
+}
+
+test "a sentence on two lines is suggested, found and linked whole" {
+  tab = open_with("The town beach was\nclosed for three days in August.")
+  whole = "The town beach was closed for three days in August."
+  expect tab.texts(css(".lead blockquote")) == [whole]
+  for typed in ["beach was closed", "beach closed", "beach"] {
+    expect results(tab, typed) == [whole]
+  }
+
+  tab.click("Contradicts it")
+  expect tab.texts(css(".excerpt.tone-contradicts blockquote")) == [whole]
+  tab.click(css(".lead .link"))
+  expect tab.texts(css("#source mark"))
+    == ["The town beach was", "closed for three days in August."]
+}
+
+test "a search finds the year of a date, but doesn't cross a blank line or offer a whole table" {
+  lots = List.filled_by(300, i => "Lot {i + 1} open").join("\n")
+  tab = open_with("The town beach was\n\nclosed. The permit ended on 3/4/2009.\n\n{lots}")
+  expect results(tab, "beach closed") == []
+  expect results(tab, "Lot 217") == ["Lot 217 open"]
+  expect results(tab, "2009") == ["The permit ended on 3/4/2009."]
 }
