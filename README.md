@@ -44,6 +44,11 @@ Work is saved as you go, and can be undone. The page holds one article at a time
 - A claim that's Reworded for that reason goes to the likeliest copy, and is shown with the sentence that it followed. If the draft has fewer copies, it may be cut, and the checker is asked first.
 - The rule has a limit, since it only reads the text. It marks claims that didn't move, if a copy is added or a sentence next to one is edited. It marks nothing if the copies and their neighbors stay, and only a name farther off changes. Nor does it if one copy is cut and another is written in a different paragraph, which reads as a move.
 
+## Searching the sources
+
+- A search or a suggestion offers a whole sentence, which runs on past a line break but not past a blank line. A search finds those that have each typed word, or a longer one that begins with it. A date or a time is also found by its later parts, so “2009” finds 3/4/2009 and 3.4.2009, but “300” doesn't find 1,300.
+- **A sentence of more than 15 lines is taken for a table,** and is offered a line at a time. A search also offers two lines in a row, if it takes both to have the words. So words that are farther apart aren't found there, even in a real sentence that follows the table with no blank line. A shorter table is one passage.
+
 ## Accounting for every word
 
 - Each word of the article that has a letter or digit is **underlined**, **set aside** or **unchecked**. A **passage** is a longest run of unchecked words within one sentence. A word is **risky** if it has a digit, or is in a quotation that the page finds. A passage is quoted with the signs that touch it, such as $ and %, and with both marks of a quotation that's wholly in it. So a quotation that runs over two sentences may show one mark or none. The query sheet adds no marks of its own to a passage that begins with “ or ends with ”.
@@ -129,6 +134,7 @@ These are only tested:
 - Selections grow to whole words.
 - The question about shared words. A slow model tries every run of two drawn sources.
 - "Moved paragraphs and repeated sentences", on drawn articles whose paragraphs repeat each other, and are reordered and edited.
+- "Searching the sources", wherever the lines break.
 - The rest of "Accounting for every word", including where passages begin and end. A slow model checks each word's state, each reason and the list of passages, through random runs of changes and drafts.
 - The rest of "Copying excerpts", including which claims are offered, and that a later change to a copy leaves its original alone.
 - If a claim has several quotations, each remark on the sheet names the one that it means.

@@ -11,20 +11,76 @@ const common_words = Set.of(words.keys("""
   since to told was we were what when which who will with would you
   """))
 
-pub data Passage { source: SourceId, span: Span, text: Text, keys: List<Text> }
+// A sentence with more lines than this is taken for a table.
+const most_lines = 15
 
-// Every sentence of every source.
+// If it's a row of a table, `has_next_row` says that the next passage is the row below.
+pub data Passage { source: SourceId, span: Span, text: Text, keys: List<Text>, has_next_row: Bool }
+
+// Every sentence of every source, and each row of its tables.
 pub fn passages(sources: [Source]) -> List<Passage> {
-  sources.flat_map(source => prose.sentences(source.text).map(span => {
-    text = span.of_text(source.text)
-    Passage { source: source.id, span, text, keys: words.keys(text) }
-  }))
+  var found = List<Passage>()
+  for source in sources {
+    for sentence in prose.whole_sentences(source.text) {
+      lines = prose.paragraphs(sentence.of_text(source.text)).map(it => it.shifted(sentence.start))
+      parts: List<Span> = if lines.size > most_lines { lines } else { [sentence] }
+      for i, span in parts {
+        text = span.of_text(source.text)
+        found.push(Passage {
+          source: source.id,
+          span,
+          text,
+          keys: keys_to_find(text),
+          has_next_row: i < parts.size - 1,
+        })
+      }
+    }
+  }
+
+  found
 }
 
-// The passages that have each of the typed words, or a longer word that begins with it.
+// A date or a time is one word, but it's also found by its later parts, as 3/4/2009 is by 2009. A
+// figure with a single point is only a number.
+fn keys_to_find(text: Str) -> List<Text> {
+  var keys = words.keys(text)
+  for key in keys.filter(it => it.has('/') or it.has(':') or it.count(".") > 1) {
+    for at, byte in key.bytes {
+      if byte is '/' | ':' | '.' { keys.push(key[at + 1..]) }
+    }
+  }
+
+  keys
+}
+
+// The passages that have each of the typed words, or a longer word that begins with it. A table may
+// really be prose with no stops, so two rows that only have them together are offered together.
 pub fn search(all: [Passage], typed: Str) -> List<Passage> {
   wanted = words.keys(typed)
-  all.filter(passage => wanted.all(start => passage.keys.any(key => key.starts_with(start))))
+  var found = List<Passage>()
+  for i, passage in all {
+    missing = wanted.filter(start => not passage.has(start))
+    if missing.is_empty() {
+      found.push(passage)
+    } else if passage.has_next_row
+        and missing.all(start => all[i + 1].has(start))
+        and not wanted.all(start => all[i + 1].has(start)) {
+      found.push(passage.joined(all[i + 1]))
+    }
+  }
+
+  found
+}
+
+fn Passage.has(self, start: Str) -> Bool { @keys.any(key => key.starts_with(start)) }
+
+fn Passage.joined(self, next: Passage) -> Passage {
+  Passage {
+    ..next,
+    span: @span.joined(next.span),
+    text: "{@text}\n{next.text}",
+    keys: @keys + next.keys,
+  }
 }
 
 // The passages that aren't linked yet and share words with a claim, the likeliest first. A word

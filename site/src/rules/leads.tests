@@ -71,7 +71,7 @@ test "a date or a time is found by any of its parts, and by all of them" {
 }
 
 test "a number isn't found by its last digits" {
-  for typed in ["200", "5", "009"] {
-    expect found_in("It paid 1,200 or 4.5 on 3/4/2009.", typed) == []
+  for typed in ["300", "5", "009"] {
+    expect found_in("It paid 1,300 or 4.5 on 3/4/2009.", typed) == []
   }
 }

@@ -76,7 +76,7 @@ fn encloses(c: Char) -> Bool { "\"'“”‘’„«»「」()[]".char_list().ha
 // Hyphens count too, since they're typed for dashes.
 pub fn is_dash(c: Char) -> Bool { unicode.category(c) == :dash_punctuation }
 
-// This is a guess. It decides how much a click selects, and which passages are suggested.
+// This is a guess. It decides how much a click selects.
 pub fn sentences_in(text: Str, stretch: Span) -> List<Span> {
   part = stretch.of_text(text)
   var found = List<Span>(), start = 0
