@@ -456,6 +456,22 @@ test "half of a hyphenated word doesn't pass for being all that was selected" {
     == "Compared with Ann, the quotation has “toxic” for “non-toxic”. Can we print the exact words?"
 }
 
+test "half of a word that's hyphenated at a line's end doesn't pass, however little is selected" {
+  (article, said) = ("“Toxic,”", "It is non-\ntoxic.")
+  story =
+    story_at(article, [place_of(article, article)], said, place_of(each(said, "toxic."), said))
+  expect verdict_of(story) == :misquoted
+  expect sheet.entries(story)[0].remarks[0]
+    == "Compared with Ann, the quotation has “Toxic” for “non-toxic”. Can we print the exact words?"
+}
+
+test "a hyphen at a line's end is read as it would be within a line" {
+  expect judged("“It is non-toxic,”", ["It is non-\ntoxic."]) == :cleared
+  expect judged("“Toxic,”", ["It is non-\n\ntoxic."]) == :cleared
+  expect judged("“Toxic,”", ["It is non--\ntoxic."]) == :cleared
+  expect judged("“contamination”", ["contami-\nnation"]) == :misquoted
+}
+
 test "elsewhere a hyphen doesn't matter, and a dash joins nothing" {
   expect judged("“well known”", ["well-known"]) == :cleared
   expect judged("“well-known”", ["well known"]) == :cleared
