@@ -481,19 +481,30 @@ test "elsewhere a hyphen doesn't matter, and a dash joins nothing" {
 }
 
 // What can lie between two words of a source, and whether it makes one word of them.
-table Gap          | text: Str   | joins: Bool {
-  space            | " "         | false
-  hyphen           | "-"         | true
-  true_hyphen      | "\u{2010}"  | true
-  unbroken_hyphen  | "\u{2011}"  | true
-  wide_hyphen      | "\u{ff0d}"  | true
-  with_word_joiner | "-\u{2060}" | true
-  with_soft_hyphen | "\u{ad}-"   | true
-  two_hyphens      | "--"        | false
-  spaced_hyphen    | " - "       | false
-  hanging_hyphen   | "- "        | false
-  en_dash          | "–"         | false
-  em_dash          | "—"         | false
+table Gap          | text: Str              | joins: Bool {
+  space            | " "                    | false
+  hyphen           | "-"                    | true
+  true_hyphen      | "\u{2010}"             | true
+  unbroken_hyphen  | "\u{2011}"             | true
+  wide_hyphen      | "\u{ff0d}"             | true
+  with_word_joiner | "-\u{2060}"            | true
+  with_soft_hyphen | "\u{ad}-"              | true
+  two_hyphens      | "--"                   | false
+  spaced_hyphen    | " - "                  | false
+  hanging_hyphen   | "- "                   | false
+  en_dash          | "–"                    | false
+  em_dash          | "—"                    | false
+  at_line_end      | "-\n"                  | true
+  padded_break     | "\u{2010} \t\n\u{a0} " | true
+  unseen_at_break  | "-\u{200b}\n\u{2060}"  | true
+  soft_at_line_end | "\u{ad}\n"             | true
+  line_break       | "\n"                   | false
+  blank_line       | "-\n \n"               | false
+  two_at_line_end  | "--\n"                 | false
+  spaced_at_end    | " -\n"                 | false
+  dash_at_line_end | "–\n"                  | false
+  leading_hyphen   | "\n- "                 | false
+  one_on_each_line | "-\n-"                 | false
 }
 
 // Four different words, with three gaps between them.
