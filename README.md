@@ -12,7 +12,7 @@ A web page that ties each claim in an article to passages in its sources, and sh
 - **The marks are a guess,** above all where single ones close. Read the words that a claim's panel shows as compared, and change its choice if they're wrong. Nothing is compared for a block quotation with no marks, one in 『 』, ‹ › or ‚ ‘, or '40 jobs', until you choose all the underlined words.
 - **Where a sentence ends is a guess,** and an edit to a nearby sentence doesn't make a claim Reworded. So a new speaker isn't noticed if the name is outside the quotation's own sentences. That happens in another paragraph of a long speech, in the line that leads into a block quotation, and when a name follows ?” or !”, which is taken to end the sentence.
 - **Marks for feet and inches don't count,** so 6' passes against 6".
-- **A hyphen at the end of a line joins nothing,** so “toxic” passes if the source breaks its line after “non-”.
+- **A typesetter's hyphen can't be told from a real one,** so “contamination” differs from “contami-” and “nation” on two lines, and a search for it doesn't find them. Mend the word in the source before linking it.
 - **A draft asks before it cuts a claim, but not before it moves one.** If a sentence is replaced, or the claim's words turn up in another, the underline goes there with its contradictions, and Reworded holds it back.
 - **A sentence that comes once and moves unchanged keeps its verdict, even in another person's paragraph.** So “He pleaded guilty.” stays Cleared if it moves from Bell's paragraph to Cole's.
 - **Only digits and quotation marks make a word risky.** Spelled-out numbers aren't, so “four million” can be set aside with no reason. Nor are ½ and Ⅷ, which have no digit.
@@ -123,6 +123,7 @@ These are only tested:
 - All that the page draws, including each verdict, diagram and count, and the sentences of the query sheet.
 - Capitals and punctuation don't matter in a quotation. Accents do, and so do a figure's point, sign and unit, though not the marks for feet and inches. A minus can be a hyphen or an en dash, an apostrophe can be a look-alike such as ‘, and a soft hyphen is ignored. A sign such as $ or % is a word, so a quotation can begin after one or end before one.
 - A hyphen joins two words of a source if it's single, with a letter or digit on each side. So “toxic” fails against “non-toxic”, but “well known” passes against “well-known”. A dash joins nothing, and nor does a minus, as in 气温-3度.
+  - A single hyphen that ends a line, after a letter or digit, likewise joins that word to one that begins the very next line. So does a soft hyphen, which shows there. Spaces around the break don't matter.
 - The marks that are known are “ ”, " ", ‘ ’, ' ', „ “, « », » « and 「 」. A straight single mark before two digits is taken for an apostrophe, as in '09, unless its quotation is interrupted or its closing mark doesn't look like one too, as it does in '40 jobs'.
   - The marks in 'em, ‘90s, ol’, Bros.’, workers’ and 6½” don't cut a quotation short. In doubt, the page mostly takes in too many words, which holds a claim back, as in ‘low’ pay at the Smiths’.
   - A quotation runs on past blank lines, as at a page break, if its closing mark comes before another like it opens. The paragraphs of a speech, which each begin with a mark, are separate quotations.

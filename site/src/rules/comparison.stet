@@ -1,6 +1,7 @@
 // Lines a quotation up with an excerpt, to show how they differ. Whether it passes is decided in
 // quotation.stet.
 import diff
+import unicode
 import ./origins { SourceId }
 import ./prose
 import ./quotation { Phrase }
@@ -58,7 +59,8 @@ fn halved(phrases: [Phrase], starts: [Size], source: Str, excerpt: Span) -> Map<
         word = Span { ..word, end: prose.hyphenated(source, word).end }
       }
 
-      if word != said[at] { found[at] = word.of_text(source) }
+      // The only spaces in it are those of a line that broke at its hyphen.
+      if word != said[at] { found[at] = unicode.words(word.of_text(source)).join("") }
     }
   }
 

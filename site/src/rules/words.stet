@@ -158,17 +158,27 @@ fn is_minus(character: Character) -> Bool {
 }
 
 // Whether `at` is beside a single hyphen that has a letter or a digit on each side, as in
-// non-toxic.
+// non-toxic. The line may break after the hyphen.
 pub fn is_at_hyphen(text: Str, at: Size) -> Bool {
-  (left, lead) = unicode.split_suffix_where(text[..at], c => is_hyphen_or_unseen(c))
-  (trail, right) = unicode.split_prefix_where(text[at..], c => is_hyphen_or_unseen(c))
-  if lead.is_empty() and trail.is_empty() { return false }
+  (left, lead) = unicode.split_suffix_where(text[..at], c => is_hyphen_or_unseen(c) or c.is_space())
+  (trail, right) =
+    unicode.split_prefix_where(text[at..], c => is_hyphen_or_unseen(c) or c.is_space())
+  gap = "{lead}{trail}"
+  (mark, spacing) = unicode.split_prefix_where(gap, c => is_hyphen_or_unseen(c))
+  if mark.is_empty() { return false }
   var earlier = left, later = right
   (before, after) = (earlier.next_back() else ' ', later.next_char() else ' ')
-  "{lead}{trail}".char_list().count(c => not unicode.is_default_ignorable(c)) == 1
-    and unicode.is_word_char(before)
-    and unicode.is_word_char(after)
-    and not is_minus(Character { value: '-', span: Span { start: at, end: at }, before, after })
+  if not unicode.is_word_char(before) or not unicode.is_word_char(after) { return false }
+  hyphens = mark.char_list().count(c => not unicode.is_default_ignorable(c))
+  if spacing.is_empty() {
+    return hyphens == 1
+      and not is_minus(Character { value: '-', span: Span { start: at, end: at }, before, after })
+  }
+
+  // A soft hyphen shows as a hyphen when it ends a line.
+  (hyphens == 1 or (hyphens == 0 and mark.contains("\u{ad}")))
+    and spacing.count("\n") == 1
+    and spacing.char_list().all(c => c.is_space() or unicode.is_default_ignorable(c))
 }
 
 fn is_hyphen_or_unseen(c: Char) -> Bool {
