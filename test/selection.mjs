@@ -103,12 +103,34 @@ async function selectArticle() {
   await waitFor(".pick-bar");
 }
 
+async function click(selector) {
+  await waitFor(selector);
+  await inPage((it) => document.querySelector(it).click(), selector);
+}
+
+async function dragAcross(selector) {
+  await waitFor(selector);
+  const box = await inPage((it) => document.querySelector(it).getClientRects()[0].toJSON(), selector);
+  for (const [type, x] of [["mousePressed", box.left + 1], ["mouseMoved", box.right - 1], ["mouseReleased", box.right - 1]]) {
+    await send("Input.dispatchMouseEvent", { type, x, y: box.y + box.height / 2, button: "left", clickCount: 1 });
+  }
+}
+
 try {
   const { targetId } = await send("Target.createTarget", { url: "about:blank" });
   ({ sessionId } = await send("Target.attachToTarget", { targetId, flatten: true }));
-  await send("Page.navigate", { url: `http://127.0.0.1:${server.address().port}/` });
-  await selectArticle();
-  await expectReadable("the article", ["mark", "i", "b"]);
+  for (const theme of ["light", "dark"]) {
+    await send("Emulation.setEmulatedMedia", { features: [{ name: "prefers-color-scheme", value: theme }] });
+    await send("Page.navigate", { url: `http://127.0.0.1:${server.address().port}/` });
+    await selectArticle();
+    await expectReadable(`${theme}, the article`, ["mark", "i", "b"]);
+    await click("[aria-label='Claim 6: Contradicted']");
+    await click(".excerpt .link");
+    await dragAcross("#source mark");
+    await expectReadable(`${theme}, an excerpt`, ["mark"]);
+    await inPage(() => getSelection().selectAllChildren(document.body));
+    await expectReadable(`${theme}, the whole page`, ["h1", "blockquote", "span"]);
+  }
 } finally {
   server.close();
   server.closeAllConnections();
