@@ -3,7 +3,7 @@
 A web page that ties each claim in an article to passages in its sources, and shows when several confirmations come from one origin. It has no server, and what you paste stays in your browser. It's written in Stet, whose pages are experimental, and has only been tried in Chromium.
 
     stet run --watch    # serves it at http://127.0.0.1:8080, with Node 22.15 or later
-    stet test           # needs Chromium too
+    stet test           # needs Chromium too, and with --scripts also measures the colors
     stet prove
     stet release        # writes the site to site/dist
 
@@ -132,7 +132,7 @@ These are only tested:
   - Pieces also join, even past a sentence's end, if the first ends in a comma inside its marks, and the second follows a comma and begins in lowercase. All others are separate quotations.
   - The rule has a limit, since punctuation can't always tell one quotation from two. It joins “Yes,” she said, and he replied, “No.” To part those, underline each by itself, and compare only the underlined quoted words. It doesn't join “Will I go?” she asked. “Never.” Those can pass in either order, or from two excerpts.
 - An editor's words in brackets, as in “[the mayor] lied”, have to be in the excerpt too, or “I did [not] take it” would pass. To clear such a quotation, underline the words on either side of the brackets, and compare only the underlined quoted words.
-- Selections grow to whole words.
+- Selections grow to whole words. Those made by a drag or by Ctrl+A have a contrast of at least 4.5 to 1 with their highlight, in both themes.
 - The question about shared words. A slow model tries every run of two drawn sources.
 - "Moved paragraphs and repeated sentences", on drawn articles whose paragraphs repeat each other, and are reordered and edited.
 - "Searching the sources", wherever the lines break.

@@ -10,7 +10,8 @@
 .text span { padding: 0.12em 0; scroll-margin: 9rem; }
 
 .stop:hover { background: color-mix(in srgb, var(--highlighter) 35%, transparent); }
-.text .picked, .text :global(::selection) { background: var(--highlighter); }
+.text .picked { background: var(--highlighter); }
+.text :global(::selection) { color: var(--foreground); background: var(--highlighter); }
 .picked :global(:is(mark, b)), .stop:hover :global(b) { background: none; }
 
 .pick-bar {
