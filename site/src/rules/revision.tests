@@ -527,3 +527,37 @@ test "a sentence that comes once keeps its verdict, even in another person's par
   story = story_of("Bell was arrested. {plea}\n\nCole was arrested.", [plea], "Bell pleaded.")
   expect verdicts_in(story, "Bell was arrested.\n\nCole was arrested. {plea}") == [:cleared]
 }
+
+// Each has its own gap after it. Some open a quotation that another closes.
+const loose_lines: List<Text> = [
+  "No.", "No. No.", "No", "He said no. No.", "“No. No.", "No,” he said.", "“No,” he said. No.",
+]
+
+test "however underlines crowd, reordering lines keeps each that lies within one" (
+  picks: List<(u8, Bool, u8)>,
+  sizes: List<Place>,
+) {
+  lines = picks[..min(picks.size, 8)].map(pick => loose_lines[Int(pick.0) % loose_lines.size])
+  order = List.filled_by(lines.size, i => i).sorted_by(i => picks[i].2)
+  var before = "", after = ""
+  for i, line in lines {
+    gap = if picks[i].1 { "\n" } else { "\n\n" }
+    before.add("{line}{gap}")
+    after.add("{lines[order[i]]}{gap}")
+  }
+
+  // Every word is underlined, in runs that may cross from one line to the next.
+  var story = Story("", before), at = 0
+  all = words.spans(before)
+  while at < all.size {
+    last = min(at + (sizes.get(story.facts.size) else 0), all.size - 1)
+    _ = markup.underline(edit story, all[at].joined(all[last]))
+    at = last + 1
+  }
+
+  within = story.facts.filter(fact => not fact.span.of_text(before).has('\n'))
+  revise_article(edit story, "", after)
+  for was in within {
+    expect story.fact(was.id).map(it => it.span.of_text(after)) == was.span.of_text(before)
+  }
+}
