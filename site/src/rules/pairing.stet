@@ -19,16 +19,17 @@ table parts_of(part: Part, text: Str) -> List<Span> {
 
 // `index` counts the copies before it. `follows` and `precedes` are the nearest sentences that come
 // just once in its draft.
-data Copy { index: Size, span: Span, text: Text, follows: Text?, precedes: Text? }
+data Copy { index: Size, span: Span, text: Str, follows: Str?, precedes: Str? }
 
+// A paragraph's pair comes before those of its sentences.
 pub fn pairs(before: Str, after: Str) -> List<Pair> {
-  (old_marks, new_marks) = (landmarks(before), landmarks(after))
+  (old_landmarks, new_landmarks) = (landmarks(before), landmarks(after))
   var found = List<Pair>()
   for part in Part.all {
     taken = found.filter(it => it.is_verbatim)
     settled = taken.filter(it => it.is_certain)
-    earlier = copies_in(before, part, old_marks, settled.map(it => it.before))
-    later = copies_in(after, part, new_marks, settled.map(it => it.after))
+    earlier = copies_in(before, part, old_landmarks, settled.map(it => it.before))
+    later = copies_in(after, part, new_landmarks, settled.map(it => it.after))
     for wording, originals in earlier {
       if later.get(wording) is some(copies) { found.append(paired(originals, copies, taken)) }
     }
@@ -37,18 +38,21 @@ pub fn pairs(before: Str, after: Str) -> List<Pair> {
   found
 }
 
-// The same words of the pair's other half.
-pub fn Pair.carry(self, span: Span) -> Span { span.shifted(@after.start - @before.start) }
-
+// Whether the span is in a part of the old draft that the new one has, character for character.
 pub fn Pair.holds(self, span: Span) -> Bool { @is_verbatim and @before.covers(span) }
 
-// Whether the text shows that `now` is in the very copy that `was` was in.
+// Where a span that it holds is in the new draft.
+pub fn Pair.carry(self, span: Span) -> Span { span.shifted(@after.start - @before.start) }
+
+// Whether the text shows that `now` is in the very copy that `was` was in. Rewrapping can make one
+// paragraph's line look like another's, so each certain pair that has all of `was` has to agree.
 pub fn is_settled(all: [Pair], was: Span, now: Span) -> Bool {
   certain = all.filter(it => it.is_certain and it.before.overlaps(was))
   certain.any(it => it.after.overlaps(now))
     and certain.all(it => it.after.covers(now) or not it.before.covers(was))
 }
 
+// Gives each original a copy, leaving out those within a larger part that's `taken` already.
 fn paired(originals: [Copy], copies: [Copy], taken: [Pair]) -> List<Pair> {
   is_clear = originals.size == copies.size
     and (copies.size == 1 or originals.all(was => stays(was, copies[was.index])))
@@ -98,7 +102,7 @@ fn landmarks(text: Str) -> List<Landmark> {
 }
 
 // The parts that aren't within a settled one, by how they read.
-fn copies_in(text: Str, part: Part, marks: [Landmark], settled: [Span]) -> Map<Text, List<Copy>> {
+fn copies_in(text: Str, part: Part, unique: [Landmark], settled: [Span]) -> Map<Text, List<Copy>> {
   var found = Map<Text, List<Copy>>()
   for span in parts_of(part, text) {
     if settled.any(it => it.covers(span)) { continue }
@@ -107,8 +111,8 @@ fn copies_in(text: Str, part: Part, marks: [Landmark], settled: [Span]) -> Map<T
       index: copies.size,
       span,
       text: span.of_text(text),
-      follows: marks[..marks.partition_point(it => it.span.end <= span.start)].last()?.wording,
-      precedes: marks.get(marks.partition_point(it => it.span.start < span.end))?.wording,
+      follows: unique[..unique.partition_point(it => it.span.end <= span.start)].last()?.wording,
+      precedes: unique.get(unique.partition_point(it => it.span.start < span.end))?.wording,
     })
   }
 
