@@ -10,7 +10,7 @@ A web page that ties each claim in an article to passages in its sources, and sh
 ## Where it can still be misled
 
 - **The marks are a guess,** above all where single ones close. Read the words that a claim's panel shows as compared, and change its choice if they're wrong. Nothing is compared for a block quotation with no marks, one in 『 』, ‹ › or ‚ ‘, or '40 jobs', until you choose all the underlined words.
-- **Where a sentence ends is a guess,** and an edit to a nearby sentence doesn't make a claim Reworded. So a new speaker isn't noticed if the name is outside the quotation's own sentences. That happens in another paragraph of a long speech, in the line that leads into a block quotation, and when a name follows ?” or !”, which is taken to end the sentence.
+- **Where a sentence ends is a guess,** and an edit to a nearby sentence doesn't make a claim Reworded, unless its own sentence is repeated. So a new speaker isn't noticed if the name is outside the quotation's own sentences. That happens in another paragraph of a long speech, in the line that leads into a block quotation, and when a name follows ?” or !”, which is taken to end the sentence.
 - **Marks for feet and inches don't count,** so 6' passes against 6".
 - **A typesetter's hyphen can't be told from a real one,** so “contamination” differs from “contami-” and “nation” on two lines, and a search for it doesn't find them. Mend the word in the source before linking it.
 - **A draft asks before it cuts a claim, but not before it moves one.** If a sentence is replaced, or the claim's words turn up in another, the underline goes there with its contradictions, and Reworded holds it back.
@@ -97,7 +97,7 @@ Quotations:
 
 New drafts:
 
-- **A claim that's carried to a new draft keeps its excerpts, answers and choice of what to compare.** It's Reworded just when it already was, or its words or its sentence have changed, or that sentence comes twice in either draft and the page can't tell which copy is the claim's. For a claim in a quotation, that includes every sentence that the quotation runs over. Telling copies apart is only tested.
+- **A claim that's carried to a new draft keeps its excerpts, answers and choice of what to compare.** It's Reworded just when it already was, or its words or its sentence have changed, or that sentence comes twice in either draft and the page can't tell which copy is the claim's. For a claim in a quotation, that includes every sentence that the quotation runs over. A copy inside a longer sentence counts too. Telling copies apart is only tested.
 - **Whether a claim is carried, and to the right place, is only tested.** All that's proved is that if its words come just once in each draft, even counting inside longer words, and are still whole words, some underline still touches them.
 - **A draft never brings in a new or changed sentence with words set aside.** A change of spacing alone doesn't count. Which words of an unchanged sentence stay set aside is only tested.
 
