@@ -9,6 +9,13 @@ import ./revision
 import ./span { Span }
 import ./story { Story }
 
+// All of the text is one claim, and there are no sources.
+pub fn story_claiming(text: Str) -> Story {
+  var story = Story("", text)
+  _ = markup.underline(edit story, Span { start: 0, end: text.size })
+  story
+}
+
 // Each underline is a claim that one origin is enough for, and one excerpt of `said` supports.
 pub fn story_at(article: Str, underlines: [Span], said: Str, excerpt: Span) -> Story {
   var story = Story("Story", article)

@@ -1,17 +1,11 @@
 import ./example { place_of }
-import ./helpers { story_at, story_of }
+import ./helpers { story_at, story_claiming, story_of }
 import ./markup
 import ./prose
 import ./sheet
 import ./span { Span }
 import ./story { LinkId, Scope, Stance }
 import ./words
-
-fn story_claiming(text: Str) -> Story {
-  var story = Story("", text)
-  _ = markup.underline(edit story, Span { start: 0, end: text.size })
-  story
-}
 
 // Adds a source, and links all of it to the first claim.
 fn cite(edit story: Story, text: Str, stance: Stance = :supports) -> (SourceId, LinkId) {

@@ -1,6 +1,6 @@
 import test_tabs { BrowserTab, css, open_tab, wait }
 import ../rules/example { place_of }
-import ../rules/helpers { plea_story }
+import ../rules/helpers { plea_story, story_of }
 import ../rules/markup
 import ../rules/story { Story }
 import ../rules/story_file
@@ -87,4 +87,27 @@ test "swapped paragraphs take their claims with them, though both have the same 
   expect tab.is_visible("Claim 1: Contradicted") and tab.is_visible("Claim 2: Cleared")
   tab.click("Query sheet")
   expect tab.texts(css(".query h3")) == ["Claim 1 Contradicted", "Claim 2 Cleared"]
+}
+
+test "a draft that cuts Cole's plea alone asks first, and leaves Bell's cleared" {
+  tab = open_story(plea_story("{bell}\n\n{cole}"))
+  paste_draft(tab, "{bell}\n\nCole was arrested in June.")
+  expect tab.is_visible("This draft cuts 1 claim")
+  tab.click("Save anyway")
+  expect tab.count(css(".claim-number")) == 1 and tab.is_visible("Claim 1: Cleared")
+  expect tab.texts(css("#article p:first-child mark")) == ["He pleaded guilty."]
+}
+
+test "a heading that moves only rewords the claim below it if no blank line parts them" {
+  (gap, closure) = (each("\n", "\n\n"), "The mill closed in 2009.")
+  tab = open_story(story_of("Hard times{gap}{closure}{gap}It rained.", [closure], closure))
+  expect tab.is_visible("Claim 1: Cleared")
+  paste_draft(tab, "It rained.{gap}{closure}{gap}Hard times")
+  expect tab.count(css("dialog")) == 0
+  if gap == "\n" {
+    tab.click("Claim 1: Reworded")
+    expect tab.texts(css(".reworded blockquote")) == ["Hard times The mill closed in 2009."]
+  } else {
+    expect tab.is_visible("Claim 1: Cleared")
+  }
 }

@@ -1,5 +1,5 @@
 import test_tabs { BrowserTab, css, in_row, open_tab }
-import ../rules/helpers { story_of }
+import ../rules/helpers { story_claiming, story_of }
 import ../rules/markup
 import ./steps { open_story }
 
@@ -75,4 +75,29 @@ test "a search finds the year of a date, but doesn't cross a blank line or offer
   expect results(tab, "beach closed") == []
   expect results(tab, "Lot 217") == ["Lot 217 open"]
   expect results(tab, "2009") == ["The permit ended on 3/4/2009."]
+}
+
+// The claim about the mill is open, with no excerpts, and this is the only source.
+fn open_with_only(source: Str) -> BrowserTab {
+  var story = story_claiming("The mill closed in 2009.")
+  _ = markup.add_source(edit story, "Records", :document, source)
+  tab = open_story(story)
+  tab.click("Claim 1: Unconfirmed")
+  tab
+}
+
+test "a search lists its first 30 passages, and says how many there are" {
+  lots = List.filled_by(40, i => "Lot {i + 1} is open.")
+  tab = open_with_only(lots.join(" "))
+  expect results(tab, "open") == lots[..30]
+  expect tab.texts(css(".shelf h3")) == ["The first 30 of 40 passages"]
+}
+
+test "just the three likeliest passages are suggested, with the likeliest first" {
+  tab = open_with_only(
+    "The mill closed. It closed in 2009. The old mill closed in 2009. The mill rusted. By 2009 the mill was idle."
+  )
+  expect tab.texts(css(".shelf h3")) == ["Worth a look for this claim"]
+  expect tab.texts(css(".lead blockquote"))
+    == ["The old mill closed in 2009.", "It closed in 2009.", "The mill closed."]
 }

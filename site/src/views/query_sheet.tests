@@ -1,6 +1,6 @@
 import test_tabs { BrowserTab, css, open_tab, role }
 import ../rules/example { place_of }
-import ../rules/helpers { mill_story, put_aside, story_of }
+import ../rules/helpers { mill_story, put_aside, story_claiming, story_of, two_source_story }
 import ../rules/markup
 import ./steps { give_reason, open_story, paste_draft, set_all_aside, status }
 
@@ -128,4 +128,32 @@ test "a reason's line has no word that lacks that reason" {
   put_aside(edit story, story.text, reason: "Dates")
   expect ending(open_story(story))[2..]
     == ["“In 1 we” — Dates", "“In 2 we hid” — Dates", "“In 3 we left” — Dates", "“In 4 too” — Late"]
+}
+
+test "two reports that repeat a source with no text are one confirmation" {
+  closure = "The plant closed in 2009."
+  var story = two_source_story(closure, closure, closure, closure)
+  reports = story.sources.map(source => source.id)
+  clerk = markup.add_source(edit story, "Clerk", :interview, "")
+  for report in reports { markup.set_provenance(edit story, report, :repeats(clerk)) }
+  tab = open_story(story)
+  tab.click("Read Clerk")
+  expect tab.is_visible("This source has no text, but others can be marked as repeating it.")
+  expect tab.is_visible("Claim 1: Thinly supported")
+  tab.click("Query sheet")
+  expect tab.texts(css(".query li")) == [
+    "The trail from Courier and Gazette only leads back to Clerk. That makes one confirmation. Is there a second, independent one?",
+  ]
+}
+
+test "a quotation with no source is asked about on the sheet, and Origins has nothing to show" {
+  tab = open_story(story_claiming("“We swam,” Bell said."))
+  tab.click("Query sheet")
+  expect tab.texts(css(".query h3")) == ["Claim 1 Unconfirmed"]
+  expect tab.texts(css(".query li"))
+    == ["Where was “We swam,” said?", "Nothing supports this yet. Who knows this firsthand?"]
+  tab.click("Origins")
+  expect tab.is_visible(
+    "No claim has more sources than origins, going by what you’ve recorded so far."
+  )
 }

@@ -21,6 +21,16 @@ test "a quotation with an ellipsis passes, for as long as its excerpt is linked"
   expect tab.is_visible("The quotation has no source yet") and tab.count(css(".word-same")) == 0
 }
 
+test "a comparison says whose words are below, and only warns of a cut if there is one" {
+  tab = open_tab("/")
+  tab.click("Claim 4: Cleared")
+  expect tab.texts(css(".quote-check small")) == [
+    "The article is above, and Ines Okafor below. Make sure that the cut leaves the meaning as it was.",
+  ]
+  tab.click("Claim 5: Quotation differs")
+  expect tab.texts(css(".quote-check small")) == ["The article is above, and Paul Lindqvist below."]
+}
+
 // This is written out, so that it stays as a checker's browser has it.
 fn saved_story(excerpt: Str) -> Text {
   [
