@@ -1,10 +1,10 @@
-import ./example { place_of }
-import ./helpers { asides_of, finished_story, mill, mill_story, passages_of, put_aside }
+import ./example
+import ./helpers {
+  asides_of, finished_story, mill, mill_story, passages_of, place_of, put_aside, verdicts,
+}
 import ./markup
 import ./revision
-import ./verdict { Verdict }
-
-fn verdicts(story: Story) -> List<Verdict> { verdict.findings(story).map(it => it.verdict) }
+import ./verdict
 
 test "a risky word is only set aside with a reason that has a letter or digit" {
   var story = mill_story()

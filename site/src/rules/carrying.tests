@@ -1,10 +1,5 @@
-import ./helpers { asides_of, finished_story, mill, passages_of, put_aside, story_of }
-import ./revision
-import ./verdict { Verdict }
-
-fn redrafted(take story: Story, text: Str) -> Story {
-  revision.revise_article(edit story, story.title, text)
-  story
+import ./helpers {
+  asides_of, finished_story, mill, passages_of, put_aside, redrafted, story_of, verdicts,
 }
 
 fn all_aside(article: Str, reason: Str = "") -> Story {
@@ -12,8 +7,6 @@ fn all_aside(article: Str, reason: Str = "") -> Story {
   put_aside(edit story, article, reason: reason)
   story
 }
-
-fn verdicts(story: Story) -> List<Verdict> { verdict.findings(story).map(it => it.verdict) }
 
 test "a sentence stays set aside wherever it moves, and wherever its lines break" {
   story = redrafted(finished_story(), "What\na town. {mill.replace(" What a town.", "")}")

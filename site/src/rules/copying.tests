@@ -1,17 +1,15 @@
-import ./helpers { caption_story }
+import ./helpers { caption_story, verdict_of }
 import ./markup
 import ./span { Span }
 import ./story { Stance }
 import ./story_file
-import ./verdict { Verdict }
+import ./verdict
 
 // Claims go by their numbers here.
 fn copy_between(edit story: Story, from: Int, to: Int) -> Outcome {
   (giver, taker) = (story.facts[from - 1].id, story.facts[to - 1].id)
   copy_excerpts(edit story, giver, taker)
 }
-
-fn verdict_of(story: Story, number: Int) -> Verdict { verdict.findings(story)[number - 1].verdict }
 
 fn link_by_hand(edit story: Story, number: Int, link: Link) {
   id = story.facts[number - 1].id
@@ -23,7 +21,7 @@ test "the copies have ids of their own, and bring their stances and answers" {
   expect copy_between(edit story, 1, 8) == :copied(3, 0, Map())
   expect story.facts[7].links.map(it => Link { ..it, id: LinkId(0) })
     == story.facts[0].links.map(it => Link { ..it, id: LinkId(0) })
-  expect verdict_of(story, 8) == :cleared
+  expect verdict_of(story, number: 8) == :cleared
   expect story_file.decode(story_file.encode(story)) == story
 }
 
@@ -33,7 +31,7 @@ test "an excerpt that the claim already has keeps its own stance and answer" {
   link_by_hand(edit story, 8, copy story.facts[0].links[2])
   own = copy story.facts[7].links
   expect copy_between(edit story, 1, 8) == :copied(1, 1, Map())
-  expect story.facts[7].links[..2] == own and verdict_of(story, 8) == :contradicted
+  expect story.facts[7].links[..2] == own and verdict_of(story, number: 8) == :contradicted
   before = copy story
   expect copy_between(edit story, 1, 8) == :nothing_new(1) and story == before
 }
@@ -52,7 +50,7 @@ test "the claim keeps its own note, choice, One is enough and mark as reworded" 
   was = copy story.facts[7]
   expect copy_between(edit story, 1, 8) == :copied(3, 0, Map())
   expect Fact { ..story.facts[7], links: [] } == was
-  expect verdict_of(story, 8) == (if marked == 7 { :reworded } else { :cleared })
+  expect verdict_of(story, number: 8) == (if marked == 7 { :reworded } else { :cleared })
 }
 
 test "nothing changes if either claim is gone, or the other has nothing to give" {
@@ -67,14 +65,14 @@ test "one press release is still one origin, and a circle is still none" {
   var story = caption_story()
   expect copy_between(edit story, 3, 8) == :copied(4, 0, story.facts[2].provenances)
   expect copy_between(edit story, 7, 9) == :copied(2, 0, story.facts[6].provenances)
-  expect verdict_of(story, 8) == :thin and verdict_of(story, 9) == :unconfirmed
+  expect verdict_of(story, number: 8) == :thin and verdict_of(story, number: 9) == :unconfirmed
 }
 
 test "a source that was linked by hand comes to repeat whom it does for the other claim" {
   var story = caption_story()
   link_by_hand(edit story, 8, copy story.facts[2].links[0])
   expect copy_between(edit story, 3, 8) == :copied(3, 0, story.facts[2].provenances)
-  expect verdict_of(story, 8) == :thin
+  expect verdict_of(story, number: 8) == :thin
 }
 
 test "a source that's firsthand for the other claim doesn't split the open claim's one origin" {
@@ -83,7 +81,8 @@ test "a source that's firsthand for the other claim doesn't split the open claim
   link_by_hand(edit story, 9, Link { ..courier, span: Span { start: 0, end: 8 } })
   markup.override_provenance(edit story, story.facts[8].id, courier.source, :firsthand)
   for link in [courier, release] { link_by_hand(edit story, 8, link) }
-  expect copy_between(edit story, 9, 8) == :copied(1, 0, Map()) and verdict_of(story, 8) == :thin
+  expect copy_between(edit story, 9, 8) == :copied(1, 0, Map())
+    and verdict_of(story, number: 8) == :thin
   expect copy_between(edit story, 9, 10) == :copied(1, 0, story.facts[8].provenances)
 }
 

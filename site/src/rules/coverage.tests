@@ -1,6 +1,5 @@
 import ./asides
-import ./example { place_of }
-import ./helpers { mill_story, passages_of, story_of }
+import ./helpers { mill_story, passages_of, place_of, story_of }
 import ./markup
 import ./revision
 import ./story { Aside }

@@ -173,7 +173,7 @@ fn cite(
   markup.link(edit story, fact, source, span, stance) else panic("the example repeats a link")
 }
 
-pub fn place_of(part: Str, text: Str) -> Span {
+fn place_of(part: Str, text: Str) -> Span {
   start = text.find_bytes(part) else panic("the example's text doesn't have this part")
   Span { start, end: start + part.size }
 }

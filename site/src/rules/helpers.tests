@@ -1,13 +1,31 @@
-// Stories for the tests of several modules.
+// Stories for the tests of several modules, and ways to read them back.
 import ./asides
 import ./coverage
-import ./example { place_of }
+import ./example
 import ./markup
 import ./outline { Outline }
 import ./prose
 import ./revision
 import ./span { Span }
 import ./story { Story }
+import ./verdict { Verdict }
+
+// Where the part first comes.
+pub fn place_of(part: Str, text: Str) -> Span {
+  start = text.find_bytes(part) else panic("the test's text doesn't have this part")
+  Span { start, end: start + part.size }
+}
+
+// In the article's order.
+pub fn verdicts(story: Story) -> List<Verdict> { verdict.findings(story).map(it => it.verdict) }
+
+// Claims go by their numbers, which count from one.
+pub fn verdict_of(story: Story, number: Int = 1) -> Verdict { verdicts(story)[number - 1] }
+
+pub fn redrafted(take story: Story, text: Str) -> Story {
+  revision.revise_article(edit story, story.title, text)
+  story
+}
 
 // All of the text is one claim, and there are no sources.
 pub fn story_claiming(text: Str) -> Story {
@@ -71,14 +89,14 @@ pub fn passages_of(story: Story) -> List<Text> {
 
 // The example with a last paragraph, whose sentences are claims 8, 9 and 10.
 pub fn caption_story(seen: Str = "anchor") -> Story {
-  var story = example.harbor_story()
+  harbor = example.harbor_story()
   sentences: List<Text> = [
     "The cannery shut in 2009.",
     "The beach stayed open.",
     "“I can see my own {seen},” says Okafor.",
   ]
-  (title, text) = (copy story.title, "{story.text}\n\n{sentences.join(" ")}")
-  revision.revise_article(edit story, title, text)
+  text = "{harbor.text}\n\n{sentences.join(" ")}"
+  var story = redrafted(harbor, text)
   for sentence in sentences {
     _ = markup.underline(edit story, place_of(sentence, text)) else panic("it fits")
   }
@@ -111,4 +129,11 @@ pub fn two_source_story(courier: Str, ours: Str, gazette: Str, theirs: Str) -> S
   }
 
   story
+}
+
+// What can lie between two words of a sentence.
+pub table Spacing | text: Str {
+  space           | " "
+  line_break      | "\n"
+  padded_break    | " \n  "
 }

@@ -1,3 +1,5 @@
+import ./helpers { Spacing }
+
 fn passages_in(text: Str) -> List<Passage> {
   passages([Source { id: SourceId(1), name: "Records", kind: :document, text }])
 }
@@ -7,12 +9,6 @@ fn found_in(text: Str, typed: Str) -> List<Text> {
   search(passages_in(text), typed).map(it => it.span.of_text(text))
 }
 
-table Gap      | text: Str {
-  space        | " "
-  line_break   | "\n"
-  padded_break | " \n  "
-}
-
 // No word begins another.
 const drawn_sentences: List<List<Text>> = [
   ["Yesterday", "Dr.", "Ames", "closed", "Tern", "beach."],
@@ -20,12 +16,14 @@ const drawn_sentences: List<List<Text>> = [
   ["Did", "Acme", "Inc.", "President", "Lee", "know?"],
 ]
 
-test "wherever its lines break, any run of a sentence's words finds all of it" (gaps: List<Gap>) {
+test "wherever its lines break, any run of a sentence's words finds all of it" (
+  gaps: List<Spacing>,
+) {
   var text = "", wholes = List<Text>(), used = 0
   for sentence in drawn_sentences {
     var whole = ""
     for word in sentence {
-      whole.add("{word}{(gaps.get(used) else Gap.line_break).text}")
+      whole.add("{word}{(gaps.get(used) else Spacing.line_break).text}")
       used += 1
     }
 

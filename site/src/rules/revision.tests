@@ -1,6 +1,6 @@
 import ./copying
 import ./example
-import ./helpers { plea, plea_story, story_of }
+import ./helpers { Spacing, place_of, plea, plea_story, redrafted, story_of, verdict_of, verdicts }
 import ./markup
 import ./story { Scope }
 import ./verdict { Verdict }
@@ -9,9 +9,7 @@ import ./words
 // Returns what's underlined afterward, with a star on each claim that has to be checked again.
 fn revised(before: Str, underlined: [Str], after: Str) -> List<Text> {
   var story = Story("", before)
-  for part in underlined {
-    _ = markup.underline(edit story, example.place_of(part, before))
-  }
+  for part in underlined { _ = markup.underline(edit story, place_of(part, before)) }
 
   revise_article(edit story, "", after)
   story.facts.map(
@@ -82,12 +80,6 @@ test "an edit to the sentence or the heading above a claim leaves it alone" {
   expect revised("Hard times\n\n{mill}", [mill], "Good times\n\n{mill}") == [mill]
 }
 
-table Gap      | text: Str {
-  space        | " "
-  line_break   | "\n"
-  padded_break | " \n  "
-}
-
 table Ending  | mark: Str | stop: Str | gap: Str {
   full_stop   | ""        | "."       | " "
   at_line_end | ""        | "."       | "\n"
@@ -107,13 +99,16 @@ const drawn_sentences: List<List<Text>> = [
   ["Ask", "why", "Tom", "wasn’t"],
 ]
 
-fn laid_out(sentences: [List<Text>], endings: [Ending], gaps: [Gap]) -> Text {
+fn laid_out(sentences: [List<Text>], endings: [Ending], gaps: [Spacing]) -> Text {
   var text = ""
   for i, sentence in sentences {
     ending = endings.get(i) else Ending.at_line_end
     text.add(ending.mark)
     for j, word in sentence {
-      if j > 0 { text.add((gaps.get(4 * i + j - 1) else Gap.line_break).text) }
+      if j > 0 {
+        text.add((gaps.get(4 * i + j - 1) else Spacing.line_break).text)
+      }
+
       text.add(word)
     }
 
@@ -130,12 +125,12 @@ test "wherever either draft's lines break, a claim is reworded just when its sen
   at: Place,
   rewrite: Rewrite,
   endings: List<Ending>,
-  old_gaps: List<Gap>,
-  new_gaps: List<Gap>,
+  old_gaps: List<Spacing>,
+  new_gaps: List<Spacing>,
 ) {
   var story = Story("", laid_out(drawn_sentences, endings, old_gaps))
   word = drawn_sentences[claimed][underlined]
-  _ = markup.underline(edit story, example.place_of(word, story.text))
+  _ = markup.underline(edit story, place_of(word, story.text))
   var draft = copy drawn_sentences
   match rewrite {
     :adds => draft[edited].insert(at + 1, "never")
@@ -177,8 +172,7 @@ fn disputed_story() -> Story {
   var story = Story("", disputed.join(" "))
   denial = markup.add_source(edit story, "Denial", :notes, "Not so")
   for sentence in disputed {
-    fact =
-      markup.underline(edit story, example.place_of(sentence, story.text)) else panic("it fits")
+    fact = markup.underline(edit story, place_of(sentence, story.text)) else panic("it fits")
     _ = markup.link(edit story, fact, denial, Span { start: 0, end: 6 }, :contradicts)
   }
 
@@ -200,7 +194,7 @@ test "however sentences are moved, edited or cut, a claim that's kept is still c
     }
 
     revise_article(edit story, "", (body + ending).join(" "))
-    expect verdict.findings(story).all(finding => finding.verdict == :contradicted)
+    expect verdicts(story).all(it => it == :contradicted)
     for i, sentence in disputed {
       fact = story.fact(ids[i])
       wording = fact.map(it => it.span.of_text(story.text)) else ""
@@ -235,10 +229,10 @@ test "an excerpt that's in its source twice stays with the one that was linked" 
 test "an underline can be redrawn, but not over another, or away from its own words" {
   var story = disputed_story()
   id = story.facts[0].id
-  redraw(edit story, id, example.place_of("resigned. Every", story.text))
+  redraw(edit story, id, place_of("resigned. Every", story.text))
   expect story == disputed_story()
-  redraw(edit story, id, example.place_of("three trustees", story.text))
-  redraw(edit story, id, example.place_of("resigned", story.text))
+  redraw(edit story, id, place_of("three trustees", story.text))
+  redraw(edit story, id, place_of("resigned", story.text))
   expect story.facts[0].span.of_text(story.text) == "three trustees"
   expect story.facts[0].earlier_wording == disputed[0]
 }
@@ -274,7 +268,7 @@ test "the choice of what to compare stays through a new draft and a redrawn unde
   id = story.facts[0].id
   markup.set_scope(edit story, id, :all_words)
   revise_article(edit story, "", "It rained.\n\n{story.text.replace("three", "four")}")
-  redraw(edit story, id, example.place_of("four trustees", story.text))
+  redraw(edit story, id, place_of("four trustees", story.text))
   expect story.facts[0].span.of_text(story.text) == "four trustees"
   expect story.facts.map(fact => fact.scope)
     == [:all_words, :whole_quotation, :whole_quotation, :whole_quotation]
@@ -289,9 +283,9 @@ test "the middle of a quotation is checked again if its speaker changes" {
     ("closed", "opened", Verdict.cleared),
   )
   var story = story_of(article, ["It was safe."], "We tested it. It was safe. We swam.")
-  expect verdict.findings(story)[0].verdict == :cleared
+  expect verdict_of(story) == :cleared
   revise_article(edit story, "", article.replace(part, replacement))
-  expect verdict.findings(story)[0].verdict == expected
+  expect verdict_of(story) == expected
   if expected == :reworded { expect story.facts[0].earlier_wording == spoken }
 }
 
@@ -328,22 +322,16 @@ test "an edit counts just in a claim's own sentence, or in those of a quotation 
   }
 }
 
-fn verdicts_in(take story: Story, draft: Str) -> List<Verdict> {
-  revise_article(edit story, "", draft)
-  verdict.findings(story).map(it => it.verdict)
-}
-
 test "Cole's plea isn't cleared by Bell's, if their paragraphs are edited as they're swapped" {
   story = plea_story("Bell was arrested in May. {plea}\n\nCole was arrested in June. {plea}")
-  expect verdicts_in(
-    story,
-    "Cole was arrested in July. {plea}\n\nBell was arrested in April. {plea}",
+  expect verdicts(
+    redrafted(story, "Cole was arrested in July. {plea}\n\nBell was arrested in April. {plea}")
   ) == [:reworded, :contradicted]
 }
 
 test "Cole's plea isn't cleared by Bell's, if each sentence is a paragraph" {
   (bell, cole) = ("Bell was arrested in May.\n\n{plea}", "Cole was arrested in June.\n\n{plea}")
-  expect verdicts_in(plea_story("{bell}\n\n{cole}"), "{cole}\n\n{bell}")
+  expect verdicts(redrafted(plea_story("{bell}\n\n{cole}"), "{cole}\n\n{bell}"))
     == [:contradicted, :reworded]
 }
 
@@ -358,10 +346,11 @@ test "a caption that repeats a sentence keeps its claim when it moves" {
   _ = copying.copy_excerpts(edit story, beach, id)
   denial = story.facts[7].links[1].id
   markup.answer(edit story, denial, "That was the north beach.")
-  expect verdicts_in(story, "{caption}\n\n{article}")
+  expect verdicts(redrafted(story, "{caption}\n\n{article}"))
     == [:thin, :cleared, :cleared, :thin, :cleared, :misquoted, :contradicted, :unconfirmed]
-  expect verdicts_in(story, article.replace("The town beach", "{caption}\n\nThe town beach"))
-    == [:cleared, :cleared, :thin, :cleared, :misquoted, :thin, :contradicted, :unconfirmed]
+  expect verdicts(
+    redrafted(story, article.replace("The town beach", "{caption}\n\nThe town beach"))
+  ) == [:cleared, :cleared, :thin, :cleared, :misquoted, :thin, :contradicted, :unconfirmed]
 }
 
 test "a claim moves with its paragraph, though its figure is part of another" {
@@ -369,7 +358,7 @@ test "a claim moves with its paragraph, though its figure is part of another" {
   var story = story_of("Bell is 54.\n\n{rest}", ["54"], "He is 54.")
   revise_article(edit story, "", "{rest}\n\nBell is 54.")
   expect story.facts.map(it => story.text[it.span.start - 8..it.span.end]) == ["Bell is 54"]
-  expect verdict.findings(story)[0].verdict == :cleared
+  expect verdict_of(story) == :cleared
 }
 
 // These repeat each other's words, and one has no stop, as a heading doesn't.
@@ -493,7 +482,7 @@ fn article_of(parts: [(Int, Text)]) -> Text {
 fn pleas_in(parts: [(Int, Text)]) -> List<(Int, Span)> {
   var found = List<(Int, Span)>(), start = opening.size
   for (person, text) in parts {
-    found.push((person, example.place_of("guilty", text).shifted(start)))
+    found.push((person, place_of("guilty", text).shifted(start)))
     start += text.size + 2
   }
 
@@ -504,16 +493,18 @@ test "copies of a sentence keep their verdicts while each is between the same se
   article = "Bell was arrested.\n\n{plea}\n\nIt rained. It snowed. Cole was arrested.\n\n{plea}"
   story = plea_story(article)
   for draft in [article.replace("snowed", "hailed"), "News.\n\n{article}\n\nThe end."] {
-    expect verdicts_in(story, draft) == [:cleared, :contradicted]
+    expect verdicts(redrafted(story, draft)) == [:cleared, :contradicted]
   }
 
-  expect verdicts_in(story, article.replace("rained", "hailed")) == [:reworded, :contradicted]
+  expect verdicts(redrafted(story, article.replace("rained", "hailed")))
+    == [:reworded, :contradicted]
 }
 
 test "a copy in an edited paragraph is settled if the other's paragraph is unchanged" {
   story = plea_story("Bell was arrested in May. {plea}\n\nCole was arrested. {plea}")
-  expect verdicts_in(story, "Cole was arrested. {plea}\n\nBell was arrested in April. {plea}")
-    == [:contradicted, :cleared]
+  expect verdicts(
+    redrafted(story, "Cole was arrested. {plea}\n\nBell was arrested in April. {plea}")
+  ) == [:contradicted, :cleared]
 }
 
 test "a claim whose paragraph gains a copy is held back, with the sentence that it followed" {
@@ -525,7 +516,7 @@ test "a claim whose paragraph gains a copy is held back, with the sentence that 
 
 test "a sentence that comes once keeps its verdict, even in another person's paragraph" {
   story = story_of("Bell was arrested. {plea}\n\nCole was arrested.", [plea], "Bell pleaded.")
-  expect verdicts_in(story, "Bell was arrested.\n\nCole was arrested. {plea}") == [:cleared]
+  expect verdicts(redrafted(story, "Bell was arrested.\n\nCole was arrested. {plea}")) == [:cleared]
 }
 
 // Each has its own gap after it. Some open a quotation that another closes.

@@ -1,5 +1,4 @@
-import ./example { place_of }
-import ./helpers { finished_story, mill, mill_story, put_aside }
+import ./helpers { finished_story, mill, mill_story, place_of, put_aside, verdict_of }
 import ./markup
 
 test "the article is fully checked only when no claim is open and no word is unchecked" {
@@ -15,6 +14,6 @@ test "setting everything aside doesn't hide a contradiction" {
   source = markup.add_source(edit story, "Bo", :notes, "It never shut.")
   _ = markup.link(edit story, story.facts[0].id, source, place_of("It", "It"), :contradicts)
   put_aside(edit story, mill, reason: "Opinion")
-  expect verdict.findings(story)[0].verdict == :contradicted
+  expect verdict_of(story) == :contradicted
   expect of_story(story).label() == "Not fully checked: 1 open claim, 0 unchecked passages"
 }

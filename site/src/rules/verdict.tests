@@ -1,5 +1,4 @@
-import ./example { place_of }
-import ./helpers { story_at, story_claiming, story_of }
+import ./helpers { place_of, story_at, story_claiming, story_of, verdict_of, verdicts }
 import ./markup
 import ./prose
 import ./sheet
@@ -21,8 +20,6 @@ fn chosen(take story: Story, scope: Scope) -> Finding {
   markup.set_scope(edit story, id, scope)
   findings(story)[0]
 }
-
-fn verdict_of(story: Story) -> Verdict { findings(story)[0].verdict }
 
 // The whole article is one claim, each excerpt supports it, and one origin is enough.
 fn judged(article: Str, excerpts: [Str]) -> Verdict {
@@ -312,8 +309,6 @@ test "blank lines don't part an interrupted quotation, but a speech's paragraphs
     expect judged(speech, ["It fell.", "We ran."]) == :cleared
   }
 }
-
-fn verdicts(story: Story) -> List<Verdict> { findings(story).map(finding => finding.verdict) }
 
 test "each sentence of a quotation is judged on all of it" {
   (article, halves) =

@@ -1,6 +1,5 @@
 import test_tabs { BrowserTab, css, open_tab, wait }
-import ../rules/example { place_of }
-import ../rules/helpers { plea_story, story_of }
+import ../rules/helpers { place_of, plea_story, story_of }
 import ../rules/markup
 import ../rules/story { Story }
 import ../rules/story_file

@@ -1,6 +1,5 @@
 import test_tabs { BrowserTab, css, in_row, open_tab, role, wait }
-import ../rules/helpers { caption_story, mill_story }
-import ../rules/example { place_of }
+import ../rules/helpers { caption_story, mill_story, place_of }
 import ../rules/markup
 import ../rules/story_file
 import ./steps { open_story }

@@ -1,6 +1,7 @@
 import test_tabs { BrowserTab, css, open_tab, role }
-import ../rules/example { place_of }
-import ../rules/helpers { mill_story, put_aside, story_claiming, story_of, two_source_story }
+import ../rules/helpers {
+  mill_story, place_of, put_aside, story_claiming, story_of, two_source_story,
+}
 import ../rules/markup
 import ./steps { give_reason, open_story, paste_draft, set_all_aside, status }
 
