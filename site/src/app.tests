@@ -3,7 +3,6 @@ import ./rules/helpers { two_source_story }
 import ./rules/markup
 import ./rules/prose
 import ./rules/story { Story }
-import ./rules/story_file
 import ./views/steps
 
 with test_tabs
@@ -63,8 +62,7 @@ fn long_feature() -> Story {
 
 test "a long feature can be worked on" {
   set_time_limit(120s)
-  tab = open_tab("/")
-  tab.store(:unsent, "story", story_file.encode(long_feature()))
+  tab = steps.open_story(long_feature())
   expect tab.texts(css(".overview h2")) == ["100 of 200 cleared"]
   tab.click("Claim 198: Thinly supported")
   tab.click(css(".lead:first-of-type .tone-supports"))

@@ -1,4 +1,5 @@
 import test_tabs { BrowserTab, css, open_tab }
+import ../views/steps { store_story }
 
 with test_tabs
 
@@ -73,7 +74,7 @@ test "if another tab saves meanwhile, neither tab's work replaces the other's" {
 fn save_elsewhere(tab: BrowserTab, is_heard: Bool = true) {
   var theirs = stored_story(tab)
   theirs.facts[1].note = "Theirs"
-  tab.store(:unsent, "story", story_file.encode(theirs), is_heard: is_heard)
+  store_story(tab, theirs, is_heard: is_heard)
 }
 
 fn stored_story(tab: BrowserTab) -> Story {

@@ -1,7 +1,6 @@
 import test_tabs { css, open_blank_tab, open_tab, wait }
 import ../rules/helpers { finished_story, mill, mill_story, story_of }
-import ../rules/story_file
-import ./steps { article, open_story, aside, unchecked }
+import ./steps { article, aside, open_story, store_story, unchecked }
 
 with test_tabs
 
@@ -148,7 +147,7 @@ test "two tabs can each set words aside, and a frozen one can't touch a newer dr
   expect unchecked(first) == ["It employed 40 people."]
   first.press_in(article, "ctrl+a")
   theirs = story_of(mill.replace("40", "no"), ["The mill closed in 2009"], "Yes.")
-  first.store(:unsent, "story", story_file.encode(theirs), is_heard: false)
+  store_story(first, theirs, is_heard: false)
   first.click("Nothing to check")
   expect aside(first) == [] and unchecked(first).size == 3
 }

@@ -1,22 +1,12 @@
-import test_tabs { BrowserTab, css, open_tab, wait }
-import ../rules/helpers { place_of, plea_story, story_of }
-import ../rules/markup
-import ../rules/story { Story }
-import ../rules/story_file
-import ./steps { open_story, paste_draft }
+import test_tabs { css, open_tab, wait }
+import ../rules/helpers { plea_story, story_of }
+import ./steps { edit_article, open_story, paste_draft }
 
 with test_tabs
 
-fn reword(tab: BrowserTab, part: Str, replacement: Str) {
-  tab.click("Edit the article")
-  tab.press_in("Text", "ctrl+a")
-  tab.paste("Text", tab.value("Text").replace(part, replacement))
-  tab.click("Save the article")
-}
-
 test "a corrected quotation is cleared once it has been looked at again" {
   tab = open_tab("/")
-  reword(tab, "completely", "generally")
+  edit_article(tab, text => text.replace("completely", "generally"))
   tab.click("Claim 5: Reworded")
   expect tab.texts(css(".reworded blockquote"))
     == ["“The harbor is completely safe for swimming,” he told me."]
@@ -24,21 +14,11 @@ test "a corrected quotation is cleared once it has been looked at again" {
   expect tab.is_visible("Claim 5: Cleared")
 }
 
-fn wrapped_story() -> Story? {
-  var story = Story("The Mill", "The town’s last paper mill\nclosed in 2009.")
-  fact = try markup.underline(edit story, place_of("closed in 2009.", story.text))
-  markup.set_one_origin_enough(edit story, fact, true)
-  record = "It closed in 2009."
-  source = markup.add_source(edit story, "Records", :document, record)
-  _ = try markup.link(edit story, fact, source, place_of(record, record), :supports)
-  story
-}
-
 test "a sentence that's edited on the line above its claim is shown whole, until it's accepted" {
-  tab = open_tab("/")
-  tab.store(:unsent, "story", story_file.encode(wrapped_story() else panic("it fits")))
+  article = "The town’s last paper mill\nclosed in 2009."
+  tab = open_story(story_of(article, ["closed in 2009."], "It closed in 2009."))
   expect tab.is_visible("Claim 1: Cleared")
-  reword(tab, "mill", "mill never")
+  edit_article(tab, text => text.replace("mill", "mill never"))
   tab.click("Claim 1: Reworded")
   expect tab.texts(css(".reworded blockquote")) == ["The town’s last paper mill closed in 2009."]
   tab.click("I’ve checked the new wording")
@@ -47,7 +27,7 @@ test "a sentence that's edited on the line above its claim is shown whole, until
 
 test "cutting a claim is asked about first" {
   tab = open_tab("/")
-  reword(tab, " Nitrogen in the harbor has fallen by 40 percent.", "")
+  edit_article(tab, text => text.replace(" Nitrogen in the harbor has fallen by 40 percent.", ""))
   expect tab.is_visible("This draft cuts 1 claim")
   tab.click("Keep editing")
   expect tab.count(css(".claim-number")) == 7
@@ -59,7 +39,7 @@ test "cutting a claim is asked about first" {
 test "an edit drops the selection, and later ones are read from the new text" {
   tab = open_tab("/")
   tab.click(css("#article span", text: "Then came the oysters."))
-  reword(tab, "Ten years", "A whole decade")
+  edit_article(tab, text => text.replace("Ten years", "A whole decade"))
   expect tab.count(css(".pick-bar")) == 0
   sentence = css("#article span", text: "Then came the oysters.")
   tab.point_at(sentence, 10.0, 10.0)
@@ -71,7 +51,7 @@ test "an edit drops the selection, and later ones are read from the new text" {
 test "a form says so if another tab has edited the same text" {
   first = open_tab("/")
   first.click("Edit the article")
-  reword(open_tab("/"), "Ten", "Nine")
+  edit_article(open_tab("/"), text => text.replace("Ten", "Nine"))
   expect first.has_text(css("dialog .alert"), "changed in another tab")
 }
 

@@ -1,6 +1,6 @@
 import test_tabs { BrowserTab, css, in_row, open_tab }
 import ../rules/example
-import ../rules/story_file
+import ./steps { open_story }
 
 with test_tabs
 
@@ -104,8 +104,7 @@ test "an answer with no letter or digit can't be recorded, and the page says why
 test "a saved answer with no letter or digit is still shown, but counts as none" {
   var story = example.harbor_story()
   story.facts[0].links[2].answer = "?"
-  tab = open_tab("/")
-  tab.store(:unsent, "story", story_file.encode(story))
+  tab = open_story(story)
   tab.click("Claim 1: Contradicted")
   expect tab.texts(css(".answer")) == ["Saved earlier: “?”"] and tab.is_visible(too_little)
   tab.click("Query sheet")

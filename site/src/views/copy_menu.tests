@@ -2,7 +2,7 @@ import test_tabs { BrowserTab, css, in_row, open_tab, role, wait }
 import ../rules/helpers { caption_story, mill_story, place_of }
 import ../rules/markup
 import ../rules/story_file
-import ./steps { open_story }
+import ./steps { open_saved_file, open_story, store_story }
 
 with test_tabs
 
@@ -78,9 +78,7 @@ test "reopening the copy of a contradiction leaves the first answered, however i
   tab.click("Save to a file")
   tab.click("Load the example")
   tab.click("Replace it")
-  file = tab.downloads()[0]
-  tab.add_file(file.name, "application/json", file.body)
-  tab.type(css("input[type=file]"), file.name)
+  open_saved_file(tab)
   expect tab.is_visible("Claim 8: Contradicted") and tab.is_visible("Claim 1: Cleared")
 }
 
@@ -159,7 +157,7 @@ test "two tabs can each copy, and a frozen one is told that a claim has gone" {
 
   var theirs = caption_story()
   markup.remove_fact(edit theirs, theirs.facts[1].id)
-  first.store(:unsent, "story", story_file.encode(theirs), is_heard: false)
+  store_story(first, theirs, is_heard: false)
   copy_from(first, 2)
   expect notice(first).ends_with("has been removed in another tab.") and excerpts(first) == []
   expect first.stored(:unsent, "story") == story_file.encode(theirs)

@@ -1,6 +1,8 @@
 import test_tabs { css, open_tab, role }
 import ../rules/helpers { finished_story, mill, mill_story, put_aside, story_of }
-import ./steps { article, give_reason, open_story, passages, paste_draft, selected, status }
+import ./steps {
+  article, give_reason, open_saved_file, open_story, passages, paste_draft, selected, status,
+}
 
 with test_tabs
 
@@ -72,9 +74,7 @@ test "a story that's been finished is fully checked, after a reload and from a f
   tab.click("Load the example")
   tab.click("Replace it")
   expect status(tab) == "Not fully checked: 4 open claims, 7 unchecked passages"
-  file = tab.downloads()[0]
-  tab.add_file(file.name, "application/json", file.body)
-  tab.type(css("input[type=file]"), file.name)
+  open_saved_file(tab)
   expect status(tab) == "Fully checked"
 }
 

@@ -1,6 +1,6 @@
 import test_tabs { BrowserTab, css, open_tab }
 import ../rules/helpers { story_of }
-import ../rules/story_file
+import ./steps { edit_article, open_saved_file, open_story }
 
 with test_tabs
 
@@ -61,8 +61,7 @@ test "an interrupted quotation in a saved story is compared and remarked on once
 test "the panel shows all of a quotation that's only partly underlined" {
   article = "“I signed it. I regret it,” he said."
   story = story_of(article, ["I signed it."], "I signed it. They say I regret it.")
-  tab = open_tab("/")
-  tab.store(:unsent, "story", story_file.encode(story))
+  tab = open_story(story)
   tab.click("Claim 1: Quotation differs")
   expect tab.texts(css(".quote-check li span:first-child")).join(" ") == "I signed it — I regret it"
   expect tab.texts(css(".word-different")) == ["— They say"]
@@ -74,8 +73,7 @@ const partial = "Only part of the quotation was compared. Its words outside the 
 
 // Opens a story's only claim, which has the verdict that's named.
 fn open_claim(article: Str, underlined: Str, said: Str, verdict: Str) -> BrowserTab {
-  tab = open_tab("/")
-  tab.store(:unsent, "story", story_file.encode(story_of(article, [underlined], said)))
+  tab = open_story(story_of(article, [underlined], said))
   tab.click("Claim 1: {verdict}")
   tab
 }
@@ -97,17 +95,10 @@ test "a claim that's cleared on part of a quotation says so, in its panel and on
     :reopened_file => {
       tab.click("Save to a file")
       tab.type(choice, "The whole quotation")
-      file = tab.downloads()[0]
-      tab.add_file(file.name, "application/json", file.body)
-      tab.type(css("input[type=file]"), file.name)
+      open_saved_file(tab)
       tab.click("Replace it")
     }
-    :new_draft => {
-      tab.click("Edit the article")
-      tab.press_in("Text", "ctrl+a")
-      tab.paste("Text", "It rained.\n\n{tab.value("Text")}")
-      tab.click("Save the article")
-    }
+    :new_draft => edit_article(tab, text => "It rained.\n\n{text}")
   }
 
   tab.click("Claim 1: Cleared")

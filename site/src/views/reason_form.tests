@@ -1,7 +1,6 @@
 import test_tabs { css }
 import ../rules/helpers { mill, mill_story, story_of }
-import ../rules/story_file
-import ./steps { article, give_reason, open_story, set_all_aside, aside, unchecked }
+import ./steps { article, aside, give_reason, open_story, set_all_aside, store_story, unchecked }
 
 with test_tabs
 
@@ -37,7 +36,7 @@ test "a reason isn't given to the words of a draft that another tab has saved me
   tab = open_story(mill_story())
   set_all_aside(tab)
   theirs = story_of(mill.replace("40", "90"), [], "Yes.")
-  tab.store(:unsent, "story", story_file.encode(theirs), is_heard: each(true, false))
+  store_story(tab, theirs, is_heard: each(true, false))
   give_reason(tab, "Opinion")
   expect tab.has_text(css("dialog .alert"), "changed in another tab") and aside(tab) == []
 }

@@ -1,4 +1,5 @@
 import test_tabs { css, open_tab, role }
+import ./steps { open_saved_file }
 
 with test_tabs
 
@@ -39,10 +40,8 @@ test "work is only replaced after a yes, and a saved file brings it back" {
   tab.click("Load the example")
   tab.click("Replace it")
   expect tab.is_visible("Claim 1: Cleared")
-  file = tab.downloads()[0]
-  expect file.name == "the-oysters-that-cleaned-a-harbor-markup.json"
-  tab.add_file(file.name, "application/json", file.body)
-  tab.type(css("input[type=file]"), file.name)
+  expect tab.downloads()[0].name == "the-oysters-that-cleaned-a-harbor-markup.json"
+  open_saved_file(tab)
   expect tab.is_visible("Claim 1: Contradicted")
 }
 
