@@ -44,7 +44,7 @@ fn filler(sentences: Size) -> Text {
 // An article of 7,000 words with 200 claims, and 100,000 words of sources.
 fn long_feature() -> Story {
   var story = Story("The Dam", filler(500))
-  sentences = prose.sentences(story.text)
+  sentences = prose.click_sentences(story.text)
   for i in 0..15 {
     _ = markup.add_source(edit story, "Source {i}", :notes, filler(500))
   }

@@ -44,8 +44,8 @@ pub fn asides_in(text: Str, before: Story) -> List<Aside> {
 
 // The stretch lies in a sentence that the earlier draft had too, apart from its spacing.
 pub spec fn is_in_unchanged_sentence(stretch: Span, after: Str, before: Str) -> Bool {
-  any sentence in prose.whole_sentences(after) {
-    sentence.covers(stretch) and any was in prose.whole_sentences(before) {
+  any sentence in prose.verdict_sentences(after) {
+    sentence.covers(stretch) and any was in prose.verdict_sentences(before) {
       wording_of(was.of_text(before)) == wording_of(sentence.of_text(after))
     }
   }
@@ -55,12 +55,12 @@ pub spec fn is_in_unchanged_sentence(stretch: Span, after: Str, before: Str) -> 
 fn copies_in(text: Str) -> Map<Wording, List<Span>> {
   claim every wording, copies in result {
     every it in copies {
-      prose.whole_sentences(text).has(it) and wording_of(it.of_text(text)) == wording
+      prose.verdict_sentences(text).has(it) and wording_of(it.of_text(text)) == wording
     }
   }
 
   var found = Map<Wording, List<Span>>()
-  for sentence in prose.whole_sentences(text) {
+  for sentence in prose.verdict_sentences(text) {
     found.get_or_insert(wording_of(sentence.of_text(text)), []).push(sentence)
   }
 

@@ -111,8 +111,8 @@ pub fn plea_story(article: Str) -> Story {
   record = "Bell pleaded guilty. Cole pleaded not guilty."
   var story =
     story_at(article, [place_of(plea, article)], record, place_of("Bell pleaded guilty.", record))
-  last =
-    prose.sentences(article).last_where(it => it.of_text(article) == plea) else panic("no plea")
+  last = prose.click_sentences(article).last_where(it => it.of_text(article) == plea)
+    else panic("no plea")
   fact = markup.underline(edit story, last) else panic("there are two pleas")
   (source, denial) = (story.sources[0].id, place_of("Cole pleaded not guilty.", record))
   _ = markup.link(edit story, fact, source, denial, :contradicts) else panic("it fits")

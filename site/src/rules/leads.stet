@@ -21,8 +21,8 @@ pub data Passage { source: SourceId, span: Span, text: Text, keys: List<Text>, h
 pub fn passages(sources: [Source]) -> List<Passage> {
   var found = List<Passage>()
   for source in sources {
-    for sentence in prose.whole_sentences(source.text) {
-      lines = prose.paragraphs(sentence.of_text(source.text)).map(it => it.shifted(sentence.start))
+    for sentence in prose.verdict_sentences(source.text) {
+      lines = prose.lines(sentence.of_text(source.text)).map(it => it.shifted(sentence.start))
       parts: List<Span> = if lines.size > most_lines { lines } else { [sentence] }
       for i, span in parts {
         text = span.of_text(source.text)

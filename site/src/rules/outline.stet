@@ -27,7 +27,7 @@ pub type Outline {
 pub fn Outline.new(text: Str) -> Outline {
   claim result.text == text
 
-  (sentences, quoted) = (prose.whole_sentences(text), quote_marks.quoted_spans(text))
+  (sentences, quoted) = (prose.verdict_sentences(text), quote_marks.quoted_spans(text))
   var found = List<Word>(), signs = List<Span>()
   all = words.spans(text)
   for at, span in all {

@@ -1,7 +1,6 @@
 // Works out which paragraph or sentence of a new draft is which of the old one's. A diff can't,
 // since it takes a move for a cut, and one copy of a sentence for another.
 import ./prose
-import ./quote_marks
 import ./span { Span }
 
 // A stretch of each draft, which read the same apart from their line breaks. If they're verbatim,
@@ -12,9 +11,9 @@ pub data Pair { before: Span, after: Span, is_verbatim: Bool, is_certain: Bool }
 type Part = block | line | sentence
 
 table parts_of(part: Part, text: Str) -> List<Span> {
-  :block    | _ => quote_marks.blocks(text)
-  :line     | _ => prose.paragraphs(text)
-  :sentence | _ => prose.whole_sentences(text)
+  :block    | _ => prose.blocks(text)
+  :line     | _ => prose.lines(text)
+  :sentence | _ => prose.verdict_sentences(text)
 }
 
 // `index` counts the copies before it. `follows` and `precedes` are the nearest sentences that come

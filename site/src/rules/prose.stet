@@ -1,4 +1,4 @@
-// Finds a text's paragraphs and sentences, and tidies what someone has selected in it.
+// Finds a text's lines, blocks and sentences, and tidies what someone has selected in it.
 import unicode
 import ./span { Span }
 import ./words
@@ -8,7 +8,7 @@ const abbreviations: List<Text> = [
   "Jan", "Feb", "Aug", "Sept", "Oct", "Nov", "Dec",
 ]
 
-// A click stops at these, but a whole sentence doesn't.
+// A click stops at these, but a verdict's sentence doesn't.
 const rarer_abbreviations: List<Text> = [
   "Adm.", "Amb.", "Assn.", "Asst.", "Atty.", "Ave.", "Blvd.", "Brig.", "Bros.", "Cmdr.", "Co.",
   "Col.", "Corp.", "Cpl.", "Dept.", "Det.", "Drs.", "Fr.", "Ft.", "Hon.", "Inc.", "Insp.", "Jr.",
@@ -17,7 +17,7 @@ const rarer_abbreviations: List<Text> = [
 ]
 
 // Each line that isn't blank.
-pub fn paragraphs(text: Str) -> List<Span> {
+pub fn lines(text: Str) -> List<Span> {
   var found = List<Span>(), start = 0
   for line in text.split('\n') {
     if trimmed(text, Span { start, end: start + line.size }) is some(span) { found.push(span) }
@@ -27,17 +27,50 @@ pub fn paragraphs(text: Str) -> List<Span> {
   found
 }
 
-pub fn on_one_line(text: Str) -> Text { paragraphs(text).map(line => line.of_text(text)).join(" ") }
+// Each run of lines between blank ones. In text from an e-mail or a PDF, that's a paragraph.
+pub fn blocks(text: Str) -> List<Span> {
+  claim every line in lines(text) {
+    any block in result { block.covers(line) }
+  }
 
-pub fn sentences(text: Str) -> List<Span> {
-  paragraphs(text).flat_map(paragraph => sentences_in(text, paragraph))
+  var found = List<Span>()
+  for line in lines(text) {
+    if found.last() is some(block) and text[block.end..line.start].count("\n") == 1 {
+      found[found.size - 1] = block.joined(line)
+    } else {
+      found.push(line)
+    }
+  }
+
+  found
 }
 
-// The sentences that a verdict goes by. Ending one too soon could clear a claim wrongly, so these
-// run on past a single line break, and past more kinds of abbreviation.
-pub fn whole_sentences(text: Str) -> List<Span> {
+pub fn on_one_line(text: Str) -> Text { lines(text).map(line => line.of_text(text)).join(" ") }
+
+// The sentences that a click or an arrow key selects. They're a guess, and stop with their line.
+pub fn click_sentences(text: Str) -> List<Span> {
+  lines(text).flat_map(line => click_sentences_in(text, line))
+}
+
+pub fn click_sentences_in(text: Str, line: Span) -> List<Span> {
+  part = line.of_text(text)
+  var found = List<Span>(), start = 0
+  for at, byte in part.bytes {
+    if byte == ' ' and ends_sentence(part[start..at]) and starts_sentence(part[at..]) {
+      found.push(Span { start, end: at })
+      start = at
+    }
+  }
+
+  found.push(Span { start, end: part.size })
+  found.filter_map(span => trimmed(text, span.shifted(line.start)))
+}
+
+// The sentences that a verdict goes by, and that a search offers. Ending one too soon could clear a
+// claim wrongly, so these run on past a single line break, and past more kinds of abbreviation.
+pub fn verdict_sentences(text: Str) -> List<Span> {
   var found = List<Span>()
-  for part in sentences(text) {
+  for part in click_sentences(text) {
     if found.last() is some(begun) and runs_on(text, begun, part) {
       found[found.size - 1] = begun.joined(part)
     } else {
@@ -49,7 +82,7 @@ pub fn whole_sentences(text: Str) -> List<Span> {
 }
 
 pub fn is_one_sentence(text: Str) -> Bool {
-  whole_sentences(text).size == 1 and not text.char_list().any(c => is_certain_stop(c))
+  verdict_sentences(text).size == 1 and not text.char_list().any(c => is_certain_stop(c))
 }
 
 fn runs_on(text: Str, begun: Span, next: Span) -> Bool {
@@ -75,21 +108,6 @@ fn encloses(c: Char) -> Bool { "\"'“”‘’„«»「」()[]".char_list().ha
 
 // Hyphens count too, since they're typed for dashes.
 pub fn is_dash(c: Char) -> Bool { unicode.category(c) == :dash_punctuation }
-
-// This is a guess. It decides how much a click selects.
-pub fn sentences_in(text: Str, stretch: Span) -> List<Span> {
-  part = stretch.of_text(text)
-  var found = List<Span>(), start = 0
-  for at, byte in part.bytes {
-    if byte == ' ' and ends_sentence(part[start..at]) and starts_sentence(part[at..]) {
-      found.push(Span { start, end: at })
-      start = at
-    }
-  }
-
-  found.push(Span { start, end: part.size })
-  found.filter_map(span => trimmed(text, span.shifted(stretch.start)))
-}
 
 fn ends_sentence(text: Str) -> Bool {
   (bare, _) = unicode.split_suffix_where(text, c => c is '"' | '\'' | '”' | '’' | '»' | ')')
@@ -123,8 +141,8 @@ pub fn without_leading_punctuation(text: Str, span: Span) -> Span? {
 // Widens a selection to whole words, so that "unsafe" can't be cited as "safe".
 pub fn whole_words(text: Str, selected: Span) -> Span? {
   var span = try trimmed(text, selected)
-  for paragraph in paragraphs(text).filter(it => it.overlaps(selected)) {
-    for word in words_in(text, paragraph) {
+  for line in lines(text).filter(it => it.overlaps(selected)) {
+    for word in words_in(text, line) {
       if word.overlaps(span) { span = span.joined(word) }
     }
   }
@@ -148,8 +166,8 @@ pub fn hyphenated(text: Str, word: Span) -> Span {
 
 // The first word that begins at `at` or later.
 pub fn word_after(text: Str, at: Size) -> Span? {
-  for paragraph in paragraphs(text).filter(it => it.end > at) {
-    if words_in(text, paragraph).first_where(it => it.start >= at) is some(word) { return word }
+  for line in lines(text).filter(it => it.end > at) {
+    if words_in(text, line).first_where(it => it.start >= at) is some(word) { return word }
   }
 
   none
@@ -157,15 +175,15 @@ pub fn word_after(text: Str, at: Size) -> Span? {
 
 // The last word that's over by `at`.
 pub fn word_before(text: Str, at: Size) -> Span? {
-  for paragraph in paragraphs(text).filter(it => it.start < at).reversed() {
-    if words_in(text, paragraph).last_where(it => it.end <= at) is some(word) { return word }
+  for line in lines(text).filter(it => it.start < at).reversed() {
+    if words_in(text, line).last_where(it => it.end <= at) is some(word) { return word }
   }
 
   none
 }
 
-fn words_in(text: Str, paragraph: Span) -> List<Span> {
-  words.spans(paragraph.of_text(text)).map(it => it.shifted(paragraph.start))
+fn words_in(text: Str, line: Span) -> List<Span> {
+  words.spans(line.of_text(text)).map(it => it.shifted(line.start))
 }
 
 // Pasted text, with one kind of line ending and no space around it.

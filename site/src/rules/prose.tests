@@ -1,17 +1,17 @@
-fn sentence_texts(text: Str) -> List<Text> { sentences(text).map(span => span.of_text(text)) }
+fn click_texts(text: Str) -> List<Text> { click_sentences(text).map(span => span.of_text(text)) }
 
 fn selected(text: Str, start: Size, end: Size) -> Text? {
   (try whole_words(text, Span { start, end })).of_text(text)
 }
 
-test "a sentence ends at a stop, or at the end of its line" {
-  expect sentence_texts("It fell. “Why?” Nobody knew\n\n  The end")
+test "a click's sentence ends at a stop, or at the end of its line" {
+  expect click_texts("It fell. “Why?” Nobody knew\n\n  The end")
     == ["It fell.", "“Why?”", "Nobody knew", "The end"]
-  expect sentence_texts(" \n") == []
+  expect click_texts(" \n") == []
 }
 
 test "titles, initials, figures and ellipses don't end a sentence" {
-  expect sentence_texts("Dr. J. Ames paid $4.5 to the U.S. Navy. “No!” he said . . . I won 3. So")
+  expect click_texts("Dr. J. Ames paid $4.5 to the U.S. Navy. “No!” he said . . . I won 3. So")
     == ["Dr. J. Ames paid $4.5 to the U.S. Navy.", "“No!” he said . . . I won 3.", "So"]
 }
 
@@ -22,19 +22,21 @@ test "a selection grows to whole words, and drops the spaces at its ends" {
 }
 
 test "sentences leave out no word" (text: Text) {
-  expect sentence_texts(text).flat_map(sentence => words.keys(sentence)) == words.keys(text)
+  expect click_texts(text).flat_map(sentence => words.keys(sentence)) == words.keys(text)
 }
 
-fn whole_texts(text: Str) -> List<Text> { whole_sentences(text).map(span => span.of_text(text)) }
+fn verdict_texts(text: Str) -> List<Text> {
+  verdict_sentences(text).map(span => span.of_text(text))
+}
 
-test "a whole sentence ends at closing punctuation or a blank line, but not at a line break" {
-  expect whole_texts("News\n \nThe mill\nclosed.\u{a0}\n„Why?“\nAsk Dr.\nAmes. 好。\nThe end")
+test "a verdict's sentence ends at closing punctuation or a blank line, but not at a line break" {
+  expect verdict_texts("News\n \nThe mill\nclosed.\u{a0}\n„Why?“\nAsk Dr.\nAmes. 好。\nThe end")
     == ["News", "The mill\nclosed.", "„Why?“", "Ask Dr.\nAmes.", "好。", "The end"]
-  expect whole_texts("It wasn’t. It’s “safe”.\nIt fell (twice). So").size == 4
+  expect verdict_texts("It wasn’t. It’s “safe”.\nIt fell (twice). So").size == 4
 }
 
-test "a whole sentence runs past a rarer title, and one that follows a bracket or a dash" {
-  expect whole_texts("We met Rev. Ames (Dr. Lee’s son)—J. Ames. It rained.")
+test "a verdict's sentence runs past a rarer title, and one that follows a bracket or a dash" {
+  expect verdict_texts("We met Rev. Ames (Dr. Lee’s son)—J. Ames. It rained.")
     == ["We met Rev. Ames (Dr. Lee’s son)—J. Ames.", "It rained."]
 }
 
@@ -47,11 +49,11 @@ const abbreviated_names: List<Text> = [
   "pp. 10 and 11", "Rs. 500",
 ]
 
-test "a whole sentence isn't ended by an abbreviation, wherever its lines break" {
+test "a verdict's sentence isn't ended by an abbreviation, wherever its lines break" {
   for name in abbreviated_names {
     for gap in [" ", "\n"] {
       sentence = "They never named {name} at all.".replace(" ", gap)
-      expect whole_texts("It rained. {sentence} No. It snowed.")
+      expect verdict_texts("It rained. {sentence} No. It snowed.")
         == ["It rained.", sentence, "No.", "It snowed."]
     }
   }

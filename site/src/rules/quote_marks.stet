@@ -203,7 +203,7 @@ fn are_one_quotation(text: Str, first: Span, second: Span) -> Bool {
 // Whether the pieces have words between them, set off at each end by a comma or a dash, and no
 // sentence ends there.
 fn is_interrupted(text: Str, first: Span, second: Span) -> Bool {
-  if blocks(text[first.end..second.start]).size > 1 { return false }
+  if prose.blocks(text[first.end..second.start]).size > 1 { return false }
   stretch = first.joined(second).of_text(text)
   all = words.spans(stretch).map(word => word.shifted(first.start))
   between = all.filter(word => first.end <= word.start and word.end <= second.start)
@@ -240,33 +240,15 @@ fn starts_in_lowercase(text: Str) -> Bool {
   text.first_chars(1).char_list().any(c => unicode.is_lower(c))
 }
 
-// Text from an e-mail or a PDF breaks lines in mid-quotation, so only a blank line ends a block.
-pub fn blocks(text: Str) -> List<Span> {
-  claim every line in prose.paragraphs(text) {
-    any block in result { block.covers(line) }
-  }
-
-  var found = List<Span>()
-  for line in prose.paragraphs(text) {
-    if found.last() is some(block) and text[block.end..line.start].count("\n") == 1 {
-      found[found.size - 1] = block.joined(line)
-    } else {
-      found.push(line)
-    }
-  }
-
-  found
-}
-
 // A page break can put a blank line in mid-quotation, so the blocks that one runs over are joined.
 fn passages(text: Str) -> List<Span> {
-  claim every block in blocks(text) {
+  claim every block in prose.blocks(text) {
     any passage in result { passage.covers(block) }
   }
 
   characters = words.characters(text)
   var found = List<Span>(), quoted_until: Size = 0
-  for block in blocks(text) {
+  for block in prose.blocks(text) {
     if found.last() is some(begun) and block.start < quoted_until {
       found[found.size - 1] = begun.joined(block)
     } else {

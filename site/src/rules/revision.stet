@@ -37,7 +37,8 @@ pub fn revise_article(edit story: Story, title: Str, text: Str) {
   }
 
   (changes, pairs) = (edits(story.text, text), pairing.pairs(story.text, text))
-  (old_sentences, new_sentences) = (prose.whole_sentences(story.text), prose.whole_sentences(text))
+  (old_sentences, new_sentences) =
+    (prose.verdict_sentences(story.text), prose.verdict_sentences(text))
   (old_quoted, new_quoted) =
     (quote_marks.whole_quotations(story.text), quote_marks.whole_quotations(text))
   (old_line, new_line) = (as_one_line(story.text), as_one_line(text))
@@ -92,7 +93,7 @@ pub spec fn is_carried_over(was: Fact, before: Str, fact: Fact, after: Str) -> B
     and if was.earlier_wording is none and has_changed {
       fact.earlier_wording == sentences
     } else if was.earlier_wording is none and may_be_on_a_copy(was, before, fact, after) {
-      fact.earlier_wording == setting(was.span, before, prose.whole_sentences(before))
+      fact.earlier_wording == setting(was.span, before, prose.verdict_sentences(before))
     } else {
       fact.earlier_wording == was.earlier_wording
     }
@@ -108,14 +109,14 @@ pub spec fn may_be_on_a_copy(was: Fact, before: Str, fact: Fact, after: Str) -> 
 fn is_repeated(part: Str, text: Str) -> Bool { places(part, text).size > 1 }
 
 fn as_one_line(text: Str) -> Text {
-  surroundings(Span { start: 0, end: text.size }, text, prose.whole_sentences(text))
+  surroundings(Span { start: 0, end: text.size }, text, prose.verdict_sentences(text))
 }
 
 pub spec fn sentences_of(fact: Fact, text: Str) -> Text {
   surroundings(
     reach(fact.span, quote_marks.whole_quotations(text)),
     text,
-    prose.whole_sentences(text),
+    prose.verdict_sentences(text),
   )
 }
 
@@ -288,7 +289,8 @@ pub fn reframed(story: Story, id: SourceId, text: Str) -> List<Reframed> {
   source = story.source(id) else return []
   var trial = copy story
   if revise_source(edit trial, id, source.name, source.kind, text) is not none { return [] }
-  (old_sentences, new_sentences) = (prose.whole_sentences(source.text), prose.whole_sentences(text))
+  (old_sentences, new_sentences) =
+    (prose.verdict_sentences(source.text), prose.verdict_sentences(text))
   var found = List<Reframed>()
   for i, fact in story.facts {
     for j, link in fact.links {

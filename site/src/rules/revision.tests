@@ -57,7 +57,7 @@ test "after any edit, underlines are apart, and none changes unnoticed" (
 ) {
   (before, after) = (text_of(first + shared), text_of(shared + second))
   var story = Story("", before)
-  for span in prose.sentences(before) { _ = markup.underline(edit story, span) }
+  for span in prose.click_sentences(before) { _ = markup.underline(edit story, span) }
   earlier = copy story
   revise_article(edit story, "", after)
   for i, fact in story.facts {
@@ -254,7 +254,7 @@ test "an edit to a source is noticed just when it's in an excerpt's sentence or 
   fact = markup.underline(edit story, Span { start: 0, end: 2 }) else panic("it fits")
   text = transcript.join(" ")
   source = markup.add_source(edit story, "Tape", :interview, text)
-  start = prose.sentences(text)[linked].start
+  start = prose.click_sentences(text)[linked].start
   excerpt = prose.whole_words(text, Span { start, end: start + 1 }) else panic("it's a word")
   _ = markup.link(edit story, fact, source, excerpt, :supports)
   var draft = copy transcript

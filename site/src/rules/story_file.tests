@@ -43,7 +43,7 @@ type Step =
 
 fn apply(edit story: Story, step: Step) {
   match step {
-    :underline(at) => if prose.sentences(story.text).get(at % 12) is some(span) {
+    :underline(at) => if prose.click_sentences(story.text).get(at % 12) is some(span) {
       _ = markup.underline(edit story, span)
     }
     :redraw(id, start, size) =>

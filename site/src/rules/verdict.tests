@@ -556,7 +556,7 @@ test "a mark that's never closed can take in a long article, and its sheet is st
   said =
     List.filled_by(230, i => "We found crack number {i} in the wall, and wrote it down.").join(" ")
   article = "“{said}"
-  underlines = prose.sentences(article)[..100]
+  underlines = prose.click_sentences(article)[..100]
   story = story_at(article, underlines, said, place_of("We found crack number 7 in the wall", said))
   expect sheet.entries(story).count(entry => entry.verdict == :misquoted) == 100
 }

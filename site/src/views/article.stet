@@ -4,7 +4,7 @@ import icons { Icon }
 import ../rules/asides
 import ../rules/coverage
 import ../rules/markup
-import ../rules/pieces { Piece }
+import ../rules/runs { Run }
 import ../rules/revision
 import ../rules/span { Span }
 import ../rules/verdict { Finding }
@@ -35,8 +35,8 @@ pub view ArticlePane() {
       id="article"
       label="Text of the article"
       text={desk.story.text}
-      marks={desk.story.facts.map(fact => fact.span)}
-      skips_marks
+      annotations={desk.story.facts.map(fact => fact.span)}
+      skips_annotations
       wanted={attention.wanted}
       on.pick={attention.note_selection(value)}
     >
@@ -45,11 +45,11 @@ pub view ArticlePane() {
         <Key/>
       }
 
-      view piece(run) {
+      view content(run) {
         if finding_at(run.span) is some(finding) {
-          <Underlined piece={run} finding={finding}/>
+          <Underlined run={run} finding={finding}/>
         } else {
-          <NotUnderlined piece={run}/>
+          <NotUnderlined run={run}/>
         }
       }
 
@@ -126,10 +126,10 @@ view Reasons(span: Span) {
   }
 }
 
-view NotUnderlined(piece: Piece) {
-  parts = coverage.cut(desk.stretches, piece.span)
+view NotUnderlined(run: Run) {
+  parts = coverage.cut(desk.stretches, run.span)
 
-  if parts.is_empty() { {piece.text} }
+  if parts.is_empty() { {run.text} }
   for part in parts key part.span.start {
     if part.state == :unchecked {
       <b class="unchecked">{part.span.of_text(desk.story.text)}</b>
@@ -147,18 +147,18 @@ view Key() {
   </p>
 }
 
-view Underlined(piece: Piece, finding: Finding) {
+view Underlined(run: Run, finding: Finding) {
   <mark
     role="presentation"
     class="tone-{finding.verdict.name}"
     class.open={attention.finding?.fact.id == finding.fact.id}
     on.click={attention.open_fact(finding.fact.id)}
   >
-    {piece.text}
+    {run.text}
   </mark>
 
   // The style sheet draws the number, so that it's no part of a selection's text.
-  if piece.span.end == finding.fact.span.end {
+  if run.span.end == finding.fact.span.end {
     <span class="unbroken">
       <button
         id="claim-{Int(finding.fact.id)}"

@@ -1,24 +1,24 @@
 // A text in which a passage is picked by a drag, by a click on a sentence, or with the arrow keys.
 import browser
 import icons { Icon }
-import ../rules/pieces { Piece }
 import ../rules/prose
+import ../rules/runs { Run }
 import ../rules/span { Span }
 import ../rules/words
 import ./selection
 
-// `piece` draws each run of the text, which is cut at the edges of `marks`. `buttons` says what can
-// be done with a picked passage. With `skips_marks`, a sentence is picked without its marked text.
-// It picks `wanted` whenever there is one.
+// `content` draws each run of the text, which is cut at the edges of `annotations`. `buttons` says
+// what can be done with a picked passage. With `skips_annotations`, a sentence is picked without
+// its annotated text. It picks `wanted` whenever there is one.
 pub view Reader(
   id: HtmlName,
   label: Str,
   text: Str,
-  marks: [Span],
-  skips_marks: Bool = false,
+  annotations: [Span],
+  skips_annotations: Bool = false,
   wanted: Span? = none,
   heading: view(),
-  piece: view(Piece),
+  content: view(Run),
   buttons: view(Span),
   on.pick: Span,
 ) {
@@ -31,7 +31,7 @@ pub view Reader(
   // Where the runs are cut to highlight a pick. Redrawing them during a drag would move its start.
   var cut: Span? = none
 
-  live paragraphs = pieces.paragraphs(text, marks)
+  live lines = runs.lines(text, annotations)
 
   // Undo or another tab may change the text, and then the pick means nothing.
   live passage = if @picked_from == text { @picked } else { none }
@@ -62,19 +62,19 @@ pub view Reader(
     selection.clear()
   }
 
-  fn is_highlighted(run: Piece) -> Bool {
+  fn is_highlighted(run: Run) -> Bool {
     not @is_dragged and @passage is some(span) and span.shared_with(run.span) == run.span
   }
 
-  // What a click on this piece picks.
-  fn stop_at(run: Piece) -> Span? {
-    if not skips_marks { return run.sentence }
-    if run.sentence is none or marks.any(mark => mark.overlaps(run.span)) { return none }
+  // What a click on this run picks.
+  fn stop_at(run: Run) -> Span? {
+    if not skips_annotations { return run.sentence }
+    if run.sentence is none or annotations.any(it => it.overlaps(run.span)) { return none }
     prose.without_leading_punctuation(text, run.span)
   }
 
   fn step(is_forward: Bool, extends: Bool) {
-    stops = @paragraphs.flat_map(paragraph => paragraph.pieces.filter_map(run => stop_at(run)))
+    stops = @lines.flat_map(line => line.runs.filter_map(run => stop_at(run)))
     from = @passage else Span { start: 0, end: 0 }
     found = if is_forward {
       stops.first_where(it => it.start >= from.end)
@@ -102,15 +102,15 @@ pub view Reader(
   fn move_to(next: Span, extends: Bool) {
     selection.clear()
     pick(if extends { next.joined(@passage else next) } else { next })
-    runs = @paragraphs.flat_map(paragraph => paragraph.pieces.map(run => run.span))
-    if runs.last_where(it => it.overlaps(next)) is some(run) {
+    spans = @lines.flat_map(line => line.runs.map(run => run.span))
+    if spans.last_where(it => it.overlaps(next)) is some(run) {
       Window.scroll_into_view("{id}-{run.end}")
     }
   }
 
   fn follow_selection(container: HTMLElement) {
     document.on_selectionchange(_ => {
-      if selection.selected_in(container, @paragraphs) is some(span) { pick(span, by_drag: true) }
+      if selection.selected_in(container, @lines) is some(span) { pick(span, by_drag: true) }
     })
   }
 
@@ -139,9 +139,9 @@ pub view Reader(
           event.prevent_default()
         }
       >
-        for paragraph in @paragraphs key paragraph.span.start {
+        for line in @lines key line.span.start {
           <p dir="auto">
-            for run in paragraph.pieces key run.span.start {
+            for run in line.runs key run.span.start {
               <span
                 role="presentation"
                 id="{id}-{run.span.end}"
@@ -149,12 +149,12 @@ pub view Reader(
                 class.picked={is_highlighted(run)}
                 on.click={if not selection.exists() and stop_at(run) is some(span) { pick(span) }}
               >
-                if @cut is some(span) and pieces.is_cut(run, span) and @picked_from == text {
-                  for part in pieces.around(text, run, span) key part.span.start {
-                    <span class.picked={is_highlighted(part)}>piece(part)</span>
+                if @cut is some(span) and runs.is_cut(run, span) and @picked_from == text {
+                  for part in runs.around(text, run, span) key part.span.start {
+                    <span class.picked={is_highlighted(part)}>content(part)</span>
                   }
                 } else {
-                  piece(run)
+                  content(run)
                 }
               </span>
             }

@@ -1,17 +1,17 @@
 // Reads the browser's own selection as a span of the text that's drawn.
 import browser
-import ../rules/pieces { Paragraph }
+import ../rules/runs { Line }
 import ../rules/span { Span }
 
-// `container` has to hold one <p> for each of the paragraphs, with exactly its text.
-pub fn selected_in(container: HTMLElement, paragraphs: [Paragraph]) -> Span? {
+// `container` has to hold one <p> for each of the lines, with exactly its text.
+pub fn selected_in(container: HTMLElement, lines: [Line]) -> Span? {
   selection = try document.get_selection()
   if selection.is_collapsed or not container.contains(selection.anchor_node) { return none }
   range = selection.get_range_at(0)
   var found: Span? = none
   for i, element in container.query_selector_all("p") {
     if not range.intersects_node(element) { continue }
-    part = part_of(range, element, (try paragraphs.get(i)).span)
+    part = part_of(range, element, (try lines.get(i)).span)
     found = (found else part).joined(part)
   }
 
@@ -25,10 +25,10 @@ fn part_of(range: Range, element: Node, whole: Span) -> Span {
 }
 
 // The browser counts in UTF-16 units within a node, so this measures the text itself instead.
-fn bytes_before(paragraph: Node, node: Node, offset: Int) -> Size? {
-  if not paragraph.contains(node) { return none }
+fn bytes_before(element: Node, node: Node, offset: Int) -> Size? {
+  if not element.contains(node) { return none }
   before = Range()
-  before.set_start(paragraph, 0)
+  before.set_start(element, 0)
   before.set_end(node, offset)
   before.to_string().size
 }

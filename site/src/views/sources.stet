@@ -2,7 +2,7 @@
 import icons { Icon }
 import widgets/toasts
 import ../rules/markup
-import ../rules/pieces { Piece }
+import ../rules/runs { Run }
 import ../rules/story { Link, Provenance, Source }
 import ../state/attention
 import ../state/desk
@@ -105,7 +105,7 @@ view OpenSource(source: Source) {
     id="source"
     label="Text of the source"
     text={source.text}
-    marks={@links.map(link => link.span)}
+    annotations={@links.map(link => link.span)}
   >
     view heading() {
       <div class="heading">
@@ -127,7 +127,7 @@ view OpenSource(source: Source) {
       </div>
     }
 
-    view piece(run) { <Highlighted piece={run} links={@links}/> }
+    view content(run) { <Highlighted run={run} links={@links}/> }
 
     view buttons(span) {
       if attention.finding is some(finding) {
@@ -139,16 +139,16 @@ view OpenSource(source: Source) {
   </Reader>
 }
 
-view Highlighted(piece: Piece, links: [Link]) {
-  stances = links.filter(link => link.span.overlaps(piece.span)).map(link => link.stance)
+view Highlighted(run: Run, links: [Link]) {
+  stances = links.filter(link => link.span.overlaps(run.span)).map(link => link.stance)
 
   if stances.is_empty() {
-    <span class.sought={attention.sought is some(span) and span.overlaps(piece.span)}>
-      {piece.text}
+    <span class.sought={attention.sought is some(span) and span.overlaps(run.span)}>
+      {run.text}
     </span>
   } else {
     <mark class={if stances.has(:contradicts) { "tone-contradicts" } else { "tone-supports" }}>
-      {piece.text}
+      {run.text}
     </mark>
   }
 }
