@@ -1,15 +1,17 @@
 // Sets words aside as having nothing to check, and takes that back.
-import ./coverage { marks_of, state_of }
-import ./outline { Outline, Word }
+import ./coverage { annotations_of, state_of }
+import ./outline { Outline, ArticleWord }
 import ./span { Span }
 import ./story { Aside, Story, has_letter_or_digit }
 
 pub type Outcome = done | needs_reason | outdated
 
 // The words that setting a selection aside would change.
-fn unchecked_in(story: Story, outline: Outline, selection: Span) -> List<Word> {
-  marks = marks_of(story)
-  outline.words.filter(word => selection.covers(word.span) and state_of(marks, word) == :unchecked)
+fn unchecked_in(story: Story, outline: Outline, selection: Span) -> List<ArticleWord> {
+  annotations = annotations_of(story)
+  outline.words.filter(
+    word => selection.covers(word.span) and state_of(annotations, word) == :unchecked
+  )
 }
 
 // `outline` is of the text that the selection was made in, which another tab may have replaced.
@@ -21,17 +23,17 @@ pub fn set_aside(edit story: Story, outline: Outline, selection: Span, reason: S
   spec has_risk = any word in outline.words {
     word.is_risky
       and selection.covers(word.span)
-      and state_of(marks_of(old story), word) == :unchecked
+      and state_of(annotations_of(old story), word) == :unchecked
   }
 
   claim (result == :needs_reason)
     == (result != :outdated and has_risk and not has_letter_or_digit(reason))
   claim result != :done or every word in outline.words {
-    was = state_of(marks_of(old story), word)
+    was = state_of(annotations_of(old story), word)
     if selection.covers(word.span) and was == :unchecked {
-      state_of(marks_of(story), word) is :set_aside(given) and given == reason
+      state_of(annotations_of(story), word) is :set_aside(given) and given == reason
     } else {
-      state_of(marks_of(story), word) == was
+      state_of(annotations_of(story), word) == was
     }
   }
 

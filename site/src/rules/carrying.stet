@@ -1,6 +1,6 @@
 // Carries what's set aside over to a new draft, a sentence at a time.
-import ./coverage { Marks, Stretch }
-import ./outline { Outline, Word }
+import ./coverage { Annotations, Stretch }
+import ./outline { Outline, ArticleWord }
 import ./prose
 import ./span { Span }
 import ./story { Aside, Story }
@@ -25,7 +25,7 @@ pub fn asides_in(text: Str, before: Story) -> List<Aside> {
   if before.asides.is_empty() { return [] }
   (earlier, later) = (copies_in(before.text), copies_in(text))
   (old_words, new_words) = (Outline(before.text).words, Outline(text).words)
-  marks = coverage.marks_of(before)
+  annotations = coverage.annotations_of(before)
   var kept = List<Aside>()
   for wording, copies in later {
     invariant every aside in kept { is_in_unchanged_sentence(aside.span, text, before.text) }
@@ -35,7 +35,9 @@ pub fn asides_in(text: Str, before: Story) -> List<Aside> {
     // If a copy has come or gone, there's no telling which.
     if originals.size != copies.size { continue }
     for i, sentence in copies {
-      kept.append(in_sentence(marks, within(originals[i], old_words), within(sentence, new_words)))
+      kept.append(
+        in_sentence(annotations, within(originals[i], old_words), within(sentence, new_words))
+      )
     }
   }
 
@@ -67,7 +69,7 @@ fn copies_in(text: Str) -> Map<Wording, List<Span>> {
   found
 }
 
-fn within(sentence: Span, all: [Word]) -> [Word] {
+fn within(sentence: Span, all: [ArticleWord]) -> [ArticleWord] {
   claim every word in result { sentence.covers(word.span) }
 
   from = all.partition_point(word => word.span.start < sentence.start)
@@ -77,7 +79,11 @@ fn within(sentence: Span, all: [Word]) -> [Word] {
 
 // This goes by each word's state, so that a word that was underlined, or was risky and had no
 // reason, isn't set aside by what lay under it.
-fn in_sentence(before: Marks, old_words: [Word], new_words: [Word]) -> List<Aside> {
+fn in_sentence(
+  before: Annotations,
+  old_words: [ArticleWord],
+  new_words: [ArticleWord],
+) -> List<Aside> {
   claim every aside in result {
     (any word in new_words { word.span.start == aside.span.start })
       and any word in new_words { word.span.end == aside.span.end }

@@ -1,5 +1,5 @@
 // Says which of the article's words are underlined, set aside or unchecked.
-import ./outline { Outline, Quoted, Word }
+import ./outline { Outline, MarkPair, ArticleWord }
 import ./span { Span }
 import ./story { Aside, Story, has_letter_or_digit }
 
@@ -9,33 +9,38 @@ pub type State = underlined | set_aside(reason: Text) | unchecked
 pub data Stretch { span: Span, sentence: Int, is_risky: Bool, state: State }
 
 // All of the markup that the states depend on, so that typing a note doesn't work them out again.
-pub data Marks { underlines: List<Span>, asides: List<Aside> }
+pub data Annotations { underlines: List<Span>, asides: List<Aside> }
 
-pub fn marks_of(story: Story) -> Marks {
-  Marks { underlines: story.facts.map(fact => fact.span), asides: story.asides }
+pub fn annotations_of(story: Story) -> Annotations {
+  Annotations { underlines: story.facts.map(fact => fact.span), asides: story.asides }
 }
 
-pub fn state_of(marks: Marks, word: Word) -> State {
-  if marks.underlines.any(it => it.overlaps(word.span)) { return :underlined }
-  aside = marks.asides.first_where(
+pub fn state_of(annotations: Annotations, word: ArticleWord) -> State {
+  if annotations.underlines.any(it => it.overlaps(word.span)) { return :underlined }
+  aside = annotations.asides.first_where(
     it => it.span.covers(word.span) and (not word.is_risky or has_letter_or_digit(it.reason))
   ) else return :unchecked
   :set_aside(aside.reason)
 }
 
 // The longest stretches, in the article's order. Those that are unchecked are its passages.
-pub fn stretches(marks: Marks, outline: Outline) -> List<Stretch> {
+pub fn stretches(annotations: Annotations, outline: Outline) -> List<Stretch> {
   claim result.any(it => it.state == :unchecked)
-    == any word in outline.words { state_of(marks, word) == :unchecked }
+    == any word in outline.words { state_of(annotations, word) == :unchecked }
 
-  signs = outline.signs.filter(sign => not marks.underlines.any(it => it.overlaps(sign)))
-  merged(outline.words.map(word => stretch_of(word, state_of(marks, word)))).map(it => Stretch {
-    ..it,
-    span: with_marks(with_signs(it.span, signs), outline.quotations, marks.underlines),
-  })
+  signs = outline.signs.filter(sign => not annotations.underlines.any(it => it.overlaps(sign)))
+  merged(outline.words.map(word => stretch_of(word, state_of(annotations, word))))
+    .map(it => Stretch {
+      ..it,
+      span: widened_to_marks(
+        widened_to_signs(it.span, signs),
+        outline.mark_pairs,
+        annotations.underlines,
+      ),
+    })
 }
 
-pub fn stretch_of(word: Word, state: State) -> Stretch {
+pub fn stretch_of(word: ArticleWord, state: State) -> Stretch {
   Stretch { span: word.span, sentence: word.sentence, is_risky: word.is_risky, state }
 }
 
@@ -65,7 +70,7 @@ pub fn merged(parts: [Stretch]) -> List<Stretch> {
 }
 
 // Takes in the signs that touch either end, so that "rose 40%" isn't quoted as "rose 40".
-fn with_signs(span: Span, signs: [Span]) -> Span {
+fn widened_to_signs(span: Span, signs: [Span]) -> Span {
   var wide = span
   for sign in signs {
     if sign.start == wide.end { wide = wide.joined(sign) }
@@ -79,12 +84,12 @@ fn with_signs(span: Span, signs: [Span]) -> Span {
 }
 
 // Takes in both marks of each quotation whose words are all in the span, unless one is underlined.
-fn with_marks(span: Span, quotations: [Quoted], underlines: [Span]) -> Span {
+fn widened_to_marks(span: Span, pairs: [MarkPair], underlines: [Span]) -> Span {
   var wide = span
-  for quoted in quotations[quotations.partition_point(it => it.words.start < span.start)..] {
-    if quoted.words.start >= span.end { break }
-    if span.covers(quoted.words) and not underlines.any(it => it.overlaps(quoted.marks)) {
-      wide = wide.joined(quoted.marks)
+  for pair in pairs[pairs.partition_point(it => it.words.start < span.start)..] {
+    if pair.words.start >= span.end { break }
+    if span.covers(pair.words) and not underlines.any(it => it.overlaps(pair.marks)) {
+      wide = wide.joined(pair.marks)
     }
   }
 
@@ -93,10 +98,12 @@ fn with_marks(span: Span, quotations: [Quoted], underlines: [Span]) -> Span {
 
 // The words of a selection that can't be set aside without a reason. Those that follow each other
 // in one sentence, and in one quotation or none, make one stretch.
-pub fn needing_reason(marks: Marks, outline: Outline, selection: Span) -> List<Span> {
-  var found = List<Span>(), previous: Word? = none
+pub fn needing_reason(annotations: Annotations, outline: Outline, selection: Span) -> List<Span> {
+  var found = List<Span>(), previous: ArticleWord? = none
   for word in outline.words {
-    if not (word.is_risky and selection.covers(word.span) and state_of(marks, word) == :unchecked) {
+    if not (word.is_risky
+        and selection.covers(word.span)
+        and state_of(annotations, word) == :unchecked) {
       previous = none
       continue
     }
@@ -110,11 +117,11 @@ pub fn needing_reason(marks: Marks, outline: Outline, selection: Span) -> List<S
     previous = word
   }
 
-  found.map(span => with_signs(span, outline.signs))
+  found.map(span => widened_to_signs(span, outline.signs))
 }
 
 // Those with a risky word come first, and each group is in the article's order.
-pub fn passages(all: [Stretch]) -> List<Stretch> {
+pub fn unchecked_passages(all: [Stretch]) -> List<Stretch> {
   claim result.is_empty() == not all.any(it => it.state == :unchecked)
 
   unchecked = all.filter(it => it.state == :unchecked)

@@ -79,7 +79,7 @@ const bits: List<Text> = [
 // Drawing the article depends on this.
 test "whatever the marks, the stretches are in order and share nothing" (chosen: List<Bit>) {
   story = Story("Story", chosen.map(bit => bits[bit]).join(""))
-  all = stretches(marks_of(story), Outline(story.text))
+  all = stretches(annotations_of(story), Outline(story.text))
   for i, stretch in all {
     expect stretch.span.fits(story.text) and (i == 0 or all[i - 1].span.end <= stretch.span.start)
   }
@@ -93,8 +93,8 @@ test "a risky word that was saved with no reason is unchecked" {
 }
 
 fn risky_in(article: Str, selected: Str, underlined: [Str] = []) -> List<Text> {
-  marks = marks_of(story_of(article, underlined, "Yes."))
-  needing_reason(marks, Outline(article), place_of(selected, article))
+  annotations = annotations_of(story_of(article, underlined, "Yes."))
+  needing_reason(annotations, Outline(article), place_of(selected, article))
     .map(it => it.of_text(article))
 }
 
@@ -112,7 +112,7 @@ test "the parts of a run add up to it" (text: Text, from: u8, size: u8) {
   var story = Story("Story", "{text} a+b $1. {text}")
   if words.spans(story.text).get(from % 4) is some(word) { story.asides = [Aside { span: word }] }
   run = Span { start: 0, end: size }.shifted(from % 8)
-  parts = cut(stretches(marks_of(story), Outline(story.text)), run)
+  parts = cut(stretches(annotations_of(story), Outline(story.text)), run)
   for i, part in parts {
     expect part.span.start == (if i == 0 { run.start } else { parts[i - 1].span.end })
   }
@@ -306,7 +306,7 @@ test "whatever a checker does, each word is in the model's state" (
   var story = Story("Story", model.text)
   for step in [Step.set_aside(0, 12, first)] + steps {
     take_step(edit story, edit model, edit draft, step)
-    expect Outline(story.text).words.map(word => reason_in(state_of(marks_of(story), word)))
+    expect Outline(story.text).words.map(word => reason_in(state_of(annotations_of(story), word)))
       == model.words.map(word => word.reason)
     expect passages_of(story) == model_passages(story, model)
     expect story_file.decode(story_file.encode(story)) == story

@@ -74,7 +74,7 @@ pub fn finished_story() -> Story {
 
 // Each stretch that's set aside, with its reason.
 pub fn asides_of(story: Story) -> List<Text> {
-  coverage.stretches(coverage.marks_of(story), Outline(story.text))
+  coverage.stretches(coverage.annotations_of(story), Outline(story.text))
     .filter_map(it => match it.state {
       :set_aside(reason) => "{it.span.of_text(story.text)} ({reason})"
       else => none
@@ -83,8 +83,9 @@ pub fn asides_of(story: Story) -> List<Text> {
 
 // The passages as the overview lists them, with a star on each that's risky.
 pub fn passages_of(story: Story) -> List<Text> {
-  coverage.passages(coverage.stretches(coverage.marks_of(story), Outline(story.text)))
-    .map(it => "{it.span.of_text(story.text)}{if it.is_risky { "*" } else { "" }}")
+  coverage.unchecked_passages(
+    coverage.stretches(coverage.annotations_of(story), Outline(story.text))
+  ).map(it => "{it.span.of_text(story.text)}{if it.is_risky { "*" } else { "" }}")
 }
 
 // The example with a last paragraph, whose sentences are claims 8, 9 and 10.

@@ -14,19 +14,20 @@ const common_words = Set.of(words.keys("""
 // A sentence with more lines than this is taken for a table.
 const most_lines = 15
 
-// If it's a row of a table, `has_next_row` says that the next passage is the row below.
-pub data Passage { source: SourceId, span: Span, text: Text, keys: List<Text>, has_next_row: Bool }
+// A passage of a source that can be offered. If it's a row of a table, `has_next_row` says that the
+// next lead is the row below.
+pub data Lead { source: SourceId, span: Span, text: Text, keys: List<Text>, has_next_row: Bool }
 
 // Every sentence of every source, and each row of its tables.
-pub fn passages(sources: [Source]) -> List<Passage> {
-  var found = List<Passage>()
+pub fn in_sources(sources: [Source]) -> List<Lead> {
+  var found = List<Lead>()
   for source in sources {
     for sentence in prose.verdict_sentences(source.text) {
       lines = prose.lines(sentence.of_text(source.text)).map(it => it.shifted(sentence.start))
       parts: List<Span> = if lines.size > most_lines { lines } else { [sentence] }
       for i, span in parts {
         text = span.of_text(source.text)
-        found.push(Passage {
+        found.push(Lead {
           source: source.id,
           span,
           text,
@@ -55,27 +56,27 @@ fn keys_to_find(text: Str) -> List<Text> {
 
 // The passages that have each of the typed words, or a longer word that begins with it. A table may
 // really be prose with no stops, so two rows that only have them together are offered together.
-pub fn search(all: [Passage], typed: Str) -> List<Passage> {
+pub fn search(all: [Lead], typed: Str) -> List<Lead> {
   wanted = words.keys(typed)
-  var found = List<Passage>()
-  for i, passage in all {
-    missing = wanted.filter(start => not passage.has(start))
+  var found = List<Lead>()
+  for i, lead in all {
+    missing = wanted.filter(start => not lead.has(start))
     if missing.is_empty() {
-      found.push(passage)
-    } else if passage.has_next_row
+      found.push(lead)
+    } else if lead.has_next_row
         and missing.all(start => all[i + 1].has(start))
         and not wanted.all(start => all[i + 1].has(start)) {
-      found.push(passage.joined(all[i + 1]))
+      found.push(lead.joined(all[i + 1]))
     }
   }
 
   found
 }
 
-fn Passage.has(self, start: Str) -> Bool { @keys.any(key => key.starts_with(start)) }
+fn Lead.has(self, start: Str) -> Bool { @keys.any(key => key.starts_with(start)) }
 
-fn Passage.joined(self, next: Passage) -> Passage {
-  Passage {
+fn Lead.joined(self, next: Lead) -> Lead {
+  Lead {
     ..next,
     span: @span.joined(next.span),
     text: "{@text}\n{next.text}",
@@ -85,22 +86,22 @@ fn Passage.joined(self, next: Passage) -> Passage {
 
 // The passages that aren't linked yet and share words with a claim, the likeliest first. A word
 // counts for more if few passages have it.
-pub fn likely(all: [Passage], wording: Str, links: [Link]) -> List<Passage> {
+pub fn likely(all: [Lead], wording: Str, links: [Link]) -> List<Lead> {
   var weights = Map<Text, Int>()
   for key in words.keys(wording).filter(it => not common_words.has(it)) {
-    weights[key] = 10_000 / (10 + all.count(passage => passage.keys.has(key)))
+    weights[key] = 10_000 / (10 + all.count(lead => lead.keys.has(key)))
   }
 
   least_shared = weights.size.clamp(1, 2)
   found = all.filter(
-    passage => weights.count((key, _) => passage.keys.has(key)) >= least_shared
-      and not is_linked(passage, links)
+    lead => weights.count((key, _) => lead.keys.has(key)) >= least_shared
+      and not is_linked(lead, links)
   )
   found.sorted_by(
-    passage => -weights.map((key, weight) => if passage.keys.has(key) { weight } else { 0 }).sum()
+    lead => -weights.map((key, weight) => if lead.keys.has(key) { weight } else { 0 }).sum()
   )
 }
 
-fn is_linked(passage: Passage, links: [Link]) -> Bool {
-  links.any(link => link.source == passage.source and link.span.overlaps(passage.span))
+fn is_linked(lead: Lead, links: [Link]) -> Bool {
+  links.any(link => link.source == lead.source and link.span.overlaps(lead.span))
 }

@@ -1,12 +1,12 @@
 import ./helpers { Spacing }
 
-fn passages_in(text: Str) -> List<Passage> {
-  passages([Source { id: SourceId(1), name: "Records", kind: :document, text }])
+fn leads_in(text: Str) -> List<Lead> {
+  in_sources([Source { id: SourceId(1), name: "Records", kind: :document, text }])
 }
 
 // Each passage that's found, as its link would have it.
 fn found_in(text: Str, typed: Str) -> List<Text> {
-  search(passages_in(text), typed).map(it => it.span.of_text(text))
+  search(leads_in(text), typed).map(it => it.span.of_text(text))
 }
 
 // No word begins another.
@@ -36,7 +36,7 @@ test "wherever its lines break, any run of a sentence's words finds all of it" (
       for to in from + 1..=sentence.size {
         typed = sentence[from..to].join(" ")
         expect found_in(text, typed) == [wholes[i]]
-        expect likely(passages_in(text), typed, []).map(it => it.text) == [wholes[i]]
+        expect likely(leads_in(text), typed, []).map(it => it.text) == [wholes[i]]
       }
     }
   }

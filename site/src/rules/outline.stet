@@ -7,20 +7,20 @@ import ./span { Span }
 import ./story { has_letter_or_digit }
 import ./words
 
-// `sentence` counts the sentences before the word's own, and `piece` the quoted pieces, if it's in
-// one.
-pub data Word { span: Span, sentence: Int, piece: Size?, is_risky: Bool }
+// A word that has a letter or digit. `sentence` counts the sentences before the word's own, and
+// `piece` the quoted pieces, if it's in one.
+pub data ArticleWord { span: Span, sentence: Int, piece: Size?, is_risky: Bool }
 
-// A quotation from its first word to its last, and from its opening mark to its closing one.
-pub data Quoted { words: Span, marks: Span }
+// A quoted piece from its first word to its last, and from its opening mark to its closing one.
+pub data MarkPair { words: Span, marks: Span }
 
 pub type Outline {
   pub readonly text: Text,
-  pub readonly words: List<Word>,
+  pub readonly words: List<ArticleWord>,
   // The words that have no letter or digit, such as $ and %.
   pub readonly signs: List<Span>,
   // In the order that they open.
-  pub readonly quotations: List<Quoted>,
+  pub readonly mark_pairs: List<MarkPair>,
 }
   claim are_words_among(words.spans(@text), @text, @words)
 
@@ -28,7 +28,7 @@ pub fn Outline.new(text: Str) -> Outline {
   claim result.text == text
 
   (sentences, quoted) = (prose.verdict_sentences(text), quote_marks.quoted_spans(text))
-  var found = List<Word>(), signs = List<Span>()
+  var found = List<ArticleWord>(), signs = List<Span>()
   all = words.spans(text)
   for at, span in all {
     invariant are_words_among(all[..at], text, found)
@@ -36,7 +36,7 @@ pub fn Outline.new(text: Str) -> Outline {
     spelling = span.of_text(text)
     if has_letter_or_digit(spelling) {
       piece = quoted.find_where(it => it.overlaps(span))
-      found.push(Word {
+      found.push(ArticleWord {
         span,
         sentence: sentences.partition_point(it => it.end <= span.start),
         piece,
@@ -47,18 +47,19 @@ pub fn Outline.new(text: Str) -> Outline {
     }
   }
 
-  quotations = quote_marks.with_marks(text, quoted).filter_map(marks => quoted_in(marks, found))
-  Outline { text, words: found, signs, quotations }
+  mark_pairs =
+    quote_marks.from_mark_to_mark(text, quoted).filter_map(marks => mark_pair_at(marks, found))
+  Outline { text, words: found, signs, mark_pairs }
 }
 
-fn quoted_in(marks: Span, all: [Word]) -> Quoted? {
+fn mark_pair_at(marks: Span, all: [ArticleWord]) -> MarkPair? {
   rest = all[all.partition_point(it => it.span.start < marks.start)..]
   inside = rest[..rest.partition_point(it => it.span.end <= marks.end)]
-  Quoted { words: (try inside.first()).span.joined((try inside.last()).span), marks }
+  MarkPair { words: (try inside.first()).span.joined((try inside.last()).span), marks }
 }
 
 // These are just the words that have a letter or digit, and each is risky or not as it should be.
-pub spec fn are_words_among(all: [Span], text: Str, found: [Word]) -> Bool {
+pub spec fn are_words_among(all: [Span], text: Str, found: [ArticleWord]) -> Bool {
   (every span in all {
     if has_letter_or_digit(span.of_text(text)) {
       any word in found { word.span == span }

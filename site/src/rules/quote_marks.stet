@@ -17,12 +17,12 @@ const clipped_words: List<Text> = ["bros.", "lil", "mo", "o", "ol", "po", "th", 
 
 // What's between each pair of marks. A quotation inside another is just part of the outer one.
 pub fn quoted_spans(text: Str) -> List<Span> {
-  claim every block in passages(text) {
+  claim every block in joined_blocks(text) {
     misses_no_opening(result, block.of_text(text), block.start)
   }
 
   claim every span in result {
-    any block in passages(text) {
+    any block in joined_blocks(text) {
       may_end_at(
         words.characters(block.of_text(text)),
         block.end - block.start,
@@ -31,7 +31,7 @@ pub fn quoted_spans(text: Str) -> List<Span> {
     }
   }
 
-  all = passages(text)
+  all = joined_blocks(text)
   var found = List<Span>()
   for at, block in all {
     invariant every done in all[..at] { misses_no_opening(found, done.of_text(text), done.start) }
@@ -81,7 +81,7 @@ pub spec fn is_closing_mark(mark: Character) -> Bool {
 
 // Those of the quoted pieces that have a mark at each end, with their marks. So are any just inside
 // them, and all are in the order that they open.
-pub fn with_marks(text: Str, quoted: [Span]) -> List<Span> {
+pub fn from_mark_to_mark(text: Str, quoted: [Span]) -> List<Span> {
   inner = quoted.flat_map(piece => {
     part = piece.of_text(text)
     marked_pairs(part, quoted_spans(part)).map(it => it.shifted(piece.start))
@@ -241,9 +241,9 @@ fn starts_in_lowercase(text: Str) -> Bool {
 }
 
 // A page break can put a blank line in mid-quotation, so the blocks that one runs over are joined.
-fn passages(text: Str) -> List<Span> {
+fn joined_blocks(text: Str) -> List<Span> {
   claim every block in prose.blocks(text) {
-    any passage in result { passage.covers(block) }
+    any joined in result { joined.covers(block) }
   }
 
   characters = words.characters(text)

@@ -126,21 +126,23 @@ fn reach(underline: Span, quoted: [Quotation]) -> Span {
   spec marked = quoted
     .filter(it => it.has_word_under(underline))
     .flat_map(it => it.pieces)
-    .map(piece => with_marks(piece))
+    .map(piece => with_a_byte_of_each_mark(piece))
   claim result.covers(underline) and every piece in marked { result.covers(piece) }
   claim result.start == underline.start or any piece in marked { piece.start == result.start }
   claim result.end == underline.end or any piece in marked { piece.end == result.end }
 
   var span = underline
   for piece in quoted.filter(it => it.has_word_under(underline)).flat_map(it => it.pieces) {
-    span = span.joined(with_marks(piece))
+    span = span.joined(with_a_byte_of_each_mark(piece))
   }
 
   span
 }
 
 // A byte of each mark is enough to overlap the sentence that it's in.
-fn with_marks(piece: Span) -> Span { Span { start: max(piece.start - 1, 0), end: piece.end + 1 } }
+fn with_a_byte_of_each_mark(piece: Span) -> Span {
+  Span { start: max(piece.start - 1, 0), end: piece.end + 1 }
+}
 
 pub spec fn has_same_record(was: Fact, fact: Fact) -> Bool {
   identical(fact, Fact { ..was, span: fact.span, earlier_wording: fact.earlier_wording })

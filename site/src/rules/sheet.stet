@@ -7,7 +7,7 @@ import ./quote_marks { Quotation }
 import ./span { Span }
 import ./status
 import ./story { Link, Story }
-import ./verdict { Finding, Quote, Verdict }
+import ./verdict { Finding, QuoteResult, Verdict }
 import ./wording
 
 pub data Entry { key number: Int, verdict: Verdict, wording: Text, remarks: List<Text>, note: Text }
@@ -83,7 +83,7 @@ fn mention(quoted: Str, among: Int) -> Text {
   if among > 1 { "quotation “{quoted}”" } else { "quotation" }
 }
 
-fn on_quote(story: Story, finding: Finding, quote: Quote) -> Text {
+fn on_quote(story: Story, finding: Finding, quote: QuoteResult) -> Text {
   compared =
     comparison.nearest(story, finding.fact, quote.text) else return "Where was “{quote.text}” said?"
   name = story.name_of(compared.source)
@@ -120,7 +120,7 @@ pub fn sections(text: Str, all: [Stretch]) -> List<Section> {
 }
 
 fn on_passages(text: Str, all: [Stretch]) -> List<Text> {
-  passages = coverage.passages(all)
+  passages = coverage.unchecked_passages(all)
   var lines = passages.filter(it => it.is_risky).map(it => in_marks(it.span.of_text(text)))
   others = passages.size - lines.size
   if others > 0 {
@@ -164,7 +164,7 @@ pub fn as_text(story: Story) -> Text {
 
   for section in sections(
     story.text,
-    coverage.stretches(coverage.marks_of(story), Outline(story.text)),
+    coverage.stretches(coverage.annotations_of(story), Outline(story.text)),
   ) {
     text.add("\n{section.heading}\n")
     for line in section.lines { text.add("- {line}\n") }

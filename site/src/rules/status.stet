@@ -31,15 +31,15 @@ pub fn of_story(story: Story) -> Status {
     every fact in story.facts { not fact.links.any(link => link.is_unanswered()) }
   }
 
-  (marks, outlined) = (coverage.marks_of(story), Outline(story.text))
+  (annotations, outlined) = (coverage.annotations_of(story), Outline(story.text))
   prove every word in outlined.words {
-    (coverage.state_of(marks, word) != :unchecked)
+    (coverage.state_of(annotations, word) != :unchecked)
       == is_accounted_for(story, word.span, word.is_risky)
   }
 
   prove has_no_unchecked_word
     == every word in outlined.words { is_accounted_for(story, word.span, word.is_risky) }
-  Status(verdict.findings(story), coverage.stretches(marks, outlined))
+  Status(verdict.findings(story), coverage.stretches(annotations, outlined))
 }
 
 // The word is underlined or set aside, and if it's set aside and risky, there's a reason.

@@ -15,14 +15,15 @@ pub table Verdict | label: Str {
   cleared         | "Cleared"
 }
 
-pub data Quote { text: Text, passes: Bool }
+// Words that were compared as a quotation, and whether an excerpt bears them out.
+pub data QuoteResult { text: Text, passes: Bool }
 
 pub type Finding {
   pub readonly fact: Fact,
   // Its place in the article, counting from one.
   pub readonly number: Int,
   pub readonly origins: List<SourceId>,
-  pub readonly quotes: List<Quote>,
+  pub readonly quotes: List<QuoteResult>,
   // Whether the checker's choice left some of a quotation's words out of the comparison.
   pub readonly is_partial: Bool,
   pub readonly verdict: Verdict,
@@ -138,10 +139,13 @@ fn judge(
   claim compares_each_quote(story, result)
 
   ends = origins_of(story, fact)
-  var quotes = List<Quote>()
+  var quotes = List<QuoteResult>()
   for text in to_compare(story.text, quoted, fact) {
     phrases = book.look_up(text)
-    quotes.push(Quote { text, passes: fact.links.any(link => bears_out(story, link, phrases)) })
+    quotes.push(QuoteResult {
+      text,
+      passes: fact.links.any(link => bears_out(story, link, phrases)),
+    })
   }
 
   verdict = verdict_for(

@@ -69,14 +69,14 @@ test "an underline that leaves out the marks is still a quotation" {
   var story = Story("", "He said \"it was safe\" twice.")
   _ = markup.underline(edit story, Span { start: 12, end: 20 })
   _ = cite(edit story, "it was unsafe")
-  expect findings(story)[0].quotes == [Quote { text: "it was safe", passes: false }]
-  expect chosen(story, :quoted_words).quotes == [Quote { text: "was safe", passes: false }]
+  expect findings(story)[0].quotes == [QuoteResult { text: "it was safe", passes: false }]
+  expect chosen(story, :quoted_words).quotes == [QuoteResult { text: "was safe", passes: false }]
 }
 
 test "a word can't hide behind the attribution in the middle of a quotation" {
   var story = story_claiming("“I did,” he said, “take it.”")
   _ = cite(edit story, "I did not take it.")
-  expect findings(story)[0].quotes == [Quote { text: "I did, take it.", passes: false }]
+  expect findings(story)[0].quotes == [QuoteResult { text: "I did, take it.", passes: false }]
 }
 
 test "an editor's words in brackets have to be in the excerpt" {
@@ -401,7 +401,7 @@ test "the checker can compare words that have no marks" {
   expect verdict_of(story) == :cleared and chosen(story, :quoted_words).quotes == []
   finding = chosen(story, :all_words)
   expect finding.verdict == :misquoted and not finding.is_partial
-  expect finding.quotes == [Quote { text: article, passes: false }]
+  expect finding.quotes == [QuoteResult { text: article, passes: false }]
 }
 
 test "each choice compares its own words, and is partial just when quoted ones are left out" (

@@ -30,8 +30,8 @@ pub live story = @saved.value
 pub live findings = verdict.findings(@story)
 live text = @story.text
 pub live outline = Outline(@text)
-live marks = coverage.marks_of(@story)
-pub live stretches = coverage.stretches(@marks, @outline)
+live annotations = coverage.annotations_of(@story)
+pub live stretches = coverage.stretches(@annotations, @outline)
 pub live status = Status(@findings, @stretches)
 pub live is_untouched_example = @story == example.harbor_story()
 pub live is_unreadable = @saved.is_unreadable

@@ -1,5 +1,5 @@
 // Search results, or else the passages that look as if they bear on the open claim.
-import ../rules/leads { Passage }
+import ../rules/leads { Lead }
 import ../rules/story { Fact }
 import ../state/attention
 import ../state/desk
@@ -10,10 +10,10 @@ const most_suggestions = 3
 
 // These are separate so that the sources are only read again when one of them changes.
 live sources = desk.story.sources
-live passages = leads.passages(@sources)
+live all_leads = leads.in_sources(@sources)
 
 pub view SearchResults(typed: Str) {
-  live found = leads.search(@passages, typed)
+  live found = leads.search(@all_leads, typed)
 
   <h3 class="eyebrow" role="status">
     if @found.size > most_results { "The first {most_results} of " }
@@ -25,7 +25,7 @@ pub view SearchResults(typed: Str) {
 pub view Suggestions(fact: Fact) {
   live wording = fact.span.of_text(desk.story.text)
   live links = fact.links
-  live found = leads.likely(@passages, @wording, @links)
+  live found = leads.likely(@all_leads, @wording, @links)
 
   if not @found.is_empty() {
     <h3 class="eyebrow">"Worth a look for this claim"</h3>
@@ -33,18 +33,18 @@ pub view Suggestions(fact: Fact) {
   }
 }
 
-view Leads(found: [Passage]) {
-  for passage in found key (passage.source, passage.span.start) {
+view Leads(found: [Lead]) {
+  for lead in found key (lead.source, lead.span.start) {
     <article class="slip lead">
       <div>
-        <button class="link" on.click={attention.show_passage(passage.source, passage.span)}>
-          {desk.story.name_of(passage.source)}
+        <button class="link" on.click={attention.show_passage(lead.source, lead.span)}>
+          {desk.story.name_of(lead.source)}
         </button>
       </div>
-      <blockquote>{passage.text}</blockquote>
+      <blockquote>{lead.text}</blockquote>
       if attention.finding is some(finding) {
         <div class="row">
-          <LinkButtons finding={finding} source={passage.source} span={passage.span}/>
+          <LinkButtons finding={finding} source={lead.source} span={lead.span}/>
         </div>
       }
     </article>

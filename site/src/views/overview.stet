@@ -49,7 +49,7 @@ pub view Overview() {
 }
 
 view Passages() {
-  live passages = coverage.passages(desk.stretches)
+  live passages = coverage.unchecked_passages(desk.stretches)
 
   fn choose(span: Span) {
     attention.select_passage(span)

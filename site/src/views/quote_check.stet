@@ -2,7 +2,7 @@
 import ../rules/comparison { Comparison }
 import ../rules/markup
 import ../rules/story { Fact, Scope }
-import ../rules/verdict { Finding, Quote }
+import ../rules/verdict { Finding, QuoteResult }
 import ../rules/wording
 import ../state/attention
 import ../state/desk
@@ -42,7 +42,7 @@ view ScopeChoice(finding: Finding, ...select) {
   </label>
 }
 
-view QuoteCheck(fact: Fact, quote: Quote) {
+view QuoteCheck(fact: Fact, quote: QuoteResult) {
   <section class="slip quote-check">
     if quote.passes {
       <h3 class="tone-cleared">"The quotation matches"</h3>

@@ -12,7 +12,8 @@ pub view ReasonForm(selection: Selection, on.close) {
   var problem = ""
 
   live outline = Outline(selection.text)
-  live risky = coverage.needing_reason(coverage.marks_of(desk.story), @outline, selection.span)
+  live risky =
+    coverage.needing_reason(coverage.annotations_of(desk.story), @outline, selection.span)
 
   fn save() {
     (seen, span, given) = (@outline, selection.span, prose.tidied(@reason))
