@@ -3,7 +3,6 @@ import ./helpers {
   asides_of, finished_story, mill, mill_story, passages_of, place_of, put_aside, verdicts,
 }
 import ./markup
-import ./revision
 import ./verdict
 
 test "a risky word is only set aside with a reason that has a letter or digit" {
@@ -54,10 +53,10 @@ test "words that lose an underline are unchecked, though they were set aside bef
 
 test "the words that a redrawn underline leaves are unchecked" {
   var story = finished_story()
-  revision.redraw(edit story, story.facts[1].id, place_of("40 people", mill))
+  markup.redraw(edit story, story.facts[1].id, place_of("40 people", mill))
   expect verdicts(story) == [:cleared, :reworded] and passages_of(story) == ["It employed"]
-  revision.redraw(edit story, story.facts[0].id, place_of("2009, and it", mill))
-  revision.redraw(edit story, story.facts[0].id, place_of("2009", mill))
+  markup.redraw(edit story, story.facts[0].id, place_of("2009, and it", mill))
+  markup.redraw(edit story, story.facts[0].id, place_of("2009", mill))
   expect passages_of(story) == ["The mill closed in", "and it", "It employed"]
 }
 

@@ -249,7 +249,7 @@ fn take_step(edit story: Story, edit model: Model, edit draft: Draft, step: Step
     :underline(from, more) => _ = markup.underline(edit story, model.selection(from, more))
     :remove(at) => if story.facts.get(at)?.id is some(id) { markup.remove_fact(edit story, id) }
     :redraw(at, from, more) => if story.facts.get(at)?.id is some(id) {
-      revision.redraw(edit story, id, model.selection(from, more))
+      markup.redraw(edit story, id, model.selection(from, more))
     }
     :insert(at, line) => draft.lines.insert(min(at, count), line)
     :cut(at) => if count > 1 { _ = draft.lines.remove(at % count) }

@@ -138,3 +138,22 @@ pub table Spacing | text: Str {
   line_break      | "\n"
   padded_break    | " \n  "
 }
+
+pub const disputed: List<Text> = [
+  "Yesterday three trustees quietly resigned.",
+  "Every mill lost forty workers.",
+  "Nobody asked why Tom left.",
+  "Rain flooded both café cellars.",
+]
+
+// Each sentence is a claim with an unanswered contradiction.
+pub fn disputed_story() -> Story {
+  var story = Story("", disputed.join(" "))
+  denial = markup.add_source(edit story, "Denial", :notes, "Not so")
+  for sentence in disputed {
+    fact = markup.underline(edit story, place_of(sentence, story.text)) else panic("it fits")
+    _ = markup.link(edit story, fact, denial, Span { start: 0, end: 6 }, :contradicts)
+  }
+
+  story
+}

@@ -5,6 +5,7 @@ import ./origins { SourceId }
 import ./span { Span }
 import ./story {
   Fact, FactId, Link, LinkId, Provenance, Scope, Source, SourceKind, Stance, Story, are_apart,
+  has_same_record,
 }
 
 // Each unanswered contradiction still stands against its claim, unless it's the one that's named.
@@ -60,6 +61,56 @@ pub fn underline(edit story: Story, span: Span) -> FactId? {
   story.facts.push(Fact { id, span })
   story.facts.sort_by(fact => fact.span.start)
   id
+}
+
+// Moves an underline's ends. It keeps its excerpts, but they were linked to other words. The words
+// that it leaves become unchecked.
+pub fn redraw(edit story: Story, id: FactId, span: Span) {
+  claim identical(story, Story { ..old story, facts: story.facts, asides: story.asides })
+  claim every i, was in old story.facts {
+    story.facts[i].span == was.span
+      or every aside in story.asides { not aside.span.overlaps(was.span) }
+  }
+
+  claim every aside in story.asides {
+    any was in old story.asides { was.span.covers(aside.span) and was.reason == aside.reason }
+  }
+
+  claim story.facts.size == old story.facts.size
+  claim every i, was in old story.facts {
+    fact = story.facts[i]
+    identical(fact, was)
+      or (fact.id == id
+        and fact.span == span
+        and has_same_record(was, fact)
+        and fact.earlier_wording is not none)
+  }
+
+  spec has_unique_ids = every j in 0..old story.facts.size {
+    every i in 0..j { old story.facts[i].id != old story.facts[j].id }
+  }
+
+  claim if has_unique_ids and are_apart(old story.facts) { are_apart(story.facts) }
+
+  touched = story.facts.filter(it => it.span.overlaps(span)).map(it => it.id)
+  if touched != [id] or not span.fits(story.text) { return }
+  for edit fact in story.facts {
+    if fact.id != id or fact.span == span { continue }
+    if fact.earlier_wording is none { fact.earlier_wording = fact.span.of_text(story.text) }
+    story.asides = asides.without(story.asides, fact.span)
+    fact.span = span
+  }
+}
+
+pub fn accept_wording(edit story: Story, id: FactId) {
+  claim identical(story, Story { ..old story, facts: story.facts })
+  claim story.facts.size == old story.facts.size
+  claim every i, was in old story.facts {
+    identical(story.facts[i], was)
+      or (was.id == id and identical(story.facts[i], Fact { ..was, earlier_wording: none }))
+  }
+
+  if edit story.fact(id) is some(fact) { fact.earlier_wording = none }
 }
 
 // Its words become unchecked, even if they were set aside before they were underlined.

@@ -1,3 +1,5 @@
+import ./helpers { disputed, disputed_story, place_of }
+
 const first = Span { start: 0, end: 3 }
 const second = Span { start: 4, end: 7 }
 
@@ -50,4 +52,15 @@ test "a claim can override who repeats whom, but nobody repeats themselves" {
   expect story.repeats(story.facts[0].provenances).is_empty()
   override_provenance(edit story, fact, blog, :repeats(log))
   expect story.facts[0].provenances.is_empty()
+}
+
+test "an underline can be redrawn, but not over another, or away from its own words" {
+  var story = disputed_story()
+  id = story.facts[0].id
+  redraw(edit story, id, place_of("resigned. Every", story.text))
+  expect story == disputed_story()
+  redraw(edit story, id, place_of("three trustees", story.text))
+  redraw(edit story, id, place_of("resigned", story.text))
+  expect story.facts[0].span.of_text(story.text) == "three trustees"
+  expect story.facts[0].earlier_wording == disputed[0]
 }

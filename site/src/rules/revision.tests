@@ -1,6 +1,9 @@
 import ./copying
 import ./example
-import ./helpers { Spacing, place_of, plea, plea_story, redrafted, story_of, verdict_of, verdicts }
+import ./helpers {
+  Spacing, disputed, disputed_story, place_of, plea, plea_story, redrafted, story_of, verdict_of,
+  verdicts,
+}
 import ./markup
 import ./story { Scope }
 import ./verdict { Verdict }
@@ -32,17 +35,6 @@ test "a claim is checked again if any of its sentence changes" {
 
 test "a claim that's cut is dropped" {
   expect revised("It fell. We ran.", ["It fell.", "We ran."], "We ran.") == ["We ran."]
-}
-
-test "a source can grow, but can't lose an excerpt, even inside a longer word" {
-  var story = Story("", "It is safe.")
-  fact = markup.underline(edit story, Span { start: 0, end: 2 }) else panic("it fits")
-  log = markup.add_source(edit story, "Log", :notes, "safe")
-  _ = markup.link(edit story, fact, log, Span { start: 0, end: 4 }, :supports)
-  before = copy story
-  expect revise_source(edit story, log, "Log", :notes, "unsafe") == "safe" and story == before
-  expect revise_source(edit story, log, "Log", :notes, "unsafe, then safe") is none
-  expect story.facts[0].links[0].span == Span { start: 13, end: 17 }
 }
 
 fn text_of(picks: [u8]) -> Text {
@@ -160,25 +152,6 @@ test "a claim that has moved word for word isn't crowded out by the one whose pl
 
 type Fate = stays | moves_to_end | is_edited | is_cut
 
-const disputed: List<Text> = [
-  "Yesterday three trustees quietly resigned.",
-  "Every mill lost forty workers.",
-  "Nobody asked why Tom left.",
-  "Rain flooded both café cellars.",
-]
-
-// Each sentence is a claim with an unanswered contradiction.
-fn disputed_story() -> Story {
-  var story = Story("", disputed.join(" "))
-  denial = markup.add_source(edit story, "Denial", :notes, "Not so")
-  for sentence in disputed {
-    fact = markup.underline(edit story, place_of(sentence, story.text)) else panic("it fits")
-    _ = markup.link(edit story, fact, denial, Span { start: 0, end: 6 }, :contradicts)
-  }
-
-  story
-}
-
 test "however sentences are moved, edited or cut, a claim that's kept is still contradicted" {
   for n in 0..256 {
     fates = [n % 4, n / 4 % 4, n / 16 % 4, n / 64].map(digit => Fate.all[digit])
@@ -217,50 +190,10 @@ test "a second draft still shows the wording that was checked" {
   expect story.facts[0].earlier_wording == disputed[0]
 }
 
-test "an excerpt that's in its source twice stays with the one that was linked" {
-  var story = disputed_story()
-  (denial, fact) = (story.sources[0].id, story.facts[0].id)
-  expect revise_source(edit story, denial, "Denial", :notes, "Not so. Not so.") is none
-  _ = markup.link(edit story, fact, denial, Span { start: 8, end: 14 }, :contradicts)
-  expect revise_source(edit story, denial, "Denial", :notes, "He wrote: Not so. Not so.") is none
-  expect story.facts[0].links.map(link => link.span.start) == [10, 18]
-}
-
-test "an underline can be redrawn, but not over another, or away from its own words" {
-  var story = disputed_story()
-  id = story.facts[0].id
-  redraw(edit story, id, place_of("resigned. Every", story.text))
-  expect story == disputed_story()
-  redraw(edit story, id, place_of("three trustees", story.text))
-  redraw(edit story, id, place_of("resigned", story.text))
-  expect story.facts[0].span.of_text(story.text) == "three trustees"
-  expect story.facts[0].earlier_wording == disputed[0]
-}
-
 test "a claim is checked again if its sentence changes on the other side of an abbreviation" {
   before = "Police charged Acme Inc. Chairman Lee with fraud."
   expect revised(before, ["Lee with fraud."], before.replace("charged", "never charged"))
     == ["Lee with fraud.*"]
-}
-
-const transcript: List<Text> = [
-  "We met at noon.", "Is it safe?", "Yes sir.", "Is it cold?", "Yes sir.", "We left at two.",
-]
-
-test "an edit to a source is noticed just when it's in an excerpt's sentence or the one before" {
-  (linked, edited) = (each(0..6), each(0..6))
-  (gap, is_added) = (each(" ", "\n", "\n\n"), each(false, true))
-  var story = Story("", "It is safe.")
-  fact = markup.underline(edit story, Span { start: 0, end: 2 }) else panic("it fits")
-  text = transcript.join(" ")
-  source = markup.add_source(edit story, "Tape", :interview, text)
-  start = prose.click_sentences(text)[linked].start
-  excerpt = prose.whole_words(text, Span { start, end: start + 1 }) else panic("it's a word")
-  _ = markup.link(edit story, fact, source, excerpt, :supports)
-  var draft = copy transcript
-  draft[edited] = if is_added { "Never {draft[edited]}" } else { "No." }
-  expect reframed(story, source, draft.join(gap)).size
-    == (if linked - edited is 0 | 1 { 1 } else { 0 })
 }
 
 test "the choice of what to compare stays through a new draft and a redrawn underline" {
@@ -268,7 +201,7 @@ test "the choice of what to compare stays through a new draft and a redrawn unde
   id = story.facts[0].id
   markup.set_scope(edit story, id, :all_words)
   revise_article(edit story, "", "It rained.\n\n{story.text.replace("three", "four")}")
-  redraw(edit story, id, place_of("four trustees", story.text))
+  markup.redraw(edit story, id, place_of("four trustees", story.text))
   expect story.facts[0].span.of_text(story.text) == "four trustees"
   expect story.facts.map(fact => fact.scope)
     == [:all_words, :whole_quotation, :whole_quotation, :whole_quotation]

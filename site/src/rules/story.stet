@@ -79,6 +79,11 @@ pub spec fn are_apart(facts: [Fact]) -> Bool {
   }
 }
 
+// The two differ only in where they lie, and in what they read when they were checked.
+pub spec fn has_same_record(was: Fact, fact: Fact) -> Bool {
+  identical(fact, Fact { ..was, span: fact.span, earlier_wording: fact.earlier_wording })
+}
+
 pub fn Link.is_unanswered(self) -> Bool {
   claim result == not (@stance == :supports or is_answer(@answer))
 

@@ -3,6 +3,7 @@ import ./origins { SourceId }
 import ./prose
 import ./revision
 import ./sheet
+import ./source_edits
 import ./span { Span }
 import ./story { Aside, FactId, LinkId, Scope, Stance }
 
@@ -47,7 +48,7 @@ fn apply(edit story: Story, step: Step) {
       _ = markup.underline(edit story, span)
     }
     :redraw(id, start, size) =>
-      revision.redraw(edit story, FactId(id), Span { start: 0, end: size }.shifted(start))
+      markup.redraw(edit story, FactId(id), Span { start: 0, end: size }.shifted(start))
     :remove_fact(id) => markup.remove_fact(edit story, FactId(id))
     :set_scope(id, scope) => markup.set_scope(edit story, FactId(id), scope)
     :link(id, who, stance) =>
@@ -59,7 +60,7 @@ fn apply(edit story: Story, step: Step) {
     :remove_source(who) => _ = markup.remove_source(edit story, SourceId(who))
     :cut_source(who, size) => {
       text = "é {(story.source(SourceId(who))?.text else "").first_bytes(size)}"
-      _ = revision.revise_source(edit story, SourceId(who), "Cut", :notes, text)
+      _ = source_edits.revise_source(edit story, SourceId(who), "Cut", :notes, text)
     }
     :cut_article(size) => {
       text = "{story.text.first_bytes(size)}{story.text.last_bytes(400)}"

@@ -5,15 +5,13 @@ import ../rules/asides
 import ../rules/coverage
 import ../rules/markup
 import ../rules/runs { Run }
-import ../rules/revision
 import ../rules/span { Span }
+import ../rules/story { FactId }
 import ../rules/verdict { Finding }
 import ../state/attention { Selection }
 import ../state/desk
-import ./article_form { ReviseArticle }
 import ./icon_button { IconButton }
 import ./reader { Reader }
-import ../rules/story { FactId }
 
 pub view ArticlePane() {
   <section class="pane" aria-label="Article" tabindex="-1">
@@ -88,7 +86,7 @@ fn underline(span: Span) {
 }
 
 fn redraw(id: FactId, span: Span) {
-  desk.change(story => revision.redraw(edit story, id, span))
+  desk.change(story => markup.redraw(edit story, id, span))
   attention.open_fact(id)
 }
 

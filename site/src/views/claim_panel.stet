@@ -2,7 +2,6 @@
 import icons { Icon }
 import widgets/toasts
 import ../rules/markup
-import ../rules/revision
 import ../rules/story { FactId, Stance }
 import ../rules/verdict { Finding }
 import ../state/attention
@@ -99,6 +98,4 @@ view Reworded(id: FactId, earlier: Str) {
   </section>
 }
 
-fn accept_wording(id: FactId) {
-  desk.change(story => revision.accept_wording(edit story, id))
-}
+fn accept_wording(id: FactId) { desk.change(story => markup.accept_wording(edit story, id)) }

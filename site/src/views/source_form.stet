@@ -3,7 +3,7 @@ import widgets/dialog
 import ../rules/markup
 import ../rules/origins { SourceId }
 import ../rules/prose
-import ../rules/revision
+import ../rules/source_edits
 import ../rules/story { Source, SourceKind }
 import ../state/attention
 import ../state/desk
@@ -67,7 +67,7 @@ fn draft_of(source: Source?) -> Draft {
 
 // An excerpt can keep its words and lose its meaning, as when "not" is put in front of it.
 fn accepts_reframing(id: SourceId, text: Str) -> Bool {
-  changed = revision.reframed(desk.story, id, text)
+  changed = source_edits.reframed(desk.story, id, text)
   if changed.is_empty() { return true }
   await dialog.confirm(
     "This edit changes the words around {changed.size.with_noun("excerpt", "excerpts")}",
@@ -86,7 +86,7 @@ fn save(existing: SourceId?, draft: Draft) -> Text? {
     return none
   }
 
-  missing = try desk.change(story => revision.revise_source(edit story, id, name, kind, text))
+  missing = try desk.change(story => source_edits.revise_source(edit story, id, name, kind, text))
   "A claim is linked to “{missing}”. Put those words back, or unlink them first."
 }
 
