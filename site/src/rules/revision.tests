@@ -5,6 +5,7 @@ import ./helpers {
   verdicts,
 }
 import ./markup
+import ./span { Span }
 import ./story { Scope }
 import ./verdict { Verdict }
 import ./words
