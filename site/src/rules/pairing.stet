@@ -27,8 +27,8 @@ pub fn pairs(before: Str, after: Str) -> List<Pair> {
   for part in Part.all {
     taken = found.filter(it => it.is_verbatim)
     settled = taken.filter(it => it.is_certain)
-    earlier = copies_in(before, part, old_landmarks, settled.map(it => it.before))
-    later = copies_in(after, part, new_landmarks, settled.map(it => it.after))
+    earlier = copies_ignoring_line_breaks(before, part, old_landmarks, settled.map(it => it.before))
+    later = copies_ignoring_line_breaks(after, part, new_landmarks, settled.map(it => it.after))
     for wording, originals in earlier {
       if later.get(wording) is some(copies) { found.append(paired(originals, copies, taken)) }
     }
@@ -95,13 +95,20 @@ data Landmark { span: Span, wording: Text }
 
 // The sentences that come just once, in order.
 fn landmarks(text: Str) -> List<Landmark> {
-  copies_in(text, :sentence, [], [])
+  copies_ignoring_line_breaks(text, :sentence, [], [])
     .filter((_, copies) => copies.size == 1)
     .map((wording, copies) => Landmark { span: copies[0].span, wording })
 }
 
-// The parts that aren't within a settled one, by how they read.
-fn copies_in(text: Str, part: Part, unique: [Landmark], settled: [Span]) -> Map<Text, List<Copy>> {
+// The parts that aren't within a settled one, by how they read. Only line breaks are ignored, since
+// any other change of a sentence's spacing rewords its claims. aside_carrying.stet ignores all
+// spacing, since it only needs the same words.
+fn copies_ignoring_line_breaks(
+  text: Str,
+  part: Part,
+  unique: [Landmark],
+  settled: [Span],
+) -> Map<Text, List<Copy>> {
   var found = Map<Text, List<Copy>>()
   for span in parts_of(part, text) {
     if settled.any(it => it.covers(span)) { continue }

@@ -1,5 +1,5 @@
 // Carries the markup over to a new draft of the article.
-import ./carrying
+import ./aside_carrying
 import ./context
 import ./occurrences
 import ./pairing
@@ -27,7 +27,7 @@ pub fn revise_article(edit story: Story, title: Str, text: Str) {
 
   // A new or changed sentence never comes with words already set aside.
   claim every aside in story.asides {
-    carrying.is_in_unchanged_sentence(aside.span, text, old story.text)
+    aside_carrying.is_in_unchanged_sentence(aside.span, text, old story.text)
   }
 
   // A claim that's found word for word is kept, unless another has taken its place.
@@ -62,7 +62,7 @@ pub fn revise_article(edit story: Story, title: Str, text: Str) {
     kept.push(moved)
   }
 
-  story.asides = carrying.asides_in(text, story)
+  story.asides = aside_carrying.asides_in(text, story)
   story = Story { ..story, title, text, facts: kept.sorted_by(fact => fact.span.start) }
 }
 

@@ -7,12 +7,12 @@ import ./story { Aside, Story }
 import ./words
 
 // All of a sentence but its spacing. The words tell "a part" from "apart".
-pub data Wording { characters: List<Char>, words: List<Text> }
+pub data Unspaced { characters: List<Char>, words: List<Text> }
 
-pub fn wording_of(sentence: Str) -> Wording {
+pub fn unspaced(sentence: Str) -> Unspaced {
   claim result.characters == sentence.char_list().filter(c => not c.is_space())
 
-  Wording {
+  Unspaced {
     characters: sentence.char_list().filter(c => not c.is_space()),
     words: words.spans(sentence).map(span => span.of_text(sentence)),
   }
@@ -23,14 +23,14 @@ pub fn asides_in(text: Str, before: Story) -> List<Aside> {
   claim every aside in result { is_in_unchanged_sentence(aside.span, text, before.text) }
 
   if before.asides.is_empty() { return [] }
-  (earlier, later) = (copies_in(before.text), copies_in(text))
+  (earlier, later) = (copies_ignoring_spacing(before.text), copies_ignoring_spacing(text))
   (old_words, new_words) = (Outline(before.text).words, Outline(text).words)
   annotations = coverage.annotations_of(before)
   var kept = List<Aside>()
-  for wording, copies in later {
+  for key, copies in later {
     invariant every aside in kept { is_in_unchanged_sentence(aside.span, text, before.text) }
 
-    originals = earlier.get(wording) else continue
+    originals = earlier.get(key) else continue
 
     // If a copy has come or gone, there's no telling which.
     if originals.size != copies.size { continue }
@@ -48,22 +48,23 @@ pub fn asides_in(text: Str, before: Story) -> List<Aside> {
 pub spec fn is_in_unchanged_sentence(stretch: Span, after: Str, before: Str) -> Bool {
   any sentence in prose.verdict_sentences(after) {
     sentence.covers(stretch) and any was in prose.verdict_sentences(before) {
-      wording_of(was.of_text(before)) == wording_of(sentence.of_text(after))
+      unspaced(was.of_text(before)) == unspaced(sentence.of_text(after))
     }
   }
 }
 
-// Where each sentence occurs, in order.
-fn copies_in(text: Str) -> Map<Wording, List<Span>> {
-  claim every wording, copies in result {
+// Where each sentence occurs, in order. What's set aside is carried a word at a time, so a sentence
+// is unchanged however it's spaced, so long as it has the same words. pairing.stet is stricter.
+fn copies_ignoring_spacing(text: Str) -> Map<Unspaced, List<Span>> {
+  claim every key, copies in result {
     every it in copies {
-      prose.verdict_sentences(text).has(it) and wording_of(it.of_text(text)) == wording
+      prose.verdict_sentences(text).has(it) and unspaced(it.of_text(text)) == key
     }
   }
 
-  var found = Map<Wording, List<Span>>()
+  var found = Map<Unspaced, List<Span>>()
   for sentence in prose.verdict_sentences(text) {
-    found.get_or_insert(wording_of(sentence.of_text(text)), []).push(sentence)
+    found.get_or_insert(unspaced(sentence.of_text(text)), []).push(sentence)
   }
 
   found
