@@ -1,13 +1,13 @@
 // Lines a quotation up with an excerpt, to show how they differ. Whether it passes is decided in
-// quotation.stet.
+// matching.stet.
 import diff
 import unicode
+import ./matching { Phrase }
 import ./origins { SourceId }
 import ./prose
-import ./quotation { Phrase }
 import ./span { Span }
 import ./story { Fact, Story }
-import ./words { Word }
+import ./words
 
 // One word that's in both, or a run where they differ, or what an ellipsis leaves out.
 pub type Kind = same | different | cut
@@ -29,12 +29,12 @@ pub fn nearest(story: Story, fact: Fact, quoted: Str) -> Comparison? {
 pub fn Comparison.count(self, kind: Kind) -> Int { @columns.count(column => column.kind == kind) }
 
 pub fn compare(quoted: Str, source: Str, excerpt: Span) -> List<Column> {
-  (phrases, said) = (quotation.phrases(quoted), excerpt.of_text(source))
+  (phrases, said) = (matching.phrases(quoted), excerpt.of_text(source))
   (ours, theirs, keys) = (spellings(quoted), spellings(said), words.keys(said))
 
   // If only a hyphen keeps the quotation from passing, its words can still be lined up.
-  joints = quotation.joints(source, excerpt)
-  placed = quotation.place(phrases, keys, joints) else quotation.place(phrases, keys, [])
+  joints = matching.joints(source, excerpt)
+  placed = matching.place(phrases, keys, joints) else matching.place(phrases, keys, [])
   if placed is some(starts) {
     wholes = halved(phrases, starts, source, excerpt)
     return columns(ours, theirs, placed_pairs(phrases, starts), :cut, wholes)

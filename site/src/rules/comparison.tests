@@ -40,7 +40,7 @@ test "every quoted word is shown, with a difference just when it fails" (
   found = compare(quoted, excerpt, all)
   expect found.flat_map(it => words.keys(it.quoted)) == words.keys(quoted)
   expect found.all(it => it.kind != :different)
-    == quotation.passes_in(quotation.phrases(quoted), excerpt, all)
+    == matching.passes_in(matching.phrases(quoted), excerpt, all)
 }
 
 test "half of a hyphenated word is set against the whole of it" {
@@ -62,5 +62,5 @@ test "with hyphens in and around the excerpt, a difference is still shown just w
   found = compare(quoted, source, excerpt)
   expect found.flat_map(it => words.keys(it.quoted)) == words.keys(quoted)
   expect found.all(it => it.kind != :different)
-    == quotation.passes_in(quotation.phrases(quoted), source, excerpt)
+    == matching.passes_in(matching.phrases(quoted), source, excerpt)
 }

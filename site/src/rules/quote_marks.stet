@@ -1,5 +1,6 @@
-// Finds the direct quotations in an article, by their marks.
+// Finds what an article has between quotation marks.
 import unicode
+import ./interruptions
 import ./prose
 import ./span { Span }
 import ./words { Character }
@@ -108,136 +109,6 @@ fn marked_pairs(text: Str, quoted: [Span]) -> List<Span> {
 
 fn is_mark(c: Char) -> Bool {
   c is '"' | '\'' | '“' | '”' | '‘' | '’' | '„' | '«' | '»' | '「' | '」'
-}
-
-// The halves of “It fell,” she said, “at noon” are the pieces of one quotation, so that nothing can
-// be dropped between them. The spans are in the article.
-pub type Quotation {
-  pub readonly pieces: List<Span>,
-  pub readonly wording: Text,
-  pub readonly word_spans: List<Span>,
-}
-  claim every word in @word_spans {
-    any piece in @pieces { piece.covers(word) }
-  }
-
-pub fn Quotation.has_word_under(self, underline: Span) -> Bool {
-  claim result == any word in @word_spans { word.overlaps(underline) }
-
-  // Most quotations are nowhere near.
-  @pieces.any(piece => piece.overlaps(underline))
-    and @word_spans.any(word => word.overlaps(underline))
-}
-
-// Whether it has words both under the underline and outside it.
-pub fn Quotation.runs_past(self, underline: Span) -> Bool {
-  @has_word_under(underline) and @word_spans.any(word => not underline.covers(word))
-}
-
-pub fn whole_quotations(text: Str) -> List<Quotation> {
-  claim result.flat_map(it => it.pieces) == quoted_spans(text)
-  claim every it in result {
-    it.wording == wording_of(text, it.pieces) and it.word_spans == words_in(text, it.pieces)
-  }
-
-  groups = join_interrupted(text, quoted_spans(text))
-  var found = List<Quotation>()
-  for at, pieces in groups {
-    invariant found.flat_map(it => it.pieces) == groups[..at].flat_map(it => it)
-
-    found.push(Quotation {
-      pieces,
-      wording: wording_of(text, pieces),
-      word_spans: words_in(text, pieces),
-    })
-  }
-
-  found
-}
-
-pub fn wording_of(text: Str, pieces: [Span]) -> Text {
-  pieces.map(piece => piece.of_text(text)).join(" ")
-}
-
-pub fn words_in(text: Str, pieces: [Span]) -> List<Span> {
-  pieces.flat_map(piece => words.spans(piece.of_text(text)).map(it => it.shifted(piece.start)))
-}
-
-// The quoted words under one underline, whether or not it takes in their marks.
-pub fn quotations(text: Str, quoted: [Span], underline: Span) -> List<Text> {
-  // Set end to end, the quotations are just the quoted text under the underline, in its order. Only
-  // one that has no words is left out.
-  spec underlined = quoted.filter_map(span => span.shared_with(underline))
-  claim any all: List<List<Span>> {
-    all.flat_map(pieces => pieces) == underlined
-      and result
-        == all.map(pieces => wording_of(text, pieces)).filter(it => not words.spans(it).is_empty())
-  }
-
-  all = join_interrupted(text, quoted.filter_map(span => span.shared_with(underline)))
-  all.map(pieces => wording_of(text, pieces)).filter(it => not words.spans(it).is_empty())
-}
-
-fn join_interrupted(text: Str, parts: [Span]) -> List<List<Span>> {
-  claim result.flat_map(pieces => pieces) == parts
-
-  var found = List<List<Span>>()
-  for i, part in parts {
-    invariant found.is_empty() == (i == 0)
-    invariant found.flat_map(pieces => pieces) == parts[..i]
-
-    if i > 0 and are_one_quotation(text, parts[i - 1], part) {
-      found[found.size - 1].push(part)
-    } else {
-      found.push([part])
-    }
-  }
-
-  found
-}
-
-fn are_one_quotation(text: Str, first: Span, second: Span) -> Bool {
-  is_interrupted(text, first, second) or picks_up_in_lowercase(text, first, second)
-}
-
-// Whether the pieces have words between them, set off at each end by a comma or a dash, and no
-// sentence ends there.
-fn is_interrupted(text: Str, first: Span, second: Span) -> Bool {
-  if prose.blocks(text[first.end..second.start]).size > 1 { return false }
-  stretch = first.joined(second).of_text(text)
-  all = words.spans(stretch).map(word => word.shifted(first.start))
-  between = all.filter(word => first.end <= word.start and word.end <= second.start)
-  if between.is_empty() { return false }
-
-  // The punctuation may be inside the marks, so this looks as far as the nearest quoted words.
-  last_quoted = all.last_where(word => word.end <= first.end)
-    else Span { ..first, end: first.start }
-  next_quoted = all.first_where(word => second.start <= word.start)?.start else second.end
-  attribution = between[0].joined(between[between.size - 1])
-  has_pause(text[last_quoted.end..attribution.start])
-    and has_pause(text[attribution.end..next_quoted])
-    and prose.is_one_sentence(text[attribution.start..second.start])
-    // The sentence goes on in “Stop!” — he paused — “now.”
-    and (starts_in_lowercase(attribution.of_text(text))
-      or prose.is_one_sentence(text[last_quoted.start..attribution.end]))
-}
-
-// Whether what lies between two words has a comma or a dash. The hyphen in “pro”-war isn't one.
-fn has_pause(gap: Str) -> Bool {
-  is_hyphen = gap.count("-") == 1 and not gap.char_list().any(c => c.is_space())
-  gap.char_list().any(c => c is ',' | '，' | '、' | '،' or (prose.is_dash(c) and not is_hyphen))
-}
-
-// A speaker's sentence can outlast the writer's, as in “I did,” he said. Then he added, “take it.”
-fn picks_up_in_lowercase(text: Str, first: Span, second: Span) -> Bool {
-  (between, _) = text[first.end..second.start].cut_last(' ')
-  first.of_text(text).ends_with(",")
-    and between.ends_with(",")
-    and starts_in_lowercase(second.of_text(text))
-}
-
-fn starts_in_lowercase(text: Str) -> Bool {
-  text.first_chars(1).char_list().any(c => unicode.is_lower(c))
 }
 
 // A page break can put a blank line in mid-quotation, so the blocks that one runs over are joined.
@@ -435,7 +306,11 @@ fn reopens(text: Str, piece: Span, mark: Character) -> Bool {
   if text[piece.end..mark.span.start].contains(" {opening}") { return false }
   (next, _) = unicode.split_prefix_where(text[mark.span.end..], c => not c.is_space())
   not words.spans(next).is_empty()
-    and is_interrupted(text, piece, Span { start: 0, end: next.size }.shifted(mark.span.end))
+    and interruptions.is_interrupted(
+      text,
+      piece,
+      Span { start: 0, end: next.size }.shifted(mark.span.end),
+    )
 }
 
 fn closing_mark(text: Str, characters: [Character], opened_at: Size, style: Style) -> Size? {

@@ -5,7 +5,7 @@ import ./occurrences
 import ./pairing
 import ./placing
 import ./prose
-import ./quote_marks
+import ./quotations
 import ./rewording { ParsedDraft }
 import ./story { Fact, Story, are_apart, has_same_record }
 import ./text_diff
@@ -94,7 +94,7 @@ pub spec fn may_be_on_a_copy(was: Fact, before: Str, fact: Fact, after: Str) -> 
 
 pub spec fn sentences_of(fact: Fact, text: Str) -> Text {
   context.own_sentences(
-    rewording.reach(fact.span, quote_marks.whole_quotations(text)),
+    rewording.reach(fact.span, quotations.whole_quotations(text)),
     text,
     prose.verdict_sentences(text),
   )

@@ -3,7 +3,7 @@ import ./context
 import ./occurrences
 import ./pairing { Pair }
 import ./prose
-import ./quote_marks { Quotation }
+import ./quotations { Quotation }
 import ./span { Span }
 
 // A draft, with all that's slow to find in it.
@@ -14,14 +14,14 @@ pub type ParsedDraft {
   all_sentences: Text,
 }
   claim @sentences == prose.verdict_sentences(@text)
-  claim @quotations == quote_marks.whole_quotations(@text)
+  claim @quotations == quotations.whole_quotations(@text)
   claim @all_sentences == context.all_sentences(@text)
 
 pub fn ParsedDraft.new(text: Str) -> ParsedDraft {
   ParsedDraft {
     text,
     sentences: prose.verdict_sentences(text),
-    quotations: quote_marks.whole_quotations(text),
+    quotations: quotations.whole_quotations(text),
     all_sentences: context.all_sentences(text),
   }
 }

@@ -3,7 +3,7 @@ import unicode
 import ./comparison { Column }
 import ./coverage { Stretch }
 import ./outline { Outline }
-import ./quote_marks { Quotation }
+import ./quotations { Quotation }
 import ./span { Span }
 import ./status
 import ./story { Link, Story }
@@ -33,7 +33,7 @@ pub fn entries(story: Story) -> List<Entry> {
       or not story.facts[entry.number - 1].links.any(link => link.is_unanswered())
   }
 
-  quoted = quote_marks.whole_quotations(story.text)
+  quoted = quotations.whole_quotations(story.text)
   verdict.by_urgency(verdict.findings(story)).map(finding => Entry {
     number: finding.number,
     verdict: finding.verdict,

@@ -1,9 +1,9 @@
 // Judges each claim. Whatever the page shows about a claim's standing comes from its Finding.
 import unicode
+import ./matching { Phrase, Phrasebook }
 import ./origins { SourceId, traces_to }
-import ./quotation { Phrase, Phrasebook }
-import ./quote_marks { Quotation }
-import ./story { Fact, FactId, Link, Story }
+import ./quotations { Quotation }
+import ./story { Fact, Link, Story }
 
 // These are in the order of the query sheet.
 pub table Verdict | label: Str {
@@ -56,11 +56,11 @@ pub fn findings(story: Story) -> List<Finding> {
   claim every finding in result { are_origins_of(story, finding.fact, finding.origins) }
   claim every finding in result { compares_each_quote(story, finding) }
 
-  spec all = quote_marks.whole_quotations(story.text)
+  spec all = quotations.whole_quotations(story.text)
   claim every finding in result { follows_scope(story.text, all, finding) }
   claim every finding in result { clears_no_part_alone(story, all, finding) }
 
-  quoted = quote_marks.whole_quotations(story.text)
+  quoted = quotations.whole_quotations(story.text)
   var found = List<Finding>(), book = Phrasebook()
   for i, fact in story.facts { found.push(judge(story, fact, i + 1, quoted, edit book)) }
   found
@@ -89,7 +89,7 @@ pub spec fn follows_scope(text: Str, all: [Quotation], finding: Finding) -> Bool
     :whole_quotation => not finding.is_partial
       and compared == all.filter(it => it.has_word_under(underline)).map(it => it.wording)
     :quoted_words => finding.is_partial == runs_on
-      and compared == quote_marks.quotations(text, all.flat_map(it => it.pieces), underline)
+      and compared == quotations.quoted_under(text, all.flat_map(it => it.pieces), underline)
     :all_words => finding.is_partial == runs_on
       and compared.size == 1
       and compared[0] == underline.of_text(text)
@@ -121,7 +121,7 @@ pub spec fn compares_each_quote(story: Story, finding: Finding) -> Bool {
 pub spec fn is_supported(story: Story, fact: Fact, quoted: Str) -> Bool {
   any link in fact.links {
     link.stance == :supports
-      and quotation.is_borne_out(quotation.phrases(quoted), story.text_of(link.source), link.span)
+      and matching.is_borne_out(matching.phrases(quoted), story.text_of(link.source), link.span)
   }
 }
 
@@ -162,7 +162,7 @@ fn judge(
 fn to_compare(text: Str, quoted: [Quotation], fact: Fact) -> List<Text> {
   match fact.scope {
     :whole_quotation => quoted.filter(it => it.has_word_under(fact.span)).map(it => it.wording)
-    :quoted_words => quote_marks.quotations(text, quoted.flat_map(it => it.pieces), fact.span)
+    :quoted_words => quotations.quoted_under(text, quoted.flat_map(it => it.pieces), fact.span)
     :all_words => [fact.span.of_text(text)]
   }
 }
@@ -174,7 +174,7 @@ fn origins_of(story: Story, fact: Fact) -> List<SourceId> {
 }
 
 pub fn bears_out(story: Story, link: Link, quoted: [Phrase]) -> Bool {
-  link.stance == :supports and quotation.passes_in(quoted, story.text_of(link.source), link.span)
+  link.stance == :supports and matching.passes_in(quoted, story.text_of(link.source), link.span)
 }
 
 table verdict_for(
