@@ -1,6 +1,7 @@
 // Decides which quoted pieces are one quotation that the writer has interrupted.
 import unicode
 import ./prose
+import ./punctuation { is_dash }
 import ./span { Span }
 import ./words
 
@@ -52,7 +53,7 @@ pub fn is_interrupted(text: Str, first: Span, second: Span) -> Bool {
 // Whether what lies between two words has a comma or a dash. The hyphen in “pro”-war isn't one.
 fn has_pause(gap: Str) -> Bool {
   is_hyphen = gap.count("-") == 1 and not gap.char_list().any(c => c.is_space())
-  gap.char_list().any(c => c is ',' | '，' | '、' | '،' or (prose.is_dash(c) and not is_hyphen))
+  gap.char_list().any(c => c is ',' | '，' | '、' | '،' or (is_dash(c) and not is_hyphen))
 }
 
 // A speaker's sentence can outlast the writer's, as in “I did,” he said. Then he added, “take it.”

@@ -1,5 +1,6 @@
 // Finds a text's lines, blocks and sentences, and tidies what someone has selected in it.
 import unicode
+import ./punctuation { encloses, is_certain_stop, is_dash, may_follow_stop }
 import ./span { Span }
 import ./words
 
@@ -101,16 +102,8 @@ fn is_reference(word: Str, rest: Str) -> Bool {
   word.ends_with(".") and word.char_count() <= 4 and rest.first_chars(1).to_int() is not none
 }
 
-// The closing punctuation of other scripts, which never marks an abbreviation.
-fn is_certain_stop(c: Char) -> Bool { c is '。' | '？' | '！' | '؟' | '।' }
-
-fn encloses(c: Char) -> Bool { "\"'“”‘’„«»「」()[]".char_list().has(c) }
-
-// Hyphens count too, since they're typed for dashes.
-pub fn is_dash(c: Char) -> Bool { unicode.category(c) == :dash_punctuation }
-
 fn ends_sentence(text: Str) -> Bool {
-  (bare, _) = unicode.split_suffix_where(text, c => c is '"' | '\'' | '”' | '’' | '»' | ')')
+  (bare, _) = unicode.split_suffix_where(text, c => may_follow_stop(c))
   if bare.ends_with("?") or bare.ends_with("!") { return true }
   before_stop = bare.strip_suffix(".") else return false
   (_, last_word) = unicode.split_suffix_where(before_stop, c => not c.is_space() and c != '.')

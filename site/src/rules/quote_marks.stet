@@ -2,6 +2,7 @@
 import unicode
 import ./interruptions
 import ./prose
+import ./punctuation { is_dash, is_quotation_mark, may_resume_speech }
 import ./span { Span }
 import ./words { Character }
 
@@ -99,16 +100,14 @@ fn marked_pairs(text: Str, quoted: [Span]) -> List<Span> {
     start = piece.start - opening.utf8_size()
 
     // A piece that has lost its opening mark begins at the closing mark of the one before.
-    if is_mark(opening) and is_mark(closing) and (i == 0 or quoted[i - 1].end != start) {
+    if is_quotation_mark(opening)
+        and is_quotation_mark(closing)
+        and (i == 0 or quoted[i - 1].end != start) {
       found.push(Span { start, end: piece.end + closing.utf8_size() })
     }
   }
 
   found
-}
-
-fn is_mark(c: Char) -> Bool {
-  c is '"' | '\'' | '“' | '”' | '‘' | '’' | '„' | '«' | '»' | '「' | '」'
 }
 
 // A page break can put a blank line in mid-quotation, so the blocks that one runs over are joined.
@@ -254,7 +253,7 @@ fn is_stray_closing_mark(mark: Character) -> Bool {
 }
 
 fn precedes_quoted_line(character: Character) -> Bool {
-  character.value == '\n' and character.after is '“' | '"' | '‘' | '\'' | '„' | '«'
+  character.value == '\n' and may_resume_speech(character.after)
 }
 
 fn style_opened_by(mark: Character) -> Style? {
@@ -369,7 +368,7 @@ fn starts_word(mark: Character) -> Bool {
     return true
   }
 
-  (prose.is_dash(mark.before) or mark.before is ':' | '[')
+  (is_dash(mark.before) or mark.before is ':' | '[')
     and (mark.after is '[' | '…' | '“' or unicode.category(mark.after) == :currency_symbol)
 }
 
