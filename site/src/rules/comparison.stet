@@ -2,9 +2,9 @@
 // matching.stet.
 import diff
 import unicode
+import ./hyphens
 import ./matching { Phrase }
 import ./origins { SourceId }
-import ./prose
 import ./span { Span }
 import ./story { Fact, Story }
 import ./words
@@ -52,11 +52,11 @@ fn halved(phrases: [Phrase], starts: [Size], source: Str, excerpt: Span) -> Map<
     for at in first..=last {
       var word = said[at]
       if at == first {
-        word = Span { ..word, start: prose.hyphenated(source, word).start }
+        word = Span { ..word, start: hyphens.hyphenated(source, word).start }
       }
 
       if at == last {
-        word = Span { ..word, end: prose.hyphenated(source, word).end }
+        word = Span { ..word, end: hyphens.hyphenated(source, word).end }
       }
 
       // The only spaces in it are those of a line that broke at its hyphen.

@@ -3,11 +3,12 @@ import ./asides
 import ./coverage
 import ./example
 import ./markup
+import ./origins { SourceId }
 import ./outline { Outline }
 import ./prose
 import ./revision
 import ./span { Span }
-import ./story { Story }
+import ./story { LinkId, Stance, Story }
 import ./verdict { Verdict }
 
 // Where the part first comes.
@@ -156,4 +157,20 @@ pub fn disputed_story() -> Story {
   }
 
   story
+}
+
+// Adds a source, and links all of it to the first claim.
+pub fn cite(edit story: Story, text: Str, stance: Stance = :supports) -> (SourceId, LinkId) {
+  source = markup.add_source(edit story, "Source", :document, text)
+  fact = story.facts[0].id
+  link = markup.link(edit story, fact, source, Span { start: 0, end: text.size }, stance)
+  (source, link else panic("it fits"))
+}
+
+// The whole article is one claim, each excerpt supports it, and one origin is enough.
+pub fn judged(article: Str, excerpts: [Str]) -> Verdict {
+  var story = story_claiming(article)
+  story.facts[0].is_one_origin_enough = true
+  for excerpt in excerpts { _ = cite(edit story, excerpt) }
+  verdict_of(story)
 }

@@ -3,6 +3,7 @@
 // The words have to be there in order, and side by side unless an ellipsis admits to a cut. Order
 // alone would let "I did take it" pass against "I did not take it". Nor can they stop in the
 // middle of a hyphenated word, or "toxic" would pass against "non-toxic".
+import ./hyphens
 import ./span { Span }
 import ./words { Word }
 
@@ -83,14 +84,15 @@ pub fn joints(source: Str, excerpt: Span) -> List<Size> {
   spec said = words.spans(excerpt.of_text(source))
   claim every gap: Size {
     result.has(gap)
-      == ((gap < said.size and words.is_at_hyphen(source, excerpt.start + said[gap].start))
-        or (0 < gap <= said.size and words.is_at_hyphen(source, excerpt.start + said[gap - 1].end)))
+      == ((gap < said.size and hyphens.is_at_hyphen(source, excerpt.start + said[gap].start))
+        or (0 < gap <= said.size
+          and hyphens.is_at_hyphen(source, excerpt.start + said[gap - 1].end)))
   }
 
   var found = List<Size>()
   for i, word in words.spans(excerpt.of_text(source)) {
-    if words.is_at_hyphen(source, excerpt.start + word.start) { found.push(i) }
-    if words.is_at_hyphen(source, excerpt.start + word.end) { found.push(i + 1) }
+    if hyphens.is_at_hyphen(source, excerpt.start + word.start) { found.push(i) }
+    if hyphens.is_at_hyphen(source, excerpt.start + word.end) { found.push(i + 1) }
   }
 
   found

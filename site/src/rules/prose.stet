@@ -143,20 +143,6 @@ pub fn whole_words(text: Str, selected: Span) -> Span? {
   if words.spans(span.of_text(text)).is_empty() { none } else { span }
 }
 
-// A word with all that hyphens join to it.
-pub fn hyphenated(text: Str, word: Span) -> Span {
-  var span = word
-  while words.is_at_hyphen(text, span.start) and word_before(text, span.start) is some(part) {
-    span = span.joined(part)
-  }
-
-  while words.is_at_hyphen(text, span.end) and word_after(text, span.end) is some(part) {
-    span = span.joined(part)
-  }
-
-  span
-}
-
 // The first word that begins at `at` or later.
 pub fn word_after(text: Str, at: Size) -> Span? {
   for line in lines(text).filter(it => it.end > at) {

@@ -148,41 +148,16 @@ fn belongs_in_word(character: Character) -> Bool {
   }
 }
 
-// A magazine may set a minus as an en dash. The ones in 3-4 and so--4 are only dashes.
+// A magazine may set a minus as an en dash.
 fn is_minus(character: Character) -> Bool {
-  (before, after) = (character.before, character.after)
-  plain(character.value) == '-'
-    and (after.is_digit() or after == '.' or unicode.category(after) == :currency_symbol)
+  plain(character.value) == '-' and is_minus_between(character.before, character.after)
+}
+
+// Whether a hyphen with these neighbors is a minus. The ones in 3-4 and so--4 are only dashes.
+pub fn is_minus_between(before: Char, after: Char) -> Bool {
+  (after.is_digit() or after == '.' or unicode.category(after) == :currency_symbol)
     and not joins_up(before)
     and before != '-'
-}
-
-// Whether `at` is beside a single hyphen that has a letter or a digit on each side, as in
-// non-toxic. The line may break after the hyphen.
-pub fn is_at_hyphen(text: Str, at: Size) -> Bool {
-  (left, lead) = unicode.split_suffix_where(text[..at], c => is_hyphen_or_unseen(c) or c.is_space())
-  (trail, right) =
-    unicode.split_prefix_where(text[at..], c => is_hyphen_or_unseen(c) or c.is_space())
-  gap = "{lead}{trail}"
-  (mark, spacing) = unicode.split_prefix_where(gap, c => is_hyphen_or_unseen(c))
-  if mark.is_empty() { return false }
-  var earlier = left, later = right
-  (before, after) = (earlier.next_back() else ' ', later.next_char() else ' ')
-  if not unicode.is_word_char(before) or not unicode.is_word_char(after) { return false }
-  hyphens = mark.char_list().count(c => not unicode.is_default_ignorable(c))
-  if spacing.is_empty() {
-    return hyphens == 1
-      and not is_minus(Character { value: '-', span: Span { start: at, end: at }, before, after })
-  }
-
-  // A soft hyphen shows as a hyphen when it ends a line.
-  (hyphens == 1 or (hyphens == 0 and mark.contains("\u{ad}")))
-    and spacing.count("\n") == 1
-    and spacing.char_list().all(c => c.is_space() or unicode.is_default_ignorable(c))
-}
-
-fn is_hyphen_or_unseen(c: Char) -> Bool {
-  c is '-' | '\u{2010}' | '\u{2011}' | '\u{fe63}' | '\u{ff0d}' or unicode.is_default_ignorable(c)
 }
 
 // Whether it's a letter or a digit that makes one word with its neighbors.
