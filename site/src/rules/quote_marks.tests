@@ -1,3 +1,7 @@
+import ./drawn_quotations { MarkStyle, Spoken }
+import ./helpers { judged, story_claiming }
+import ./verdict
+
 fn quotes(text: Str) -> List<Text> { quoted_spans(text).map(span => span.of_text(text)) }
 
 test "each style of mark is known" {
@@ -100,4 +104,106 @@ test "an apostrophe or an inch in a later paragraph doesn't draw it into a quota
 test "a paragraph can close one quotation and open the next" {
   expect quotes("“It\n\nfell,” he said. “We\n\nall\n\nran.” So\n\nit was.")
     == ["It\n\nfell,", "We\n\nall\n\nran."]
+}
+
+// Words with a mark that could be taken to open or close a quotation.
+table Snag       | words: Str {
+  contraction    | "we’ll"
+  elision        | "'em"
+  curled_elision | "‘til"
+  decade         | "‘90s"
+  year           | "‘09"
+  abbreviation   | "U.S.'s"
+  both_ends      | "rock 'n' roll"
+  possessive     | "workers’"
+  in_capitals    | "WORKERS'"
+  clipped        | "ol’"
+  inches         | "12\""
+  fraction       | "6½”"
+  firm           | "Bros.’"
+  country        | "U.S.'"
+}
+
+// How an article leads into a quotation and out of it, with a # for the quotation mark.
+table Frame    | lead: Str            | tail: Str {
+  first        | "#"                  | ",# he said."
+  last         | "He said, #"         | ".#"
+  run_in       | "He said that #"     | "#, and left."
+  aside        | "He had a reason (#" | "#) to leave."
+  after_dash   | "He had a reason—#"  | "#—to leave."
+  after_colon  | "He said:#"          | ".#"
+  bracketed    | "He had a reason [#" | "#] to leave."
+  unpunctuated | "#"                  | "# he said."
+}
+
+fn is_compared_whole(marks: MarkStyle, frame: Frame, said: Str) -> Bool {
+  article = "{frame.lead.replace("#", marks.open)}{said}{frame.tail.replace("#", marks.close)}"
+  compared =
+    verdict.findings(story_claiming(article))[0].quotes.map(quote => words.keys(quote.text))
+  compared == [words.keys(said)]
+}
+
+test "no apostrophe or inch mark keeps a quoted word from being compared" {
+  for marks in MarkStyle.all {
+    for frame in Frame.all {
+      for snag in Snag.all {
+        expect is_compared_whole(marks, frame, "not the {snag.words} thing at all")
+        expect is_compared_whole(marks, frame, "not {snag.words} and {snag.words} things")
+      }
+    }
+  }
+}
+
+test "a quotation is found whatever it begins with, and however it's led into" {
+  for marks in MarkStyle.all {
+    for frame in Frame.all {
+      for spoken in Spoken.all {
+        // As README.md says, '40 jobs' with no punctuation inside its marks is read like '09.
+        is_taken_for_year =
+          marks == :straight_single and spoken == :figure and frame.tail.starts_with("#")
+        expect is_compared_whole(marks, frame, spoken.words) != is_taken_for_year
+      }
+    }
+  }
+}
+
+test "a quotation in single marks isn't cleared by its first words alone" {
+  expect judged("‘Warner Bros.’ film never ran.’", ["Warner Bros.’ film ran."]) == :misquoted
+  expect judged("‘the ol’ mill opens’ he said", ["the ol’ mill closes"]) == :misquoted
+}
+
+test "a quotation in single marks isn't passed over for what it begins with" {
+  expect judged("He said '400 people died', and left.", ["Nobody died."]) == :misquoted
+  expect judged("He said:‘$5 was never paid.’", ["It was paid."]) == :misquoted
+}
+
+test "a blank line in a quotation hides none of its words" {
+  expect judged("“I did\n\nnot ever\n\ntake it,” he said.", ["I did take it."]) == :misquoted
+  expect judged("“I did\n\ntake it,” he said.", ["I did not take it."]) == :misquoted
+  expect judged("‘It\n\nnever fell.’", ["It fell."]) == :misquoted
+}
+
+// The bits of `breaks` say which of the gaps between words are blank lines.
+fn spaced_out(text: Str, breaks: Int) -> Text {
+  var lines = ""
+  for i, word in text.split_text(" ") {
+    if i > 0 {
+      lines.add(if (breaks >> (i - 1)) & 1 == 1 { "\n\n" } else { " " })
+    }
+
+    lines.add(word)
+  }
+
+  lines
+}
+
+test "wherever blank lines fall in a quotation, the whole of it is compared as one" {
+  said = each("it fell. We never", "the workers’ pay never", "it fell in 2009", "it rose 5 %")
+  for marks in MarkStyle.all {
+    for frame in Frame.all {
+      for breaks in 0..8 {
+        expect is_compared_whole(marks, frame, spaced_out(said, breaks))
+      }
+    }
+  }
 }

@@ -1,3 +1,4 @@
+import ./drawn_quotations { Interruption, Interruptions, MarkStyle, Spoken }
 import ./helpers {
   cite, judged, place_of, story_at, story_claiming, story_of, verdict_of, verdicts,
 }
@@ -59,241 +60,9 @@ test "an underline that leaves out the marks is still a quotation" {
   expect chosen(story, :quoted_words).quotes == [QuoteResult { text: "was safe", passes: false }]
 }
 
-test "a word can't hide behind the attribution in the middle of a quotation" {
-  var story = story_claiming("“I did,” he said, “take it.”")
-  _ = cite(edit story, "I did not take it.")
-  expect findings(story)[0].quotes == [QuoteResult { text: "I did, take it.", passes: false }]
-}
-
 test "an editor's words in brackets have to be in the excerpt" {
   expect judged("“[The mayor] lied,” he said.", ["He lied."]) == :misquoted
   expect judged("“[The mayor] lied,” he said.", ["The mayor lied."]) == :cleared
-}
-
-test "an interrupted quotation has to be in one excerpt, in its own order" {
-  article = "“If it rains,” she said, “I will go.”"
-  expect judged(article, ["I will go, but not if it rains."]) == :misquoted
-  expect judged(article, ["If it rains, I stay home.", "On a dry day I will go."]) == :misquoted
-  expect judged(article, ["If it rains I will go."]) == :cleared
-}
-
-test "a quotation can resume with a name or a figure" {
-  expect judged("“If it rains,” she said, “Tom will go.”", ["If it rains, I doubt Tom will go."])
-    == :misquoted
-  for article in ["“We lost,” he said, “40 jobs.”", "'We lost,' he said, '40 jobs.'"] {
-    expect judged(article, ["We lost nowhere near 40 jobs."]) == :misquoted
-    expect judged(article, ["We lost 40 jobs."]) == :cleared
-  }
-}
-
-test "an attribution can be set off by dashes, or outside the marks" {
-  for article in ["“We will”—he paused—“pay.”", "‘We will’, he said, ‘pay.’"] {
-    expect judged(article, ["We will never pay."]) == :misquoted
-    expect judged(article, ["We will pay."]) == :cleared
-  }
-}
-
-test "separate quotations can come in any order, and from different excerpts" {
-  expect judged("She called it “slow,” “costly,” and “ugly.”", ["It is ugly and costly and slow."])
-    == :cleared
-  expect judged("“Yes,” she said. He replied, “No.”", ["Yes.", "No."]) == :cleared
-}
-
-table Marks       | open: Str | close: Str {
-  curly           | "“"       | "”"
-  straight        | "\""      | "\""
-  curly_single    | "‘"       | "’"
-  straight_single | "'"       | "'"
-  low             | "„"       | "“"
-  angled          | "«"       | "»"
-  inward          | "»"       | "«"
-}
-
-// How a piece breaks off and how the next one resumes, with a # for the quotation mark.
-table Pause     | breaks_off: Str | resumes: Str {
-  comma_inside  | ",# "           | ", #"
-  comma_outside | "#, "           | ",\u{a0}#"
-  dash_inside   | "—# "           | " #—"
-  dash_outside  | "#—"            | "—#"
-  en_dash       | "# – "          | " – #"
-  two_hyphens   | "#--"           | "--#"
-  spaced_hyphen | "# - "          | " - #"
-}
-
-table Spoken    | words: Str {
-  lowercase     | "we will go"
-  pronoun       | "I doubt it"
-  person        | "Tom left"
-  figure        | "40 jobs"
-  other_figure  | "400 jobs"
-  thousands     | "40,000 jobs"
-  year_and_verb | "40 people died"
-  money         | "$5"
-  bracketed     | "[T]hey won"
-  two_sentences | "it fell. We ran away"
-}
-
-table Attribution | words: Str {
-  plain           | "she said"
-  named           | "Ann told me"
-  with_commas     | "said Ames, the mayor"
-  with_initial    | "J. Ames said"
-  with_title      | "Dr. Ames said"
-  with_rank       | "said Lt. Col. Ames"
-  with_aside      | "he said (Mrs. Ames nodded)"
-}
-
-data Interruption { before: Pause, attribution: Attribution, after: Pause, rest: Spoken }
-type Interruptions = List<Interruption> where 1 <= it.size <= 3
-
-// Breaks the line at every space that `breaks` says to.
-fn wrapped(text: Str, breaks: [Bool]) -> Text {
-  var lines = ""
-  for i, word in text.split_text(" ") {
-    if i > 0 {
-      lines.add(if breaks.get(i - 1) == true { "\n" } else { " " })
-    }
-
-    lines.add(word)
-  }
-
-  lines
-}
-
-test "however a quotation is interrupted, it's only cleared by the whole of it in order" (
-  marks: Marks,
-  first: Spoken,
-  interruptions: Interruptions,
-  breaks: List<Bool>,
-) {
-  var text = "{marks.open}{first.words}", said: List<Text> = [first.words]
-  for it in interruptions {
-    text.add("{it.before.breaks_off.replace("#", marks.close)}{it.attribution.words}")
-    text.add("{it.after.resumes.replace("#", marks.open)}{it.rest.words}")
-    said.push(it.rest.words)
-  }
-
-  article = wrapped("{text}.{marks.close}", breaks)
-  expect judged(article, [said.join(" ")]) == :cleared
-  for cut in 1..said.size {
-    (start, end) = (said[..cut].join(" "), said[cut..].join(" "))
-    expect judged(article, ["{start} never {end}", "{end} but {start}", start, end]) == :misquoted
-  }
-}
-
-// Words with a mark that could be taken to open or close a quotation.
-table Snag       | words: Str {
-  contraction    | "we’ll"
-  elision        | "'em"
-  curled_elision | "‘til"
-  decade         | "‘90s"
-  year           | "‘09"
-  abbreviation   | "U.S.'s"
-  both_ends      | "rock 'n' roll"
-  possessive     | "workers’"
-  in_capitals    | "WORKERS'"
-  clipped        | "ol’"
-  inches         | "12\""
-  fraction       | "6½”"
-  firm           | "Bros.’"
-  country        | "U.S.'"
-}
-
-// How an article leads into a quotation and out of it, with a # for the quotation mark.
-table Frame    | lead: Str            | tail: Str {
-  first        | "#"                  | ",# he said."
-  last         | "He said, #"         | ".#"
-  run_in       | "He said that #"     | "#, and left."
-  aside        | "He had a reason (#" | "#) to leave."
-  after_dash   | "He had a reason—#"  | "#—to leave."
-  after_colon  | "He said:#"          | ".#"
-  bracketed    | "He had a reason [#" | "#] to leave."
-  unpunctuated | "#"                  | "# he said."
-}
-
-fn is_compared_whole(marks: Marks, frame: Frame, said: Str) -> Bool {
-  article = "{frame.lead.replace("#", marks.open)}{said}{frame.tail.replace("#", marks.close)}"
-  compared = findings(story_claiming(article))[0].quotes.map(quote => words.keys(quote.text))
-  compared == [words.keys(said)]
-}
-
-test "no apostrophe or inch mark keeps a quoted word from being compared" {
-  for marks in Marks.all {
-    for frame in Frame.all {
-      for snag in Snag.all {
-        expect is_compared_whole(marks, frame, "not the {snag.words} thing at all")
-        expect is_compared_whole(marks, frame, "not {snag.words} and {snag.words} things")
-      }
-    }
-  }
-}
-
-test "a quotation is found whatever it begins with, and however it's led into" {
-  for marks in Marks.all {
-    for frame in Frame.all {
-      for spoken in Spoken.all {
-        // As README.md says, '40 jobs' with no punctuation inside its marks is read like '09.
-        is_taken_for_year =
-          marks == :straight_single and spoken == :figure and frame.tail.starts_with("#")
-        expect is_compared_whole(marks, frame, spoken.words) != is_taken_for_year
-      }
-    }
-  }
-}
-
-test "an abbreviation in the attribution doesn't let a quotation pass in halves" {
-  article = "“If it rains,” the No. 2 official said, “I will go.”"
-  expect judged(article, ["I will go, but not if it rains."]) == :misquoted
-}
-
-test "a quotation in single marks isn't cleared by its first words alone" {
-  expect judged("‘Warner Bros.’ film never ran.’", ["Warner Bros.’ film ran."]) == :misquoted
-  expect judged("‘the ol’ mill opens’ he said", ["the ol’ mill closes"]) == :misquoted
-}
-
-test "a quotation in single marks isn't passed over for what it begins with" {
-  expect judged("He said '400 people died', and left.", ["Nobody died."]) == :misquoted
-  expect judged("He said:‘$5 was never paid.’", ["It was paid."]) == :misquoted
-}
-
-test "a blank line in a quotation hides none of its words" {
-  expect judged("“I did\n\nnot ever\n\ntake it,” he said.", ["I did take it."]) == :misquoted
-  expect judged("“I did\n\ntake it,” he said.", ["I did not take it."]) == :misquoted
-  expect judged("‘It\n\nnever fell.’", ["It fell."]) == :misquoted
-}
-
-// The bits of `breaks` say which of the gaps between words are blank lines.
-fn spaced_out(text: Str, breaks: Int) -> Text {
-  var lines = ""
-  for i, word in text.split_text(" ") {
-    if i > 0 {
-      lines.add(if (breaks >> (i - 1)) & 1 == 1 { "\n\n" } else { " " })
-    }
-
-    lines.add(word)
-  }
-
-  lines
-}
-
-test "wherever blank lines fall in a quotation, the whole of it is compared as one" {
-  said = each("it fell. We never", "the workers’ pay never", "it fell in 2009", "it rose 5 %")
-  for marks in Marks.all {
-    for frame in Frame.all {
-      for breaks in 0..8 {
-        expect is_compared_whole(marks, frame, spaced_out(said, breaks))
-      }
-    }
-  }
-}
-
-test "blank lines don't part an interrupted quotation, but a speech's paragraphs are separate" {
-  expect judged("“If it\n\nrains,” she said, “I will go.”", ["I will go, but not if it rains."])
-    == :misquoted
-  for marks in Marks.all {
-    speech = "{marks.open}It fell.\n\n{marks.open}We ran,{marks.close} the workers’ leader said."
-    expect judged(speech, ["It fell.", "We ran."]) == :cleared
-  }
 }
 
 test "each sentence of a quotation is judged on all of it" {
@@ -317,7 +86,7 @@ test "a piece of an interrupted quotation is judged on all of it, and its attrib
 // An article that has one quotation, with where each of its pieces lies.
 data Quoting { article: Text, pieces: List<Span> }
 
-fn quoting(marks: Marks, first: Spoken, interruptions: [Interruption]) -> Quoting {
+fn quoting(marks: MarkStyle, first: Spoken, interruptions: [Interruption]) -> Quoting {
   var article = "It rained. {marks.open}"
   var pieces: List<Span> = [Span { start: 0, end: first.words.size }.shifted(article.size)]
   article.add(first.words)
@@ -345,7 +114,7 @@ fn finding_for(article: Str, underline: Span, said: [Text]) -> Finding {
 }
 
 test "however little of a quotation is underlined, only the whole of it clears the claim" (
-  marks: Marks,
+  marks: MarkStyle,
   first: Spoken,
   interruptions: Interruptions,
   gap: u8,
@@ -391,7 +160,7 @@ test "the checker can compare words that have no marks" {
 }
 
 test "each choice compares its own words, and is partial just when quoted ones are left out" (
-  marks: Marks,
+  marks: MarkStyle,
   first: Spoken,
   interruptions: Interruptions,
   ends: (u8, u8),
