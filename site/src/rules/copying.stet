@@ -1,12 +1,10 @@
 // Copies one claim's excerpts to another.
 import ./origins { SourceId }
-import ./story { Fact, FactId, Link, LinkId, Provenance, Source, Story }
-
-pub type Records = Map<SourceId, Provenance>
+import ./story { Fact, FactId, Link, LinkId, Provenance, Provenances, Source, Story }
 
 // `opposed` counts the excerpts that were left because the claim has them the other way around.
 pub type Outcome =
-  | copied(added: Size, opposed: Size, brought: Records)
+  | copied(added: Size, opposed: Size, brought: Provenances)
   | nothing_new(opposed: Size)
   | disputed(SourceId)
   | gone
@@ -57,7 +55,7 @@ pub fn copy_excerpts(edit story: Story, from: FactId, to: FactId) -> Outcome {
   )
   if fresh.is_empty() { return :nothing_new(opposed) }
 
-  provenances = merged_records(story, giver, taker) catch dispute {
+  provenances = merged_provenances(story, giver, taker) catch dispute {
     return :disputed(dispute.source)
   }
 
@@ -97,11 +95,12 @@ pub spec fn have_distinct_ids(sources: [Source]) -> Bool {
   }
 }
 
-// With these records, each of the claim's excerpts only reaches an origin by way of the one it had.
-pub spec fn splits_no_origin(story: Story, fact: Fact, records: Records) -> Bool {
+// With these provenances, each of the claim's excerpts only reaches an origin by way of the one it
+// had.
+pub spec fn splits_no_origin(story: Story, fact: Fact, provenances: Provenances) -> Bool {
   opaque
 
-  if story.repeats(fact.provenances) returns before and story.repeats(records) returns after {
+  if story.repeats(fact.provenances) returns before and story.repeats(provenances) returns after {
     every link in fact.links { origins.leads_on(before, after, link.source) }
   }
 }
@@ -110,7 +109,7 @@ type Dispute { source: SourceId }
 
 // Who repeats whom has to come with the excerpts, or one press release could pass for three
 // origins.
-fn merged_records(story: Story, giver: Fact, taker: Fact) -> Records {
+fn merged_provenances(story: Story, giver: Fact, taker: Fact) -> Provenances {
   claim if succeeds {
     every source, provenance in taker.provenances { result.get(source) == provenance }
   }
@@ -120,58 +119,58 @@ fn merged_records(story: Story, giver: Fact, taker: Fact) -> Records {
   }
 
   (given, held) = (sources_behind(story, giver), sources_behind(story, taker))
-  var records = copy taker.provenances
+  var merged = copy taker.provenances
   for at, source in story.sources {
-    invariant every id, provenance in taker.provenances { records.get(id) == provenance }
+    invariant every id, provenance in taker.provenances { merged.get(id) == provenance }
     invariant if have_distinct_ids(story.sources) {
-      every it in story.sources[at..] { records.get(it.id) == taker.provenances.get(it.id) }
+      every it in story.sources[at..] { merged.get(it.id) == taker.provenances.get(it.id) }
     }
 
     invariant if have_distinct_ids(story.sources) {
       every it in story.sources[..at] {
-        (if given.has(it.id) { still_repeats(it, giver.provenances, records) })
-          and if held.has(it.id) { still_repeats(it, taker.provenances, records) }
+        (if given.has(it.id) { still_repeats(it, giver.provenances, merged) })
+          and if held.has(it.id) { still_repeats(it, taker.provenances, merged) }
       }
     }
 
-    theirs = giver.provenances.get(source.id) else source.provenance
-    ours = taker.provenances.get(source.id) else source.provenance
+    theirs = source.provenance_in(giver.provenances)
+    ours = source.provenance_in(taker.provenances)
     if theirs == ours or not given.has(source.id) { continue }
     match settle(theirs, ours, taker.provenances.has(source.id), held.has(source.id)) {
-      :theirs => records[source.id] = theirs
+      :theirs => merged[source.id] = theirs
       :ours => continue
       :neither => fail Dispute { source: source.id }
     }
   }
 
   prove if have_distinct_ids(story.sources) {
-    splits_no_origin(story, giver, records) and splits_no_origin(story, taker, records)
+    splits_no_origin(story, giver, merged) and splits_no_origin(story, taker, merged)
   } by {
     if have_distinct_ids(story.sources) {
-      keeps_origins(story, giver, given, records)
-      keeps_origins(story, taker, held, records)
+      keeps_origins(story, giver, given, merged)
+      keeps_origins(story, taker, held, merged)
     }
   }
 
-  records
+  merged
 }
 
-spec fn still_repeats(source: Source, before: Records, after: Records) -> Bool {
+spec fn still_repeats(source: Source, before: Provenances, after: Provenances) -> Bool {
   was = before.get(source.id) else source.provenance
   was == :firsthand or (after.get(source.id) else source.provenance) == was
 }
 
-proof fn keeps_origins(story: Story, fact: Fact, group: [SourceId], records: Records) {
+proof fn keeps_origins(story: Story, fact: Fact, group: [SourceId], provenances: Provenances) {
   require have_distinct_ids(story.sources)
   require every link in fact.links { group.has(link.source) }
   require origins.is_closed(story.repeats(fact.provenances), group)
   require every it in story.sources {
-    if group.has(it.id) { still_repeats(it, fact.provenances, records) }
+    if group.has(it.id) { still_repeats(it, fact.provenances, provenances) }
   }
 
-  claim splits_no_origin(story, fact, records)
+  claim splits_no_origin(story, fact, provenances)
 
-  if story.repeats(fact.provenances) returns before and story.repeats(records) returns after {
+  if story.repeats(fact.provenances) returns before and story.repeats(provenances) returns after {
     prove every link in fact.links { origins.leads_on(before, after, link.source) } by {
       origins.longer_chains_lead_on(before, after, group, link.source)
     }

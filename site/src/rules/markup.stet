@@ -32,7 +32,7 @@ pub spec fn keeps_cautions(before: [Fact], after: [Fact]) -> Bool {
 }
 
 // The same, except for how the source that's named knows.
-pub spec fn keeps_overrides_but(named: SourceId, before: [Fact], after: [Fact]) -> Bool {
+pub spec fn keeps_provenances_but(named: SourceId, before: [Fact], after: [Fact]) -> Bool {
   after.size == before.size and every i, was in before {
     after[i].scope == was.scope
       and after[i].earlier_wording == was.earlier_wording
@@ -176,7 +176,7 @@ pub fn remove_source(edit story: Story, id: SourceId) -> Bool {
   }
 
   claim keeps_contradictions(old story.facts, story.facts)
-  claim keeps_overrides_but(id, old story.facts, story.facts)
+  claim keeps_provenances_but(id, old story.facts, story.facts)
 
   if is_in_use(story, id) { return false }
   story.sources.retain(source => source.id != id)
@@ -257,7 +257,8 @@ pub fn set_provenance(edit story: Story, id: SourceId, provenance: Provenance) {
   if edit story.source(id) is some(source) { source.provenance = provenance }
 }
 
-// Sets how a source knows about one claim. If that's how it usually knows, nothing is overridden.
+// Sets how a source knows about one claim. If that's how it usually knows, the claim keeps no
+// provenance of its own for it.
 pub fn override_provenance(
   edit story: Story,
   fact_id: FactId,
@@ -270,7 +271,8 @@ pub fn override_provenance(
       and (changed.provenances.get(id) else named.provenance) == provenance
   }
 
-  claim story.sources == old story.sources and keeps_overrides_but(id, old story.facts, story.facts)
+  claim story.sources == old story.sources
+    and keeps_provenances_but(id, old story.facts, story.facts)
 
   if not is_possible(story, id, provenance) { return }
   is_usual = story.source(id)?.provenance == provenance

@@ -17,6 +17,10 @@ pub table SourceKind | label: Str {
 // How a source knows what it says.
 pub type Provenance = firsthand | repeats(SourceId)
 
+// A claim's own record of who repeats whom. A witness to one thing may only have heard about
+// another, so this outranks each source's usual provenance.
+pub type Provenances = Map<SourceId, Provenance>
+
 pub data Source {
   key id: SourceId,
   name: Text,
@@ -43,8 +47,7 @@ pub data Fact {
   key id: FactId,
   span: Span,
   links: List<Link> = [],
-  // A witness to one thing may only have heard about another, so these override the sources' own.
-  provenances: Map<SourceId, Provenance> = Map(),
+  provenances: Provenances = Map(),
   is_one_origin_enough: Bool = false,
   scope: Scope = :whole_quotation,
   note: Text = "",
@@ -82,6 +85,11 @@ pub spec fn are_apart(facts: [Fact]) -> Bool {
 // The two differ only in where they lie, and in what they read when they were checked.
 pub spec fn has_same_record(was: Fact, fact: Fact) -> Bool {
   identical(fact, Fact { ..was, span: fact.span, earlier_wording: fact.earlier_wording })
+}
+
+// How the source knows about a claim that has these provenances.
+pub fn Source.provenance_in(self, provenances: Provenances) -> Provenance {
+  provenances.get(@id) else @provenance
 }
 
 pub fn Link.is_unanswered(self) -> Bool {
@@ -151,22 +159,21 @@ pub spec fn Story.cited_words(self, link: Link) -> Str? {
   source.text.slice(link.span.start, link.span.end)
 }
 
-// Who repeats whom, once a claim's overrides are taken into account.
-pub fn Story.repeats(self, overrides: Map<SourceId, Provenance>) -> Repeats {
+// Who repeats whom, for a claim that has these provenances.
+pub fn Story.repeats(self, provenances: Provenances) -> Repeats {
   claim every source in @sources {
-    if (overrides.get(source.id) else source.provenance) != :firsthand { result.has(source.id) }
+    if (provenances.get(source.id) else source.provenance) != :firsthand { result.has(source.id) }
   }
 
   claim every id, repeated in result {
     any source in @sources {
-      source.id == id and (overrides.get(id) else source.provenance) == :repeats(repeated)
+      source.id == id and (provenances.get(id) else source.provenance) == :repeats(repeated)
     }
   }
 
   var found = Repeats()
   for source in @sources {
-    provenance = overrides.get(source.id) else source.provenance
-    if provenance is :repeats(other) { found[source.id] = other }
+    if source.provenance_in(provenances) is :repeats(other) { found[source.id] = other }
   }
 
   found

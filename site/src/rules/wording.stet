@@ -58,11 +58,11 @@ pub fn knowing(story: Story, source: SourceId, provenance: Provenance) -> Text {
 pub fn on_copy(story: Story, outcome: Outcome, number: Int) -> Text {
   match outcome {
     :copied(added, opposed, brought) => {
-      records = brought.map((source, provenance) => knowing(story, source, provenance))
-      also = if records.is_empty() {
+      sentences = brought.map((source, provenance) => knowing(story, source, provenance))
+      also = if sentences.is_empty() {
         ""
       } else {
-        " Now recorded for this claim too: {records.join(" ")}"
+        " Now recorded for this claim too: {sentences.join(" ")}"
       }
 
       "Added {added.with_noun("excerpt", "excerpts")} from claim {number}.{also}{on_opposed(opposed)}"

@@ -42,7 +42,7 @@ pub view ClaimOrigins(finding: Finding) {
       <details>
         <summary>"Recorded for this claim only ({finding.fact.provenances.size})"</summary>
         for source, provenance in finding.fact.provenances {
-          <Override fact={finding.fact.id} source={source} provenance={provenance}/>
+          <OwnProvenance fact={finding.fact.id} source={source} provenance={provenance}/>
         }
       </details>
     }
@@ -73,7 +73,7 @@ fn override(fact: FactId, source: SourceId, provenance: Provenance) {
   desk.change(story => markup.override_provenance(edit story, fact, source, provenance))
 }
 
-view Override(fact: FactId, source: SourceId, provenance: Provenance) {
+view OwnProvenance(fact: FactId, source: SourceId, provenance: Provenance) {
   <p class="override" role="group">
     <span>{wording.knowing(desk.story, source, provenance)}</span>
     <button class="link" on.click={make_usual(fact, source, provenance)}>"Make it usual"</button>

@@ -51,7 +51,7 @@ view HowItKnows(fact: Fact, source: Source) {
 
   <ProvenanceSelect
     source={source.id}
-    provenance={fact.provenances.get(source.id) else source.provenance}
+    provenance={source.provenance_in(fact.provenances)}
     label="How {source.name} knows this"
     on.choose={choose(value)}
   />
