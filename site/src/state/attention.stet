@@ -18,8 +18,13 @@ pub table Part | label: Str {
   sources      | "Sources"
 }
 
-// A stretch of the article, with the text that it was selected in.
+// A stretch of the article or a source, with the text that it was selected in.
 pub data Selection { text: Text, span: Span }
+
+// Undo or another tab may change the text, and then the selection means nothing.
+pub fn Selection.span_in(self, current: Str) -> Span? {
+  if @text == current { @span } else { none }
+}
 
 pub type OpenForm = article | new_source | source(SourceId) | reason(Selection)
 
@@ -86,7 +91,7 @@ pub fn select_passage(span: Span) {
 }
 
 pub fn select_next_unchecked() {
-  at = if @last_selected is some(last) and last.text == desk.story.text { last.span.end } else { 0 }
+  at = @last_selected?.span_in(desk.story.text)?.end else 0
   if coverage.next_passage(desk.stretches, at) is some(span) { select_passage(span) }
 }
 

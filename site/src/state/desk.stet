@@ -28,9 +28,14 @@ live saved = storage.slot(
 
 pub live story = @saved.value
 pub live findings = verdict.findings(@story)
+
+// A live value is only worked out again when one that it reads changes. So slow work reads these,
+// and not the whole story, which changes at each key of a note.
 live text = @story.text
-pub live outline = Outline(@text)
 live annotations = coverage.annotations_of(@story)
+pub live sources = @story.sources
+
+pub live outline = Outline(@text)
 pub live stretches = coverage.stretches(@annotations, @outline)
 pub live status = Status(@findings, @stretches)
 pub live is_untouched_example = @story == example.harbor_story()

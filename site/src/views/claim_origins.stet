@@ -8,12 +8,10 @@ import ../rules/wording
 import ../state/desk
 import ./family_tree { Families }
 
-// These are separate so that the sources are only read again when one of them changes.
-live sources = desk.story.sources
-live concordances = echoes.concordances(@sources)
+live concordances = echoes.concordances(desk.sources)
 
 pub view ClaimOrigins(finding: Finding) {
-  // Likewise, they aren't compared again at each key of the claim's note.
+  // These are separate so that the sources aren't compared again at each key of the claim's note.
   live supporting = finding.fact.supporting()
   live repeats = desk.story.repeats(finding.fact.provenances)
   live found = echoes.find(@concordances, @repeats, @supporting)

@@ -8,9 +8,7 @@ import ./source_parts { LinkButtons }
 const most_results = 30
 const most_suggestions = 3
 
-// These are separate so that the sources are only read again when one of them changes.
-live sources = desk.story.sources
-live all_leads = leads.in_sources(@sources)
+live all_leads = leads.in_sources(desk.sources)
 
 pub view SearchResults(typed: Str) {
   live found = leads.search(@all_leads, typed)

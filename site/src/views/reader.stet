@@ -5,7 +5,17 @@ import ../rules/prose
 import ../rules/runs { Run }
 import ../rules/span { Span }
 import ../rules/words
+import ../state/attention { Selection }
 import ./selection
+
+data Pick {
+  selected: Selection? = none,
+  // The browser highlights a dragged passage by itself.
+  is_dragged: Bool = false,
+  // Where the runs are cut to highlight a pick. A drag leaves them as they were, since redrawing
+  // them would move its start.
+  cut: Selection? = none,
+}
 
 // `content` draws each run of the text, which is cut at the edges of `annotations`. `buttons` says
 // what can be done with a picked passage. With `skips_annotations`, a sentence is picked without
@@ -22,26 +32,21 @@ pub view Reader(
   buttons: view(Span),
   on.pick: Span,
 ) {
-  var picked: Span? = none
-  var picked_from = ""
-
-  // The browser highlights a dragged passage by itself.
-  var is_dragged = false
-
-  // Where the runs are cut to highlight a pick. Redrawing them during a drag would move its start.
-  var cut: Span? = none
+  var picked = Pick {}
 
   live lines = runs.lines(text, annotations)
-
-  // Undo or another tab may change the text, and then the pick means nothing.
-  live passage = if @picked_from == text { @picked } else { none }
+  live passage = @picked.selected?.span_in(text)
+  live cut = @picked.cut?.span_in(text)
 
   fn pick(span: Span, by_drag: Bool = false) {
-    @picked = prose.whole_words(text, span)
-    if not by_drag { @cut = @picked } else if @picked_from != text { @cut = none }
-    @picked_from = text
-    @is_dragged = by_drag
-    if @picked is some(made) { on.pick(made) }
+    selected = prose.whole_words(text, span).map(it => Selection { text, span: it })
+    @picked = Pick {
+      selected,
+      is_dragged: by_drag,
+      cut: if by_drag { @cut.map(it => Selection { text, span: it }) } else { selected },
+    }
+
+    if selected is some(made) { on.pick(made.span) }
   }
 
   task pick_wanted {
@@ -57,13 +62,12 @@ pub view Reader(
   }
 
   fn put_down() {
-    @picked = none
-    @cut = none
+    @picked = Pick {}
     selection.clear()
   }
 
   fn is_highlighted(run: Run) -> Bool {
-    not @is_dragged and @passage is some(span) and span.shared_with(run.span) == run.span
+    not @picked.is_dragged and @passage is some(span) and span.shared_with(run.span) == run.span
   }
 
   // What a click on this run picks.
@@ -149,7 +153,7 @@ pub view Reader(
                 class.picked={is_highlighted(run)}
                 on.click={if not selection.exists() and stop_at(run) is some(span) { pick(span) }}
               >
-                if @cut is some(span) and runs.is_cut(run, span) and @picked_from == text {
+                if @cut is some(span) and runs.is_cut(run, span) {
                   for part in runs.around(text, run, span) key part.span.start {
                     <span class.picked={is_highlighted(part)}>content(part)</span>
                   }
@@ -163,7 +167,7 @@ pub view Reader(
       </div>
     </div>
     if @passage is some(span) {
-      <div class="pick-bar" class.dragged={@is_dragged} on.keydown.escape={put_down()}>
+      <div class="pick-bar" class.dragged={@picked.is_dragged} on.keydown.escape={put_down()}>
         <p role="status">{span.of_text(text)}</p>
         <div id="{id}-buttons" class="row" on.click={put_down()}>
           buttons(span)
