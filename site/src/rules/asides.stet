@@ -1,8 +1,9 @@
 // Sets words aside as having nothing to check, and takes that back.
 import ./coverage { annotations_of, state_of }
-import ./outline { Outline, ArticleWord }
+import ./outline { ArticleWord, Outline }
 import ./span { Span }
-import ./story { Aside, Story, has_letter_or_digit }
+import ./story { Aside, Story }
+import ./words { has_letter_or_digit }
 
 pub type Outcome = done | needs_reason | outdated
 

@@ -1,7 +1,8 @@
 // Says which of the article's words are underlined, set aside or unchecked.
-import ./outline { Outline, MarkPair, ArticleWord }
+import ./outline { ArticleWord, MarkPair, Outline }
 import ./span { Span }
-import ./story { Aside, Story, has_letter_or_digit }
+import ./story { Aside, Story }
+import ./words { has_letter_or_digit }
 
 pub type State = underlined | set_aside(reason: Text) | unchecked
 

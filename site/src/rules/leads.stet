@@ -1,4 +1,4 @@
-// Finds passages that may bear on a claim. They're only suggestions, and decide nothing.
+// Searches the sources, and suggests passages that may bear on a claim. These decide nothing.
 import ./origins { SourceId }
 import ./prose
 import ./span { Span }

@@ -159,7 +159,7 @@ pub fn add_source(edit story: Story, name: Str, kind: SourceKind, text: Str) -> 
   id
 }
 
-pub fn is_in_use(story: Story, id: SourceId) -> Bool {
+fn is_in_use(story: Story, id: SourceId) -> Bool {
   story.sources.any(source => source.provenance == :repeats(id))
     or story.facts.any(fact => fact.links.any(link => link.source == id))
     or story.facts.any(fact => fact.provenances.values().has(:repeats(id)))

@@ -4,8 +4,7 @@ import unicode
 import ./prose
 import ./quote_marks
 import ./span { Span }
-import ./story { has_letter_or_digit }
-import ./words
+import ./words { has_letter_or_digit }
 
 // A word that has a letter or digit. `sentence` counts the sentences before the word's own, and
 // `piece` the quoted pieces, if it's in one.

@@ -117,7 +117,7 @@ fn starts_sentence(text: Str) -> Bool {
 }
 
 // The span without the spaces at its ends, or none if it holds nothing else.
-pub fn trimmed(text: Str, span: Span) -> Span? {
+fn trimmed(text: Str, span: Span) -> Span? {
   (leading, rest) = unicode.split_prefix_where(span.of_text(text), c => c.is_space())
   (kept, _) = unicode.split_suffix_where(rest, c => c.is_space())
   if kept.is_empty() { return none }

@@ -10,8 +10,8 @@ import ./rewording { ParsedDraft }
 import ./story { Fact, Story, are_apart, has_same_record }
 import ./text_diff
 
-// A claim has to be checked again if its sentence changes, or can't be told from a copy. One whose
-// words are gone is dropped.
+// A claim has to be checked again if its sentence changes, or can't be told from a copy. One that
+// finds no free place is dropped.
 pub fn revise_article(edit story: Story, title: Str, text: Str) {
   claim identical(story, Story {
     ..old story,

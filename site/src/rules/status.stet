@@ -1,10 +1,10 @@
 // Whether the article is fully checked.
 import ./coverage { Stretch }
 import ./outline { Outline }
-import ./story { Story, has_letter_or_digit }
-import ./verdict { Finding }
-import ./words
 import ./span { Span }
+import ./story { Story }
+import ./verdict { Finding }
+import ./words { has_letter_or_digit }
 
 pub type Status { pub readonly open_claims: Size, pub readonly passages: Size }
 

@@ -1,8 +1,8 @@
 // A story is an article, its sources, and all that the checker has recorded about them.
 import json { Json }
-import unicode
 import ./origins { Repeats, SourceId }
 import ./span { Span }
+import ./words { has_letter_or_digit }
 
 pub type FactId = distinct Int
 pub type LinkId = distinct Int
@@ -51,7 +51,8 @@ pub data Fact {
   is_one_origin_enough: Bool = false,
   scope: Scope = :whole_quotation,
   note: Text = "",
-  // What the claim said when it was checked, if it has been reworded since.
+  // What the claim read when it was checked, if an edit, a copy or a redrawing has made it
+  // Reworded.
   earlier_wording: Text? = none,
 }
 
@@ -103,14 +104,6 @@ pub fn Link.has_same_excerpt(self, other: Link) -> Bool {
 }
 
 pub fn is_answer(text: Str) -> Bool { has_letter_or_digit(text) }
-
-// That takes in 否 and 〇. Unicode has a few letters that don't show.
-pub fn has_letter_or_digit(text: Str) -> Bool {
-  text.char_list().any(
-    c => (unicode.is_letter(c) or unicode.is_digit(c) or unicode.category(c) == :letter_number)
-      and not unicode.is_default_ignorable(c)
-  )
-}
 
 pub fn Fact.supporting(self) -> List<Link> { @links.filter(link => link.stance == :supports) }
 

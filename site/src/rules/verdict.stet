@@ -173,7 +173,7 @@ fn origins_of(story: Story, fact: Fact) -> List<SourceId> {
   origins.independent(story.repeats(fact.provenances), fact.supporters())
 }
 
-pub fn bears_out(story: Story, link: Link, quoted: [Phrase]) -> Bool {
+fn bears_out(story: Story, link: Link, quoted: [Phrase]) -> Bool {
   link.stance == :supports and matching.passes_in(quoted, story.text_of(link.source), link.span)
 }
 

@@ -9,7 +9,7 @@ pub fn partly_compared(which: Str = "quotation") -> Text {
 }
 
 // Such as "A, B and C".
-pub fn names(story: Story, sources: [SourceId]) -> Text {
+fn names(story: Story, sources: [SourceId]) -> Text {
   all: List<Text> = sources.map(id => story.name_of(id))
   if all.size <= 1 { return all.join("") }
   "{all[..all.size - 1].join(", ")} and {all[all.size - 1]}"

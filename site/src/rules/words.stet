@@ -118,8 +118,16 @@ pub spec fn runs_together(character: Character) -> Bool {
   belongs_in_word(character) and not stands_alone(character)
 }
 
+// In any script, so that takes in 否 and 〇. Unicode has a few letters that don't show.
+pub fn has_letter_or_digit(text: Str) -> Bool {
+  text.char_list().any(
+    c => (unicode.is_letter(c) or unicode.is_digit(c) or unicode.category(c) == :letter_number)
+      and not unicode.is_default_ignorable(c)
+  )
+}
+
 // A sign such as $ or % changes what a figure means, so it's a word of its own. So is each
-// character of Chinese or Japanese, which put no spaces between words.
+// wide character, since Chinese and Japanese put no spaces between words.
 fn stands_alone(character: Character) -> Bool {
   claim if unicode.is_word_char(character.value) {
     result == (unicode.char_width(character.value) == 2)

@@ -2,7 +2,7 @@
 import ../rules/coverage
 import ../rules/reliance
 import ../rules/span { Span }
-import ../rules/verdict { Verdict }
+import ../rules/verdict
 import ../state/attention
 import ../state/desk
 import ./family_tree { Families }

@@ -9,7 +9,6 @@ import ../state/desk
 import ./icon_button { IconButton }
 import ./lead_list { SearchResults, Suggestions }
 import ./reader { Reader }
-import ./source_form { SourceForm }
 import ./source_parts { KindIcon, LinkButtons, ProvenanceSelect }
 
 pub view SourcePane() {
