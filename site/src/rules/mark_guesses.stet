@@ -2,7 +2,7 @@
 import unicode
 import ./apostrophes
 import ./interruptions
-import ./punctuation { is_dash }
+import ./punctuation { is_dash, is_quotation_mark }
 import ./span { Span }
 import ./words { Character }
 
@@ -60,9 +60,9 @@ fn opens_before_figure(text: Str, characters: [Character], at: Size) -> Bool {
   false
 }
 
-// What a character may be doing within an open quotation. Only marks of its own style count.
+// What a mark may be doing within an open quotation.
 type Role =
-  | plain                   // Any other character, and the apostrophes in we’ll and 'em.
+  | plain                   // A mark of another style, and the apostrophes in we’ll and 'em.
   | opening                 // ‘No
   | opening_or_year         // ‘09
   | closing                 // fell.’
@@ -101,6 +101,7 @@ pub fn closing_mark(text: Str, characters: [Character], opened_at: Size, style: 
   var fallback: Size? = none, is_likely = false, inner_quotations = 0
   for at in opened_at + 1..characters.size {
     mark = characters[at]
+    if not is_quotation_mark(mark.value) { continue }
 
     // The next quotation's mark may not look like an opening one.
     if fallback is some(closed_at) and mark.value == first.value {

@@ -1,6 +1,6 @@
 // The role of the first mark in a text, within a quotation in this style.
 fn role_in(text: Str, style: Style) -> Role {
-  mark = words.characters(text).first_where(it => punctuation.is_quotation_mark(it.value))
+  mark = words.characters(text).first_where(it => is_quotation_mark(it.value))
   role_of(text, mark else panic("it has a mark"), style)
 }
 
