@@ -33,6 +33,40 @@ test "a claim's number opens it" {
     == ["Nitrogen in the harbor has fallen by 40 percent."]
 }
 
+fn add_supporting_source(tab: BrowserTab, name: Str, text: Str) {
+  tab.click("Add a source")
+  tab.type("Name", name)
+  tab.type("Text", text)
+  tab.click("Save the source")
+  tab.click(css("#source .stop", text: text))
+  tab.click("Supports claim 1")
+}
+
+test "the example in README.md runs as it's shown" {
+  set_time_limit(120s)
+  tab = open_tab("/")
+  tab.click("New article")
+  tab.type("Headline", "The Mill")
+  tab.type("Text", "The mill closed in 2009.")
+  tab.click("Start checking")
+  tab.click(css("#article .stop"))
+  tab.click("Underline as a claim")
+  expect tab.is_visible("Claim 1: Unconfirmed")
+  add_supporting_source(tab, "Courier", "The mill shut in 2009.")
+  expect tab.is_visible("Claim 1: Thinly supported")
+  tab.click("All sources")
+  add_supporting_source(tab, "Gazette", "It closed in 2009, the Courier says.")
+  expect tab.is_visible("Claim 1: Cleared")
+  expect tab.texts(css(".origins h3")) == ["2 sources, 2 independent origins Needs 2"]
+  tab.type("How Gazette knows this", "Repeats Courier")
+  expect tab.is_visible("Claim 1: Thinly supported")
+  expect tab.texts(css(".origins h3")) == ["2 sources, 1 independent origin Needs 2"]
+  tab.click("Query sheet")
+  expect tab.texts(css(".query li")) == [
+    "It comes firsthand from Courier. The trail from Gazette only leads back to Courier. That makes one confirmation. Is there a second, independent one?",
+  ]
+}
+
 fn filler(sentences: Size) -> Text {
   List
     .filled_by(sentences, i => {
