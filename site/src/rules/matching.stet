@@ -91,6 +91,12 @@ pub fn joints(source: Str, excerpt: Span) -> List<Size> {
 
   var found = List<Size>()
   for i, word in words.spans(excerpt.of_text(source)) {
+    invariant every gap: Size {
+      found.has(gap)
+        == ((gap < i and hyphens.is_at_hyphen(source, excerpt.start + said[gap].start))
+          or (0 < gap <= i and hyphens.is_at_hyphen(source, excerpt.start + said[gap - 1].end)))
+    }
+
     if hyphens.is_at_hyphen(source, excerpt.start + word.start) { found.push(i) }
     if hyphens.is_at_hyphen(source, excerpt.start + word.end) { found.push(i + 1) }
   }
